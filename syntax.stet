@@ -1,0 +1,23 @@
+// The ways in which a file can mark its fields.
+
+pub table Separator | byte: u8 {
+  comma             | ','
+  semicolon         | ';'
+  tab               | '\t'
+}
+
+// A quoted field is wrapped in `quote`. A quote that's part of its value has `escape` before it.
+pub table Quoting  | quote: u8? | escape: u8? {
+  double           | '"'        | '"'
+  double_backslash | '"'        | '\\'
+  single           | '\''       | '\''
+  single_backslash | '\''       | '\\'
+  unquoted         | none       | none
+}
+
+// All that it takes to find where fields and rows end.
+pub data Syntax { separator: Separator, quoting: Quoting, max_field_size: Size }
+
+pub fn Syntax.is_delimiter(self, byte: u8) -> Bool {
+  byte == @separator.byte or byte == '\n' or byte == '\r'
+}
