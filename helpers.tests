@@ -1,0 +1,32 @@
+// What several modules' tests share.
+
+import ./splitter { Item, Reason }
+
+// An item that outlives its reader.
+pub data Kept { offset: Int, line: Int, raw: List<u8>, rejection: Reason?, values: List<List<u8>> }
+
+pub fn keep(item: Item) -> Kept {
+  values = List.filled_by(item.fields.size, index => copy item.value(index))
+  Kept { offset: item.offset, line: item.line, raw: item.raw, rejection: item.rejection, values }
+}
+
+// Writes a record as `a|b`, and a rejected stretch as its reason and its bytes.
+pub fn describe(items: [Kept]) -> List<Text> {
+  items.map(item => match item.rejection {
+    some(reason) => "{reason.name}: {item.raw.utf8_lossy()}"
+    none => item.values.map(value => value.utf8_lossy()).join("|")
+  })
+}
+
+// Cuts a file into chunks of 0 to 7 bytes, and a last one that has the rest.
+pub fn chunks_of(file: [u8], sizes: [u8]) -> List<List<u8>> {
+  var chunks = List<List<u8>>(), at = 0
+  for size in sizes {
+    end = min(at + Int(size) % 8, file.size)
+    chunks.push(copy file[at..end])
+    at = end
+  }
+
+  chunks.push(copy file[at..])
+  chunks
+}
