@@ -1,7 +1,7 @@
 // Splits one row into fields, as its bytes arrive.
 
 import ./quotes { Fault }
-import ./syntax { Separator, Syntax }
+import ./syntax { Quoting, Separator, Syntax }
 
 // Where a field's text is, leaving out its quotes.
 pub data Field { start: Size, end: Size, is_quoted: Bool }
@@ -80,6 +80,12 @@ pub fn Row.scan(edit self, input: [u8], is_last: Bool, syntax: Syntax) -> Size? 
       :row_end => return end_of_line_break(input, @at, is_last)
     }
   }
+}
+
+// Says whether an unquoted field ends with a quote, as the tail of a broken quoted field does.
+pub fn Row.has_closing_quote_alone(self, input: [u8], quoting: Quoting) -> Bool {
+  quote = quoting.quote else return false
+  @fields.any(field => not field.is_quoted and input[field.start..field.end].last() == quote)
 }
 
 inline fn Row.pass_delimiter(edit self, input: [u8], at: Size, separator: Separator) {

@@ -44,10 +44,7 @@ test "the quoted fields on both sides of a stray quote stay whole" {
   expect first_row("\"a\nb\",\"x,\"c\nd\"\ne") == ("<a\nb>|\"x|<c\nd>", 15, :text_after_quote)
 }
 
-test "a row that arrives a byte at a time is the same row" (
-  picks: List<u8>,
-  quoting: syntax.Quoting,
-) {
+test "a row that arrives a byte at a time is the same row" (picks: List<u8>, quoting: Quoting) {
   alphabet = "a,\"\"'\\\r\n\u{FEFF}".bytes
   file = concat([each("", "\u{FEFF}"), picks.map(pick => alphabet[Int(pick) % alphabet.size])])
   rules = Syntax { separator: :comma, quoting, max_field_size: 4 }

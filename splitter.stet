@@ -2,13 +2,18 @@
 
 import ./quotes
 import ./rows { Field, Row }
-import ./syntax { Syntax }
+import ./syntax { Quoting, Syntax }
 
 // Why a stretch was set aside.
 pub type Reason =
-  | never_closed      // A quote was still open at the end of the file.
-  | too_long          // A quote wasn't closed within the size limit.
-  | text_after_quote  // A closing quote wasn't followed by a separator or a line break.
+  // A quote was still open at the end of the file.
+  | never_closed
+  // A quote wasn't closed within the size limit.
+  | too_long
+  // A closing quote wasn't followed by a separator or a line break.
+  | text_after_quote
+  // The stretch before this one outgrew the size limit before a plausible row came.
+  | continued
 
 // A record or a rejected stretch. It borrows from the reader, until the reader's next change.
 pub data Item {
@@ -34,14 +39,27 @@ pub fn Item.value(self, index: Size) -> [u8] {
 // What the Splitter has found at the front of its buffer.
 type Found { size: Size, line_breaks: Size, rejection: Reason?, has_escapes: Bool = false }
 
+// The search for a plausible row, after one that had a stray quote.
+type Recovery {
+  reason: Reason,
+  // Whether the quote that was meant to close the broken field may be still to come.
+  awaits_closing_quote: Bool,
+}
+
 pub type Splitter {
   syntax: Syntax,
+  // A plausible row has as many fields as the sample's rows or the latest record had.
+  columns: Size,
+  latest_columns: Size,
   // The bytes before `start` are spent. `offset` and `line` say where it is in the file.
   buffer: List<u8>,
   start: Size = 0,
   offset: Size = 0,
   line: Size = 1,
   is_finished: Bool = false,
+  recovery: Recovery? = none,
+  // How many bytes from `start` on have been set aside and not yet delivered. The row follows them.
+  set_aside: Size = 0,
   row: Row = Row(),
   current: Found? = none,
   // The values of the last record that had escapes. Other records lend their own bytes.
@@ -50,8 +68,8 @@ pub type Splitter {
 }
 
 // Begins with the bytes that have already arrived.
-pub fn Splitter.new(syntax: Syntax, take opening: List<u8>) -> Splitter {
-  Splitter { syntax, buffer: opening }
+pub fn Splitter.new(syntax: Syntax, columns: Size, take opening: List<u8>) -> Splitter {
+  Splitter { syntax, columns, latest_columns: columns, buffer: opening }
 }
 
 pub fn Splitter.push(edit self, chunk: [u8]) {
@@ -71,11 +89,31 @@ pub fn Splitter.finish(edit self) { @is_finished = true }
 // Moves to the next item. Returns false if that takes more input, or if the file has ended.
 pub fn Splitter.advance(edit self) -> Bool {
   @drop_current()
-  if @start == @buffer.size { return false }
+  loop {
+    row_start = @start + @set_aside
+    has_more = row_start < @buffer.size
 
-  size = @row.scan(@buffer[@start..], @is_finished, @syntax) else return false
-  if @row.fault is some(fault) { @reject(size, reason_for(fault)) } else { @accept(size) }
-  true
+    // A long stretch is delivered in pieces, so that it needn't all be held.
+    if @set_aside > @syntax.max_field_size or (@set_aside > 0 and @is_finished and not has_more) {
+      @reject()
+      return true
+    }
+
+    if not has_more { return false }
+    size = @row.scan(@buffer[row_start..], @is_finished, @syntax) else return false
+    is_debris = @row.fault is none and @is_debris(@buffer[row_start..])
+    if @set_aside > 0 and not is_debris {
+      @reject()  // The row stays scanned, for the next call.
+      return true
+    }
+
+    if @row.fault is none and not is_debris {
+      @accept(size)
+      return true
+    }
+
+    @set_row_aside(size)
+  }
 }
 
 // Returns the item that `advance` last moved to, or none if it returned false.
@@ -104,6 +142,27 @@ fn Splitter.drop_current(edit self) {
   @start += found.size
   @offset += found.size
   @line += found.line_breaks
+  if found.rejection is none { @row.restart() }
+}
+
+// Says whether a row with no stray quote of its own looks like more of an earlier broken field.
+fn Splitter.is_debris(self, raw: [u8]) -> Bool {
+  recovery = @recovery else return false
+  width = @row.fields.size
+  if width != @columns and width != @latest_columns { return true }
+  recovery.awaits_closing_quote and @row.has_closing_quote_alone(raw, @syntax.quoting)
+}
+
+fn Splitter.set_row_aside(edit self, size: Size) {
+  is_closed = @row.has_closing_quote_alone(@buffer[@start + @set_aside..], @syntax.quoting)
+  if @row.fault is some(fault) {
+    @recovery = Recovery { reason: reason_for(fault), awaits_closing_quote: not is_closed }
+  } else if edit @recovery is some(recovery) {
+    // A field closes only once. Otherwise a column of sizes, such as 5", would never recover.
+    if is_closed { recovery.awaits_closing_quote = false }
+  }
+
+  @set_aside += size
   @row.restart()
 }
 
@@ -113,13 +172,18 @@ table reason_for(fault: quotes.Fault) -> Reason {
   :text_after_quote => :text_after_quote
 }
 
-fn Splitter.reject(edit self, size: Size, reason: Reason) {
+// Makes what has been set aside the current item.
+fn Splitter.reject(edit self) {
+  edit recovery = @recovery else panic("bytes are only set aside during a recovery")
+  size = replace(edit @set_aside, 0)
   line_breaks = count_line_breaks(@buffer[@start..@start + size])
-  @current = Found { size, line_breaks, rejection: reason }
+  @current = Found { size, line_breaks, rejection: replace(edit recovery.reason, :continued) }
 }
 
 // Makes the row the current item.
 fn Splitter.accept(edit self, size: Size) {
+  @recovery = none
+  if @row.fields.size > 1 { @latest_columns = @row.fields.size }  // A blank line says nothing.
   if not @row.fields.any(field => field.is_quoted) {
     @current = Found { size, line_breaks: 1, rejection: none }
     return
@@ -143,7 +207,7 @@ fn count_line_breaks(raw: [u8]) -> Size {
   count
 }
 
-fn any_escapes(raw: [u8], fields: [Field], quoting: syntax.Quoting) -> Bool {
+fn any_escapes(raw: [u8], fields: [Field], quoting: Quoting) -> Bool {
   escape = quoting.escape else return false
   fields.any(field => field.is_quoted and raw[field.start..field.end].has(escape))
 }
@@ -151,7 +215,7 @@ fn any_escapes(raw: [u8], fields: [Field], quoting: syntax.Quoting) -> Bool {
 fn unescape_all(
   raw: [u8],
   fields: [Field],
-  quoting: syntax.Quoting,
+  quoting: Quoting,
   edit text: List<u8>,
   edit values: List<Field>,
 ) {

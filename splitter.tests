@@ -8,8 +8,9 @@ fn drain(edit splitter: Splitter, edit items: List<Kept>) {
   }
 }
 
+// Splits a file whose rows should have two fields.
 fn split(file: [u8], rules: Syntax = commas, chunk_sizes: [u8] = []) -> List<Kept> {
-  var splitter = Splitter(rules, []), items = List<Kept>()
+  var splitter = Splitter(rules, 2, []), items = List<Kept>()
   for chunk in chunks_of(file, chunk_sizes) {
     splitter.push(chunk)
     drain(edit splitter, edit items)
@@ -37,7 +38,7 @@ test "an item says where it begins" {
 }
 
 test "a record is delivered as soon as its line break has arrived" {
-  var splitter = Splitter(commas, [])
+  var splitter = Splitter(commas, 2, [])
   splitter.push("a,b")
   expect not splitter.advance() and splitter.item() is none
   splitter.push("\nc")
@@ -46,10 +47,63 @@ test "a record is delivered as soon as its line break has arrived" {
 }
 
 test "delivered bytes aren't kept" {
-  var splitter = Splitter(commas, []), items = List<Kept>()
+  var splitter = Splitter(commas, 2, []), items = List<Kept>()
   for _ in 0..1000 {
     splitter.push("a,b\n1,")
     drain(edit splitter, edit items)
     expect splitter.buffer.size <= 16
   }
+}
+
+test "the rows that a stray quote swallowed are recovered" {
+  expect describe(split("1,\"x\n2,y\n3,\"z,\"\n")) == ["text_after_quote: 1,\"x\n", "2|y", "3|z,"]
+
+  items = describe(split("1,\"x\n" + "2,y\n".repeat(20)))
+  expect items == ["too_long: 1,\"x\n"] + List<Text>.filled(20, "2|y")
+}
+
+test "the rest of a broken field is set aside with it" {
+  expect describe(split("1,\"one\ntwo\n\na, b, c\n2,y\n3\n"))
+    == ["never_closed: 1,\"one\ntwo\n\na, b, c\n", "2|y", "3"]
+  expect describe(split("1,\"one\ntwo")) == ["never_closed: 1,\"one\ntwo"]
+}
+
+test "a broken field's last line isn't a row, even if it's as wide as one" {
+  expect describe(split("1,\"a \"b\" c\nd, e\"\n2,y\n"))
+    == ["text_after_quote: 1,\"a \"b\" c\nd, e\"\n", "2|y"]
+}
+
+test "a column of inches doesn't stop a recovery" {
+  expect describe(split("\"a \"b\" c\",4\"\nd,5\"\n"))
+    == ["text_after_quote: \"a \"b\" c\",4\"\n", `d|5"`]
+  expect describe(split("\"a\"b,4\nc,5\"\nd,6\"\n"))
+    == ["text_after_quote: \"a\"b,4\nc,5\"\n", `d|6"`]
+}
+
+test "a recovery follows a file whose rows have changed width" {
+  expect describe(split("1,2,3\n\n4,\"5,6\n7,8,9\n"))
+    == ["1|2|3", "", "never_closed: 4,\"5,6\n", "7|8|9"]
+}
+
+test "each damaged row begins a stretch of its own" {
+  expect describe(split("1,\"x\n2,\"y\n3,z\n"))
+    == ["text_after_quote: 1,\"x\n", "never_closed: 2,\"y\n", "3|z"]
+}
+
+test "a recovery never resumes inside a properly quoted field" {
+  expect describe(split("\"x,\"a\nb,c\nd\"\n\"e\nf,g\nh\"\n2,y\n"))
+    == ["text_after_quote: \"x,\"a\nb,c\nd\"\n\"e\nf,g\nh\"\n", "2|y"]
+}
+
+test "a field that's far over the limit is set aside in pieces" {
+  line = "nineteen characters\n"
+  items = split("1,\"" + line.repeat(5) + "\"\n2,y\n")
+  expect describe(items) == [
+    "too_long: 1,\"" + line.repeat(2),
+    "continued: " + line.repeat(2),
+    "continued: " + line,
+    "never_closed: \"\n",
+    "2|y",
+  ]
+  expect items.map(item => item.line) == [1, 3, 5, 6, 7]
 }
