@@ -1,0 +1,98 @@
+// Measures how consistent a sample's rows are under one syntax.
+
+import ./rows { Row }
+import ./syntax { Syntax }
+
+// The opening of a file. The rows that begin in its first `size` bytes are scored, and the bytes
+// after those are there to finish them. `is_last` says that no more will be given.
+pub data Sample { bytes: [u8], size: Size, is_last: Bool }
+
+// Blank lines aren't counted anywhere.
+pub data Score {
+  syntax: Syntax,
+  // From 0 to 100.
+  points: F64 = 0.0,
+  // The number of fields that earned the points, and the share of the rows that have it.
+  columns: Size = 1,
+  consistency: F64 = 0.0,
+  rows: Size = 0,
+  damaged_rows: Size = 0,
+  // The undamaged rows that have a properly quoted field.
+  quoted_rows: Size = 0,
+}
+
+// The first row is usually a header, whose names are free of the data's decimal commas and lists.
+// It's worth more than tidiness, so that a column of values such as a;b can't outvote it.
+const consistency_points = 60.0
+const first_row_points = 25.0
+const tidiness_points = 15.0
+
+type Tally { rows: Size = 0, tidy_rows: Size = 0 }
+
+// Returns none if one of the sample's rows needs more bytes.
+pub fn score(sample: Sample, syntax: Syntax) -> Score? {
+  var found = Score { syntax }, by_width = Map<Size, Tally>(), row = Row(), at: Size = 0
+  while at < min(sample.size, sample.bytes.size) {
+    input = sample.bytes[at..]
+    at += try row.scan(input, sample.is_last, syntax)
+    if not is_blank(row) {
+      found.rows += 1
+      found.damaged_rows += Int(row.fault is not none)
+      found.quoted_rows += Int(row.fault is none and row.fields.any(field => field.is_quoted))
+      edit tally = by_width.get_or_insert(row.fields.size, Tally {})
+      tally.rows += 1
+      tally.tidy_rows += Int(is_tidy(row, input))
+    }
+
+    row.restart()
+  }
+
+  award_points(edit found, by_width)
+  found
+}
+
+// Picks the width that earns the most. `by_width` begins with the first row's.
+fn award_points(edit found: Score, by_width: Map<Size, Tally>) {
+  first_width = by_width.keys().first() else return
+
+  // A separator that never appears makes rows that are perfectly consistent. So one column is only
+  // the answer if the first row and most of the others have no separator.
+  unsplit_rows = by_width.get(1)?.rows else 0
+  is_one_column = first_width == 1 and unsplit_rows * 2 > found.rows
+
+  for width, tally in by_width {
+    if (width == 1) != is_one_column { continue }
+    consistency = F64(tally.rows) / F64(found.rows)
+    tidiness = F64(tally.tidy_rows) / F64(found.rows)
+    bonus = if width == first_width { first_row_points } else { 0.0 }
+    points = consistency * consistency_points + tidiness * tidiness_points + bonus
+    if points > found.points {
+      found = Score { ..found, points, columns: width, consistency }
+    }
+  }
+}
+
+fn is_blank(row: Row) -> Bool {
+  row.fields is [field] and field.start == field.end and not field.is_quoted
+}
+
+// A row is tidy if it has no stray quote, and nothing that another syntax would explain better.
+fn is_tidy(row: Row, input: [u8]) -> Bool {
+  row.fault is none
+    and row.fields.all(field => field.is_quoted or is_plain_value(input[field.start..field.end]))
+}
+
+const semicolon_or_tab = ascii_set(";\t")
+
+fn is_plain_value(text: [u8]) -> Bool {
+  if text.first() == '"' or text.last() == '"' { return false }
+  if text.find_in(semicolon_or_tab) is not none { return false }
+
+  // A comma belongs in a value if it's a number's only one, or if it's followed by a space.
+  (before, rest) = text.cut(',')
+  after = rest else return true
+  if is_digit(before.last()) and is_digit(after.first()) { return not after.has(',') }
+  after.split(',').all(part => part.first() == ' ')
+}
+
+fn is_digit(byte: u8?) -> Bool { byte is some(b) and b.is_digit() }

@@ -1,0 +1,33 @@
+const commas = Syntax { separator: :comma, quoting: :double, max_field_size: 100 }
+
+fn whole(file: [u8]) -> Score {
+  score(Sample { bytes: file, size: file.size, is_last: true }, commas) else panic("it's all there")
+}
+
+test "rows of one width earn all the points" {
+  found = whole("a,b,c\n\n1,\"2\n2\",3\n")
+  expect found.points == 100.0 and found.columns == 3
+  expect found.rows == 2 and found.quoted_rows == 1 and found.damaged_rows == 0
+}
+
+test "a ragged row costs more than a damaged one, and a ragged first row costs most" {
+  expect whole("a,b\n1,\"2\n3,4\n5,6\n").points == 96.25
+  expect whole("a,b\n1\n3,4\n5,6\n").points == 81.25
+  expect whole("a\n1,2\n3,4\n5,6\n").points == 56.25
+}
+
+test "a file has one column if its first row and most others do" {
+  expect whole("name\nAnn\nDoe, Jo\n").columns == 1
+  expect whole("title\na,b\n").columns == 2
+  expect whole("a,b\n1\n2\n3\n").columns == 2
+  expect whole(each("", "\n\n")) == Score { syntax: commas }
+}
+
+test "a row that begins in the sample is read to its end, and later rows aren't read" {
+  expect score(Sample { bytes: "a,b\n1,\"2\n", size: 5, is_last: false }, commas) is none
+  found = score(Sample { bytes: "a,b\n1,\"2\n\"\nx\n\"", size: 5, is_last: false }, commas)
+  expect found?.rows == 2 and found?.points == 100.0
+}
+
+expect is_plain_value(each("", "it's", "1,50", "1.200,50 kr", "Doe, Jo, Dr"))
+expect not is_plain_value(each("a,b", "1,2,3", "a, b,c", "a,", "a;b", "a\tb", `"a`, `a"`))
