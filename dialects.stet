@@ -1,0 +1,55 @@
+// Chooses the dialect that suits a sample best.
+
+import ./scores { Sample, Score }
+import ./syntax { Quoting, Separator, Syntax }
+
+// `columns` is how many fields the sample's rows typically have. A record may have more or fewer.
+pub data Dialect { separator: Separator, quoting: Quoting, columns: Size }
+
+// Returns none if a row of the sample needs more bytes under any of the candidates.
+pub fn choose(sample: Sample, max_field_size: Size) -> Dialect? {
+  var best = try best_quoting(sample, :comma, max_field_size)
+  for separator in [Separator.semicolon, Separator.tab] {
+    rival = try best_quoting(sample, separator, max_field_size)
+    if rank(rival) > rank(best) { best = rival }
+  }
+
+  Dialect { separator: best.syntax.separator, quoting: best.syntax.quoting, columns: best.columns }
+}
+
+fn rank(score: Score) -> (Bool, F64, Size) { (score.columns > 1, score.points, score.columns) }
+
+// Double quotes are kept unless the sample speaks against them. A sample often has no quotes at
+// all, and any other choice would split the first quoted field that came after it.
+fn best_quoting(sample: Sample, separator: Separator, max_field_size: Size) -> Score? {
+  base = Syntax { separator, quoting: :double, max_field_size }
+  double = try best_escape(sample, base, :double_backslash)
+  single = try best_escape(sample, Syntax { ..base, quoting: :single }, :single_backslash)
+  if prefers_single_quotes(single, double) { return single }
+  if are_quotes_text(double) {
+    return scores.score(sample, Syntax { ..base, quoting: :unquoted })
+  }
+
+  double
+}
+
+// Backslashes are escapes only if that mends some rows.
+fn best_escape(sample: Sample, doubling: Syntax, quoting: Quoting) -> Score? {
+  doubled = try scores.score(sample, doubling)
+  if doubled.damaged_rows == 0 { return doubled }
+  escaped = try scores.score(sample, Syntax { ..doubling, quoting })
+  mends_rows = escaped.damaged_rows < doubled.damaged_rows and escaped.points > doubled.points
+  if mends_rows { escaped } else { doubled }
+}
+
+// Apostrophes pair up by chance, so single quotes have to mend some rows or be in most of them.
+fn prefers_single_quotes(single: Score, double: Score) -> Bool {
+  single.quoted_rows > max(double.quoted_rows, single.damaged_rows)
+    and single.points >= double.points
+    and (single.consistency > double.consistency or single.quoted_rows * 2 >= single.rows)
+}
+
+// A few quotes that never close are damage. Many of them, and none that do close, are just text.
+fn are_quotes_text(double: Score) -> Bool {
+  double.quoted_rows == 0 and double.damaged_rows >= 3 and double.damaged_rows * 4 > double.rows
+}

@@ -1,0 +1,67 @@
+// Describes the dialect of a whole file, given as its lines.
+fn guess(lines: [Str]) -> Text {
+  file = lines.join("\n")
+  sample = Sample { bytes: file.bytes, size: file.size, is_last: true }
+  dialect = choose(sample, 1000) else panic("it's all there")
+  "{dialect.separator.name} {dialect.quoting.name} {dialect.columns}"
+}
+
+test "each separator is found" {
+  expect guess(["a,b,c", "1,2,3"]) == "comma double 3"
+  expect guess(["a;b", "1;2"]) == "semicolon double 2"
+  expect guess(["a\tb", "1\t"]) == "tab double 2"
+  expect guess([]) == "comma double 1"
+}
+
+test "commas in values don't outvote the real separator" {
+  expect guess(["1,5;2,5", "3,5;4,5"]) == "semicolon double 2"
+  expect guess(["Doe, Jo\t5", "Roe, Al\t6"]) == "tab double 2"
+  expect guess(["id;price", `1;"1,50`, `2;"2,50`, "3;3,50", "4;4,50"]) == "semicolon double 2"
+}
+
+test "semicolons in values don't outvote commas" {
+  expect guess(["id,tags", "1,2;3;4", "5,6;7;8", "9,1;2;3"]) == "comma double 2"
+  expect guess(["1,x,a;b", "2,y,c;d"]) == "comma double 3"
+}
+
+test "separators and rows inside quotes aren't counted" {
+  expect guess([`x,"a;b;c"`, `y,"d;e;f"`]) == "comma double 2"
+  expect guess([`"a,b";1`, `"c,d";2`, `"e,f";3`]) == "semicolon double 2"
+  expect guess([`1;"a,b,c`, "d,e,f", "g,h,i", `j,k,l"`]) == "semicolon double 2"
+  expect guess([`"a,b"`, `"c,d"`, `"e,f"`]) == "comma double 1"
+}
+
+test "a title above the table doesn't hide it" {
+  expect guess(["Sales", "", "a;b", "1;2", "3;4"]) == "semicolon double 2"
+  expect guess(["Sales, May", "a;b", "1;2", "3;4"]) == "semicolon double 2"
+}
+
+test "a list with one column gets a separator that leaves its values alone" {
+  expect guess(["name", "Ann", "Doe, Jo", "Bo"]) == "semicolon double 1"
+}
+
+test "backslashes are escapes only where that mends rows" {
+  expect guess(["a,b", `1,"say \"hi\""`]) == "comma double_backslash 2"
+  expect guess(["a,b", `1,'it\'s, ok'`]) == "comma single_backslash 2"
+  expect guess(["a,b", `1,"C:\dir\"`, `2,"x`]) == "comma double 2"
+}
+
+test "single quotes are chosen if they mend rows or are in most" {
+  expect guess(["a,b", "1,'x,y'", "2,z", "3,z", "4,z"]) == "comma single 2"
+  expect guess(["'a';'b'", "'it''s';'x'"]) == "semicolon single 2"
+  expect guess(["'a,b'", "'c,d'"]) == "comma single 1"
+}
+
+test "apostrophes aren't mistaken for quotes" {
+  expect guess(["a,b", "1,'tis", "2,it's", "3,dogs'", "4,x", "5,y"]) == "comma double 2"
+  expect guess(["a,b", "1,'x'", "2,y", "3,z"]) == "comma double 2"
+  expect guess([`1,"['a','b','c']"`, `2,"['d','e','f']"`]) == "comma double 2"
+}
+
+test "quotes are text only if many are open and none is closed" {
+  loose = ["\"Hi\" she said\t1", "\"No\" he said\t2", "\"Oh\" I said\t3"]
+  expect guess(loose) == "tab unquoted 2"
+  expect guess(loose[..2]) == "tab double 2"
+  expect guess(loose + ["\"a\tb\"\t4"]) == "tab double 2"
+  expect guess(loose + List.filled(9, "x\t4")) == "tab double 2"
+}
