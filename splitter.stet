@@ -56,7 +56,7 @@ pub type Splitter {
   start: Size = 0,
   offset: Size = 0,
   line: Size = 1,
-  is_finished: Bool = false,
+  pub readonly is_finished: Bool = false,
   recovery: Recovery? = none,
   // How many bytes from `start` on have been set aside and not yet delivered. The row follows them.
   set_aside: Size = 0,

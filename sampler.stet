@@ -1,0 +1,53 @@
+// Holds a file's opening bytes until they settle its dialect.
+
+import ./dialects { Dialect }
+import ./scores { Sample }
+
+// The bounds are far beyond any machine's memory, and keep sums of sizes from overflowing.
+pub type SampleSize = Int where 1 <= it <= 1 << 48
+pub type FieldSize = Int where 0 <= it <= 1 << 48
+
+pub data Options {
+  // The rows that begin in this many bytes at the start of the file decide its dialect.
+  sample_size: SampleSize = 64 << 10,
+  // The most bytes that may be between a field's quotes. A quote that's open for longer is a stray.
+  max_field_size: FieldSize = 1 << 20,
+}
+
+// The dialect is chosen from a window on the file's opening. If that cuts one of the sample's rows
+// short, the window doubles. Its sizes come from the options alone, and never from the chunks'.
+pub type Sampler { pub readonly options: Options, pub readonly bytes: List<u8>, window: Size }
+
+pub fn Sampler.new(options: Options) -> Sampler {
+  Sampler { options, bytes: [], window: 2 * options.sample_size }
+}
+
+// Returns the dialect, once enough bytes have arrived.
+pub fn Sampler.push(edit self, chunk: [u8]) -> Dialect? {
+  @bytes.extend(chunk)
+  while @window <= @bytes.size {
+    if choose(@bytes[..@window], @window == largest_window(@options), @options) is some(dialect) {
+      return dialect
+    }
+
+    @window = min(2 * @window, largest_window(@options))
+  }
+
+  none
+}
+
+// Returns the dialect of a file that has ended inside the window.
+pub fn Sampler.finish(self) -> Dialect {
+  choose(@bytes, true, @options) else panic("every row ends where its file does")
+}
+
+// Gives up the bytes that it holds.
+pub fn Sampler.take_bytes(edit self) -> List<u8> { @bytes.take() }
+
+// This is enough to judge every quote that opens in the sample. A row that's still going is scored
+// as if the file ended here.
+fn largest_window(options: Options) -> Size { 2 * options.sample_size + options.max_field_size + 1 }
+
+fn choose(bytes: [u8], is_last: Bool, options: Options) -> Dialect? {
+  dialects.choose(Sample { bytes, size: options.sample_size, is_last }, options.max_field_size)
+}

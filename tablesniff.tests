@@ -1,0 +1,69 @@
+import ./helpers { Kept, chunks_of, describe, keep }
+
+fn drain(edit reader: Reader, edit items: List<Kept>) {
+  while reader.advance() {
+    items.push(keep(reader.item() else panic("there's an item")))
+  }
+}
+
+fn read_all(file: [u8], options: Options, chunk_sizes: [u8] = []) -> (Dialect, List<Kept>) {
+  var reader = Reader(options), items = List<Kept>()
+  for chunk in chunks_of(file, chunk_sizes) {
+    reader.push(chunk)
+    drain(edit reader, edit items)
+  }
+
+  reader.finish()
+  drain(edit reader, edit items)
+  (reader.dialect() else panic("a finished reader has a dialect"), items)
+}
+
+test "a small file is read under its own dialect" {
+  (dialect, items) = read_all("id;note\n1;\"a;\nb\"\n2;\"oops\n3;1,5\n", Options {})
+  expect dialect == Dialect { separator: :semicolon, quoting: :double, columns: 2 }
+  expect describe(items) == ["id|note", "1|a;\nb", "never_closed: 2;\"oops\n", "3|1,5"]
+}
+
+test "an empty file has no items" { expect read_all("", Options {}).1.is_empty() }
+
+test "nothing is delivered until the sample is in, and then records stream" {
+  var reader = Reader(Options { sample_size: 4 }), items = List<Kept>()
+  reader.push("a\tb\n1\t2")
+  expect reader.dialect() is none and not reader.advance() and reader.item() is none
+  reader.push("\n3")
+  expect reader.dialect()?.separator == :tab
+  drain(edit reader, edit items)
+  expect describe(items) == ["a|b", "1|2"]
+}
+
+test "rows after the sample don't change the dialect" {
+  file = "a;b\n" + "1,2,3\n".repeat(20)
+  expect read_all(file, Options { sample_size: 4 }).0.separator == :semicolon
+}
+
+test "a quoted field after a sample with no quotes stays whole" {
+  (_, items) = read_all("a,b\n1,2\n3,\"x,\ny\"\n", Options { sample_size: 4 })
+  expect describe(items) == ["a|b", "1|2", "3|x,\ny"]
+}
+
+test "the sample grows to take in a quoted field that's as long as the limit" {
+  value = "a,b,c\n".repeat(50)
+  options = Options { sample_size: each(3, 20), max_field_size: value.size }
+  expect describe(read_all("1;\"{value}\"\n2;x\n", options).1) == ["1|{value}", "2|x"]
+}
+
+test "a first row that outlasts the largest window is scored as far as it goes" {
+  var reader = Reader(Options { sample_size: 4, max_field_size: 4 })
+  reader.push("a;".repeat(7))
+  expect reader.dialect()?.separator == :semicolon
+}
+
+test "a chunk is refused after the end, and changes nothing" {
+  var reader = Reader(Options {}), items = List<Kept>()
+  reader.push("a,b")
+  reader.finish()
+  reader.finish()
+  expect reader.push("c") fails :already_finished
+  drain(edit reader, edit items)
+  expect describe(items) == ["a|b"]
+}
