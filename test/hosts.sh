@@ -15,3 +15,6 @@ build() {
 
 build reader_test
 dist/reader_test
+
+build import_table
+python3 hosts/cpp/import_table_test.py dist/import_table

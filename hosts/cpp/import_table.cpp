@@ -1,0 +1,120 @@
+// A small import job. It reads a table in any dialect, and writes its records to standard output
+// as ordinary CSV. The dialect and each rejected stretch are reported on standard error.
+//
+// It exits with 0 if every row was read, 1 if some were rejected, and 2 if it couldn't do its job.
+#include <cstdio>
+#include <string>
+#include <vector>
+
+#include "tablesniff.hpp"
+
+using namespace tablesniff;
+
+static const char *name(Separator separator) {
+  switch (separator) {
+    case Separator::comma: return "commas";
+    case Separator::semicolon: return "semicolons";
+    case Separator::tab: return "tabs";
+  }
+  throw std::logic_error("unknown separator");
+}
+
+static const char *name(Quoting quoting) {
+  switch (quoting) {
+    case Quoting::double_quotes: return "double quotes";
+    case Quoting::double_backslash: return "double quotes with backslashes";
+    case Quoting::single_quotes: return "single quotes";
+    case Quoting::single_backslash: return "single quotes with backslashes";
+    case Quoting::unquoted: return "no quotes";
+  }
+  throw std::logic_error("unknown quoting");
+}
+
+static const char *name(Reason reason) {
+  switch (reason) {
+    case Reason::never_closed: return "a quote never closes";
+    case Reason::too_long: return "a quote is open for longer than max_field_size";
+    case Reason::text_after_quote: return "a quote isn't closed at the end of a field";
+    case Reason::continued: return "the damage continues";
+  }
+  throw std::logic_error("unknown reason");
+}
+
+static void append_value(std::string_view value, bool is_quoted, std::string &out) {
+  bool needs_quotes = is_quoted;
+  for (char c : value) needs_quotes |= c == ',' || c == '"';
+  if (!needs_quotes) {
+    out += value;
+    return;
+  }
+
+  out += '"';
+  for (char c : value) out.append(c == '"' ? 2 : 1, c);
+  out += '"';
+}
+
+struct Totals {
+  long long records = 0;
+  long long rejected = 0;
+};
+
+static void drain(Reader &reader, Totals &totals) {
+  std::string out;
+  while (auto item = reader.next()) {
+    if (auto reason = item->rejection()) {
+      totals.rejected++;
+      std::fprintf(stderr, "line %lld: set aside %zu bytes at offset %lld: %s\n",
+                   (long long)item->line(), item->raw().size(), (long long)item->offset(),
+                   name(*reason));
+      continue;
+    }
+
+    totals.records++;
+    for (size_t i = 0; i < item->size(); i++) {
+      if (i > 0) out += ',';
+      append_value((*item)[i], item->is_quoted(i), out);
+    }
+    out += '\n';
+  }
+
+  if (std::fwrite(out.data(), 1, out.size(), stdout) != out.size() || std::fflush(stdout) != 0) {
+    throw std::runtime_error("can't write the records");
+  }
+}
+
+static int import(const char *path) {
+  std::unique_ptr<FILE, int (*)(FILE *)> file(std::fopen(path, "rb"), std::fclose);
+  if (!file) throw std::runtime_error("can't open the file");
+
+  Reader reader;
+  Totals totals;
+  std::vector<char> chunk(1 << 16);
+  while (size_t size = std::fread(chunk.data(), 1, chunk.size(), file.get())) {
+    reader.push({chunk.data(), size});
+    drain(reader, totals);
+  }
+  if (std::ferror(file.get())) throw std::runtime_error("can't read the file");
+
+  reader.finish();
+  drain(reader, totals);
+
+  const Dialect dialect = reader.dialect().value();
+  std::fprintf(stderr, "%s, %s, columns: %zu, records: %lld, rejected: %lld\n",
+               name(dialect.separator), name(dialect.quoting), dialect.columns, totals.records,
+               totals.rejected);
+  return totals.rejected > 0;
+}
+
+int main(int argc, char **argv) {
+  if (argc != 2) {
+    std::fputs("usage: import_table FILE\n", stderr);
+    return 2;
+  }
+
+  try {
+    return import(argv[1]);
+  } catch (const std::exception &error) {
+    std::fprintf(stderr, "%s: %s\n", argv[1], error.what());
+    return 2;
+  }
+}

@@ -1,0 +1,80 @@
+"""Runs import_table on files that Python's csv module wrote, and reads its output with the same."""
+import csv
+import io
+import itertools
+import pathlib
+import random
+import subprocess
+import sys
+import tempfile
+
+PROGRAM = sys.argv[1]
+QUOTINGS = [
+    dict(quotechar='"'),
+    dict(quotechar="'"),
+    dict(quotechar='"', doublequote=False, escapechar="\\", quoting=csv.QUOTE_ALL),
+    dict(quotechar='"', quoting=csv.QUOTE_ALL),
+]
+VALUES = ["", "Ann", "12", "1,50", "Doe, Jo", "a;b", "x\ty", "two\r\nlines", "it's", '5" nail', "Zoë"]
+
+
+def run(path):
+    done = subprocess.run([PROGRAM, path], capture_output=True)
+    return done.returncode, done.stdout.decode(), done.stderr.decode()
+
+
+def imported(text):
+    with tempfile.NamedTemporaryFile() as file:
+        file.write(text.encode())
+        file.flush()
+        code, out, log = run(file.name)
+    return code, list(csv.reader(io.StringIO(out, newline=""))), log
+
+
+def written(rows, **dialect):
+    text = io.StringIO()
+    csv.writer(text, **dialect).writerows(rows)
+    return text.getvalue()
+
+
+def test_the_readme_example():
+    assert run(pathlib.Path(__file__).with_name("orders.txt")) == (
+        1,
+        'id,item,price\n1,"Bolt; zinc","1,50"\n3,Washer,"0,05"\n4,"Pipe, 5"" long","12,00"\n',
+        "line 3: set aside 12 bytes at offset 34: a quote isn't closed at the end of a field\n"
+        "semicolons, double quotes, columns: 3, records: 4, rejected: 1\n",
+    )
+
+
+def test_a_file_that_cant_be_read():
+    assert run("no-such-file") == (2, "", "no-such-file: can't open the file\n")
+    assert run(".") == (2, "", ".: can't read the file\n")
+
+
+def test_tables_come_back_as_they_were_written(rng):
+    shapes = [(2, 40), (5, 20), (30, 10), (8, 5000)]
+    for delimiter, quoting, (width, height), has_header in itertools.product(
+        ",;\t", QUOTINGS, shapes, [True, False]
+    ):
+        rows = [[f"column {i}" for i in range(width)]] * has_header
+        rows += [rng.choices(VALUES, k=width) for _ in range(height)]
+        code, found, log = imported(written(rows, delimiter=delimiter, **quoting))
+        assert (code, found) == (0, rows), (delimiter, quoting, width, log)
+
+
+def test_only_the_rows_with_stray_quotes_are_lost(rng):
+    for delimiter, height in itertools.product(",;\t", [20, 300, 20000]):
+        rows = [["id", "name", "note"]]
+        rows += [[str(i), rng.choice(VALUES), rng.choice(VALUES)] for i in range(height)]
+        damaged = set(rng.sample(range(len(rows)), height // 10))
+        stray = delimiter.join(["0", '"stray', "x\n"])
+        lines = [stray if i in damaged else written([row], delimiter=delimiter) for i, row in enumerate(rows)]
+        code, found, log = imported("".join(lines))
+        assert (code, found) == (1, [row for i, row in enumerate(rows) if i not in damaged]), log
+        assert log.count("set aside") == len(damaged)
+
+
+test_the_readme_example()
+test_a_file_that_cant_be_read()
+test_tables_come_back_as_they_were_written(random.Random(1))
+test_only_the_rows_with_stray_quotes_are_lost(random.Random(2))
