@@ -48,8 +48,8 @@ fn find_quote_or_escape(text: [u8], quoting: Quoting) -> Size {
   }
 }
 
-// Appends the value of a properly quoted field, given the text between its quotes. A backslash
-// only escapes a quote or a backslash, so `C:\temp` keeps its own.
+// Appends a quoted field's value, given the text between its quotes. An escape only applies to a
+// quote or to itself, and is otherwise kept, so `C:\temp` has its backslash.
 pub fn unescape(text: [u8], quoting: Quoting, edit out: List<u8>) {
   var at = 0
   loop {
@@ -57,9 +57,10 @@ pub fn unescape(text: [u8], quoting: Quoting, edit out: List<u8>) {
     out.extend(text[at..end])
     if end == text.size { return }
 
-    escaped = text[end + 1]
-    if escaped != quoting.quote and escaped != quoting.escape { out.push(text[end]) }
-    out.push(escaped)
-    at = end + 2
+    next = text.get(end + 1)
+    is_escape = text[end] == quoting.escape and (next == quoting.quote or next == quoting.escape)
+    at = end + Int(is_escape)
+    out.push(text[at])
+    at += 1
   }
 }

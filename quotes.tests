@@ -51,3 +51,8 @@ test "escapes are taken out of a value" {
   expect value(`\"C:\temp\\\"`, :double_backslash) == `"C:\temp\"`
   expect value(`it\'s`, :single_backslash) == "it's"
 }
+
+test "an escape with nothing after it is kept" {
+  expect value(`"`, :double) == `"`
+  expect value(`a\`, :double_backslash) == `a\`
+}
