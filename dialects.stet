@@ -17,7 +17,10 @@ pub fn choose(sample: Sample, max_field_size: Size) -> Dialect? {
   Dialect { separator: best.syntax.separator, quoting: best.syntax.quoting, columns: best.columns }
 }
 
-fn rank(score: Score) -> (Bool, F64, Size) { (score.columns > 1, score.points, score.columns) }
+// A table beats a single column. Between equal scores, the usual quoting is the likelier.
+fn rank(score: Score) -> (Bool, F64, Bool, Size) {
+  (score.columns > 1, score.points, score.syntax.quoting == :double, score.columns)
+}
 
 // Double quotes are kept unless the sample speaks against them. A sample often has no quotes at
 // all, and any other choice would split the first quoted field that came after it.

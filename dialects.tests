@@ -65,3 +65,10 @@ test "quotes are text only if many are open and none is closed" {
   expect guess(loose + ["\"a\tb\"\t4"]) == "tab double 2"
   expect guess(loose + List.filled(9, "x\t4")) == "tab double 2"
 }
+
+test "a tie goes to the usual quoting" {
+  // With commas and backslashes, this is a tidy first row of three fields too.
+  bytes = "\"a\\\"\",,\"\"\nb\";\"c\"\n".bytes
+  expect choose(Sample { bytes, size: 1, is_last: true }, 1000)
+    == Dialect { separator: :semicolon, quoting: :double, columns: 2 }
+}
