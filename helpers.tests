@@ -1,5 +1,6 @@
 // What several modules' tests share.
 
+import random
 import ./splitter { Item, Reason }
 
 // An item that outlives its reader.
@@ -29,4 +30,42 @@ pub fn chunks_of(file: [u8], sizes: [u8]) -> List<List<u8>> {
 
   chunks.push(copy file[at..])
   chunks
+}
+
+// Makes up a file that's dense with the bytes that matter. Plain random bytes would seldom close a
+// quote.
+pub fn noisy_file(edit rng: random.Rng) -> List<u8> {
+  pieces = [
+    "a",
+    "bc",
+    ",",
+    ",",
+    ";",
+    "\t",
+    "\n",
+    "\n",
+    "\r",
+    "\r\n",
+    `"`,
+    `,"`,
+    `",`,
+    "\"\n",
+    `""`,
+    "'",
+    ",'",
+    "',",
+    "\\",
+    "\u{FEFF}",
+    "1,2\n",
+    "1;2;3\n",
+    "a long run of plain text",
+  ]
+
+  var file = List<u8>()
+  for _ in 0..rng.below(60) { file.extend(pieces[rng.below(pieces.size)]) }
+  file
+}
+
+pub fn chunk_sizes(edit rng: random.Rng) -> List<u8> {
+  List.filled_by(rng.below(100), _ => u8(rng.below(8)))
 }

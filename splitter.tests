@@ -1,4 +1,6 @@
+import random
 import ./helpers { Kept, chunks_of, describe, keep }
+import ./model
 
 const commas = Syntax { separator: :comma, quoting: :double, max_field_size: 32 }
 
@@ -106,4 +108,27 @@ test "a field that's far over the limit is set aside in pieces" {
     "2|y",
   ]
   expect items.map(item => item.line) == [1, 3, 5, 6, 7]
+}
+
+test "any file in any chunks is split as the plain reader splits it" (seed: u64) {
+  var rng = random.new(seed)
+  for quoting in Quoting.all {
+    file = helpers.noisy_file(edit rng)
+    separator = syntax.Separator.all[rng.below(3)]
+    limit = rng.below(40)
+    rules = model.Rules {
+      separator: separator.byte,
+      quote: quoting.quote,
+      escape: quoting.escape,
+      limit,
+      columns: 2,
+    }
+
+    items = split(
+      file,
+      Syntax { separator, quoting, max_field_size: limit },
+      helpers.chunk_sizes(edit rng),
+    )
+    expect items == model.read_plainly(file, rules)
+  }
 }

@@ -1,3 +1,4 @@
+import random
 import ./helpers { Kept, chunks_of, describe, keep }
 
 fn drain(edit reader: Reader, edit items: List<Kept>) {
@@ -66,4 +67,48 @@ test "a chunk is refused after the end, and changes nothing" {
   expect reader.push("c") fails :already_finished
   drain(edit reader, edit items)
   expect describe(items) == ["a|b"]
+}
+
+test "chunk sizes change neither the dialect nor the items, and no byte is lost" (seed: u64) {
+  var rng = random.new(seed)
+  file = helpers.noisy_file(edit rng)
+  options = Options { sample_size: 1 + rng.below(40), max_field_size: rng.below(60) }
+  whole = read_all(file, options)
+  expect read_all(file, options, helpers.chunk_sizes(edit rng)) == whole
+  expect read_all(file, options, List.filled(file.size, u8(1))) == whole
+  expect whole.1.flat_map(item => item.raw) == file
+}
+
+test "a reader may be drained late or in part" (seed: u64) {
+  var rng = random.new(seed)
+  file = helpers.noisy_file(edit rng)
+  options = Options { sample_size: 4, max_field_size: 20 }
+
+  var reader = Reader(options), items = List<Kept>()
+  for chunk in chunks_of(file, helpers.chunk_sizes(edit rng)) {
+    has_item = rng.below(3) == 0 and reader.advance()
+    reader.push(chunk)
+    if has_item { items.push(keep(try reader.item())) }
+  }
+
+  reader.finish()
+  drain(edit reader, edit items)
+  expect items == read_all(file, options).1
+}
+
+test "any values that are written in double quotes are read back" (seed: u64) {
+  var rng = random.new(seed)
+  separator = [",", ";", "\t"][rng.below(3)]
+  width = 2 + rng.below(3)
+  rows =
+    List.filled_by(1 + rng.below(4), _ => List.filled_by(width, _ => helpers.noisy_file(edit rng)))
+
+  var file = List<u8>()
+  for row in rows {
+    file.extend(row.map(value => concat([`"`, value.replace(`"`, `""`), `"`])).join(separator))
+    file.extend(["\n", "\r\n", "\r"][rng.below(3)])
+  }
+
+  (_, items) = read_all(file, Options { sample_size: 1 + rng.below(2000) })
+  expect items.map(item => item.values) == rows
 }

@@ -1,0 +1,86 @@
+// A slow, plain reader of a whole file, written from README.md's words. It calls none of the
+// library's code, so that a slip in one shows as a difference from the other.
+
+import ./helpers { Kept }
+import ./splitter { Reason }
+
+pub data Rules { separator: u8, quote: u8?, escape: u8?, limit: Int, columns: Int }
+
+type Cell { value: List<u8>, end: Int, is_quoted: Bool, stray: Reason? = none }
+type Line { cells: List<Cell>, end: Int }
+
+fn ends_field(file: [u8], at: Int, rules: Rules) -> Bool {
+  at == file.size or [rules.separator, '\r', '\n'].has(file[at])
+}
+
+fn cell_at(file: [u8], start: Int, rules: Rules) -> Cell {
+  var end = start
+  while not ends_field(file, end, rules) { end += 1 }
+  plain = Cell { value: copy file[start..end], end, is_quoted: false }
+  if start == file.size or file[start] != rules.quote { return plain }
+
+  var value = List<u8>(), at = start + 1
+  while at < file.size and at - start - 1 <= rules.limit {
+    next = file.get(at + 1)
+    if file[at] == rules.escape and next is some(byte) and byte == rules.quote {
+      value.push(byte)
+      at += 2
+    } else if file[at] == rules.quote {
+      if ends_field(file, at + 1, rules) { return Cell { value, end: at + 1, is_quoted: true } }
+      return Cell { ..plain, stray: :text_after_quote }
+    } else {
+      value.push(file[at])
+      at += if file[at] == rules.escape and next == rules.escape { 2 } else { 1 }
+    }
+  }
+
+  Cell { ..plain, stray: if at - start - 1 > rules.limit { :too_long } else { :never_closed } }
+}
+
+fn line_at(file: [u8], start: Int, rules: Rules) -> Line {
+  var cells = List<Cell>(), at = if start == 0 and file.starts_with("\u{FEFF}") { 3 } else { start }
+  loop {
+    cell = cell_at(file, at, rules)
+    at = min(cell.end + 1, file.size)
+    cells.push(cell)
+    if file.get(cell.end) != rules.separator {
+      return Line { cells, end: if file[cell.end..].starts_with("\r\n") { at + 1 } else { at } }
+    }
+  }
+}
+
+pub fn read_plainly(file: [u8], rules: Rules) -> List<Kept> {
+  var items = List<Kept>(), start = 0, latest_width = rules.columns
+  var is_recovering = false, is_open = false
+  while start < file.size {
+    Line { cells, end } = line_at(file, start, rules)
+    line = file[..start].replace("\r\n", "\n").count(byte => byte == '\r' or byte == '\n') + 1
+    item = Kept { offset: start, line, raw: copy file[start..end], rejection: none, values: [] }
+    has_tail = cells.any(cell => {
+      not cell.is_quoted and cell.value.last() is some(last) and last == rules.quote
+    })
+
+    is_plausible = [rules.columns, latest_width].has(cells.size) and not (is_open and has_tail)
+    if cells.filter_map(cell => cell.stray).first() is some(reason) {
+      items.push(Kept { ..item, rejection: reason })
+      (is_recovering, is_open) = (true, not has_tail)
+    } else if is_recovering and not is_plausible {
+      edit stretch = items[items.size - 1]
+      if stretch.raw.size <= rules.limit {
+        stretch.raw.extend(item.raw)
+      } else {
+        items.push(Kept { ..item, rejection: :continued })
+      }
+
+      if has_tail { is_open = false }
+    } else {
+      items.push(Kept { ..item, values: cells.map(cell => cell.value) })
+      is_recovering = false
+      if cells.size > 1 { latest_width = cells.size }
+    }
+
+    start = end
+  }
+
+  items
+}
