@@ -18,3 +18,6 @@ dist/reader_test
 
 build import_table
 python3 hosts/cpp/import_table_test.py dist/import_table
+
+build load_test
+timeout 120 dist/load_test
