@@ -1,5 +1,6 @@
 // Follows an opening quote to its closing one, or finds that it's a stray.
 
+import ./grammar { closing_quote, is_properly_quoted, may_become, opens_quote }
 import ./syntax { Quoting, Syntax }
 
 // Why a quote at the start of a field doesn't open a properly quoted field.
@@ -13,9 +14,43 @@ pub type Verdict = closed(Size) | stray(Fault) | undecided(Size)
 pub fn judge(input: [u8], open: Size, resume: Size, is_last: Bool, syntax: Syntax) -> Verdict {
   require open < resume <= input.size
 
+  claim if result is :closed(close) { resume <= close < input.size }
+  claim if result is :undecided(at) { resume <= at <= input.size and not is_last }
+  claim terminates
+
+  // **Whole fields.** However the file goes on, the verdict is the one that all of it would get.
+  claim every file: [u8] {
+    if may_become(input, is_last, file) and is_searched(file, open, resume, syntax) {
+      match result {
+        :closed(close) => is_properly_quoted(file, open, syntax)
+          and close == closing_quote(file, open + 1, syntax.quoting)
+        :stray(_) => not is_properly_quoted(file, open, syntax)
+        :undecided(at) => is_searched(file, open, at, syntax)
+      }
+    }
+  }
+
   var at = resume
   loop {
+    invariant resume <= at <= input.size
+    invariant every file: [u8] {
+      if may_become(input, is_last, file) {
+        closing_quote(file, at, syntax.quoting) == closing_quote(file, resume, syntax.quoting)
+      }
+    }
+
+    decreases input.size - at
+
+    spec from = at
     at += find_quote_or_escape(input[at..], syntax.quoting)
+    prove every file: [u8] {
+      if may_become(input, is_last, file) {
+        closing_quote(file, at, syntax.quoting) == closing_quote(file, from, syntax.quoting)
+      }
+    } by {
+      skips_text(file, from, at, syntax.quoting)
+    }
+
     if at - open - 1 > syntax.max_field_size { return :stray(:too_long) }
 
     // What a quote or an escape means depends on the byte after it.
@@ -35,10 +70,31 @@ pub fn judge(input: [u8], open: Size, resume: Size, is_last: Bool, syntax: Synta
   }
 }
 
+// Says whether a quote opens at `open`, and the search for its closing one can resume at `at`.
+pub spec fn is_searched(file: [u8], open: Int, at: Int, syntax: Syntax) -> Bool {
+  opens_quote(file, open, syntax)
+    and closing_quote(file, at, syntax.quoting) == closing_quote(file, open + 1, syntax.quoting)
+}
+
+proof fn skips_text(file: [u8], from: Int, to: Int, quoting: Quoting) {
+  require 0 <= from <= to <= file.size
+  require every i in from..to { file[i] != quoting.quote and file[i] != quoting.escape }
+  claim closing_quote(file, from, quoting) == closing_quote(file, to, quoting)
+  decreases to - from
+
+  if from < to { skips_text(file, from + 1, to, quoting) }
+}
+
 const double_or_backslash = ascii_set("\"\\")
 const single_or_backslash = ascii_set("'\\")
 
 fn find_quote_or_escape(text: [u8], quoting: Quoting) -> Size {
+  claim result <= text.size
+  claim every i in 0..result { text[i] != quoting.quote and text[i] != quoting.escape }
+  claim if result < text.size {
+    text[result] == quoting.quote or text[result] == quoting.escape
+  }
+
   match quoting {
     :double => text.find_or_end('"')
     :double_backslash => text.find_in_or_end(double_or_backslash)
