@@ -39,3 +39,79 @@ pub spec fn is_properly_quoted(file: [u8], start: Int, syntax: Syntax) -> Bool {
     and close - start - 1 <= syntax.max_field_size
     and can_end_field(file, close + 1, syntax)
 }
+
+pub spec fn next_delimiter(file: [u8], at: Int, syntax: Syntax) -> Int {
+  claim min(at, file.size) <= result <= file.size
+  decreases file.size - at
+
+  if at >= file.size { return file.size }
+  if can_end_field(file, at, syntax) { at } else { next_delimiter(file, at + 1, syntax) }
+}
+
+// A properly quoted field runs to its closing quote, whatever it holds. Any other field stops at
+// the first separator or line break.
+pub spec fn field_end(file: [u8], start: Int, syntax: Syntax) -> Int {
+  claim min(start, file.size) <= result <= file.size
+
+  if is_properly_quoted(file, start, syntax) {
+    closing_quote(file, start + 1, syntax.quoting) + 1
+  } else {
+    next_delimiter(file, start, syntax)
+  }
+}
+
+pub spec fn is_separator(file: [u8], at: Int, syntax: Syntax) -> Bool {
+  0 <= at < file.size and file[at] == syntax.separator.byte
+}
+
+// Where the last field of a row ends, given the start of any of its fields.
+pub spec fn last_field_end(file: [u8], start: Int, syntax: Syntax) -> Int {
+  claim min(start, file.size) <= result <= file.size
+  decreases file.size - start
+
+  end = field_end(file, start, syntax)
+  if is_separator(file, end, syntax) { last_field_end(file, end + 1, syntax) } else { end }
+}
+
+// Says whether the field at `start`, or a later one in its row, begins with a stray quote.
+pub spec fn has_stray_quote(file: [u8], start: Int, syntax: Syntax) -> Bool {
+  decreases file.size - start
+
+  if opens_quote(file, start, syntax) and not is_properly_quoted(file, start, syntax) {
+    return true
+  }
+
+  end = field_end(file, start, syntax)
+  is_separator(file, end, syntax) and has_stray_quote(file, end + 1, syntax)
+}
+
+// From here on, `rest` is the file from some row's first byte, and `is_first` says that it's all
+// of the file. Only then can it begin with a byte order mark.
+pub spec fn first_field_start(rest: [u8], is_first: Bool) -> Int {
+  has_mark = rest.size >= 3 and rest[0] == 0xEF and rest[1] == 0xBB and rest[2] == 0xBF
+  if is_first and has_mark { 3 } else { 0 }
+}
+
+pub spec fn after_line_break(file: [u8], at: Int) -> Int {
+  if not 0 <= at < file.size { return at }
+  if file[at] == '\r' and at + 1 < file.size and file[at + 1] == '\n' { at + 2 } else { at + 1 }
+}
+
+pub spec fn is_damaged(rest: [u8], is_first: Bool, syntax: Syntax) -> Bool {
+  has_stray_quote(rest, first_field_start(rest, is_first), syntax)
+}
+
+pub spec fn row_size(rest: [u8], is_first: Bool, syntax: Syntax) -> Int {
+  after_line_break(rest, last_field_end(rest, first_field_start(rest, is_first), syntax))
+}
+
+// Says whether the first `size` bytes of `rest` are a whole number of rows.
+pub spec fn are_whole_rows(rest: [u8], size: Int, is_first: Bool, syntax: Syntax) -> Bool {
+  decreases size
+
+  size == 0
+    or (size <= rest.size and any before in 0..size {
+      are_whole_rows(rest, before, is_first, syntax)
+        and size == before + row_size(rest[before..], is_first and before == 0, syntax)
+    })
+}

@@ -1,10 +1,40 @@
 // Splits one row into fields, as its bytes arrive.
 
+part proofs/rows
+
+import ./grammar { may_become }
 import ./quotes { Fault }
 import ./syntax { Quoting, Separator, Syntax }
 
 // Where a field's text is, leaving out its quotes.
 pub data Field { start: Size, end: Size, is_quoted: Bool }
+
+// Where the field is as it's written, with its quotes.
+pub spec fn Field.written_start(self) -> Int { @start - Int(@is_quoted) }
+pub spec fn Field.written_end(self) -> Int { @end + Int(@is_quoted) }
+
+// Says whether these are the fields that a row begins with, each just as the grammar has it.
+spec fn are_first_fields(fields: [Field], rest: [u8], is_first: Bool, syntax: Syntax) -> Bool {
+  are_whole = every field in fields {
+    field.is_quoted == grammar.is_properly_quoted(rest, field.written_start(), syntax)
+      and field.written_end() == grammar.field_end(rest, field.written_start(), syntax)
+  }
+
+  are_adjacent = every i in 1..fields.size {
+    grammar.is_separator(rest, fields[i - 1].written_end(), syntax)
+      and fields[i].written_start() == fields[i - 1].written_end() + 1
+  }
+
+  are_whole
+    and are_adjacent
+    and (fields.size == 0 or fields[0].written_start() == grammar.first_field_start(rest, is_first))
+}
+
+pub spec fn are_all_fields(fields: [Field], rest: [u8], is_first: Bool, syntax: Syntax) -> Bool {
+  are_first_fields(fields, rest, is_first, syntax)
+    and fields.size > 0
+    and not grammar.is_separator(rest, fields[fields.size - 1].written_end(), syntax)
+}
 
 // What the scan is in the middle of.
 type Stage = file_start | field_start | quoted | unquoted | row_end
@@ -17,6 +47,14 @@ pub type Row {
   stage: Stage = :file_start,
   field_start: Size = 0,
   at: Size = 0,
+  pub readonly is_first: ProofOnly<Bool> = proof_only(true),
+}
+
+// Says whether this is the whole of the row that `rest` begins with, and it's `size` bytes long.
+pub spec fn Row.is_row_of(self, rest: [u8], size: Int, syntax: Syntax) -> Bool {
+  size == grammar.row_size(rest, @is_first, syntax)
+    and are_all_fields(@fields, rest, @is_first, syntax)
+    and (@fault is not none) == grammar.is_damaged(rest, @is_first, syntax)
 }
 
 // Returns a Row that's ready for the first row of a file.
@@ -29,6 +67,7 @@ pub fn Row.restart(edit self) {
   @stage = :field_start
   @field_start = 0
   @at = 0
+  @is_first = proof_only(false)
 }
 
 const byte_order_mark: [u8; 3] = [0xEF, 0xBB, 0xBF]
@@ -39,7 +78,33 @@ const byte_order_mark: [u8; 3] = [0xEF, 0xBB, 0xBF]
 // A stray quote is noted and then read as an ordinary byte. So a damaged row ends at its own line
 // break, and its other quoted fields stay whole.
 pub fn Row.scan(edit self, input: [u8], is_last: Bool, syntax: Syntax) -> Size? {
+  proved require @fits(input.size)
+  claim @fits(input.size) and @is_first == old @is_first
+  claim if is_last { result is not none }
+  claim if result is some(size) { min(1, input.size) <= size <= input.size }
+  claim if result is some(size) {
+    every field in @fields { field.start <= field.end <= size }
+  }
+
+  claim terminates
+
+  // **Whole fields.** However the file goes on, this is the row that the grammar finds in it.
+  claim every rest: [u8] {
+    if may_become(input, is_last, rest) and (old self).agrees_with(rest, syntax) {
+      @agrees_with(rest, syntax) and if result is some(size) { @is_row_of(rest, size, syntax) }
+    }
+  }
+
   loop {
+    invariant @fits(input.size) and @is_first == old @is_first
+    invariant every rest: [u8] {
+      if may_become(input, is_last, rest) and (old self).agrees_with(rest, syntax) {
+        @agrees_with(rest, syntax)
+      }
+    }
+
+    decreases (Int(@stage is not :row_end), input.size - @field_start, 4 - Int(@stage))
+
     match @stage {
       :file_start => {
         if input.starts_with(byte_order_mark) {
@@ -72,7 +137,16 @@ pub fn Row.scan(edit self, input: [u8], is_last: Bool, syntax: Syntax) -> Size? 
         }
       }
       :unquoted => {
+        spec from = @at
         @at += find_delimiter(input[@at..], syntax.separator)
+        prove every rest: [u8] {
+          if may_become(input, is_last, rest) {
+            grammar.next_delimiter(rest, @at, syntax) == grammar.next_delimiter(rest, from, syntax)
+          }
+        } by {
+          skips_text(rest, from, @at, syntax)
+        }
+
         if @at == input.size and not is_last { return none }
         @fields.push(Field { start: @field_start, end: @at, is_quoted: false })
         @pass_delimiter(input, @at, syntax.separator)
@@ -103,6 +177,15 @@ const semicolon_or_break = ascii_set(";\r\n")
 const tab_or_break = ascii_set("\t\r\n")
 
 inline fn find_delimiter(text: [u8], separator: Separator) -> Size {
+  claim result <= text.size
+  claim every i in 0..result {
+    text[i] != separator.byte and text[i] != '\r' and text[i] != '\n'
+  }
+
+  claim if result < text.size {
+    text[result] == separator.byte or text[result] is '\r' | '\n'
+  }
+
   match separator {
     :comma => text.find_in_or_end(comma_or_break)
     :semicolon => text.find_in_or_end(semicolon_or_break)
@@ -112,11 +195,10 @@ inline fn find_delimiter(text: [u8], separator: Separator) -> Size {
 
 // A line break is LF, CR LF or CR, so a CR has to wait for the byte after it.
 fn end_of_line_break(input: [u8], at: Size, is_last: Bool) -> Size? {
-  if at == input.size { return at }
-  if input[at] == '\n' { return at + 1 }
+  if input.get(at) == '\n' { return at + 1 }
   if at + 1 < input.size {
     return at + if input[at + 1] == '\n' { 2 } else { 1 }
   }
 
-  if is_last { at + 1 } else { none }
+  if is_last { input.size } else { none }
 }

@@ -31,8 +31,14 @@ type Tally { rows: Size = 0, tidy_rows: Size = 0 }
 
 // Returns none if one of the sample's rows needs more bytes.
 pub fn score(sample: Sample, syntax: Syntax) -> Score? {
+  claim if sample.is_last { result is not none }
+  claim terminates
+
   var found = Score { syntax }, by_width = Map<Size, Tally>(), row = Row(), at: Size = 0
   while at < min(sample.size, sample.bytes.size) {
+    invariant row.fits(0)
+    decreases sample.bytes.size - at
+
     input = sample.bytes[at..]
     at += try row.scan(input, sample.is_last, syntax)
     if not is_blank(row) {

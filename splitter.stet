@@ -1,5 +1,8 @@
 // Cuts a stream whose syntax is known into records and rejected stretches.
 
+part proofs/splitter
+
+import ./grammar { may_become }
 import ./quotes
 import ./rows { Field, Row }
 import ./syntax { Quoting, Syntax }
@@ -47,7 +50,7 @@ type Recovery {
 }
 
 pub type Splitter {
-  syntax: Syntax,
+  pub readonly syntax: Syntax,
   // A plausible row has as many fields as the sample's rows or the latest record had.
   columns: Size,
   latest_columns: Size,
@@ -66,14 +69,20 @@ pub type Splitter {
   unescaped_text: List<u8> = [],
   unescaped_fields: List<Field> = [],
 }
+  claim @is_in_bounds()
+  claim if @is_in_bounds() { @is_row_right() }
+  claim if @is_in_bounds() { @is_front_right() }
 
 // Begins with the bytes that have already arrived.
 pub fn Splitter.new(syntax: Syntax, columns: Size, take opening: List<u8>) -> Splitter {
+  claim result.undelivered() == opening and result.item() is none
+
   Splitter { syntax, columns, latest_columns: columns, buffer: opening }
 }
 
 pub fn Splitter.push(edit self, chunk: [u8]) {
   require not @is_finished
+  claim @undelivered() == old @undelivered() + chunk
 
   // Waiting until half of the buffer is spent keeps the time that's spent moving bytes linear.
   if @start >= @buffer.size - @start {
@@ -88,8 +97,17 @@ pub fn Splitter.finish(edit self) { @is_finished = true }
 
 // Moves to the next item. Returns false if that takes more input, or if the file has ended.
 pub fn Splitter.advance(edit self) -> Bool {
+  claim result == (@current is not none)
+  claim @held() == old @undelivered()
+  claim if @is_finished and not result { @undelivered().size == 0 }
+  claim terminates
+
   @drop_current()
   loop {
+    invariant @current is none and @held() == old @undelivered()
+    invariant @is_in_bounds() and @is_row_right() and @is_front_right()
+    decreases @buffer.size - @start - @set_aside
+
     row_start = @start + @set_aside
     has_more = row_start < @buffer.size
 
@@ -154,6 +172,10 @@ fn Splitter.is_debris(self, raw: [u8]) -> Bool {
 }
 
 fn Splitter.set_row_aside(edit self, size: Size) {
+  proved require @current is none and @has_whole_row(size)
+  proved require @row.fault is not none or @set_aside > 0 or @recovery is not none
+  proved require @row.fault is none or @set_aside == 0
+
   is_closed = @row.has_closing_quote_alone(@buffer[@start + @set_aside..], @syntax.quoting)
   if @row.fault is some(fault) {
     @recovery = Recovery { reason: reason_for(fault), awaits_closing_quote: not is_closed }
@@ -174,6 +196,8 @@ table reason_for(fault: quotes.Fault) -> Reason {
 
 // Makes what has been set aside the current item.
 fn Splitter.reject(edit self) {
+  proved require @current is none and @set_aside > 0
+
   edit recovery = @recovery else panic("bytes are only set aside during a recovery")
   size = replace(edit @set_aside, 0)
   line_breaks = count_line_breaks(@buffer[@start..@start + size])
@@ -182,6 +206,11 @@ fn Splitter.reject(edit self) {
 
 // Makes the row the current item.
 fn Splitter.accept(edit self, size: Size) {
+  proved require @current is none
+    and @set_aside == 0
+    and @row.fault is none
+    and @has_whole_row(size)
+
   @recovery = none
   if @row.fields.size > 1 { @latest_columns = @row.fields.size }  // A blank line says nothing.
   if not @row.fields.any(field => field.is_quoted) {

@@ -1,0 +1,63 @@
+// What's known of a row that's partly scanned.
+
+part of rows
+
+// Says whether every position is inside the first `size` bytes.
+pub spec fn Row.fits(self, size: Int) -> Bool {
+  @field_start <= size
+    and @at <= size
+    and (if @stage is :quoted { @field_start < @at })
+    and (if @stage is :unquoted { @field_start <= @at })
+    and (if @stage is :file_start { @field_start == 0 })
+    and (if @stage is :row_end { @field_start <= @at })
+    and every field in @fields {
+      field.start <= field.end <= if @stage is :row_end { @at } else { @field_start }
+    }
+}
+
+// Says whether the scan so far is what the grammar finds at the start of `rest`.
+pub spec fn Row.agrees_with(self, rest: [u8], syntax: Syntax) -> Bool {
+  if @stage is :file_start { return @is_first and @fields.size == 0 and @fault is none }
+
+  first_start = grammar.first_field_start(rest, @is_first)
+  last_end = grammar.last_field_end(rest, first_start, syntax)
+  may_find_stray = @stage is not :row_end and grammar.has_stray_quote(rest, @field_start, syntax)
+  if not are_first_fields(@fields, rest, @is_first, syntax) { return false }
+  if grammar.is_damaged(rest, @is_first, syntax) != (@fault is not none or may_find_stray) {
+    return false
+  }
+
+  if @stage is :row_end {
+    return @fields.size > 0
+      and @at == @fields[@fields.size - 1].written_end()
+      and @at == last_end
+      and grammar.can_end_field(rest, @at, syntax)
+      and not grammar.is_separator(rest, @at, syntax)
+  }
+
+  is_next_field = if @fields.size == 0 {
+    @field_start == first_start
+  } else {
+    @field_start == @fields[@fields.size - 1].written_end() + 1
+      and grammar.is_separator(rest, @field_start - 1, syntax)
+  }
+
+  is_next_field
+    and grammar.last_field_end(rest, @field_start, syntax) == last_end
+    and (if @stage is :quoted { quotes.is_searched(rest, @field_start, @at, syntax) })
+    and if @stage is :unquoted {
+      not grammar.is_properly_quoted(rest, @field_start, syntax)
+        and (@fault is not none or not grammar.opens_quote(rest, @field_start, syntax))
+        and grammar.next_delimiter(rest, @at, syntax)
+          == grammar.next_delimiter(rest, @field_start, syntax)
+    }
+}
+
+proof fn skips_text(file: [u8], from: Int, to: Int, syntax: Syntax) {
+  require 0 <= from <= to <= file.size
+  require every i in from..to { not grammar.can_end_field(file, i, syntax) }
+  claim grammar.next_delimiter(file, from, syntax) == grammar.next_delimiter(file, to, syntax)
+  decreases to - from
+
+  if from < to { skips_text(file, from + 1, to, syntax) }
+}

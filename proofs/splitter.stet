@@ -1,0 +1,63 @@
+// What holds of a Splitter between calls.
+
+part of splitter
+
+spec fn Splitter.current_size(self) -> Int {
+  if @current is some(found) { found.size } else { 0 }
+}
+
+// The bytes that the current item and all later ones are made from.
+spec fn Splitter.held(self) -> [u8] { @buffer[min(@start, @buffer.size)..] }
+
+// The bytes that have been pushed, and haven't been in an item yet.
+pub spec fn Splitter.undelivered(self) -> [u8] {
+  @buffer[min(@start + @current_size(), @buffer.size)..]
+}
+
+// How many bytes are in the stretch that's being gathered or delivered. The row comes next.
+spec fn Splitter.stretch_size(self) -> Int {
+  if @current is some(found) and found.rejection is not none { found.size } else { @set_aside }
+}
+
+spec fn Splitter.stretch_reason(self) -> Reason? {
+  if @current is some(found) { found.rejection } else { @recovery?.reason }
+}
+
+spec fn Splitter.is_in_bounds(self) -> Bool {
+  @start + @current_size() + @set_aside <= @buffer.size
+    and (if @current is some(found) { found.size > 0 and @set_aside == 0 })
+    and (if @set_aside > 0 { @recovery is not none })
+    and (if @set_aside == 0 and @recovery is some(recovery) { recovery.reason is :continued })
+    and @row.fits(@buffer.size - @start - @stretch_size())
+    and @row.is_first == (@offset + @stretch_size() == 0)
+}
+
+spec fn Splitter.row_input(self) -> [u8] { @buffer[min(@start + @stretch_size(), @buffer.size)..] }
+
+spec fn Splitter.is_row_right(self) -> Bool {
+  every rest: [u8] {
+    if may_become(@row_input(), @is_finished, rest) { @row.agrees_with(rest, @syntax) }
+  }
+}
+
+spec fn Splitter.has_whole_row(self, size: Int) -> Bool {
+  0 < size <= @row_input().size
+    and (every field in @row.fields { field.start <= field.end <= size })
+    and every rest: [u8] {
+      if may_become(@row_input(), @is_finished, rest) { @row.is_row_of(rest, size, @syntax) }
+    }
+}
+
+// The front of the buffer is a record, a stretch, or nothing yet.
+spec fn Splitter.is_front_right(self) -> Bool {
+  if @current is some(found) and found.rejection is none {
+    return @row.fault is none and @has_whole_row(found.size)
+  }
+
+  every rest: [u8] {
+    if may_become(@held(), @is_finished, rest) and @stretch_size() > 0 {
+      grammar.are_whole_rows(rest, @stretch_size(), @offset == 0, @syntax)
+        and (@stretch_reason() == :continued or grammar.is_damaged(rest, @offset == 0, @syntax))
+    }
+  }
+}
