@@ -60,6 +60,21 @@ pub spec fn field_end(file: [u8], start: Int, syntax: Syntax) -> Int {
   }
 }
 
+// The value of a quoted field, given the text between its quotes.
+pub spec fn unescaped(text: [u8], quoting: Quoting) -> [u8] {
+  decreases text.size
+
+  if text.size == 0 { return [] }
+  is_escape = text[0] == quoting.escape
+    and text.size > 1
+    and (text[1] == quoting.quote or text[1] == quoting.escape)
+  if is_escape {
+    [text[1]] + unescaped(text[2..], quoting)
+  } else {
+    [text[0]] + unescaped(text[1..], quoting)
+  }
+}
+
 pub spec fn is_separator(file: [u8], at: Int, syntax: Syntax) -> Bool {
   0 <= at < file.size and file[at] == syntax.separator.byte
 }

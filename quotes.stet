@@ -1,6 +1,6 @@
 // Follows an opening quote to its closing one, or finds that it's a stray.
 
-import ./grammar { closing_quote, is_properly_quoted, may_become, opens_quote }
+import ./grammar { closing_quote, is_properly_quoted, may_become, opens_quote, unescaped }
 import ./syntax { Quoting, Syntax }
 
 // Why a quote at the start of a field doesn't open a properly quoted field.
@@ -107,9 +107,17 @@ fn find_quote_or_escape(text: [u8], quoting: Quoting) -> Size {
 // Appends a quoted field's value, given the text between its quotes. An escape only applies to a
 // quote or to itself, and is otherwise kept, so `C:\temp` has its backslash.
 pub fn unescape(text: [u8], quoting: Quoting, edit out: List<u8>) {
+  claim out == old out + unescaped(text, quoting)
+  claim terminates
+
   var at = 0
   loop {
+    invariant 0 <= at <= text.size
+    invariant out + unescaped(text[at..], quoting) == old out + unescaped(text, quoting)
+    decreases text.size - at
+
     end = at + find_quote_or_escape(text[at..], quoting)
+    proof keeps_text(text[at..], end - at, quoting)
     out.extend(text[at..end])
     if end == text.size { return }
 
@@ -119,4 +127,13 @@ pub fn unescape(text: [u8], quoting: Quoting, edit out: List<u8>) {
     out.push(text[at])
     at += 1
   }
+}
+
+pub proof fn keeps_text(text: [u8], size: Int, quoting: Quoting) {
+  require 0 <= size <= text.size
+  require every i in 0..size { text[i] != quoting.escape }
+  claim unescaped(text, quoting) == text[..size] + unescaped(text[size..], quoting)
+  decreases size
+
+  if size > 0 { keeps_text(text[1..], size - 1, quoting) }
 }

@@ -39,6 +39,28 @@ pub fn Item.value(self, index: Size) -> [u8] {
   @text[field.start..field.end]
 }
 
+// Says whether `fields` and `text` hold the values of the fields that are `written` in `raw`.
+pub spec fn are_values_of(
+  fields: [Field],
+  text: [u8],
+  written: [Field],
+  raw: [u8],
+  quoting: Quoting,
+) -> Bool {
+  fields.size == written.size and every i, field in fields {
+    field.is_quoted == written[i].is_quoted
+      and field.start <= field.end <= text.size
+      and written[i].start <= written[i].end <= raw.size
+      and text[field.start..field.end] == value_of(written[i], raw, quoting)
+  }
+}
+
+spec fn value_of(field: Field, raw: [u8], quoting: Quoting) -> [u8] {
+  if not field.start <= field.end <= raw.size { return [] }
+  text = raw[field.start..field.end]
+  if field.is_quoted { grammar.unescaped(text, quoting) } else { text }
+}
+
 // What the Splitter has found at the front of its buffer.
 type Found { size: Size, line_breaks: Size, rejection: Reason?, has_escapes: Bool = false }
 
@@ -72,6 +94,7 @@ pub type Splitter {
   claim @is_in_bounds()
   claim if @is_in_bounds() { @is_row_right() }
   claim if @is_in_bounds() { @is_front_right() }
+  claim if @is_in_bounds() { @are_values_right() }
 
 // Begins with the bytes that have already arrived.
 pub fn Splitter.new(syntax: Syntax, columns: Size, take opening: List<u8>) -> Splitter {
@@ -237,6 +260,17 @@ fn count_line_breaks(raw: [u8]) -> Size {
 }
 
 fn any_escapes(raw: [u8], fields: [Field], quoting: Quoting) -> Bool {
+  proved require every field in fields { field.start <= field.end <= raw.size }
+  claim if not result { are_values_of(fields, raw, fields, raw, quoting) }
+
+  prove every field in fields {
+    if (every byte in raw[field.start..field.end] { byte != quoting.escape }) {
+      value_of(field, raw, quoting) == raw[field.start..field.end]
+    }
+  } by {
+    quotes.keeps_text(raw[field.start..field.end], field.end - field.start, quoting)
+  }
+
   escape = quoting.escape else return false
   fields.any(field => field.is_quoted and raw[field.start..field.end].has(escape))
 }
@@ -248,9 +282,13 @@ fn unescape_all(
   edit text: List<u8>,
   edit values: List<Field>,
 ) {
+  claim are_values_of(values, text, fields, raw, quoting)
+
   text.clear()
   values.clear()
-  for field in fields {
+  for index, field in fields {
+    invariant are_values_of(values, text, fields[..index], raw, quoting)
+
     start = text.size
     written = raw[field.start..field.end]
     if field.is_quoted {

@@ -61,3 +61,14 @@ spec fn Splitter.is_front_right(self) -> Bool {
     }
   }
 }
+
+spec fn Splitter.are_values_right(self) -> Bool {
+  found = @current else return true
+  if found.rejection is not none or found.size > @held().size { return true }
+  raw = @held()[..found.size]
+  if found.has_escapes {
+    are_values_of(@unescaped_fields, @unescaped_text, @row.fields, raw, @syntax.quoting)
+  } else {
+    are_values_of(@row.fields, raw, @row.fields, raw, @syntax.quoting)
+  }
+}
