@@ -17,6 +17,31 @@ pub data Options {
 // The dialect is chosen from a window on the file's opening. If that cuts one of the sample's rows
 // short, the window doubles. Its sizes come from the options alone, and never from the chunks'.
 pub type Sampler { pub readonly options: Options, pub readonly bytes: List<u8>, window: Size }
+  claim 0 < @window <= largest_window(@options)
+
+  // The smaller windows have been tried, and settled nothing.
+  claim every file: [u8] {
+    if @bytes.is_prefix_of(file) {
+      settle(file, @window, @options) == dialect_of(file, @options)
+    }
+  }
+
+// The dialect of a whole file. It isn't given any chunks, so it can't depend on them.
+pub spec fn dialect_of(file: [u8], options: Options) -> Dialect? {
+  settle(file, 2 * options.sample_size, options)
+}
+
+spec fn settle(file: [u8], window: Int, options: Options) -> Dialect? {
+  decreases file.size - window
+
+  if file.size > 1 << 48 { return none }  // No list in a running program is this long.
+  if not 0 < window <= file.size { return choose(file, true, options) }
+  if window >= largest_window(options) { return choose(file[..window], true, options) }
+  choose(file[..window], false, options)
+    else settle(file, min(2 * window, largest_window(options)), options)
+}
+
+pub spec fn Sampler.is_waiting(self) -> Bool { @bytes.size < @window }
 
 pub fn Sampler.new(options: Options) -> Sampler {
   Sampler { options, bytes: [], window: 2 * options.sample_size }
@@ -24,8 +49,25 @@ pub fn Sampler.new(options: Options) -> Sampler {
 
 // Returns the dialect, once enough bytes have arrived.
 pub fn Sampler.push(edit self, chunk: [u8]) -> Dialect? {
+  claim @bytes == old @bytes + chunk and @options == old @options
+  claim if result is none { @is_waiting() }
+  claim every file: [u8] {
+    if result is not none and @bytes.is_prefix_of(file) { result == dialect_of(file, @options) }
+  }
+
+  claim terminates
+
   @bytes.extend(chunk)
   while @window <= @bytes.size {
+    invariant 0 < @window <= largest_window(@options)
+    invariant every file: [u8] {
+      if @bytes.is_prefix_of(file) {
+        settle(file, @window, @options) == dialect_of(file, @options)
+      }
+    }
+
+    decreases largest_window(@options) - @window
+
     if choose(@bytes[..@window], @window == largest_window(@options), @options) is some(dialect) {
       return dialect
     }
@@ -38,16 +80,26 @@ pub fn Sampler.push(edit self, chunk: [u8]) -> Dialect? {
 
 // Returns the dialect of a file that has ended inside the window.
 pub fn Sampler.finish(self) -> Dialect {
+  proved require @is_waiting()
+  claim result == dialect_of(@bytes, @options)
+
   choose(@bytes, true, @options) else panic("every row ends where its file does")
 }
 
-// Gives up the bytes that it holds.
-pub fn Sampler.take_bytes(edit self) -> List<u8> { @bytes.take() }
+// Gives up the bytes that it holds, and starts again.
+pub fn Sampler.take_bytes(edit self) -> List<u8> {
+  @window = 2 * @options.sample_size
+  @bytes.take()
+}
 
 // This is enough to judge every quote that opens in the sample. A row that's still going is scored
 // as if the file ended here.
 fn largest_window(options: Options) -> Size { 2 * options.sample_size + options.max_field_size + 1 }
 
 fn choose(bytes: [u8], is_last: Bool, options: Options) -> Dialect? {
+  claim if is_last { result is not none }
+  claim never panics
+  claim terminates
+
   dialects.choose(Sample { bytes, size: options.sample_size, is_last }, options.max_field_size)
 }

@@ -37,6 +37,7 @@ pub fn score(sample: Sample, syntax: Syntax) -> Score? {
   var found = Score { syntax }, by_width = Map<Size, Tally>(), row = Row(), at: Size = 0
   while at < min(sample.size, sample.bytes.size) {
     invariant row.fits(0)
+    invariant every _, tally in by_width { tally.rows <= at and tally.tidy_rows <= at }
     decreases sample.bytes.size - at
 
     input = sample.bytes[at..]
@@ -84,6 +85,9 @@ fn is_blank(row: Row) -> Bool {
 
 // A row is tidy if it has no stray quote, and nothing that another syntax would explain better.
 fn is_tidy(row: Row, input: [u8]) -> Bool {
+  proved require every field in row.fields { field.start <= field.end <= input.size }
+  claim never panics
+
   row.fault is none
     and row.fields.all(field => field.is_quoted or is_plain_value(input[field.start..field.end]))
 }

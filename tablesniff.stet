@@ -1,7 +1,8 @@
 // Reads a delimited file that arrives in chunks, without being told its separator or quoting.
 
 import ./dialects
-import ./sampler { Sampler }
+import ./grammar { may_become }
+import ./sampler { Sampler, dialect_of }
 import ./splitter { Splitter }
 import ./syntax { Syntax }
 
@@ -16,28 +17,62 @@ type Stage = sampling(Sampler) | streaming(Dialect, Splitter)
 
 // Reads one file. Push each chunk, and call `finish` after the last. After each of those calls,
 // call `advance` and `item` for as long as `advance` returns true.
-pub type Reader { stage: Stage }
+pub type Reader {
+  stage: Stage,
+  options: ProofOnly<Options>,
+  pushed: ProofOnly<List<u8>> = proof_only([]),
+}
+  claim if @stage is :sampling(sampler) {
+    sampler.is_waiting() and sampler.bytes == @pushed and sampler.options == @options
+  }
+
+  // **Any chunks.** The dialect is the whole file's, however it's cut and however it goes on.
+  claim every file: [u8] {
+    if @dialect() is not none and may_become(@pushed, @is_finished(), file) {
+      @dialect() == dialect_of(file, @options)
+    }
+  }
+
+spec fn Reader.is_finished(self) -> Bool {
+  @stage is :streaming(_, splitter) and splitter.is_finished
+}
+
+// **Any chunks.** Two readers that are given the same file never disagree about its dialect.
+pub proof fn chunk_sizes_are_ignored(a: Reader, b: Reader, file: [u8]) {
+  require a.options == b.options
+  require may_become(a.pushed, a.is_finished(), file), may_become(b.pushed, b.is_finished(), file)
+  require a.dialect() is not none, b.dialect() is not none
+  claim a.dialect() == b.dialect()
+}
 
 export fn default_options() -> Options { Options {} }
 
-export fn Reader.new(options: Options) -> Reader { Reader { stage: :sampling(Sampler(options)) } }
+export fn Reader.new(options: Options) -> Reader {
+  claim result.options == options and result.pushed.size == 0 and not result.is_finished()
+
+  Reader { stage: :sampling(Sampler(options)), options: proof_only(options) }
+}
 
 // Copies in the file's next bytes, of which there may be any number.
 export fn Reader.push(edit self, chunk: [u8]) fails Misuse {
+  claim fails == old @is_finished()
+  claim if fails { identical(self, old self) } else { @pushed == old @pushed + chunk }
+
+  if @stage is :streaming(_, splitter) and splitter.is_finished { fail :already_finished }
+  @pushed = proof_only(@pushed + chunk)
   match edit @stage {
     :sampling(sampler) => {
       dialect = sampler.push(chunk) else return
       @stage = start_streaming(edit sampler, dialect)
     }
-    :streaming(_, splitter) => {
-      if splitter.is_finished { fail :already_finished }
-      splitter.push(chunk)
-    }
+    :streaming(_, splitter) => splitter.push(chunk)
   }
 }
 
 // Says that the file has ended. Calling it again does nothing.
 export fn Reader.finish(edit self) {
+  claim @is_finished() and @dialect() is not none
+
   if edit @stage is :sampling(sampler) { @stage = start_streaming(edit sampler, sampler.finish()) }
   if edit @stage is :streaming(_, splitter) { splitter.finish() }
 }
