@@ -39,8 +39,25 @@ pub fn Item.value(self, index: Size) -> [u8] {
   @text[field.start..field.end]
 }
 
+// Says whether the item is what the grammar finds at the start of `rest`. A record is one undamaged
+// row. A stretch is whole rows, of which the first is damaged unless it continues another stretch.
+pub spec fn Item.is_faithful_to(self, rest: [u8], syntax: Syntax) -> Bool {
+  is_first = @offset == 0
+  if @rejection is some(reason) {
+    return grammar.are_whole_rows(rest, @raw.size, is_first, syntax)
+      and (reason is :continued or grammar.is_damaged(rest, is_first, syntax))
+  }
+
+  @raw.size == grammar.row_size(rest, is_first, syntax)
+    and not grammar.is_damaged(rest, is_first, syntax)
+    and any written: [Field] {
+      rows.are_all_fields(written, rest, is_first, syntax)
+        and are_values_of(@fields, @text, written, @raw, syntax.quoting)
+    }
+}
+
 // Says whether `fields` and `text` hold the values of the fields that are `written` in `raw`.
-pub spec fn are_values_of(
+spec fn are_values_of(
   fields: [Field],
   text: [u8],
   written: [Field],
@@ -87,18 +104,20 @@ pub type Splitter {
   set_aside: Size = 0,
   row: Row = Row(),
   current: Found? = none,
+  pub readonly was_last_rejected: ProofOnly<Bool> = proof_only(false),
   // The values of the last record that had escapes. Other records lend their own bytes.
   unescaped_text: List<u8> = [],
   unescaped_fields: List<Field> = [],
 }
   claim @is_in_bounds()
+  claim if @recovery?.reason == :continued { @was_last_rejected }
   claim if @is_in_bounds() { @is_row_right() }
   claim if @is_in_bounds() { @is_front_right() }
   claim if @is_in_bounds() { @are_values_right() }
 
 // Begins with the bytes that have already arrived.
 pub fn Splitter.new(syntax: Syntax, columns: Size, take opening: List<u8>) -> Splitter {
-  claim result.undelivered() == opening and result.item() is none
+  claim result.undelivered() == opening and result.delivered_size() == 0
 
   Splitter { syntax, columns, latest_columns: columns, buffer: opening }
 }
@@ -106,6 +125,7 @@ pub fn Splitter.new(syntax: Syntax, columns: Size, take opening: List<u8>) -> Sp
 pub fn Splitter.push(edit self, chunk: [u8]) {
   require not @is_finished
   claim @undelivered() == old @undelivered() + chunk
+  claim @delivered_size() == old @delivered_size()
 
   // Waiting until half of the buffer is spent keeps the time that's spent moving bytes linear.
   if @start >= @buffer.size - @start {
@@ -121,13 +141,20 @@ pub fn Splitter.finish(edit self) { @is_finished = true }
 // Moves to the next item. Returns false if that takes more input, or if the file has ended.
 pub fn Splitter.advance(edit self) -> Bool {
   claim result == (@current is not none)
-  claim @held() == old @undelivered()
+  claim @held() == old @undelivered() and @offset == old @delivered_size()
+  claim if @current?.rejection == :continued { old @was_last_rejected }
+  claim @was_last_rejected
+    == if @current is some(found) { found.rejection is not none } else { old @was_last_rejected }
   claim if @is_finished and not result { @undelivered().size == 0 }
   claim terminates
 
   @drop_current()
   loop {
-    invariant @current is none and @held() == old @undelivered()
+    invariant @current is none
+      and @held() == old @undelivered()
+      and @offset == old @delivered_size()
+    invariant @was_last_rejected == old @was_last_rejected
+    invariant if @recovery?.reason == :continued { @was_last_rejected }
     invariant @is_in_bounds() and @is_row_right() and @is_front_right()
     decreases @buffer.size - @start - @set_aside
 
@@ -159,6 +186,22 @@ pub fn Splitter.advance(edit self) -> Bool {
 
 // Returns the item that `advance` last moved to, or none if it returned false.
 pub fn Splitter.item(self) -> Item? {
+  claim (result is none) == (@current is none)
+  claim if result is some(item) {
+    item.raw.size > 0
+      and item.raw + @undelivered() == @held()
+      and item.offset == @offset
+      and item.rejection == @current?.rejection
+  }
+
+  claim every rest: [u8] {
+    if result is some(item) and may_become(@held(), @is_finished, rest) {
+      item.is_faithful_to(rest, @syntax)
+    }
+  }
+
+  claim never panics
+
   found = try @current
   raw = @buffer[@start..@start + found.size]
   item = Item {
@@ -222,6 +265,7 @@ fn Splitter.reject(edit self) {
   proved require @current is none and @set_aside > 0
 
   edit recovery = @recovery else panic("bytes are only set aside during a recovery")
+  @was_last_rejected = proof_only(true)
   size = replace(edit @set_aside, 0)
   line_breaks = count_line_breaks(@buffer[@start..@start + size])
   @current = Found { size, line_breaks, rejection: replace(edit recovery.reason, :continued) }
@@ -235,6 +279,7 @@ fn Splitter.accept(edit self, size: Size) {
     and @has_whole_row(size)
 
   @recovery = none
+  @was_last_rejected = proof_only(false)
   if @row.fields.size > 1 { @latest_columns = @row.fields.size }  // A blank line says nothing.
   if not @row.fields.any(field => field.is_quoted) {
     @current = Found { size, line_breaks: 1, rejection: none }

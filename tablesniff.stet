@@ -26,6 +26,12 @@ pub type Reader {
     sampler.is_waiting() and sampler.bytes == @pushed and sampler.options == @options
   }
 
+  claim if @stage is :streaming(dialect, splitter) {
+    splitter.syntax == syntax_of(dialect, @options)
+      and splitter.delivered_size() <= @pushed.size
+      and splitter.undelivered() == @pushed[splitter.delivered_size()..]
+  }
+
   // **Any chunks.** The dialect is the whole file's, however it's cut and however it goes on.
   claim every file: [u8] {
     if @dialect() is not none and may_become(@pushed, @is_finished(), file) {
@@ -33,8 +39,29 @@ pub type Reader {
     }
   }
 
+  claim every method {
+    @options == old @options and if old @dialect() is not none { @dialect() == old @dialect() }
+  }
+
 spec fn Reader.is_finished(self) -> Bool {
   @stage is :streaming(_, splitter) and splitter.is_finished
+}
+
+// How many bytes have been in the items so far.
+spec fn Reader.delivered_size(self) -> Int {
+  if @stage is :streaming(_, splitter) { splitter.delivered_size() } else { 0 }
+}
+
+spec fn Reader.was_last_rejected(self) -> Bool {
+  @stage is :streaming(_, splitter) and splitter.was_last_rejected
+}
+
+spec fn syntax_of(dialect: Dialect, options: Options) -> Syntax {
+  Syntax {
+    separator: dialect.separator,
+    quoting: dialect.quoting,
+    max_field_size: options.max_field_size,
+  }
 }
 
 // **Any chunks.** Two readers that are given the same file never disagree about its dialect.
@@ -49,6 +76,7 @@ export fn default_options() -> Options { Options {} }
 
 export fn Reader.new(options: Options) -> Reader {
   claim result.options == options and result.pushed.size == 0 and not result.is_finished()
+  claim result.dialect() is none
 
   Reader { stage: :sampling(Sampler(options)), options: proof_only(options) }
 }
@@ -57,6 +85,9 @@ export fn Reader.new(options: Options) -> Reader {
 export fn Reader.push(edit self, chunk: [u8]) fails Misuse {
   claim fails == old @is_finished()
   claim if fails { identical(self, old self) } else { @pushed == old @pushed + chunk }
+  claim @delivered_size() == old @delivered_size()
+    and @was_last_rejected() == old @was_last_rejected()
+  claim @is_finished() == old @is_finished()
 
   if @stage is :streaming(_, splitter) and splitter.is_finished { fail :already_finished }
   @pushed = proof_only(@pushed + chunk)
@@ -71,7 +102,9 @@ export fn Reader.push(edit self, chunk: [u8]) fails Misuse {
 
 // Says that the file has ended. Calling it again does nothing.
 export fn Reader.finish(edit self) {
-  claim @is_finished() and @dialect() is not none
+  claim @is_finished() and @dialect() is not none and @pushed == old @pushed
+  claim @delivered_size() == old @delivered_size()
+    and @was_last_rejected() == old @was_last_rejected()
 
   if edit @stage is :sampling(sampler) { @stage = start_streaming(edit sampler, sampler.finish()) }
   if edit @stage is :streaming(_, splitter) { splitter.finish() }
@@ -95,6 +128,35 @@ export fn Reader.dialect(self) -> Dialect? {
 // Moves to the next record or rejected stretch. Returns false if that takes more input, or, after
 // `finish`, if the whole file has been delivered.
 export fn Reader.advance(edit self) -> Bool {
+  claim result == (@item() is not none)
+  claim @pushed == old @pushed and @is_finished() == old @is_finished()
+  claim terminates
+
+  // **Every byte.** Each item has the bytes that follow the last one's, until none are left.
+  claim if @item() is some(item) {
+    item.offset == old @delivered_size()
+      and item.offset < @delivered_size() <= @pushed.size
+      and item.raw == @pushed[item.offset..@delivered_size()]
+  } else {
+    @delivered_size() == old @delivered_size()
+      and if @is_finished() { @delivered_size() == @pushed.size }
+  }
+
+  // **Whole fields.** However the file goes on, the item's rows and fields are the grammar's.
+  claim every file: [u8] {
+    if @item() is some(item)
+        and @dialect() is some(dialect)
+        and may_become(@pushed, @is_finished(), file) {
+      item.offset <= file.size
+        and item.is_faithful_to(file[item.offset..], syntax_of(dialect, @options))
+    }
+  }
+
+  // Only a stretch is ever continued, so an undamaged file has no stretches.
+  claim if @item()?.rejection == :continued { old @was_last_rejected() }
+  claim @was_last_rejected()
+    == if @item() is some(item) { item.rejection is not none } else { old @was_last_rejected() }
+
   if edit @stage is :streaming(_, splitter) { splitter.advance() } else { false }
 }
 

@@ -14,6 +14,8 @@ pub spec fn Splitter.undelivered(self) -> [u8] {
   @buffer[min(@start + @current_size(), @buffer.size)..]
 }
 
+pub spec fn Splitter.delivered_size(self) -> Int { @offset + @current_size() }
+
 // How many bytes are in the stretch that's being gathered or delivered. The row comes next.
 spec fn Splitter.stretch_size(self) -> Int {
   if @current is some(found) and found.rejection is not none { found.size } else { @set_aside }
