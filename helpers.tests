@@ -7,7 +7,7 @@ import ./splitter { Item, Reason }
 pub data Kept { offset: Int, line: Int, raw: List<u8>, rejection: Reason?, values: List<List<u8>> }
 
 pub fn keep(item: Item) -> Kept {
-  values = List.filled_by(item.fields.size, index => copy item.value(index))
+  values = item.fields.map(field => copy item.text[field.start..field.end])
   Kept { offset: item.offset, line: item.line, raw: item.raw, rejection: item.rejection, values }
 }
 

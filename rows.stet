@@ -158,6 +158,8 @@ pub fn Row.scan(edit self, input: [u8], is_last: Bool, syntax: Syntax) -> Size? 
 
 // Says whether an unquoted field ends with a quote, as the tail of a broken quoted field does.
 pub fn Row.has_closing_quote_alone(self, input: [u8], quoting: Quoting) -> Bool {
+  proved require every field in @fields { field.start <= field.end <= input.size }
+
   quote = quoting.quote else return false
   @fields.any(field => not field.is_quoted and input[field.start..field.end].last() == quote)
 }

@@ -33,12 +33,6 @@ pub data Item {
   text: [u8],
 }
 
-// Returns a field's value, without its quotes and escapes.
-pub fn Item.value(self, index: Size) -> [u8] {
-  field = @fields[index]
-  @text[field.start..field.end]
-}
-
 // Says whether the item is what the grammar finds at the start of `rest`. A record is one undamaged
 // row. A stretch is whole rows, of which the first is damaged unless it continues another stretch.
 pub spec fn Item.is_faithful_to(self, rest: [u8], syntax: Syntax) -> Bool {
@@ -224,13 +218,17 @@ pub fn Splitter.item(self) -> Item? {
 fn Splitter.drop_current(edit self) {
   found = @current.take() else return
   @start += found.size
-  @offset += found.size
-  @line += found.line_breaks
+  @offset = Size.of(@offset + found.size) else file_is_too_large()
+  @line = Size.of(@line + found.line_breaks) else file_is_too_large()
   if found.rejection is none { @row.restart() }
 }
 
+pub fn file_is_too_large() -> never { panic("the file has more than 2^56 bytes") }
+
 // Says whether a row with no stray quote of its own looks like more of an earlier broken field.
 fn Splitter.is_debris(self, raw: [u8]) -> Bool {
+  proved require every field in @row.fields { field.start <= field.end <= raw.size }
+
   recovery = @recovery else return false
   width = @row.fields.size
   if width != @columns and width != @latest_columns { return true }
@@ -327,6 +325,7 @@ fn unescape_all(
   edit text: List<u8>,
   edit values: List<Field>,
 ) {
+  proved require every field in fields { field.start <= field.end <= raw.size }
   claim are_values_of(values, text, fields, raw, quoting)
 
   text.clear()

@@ -1,5 +1,7 @@
 // Reads a delimited file that arrives in chunks, without being told its separator or quoting.
 
+must only panic explicitly
+
 import ./dialects
 import ./grammar { may_become }
 import ./sampler { Sampler, dialect_of }
@@ -88,6 +90,8 @@ export fn Reader.push(edit self, chunk: [u8]) fails Misuse {
   claim @delivered_size() == old @delivered_size()
     and @was_last_rejected() == old @was_last_rejected()
   claim @is_finished() == old @is_finished()
+  claim never panics
+  claim terminates
 
   if @stage is :streaming(_, splitter) and splitter.is_finished { fail :already_finished }
   @pushed = proof_only(@pushed + chunk)
@@ -105,6 +109,8 @@ export fn Reader.finish(edit self) {
   claim @is_finished() and @dialect() is not none and @pushed == old @pushed
   claim @delivered_size() == old @delivered_size()
     and @was_last_rejected() == old @was_last_rejected()
+  claim never panics
+  claim terminates
 
   if edit @stage is :sampling(sampler) { @stage = start_streaming(edit sampler, sampler.finish()) }
   if edit @stage is :streaming(_, splitter) { splitter.finish() }
@@ -130,6 +136,7 @@ export fn Reader.dialect(self) -> Dialect? {
 export fn Reader.advance(edit self) -> Bool {
   claim result == (@item() is not none)
   claim @pushed == old @pushed and @is_finished() == old @is_finished()
+  claim never panics except [splitter.file_is_too_large]
   claim terminates
 
   // **Every byte.** Each item has the bytes that follow the last one's, until none are left.
@@ -162,5 +169,7 @@ export fn Reader.advance(edit self) -> Bool {
 
 // Returns what the latest `advance` moved to, or none if it returned false.
 export fn Reader.item(self) -> Item? {
+  claim never panics
+
   if @stage is :streaming(_, splitter) { splitter.item() } else { none }
 }
