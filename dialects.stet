@@ -52,7 +52,10 @@ fn prefers_single_quotes(single: Score, double: Score) -> Bool {
     and (single.consistency > double.consistency or single.quoted_rows * 2 >= single.rows)
 }
 
-// A few quotes that never close are damage. Many of them, and none that do close, are just text.
+// Quotes that never close are damage, however many there are. But if fields often begin with a
+// quotation and none is wrapped in quotes, the file's writer doesn't quote.
 fn are_quotes_text(double: Score) -> Bool {
-  double.quoted_rows == 0 and double.damaged_rows >= 3 and double.damaged_rows * 4 > double.rows
+  not double.has_quoted_field
+    and double.quotation_rows >= 3
+    and double.quotation_rows * 4 > double.rows
 }

@@ -58,7 +58,7 @@ test "apostrophes aren't mistaken for quotes" {
   expect guess([`1,"['a','b','c']"`, `2,"['d','e','f']"`]) == "comma double 2"
 }
 
-test "quotes are text only if many are open and none is closed" {
+test "quotes are text only if many fields open with a quotation and none is quoted" {
   loose = ["\"Hi\" she said\t1", "\"No\" he said\t2", "\"Oh\" I said\t3"]
   expect guess(loose) == "tab unquoted 2"
   expect guess(loose[..2]) == "tab double 2"
@@ -71,4 +71,12 @@ test "a tie goes to the usual quoting" {
   bytes = "\"a\\\"\",,\"\"\nb\";\"c\"\n".bytes
   expect choose(Sample { bytes, size: 1, is_last: true }, 1000)
     == Dialect { separator: :semicolon, quoting: :double, columns: 2 }
+}
+
+test "heavy damage doesn't turn quoting off" {
+  expect guess(["a,b", `1,"x`, `2,"y`, `3,"z`]) == "comma double 2"
+  expect guess([`"a,b","5" nail`, `"c,d","6" nail`, `"e,f","7" nail`]) == "comma double 2"
+
+  too_long = `1,"` + "x".repeat(1001) + `"`
+  expect guess([too_long, too_long, too_long]) == "comma double 2"
 }

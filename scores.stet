@@ -19,6 +19,10 @@ pub data Score {
   damaged_rows: Size = 0,
   // The undamaged rows that have a properly quoted field.
   quoted_rows: Size = 0,
+  // Whether any row has one, damaged or not.
+  has_quoted_field: Bool = false,
+  // The rows with a field such as `"Hi" she said`.
+  quotation_rows: Size = 0,
 }
 
 // The first row is usually a header, whose names are free of the data's decimal commas and lists.
@@ -45,7 +49,10 @@ pub fn score(sample: Sample, syntax: Syntax) -> Score? {
     if not is_blank(row) {
       found.rows += 1
       found.damaged_rows += Int(row.fault is not none)
-      found.quoted_rows += Int(row.fault is none and row.fields.any(field => field.is_quoted))
+      is_quoted = row.fields.any(field => field.is_quoted)
+      found.quoted_rows += Int(is_quoted and row.fault is none)
+      if is_quoted { found.has_quoted_field = true }
+      found.quotation_rows += Int(has_quotation(row, input))
       edit tally = by_width.get_or_insert(row.fields.size, Tally {})
       tally.rows += 1
       tally.tidy_rows += Int(is_tidy(row, input))
@@ -81,6 +88,16 @@ fn award_points(edit found: Score, by_width: Map<Size, Tally>) {
 
 fn is_blank(row: Row) -> Bool {
   row.fields is [field] and field.start == field.end and not field.is_quoted
+}
+
+fn has_quotation(row: Row, input: [u8]) -> Bool {
+  proved require every field in row.fields { field.start <= field.end <= input.size }
+  claim never panics
+
+  row.fields.any(field => {
+    text = input[field.start..field.end]
+    not field.is_quoted and text.first() == '"' and text[1..].has('"') and text.last() != '"'
+  })
 }
 
 // A row is tidy if it has no stray quote, and nothing that another syntax would explain better.
