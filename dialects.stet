@@ -17,9 +17,13 @@ pub fn choose(sample: Sample, max_field_size: Size) -> Dialect? {
   Dialect { separator: best.syntax.separator, quoting: best.syntax.quoting, columns: best.columns }
 }
 
-// A table beats a single column. Between equal scores, the usual quoting is the likelier.
-fn rank(score: Score) -> (Bool, F64, Bool, Size) {
-  (score.columns > 1, score.points, score.syntax.quoting == :double, score.columns)
+// A table beats a single column, and then the points decide. The rest breaks ties, which are mostly
+// in files with no header. Values hold tabs far less often than commas or semicolons.
+fn rank(score: Score) -> (Bool, F64, Bool, Size, Bool, Size) {
+  is_table = score.columns > 1
+  is_usual_quoting = score.syntax.quoting == :double
+  has_tabs = is_table and score.syntax.separator == :tab
+  (is_table, score.points, is_usual_quoting, score.quoted_rows, has_tabs, score.columns)
 }
 
 // Double quotes are kept unless the sample speaks against them. A sample often has no quotes at

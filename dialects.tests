@@ -80,3 +80,8 @@ test "heavy damage doesn't turn quoting off" {
   too_long = `1,"` + "x".repeat(1001) + `"`
   expect guess([too_long, too_long, too_long]) == "comma double 2"
 }
+
+test "with no header, a tie goes to the separator that explains the quotes, and then to tabs" {
+  expect guess([`[a,b,c];"x;y"`, `[d,e,f];"z;w"`]) == "semicolon double 2"
+  expect guess(["[a,b,c]\t1", "[d,e,f]\t2"]) == "tab double 2"
+}
