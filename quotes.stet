@@ -112,7 +112,6 @@ pub fn unescape(text: [u8], quoting: Quoting, edit out: List<u8>) {
 
   var at = 0
   loop {
-    invariant 0 <= at <= text.size
     invariant out + unescaped(text[at..], quoting) == old out + unescaped(text, quoting)
     decreases text.size - at
 

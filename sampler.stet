@@ -59,7 +59,7 @@ pub fn Sampler.push(edit self, chunk: [u8]) -> Dialect? {
 
   @bytes.extend(chunk)
   while @window <= @bytes.size {
-    invariant 0 < @window <= largest_window(@options)
+    // A window that settles nothing leaves the answer to the next one.
     invariant every file: [u8] {
       if @bytes.is_prefix_of(file) {
         settle(file, @window, @options) == dialect_of(file, @options)

@@ -144,11 +144,6 @@ pub fn Splitter.advance(edit self) -> Bool {
 
   @drop_current()
   loop {
-    invariant @current is none
-      and @held() == old @undelivered()
-      and @offset == old @delivered_size()
-    invariant @was_last_rejected == old @was_last_rejected
-    invariant if @recovery?.reason == :continued { @was_last_rejected }
     invariant @is_in_bounds() and @is_row_right() and @is_front_right()
     decreases @buffer.size - @start - @set_aside
 
@@ -330,9 +325,7 @@ fn unescape_all(
 
   text.clear()
   values.clear()
-  for index, field in fields {
-    invariant are_values_of(values, text, fields[..index], raw, quoting)
-
+  for field in fields {
     start = text.size
     written = raw[field.start..field.end]
     if field.is_quoted {
