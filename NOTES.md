@@ -3,6 +3,8 @@
 ## Open questions about the spec
 - **What does "the size limit" limit?** It's taken to be the bytes between a field's quotes, as written, and the caller sets it. Nothing limits an unquoted field or a row, so a row is held whole however long it is.
 - **What if a stray quote happens to be closed?** In `1,"bolt⏎2,pipe 5"⏎` the second quote closes the first just before a line break. That's a properly quoted field, which may never be split, so the two lines are one record. Quotes are read from left to right, so this holds even where the closing quote was meant to open a field that begins with a separator.
+- **What becomes of a real field that's over the limit?** It can't be told from a stray quote, so it's rejected in the same way. Any line inside it that looks like a plausible row is then delivered as a record.
+- **Should a space be allowed around a quoted field?** It isn't. In `a, "b, c"` the quotes are ordinary bytes, so that's three fields, and `"a" ,b` is rejected.
 - **Which kinds of quoting are there?** Double or single quotes, escaped by doubling or by a backslash, or no quoting at all. "Properly quoted" means under the chosen dialect.
 
 ## Rules that must always hold
@@ -11,3 +13,13 @@
 3. **How I cut the file into chunks doesn't matter.** I get the same dialect, and the same records and rejected stretches.
 4. **A stray quote costs me only the damaged stretch.** The good rows that it swallowed still arrive, and a row with a broken quote is never passed off as a record.
 5. **No file crashes or stalls my job,** and a long file takes no more memory than a short one with rows of the same size.
+
+## Other rules that a user would notice
+- A dialect earns up to 60 points for the share of the sample's rows that have one width, 25 if the first row has it, and 15 for the share that also have no stray quote, no leftover double quote and no other separator in an unquoted value. A decimal comma, or a comma before a space, doesn't count as one. Blank lines aren't scored.
+- Several columns beat one. A separator gives one column only if the first row and most of the rows lack it.
+- Ties go to doubled double quotes, then more rows with quoted fields, then tabs, then more columns, and then commas before semicolons. An empty file is commas and double quotes, with one column and no items.
+- Backslashes are escapes only if that mends rows in the sample. They then escape a quote or a backslash inside a quoted field, and are kept everywhere else.
+- Single quotes are chosen only if they wrap fields in more rows than double quotes do and than they damage, score no worse, and either make the rows more consistent or are in at least half of them.
+- Quoting is turned off only if no field in the sample is properly quoted, and at least three rows, and over a quarter of them, have a field such as `"Hi" she said`.
+- A row of the sample that's still going after 2 × `sample_size` + `max_field_size` + 1 bytes of the file is scored as if the file ended there.
+- A chunk that's pushed after `finish` is refused, and changes nothing. A second `finish` does nothing.

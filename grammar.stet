@@ -1,5 +1,5 @@
 // What a file means, said plainly and of the whole file at once. The claims elsewhere compare the
-// streaming code with this, so it shares no code with them. None of it is compiled.
+// streaming code with this, so it calls none of that code. None of it is compiled.
 
 import ./syntax { Quoting, Syntax }
 
