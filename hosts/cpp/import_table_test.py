@@ -51,6 +51,23 @@ def test_a_file_that_cant_be_read():
     assert run(".") == (2, "", ".: can't read the file\n")
 
 
+def test_the_report_names_each_dialect_and_reason():
+    for text, report in [
+        ('a,b\n1,"x\\"y"\n', "commas, double quotes with backslashes, columns: 2"),
+        ("a\tb\n1\t'x\ty'\n", "tabs, single quotes, columns: 2"),
+        ("a;b\n1;'it\\'s; ok'\n", "semicolons, single quotes with backslashes, columns: 2"),
+        ('"a" x,1\n"b" y,2\n"c" z,3\n', "commas, no quotes, columns: 2"),
+    ]:
+        assert imported(text)[2].startswith(report), text
+
+    assert imported('a,b\n1,"' + "x" * 2**20 + 'x\nrest\n2,y\n3,"z')[2].splitlines() == [
+        "line 2: set aside 1048581 bytes at offset 4: a quote is open for longer than max_field_size",
+        "line 3: set aside 5 bytes at offset 1048585: the damage continues",
+        "line 5: set aside 4 bytes at offset 1048594: a quote never closes",
+        "commas, double quotes, columns: 2, records: 2, rejected: 3",
+    ]
+
+
 def test_tables_come_back_as_they_were_written(rng):
     shapes = [(2, 40), (5, 20), (30, 10), (8, 5000)]
     for delimiter, quoting, (width, height), has_header in itertools.product(
@@ -76,5 +93,6 @@ def test_only_the_rows_with_stray_quotes_are_lost(rng):
 
 test_the_readme_example()
 test_a_file_that_cant_be_read()
+test_the_report_names_each_dialect_and_reason()
 test_tables_come_back_as_they_were_written(random.Random(1))
 test_only_the_rows_with_stray_quotes_are_lost(random.Random(2))

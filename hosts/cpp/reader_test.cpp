@@ -8,6 +8,9 @@
 
 using namespace tablesniff;
 using Lines = std::vector<std::string>;
+using Reasons = std::vector<std::optional<Reason>>;
+
+static const std::optional<Reason> accepted;
 
 #define EXPECT(condition) expect((condition), #condition, __LINE__)
 
@@ -70,9 +73,75 @@ static void an_item_describes_itself() {
   EXPECT(stretch.offset() == 5 && stretch.line() == 2);
 }
 
+static bool has_dialect(std::string_view file, Dialect expected, const Options &options = {}) {
+  Reader reader(options);
+  reader.push(file);
+  reader.finish();
+  const Dialect found = reader.dialect().value();
+  return found.separator == expected.separator && found.quoting == expected.quoting &&
+         found.columns == expected.columns;
+}
+
+// Returns each item's reason, which is empty for a record.
+static Reasons reasons(std::string_view file, const Options &options = {}) {
+  Reader reader(options);
+  reader.push(file);
+  reader.finish();
+  Reasons found;
+  while (auto item = reader.next()) found.push_back(item->rejection());
+  return found;
+}
+
+static void each_dialect_has_its_own_name() {
+  EXPECT(has_dialect("a,b\n1,\"x,y\"\n", {Separator::comma, Quoting::double_quotes, 2}));
+  EXPECT(has_dialect("a;b\n1;\"x\\\"y\"\n", {Separator::semicolon, Quoting::double_backslash, 2}));
+  EXPECT(has_dialect("a\tb\tc\n1\t'x\ty'\t3\n", {Separator::tab, Quoting::single_quotes, 3}));
+  EXPECT(has_dialect("a,b\n1,'it\\'s, ok'\n", {Separator::comma, Quoting::single_backslash, 2}));
+  EXPECT(has_dialect("\"a\" x\t1\n\"b\" y\t2\n\"c\" z\t3\n", {Separator::tab, Quoting::unquoted, 2}));
+}
+
+static void each_reason_has_its_own_name() {
+  EXPECT((reasons("a,b\n1,\"x") == Reasons{accepted, Reason::never_closed}));
+  EXPECT((reasons("a,b\n1,\"x\"y") == Reasons{accepted, Reason::text_after_quote}));
+  EXPECT((reasons("a,b\n1,\"long\nrest\n2,y", {4, 3}) ==
+          Reasons{accepted, Reason::too_long, Reason::continued, accepted}));
+}
+
+static void expect_field_limit(const Options &options, size_t limit) {
+  const std::string open = "a,b\n1,\"" + std::string(limit, 'x');
+  EXPECT((reasons(open + "\"\n", options) == Reasons{accepted, accepted}));
+  EXPECT((reasons(open + "x\"\n", options) == Reasons{accepted, Reason::too_long}));
+}
+
+static void the_field_limit_is_the_callers() {
+  expect_field_limit({}, 1 << 20);
+  for (int64_t limit : {0, 1, 100, 3 << 20}) expect_field_limit({4, limit}, size_t(limit));
+
+  // An option that lost its upper half would be 0.
+  EXPECT((reasons("a,\"b\"\n", {4, int64_t(1) << 32}) == Reasons{accepted}));
+}
+
+static void expect_sample_size(const Options &options, size_t size) {
+  Reader reader(options);
+  reader.push(std::string(2 * size - 1, '\n'));
+  EXPECT(!reader.dialect() && !reader.next());
+  reader.push("\n");
+  EXPECT(reader.dialect() && reader.next());
+}
+
+static void the_sample_size_is_the_callers() {
+  expect_sample_size({}, 64 << 10);
+  for (int64_t size : {1, 100, 200000}) expect_sample_size({size, 7}, size_t(size));
+
+  const Options huge{int64_t(1) << 32, 7};
+  EXPECT(has_dialect("\na;b\n", {Separator::semicolon, Quoting::double_quotes, 2}, huge));
+}
+
 static void misuse_throws() {
   EXPECT(throws<std::invalid_argument>([] { Reader({0, 100}); }));
   EXPECT(throws<std::invalid_argument>([] { Reader({100, -1}); }));
+  EXPECT(throws<std::invalid_argument>([] { Reader({(int64_t(1) << 48) + 1, 100}); }));
+  EXPECT(throws<std::invalid_argument>([] { Reader({100, (int64_t(1) << 48) + 1}); }));
 
   Reader first;
   first.push("a,b");
@@ -98,6 +167,10 @@ static void a_row_that_outgrows_the_memory_limit_throws() {
 int main() {
   every_chunk_size_gives_the_same_items();
   an_item_describes_itself();
+  each_dialect_has_its_own_name();
+  each_reason_has_its_own_name();
+  the_field_limit_is_the_callers();
+  the_sample_size_is_the_callers();
   misuse_throws();
   a_row_that_outgrows_the_memory_limit_throws();
 }
