@@ -15,11 +15,11 @@
 5. **No file crashes or stalls my job,** and a long file takes no more memory than a short one with rows of the same size.
 
 ## Other rules that a user would notice
-- A dialect earns up to 60 points for the share of the sample's rows that have one width, 25 if the first row has it, and 15 for the share that also have no stray quote, no leftover double quote and no other separator in an unquoted value. A decimal comma, or a comma before a space, doesn't count as one. Blank lines aren't scored.
-- Several columns beat one. A separator gives one column only if the first row and most of the rows lack it.
-- Ties go to doubled double quotes, then more rows with quoted fields, then tabs, then more columns, and then commas before semicolons. An empty file is commas and double quotes, with one column and no items.
-- Backslashes are escapes only if that mends rows in the sample. They then escape a quote or a backslash inside a quoted field, and are kept everywhere else.
-- Single quotes are chosen only if they wrap fields in more rows than double quotes do and than they damage, score no worse, and either make the rows more consistent or are in at least half of them.
+- A dialect earns up to 60 points for the share of the sample's rows that have one width, 25 if the first row has it, and 15 for the share that also have no stray quote and no unquoted value that begins or ends with a double quote or holds another separator. A value's only comma doesn't count as one if it's between digits, and nor do its commas if each has a space after it. Blank lines aren't scored.
+- Several columns beat one. A separator gives one column only if the first row and most of the rows lack it. Otherwise `columns` is the width above one that earns the most, and of two that tie, the one that comes first in the file.
+- Ties go to doubled double quotes, then more rows with quoted fields, then tabs if they give several columns, then more columns, and then commas before semicolons. An empty file is commas and double quotes, with one column and no items.
+- Backslashes are escapes only if that leaves fewer damaged rows in the sample and earns more points. They then escape a quote or a backslash inside a quoted field, and are kept everywhere else.
+- Single quotes are chosen only if they wrap fields in more undamaged rows than double quotes do and than they damage, score no worse, and either make the rows more consistent or are in at least half of them.
 - Quoting is turned off only if no field in the sample is properly quoted, and at least three rows, and over a quarter of them, have a field such as `"Hi" she said`.
 - A row of the sample that's still going after 2 × `sample_size` + `max_field_size` + 1 bytes of the file is scored as if the file ended there.
 - A chunk that's pushed after `finish` is refused, and changes nothing. A second `finish` does nothing.

@@ -85,3 +85,8 @@ test "with no header, a tie goes to the separator that explains the quotes, and 
   expect guess([`[a,b,c];"x;y"`, `[d,e,f];"z;w"`]) == "semicolon double 2"
   expect guess(["[a,b,c]\t1", "[d,e,f]\t2"]) == "tab double 2"
 }
+
+test "rounding doesn't break a tie" {
+  // Commas earn 60 × 5/9 points, and tabs 25 + 75 × 1/9, which is the same.
+  expect guess(["a\tb"] + List.filled(5, "x,y;z") + List.filled(3, "x")) == "tab double 2"
+}

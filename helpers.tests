@@ -69,3 +69,41 @@ pub fn noisy_file(edit rng: random.Rng) -> List<u8> {
 pub fn chunk_sizes(edit rng: random.Rng) -> List<u8> {
   List.filled_by(rng.below(100), _ => u8(rng.below(8)))
 }
+
+// Makes up a small table from a few kinds of value, so that rival dialects often come close or tie.
+pub fn close_table(edit rng: random.Rng) -> List<u8> {
+  values = [
+    "",
+    "1,5",
+    "1,5, 2",
+    "a, b",
+    "a;b",
+    "a\tb",
+    `"a"`,
+    `"a,b;c"`,
+    "\"a\nb\"",
+    `"a`,
+    `a"`,
+    `"a" b`,
+    `"a" b`,
+    `"a\"b"`,
+    `"a\"`,
+    `'a'`,
+    `'a'`,
+    `'a,b;c'`,
+    `'a`,
+    `'a\'b'`,
+  ]
+
+  kinds = List.filled_by(1 + rng.below(4), _ => values[rng.below(values.size)]) + ["x"]
+  separators = List.filled_by(1 + rng.below(2), _ => [",", ";", "\t"][rng.below(3)])
+  widths = List.filled_by(1 + rng.below(3), _ => 1 + rng.below(3))
+
+  var file = List<u8>()
+  for _ in 0..rng.below(14) {
+    row = List.filled_by(widths[rng.below(widths.size)], _ => kinds[rng.below(kinds.size)])
+    file.extend(row.join(separators[rng.below(separators.size)]) + "\n")
+  }
+
+  file
+}

@@ -6,8 +6,8 @@ import ./splitter { Reason }
 
 pub data Rules { separator: u8, quote: u8?, escape: u8?, limit: Int, columns: Int }
 
-type Cell { value: List<u8>, end: Int, is_quoted: Bool, stray: Reason? = none }
-type Line { cells: List<Cell>, end: Int }
+pub data Cell { value: List<u8>, end: Int, is_quoted: Bool, stray: Reason? = none }
+pub data Line { cells: List<Cell>, end: Int }
 
 fn ends_field(file: [u8], at: Int, rules: Rules) -> Bool {
   at == file.size or [rules.separator, '\r', '\n'].has(file[at])
@@ -37,7 +37,7 @@ fn cell_at(file: [u8], start: Int, rules: Rules) -> Cell {
   Cell { ..plain, stray: if at - start - 1 > rules.limit { :too_long } else { :never_closed } }
 }
 
-fn line_at(file: [u8], start: Int, rules: Rules) -> Line {
+pub fn line_at(file: [u8], start: Int, rules: Rules) -> Line {
   var cells = List<Cell>(), at = if start == 0 and file.starts_with("\u{FEFF}") { 3 } else { start }
   loop {
     cell = cell_at(file, at, rules)

@@ -77,9 +77,13 @@ fn award_points(edit found: Score, by_width: Map<Size, Tally>) {
   for width, tally in by_width {
     if (width == 1) != is_one_column { continue }
     consistency = F64(tally.rows) / F64(found.rows)
-    tidiness = F64(tally.tidy_rows) / F64(found.rows)
     bonus = if width == first_width { first_row_points } else { 0.0 }
-    points = consistency * consistency_points + tidiness * tidiness_points + bonus
+
+    // The total is a whole number, and it's divided just once, so equal scores round alike and tie.
+    total = F64(tally.rows) * consistency_points
+      + F64(tally.tidy_rows) * tidiness_points
+      + F64(found.rows) * bonus
+    points = total / F64(found.rows)
     if points > found.points {
       found = Score { ..found, points, columns: width, consistency }
     }

@@ -1,5 +1,7 @@
 import random
+import ./guesser
 import ./helpers { Kept, chunks_of, describe, keep }
+import ./model
 
 fn drain(edit reader: Reader, edit items: List<Kept>) {
   while reader.advance() {
@@ -111,4 +113,31 @@ test "any values that are written in double quotes are read back" (seed: u64) {
 
   (_, items) = read_all(file, Options { sample_size: 1 + rng.below(2000) })
   expect items.map(item => item.values) == rows
+}
+
+fn expect_plain_reading(file: [u8], options: Options, chunk_sizes: [u8]) {
+  (dialect, items) = read_all(file, options, chunk_sizes)
+  expect dialect == guesser.guess_plainly(file, options.sample_size, options.max_field_size)
+  expect items == model.read_plainly(file, guesser.rules_of(dialect, options.max_field_size))
+}
+
+test "a close contest between dialects ends as the plain scoring ends it" (seed: u64) {
+  var rng = random.new(seed)
+  for _ in 0..100 {
+    expect_plain_reading(helpers.close_table(edit rng), Options {}, [])
+  }
+}
+
+test "any file, with any options and chunks, is read as the plain versions read it" (seed: u64) {
+  var rng = random.new(seed)
+  for file in [helpers.noisy_file(edit rng), helpers.close_table(edit rng)] {
+    for _ in 0..20 {
+      options = Options {
+        sample_size: 1 + rng.below(1 << rng.below(7)),
+        max_field_size: rng.below(20),
+      }
+
+      expect_plain_reading(file, options, helpers.chunk_sizes(edit rng))
+    }
+  }
 }

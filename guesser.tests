@@ -1,0 +1,148 @@
+// A slow, plain choice of a whole file's dialect, written from NOTES.md's words. Like model.tests,
+// it calls none of the library's code. Its shares are exact fractions.
+
+import ./dialects { Dialect }
+import ./model { Cell, Line }
+import ./syntax { Quoting, Separator }
+
+// The sample's rows that aren't blank, as one separator and one kind of quoting read them.
+type Reading { separator: Separator, quoting: Quoting, rows: List<Line> }
+
+type Opening { bytes: List<u8>, sample_size: Int, limit: Int }
+
+table separator_byte(separator: Separator) -> u8 {
+  :comma     => ','
+  :semicolon => ';'
+  :tab       => '\t'
+}
+
+table quote_and_escape(quoting: Quoting) -> (u8?, u8?) {
+  :double           => ('"', '"')
+  :double_backslash => ('"', '\\')
+  :single           => ('\'', '\'')
+  :single_backslash => ('\'', '\\')
+  :unquoted         => (none, none)
+}
+
+pub fn rules_of(dialect: Dialect, limit: Int) -> model.Rules {
+  (quote, escape) = quote_and_escape(dialect.quoting)
+  separator = separator_byte(dialect.separator)
+  model.Rules { separator, quote, escape, limit, columns: dialect.columns }
+}
+
+fn Opening.read_as(self, separator: Separator, quoting: Quoting) -> Reading {
+  rules = rules_of(Dialect { separator, quoting, columns: 0 }, @limit)
+  var rows = List<Line>(), start = 0
+  while start < @sample_size and start < @bytes.size {
+    row = model.line_at(@bytes, start, rules)
+    start = row.end
+    is_blank = row.cells is [cell] and cell.value.is_empty() and not cell.is_quoted
+    if not is_blank { rows.push(row) }
+  }
+
+  Reading { separator, quoting, rows }
+}
+
+fn is_damaged(row: Line) -> Bool { row.cells.any(cell => cell.stray is not none) }
+fn has_quoted_field(row: Line) -> Bool { row.cells.any(cell => cell.is_quoted) }
+
+fn is_quotation(cell: Cell) -> Bool {
+  not cell.is_quoted
+    and cell.value.starts_with(`"`)
+    and not cell.value.ends_with(`"`)
+    and cell.value.count(byte => byte == '"') >= 2
+}
+
+fn is_tidy(cell: Cell) -> Bool {
+  if cell.is_quoted { return true }
+  text = cell.value
+  if cell.stray is not none or text.starts_with(`"`) or text.ends_with(`"`) { return false }
+  if text.has(';') or text.has('\t') { return false }
+
+  commas = List.filled_by(text.size, at => at).filter(at => text[at] == ',')
+  is_decimal = commas is [at]
+    and 0 < at < text.size - 1
+    and text[at - 1].is_digit()
+    and text[at + 1].is_digit()
+  is_decimal or commas.all(at => text.get(at + 1) == ' ')
+}
+
+fn Reading.count_of_width(self, width: Int) -> Int { @rows.count(row => row.cells.size == width) }
+fn Reading.damaged(self) -> Int { @rows.count(is_damaged) }
+
+fn Reading.quoted(self) -> Int {
+  @rows.count(row => has_quoted_field(row) and not is_damaged(row))
+}
+
+// The points that a width earns, times the number of rows.
+fn Reading.earned(self, width: Int) -> Int {
+  tidy = @rows.count(row => row.cells.size == width and row.cells.all(is_tidy))
+  first = if @rows.first()?.cells.size == width { @rows.size } else { 0 }
+  60 * @count_of_width(width) + 25 * first + 15 * tidy
+}
+
+fn Reading.columns(self) -> Int {
+  widths = @rows.map(row => row.cells.size)
+  if widths.first() == 1 and @count_of_width(1) * 2 > @rows.size { return 1 }
+
+  var best = 1
+  for width in widths.filter(width => width > 1) {
+    if best == 1 or @earned(width) > @earned(best) { best = width }
+  }
+
+  best
+}
+
+// Each of these is positive if `a` has more than `b`, and 0 if they tie.
+fn lead_in_points(a: Reading, b: Reading) -> Int {
+  a.earned(a.columns()) * max(b.rows.size, 1) - b.earned(b.columns()) * max(a.rows.size, 1)
+}
+
+fn lead_in_consistency(a: Reading, b: Reading) -> Int {
+  a.count_of_width(a.columns()) * max(b.rows.size, 1)
+    - b.count_of_width(b.columns()) * max(a.rows.size, 1)
+}
+
+fn with_best_escape(doubled: Reading, escaped: Reading) -> Reading {
+  mends = escaped.damaged() < doubled.damaged() and lead_in_points(escaped, doubled) > 0
+  if mends { escaped } else { doubled }
+}
+
+fn Opening.read_with(self, separator: Separator) -> Reading {
+  double = with_best_escape(@read_as(separator, :double), @read_as(separator, :double_backslash))
+  single = with_best_escape(@read_as(separator, :single), @read_as(separator, :single_backslash))
+  are_single = single.quoted() > double.quoted()
+    and single.quoted() > single.damaged()
+    and lead_in_points(single, double) >= 0
+    and (lead_in_consistency(single, double) > 0 or single.quoted() * 2 >= single.rows.size)
+  if are_single { return single }
+
+  quotations = double.rows.count(row => row.cells.any(is_quotation))
+  are_text =
+    not double.rows.any(has_quoted_field) and quotations >= 3 and quotations > double.rows.size / 4
+  if are_text { @read_as(separator, :unquoted) } else { double }
+}
+
+fn beats(a: Reading, b: Reading) -> Bool {
+  leads = [
+    Int(a.columns() > 1) - Int(b.columns() > 1),
+    lead_in_points(a, b),
+    Int(a.quoting == :double) - Int(b.quoting == :double),
+    a.quoted() - b.quoted(),
+    Int(a.columns() > 1) * (Int(a.separator == :tab) - Int(b.separator == :tab)),
+    a.columns() - b.columns(),
+  ]
+
+  leads.first_where(lead => lead != 0) is some(lead) and lead > 0
+}
+
+pub fn guess_plainly(file: [u8], sample_size: Int, limit: Int) -> Dialect {
+  opening = Opening { bytes: file.first_items(2 * sample_size + limit + 1), sample_size, limit }
+  var best = opening.read_with(:comma)
+  for separator in [Separator.semicolon, Separator.tab] {
+    rival = opening.read_with(separator)
+    if beats(rival, best) { best = rival }
+  }
+
+  Dialect { separator: best.separator, quoting: best.quoting, columns: best.columns() }
+}
