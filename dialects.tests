@@ -90,3 +90,29 @@ test "rounding doesn't break a tie" {
   // Commas earn 60 × 5/9 points, and tabs 25 + 75 × 1/9, which is the same.
   expect guess(["a\tb"] + List.filled(5, "x,y;z") + List.filled(3, "x")) == "tab double 2"
 }
+
+test "backslashes aren't escapes if mending a row makes the table worse" {
+  // They would join the last two lines into one row of three fields.
+  expect guess(["a,b", `1,"x\"y`, `2",3`]) == "comma double 2"
+}
+
+test "single quotes have to wrap fields in more rows than double quotes do" {
+  expect guess(["a,b", `'c,d',1`, `'e,f',2`, `"g",3`]) == "comma single 2"
+  expect guess(["a,b", `'c,d',1`, `'e,f',2`, `"g",3`, `"h",4`]) == "comma double 2"
+}
+
+test "single quotes have to wrap fields in more rows than they damage" {
+  expect guess(["a,b", "1,'x,y'", "2,'tis"]) == "comma double 2"
+  expect guess(["a,b", "1,'x,y'", "2,'x,y'", "3,'tis"]) == "comma single 2"
+}
+
+test "quotations have to be in over a quarter of the rows" {
+  loose = List<Str>.filled(3, "\"Hi\" she said\t1")
+  expect guess(loose + List.filled(8, "x\t4")) == "tab unquoted 2"
+  expect guess(loose + List.filled(9, "x\t4")) == "tab double 2"
+}
+
+test "of two widths that tie, the earlier one is the table's" {
+  expect guess(["title", "a,b", "1,2,3"]) == "comma double 2"
+  expect guess(["title", "1,2,3", "a,b"]) == "comma double 3"
+}

@@ -61,6 +61,15 @@ test "a first row that outlasts the largest window is scored as far as it goes" 
   expect reader.dialect()?.separator == :semicolon
 }
 
+test "the largest window is twice the sample, a field and one byte" {
+  // The last of its 13 bytes is the only one that speaks for a separator.
+  var reader = Reader(Options { sample_size: 4, max_field_size: 4 })
+  reader.push("a".repeat(12))
+  expect reader.dialect() is none
+  reader.push(";" + each("", "\t\t"))
+  expect reader.dialect()?.separator == :semicolon
+}
+
 test "a chunk is refused after the end, and changes nothing" {
   var reader = Reader(Options {}), items = List<Kept>()
   reader.push("a,b")
