@@ -1,7 +1,7 @@
 // What a file means, said plainly and of the whole file at once. The claims elsewhere compare the
 // streaming code with this, so it calls none of that code. None of it is compiled.
 
-import ./syntax { Quoting, Syntax }
+import ./syntax { Fault, Quoting, Syntax }
 
 // Says whether the whole file could turn out to be `file`, given what has arrived.
 pub spec fn may_become(arrived: [u8], is_last: Bool, file: [u8]) -> Bool {
@@ -98,6 +98,26 @@ pub spec fn has_stray_quote(file: [u8], start: Int, syntax: Syntax) -> Bool {
 
   end = field_end(file, start, syntax)
   is_separator(file, end, syntax) and has_stray_quote(file, end + 1, syntax)
+}
+
+// What's wrong with a stray quote. The limit is met before whatever comes after it.
+pub spec fn fault_of(file: [u8], open: Int, syntax: Syntax) -> Fault {
+  close = closing_quote(file, open + 1, syntax.quoting)
+  if close - open - 1 > syntax.max_field_size { return :too_long }
+  if close == file.size { :never_closed } else { :text_after_quote }
+}
+
+// What's wrong with the first stray quote in a row, from the field at `start` on.
+pub spec fn first_fault(file: [u8], start: Int, syntax: Syntax) -> Fault? {
+  claim (result is not none) == has_stray_quote(file, start, syntax)
+  decreases file.size - start
+
+  if opens_quote(file, start, syntax) and not is_properly_quoted(file, start, syntax) {
+    return fault_of(file, start, syntax)
+  }
+
+  end = field_end(file, start, syntax)
+  if is_separator(file, end, syntax) { first_fault(file, end + 1, syntax) } else { none }
 }
 
 // From here on, `rest` is the file from some row's first byte, and `is_first` says that it's all

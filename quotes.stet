@@ -1,10 +1,7 @@
 // Follows an opening quote to its closing one, or finds that it's a stray.
 
 import ./grammar { closing_quote, is_properly_quoted, may_become, opens_quote, unescaped }
-import ./syntax { Quoting, Syntax }
-
-// Why a quote at the start of a field doesn't open a properly quoted field.
-pub type Fault = never_closed | too_long | text_after_quote
+import ./syntax { Fault, Quoting, Syntax }
 
 // `closed` has the closing quote's position. `undecided` has where to resume, given more input.
 pub type Verdict = closed(Size) | stray(Fault) | undecided(Size)
@@ -24,7 +21,8 @@ pub fn judge(input: [u8], open: Size, resume: Size, is_last: Bool, syntax: Synta
       match result {
         :closed(close) => is_properly_quoted(file, open, syntax)
           and close == closing_quote(file, open + 1, syntax.quoting)
-        :stray(_) => not is_properly_quoted(file, open, syntax)
+        :stray(fault) => not is_properly_quoted(file, open, syntax)
+          and fault == grammar.fault_of(file, open, syntax)
         :undecided(at) => is_searched(file, open, at, syntax)
       }
     }

@@ -3,8 +3,8 @@
 part proofs/rows
 
 import ./grammar { may_become }
-import ./quotes { Fault }
-import ./syntax { Quoting, Separator, Syntax }
+import ./quotes
+import ./syntax { Fault, Quoting, Separator, Syntax }
 
 // Where a field's text is, leaving out its quotes.
 pub data Field { start: Size, end: Size, is_quoted: Bool }
@@ -55,6 +55,7 @@ pub spec fn Row.is_row_of(self, rest: [u8], size: Int, syntax: Syntax) -> Bool {
   size == grammar.row_size(rest, @is_first, syntax)
     and are_all_fields(@fields, rest, @is_first, syntax)
     and (@fault is not none) == grammar.is_damaged(rest, @is_first, syntax)
+    and @fault == grammar.first_fault(rest, grammar.first_field_start(rest, @is_first), syntax)
 }
 
 // Returns a Row that's ready for the first row of a file.

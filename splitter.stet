@@ -5,7 +5,7 @@ part proofs/splitter
 import ./grammar { may_become }
 import ./quotes
 import ./rows { Field, Row }
-import ./syntax { Quoting, Syntax }
+import ./syntax { Fault, Quoting, Syntax }
 
 // Why a stretch was set aside.
 pub type Reason =
@@ -247,7 +247,7 @@ fn Splitter.set_row_aside(edit self, size: Size) {
   @row.restart()
 }
 
-table reason_for(fault: quotes.Fault) -> Reason {
+table reason_for(fault: Fault) -> Reason {
   :never_closed     => :never_closed
   :too_long         => :too_long
   :text_after_quote => :text_after_quote

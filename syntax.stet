@@ -15,6 +15,9 @@ pub table Quoting  | quote: u8? | escape: u8? {
   unquoted         | none       | none
 }
 
+// Why a quote at the start of a field doesn't open a properly quoted field.
+pub type Fault = never_closed | too_long | text_after_quote
+
 // All that it takes to find where fields and rows end.
 pub data Syntax { separator: Separator, quoting: Quoting, max_field_size: Size }
 

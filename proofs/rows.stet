@@ -21,11 +21,14 @@ pub spec fn Row.agrees_with(self, rest: [u8], syntax: Syntax) -> Bool {
 
   first_start = grammar.first_field_start(rest, @is_first)
   last_end = grammar.last_field_end(rest, first_start, syntax)
-  may_find_stray = @stage is not :row_end and grammar.has_stray_quote(rest, @field_start, syntax)
-  if not are_first_fields(@fields, rest, @is_first, syntax) { return false }
-  if grammar.is_damaged(rest, @is_first, syntax) != (@fault is not none or may_find_stray) {
-    return false
+  later_fault = if @stage is :row_end {
+    none
+  } else {
+    grammar.first_fault(rest, @field_start, syntax)
   }
+
+  if not are_first_fields(@fields, rest, @is_first, syntax) { return false }
+  if grammar.first_fault(rest, first_start, syntax) != (@fault else later_fault) { return false }
 
   if @stage is :row_end {
     return @fields.size > 0
