@@ -120,6 +120,26 @@ pub spec fn first_fault(file: [u8], start: Int, syntax: Syntax) -> Fault? {
   if is_separator(file, end, syntax) { first_fault(file, end + 1, syntax) } else { none }
 }
 
+// How many fields a row has, from the one at `start` on.
+pub spec fn field_count(file: [u8], start: Int, syntax: Syntax) -> Int {
+  decreases file.size - start
+
+  end = field_end(file, start, syntax)
+  if is_separator(file, end, syntax) { 1 + field_count(file, end + 1, syntax) } else { 1 }
+}
+
+// Says whether the field at `start`, or a later one in its row, ends with a quote though it isn't
+// properly quoted.
+pub spec fn has_lone_quote(file: [u8], start: Int, syntax: Syntax) -> Bool {
+  decreases file.size - start
+
+  end = field_end(file, start, syntax)
+  is_lone = 0 <= start < end
+    and file[end - 1] == syntax.quoting.quote
+    and not is_properly_quoted(file, start, syntax)
+  is_lone or (is_separator(file, end, syntax) and has_lone_quote(file, end + 1, syntax))
+}
+
 // From here on, `rest` is the file from some row's first byte, and `is_first` says that it's all
 // of the file. Only then can it begin with a byte order mark.
 pub spec fn first_field_start(rest: [u8], is_first: Bool) -> Int {
@@ -138,6 +158,23 @@ pub spec fn is_damaged(rest: [u8], is_first: Bool, syntax: Syntax) -> Bool {
 
 pub spec fn row_size(rest: [u8], is_first: Bool, syntax: Syntax) -> Int {
   after_line_break(rest, last_field_end(rest, first_field_start(rest, is_first), syntax))
+}
+
+// All that a recovery asks about a row.
+pub spec data Shape { size: Int, width: Int, fault: Fault?, has_lone_quote: Bool }
+
+pub spec fn shape_of(rest: [u8], is_first: Bool, syntax: Syntax) -> Shape {
+  opaque
+
+  claim min(1, rest.size) <= result.size <= rest.size
+
+  start = first_field_start(rest, is_first)
+  Shape {
+    size: row_size(rest, is_first, syntax),
+    width: field_count(rest, start, syntax),
+    fault: first_fault(rest, start, syntax),
+    has_lone_quote: has_lone_quote(rest, start, syntax),
+  }
 }
 
 // Says whether the first `size` bytes of `rest` are a whole number of rows.

@@ -58,6 +58,17 @@ pub spec fn Row.is_row_of(self, rest: [u8], size: Int, syntax: Syntax) -> Bool {
     and @fault == grammar.first_fault(rest, grammar.first_field_start(rest, @is_first), syntax)
 }
 
+// Says whether an unquoted field ends with a quote, given the bytes that the row was found in.
+pub spec fn Row.has_lone_quote(self, input: [u8], quoting: Quoting) -> Bool {
+  any field in @fields { is_lone(field, input, quoting) }
+}
+
+spec fn is_lone(field: Field, input: [u8], quoting: Quoting) -> Bool {
+  not field.is_quoted
+    and field.start < field.end <= input.size
+    and input[field.end - 1] == quoting.quote
+}
+
 // Returns a Row that's ready for the first row of a file.
 pub fn Row.new() -> Row { Row {} }
 
@@ -160,6 +171,7 @@ pub fn Row.scan(edit self, input: [u8], is_last: Bool, syntax: Syntax) -> Size? 
 // Says whether an unquoted field ends with a quote, as the tail of a broken quoted field does.
 pub fn Row.has_closing_quote_alone(self, input: [u8], quoting: Quoting) -> Bool {
   proved require every field in @fields { field.start <= field.end <= input.size }
+  claim result == @has_lone_quote(input, quoting)
 
   quote = quoting.quote else return false
   @fields.any(field => not field.is_quoted and input[field.start..field.end].last() == quote)

@@ -5,6 +5,7 @@ part proofs/splitter
 import ./grammar { may_become }
 import ./quotes
 import ./rows { Field, Row }
+import ./segments { Segment }
 import ./syntax { Fault, Quoting, Syntax }
 
 // Why a stretch was set aside.
@@ -120,6 +121,7 @@ pub fn Splitter.push(edit self, chunk: [u8]) {
   require not @is_finished
   claim @undelivered() == old @undelivered() + chunk
   claim @delivered_size() == old @delivered_size()
+  claim @held() == old @held() + chunk
 
   // Waiting until half of the buffer is spent keeps the time that's spent moving bytes linear.
   if @start >= @buffer.size - @start {
@@ -142,9 +144,24 @@ pub fn Splitter.advance(edit self) -> Bool {
   claim if @is_finished and not result { @undelivered().size == 0 }
   claim terminates
 
+  // **Any chunks.** However the file goes on, the item is the one that's due, or that's still due.
+  claim every file: [u8] {
+    if (old self).is_reading(file) {
+      @is_reading(file)
+        and (old self).upcoming(file) == if result { @front() } else { @upcoming(file) }
+    }
+  }
+
   @drop_current()
   loop {
     invariant @is_in_bounds() and @is_row_right() and @is_front_right()
+    invariant @current is none
+    invariant every file: [u8] {
+      if (old self).is_reading(file) {
+        @is_reading(file) and @upcoming(file) == (old self).upcoming(file)
+      }
+    }
+
     decreases @buffer.size - @start - @set_aside
 
     row_start = @start + @set_aside
@@ -159,6 +176,17 @@ pub fn Splitter.advance(edit self) -> Bool {
     if not has_more { return false }
     size = @row.scan(@buffer[row_start..], @is_finished, @syntax) else return false
     is_debris = @row.fault is none and @is_debris(@buffer[row_start..])
+    prove is_debris == segments.is_debris(@row_shape(size), @front())
+    prove @has_whole_row(size)
+    prove every file: [u8] {
+      if @is_reading(file) {
+        @front().end < file.size
+          and segments.row_at(file, @front().end, @syntax) == @row_shape(size)
+      }
+    } by {
+      knows_row(self, size, file)
+    }
+
     if @set_aside > 0 and not is_debris {
       @reject()  // The row stays scanned, for the next call.
       return true

@@ -64,3 +64,38 @@ proof fn skips_text(file: [u8], from: Int, to: Int, syntax: Syntax) {
 
   if from < to { skips_text(file, from + 1, to, syntax) }
 }
+
+// A scanned row has the shape that the grammar gives it.
+pub proof fn has_shape(row: Row, size: Int, input: [u8], rest: [u8], syntax: Syntax) {
+  require row.is_row_of(rest, size, syntax), input.is_prefix_of(rest)
+  require every field in row.fields { field.start <= field.end <= input.size }
+  claim grammar.shape_of(rest, row.is_first, syntax) == grammar.Shape {
+    size,
+    width: row.fields.size,
+    fault: row.fault,
+    has_lone_quote: row.has_lone_quote(input, syntax.quoting),
+  }
+
+  counts_fields(row.fields, 0, rest, row.is_first, syntax)
+  finds_lone_quotes(row.fields, 0, rest, row.is_first, syntax)
+  prove every field in row.fields {
+    is_lone(field, input, syntax.quoting) == is_lone(field, rest, syntax.quoting)
+  }
+}
+
+proof fn counts_fields(fields: [Field], from: Int, rest: [u8], is_first: Bool, syntax: Syntax) {
+  require 0 <= from < fields.size, are_all_fields(fields, rest, is_first, syntax)
+  claim grammar.field_count(rest, fields[from].written_start(), syntax) == fields.size - from
+  decreases fields.size - from
+
+  if from + 1 < fields.size { counts_fields(fields, from + 1, rest, is_first, syntax) }
+}
+
+proof fn finds_lone_quotes(fields: [Field], from: Int, rest: [u8], is_first: Bool, syntax: Syntax) {
+  require 0 <= from < fields.size, are_all_fields(fields, rest, is_first, syntax)
+  claim grammar.has_lone_quote(rest, fields[from].written_start(), syntax)
+    == any i in from..fields.size { is_lone(fields[i], rest, syntax.quoting) }
+  decreases fields.size - from
+
+  if from + 1 < fields.size { finds_lone_quotes(fields, from + 1, rest, is_first, syntax) }
+}

@@ -28,6 +28,7 @@ spec fn Splitter.stretch_reason(self) -> Reason? {
 spec fn Splitter.is_in_bounds(self) -> Bool {
   @start + @current_size() + @set_aside <= @buffer.size
     and (if @current is some(found) { found.size > 0 and @set_aside == 0 })
+    and (if @current is some(found) { (found.rejection is none) == (@recovery is none) })
     and (if @set_aside > 0 { @recovery is not none })
     and (if @set_aside == 0 and @recovery is some(recovery) { recovery.reason is :continued })
     and @row.fits(@buffer.size - @start - @stretch_size())
@@ -73,4 +74,50 @@ spec fn Splitter.are_values_right(self) -> Bool {
   } else {
     are_values_of(@row.fields, raw, @row.fields, raw, @syntax.quoting)
   }
+}
+
+// Says whether the bytes that are held could be those of `file`, at their offset.
+pub spec fn Splitter.is_reading(self, file: [u8]) -> Bool {
+  @offset <= file.size and may_become(@held(), @is_finished, file[@offset..])
+}
+
+// The current item, or else as much of a stretch as has been set aside.
+pub spec fn Splitter.front(self) -> Segment {
+  Segment {
+    start: @offset,
+    end: @offset + @current_size() + @set_aside,
+    rejection: @stretch_reason(),
+    columns: @columns,
+    latest_columns: @latest_columns,
+    awaits_closing_quote: @recovery is some(recovery) and recovery.awaits_closing_quote,
+  }
+}
+
+// The item that's due next, if the file is `file`.
+pub spec fn Splitter.upcoming(self, file: [u8]) -> Segment {
+  if @set_aside > 0 {
+    segments.extended(file, @front(), @syntax)
+  } else {
+    segments.next(file, @front(), @syntax)
+  }
+}
+
+// The shape of the row that has been scanned, which is `size` bytes long.
+spec fn Splitter.row_shape(self, size: Int) -> grammar.Shape {
+  grammar.Shape {
+    size,
+    width: @row.fields.size,
+    fault: @row.fault,
+    has_lone_quote: @row.has_lone_quote(@row_input(), @syntax.quoting),
+  }
+}
+
+proof fn knows_row(splitter: Splitter, size: Int, file: [u8]) {
+  require splitter.current is none, splitter.has_whole_row(size), splitter.is_reading(file)
+  claim splitter.front().end < file.size
+  claim segments.row_at(file, splitter.front().end, splitter.syntax) == splitter.row_shape(size)
+
+  rest = file[splitter.front().end..]
+  prove may_become(splitter.row_input(), splitter.is_finished, rest)
+  rows.has_shape(splitter.row, size, splitter.row_input(), rest, splitter.syntax)
 }

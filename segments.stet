@@ -1,0 +1,99 @@
+// Which records and rejected stretches a whole file has. Like grammar.stet, it's what the claims
+// compare the streaming code with, so it calls none of that code, and none of it is compiled.
+
+import ./grammar { Shape }
+import ./splitter { Reason }
+import ./syntax { Fault, Syntax }
+
+// Where an item is in the file, and what it leaves for judging the rows after it.
+pub spec data Segment {
+  start: Int,
+  end: Int,
+  rejection: Reason?,
+  // The widths of the sample's rows, and of the latest record that had several fields.
+  columns: Int,
+  latest_columns: Int,
+  // Whether the quote that was meant to close a broken field is still to come.
+  awaits_closing_quote: Bool,
+}
+
+// Returns a file's item number `n`, counting from 1. Number 0 is an empty one before the first.
+pub spec fn nth(file: [u8], n: Int, columns: Int, syntax: Syntax) -> Segment {
+  decreases n
+
+  if n > 0 { return next(file, nth(file, n - 1, columns, syntax), syntax) }
+  Segment {
+    start: 0,
+    end: 0,
+    rejection: none,
+    columns,
+    latest_columns: columns,
+    awaits_closing_quote: false,
+  }
+}
+
+// A damaged row begins a stretch, and so does debris that the last stretch had no room for. Any
+// other row is a record.
+pub spec fn next(file: [u8], last: Segment, syntax: Syntax) -> Segment {
+  row = row_at(file, last.end, syntax)
+  alone = Segment { ..with_row(last, row), start: last.end }
+  if row.fault is some(fault) {
+    damaged = Segment {
+      ..alone,
+      rejection: reason_of(fault),
+      awaits_closing_quote: not row.has_lone_quote,
+    }
+
+    return extended(file, damaged, syntax)
+  }
+
+  if is_debris(row, last) {
+    return extended(file, Segment { ..alone, rejection: :continued }, syntax)
+  }
+
+  latest_columns = if row.width > 1 { row.width } else { last.latest_columns }
+  Segment { ..alone, rejection: none, latest_columns, awaits_closing_quote: false }
+}
+
+// A stretch takes in the debris after it, until it has outgrown the size limit.
+pub spec fn extended(file: [u8], stretch: Segment, syntax: Syntax) -> Segment {
+  claim result.start == stretch.start and result.end >= stretch.end
+  claim result.rejection == stretch.rejection and result.columns == stretch.columns
+  decreases file.size - stretch.end
+
+  row = row_at(file, stretch.end, syntax)
+  has_room = stretch.end - stretch.start <= syntax.max_field_size
+  if 0 <= stretch.end < file.size and has_room and is_debris(row, stretch) {
+    extended(file, with_row(stretch, row), syntax)
+  } else {
+    stretch
+  }
+}
+
+// Debris is an undamaged row that comes after a stretch, and isn't plausible.
+pub spec fn is_debris(row: Shape, last: Segment) -> Bool {
+  is_plausible = (row.width == last.columns or row.width == last.latest_columns)
+    and not (last.awaits_closing_quote and row.has_lone_quote)
+  last.rejection is not none and row.fault is none and not is_plausible
+}
+
+pub spec fn with_row(segment: Segment, row: Shape) -> Segment {
+  Segment {
+    ..segment,
+    end: segment.end + row.size,
+    awaits_closing_quote: segment.awaits_closing_quote and not row.has_lone_quote,
+  }
+}
+
+// The row that begins at `at`.
+pub spec fn row_at(file: [u8], at: Int, syntax: Syntax) -> Shape {
+  grammar.shape_of(file[min(max(at, 0), file.size)..], at == 0, syntax)
+}
+
+spec fn reason_of(fault: Fault) -> Reason {
+  match fault {
+    :never_closed => :never_closed
+    :too_long => :too_long
+    :text_after_quote => :text_after_quote
+  }
+}
