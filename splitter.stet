@@ -51,6 +51,13 @@ pub spec fn Item.is_faithful_to(self, rest: [u8], syntax: Syntax) -> Bool {
     }
 }
 
+// Says whether the item begins and ends where the segment does, and has its reason or none.
+pub spec fn Item.is_segment(self, segment: Segment) -> Bool {
+  @offset == segment.start
+    and @offset + @raw.size == segment.end
+    and @rejection == segment.rejection
+}
+
 // Says whether `fields` and `text` hold the values of the fields that are `written` in `raw`.
 spec fn are_values_of(
   fields: [Field],
@@ -209,6 +216,7 @@ pub fn Splitter.item(self) -> Item? {
       and item.raw + @undelivered() == @held()
       and item.offset == @offset
       and item.rejection == @current?.rejection
+      and item.is_segment(@front())
   }
 
   claim every rest: [u8] {

@@ -5,6 +5,7 @@ must only panic explicitly
 import ./dialects
 import ./grammar { may_become }
 import ./sampler { Sampler, dialect_of }
+import ./segments { Segment }
 import ./splitter { Splitter }
 import ./syntax { Syntax }
 
@@ -17,15 +18,21 @@ pub type Misuse = already_finished
 
 type Stage = sampling(Sampler) | streaming(Dialect, Splitter)
 
+spec data Count { items: Int }
+
 // Reads one file. Push each chunk, and call `finish` after the last. After each of those calls,
 // call `advance` and `item` for as long as `advance` returns true.
 pub type Reader {
   stage: Stage,
   options: ProofOnly<Options>,
   pushed: ProofOnly<List<u8>> = proof_only([]),
+  delivered: ProofOnly<Count> = proof_only(Count { items: 0 }),
 }
   claim if @stage is :sampling(sampler) {
-    sampler.is_waiting() and sampler.bytes == @pushed and sampler.options == @options
+    sampler.is_waiting()
+      and sampler.bytes == @pushed
+      and sampler.options == @options
+      and @delivered.items == 0
   }
 
   claim if @stage is :streaming(dialect, splitter) {
@@ -38,6 +45,17 @@ pub type Reader {
   claim every file: [u8] {
     if @dialect() is not none and may_become(@pushed, @is_finished(), file) {
       @dialect() == dialect_of(file, @options)
+    }
+  }
+
+  claim @delivered.items >= 0
+  claim every file: [u8] {
+    if @stage is :streaming(dialect, splitter) and may_become(@pushed, splitter.is_finished, file) {
+      splitter.is_reading(file)
+        and splitter.upcoming(file) == nth_item(file, @delivered.items + 1, dialect, @options)
+        and if splitter.item() is not none {
+          splitter.front() == nth_item(file, @delivered.items, dialect, @options)
+        }
     }
   }
 
@@ -66,6 +84,11 @@ spec fn syntax_of(dialect: Dialect, options: Options) -> Syntax {
   }
 }
 
+// Where a whole file's item number `n` is, and why it's rejected if it is.
+spec fn nth_item(file: [u8], n: Int, dialect: Dialect, options: Options) -> Segment {
+  segments.nth(file, n, dialect.columns, syntax_of(dialect, options))
+}
+
 // **Any chunks.** Two readers that are given the same file never disagree about its dialect.
 pub proof fn chunk_sizes_are_ignored(a: Reader, b: Reader, file: [u8]) {
   require a.options == b.options
@@ -78,7 +101,7 @@ export fn default_options() -> Options { Options {} }
 
 export fn Reader.new(options: Options) -> Reader {
   claim result.options == options and result.pushed.size == 0 and not result.is_finished()
-  claim result.dialect() is none
+  claim result.dialect() is none and result.delivered.items == 0
 
   Reader { stage: :sampling(Sampler(options)), options: proof_only(options) }
 }
@@ -89,7 +112,7 @@ export fn Reader.push(edit self, chunk: [u8]) fails Misuse {
   claim if fails { identical(self, old self) } else { @pushed == old @pushed + chunk }
   claim @delivered_size() == old @delivered_size()
     and @was_last_rejected() == old @was_last_rejected()
-  claim @is_finished() == old @is_finished()
+  claim @is_finished() == old @is_finished() and @delivered == old @delivered
   claim never panics
   claim terminates
 
@@ -107,6 +130,7 @@ export fn Reader.push(edit self, chunk: [u8]) fails Misuse {
 // Says that the file has ended. Calling it again does nothing.
 export fn Reader.finish(edit self) {
   claim @is_finished() and @dialect() is not none and @pushed == old @pushed
+  claim @delivered == old @delivered
   claim @delivered_size() == old @delivered_size()
     and @was_last_rejected() == old @was_last_rejected()
   claim never panics
@@ -159,12 +183,24 @@ export fn Reader.advance(edit self) -> Bool {
     }
   }
 
+  // **Any chunks.** However the file goes on, the item is the next of those that all of it has.
+  claim @delivered.items == old @delivered.items + Int(result)
+  claim every file: [u8] {
+    if @item() is some(item)
+        and @dialect() is some(dialect)
+        and may_become(@pushed, @is_finished(), file) {
+      item.is_segment(nth_item(file, @delivered.items, dialect, @options))
+    }
+  }
+
   // Only a stretch is ever continued, so an undamaged file has no stretches.
   claim if @item()?.rejection == :continued { old @was_last_rejected() }
   claim @was_last_rejected()
     == if @item() is some(item) { item.rejection is not none } else { old @was_last_rejected() }
 
-  if edit @stage is :streaming(_, splitter) { splitter.advance() } else { false }
+  has_item = if edit @stage is :streaming(_, splitter) { splitter.advance() } else { false }
+  @delivered = proof_only(Count { items: @delivered.items + Int(has_item) })
+  has_item
 }
 
 // Returns what the latest `advance` moved to, or none if it returned false.
