@@ -152,6 +152,17 @@ pub spec fn after_line_break(file: [u8], at: Int) -> Int {
   if file[at] == '\r' and at + 1 < file.size and file[at + 1] == '\n' { at + 2 } else { at + 1 }
 }
 
+// How many line breaks end in the first `size` bytes, whether or not they're inside quotes.
+pub spec fn line_breaks(file: [u8], size: Int) -> Int {
+  claim 0 <= result <= max(size, 0)
+  decreases size
+
+  if not 0 < size <= file.size { return 0 }
+  ends_line =
+    file[size - 1] == '\n' or (file[size - 1] == '\r' and (size == file.size or file[size] != '\n'))
+  line_breaks(file, size - 1) + Int(ends_line)
+}
+
 pub spec fn is_damaged(rest: [u8], is_first: Bool, syntax: Syntax) -> Bool {
   has_stray_quote(rest, first_field_start(rest, is_first), syntax)
 }

@@ -3,6 +3,7 @@
 part proofs/splitter
 
 import ./grammar { may_become }
+import ./proofs/lines
 import ./quotes
 import ./rows { Field, Row }
 import ./segments { Segment }
@@ -116,6 +117,7 @@ pub type Splitter {
   claim if @is_in_bounds() { @is_row_right() }
   claim if @is_in_bounds() { @is_front_right() }
   claim if @is_in_bounds() { @are_values_right() }
+  claim if @is_in_bounds() { @are_line_breaks_right() }
 
 // Begins with the bytes that have already arrived.
 pub fn Splitter.new(syntax: Syntax, columns: Size, take opening: List<u8>) -> Splitter {
@@ -159,6 +161,10 @@ pub fn Splitter.advance(edit self) -> Bool {
     }
   }
 
+  claim every file: [u8] {
+    if (old self).is_reading(file) and (old self).is_line_right(file) { @is_line_right(file) }
+  }
+
   @drop_current()
   loop {
     invariant @is_in_bounds() and @is_row_right() and @is_front_right()
@@ -183,16 +189,7 @@ pub fn Splitter.advance(edit self) -> Bool {
     if not has_more { return false }
     size = @row.scan(@buffer[row_start..], @is_finished, @syntax) else return false
     is_debris = @row.fault is none and @is_debris(@buffer[row_start..])
-    prove is_debris == segments.is_debris(@row_shape(size), @front())
-    prove @has_whole_row(size)
-    prove every file: [u8] {
-      if @is_reading(file) {
-        @front().end < file.size
-          and segments.row_at(file, @front().end, @syntax) == @row_shape(size)
-      }
-    } by {
-      knows_row(self, size, file)
-    }
+    proof knows_row(self, size)
 
     if @set_aside > 0 and not is_debris {
       @reject()  // The row stays scanned, for the next call.
@@ -215,6 +212,7 @@ pub fn Splitter.item(self) -> Item? {
     item.raw.size > 0
       and item.raw + @undelivered() == @held()
       and item.offset == @offset
+      and item.line == @line
       and item.rejection == @current?.rejection
       and item.is_segment(@front())
   }
@@ -247,6 +245,11 @@ pub fn Splitter.item(self) -> Item? {
 }
 
 fn Splitter.drop_current(edit self) {
+  claim every file: [u8] {
+    if (old self).is_reading(file) and (old self).is_line_right(file) { @is_line_right(file) }
+  }
+
+  proof adds_lines(self)
   found = @current.take() else return
   @start += found.size
   @offset = Size.of(@offset + found.size) else file_is_too_large()
@@ -293,6 +296,7 @@ table reason_for(fault: Fault) -> Reason {
 fn Splitter.reject(edit self) {
   proved require @current is none and @set_aside > 0
 
+  proof counts_lines_alone(self, @set_aside)
   edit recovery = @recovery else panic("bytes are only set aside during a recovery")
   @was_last_rejected = proof_only(true)
   size = replace(edit @set_aside, 0)
@@ -307,10 +311,12 @@ fn Splitter.accept(edit self, size: Size) {
     and @row.fault is none
     and @has_whole_row(size)
 
+  proof counts_lines_alone(self, size)
   @recovery = none
   @was_last_rejected = proof_only(false)
   if @row.fields.size > 1 { @latest_columns = @row.fields.size }  // A blank line says nothing.
   if not @row.fields.any(field => field.is_quoted) {
+    proof is_one_line(self, size)
     @current = Found { size, line_breaks: 1, rejection: none }
     return
   }
@@ -325,8 +331,12 @@ fn Splitter.accept(edit self, size: Size) {
 }
 
 fn count_line_breaks(raw: [u8]) -> Size {
+  claim result == grammar.line_breaks(raw, raw.size)
+
   var count: Size = 0
   for at, byte in raw {
+    invariant count == grammar.line_breaks(raw, at)
+
     count += Int(byte == '\n' or (byte == '\r' and raw.get(at + 1) != '\n'))
   }
 

@@ -52,6 +52,7 @@ pub type Reader {
   claim every file: [u8] {
     if @stage is :streaming(dialect, splitter) and may_become(@pushed, splitter.is_finished, file) {
       splitter.is_reading(file)
+        and splitter.is_line_right(file)
         and splitter.upcoming(file) == nth_item(file, @delivered.items + 1, dialect, @options)
         and if splitter.item() is not none {
           splitter.front() == nth_item(file, @delivered.items, dialect, @options)
@@ -190,6 +191,7 @@ export fn Reader.advance(edit self) -> Bool {
         and @dialect() is some(dialect)
         and may_become(@pushed, @is_finished(), file) {
       item.is_segment(nth_item(file, @delivered.items, dialect, @options))
+        and item.line == 1 + grammar.line_breaks(file, item.offset)
     }
   }
 

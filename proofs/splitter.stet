@@ -112,12 +112,80 @@ spec fn Splitter.row_shape(self, size: Int) -> grammar.Shape {
   }
 }
 
-proof fn knows_row(splitter: Splitter, size: Int, file: [u8]) {
-  require splitter.current is none, splitter.has_whole_row(size), splitter.is_reading(file)
-  claim splitter.front().end < file.size
-  claim segments.row_at(file, splitter.front().end, splitter.syntax) == splitter.row_shape(size)
+proof fn knows_row(splitter: Splitter, size: Int) {
+  require splitter.current is none, splitter.has_whole_row(size)
 
-  rest = file[splitter.front().end..]
-  prove may_become(splitter.row_input(), splitter.is_finished, rest)
-  rows.has_shape(splitter.row, size, splitter.row_input(), rest, splitter.syntax)
+  spec at = splitter.front().end
+  claim every file: [u8] {
+    if splitter.is_reading(file) {
+      at < file.size and segments.row_at(file, at, splitter.syntax) == splitter.row_shape(size)
+    }
+  } by {
+    prove may_become(splitter.row_input(), splitter.is_finished, file[at..])
+    rows.has_shape(splitter.row, size, splitter.row_input(), file[at..], splitter.syntax)
+  }
+}
+
+// No line number is asked for after the file's last item, so that one's count may be anything.
+spec fn Splitter.are_line_breaks_right(self) -> Bool {
+  found = @current else return true
+  every rest: [u8] {
+    if may_become(@held(), @is_finished, rest) and found.size < rest.size {
+      found.line_breaks == grammar.line_breaks(rest, found.size)
+    }
+  }
+}
+
+pub spec fn Splitter.is_line_right(self, file: [u8]) -> Bool {
+  if @offset < file.size { @line == 1 + grammar.line_breaks(file, @offset) }
+}
+
+proof fn adds_lines(splitter: Splitter) {
+  claim every file: [u8] {
+    if splitter.is_reading(file) {
+      grammar.line_breaks(file, splitter.delivered_size())
+        == grammar.line_breaks(file, splitter.offset)
+          + grammar.line_breaks(file[splitter.offset..], splitter.current_size())
+    }
+  } by {
+    lines.add_up(file, splitter.offset, splitter.current_size())
+  }
+}
+
+// `size` is that of the stretch or the row that's about to become the current item.
+proof fn counts_lines_alone(splitter: Splitter, size: Int) {
+  require splitter.current is none
+  require if splitter.set_aside > 0 {
+    size == splitter.set_aside
+  } else {
+    splitter.has_whole_row(size)
+  }
+
+  spec raw = splitter.buffer[splitter.start..splitter.start + size]
+  claim every rest: [u8] {
+    if may_become(splitter.held(), splitter.is_finished, rest) {
+      grammar.line_breaks(raw, size) == grammar.line_breaks(rest, size)
+    }
+  } by {
+    lines.stand_alone(rest, size, splitter.offset == 0, splitter.syntax)
+    prove rest[..size] == raw
+  }
+}
+
+proof fn is_one_line(splitter: Splitter, size: Int) {
+  require splitter.current is none, splitter.set_aside == 0, splitter.has_whole_row(size)
+  require every field in splitter.row.fields { not field.is_quoted }
+  claim every rest: [u8] {
+    if may_become(splitter.held(), splitter.is_finished, rest) and size < rest.size {
+      grammar.line_breaks(rest, size) == 1
+    }
+  } by {
+    lines.plain_row_is_one_line(
+      splitter.row.fields,
+      rest,
+      size,
+      splitter.offset == 0,
+      splitter.syntax,
+    )
+  }
 }
