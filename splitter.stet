@@ -40,7 +40,8 @@ pub data Item {
 pub spec fn Item.is_faithful_to(self, rest: [u8], syntax: Syntax) -> Bool {
   is_first = @offset == 0
   if @rejection is some(reason) {
-    return grammar.are_whole_rows(rest, @raw.size, is_first, syntax)
+    return @fields.size == 0
+      and grammar.are_whole_rows(rest, @raw.size, is_first, syntax)
       and (reason is :continued or grammar.is_damaged(rest, is_first, syntax))
   }
 
@@ -59,6 +60,22 @@ pub spec fn Item.is_segment(self, segment: Segment) -> Bool {
     and @rejection == segment.rejection
 }
 
+// Says whether a caller would see no difference between two items.
+pub spec fn Item.is_same_as(self, other: Item) -> Bool {
+  @offset == other.offset
+    and @line == other.line
+    and @raw == other.raw
+    and @rejection == other.rejection
+    and @has_same_values(other)
+}
+
+pub spec fn Item.has_same_values(self, other: Item) -> Bool {
+  @fields.size == other.fields.size and every i, field in @fields {
+    field.is_quoted == other.fields[i].is_quoted
+      and text_of(field, @text) == text_of(other.fields[i], other.text)
+  }
+}
+
 // Says whether `fields` and `text` hold the values of the fields that are `written` in `raw`.
 spec fn are_values_of(
   fields: [Field],
@@ -73,6 +90,10 @@ spec fn are_values_of(
       and written[i].start <= written[i].end <= raw.size
       and text[field.start..field.end] == value_of(written[i], raw, quoting)
   }
+}
+
+spec fn text_of(field: Field, text: [u8]) -> [u8] {
+  if field.start <= field.end <= text.size { text[field.start..field.end] } else { [] }
 }
 
 spec fn value_of(field: Field, raw: [u8], quoting: Quoting) -> [u8] {

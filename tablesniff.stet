@@ -98,6 +98,19 @@ pub proof fn chunk_sizes_are_ignored(a: Reader, b: Reader, file: [u8]) {
   claim a.dialect() == b.dialect()
 }
 
+// **Any chunks.** Nor do they disagree about any part of its nth item.
+pub proof fn items_are_the_same(a: Reader, b: Reader, file: [u8]) {
+  require a.options == b.options, a.delivered == b.delivered
+  require may_become(a.pushed, a.is_finished(), file), may_become(b.pushed, b.is_finished(), file)
+  claim if a.item() is some(first) and b.item() is some(second) { first.is_same_as(second) }
+
+  if a.item() is some(first) and b.item() is some(second) and a.dialect() is some(dialect) {
+    chunk_sizes_are_ignored(a, b, file)
+    prove first.offset == second.offset and first.raw == second.raw
+    splitter.has_one_meaning(first, second, file[first.offset..], syntax_of(dialect, a.options))
+  }
+}
+
 export fn default_options() -> Options { Options {} }
 
 export fn Reader.new(options: Options) -> Reader {

@@ -189,3 +189,21 @@ proof fn is_one_line(splitter: Splitter, size: Int) {
     )
   }
 }
+
+// The grammar leaves no choice about an item's values.
+pub proof fn has_one_meaning(a: Item, b: Item, rest: [u8], syntax: Syntax) {
+  require a.is_faithful_to(rest, syntax), b.is_faithful_to(rest, syntax)
+  require a.offset == b.offset, a.raw == b.raw, a.rejection == b.rejection
+  claim a.has_same_values(b)
+
+  prove every first: [Field] {
+    every second: [Field] {
+      if rows.are_all_fields(first, rest, a.offset == 0, syntax)
+          and rows.are_all_fields(second, rest, a.offset == 0, syntax) {
+        first == second
+      }
+    }
+  } by {
+    rows.fields_are_unique(first, second, rest, a.offset == 0, syntax)
+  }
+}
