@@ -1,6 +1,8 @@
 // Which records and rejected stretches a whole file has. Like grammar.stet, it's what the claims
 // compare the streaming code with, so it calls none of that code, and none of it is compiled.
 
+part proofs/segments
+
 import ./grammar { Shape }
 import ./splitter { Reason }
 import ./syntax { Fault, Syntax }
@@ -19,6 +21,7 @@ pub spec data Segment {
 
 // Returns a file's item number `n`, counting from 1. Number 0 is an empty one before the first.
 pub spec fn nth(file: [u8], n: Int, columns: Int, syntax: Syntax) -> Segment {
+  claim result.columns == columns and 0 <= result.start <= result.end <= file.size
   decreases n
 
   if n > 0 { return next(file, nth(file, n - 1, columns, syntax), syntax) }
@@ -32,25 +35,25 @@ pub spec fn nth(file: [u8], n: Int, columns: Int, syntax: Syntax) -> Segment {
   }
 }
 
+pub spec fn next(file: [u8], last: Segment, syntax: Syntax) -> Segment {
+  first = first_row(file, last, syntax)
+  if first.rejection is none { first } else { extended(file, first, syntax) }
+}
+
 // A damaged row begins a stretch, and so does debris that the last stretch had no room for. Any
 // other row is a record.
-pub spec fn next(file: [u8], last: Segment, syntax: Syntax) -> Segment {
+spec fn first_row(file: [u8], last: Segment, syntax: Syntax) -> Segment {
   row = row_at(file, last.end, syntax)
   alone = Segment { ..with_row(last, row), start: last.end }
   if row.fault is some(fault) {
-    damaged = Segment {
+    return Segment {
       ..alone,
       rejection: reason_of(fault),
       awaits_closing_quote: not row.has_lone_quote,
     }
-
-    return extended(file, damaged, syntax)
   }
 
-  if is_debris(row, last) {
-    return extended(file, Segment { ..alone, rejection: :continued }, syntax)
-  }
-
+  if is_debris(row, last) { return Segment { ..alone, rejection: :continued } }
   latest_columns = if row.width > 1 { row.width } else { last.latest_columns }
   Segment { ..alone, rejection: none, latest_columns, awaits_closing_quote: false }
 }
@@ -59,6 +62,7 @@ pub spec fn next(file: [u8], last: Segment, syntax: Syntax) -> Segment {
 pub spec fn extended(file: [u8], stretch: Segment, syntax: Syntax) -> Segment {
   claim result.start == stretch.start and result.end >= stretch.end
   claim result.rejection == stretch.rejection and result.columns == stretch.columns
+  claim if stretch.end <= file.size { result.end <= file.size }
   decreases file.size - stretch.end
 
   row = row_at(file, stretch.end, syntax)
@@ -83,6 +87,17 @@ pub spec fn with_row(segment: Segment, row: Shape) -> Segment {
     end: segment.end + row.size,
     awaits_closing_quote: segment.awaits_closing_quote and not row.has_lone_quote,
   }
+}
+
+// Says whether a row from `start` up to `end` is plainly good. It has no stray quote, it's as wide
+// as the table, and nothing in it could be the end of a broken field.
+pub spec fn has_good_row(file: [u8], start: Int, end: Int, columns: Int, syntax: Syntax) -> Bool {
+  decreases file.size - start
+
+  if not 0 <= start < min(end, file.size) { return false }
+  row = row_at(file, start, syntax)
+  is_good = row.fault is none and row.width == columns and not row.has_lone_quote
+  is_good or has_good_row(file, start + row.size, end, columns, syntax)
 }
 
 // The row that begins at `at`.

@@ -208,6 +208,31 @@ export fn Reader.advance(edit self) -> Bool {
     }
   }
 
+  // **Recovery.** No plainly good row is ever rejected, whatever came before it.
+  claim every file: [u8] {
+    if @item() is some(item)
+        and item.rejection is not none
+        and @dialect() is some(dialect)
+        and may_become(@pushed, @is_finished(), file) {
+      not segments.has_good_row(
+        file,
+        item.offset,
+        @delivered_size(),
+        dialect.columns,
+        syntax_of(dialect, @options),
+      )
+    }
+  } by {
+    if @dialect() is some(dialect) {
+      segments.spares_good_rows(
+        file,
+        @delivered.items,
+        dialect.columns,
+        syntax_of(dialect, @options),
+      )
+    }
+  }
+
   // Only a stretch is ever continued, so an undamaged file has no stretches.
   claim if @item()?.rejection == :continued { old @was_last_rejected() }
   claim @was_last_rejected()
