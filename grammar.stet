@@ -17,6 +17,7 @@ pub spec fn can_end_field(file: [u8], at: Int, syntax: Syntax) -> Bool {
 // Where the first quote from `at` on that isn't escaped is, or the file's size if there's none.
 pub spec fn closing_quote(file: [u8], at: Int, quoting: Quoting) -> Int {
   claim min(at, file.size) <= result <= file.size
+  claim if 0 <= result < file.size { file[result] == quoting.quote }
   decreases file.size - at
 
   if not 0 <= at < file.size { return file.size }
@@ -169,6 +170,14 @@ pub spec fn is_damaged(rest: [u8], is_first: Bool, syntax: Syntax) -> Bool {
 
 pub spec fn row_size(rest: [u8], is_first: Bool, syntax: Syntax) -> Int {
   after_line_break(rest, last_field_end(rest, first_field_start(rest, is_first), syntax))
+}
+
+// This many bytes always settle a row. An LF ends it at once, and a CR waits for the next byte. A
+// stray quote may not show itself until the size limit has passed.
+pub spec fn settling_size(rest: [u8], is_first: Bool, syntax: Syntax) -> Int {
+  size = row_size(rest, is_first, syntax)
+  if is_damaged(rest, is_first, syntax) { return size + syntax.max_field_size + 2 }
+  if 0 < size <= rest.size and rest[size - 1] == '\n' { size } else { size + 1 }
 }
 
 // All that a recovery asks about a row.

@@ -13,6 +13,10 @@ pub fn judge(input: [u8], open: Size, resume: Size, is_last: Bool, syntax: Synta
 
   claim if result is :closed(close) { resume <= close < input.size }
   claim if result is :undecided(at) { resume <= at <= input.size and not is_last }
+  claim if result is :undecided(at) {
+    input.size <= at + 1 and at - open - 1 <= syntax.max_field_size
+  }
+
   claim terminates
 
   // **Whole fields.** However the file goes on, the verdict is the one that all of it would get.

@@ -107,6 +107,17 @@ pub fn Row.scan(edit self, input: [u8], is_last: Bool, syntax: Syntax) -> Size? 
     }
   }
 
+  // **No delay.** It only waits for bytes that the row may need.
+  claim every rest: [u8] {
+    if result is none
+        and may_become(input, is_last, rest)
+        and (old self).agrees_with(rest, syntax) {
+      input.size < grammar.settling_size(rest, @is_first, syntax)
+    }
+  } by {
+    may_wait(self, input, rest, syntax)
+  }
+
   loop {
     invariant @fits(input.size) and @is_first == old @is_first
     invariant every rest: [u8] {

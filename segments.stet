@@ -89,6 +89,18 @@ pub spec fn with_row(segment: Segment, row: Shape) -> Segment {
   }
 }
 
+// How much of the file may have to arrive before an item can be delivered. A record waits for its
+// line break, and for one more byte unless that ends with LF. A stretch waits for the row after it,
+// and for long enough to judge any quote up to there.
+pub spec fn due_size(file: [u8], item: Segment, syntax: Syntax) -> Int {
+  if item.rejection is not none {
+    return item.end + row_at(file, item.end, syntax).size + syntax.max_field_size + 2
+  }
+
+  ends_with_line_feed = 0 <= item.start < item.end <= file.size and file[item.end - 1] == '\n'
+  if ends_with_line_feed { item.end } else { item.end + 1 }
+}
+
 // Says whether a row from `start` up to `end` is plainly good. It has no stray quote, it's as wide
 // as the table, and nothing in it could be the end of a broken field.
 pub spec fn has_good_row(file: [u8], start: Int, end: Int, columns: Int, syntax: Syntax) -> Bool {

@@ -186,6 +186,15 @@ pub fn Splitter.advance(edit self) -> Bool {
     if (old self).is_reading(file) and (old self).is_line_right(file) { @is_line_right(file) }
   }
 
+  // **No delay.** It only waits for bytes that the next item may need.
+  claim every file: [u8] {
+    if not result and @is_reading(file) {
+      @delivered_size() + @undelivered().size < segments.due_size(file, @upcoming(file), @syntax)
+    }
+  } by {
+    may_wait(self, file)
+  }
+
   @drop_current()
   loop {
     invariant @is_in_bounds() and @is_row_right() and @is_front_right()

@@ -48,6 +48,31 @@ test "a record is delivered as soon as its line break has arrived" {
   expect not splitter.advance() and splitter.item() is none
 }
 
+// Returns how many bytes have arrived when each item is delivered, if they come one at a time and
+// the file never ends.
+fn delivery_times(file: [u8]) -> List<Int> {
+  var splitter = Splitter(commas, 2, []), times = List<Int>()
+  for at in 0..file.size {
+    splitter.push(file[at..at + 1])
+    while splitter.advance() { times.push(at + 1) }
+  }
+
+  times
+}
+
+test "only a CR waits for the byte after it" {
+  expect delivery_times("a\nb\r\nc\rd\r") == [2, 5, 8]
+}
+
+test "a stretch is delivered as soon as its end is known" {
+  // That takes the row after it, or the byte that puts its quote over the limit.
+  expect delivery_times("\"a\"b,1\nx\n2,y\n3,z") == [13, 13]
+  expect delivery_times("\"a\n" + "2,y\n".repeat(8)) == List.filled(8, 34) + [35]
+
+  // One that's over the limit has no room for more, so it doesn't wait for another row.
+  expect delivery_times("\"" + "a".repeat(40) + "\nx") == [42]
+}
+
 test "delivered bytes aren't kept" {
   var splitter = Splitter(commas, 2, []), items = List<Kept>()
   for _ in 0..1000 {

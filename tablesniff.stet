@@ -233,6 +233,19 @@ export fn Reader.advance(edit self) -> Bool {
     }
   }
 
+  // **No delay.** If there's no item, then the sample or the next item lacks bytes that it may
+  // need.
+  claim if @dialect() is none {
+    @pushed.size <= 2 * @options.sample_size + @options.max_field_size
+  }
+
+  claim every file: [u8] {
+    if not result and @dialect() is some(dialect) and may_become(@pushed, @is_finished(), file) {
+      next = nth_item(file, @delivered.items + 1, dialect, @options)
+      @pushed.size < segments.due_size(file, next, syntax_of(dialect, @options))
+    }
+  }
+
   // Only a stretch is ever continued, so an undamaged file has no stretches.
   claim if @item()?.rejection == :continued { old @was_last_rejected() }
   claim @was_last_rejected()

@@ -39,6 +39,24 @@ test "nothing is delivered until the sample is in, and then records stream" {
   expect describe(items) == ["a|b", "1|2"]
 }
 
+test "the chunks don't change how soon the dialect and each item come" (seed: u64) {
+  var rng = random.new(seed)
+  file = helpers.noisy_file(edit rng)
+  options = Options { sample_size: 1 + rng.below(20), max_field_size: rng.below(30) }
+
+  var reader = Reader(options), items = List<Kept>(), size = 0
+  for chunk in chunks_of(file, helpers.chunk_sizes(edit rng)) {
+    reader.push(chunk)
+    drain(edit reader, edit items)
+    size += chunk.size
+
+    var at_once = Reader(options), its_items = List<Kept>()
+    at_once.push(file[..size])
+    drain(edit at_once, edit its_items)
+    expect reader.dialect() == at_once.dialect() and items == its_items
+  }
+}
+
 test "rows after the sample don't change the dialect" {
   file = "a;b\n" + "1,2,3\n".repeat(20)
   expect read_all(file, Options { sample_size: 4 }).0.separator == :semicolon

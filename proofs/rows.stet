@@ -127,3 +127,45 @@ proof fn first_fields_are_unique(
     prove a[count - 1].written_start() == b[count - 1].written_start()
   }
 }
+
+// Says whether the scan can't go on without more bytes.
+spec fn Row.is_stuck(self, input: [u8], syntax: Syntax) -> Bool {
+  match @stage {
+    :file_start => input.size < 3 and input.is_prefix_of(byte_order_mark)
+    :field_start => @field_start == input.size
+    :quoted => input.size <= @at + 1 and @at - @field_start - 1 <= syntax.max_field_size
+    :unquoted => @at == input.size
+    :row_end => @at == input.size or (@at + 1 == input.size and input[@at] != '\n')
+  }
+}
+
+proof fn may_wait(row: Row, input: [u8], rest: [u8], syntax: Syntax) {
+  require row.fits(input.size), row.is_stuck(input, syntax)
+  require input.is_prefix_of(rest), row.agrees_with(rest, syntax)
+  claim input.size < grammar.settling_size(rest, row.is_first, syntax)
+
+  start = grammar.first_field_start(rest, row.is_first)
+  has_no_final_line_feed(rest, start, syntax)
+  if row.stage is :file_start {
+    prove grammar.next_delimiter(rest, 0, syntax) >= input.size by {
+      unfold grammar.next_delimiter(rest, 0, syntax) 3
+    }
+  }
+}
+
+// An LF at the end of a row is its line break, and never part of its last field.
+proof fn has_no_final_line_feed(file: [u8], start: Int, syntax: Syntax) {
+  require 0 <= start <= file.size
+
+  spec end = grammar.last_field_end(file, start, syntax)
+  claim end == start or file[end - 1] != '\n'
+
+  decreases file.size - start
+
+  first_end = grammar.field_end(file, start, syntax)
+  plain_end = grammar.next_delimiter(file, start, syntax)
+  prove plain_end == start or file[plain_end - 1] != '\n'
+  if grammar.is_separator(file, first_end, syntax) {
+    has_no_final_line_feed(file, first_end + 1, syntax)
+  }
+}

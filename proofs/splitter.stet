@@ -207,3 +207,15 @@ pub proof fn has_one_meaning(a: Item, b: Item, rest: [u8], syntax: Syntax) {
     rows.fields_are_unique(first, second, rest, a.offset == 0, syntax)
   }
 }
+
+proof fn may_wait(splitter: Splitter, file: [u8]) {
+  require splitter.current is none, splitter.is_reading(file)
+
+  spec at = splitter.front().end
+
+  require splitter.row_input().size == 0
+    or splitter.row_input().size < grammar.settling_size(file[at..], at == 0, splitter.syntax)
+
+  claim at + splitter.row_input().size
+    < segments.due_size(file, splitter.upcoming(file), splitter.syntax)
+}
