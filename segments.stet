@@ -112,6 +112,16 @@ pub spec fn has_good_row(file: [u8], start: Int, end: Int, columns: Int, syntax:
   is_good or has_good_row(file, start + row.size, end, columns, syntax)
 }
 
+// The size of the longest row from `start` on, with its line break.
+pub spec fn longest_row(file: [u8], start: Int, syntax: Syntax) -> Int {
+  claim result >= 0
+  decreases file.size - start
+
+  if not 0 <= start < file.size { return 0 }
+  size = row_at(file, start, syntax).size
+  max(size, longest_row(file, start + size, syntax))
+}
+
 // The row that begins at `at`.
 pub spec fn row_at(file: [u8], at: Int, syntax: Syntax) -> Shape {
   grammar.shape_of(file[min(max(at, 0), file.size)..], at == 0, syntax)

@@ -152,6 +152,7 @@ pub fn Splitter.push(edit self, chunk: [u8]) {
   claim @undelivered() == old @undelivered() + chunk
   claim @delivered_size() == old @delivered_size()
   claim @held() == old @held() + chunk
+  claim @stored_size() <= 2 * old @held().size + chunk.size
 
   // Waiting until half of the buffer is spent keeps the time that's spent moving bytes linear.
   if @start >= @buffer.size - @start {
@@ -171,6 +172,7 @@ pub fn Splitter.advance(edit self) -> Bool {
   claim if @current?.rejection == :continued { old @was_last_rejected }
   claim @was_last_rejected
     == if @current is some(found) { found.rejection is not none } else { old @was_last_rejected }
+  claim @stored_size() == old @stored_size()
   claim if @is_finished and not result { @undelivered().size == 0 }
   claim terminates
 

@@ -73,6 +73,17 @@ spec fn Reader.delivered_size(self) -> Int {
   if @stage is :streaming(_, splitter) { splitter.delivered_size() } else { 0 }
 }
 
+// How many bytes have been pushed, and haven't been in an item yet.
+spec fn Reader.backlog(self) -> Int { @pushed.size - @delivered_size() }
+
+// How many of the file's bytes are in memory, including spent ones.
+spec fn Reader.stored_size(self) -> Int {
+  match @stage {
+    :sampling(sampler) => sampler.bytes.size
+    :streaming(_, splitter) => splitter.stored_size()
+  }
+}
+
 spec fn Reader.was_last_rejected(self) -> Bool {
   @stage is :streaming(_, splitter) and splitter.was_last_rejected
 }
@@ -130,6 +141,9 @@ export fn Reader.push(edit self, chunk: [u8]) fails Misuse {
   claim never panics
   claim terminates
 
+  // **Memory.** Spent bytes don't pile up. `advance` says how large the backlog can be.
+  claim if succeeds and old @item() is none { @stored_size() <= 2 * old @backlog() + chunk.size }
+
   if @stage is :streaming(_, splitter) and splitter.is_finished { fail :already_finished }
   @pushed = proof_only(@pushed + chunk)
   match edit @stage {
@@ -144,7 +158,7 @@ export fn Reader.push(edit self, chunk: [u8]) fails Misuse {
 // Says that the file has ended. Calling it again does nothing.
 export fn Reader.finish(edit self) {
   claim @is_finished() and @dialect() is not none and @pushed == old @pushed
-  claim @delivered == old @delivered
+  claim @delivered == old @delivered and @stored_size() == old @stored_size()
   claim @delivered_size() == old @delivered_size()
     and @was_last_rejected() == old @was_last_rejected()
   claim never panics
@@ -243,6 +257,24 @@ export fn Reader.advance(edit self) -> Bool {
     if not result and @dialect() is some(dialect) and may_become(@pushed, @is_finished(), file) {
       next = nth_item(file, @delivered.items + 1, dialect, @options)
       @pushed.size < segments.due_size(file, next, syntax_of(dialect, @options))
+    }
+  }
+
+  // **Memory.** What's left waiting depends on the file's longest row, and not on its length.
+  claim @stored_size() == old @stored_size()
+  claim every file: [u8] {
+    if not result and @dialect() is some(dialect) and may_become(@pushed, @is_finished(), file) {
+      longest = segments.longest_row(file, 0, syntax_of(dialect, @options))
+      @backlog() <= 2 * (longest + @options.max_field_size) + 1
+    }
+  } by {
+    if @dialect() is some(dialect) {
+      segments.is_due_soon(
+        file,
+        @delivered.items + 1,
+        dialect.columns,
+        syntax_of(dialect, @options),
+      )
     }
   }
 

@@ -28,3 +28,37 @@ proof fn takes_no_good_row(file: [u8], stretch: Segment, syntax: Syntax) {
     takes_no_good_row(file, with_row(stretch, row_at(file, stretch.end, syntax)), syntax)
   }
 }
+
+// However long the file is, an item is due within two rows and two size limits of its start.
+pub proof fn is_due_soon(file: [u8], n: Int, columns: Int, syntax: Syntax) {
+  require n >= 0
+
+  spec item = nth(file, n, columns, syntax)
+  spec longest = longest_row(file, 0, syntax)
+  claim longest_row(file, item.end, syntax) <= longest
+  claim due_size(file, item, syntax) - item.start <= 2 * (longest + syntax.max_field_size + 1)
+
+  decreases n
+
+  if n > 0 {
+    is_due_soon(file, n - 1, columns, syntax)
+    first = first_row(file, nth(file, n - 1, columns, syntax), syntax)
+    prove first.end - first.start <= longest and longest_row(file, first.end, syntax) <= longest
+    stays_short(file, first, longest, syntax)
+  }
+}
+
+proof fn stays_short(file: [u8], stretch: Segment, longest: Int, syntax: Syntax) {
+  require longest_row(file, stretch.end, syntax) <= longest
+  require stretch.end - stretch.start <= syntax.max_field_size + longest
+
+  spec whole = extended(file, stretch, syntax)
+  claim longest_row(file, whole.end, syntax) <= longest
+  claim whole.end - whole.start <= syntax.max_field_size + longest
+
+  decreases file.size - stretch.end
+
+  if 0 <= stretch.end < file.size and stretch.end - stretch.start <= syntax.max_field_size {
+    stays_short(file, with_row(stretch, row_at(file, stretch.end, syntax)), longest, syntax)
+  }
+}

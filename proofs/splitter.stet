@@ -14,6 +14,8 @@ pub spec fn Splitter.undelivered(self) -> [u8] {
   @buffer[min(@start + @current_size(), @buffer.size)..]
 }
 
+pub spec fn Splitter.stored_size(self) -> Int { @buffer.size }
+
 pub spec fn Splitter.delivered_size(self) -> Int { @offset + @current_size() }
 
 // How many bytes are in the stretch that's being gathered or delivered. The row comes next.
