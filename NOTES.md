@@ -22,4 +22,5 @@
 - Single quotes are chosen only if they wrap fields in more undamaged rows than double quotes do and than they damage, score no worse, and either make the rows more consistent or are in at least half of them.
 - Quoting is turned off only if no field in the sample is properly quoted, and at least three rows, and over a quarter of them, have a field such as `"Hi" she said`.
 - A row of the sample that's still going after 2 × `sample_size` + `max_field_size` + 1 bytes of the file is scored as if the file ended there.
+- A reader keeps the most memory that it has needed. That depends on where chunks and the pieces of a stretch happen to be cut, so a long file may meet its worst case late, but it's the same worst case that a short file can meet.
 - A chunk that's pushed after `finish` is refused, and changes nothing. A second `finish` does nothing.

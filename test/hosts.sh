@@ -19,5 +19,8 @@ dist/reader_test
 build import_table
 python3 hosts/cpp/import_table_test.py dist/import_table
 
+build memory_test
+dist/memory_test
+
 build load_test
 timeout 120 dist/load_test
