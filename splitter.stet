@@ -281,7 +281,6 @@ fn Splitter.drop_current(edit self) {
     if (old self).is_reading(file) and (old self).is_line_right(file) { @is_line_right(file) }
   }
 
-  proof adds_lines(self)
   found = @current.take() else return
   @start += found.size
   @offset = Size.of(@offset + found.size) else file_is_too_large()
@@ -328,7 +327,6 @@ table reason_for(fault: Fault) -> Reason {
 fn Splitter.reject(edit self) {
   proved require @current is none and @set_aside > 0
 
-  proof counts_lines_alone(self, @set_aside)
   edit recovery = @recovery else panic("bytes are only set aside during a recovery")
   @was_last_rejected = proof_only(true)
   size = replace(edit @set_aside, 0)
@@ -367,8 +365,6 @@ fn count_line_breaks(raw: [u8]) -> Size {
 
   var count: Size = 0
   for at, byte in raw {
-    invariant count == grammar.line_breaks(raw, at)
-
     count += Int(byte == '\n' or (byte == '\r' and raw.get(at + 1) != '\n'))
   }
 

@@ -1,41 +1,8 @@
-// Why counting each item's line breaks gives the file's line numbers.
+// Why the Splitter needn't count the line breaks in a row that has no quoted field.
 
 import ../grammar { line_breaks }
 import ../rows { Field }
 import ../syntax { Syntax }
-
-pub proof fn add_up(file: [u8], start: Int, size: Int) {
-  require 0 <= start, 0 <= size, start + size <= file.size
-  claim line_breaks(file, start + size)
-    == line_breaks(file, start) + line_breaks(file[start..], size)
-  decreases size
-
-  if size > 0 { add_up(file, start, size - 1) }
-}
-
-pub spec fn cuts_line_break(file: [u8], at: Int) -> Bool {
-  0 < at < file.size and file[at - 1] == '\r' and file[at] == '\n'
-}
-
-// Rows never end between a CR and its LF, so they can be counted without the bytes after them.
-pub proof fn stand_alone(rest: [u8], size: Int, is_first: Bool, syntax: Syntax) {
-  require 0 < size <= rest.size
-  require size == grammar.row_size(rest, is_first, syntax)
-    or grammar.are_whole_rows(rest, size, is_first, syntax)
-  claim line_breaks(rest[..size], size) == line_breaks(rest, size)
-
-  prove not cuts_line_break(rest, size)
-
-  ignore_later_bytes(rest, size, size)
-}
-
-proof fn ignore_later_bytes(file: [u8], cut: Int, size: Int) {
-  require 0 <= size <= cut <= file.size, not cuts_line_break(file, cut)
-  claim line_breaks(file[..cut], size) == line_breaks(file, size)
-  decreases size
-
-  if size > 0 { ignore_later_bytes(file, cut, size - 1) }
-}
 
 // A row with no quoted field is one line, if any of the file follows it.
 pub proof fn plain_row_is_one_line(
@@ -51,9 +18,8 @@ pub proof fn plain_row_is_one_line(
   claim line_breaks(rest, size) == 1
 
   start = grammar.first_field_start(rest, is_first)
-  prove line_breaks(rest, start) == 0 by { unfold line_breaks(rest, start) 4 }
+  prove line_breaks(rest, start) == 0
   plain_fields_have_none(fields, 0, rest, is_first, syntax)
-  prove line_breaks(rest, size) == 1 by { unfold line_breaks(rest, size) 2 }
 }
 
 proof fn plain_fields_have_none(

@@ -78,9 +78,6 @@ pub proof fn has_shape(row: Row, size: Int, input: [u8], rest: [u8], syntax: Syn
 
   counts_fields(row.fields, 0, rest, row.is_first, syntax)
   finds_lone_quotes(row.fields, 0, rest, row.is_first, syntax)
-  prove every field in row.fields {
-    is_lone(field, input, syntax.quoting) == is_lone(field, rest, syntax.quoting)
-  }
 }
 
 proof fn counts_fields(fields: [Field], from: Int, rest: [u8], is_first: Bool, syntax: Syntax) {
@@ -124,7 +121,6 @@ proof fn first_fields_are_unique(
 
   if count > 0 {
     first_fields_are_unique(a, b, count - 1, rest, is_first, syntax)
-    prove a[count - 1].written_start() == b[count - 1].written_start()
   }
 }
 
@@ -146,11 +142,6 @@ proof fn may_wait(row: Row, input: [u8], rest: [u8], syntax: Syntax) {
 
   start = grammar.first_field_start(rest, row.is_first)
   has_no_final_line_feed(rest, start, syntax)
-  if row.stage is :file_start {
-    prove grammar.next_delimiter(rest, 0, syntax) >= input.size by {
-      unfold grammar.next_delimiter(rest, 0, syntax) 3
-    }
-  }
 }
 
 // An LF at the end of a row is its line break, and never part of its last field.
@@ -163,8 +154,6 @@ proof fn has_no_final_line_feed(file: [u8], start: Int, syntax: Syntax) {
   decreases file.size - start
 
   first_end = grammar.field_end(file, start, syntax)
-  plain_end = grammar.next_delimiter(file, start, syntax)
-  prove plain_end == start or file[plain_end - 1] != '\n'
   if grammar.is_separator(file, first_end, syntax) {
     has_no_final_line_feed(file, first_end + 1, syntax)
   }

@@ -43,7 +43,6 @@ pub proof fn is_due_soon(file: [u8], n: Int, columns: Int, syntax: Syntax) {
   if n > 0 {
     is_due_soon(file, n - 1, columns, syntax)
     first = first_row(file, nth(file, n - 1, columns, syntax), syntax)
-    prove first.end - first.start <= longest and longest_row(file, first.end, syntax) <= longest
     stays_short(file, first, longest, syntax)
   }
 }

@@ -123,7 +123,6 @@ proof fn knows_row(splitter: Splitter, size: Int) {
       at < file.size and segments.row_at(file, at, splitter.syntax) == splitter.row_shape(size)
     }
   } by {
-    prove may_become(splitter.row_input(), splitter.is_finished, file[at..])
     rows.has_shape(splitter.row, size, splitter.row_input(), file[at..], splitter.syntax)
   }
 }
@@ -142,35 +141,15 @@ pub spec fn Splitter.is_line_right(self, file: [u8]) -> Bool {
   if @offset < file.size { @line == 1 + grammar.line_breaks(file, @offset) }
 }
 
-proof fn adds_lines(splitter: Splitter) {
-  claim every file: [u8] {
-    if splitter.is_reading(file) {
-      grammar.line_breaks(file, splitter.delivered_size())
-        == grammar.line_breaks(file, splitter.offset)
-          + grammar.line_breaks(file[splitter.offset..], splitter.current_size())
-    }
-  } by {
-    lines.add_up(file, splitter.offset, splitter.current_size())
-  }
-}
-
-// `size` is that of the stretch or the row that's about to become the current item.
+// A row never ends between a CR and its LF, so its lines can be counted without the bytes after it.
 proof fn counts_lines_alone(splitter: Splitter, size: Int) {
-  require splitter.current is none
-  require if splitter.set_aside > 0 {
-    size == splitter.set_aside
-  } else {
-    splitter.has_whole_row(size)
-  }
+  require splitter.current is none, splitter.set_aside == 0, splitter.has_whole_row(size)
 
   spec raw = splitter.buffer[splitter.start..splitter.start + size]
   claim every rest: [u8] {
     if may_become(splitter.held(), splitter.is_finished, rest) {
       grammar.line_breaks(raw, size) == grammar.line_breaks(rest, size)
     }
-  } by {
-    lines.stand_alone(rest, size, splitter.offset == 0, splitter.syntax)
-    prove rest[..size] == raw
   }
 }
 
