@@ -53,7 +53,7 @@ That prints:
 
 | Option | Default | What it sets |
 |-|-|-|
-| `sample_size` | 64 KiB | The rows that begin in this many bytes decide the dialect. Nothing is delivered until twice that has arrived, or the file has ended. A long row can make it wait for `max_field_size` more. |
+| `sample_size` | 64 KiB | The rows that begin in this many bytes decide the dialect. Nothing is delivered until twice that has arrived, or the file has ended. A long row or an open quote can make it wait for `max_field_size` more. |
 | `max_field_size` | 1 MiB | The most bytes between a field's quotes. A quote that's open for longer is a stray. |
 | `memory_limit` | none | The most that a reader may hold. A row is held whole, so set this if you don't trust the files. |
 
@@ -66,18 +66,24 @@ That prints:
 - **Bytes aren't decoded.** UTF-8 and Latin-1 work, but convert UTF-16 first. A UTF-8 byte order mark is in the first item's `raw()`, and not in its first value.
 
 ## What's proved
-These hold for every file, cut into any chunks. [grammar.stet](grammar.stet) says what a row and a properly quoted field are, and the claims are on the calls in [tablesniff.stet](tablesniff.stet).
+These hold for every file, cut into any chunks, under whichever dialect is chosen. [grammar.stet](grammar.stet) says what a row and a properly quoted field are, [segments.stet](segments.stet) says which items a whole file has, and the claims are on the calls in [tablesniff.stet](tablesniff.stet).
 - **No byte is lost or repeated.** Each item has the bytes that follow the last one's, and after `finish` items keep coming until none are left.
-- **A properly quoted field within the limit is never split,** under the chosen dialect and reading from left to right. A record is exactly one row, with that row's values. A rejected stretch is a whole number of rows.
+- **A properly quoted field within the limit is never split,** reading from left to right. A record is exactly one row, with that row's values. A rejected stretch is a whole number of rows.
 - **A row with a stray quote is never a record,** and a file with no strays has nothing rejected.
-- **The dialect doesn't depend on chunk sizes,** and never changes once it's chosen.
+- **Reading resumes after a stray.** Each stretch ends just where "How a file is read" says, and has the right reason. A row is never rejected if it has no stray, has `columns` fields, and has no unquoted field that ends with a quote.
+- **Chunk sizes change nothing that's delivered.** Two readers with the same options and file get the same dialect, which never changes once it's chosen. Their nth items have the same offset, line, bytes, reason and values.
+- **Line numbers are right.** They count each LF, CR LF or CR, including those inside quotes.
+- **Items don't wait for `finish`.** The dialect is chosen by the time that over 2 × `sample_size` + `max_field_size` bytes are in. From then on, if the next item is a record, it's ready once its line break is in, or the byte after a lone CR. If it's a stretch, it's ready no later than `max_field_size` + 2 bytes past the row that follows it.
+- **The bytes that a reader stores don't grow with the file's length.** Once the dialect is chosen and `next` has returned nothing, at most 2 × (the longest row + `max_field_size`) + 1 bytes are waiting. After the following `push`, it stores at most twice what was waiting, and that chunk.
 - **No call panics or loops forever,** given valid options, enough memory and a file of under 2^56 bytes. Options are checked when a reader is made.
 
 ## What's only tested
-- That the chosen dialect is the right one. It's a guess, tested on examples and on files from Python's csv module. A file with no header is the likeliest to fool it.
-- Where a rejected stretch ends, that chunk sizes don't move that end, its reason, and line numbers. Generated files are compared with a plain reader, in model.tests.
-- The table of each dialect's bytes, in syntax.stet, which the claims share with the code.
-- The C++ wrapper and the import job.
-- Time and memory. A gigabyte of plain rows streams at about 500 MB/s on one core. It and a set of hostile files each stay within 16 MiB.
+- **Which dialect is chosen.** The proof shows that it depends on the file and the options alone, but takes the scoring from the code. The scoring rules in [NOTES.md](NOTES.md) are tested on examples, and on generated files against a plain version in guesser.tests.
+- **That it's the right one.** It's a guess, tested on examples and on files from Python's csv module. A file with no header is the likeliest to fool it.
+- **The table of each dialect's bytes,** in syntax.stet, which the claims share with the code. The plain versions have their own.
+- **That the dialect and stretches usually come sooner** than the proved limits, and at the same byte for any chunks.
+- **Total memory,** which adds a row's list of fields, its unescaped values, the sample's scores and spare room to the stored bytes. For 271 mixes of options, rows and chunks, a file fits in the least `memory_limit` that one a 25th of its length needs. A gigabyte of plain rows and a set of hostile files each stay within 16 MiB.
+- **Time.** The plain rows stream at about 500 MB/s on one core. The tests only fail if the work grows far faster than the file.
+- **The C++ wrapper and the import job,** including each enum's names and each option.
 
 `sh test/hosts.sh` runs the C++ side's tests. It needs cc, c++ and python3.

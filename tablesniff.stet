@@ -48,6 +48,7 @@ pub type Reader {
     }
   }
 
+  // The Splitter is as far through the whole file's items as the count says.
   claim @delivered.items >= 0
   claim every file: [u8] {
     if @stage is :streaming(dialect, splitter) and may_become(@pushed, splitter.is_finished, file) {
@@ -247,8 +248,7 @@ export fn Reader.advance(edit self) -> Bool {
     }
   }
 
-  // **No delay.** If there's no item, then the sample or the next item lacks bytes that it may
-  // need.
+  // **No delay.** It only waits for bytes that the sample or the next item may need.
   claim if @dialect() is none {
     @pushed.size <= 2 * @options.sample_size + @options.max_field_size
   }
