@@ -116,3 +116,10 @@ test "of two widths that tie, the earlier one is the table's" {
   expect guess(["title", "a,b", "1,2,3"]) == "comma double 2"
   expect guess(["title", "1,2,3", "a,b"]) == "comma double 3"
 }
+
+test "two distant apostrophes don't swallow the rows between them" {
+  good = List<Str>.filled(20, "2,Bo")
+  pair = ["1,'t Hart"] + good + ["3"] + good + ["4,Niccolo'"]
+  expect guess(["id,name"] + good + pair + good) == "comma double 2"
+  expect guess(["id,name", "1,'t Hart"] + good + ["4,Niccolo'"]) == "comma double 2"
+}
