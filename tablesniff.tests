@@ -2,6 +2,7 @@ import random
 import ./guesser
 import ./helpers { Kept, chunks_of, describe, keep }
 import ./model
+import ./writer { Style, Table }
 
 fn drain(edit reader: Reader, edit items: List<Kept>) {
   while reader.advance() {
@@ -166,5 +167,20 @@ test "any file, with any options and chunks, is read as the plain versions read 
 
       expect_plain_reading(file, options, helpers.chunk_sizes(edit rng))
     }
+  }
+}
+
+fn values_of(items: [Kept]) -> Table {
+  items.map(item => item.values.map(value => value.utf8_lossy()))
+}
+
+test "loose apostrophes cost an ordinary table none of its rows" (seed: u64) {
+  var rng = random.new(seed)
+  for _ in 0..20 {
+    rows = writer.table_with_apostrophes(edit rng)
+    style = Style { separator: writer.any_separator(edit rng), quote: `"`, escape: `"` }
+    (dialect, items) = read_all(writer.write(rows, style), Options {})
+    expect dialect.quoting == :double
+    expect values_of(items) == rows
   }
 }

@@ -1,0 +1,50 @@
+// Writes tables as another program would, so that a test knows the right answer without scoring
+// anything. It calls none of the library's code.
+
+import random
+
+pub type Table = List<List<Text>>
+
+pub data Style { separator: Text, quote: Text, escape: Text, quotes_everything: Bool = false }
+
+pub fn write(rows: Table, style: Style) -> Text {
+  rows.map(row => row.map(value => write_value(value, style)).join(style.separator) + "\n").join("")
+}
+
+fn write_value(value: Str, style: Style) -> Text {
+  needs_quotes =
+    [style.separator, style.quote, style.escape, "\n"].any(mark => value.contains(mark))
+  if not needs_quotes and not style.quotes_everything { return value }
+
+  var text = copy style.quote
+  for char in value.chars {
+    if [style.quote, style.escape].has("{char}") { text.add(style.escape) }
+    text.push_char(char)
+  }
+
+  text + style.quote
+}
+
+pub fn any_separator(edit rng: random.Rng) -> Text { [",", ";", "\t"][rng.below(3)] }
+
+pub fn header(width: Int) -> List<Text> { List.filled_by(width, at => "column {at}") }
+
+// Makes up a table that has an apostrophe every ten rows or more, and a few short rows.
+pub fn table_with_apostrophes(edit rng: random.Rng) -> Table {
+  names = ["'t Hart", "'90s", "Niccolo'", "5'", "O'Neil", "Doe, Jo"]
+  width = 2 + rng.below(3)
+
+  var rows = [header(width)].filter(_ => rng.below(4) > 0)
+  for block in 0..2 + rng.below(6) {
+    if block > 0 or rng.below(2) == 0 {
+      rows.grow_by(rng.below(4), List.filled(width - 1, "short"))
+      rows.grow_by(10 + rng.below(20), List.filled(width, "x"))
+    }
+
+    var row = List<Text>.filled(width, "x")
+    row[rng.below(2)] = names[rng.below(names.size)]
+    rows.push(row)
+  }
+
+  rows
+}
