@@ -20,6 +20,7 @@
 - Ties go to doubled double quotes, then more rows with quoted fields, then tabs if they give several columns, then more columns, and then commas before semicolons. An empty file is commas and double quotes, with one column and no items.
 - Backslashes are escapes only if that leaves fewer damaged rows in the sample and earns more points. They then escape a quote or a backslash inside a quoted field, and are kept everywhere else.
 - Single quotes are chosen only if they wrap fields in more undamaged rows than double quotes do and than they damage, score no worse, and either make the rows more consistent or are in at least half of them.
+- Apostrophes can pair up by chance. So single quotes may not take more rows out of the table than the ragged rows that they remove and the rows that they're in, added together. They're let off if they're in several rows and at least half, or if they give several rows and a different `columns`.
 - Quoting is turned off only if no field in the sample is properly quoted, and at least three rows, and over a quarter of them, have a field such as `"Hi" she said`.
 - A row of the sample that's still going after 2 × `sample_size` + `max_field_size` + 1 bytes of the file is scored as if the file ended there.
 - A reader keeps the most memory that it has needed. That depends on where chunks and the pieces of a stretch happen to be cut, so a long file may meet its worst case late, but it's the same worst case that a short file can meet.

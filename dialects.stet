@@ -51,9 +51,21 @@ fn best_escape(sample: Sample, doubling: Syntax, quoting: Quoting) -> Score? {
 
 // Apostrophes pair up by chance, so single quotes have to mend some rows or be in most of them.
 fn prefers_single_quotes(single: Score, double: Score) -> Bool {
+  is_in_most_rows = single.quoted_rows * 2 >= single.rows
+  is_habit = is_in_most_rows and single.quoted_rows > 1
   single.quoted_rows > max(double.quoted_rows, single.damaged_rows)
     and single.points >= double.points
-    and (single.consistency > double.consistency or single.quoted_rows * 2 >= single.rows)
+    and (single.consistency() > double.consistency() or is_in_most_rows)
+    and (is_habit or not swallows_rows(single, double))
+}
+
+// A chance pair also hides any ragged rows that lie between, which looks like mending. But it takes
+// far more good rows out of the table.
+fn swallows_rows(single: Score, double: Score) -> Bool {
+  swallowed = double.fitting_rows - single.fitting_rows
+  mended = double.ragged_rows() - single.ragged_rows()
+  finds_other_table = single.columns != double.columns and single.rows > 1
+  not finds_other_table and swallowed > mended + single.quoted_rows
 }
 
 // Quotes that never close are damage, however many there are. But if fields often begin with a

@@ -122,4 +122,20 @@ test "two distant apostrophes don't swallow the rows between them" {
   pair = ["1,'t Hart"] + good + ["3"] + good + ["4,Niccolo'"]
   expect guess(["id,name"] + good + pair + good) == "comma double 2"
   expect guess(["id,name", "1,'t Hart"] + good + ["4,Niccolo'"]) == "comma double 2"
+  expect guess(["1,'t Hart"] + good + ["Niccolo',4"]) == "comma double 2"
+}
+
+test "single quotes may swallow only as many rows as they mend or wrap fields in" {
+  expect guess(["a,b", "1,'x", "y", "2,y", "3,z'"]) == "comma single 2"
+  expect guess(["a,b", "1,'x", "y", "2,y", "2,y", "3,z'"]) == "comma double 2"
+}
+
+test "single quotes may hold a table of another width" {
+  inner = ["3,'a,b,c"] + List.filled(9, "d,e,f") + ["g,h,i'"]
+  expect guess(["id,table", "1,x", "2,y"] + inner) == "comma single 2"
+}
+
+test "single quotes that are a file's habit may hold tables of its own width" {
+  inner = ["'1','a,b"] + List.filled(9, "c,d") + ["e,f'"]
+  expect guess(["'id','table'"] + inner) == "comma single 2"
 }

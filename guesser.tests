@@ -108,6 +108,13 @@ fn with_best_escape(doubled: Reading, escaped: Reading) -> Reading {
   if mends { escaped } else { doubled }
 }
 
+fn swallows(single: Reading, double: Reading) -> Bool {
+  lost = double.count_of_width(double.columns()) - single.count_of_width(single.columns())
+  mended = double.rows.size - single.rows.size - lost
+  (single.columns() == double.columns() or single.rows.size == 1)
+    and lost > mended + single.quoted()
+}
+
 fn Opening.read_with(self, separator: Separator) -> Reading {
   double = with_best_escape(@read_as(separator, :double), @read_as(separator, :double_backslash))
   single = with_best_escape(@read_as(separator, :single), @read_as(separator, :single_backslash))
@@ -115,6 +122,8 @@ fn Opening.read_with(self, separator: Separator) -> Reading {
     and single.quoted() > single.damaged()
     and lead_in_points(single, double) >= 0
     and (lead_in_consistency(single, double) > 0 or single.quoted() * 2 >= single.rows.size)
+    and ((single.quoted() >= 2 and single.quoted() * 2 >= single.rows.size)
+      or not swallows(single, double))
   if are_single { return single }
 
   quotations = double.rows.count(row => row.cells.any(is_quotation))

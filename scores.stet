@@ -12,9 +12,9 @@ pub data Score {
   syntax: Syntax,
   // From 0 to 100.
   points: F64 = 0.0,
-  // The number of fields that earned the points, and the share of the rows that have it.
+  // The number of fields that earned the points, and how many of the rows have it.
   columns: Size = 1,
-  consistency: F64 = 0.0,
+  fitting_rows: Size = 0,
   rows: Size = 0,
   damaged_rows: Size = 0,
   // The undamaged rows that have a properly quoted field.
@@ -24,6 +24,9 @@ pub data Score {
   // The rows with a field such as `"Hi" she said`.
   quotation_rows: Size = 0,
 }
+
+pub fn Score.consistency(self) -> F64 { F64(@fitting_rows) / F64(@rows) }
+pub fn Score.ragged_rows(self) -> Int { @rows - @fitting_rows }
 
 // The first row is usually a header, whose names are free of the data's decimal commas and lists.
 // It's worth more than tidiness, so that a column of values such as a;b can't outvote it.
@@ -76,7 +79,6 @@ fn award_points(edit found: Score, by_width: Map<Size, Tally>) {
 
   for width, tally in by_width {
     if (width == 1) != is_one_column { continue }
-    consistency = F64(tally.rows) / F64(found.rows)
     bonus = if width == first_width { first_row_points } else { 0.0 }
 
     // The total is a whole number, and it's divided just once, so equal scores round alike and tie.
@@ -85,7 +87,7 @@ fn award_points(edit found: Score, by_width: Map<Size, Tally>) {
       + F64(found.rows) * bonus
     points = total / F64(found.rows)
     if points > found.points {
-      found = Score { ..found, points, columns: width, consistency }
+      found = Score { ..found, points, columns: width, fitting_rows: tally.rows }
     }
   }
 }
