@@ -139,3 +139,12 @@ test "single quotes that are a file's habit may hold tables of its own width" {
   inner = ["'1','a,b"] + List.filled(9, "c,d") + ["e,f'"]
   expect guess(["'id','table'"] + inner) == "comma single 2"
 }
+
+test "an escaped quote just before a separator doesn't split its field" {
+  expect guess(["id,item,count", `1,"Monitor 24\", black",3`, `2,"Mouse",4`])
+    == "comma double_backslash 3"
+}
+
+test "backslashes are escapes in rows that are untidy either way" {
+  expect guess(["id,tags,note", `1,a;b,"say \"hi\""`]) == "comma double_backslash 3"
+}
