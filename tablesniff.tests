@@ -184,3 +184,20 @@ test "loose apostrophes cost an ordinary table none of its rows" (seed: u64) {
     expect values_of(items) == rows
   }
 }
+
+// A file may be just as good a table in another dialect, so this asks only for a flawless reading.
+fn expect_whole_table(rows: Table, style: Style) {
+  (_, items) = read_all(writer.write(rows, style), Options {})
+  expect items.filter(item => item.values.size != rows[0].size) == []
+}
+
+test "a table in double quotes is never read as ragged or damaged" (seed: u64) {
+  var rng = random.new(seed)
+  for escape in [`"`, "\\"] {
+    for _ in 0..50 {
+      separator = writer.any_separator(edit rng)
+      style = Style { separator, quote: `"`, escape, quotes_everything: rng.below(4) == 0 }
+      expect_whole_table(writer.awkward_table(edit rng), style)
+    }
+  }
+}

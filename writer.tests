@@ -48,3 +48,19 @@ pub fn table_with_apostrophes(edit rng: random.Rng) -> Table {
 
   rows
 }
+
+// Makes up a table with a header, from a few kinds of value that look like another dialect's marks.
+pub fn awkward_table(edit rng: random.Rng) -> Table {
+  pieces = ["a", "1", " ", ",", ",", ";", "\t", "\n", `"`, `"`, "'", "\\", `"b",`, `,"c"`, `'d',`]
+  kinds = List.filled_by(1 + rng.below(3), _ => {
+    List.filled_by(rng.below(5), _ => pieces[rng.below(pieces.size)]).join("")
+  })
+
+  width = 2 + rng.below(3)
+  values = kinds + ["x"]
+  rows = List.filled_by(1 + rng.below(12), _ => {
+    List.filled_by(width, _ => values[rng.below(values.size)])
+  })
+
+  [header(width)] + rows
+}
