@@ -18,9 +18,9 @@
 - A dialect earns up to 60 points for the share of the sample's rows that have one width, 25 if the first row has it, and 15 for the share that also have no stray quote and no unquoted value that begins or ends with a double quote or holds another separator. A value's only comma doesn't count as one if it's between digits, and nor do its commas if each has a space after it. Blank lines aren't scored.
 - Several columns beat one. A separator gives one column only if the first row and most of the rows lack it. Otherwise `columns` is the width above one that earns the most, and of two that tie, the one that comes first in the file.
 - Ties go to doubled double quotes, then more rows with quoted fields, then tabs if they give several columns, then more columns, and then commas before semicolons. An empty file is commas and double quotes, with one column and no items.
-- Backslashes are escapes only if that leaves fewer damaged rows in the sample and earns more points. They then escape a quote or a backslash inside a quoted field, and are kept everywhere else.
-- Single quotes are chosen only if they wrap fields in more undamaged rows than double quotes do and than they damage, score no worse, and either make the rows more consistent or are in at least half of them.
-- Apostrophes can pair up by chance. So single quotes may not take more rows out of the table than the ragged rows that they remove and the rows that they're in, added together. They're let off if they're in several rows and at least half, or if they give several rows and a different `columns`.
+- Backslashes are escapes if that leaves fewer damaged rows in the sample and scores no worse. They also are if some row is damaged or ragged without them, and they earn more points, damage no more rows and don't swallow rows. They then escape a quote or a backslash inside a quoted field, and are kept everywhere else.
+- Single quotes are chosen only if they wrap fields in more undamaged rows than double quotes do and than they damage, score no worse, and either make the rows more consistent or are in at least half of them. Unless they're in several rows and at least half, they also mustn't swallow rows.
+- A kind of quoting *swallows rows* if the table loses more rows to it than the ragged rows that it removes and the rows that have its quoted fields, added together. One that gives several rows and a different `columns` is let off.
 - Quoting is turned off only if no field in the sample is properly quoted, and at least three rows, and over a quarter of them, have a field such as `"Hi" she said`.
 - A row of the sample that's still going after 2 × `sample_size` + `max_field_size` + 1 bytes of the file is scored as if the file ended there.
 - A reader keeps the most memory that it has needed. That depends on where chunks and the pieces of a stretch happen to be cut, so a long file may meet its worst case late, but it's the same worst case that a short file can meet.

@@ -40,12 +40,18 @@ fn best_quoting(sample: Sample, separator: Separator, max_field_size: Size) -> S
   double
 }
 
-// Backslashes are escapes only if that mends some rows.
+// Backslashes are escapes only if that mends some rows. Without them, `\"` may damage its row, or
+// close its field early and leave the row too wide.
 fn best_escape(sample: Sample, doubling: Syntax, quoting: Quoting) -> Score? {
   doubled = try scores.score(sample, doubling)
-  if doubled.damaged_rows == 0 { return doubled }
+  if doubled.damaged_rows == 0 and doubled.ragged_rows() == 0 { return doubled }
   escaped = try scores.score(sample, Syntax { ..doubling, quoting })
-  mends_rows = escaped.damaged_rows < doubled.damaged_rows and escaped.points > doubled.points
+  if escaped.damaged_rows > doubled.damaged_rows or escaped.points < doubled.points {
+    return doubled
+  }
+
+  mends_rows = escaped.damaged_rows < doubled.damaged_rows
+    or (escaped.points > doubled.points and not swallows_rows(escaped, doubled))
   if mends_rows { escaped } else { doubled }
 }
 
@@ -59,13 +65,13 @@ fn prefers_single_quotes(single: Score, double: Score) -> Bool {
     and (is_habit or not swallows_rows(single, double))
 }
 
-// A chance pair also hides any ragged rows that lie between, which looks like mending. But it takes
-// far more good rows out of the table.
-fn swallows_rows(single: Score, double: Score) -> Bool {
-  swallowed = double.fitting_rows - single.fitting_rows
-  mended = double.ragged_rows() - single.ragged_rows()
-  finds_other_table = single.columns != double.columns and single.rows > 1
-  not finds_other_table and swallowed > mended + single.quoted_rows
+// Quotes that pair up by chance hide any ragged rows between them, which looks like mending. But
+// they take far more good rows out of the table.
+fn swallows_rows(rival: Score, usual: Score) -> Bool {
+  swallowed = usual.fitting_rows - rival.fitting_rows
+  mended = usual.ragged_rows() - rival.ragged_rows()
+  finds_other_table = rival.columns != usual.columns and rival.rows > 1
+  not finds_other_table and swallowed > mended + rival.quoted_rows
 }
 
 // Quotes that never close are damage, however many there are. But if fields often begin with a

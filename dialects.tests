@@ -148,3 +148,8 @@ test "an escaped quote just before a separator doesn't split its field" {
 test "backslashes are escapes in rows that are untidy either way" {
   expect guess(["id,tags,note", `1,a;b,"say \"hi\""`]) == "comma double_backslash 3"
 }
+
+test "a path that ends with a backslash doesn't swallow the rows up to an inch mark" {
+  good = List<Str>.filled(20, "2,x")
+  expect guess(["a,b", `1,"C:\dir\"`] + good + ["3", `4,5"`]) == "comma double 2"
+}

@@ -104,15 +104,18 @@ fn lead_in_consistency(a: Reading, b: Reading) -> Int {
 }
 
 fn with_best_escape(doubled: Reading, escaped: Reading) -> Reading {
-  mends = escaped.damaged() < doubled.damaged() and lead_in_points(escaped, doubled) > 0
+  has_flaw = doubled.damaged() > 0 or doubled.count_of_width(doubled.columns()) < doubled.rows.size
+  repaired = doubled.damaged() - escaped.damaged()
+  lead = lead_in_points(escaped, doubled)
+  mends = (repaired > 0 and lead >= 0)
+    or (has_flaw and repaired == 0 and lead > 0 and not swallows(escaped, doubled))
   if mends { escaped } else { doubled }
 }
 
-fn swallows(single: Reading, double: Reading) -> Bool {
-  lost = double.count_of_width(double.columns()) - single.count_of_width(single.columns())
-  mended = double.rows.size - single.rows.size - lost
-  (single.columns() == double.columns() or single.rows.size == 1)
-    and lost > mended + single.quoted()
+fn swallows(rival: Reading, usual: Reading) -> Bool {
+  lost = usual.count_of_width(usual.columns()) - rival.count_of_width(rival.columns())
+  mended = usual.rows.size - rival.rows.size - lost
+  (rival.columns() == usual.columns() or rival.rows.size == 1) and lost > mended + rival.quoted()
 }
 
 fn Opening.read_with(self, separator: Separator) -> Reading {
