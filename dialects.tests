@@ -153,3 +153,7 @@ test "a path that ends with a backslash doesn't swallow the rows up to an inch m
   good = List<Str>.filled(20, "2,x")
   expect guess(["a,b", `1,"C:\dir\"`] + good + ["3", `4,5"`]) == "comma double 2"
 }
+
+test "double quotes inside single-quoted fields don't count against them" {
+  expect guess(["id,args", `1,'f(1,"a",2)'`, `2,'["b","c",3]'`]) == "comma single 2"
+}
