@@ -191,12 +191,12 @@ fn expect_whole_table(rows: Table, style: Style) {
   expect items.filter(item => item.values.size != rows[0].size) == []
 }
 
-test "a table in double quotes is never read as ragged or damaged" (seed: u64) {
+test "a table with a header is never read as ragged or damaged" (seed: u64) {
   var rng = random.new(seed)
-  for escape in [`"`, "\\"] {
+  for (quote, escape) in [(`"`, `"`), (`"`, "\\"), ("'", "'"), ("'", "\\")] {
     for _ in 0..50 {
       separator = writer.any_separator(edit rng)
-      style = Style { separator, quote: `"`, escape, quotes_everything: rng.below(4) == 0 }
+      style = Style { separator, quote, escape, quotes_everything: rng.below(4) == 0 }
       expect_whole_table(writer.awkward_table(edit rng), style)
     }
   }

@@ -13,7 +13,7 @@ pub fn write(rows: Table, style: Style) -> Text {
 
 fn write_value(value: Str, style: Style) -> Text {
   needs_quotes =
-    [style.separator, style.quote, style.escape, "\n"].any(mark => value.contains(mark))
+    [style.separator, style.quote, style.escape, `"`, "\n"].any(mark => value.contains(mark))
   if not needs_quotes and not style.quotes_everything { return value }
 
   var text = copy style.quote
