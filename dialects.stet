@@ -57,11 +57,16 @@ fn best_escape(sample: Sample, doubling: Syntax, quoting: Quoting) -> Score? {
 
 // Apostrophes pair up by chance, so single quotes have to mend some rows or be in most of them.
 fn prefers_single_quotes(single: Score, double: Score) -> Bool {
+  mends_rows =
+    single.consistency() > double.consistency() or single.damaged_rows < double.damaged_rows
   is_in_most_rows = single.quoted_rows * 2 >= single.rows
   is_habit = is_in_most_rows and single.quoted_rows > 1
-  single.quoted_rows > max(double.quoted_rows, single.damaged_rows)
+
+  // Double quotes that are inside a single-quoted field are only part of its value.
+  double_quoted_rows = min(double.quoted_rows, single.loose_quote_rows)
+  single.quoted_rows > max(double_quoted_rows, single.damaged_rows)
     and single.points >= double.points
-    and (single.consistency() > double.consistency() or is_in_most_rows)
+    and (mends_rows or is_in_most_rows)
     and (is_habit or not swallows_rows(single, double))
 }
 

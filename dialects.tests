@@ -156,4 +156,5 @@ test "a path that ends with a backslash doesn't swallow the rows up to an inch m
 
 test "double quotes inside single-quoted fields don't count against them" {
   expect guess(["id,args", `1,'f(1,"a",2)'`, `2,'["b","c",3]'`]) == "comma single 2"
+  expect guess(["a,b", `'x,"y`, `z',1`, "2,3", "4,5"]) == "comma single 2"
 }

@@ -121,10 +121,16 @@ fn swallows(rival: Reading, usual: Reading) -> Bool {
 fn Opening.read_with(self, separator: Separator) -> Reading {
   double = with_best_escape(@read_as(separator, :double), @read_as(separator, :double_backslash))
   single = with_best_escape(@read_as(separator, :single), @read_as(separator, :single_backslash))
-  are_single = single.quoted() > double.quoted()
+  loose = single.rows.count(row => {
+    row.cells.any(cell => not cell.is_quoted and cell.value.starts_with(`"`))
+  })
+
+  are_single = (single.quoted() > double.quoted() or single.quoted() > loose)
     and single.quoted() > single.damaged()
     and lead_in_points(single, double) >= 0
-    and (lead_in_consistency(single, double) > 0 or single.quoted() * 2 >= single.rows.size)
+    and (lead_in_consistency(single, double) > 0
+      or single.damaged() < double.damaged()
+      or single.quoted() * 2 >= single.rows.size)
     and ((single.quoted() >= 2 and single.quoted() * 2 >= single.rows.size)
       or not swallows(single, double))
   if are_single { return single }

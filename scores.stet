@@ -21,6 +21,8 @@ pub data Score {
   quoted_rows: Size = 0,
   // Whether any row has one, damaged or not.
   has_quoted_field: Bool = false,
+  // The rows with an unquoted field that begins with a double quote.
+  loose_quote_rows: Size = 0,
   // The rows with a field such as `"Hi" she said`.
   quotation_rows: Size = 0,
 }
@@ -55,6 +57,7 @@ pub fn score(sample: Sample, syntax: Syntax) -> Score? {
       is_quoted = row.fields.any(field => field.is_quoted)
       found.quoted_rows += Int(is_quoted and row.fault is none)
       if is_quoted { found.has_quoted_field = true }
+      found.loose_quote_rows += Int(has_loose_quote(row, input))
       found.quotation_rows += Int(has_quotation(row, input))
       edit tally = by_width.get_or_insert(row.fields.size, Tally {})
       tally.rows += 1
@@ -94,6 +97,13 @@ fn award_points(edit found: Score, by_width: Map<Size, Tally>) {
 
 fn is_blank(row: Row) -> Bool {
   row.fields is [field] and field.start == field.end and not field.is_quoted
+}
+
+fn has_loose_quote(row: Row, input: [u8]) -> Bool {
+  proved require every field in row.fields { field.start <= field.end <= input.size }
+  claim never panics
+
+  row.fields.any(field => not field.is_quoted and input[field.start..field.end].first() == '"')
 }
 
 fn has_quotation(row: Row, input: [u8]) -> Bool {

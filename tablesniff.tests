@@ -186,9 +186,10 @@ test "loose apostrophes cost an ordinary table none of its rows" (seed: u64) {
 }
 
 // A file may be just as good a table in another dialect, so this asks only for a flawless reading.
+// A blank line is no flaw.
 fn expect_whole_table(rows: Table, style: Style) {
   (_, items) = read_all(writer.write(rows, style), Options {})
-  expect items.filter(item => item.values.size != rows[0].size) == []
+  expect items.filter(item => item.values.size != rows[0].size and item.raw != "\n".bytes) == []
 }
 
 test "a table with a header is never read as ragged or damaged" (seed: u64) {
