@@ -157,3 +157,9 @@ test "any file in any chunks is split as the plain reader splits it" (seed: u64)
     expect items == model.read_plainly(file, rules)
   }
 }
+
+test "only a quote after a broken field's opening one can close it" {
+  // The opening quote is alone on its line, or follows an inch mark or another broken field.
+  first = each("1,\"\na \"b\" c\n", "5\",\"a \"b\" c\n", "\"5\" nail\",\"a \"b\" c\n")
+  expect describe(split(first + "d, e\"\n2,y\n")) == ["text_after_quote: {first}d, e\"\n", "2|y"]
+}
