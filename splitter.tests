@@ -163,3 +163,16 @@ test "only a quote after a broken field's opening one can close it" {
   first = each("1,\"\na \"b\" c\n", "5\",\"a \"b\" c\n", "\"5\" nail\",\"a \"b\" c\n")
   expect describe(split(first + "d, e\"\n2,y\n")) == ["text_after_quote: {first}d, e\"\n", "2|y"]
 }
+
+test "a field whose writer didn't escape its quotes is set aside whole, and alone" (seed: u64) {
+  var rng = random.new(seed)
+  before = ["1", `5"`, `"a,b"`, `""`, `"5" nail"`][rng.below(5)]
+  opening = ["a \"b\" c", "\na \"b\" c", "\n\n\"b\" c", "a, b \"c\" d"][rng.below(4)]
+  middle = List.filled_by(rng.below(3), _ => ["\n", "e\n", "e, f, g\n"][rng.below(3)]).join("")
+  ending = ["h", "h, i", "h, i, j", ""][rng.below(4)]
+  broken = "{before},\"{opening}\n{middle}{ending}\"\n"
+
+  items = split(broken + "2,\"y\"\n3,4\"\n")
+  expect items.filter(item => item.rejection is not none).flat_map(item => item.raw) == broken.bytes
+  expect describe(items.filter(item => item.rejection is none)) == ["2|y", `3|4"`]
+}
