@@ -61,7 +61,7 @@ That prints:
 - **Quoting** is double or single quotes, escaped by doubling or by a backslash, or none. Doubled double quotes are assumed unless the sample speaks against them.
 - **A properly quoted field** begins with a quote, and has its closing quote just before a separator, a line break or the end of the file. Any other quote that begins a field is a *stray*. Further into an unquoted field, a quote is an ordinary byte.
 - **A row** ends at LF, CR LF or CR outside such a field. It's a record however many fields it has, so compare `size()` with the dialect's `columns`. A blank line has one empty field.
-- **A row with a stray is rejected,** and so are the rows after it, up to the next plausible one. That's a row with as many fields as `columns`, or as the latest record that had several. While the broken field's closing quote is still to come, it mustn't have an unquoted field that ends with a quote.
+- **A row with a stray is rejected,** and so are the rows after it, up to the next plausible one. That's a row with as many fields as `columns`, or as the latest record that had several. While the broken field's closing quote is still to come, it mustn't have an unquoted field that ends with a quote. The first such quote after the stray is taken to be the closing one.
 - **Each damaged row begins a new stretch.** One that outgrows `max_field_size` is delivered in pieces of whole rows, and the later ones are marked `continued`.
 - **Bytes aren't decoded.** UTF-8 and Latin-1 work, but convert UTF-16 first. A UTF-8 byte order mark is in the first item's `raw()`, and not in its first value.
 

@@ -141,6 +141,27 @@ pub spec fn has_lone_quote(file: [u8], start: Int, syntax: Syntax) -> Bool {
   is_lone or (is_separator(file, end, syntax) and has_lone_quote(file, end + 1, syntax))
 }
 
+// Says whether a broken field's closing quote is still to come at the end of a row, given whether
+// it was at `start`. A stray opens a broken field, and a later quote that ends a field closes it.
+pub spec fn is_open_after(file: [u8], start: Int, was_open: Bool, syntax: Syntax) -> Bool {
+  decreases file.size - start
+
+  end = field_end(file, start, syntax)
+  is_open = if is_properly_quoted(file, start, syntax) or not 0 <= start < end {
+    was_open
+  } else if file[end - 1] == syntax.quoting.quote {
+    end - 1 == start and not was_open
+  } else {
+    was_open or opens_quote(file, start, syntax)
+  }
+
+  if is_separator(file, end, syntax) {
+    is_open_after(file, end + 1, is_open, syntax)
+  } else {
+    is_open
+  }
+}
+
 // From here on, `rest` is the file from some row's first byte, and `is_first` says that it's all
 // of the file. Only then can it begin with a byte order mark.
 pub spec fn first_field_start(rest: [u8], is_first: Bool) -> Int {
@@ -181,7 +202,15 @@ pub spec fn settling_size(rest: [u8], is_first: Bool, syntax: Syntax) -> Int {
 }
 
 // All that a recovery asks about a row.
-pub spec data Shape { size: Int, width: Int, fault: Fault?, has_lone_quote: Bool }
+pub spec data Shape {
+  size: Int,
+  width: Int,
+  fault: Fault?,
+  has_lone_quote: Bool,
+  // Whether a broken field is open after it, if none was before it, and if one was.
+  opens_field: Bool,
+  keeps_field_open: Bool,
+}
 
 pub spec fn shape_of(rest: [u8], is_first: Bool, syntax: Syntax) -> Shape {
   opaque
@@ -194,6 +223,8 @@ pub spec fn shape_of(rest: [u8], is_first: Bool, syntax: Syntax) -> Shape {
     width: field_count(rest, start, syntax),
     fault: first_fault(rest, start, syntax),
     has_lone_quote: has_lone_quote(rest, start, syntax),
+    opens_field: is_open_after(rest, start, false, syntax),
+    keeps_field_open: is_open_after(rest, start, true, syntax),
   }
 }
 

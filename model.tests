@@ -63,7 +63,14 @@ pub fn read_plainly(file: [u8], rules: Rules) -> List<Kept> {
     is_plausible = [rules.columns, latest_width].has(cells.size) and not (is_open and has_tail)
     if cells.filter_map(cell => cell.stray).first() is some(reason) {
       items.push(Kept { ..item, rejection: reason })
-      (is_recovering, is_open) = (true, not has_tail)
+      is_recovering = true
+      for cell in cells.filter(cell => not cell.is_quoted) {
+        // A quote that's all alone closes the broken field if there is one, and otherwise opens
+        // one.
+        opens = cell.stray is not none and not (is_open and cell.value.size == 1)
+        rest = cell.value[Int(opens)..]
+        is_open = (is_open or opens) and not (rest.last() is some(last) and last == rules.quote)
+      }
     } else if is_recovering and not is_plausible {
       edit stretch = items[items.size - 1]
       if stretch.raw.size <= rules.limit {
@@ -75,7 +82,7 @@ pub fn read_plainly(file: [u8], rules: Rules) -> List<Kept> {
       if has_tail { is_open = false }
     } else {
       items.push(Kept { ..item, values: cells.map(cell => cell.value) })
-      is_recovering = false
+      (is_recovering, is_open) = (false, false)
       if cells.size > 1 { latest_width = cells.size }
     }
 

@@ -188,6 +188,29 @@ pub fn Row.has_closing_quote_alone(self, input: [u8], quoting: Quoting) -> Bool 
   @fields.any(field => not field.is_quoted and input[field.start..field.end].last() == quote)
 }
 
+// Says whether a broken field's closing quote is still to come after this row, given whether it was
+// before it.
+pub fn Row.leaves_field_open(self, input: [u8], was_open: Bool, quoting: Quoting) -> Bool {
+  proved require every field in @fields { field.start <= field.end <= input.size }
+  claim result == @is_open_after(0, input, was_open, quoting)
+
+  var is_open = was_open
+  for at, field in @fields {
+    invariant @is_open_after(at, input, is_open, quoting)
+      == @is_open_after(0, input, was_open, quoting)
+
+    text = input[field.start..field.end]
+    if field.is_quoted or text.is_empty() { continue }
+    if text[text.size - 1] == quoting.quote {
+      is_open = text.size == 1 and not is_open  // One quote can't both open a field and close it.
+    } else if text[0] == quoting.quote {
+      is_open = true
+    }
+  }
+
+  is_open
+}
+
 inline fn Row.pass_delimiter(edit self, input: [u8], at: Size, separator: Separator) {
   if at < input.size and input[at] == separator.byte {
     @stage = :field_start

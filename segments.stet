@@ -45,14 +45,7 @@ pub spec fn next(file: [u8], last: Segment, syntax: Syntax) -> Segment {
 spec fn first_row(file: [u8], last: Segment, syntax: Syntax) -> Segment {
   row = row_at(file, last.end, syntax)
   alone = Segment { ..with_row(last, row), start: last.end }
-  if row.fault is some(fault) {
-    return Segment {
-      ..alone,
-      rejection: reason_of(fault),
-      awaits_closing_quote: not row.has_lone_quote,
-    }
-  }
-
+  if row.fault is some(fault) { return Segment { ..alone, rejection: reason_of(fault) } }
   if is_debris(row, last) { return Segment { ..alone, rejection: :continued } }
   latest_columns = if row.width > 1 { row.width } else { last.latest_columns }
   Segment { ..alone, rejection: none, latest_columns, awaits_closing_quote: false }
@@ -82,11 +75,8 @@ pub spec fn is_debris(row: Shape, last: Segment) -> Bool {
 }
 
 pub spec fn with_row(segment: Segment, row: Shape) -> Segment {
-  Segment {
-    ..segment,
-    end: segment.end + row.size,
-    awaits_closing_quote: segment.awaits_closing_quote and not row.has_lone_quote,
-  }
+  is_open = if segment.awaits_closing_quote { row.keeps_field_open } else { row.opens_field }
+  Segment { ..segment, end: segment.end + row.size, awaits_closing_quote: is_open }
 }
 
 // How much of the file may have to arrive before an item can be delivered. A record waits for its

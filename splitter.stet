@@ -305,12 +305,13 @@ fn Splitter.set_row_aside(edit self, size: Size) {
   proved require @row.fault is not none or @set_aside > 0 or @recovery is not none
   proved require @row.fault is none or @set_aside == 0
 
-  is_closed = @row.has_closing_quote_alone(@buffer[@start + @set_aside..], @syntax.quoting)
+  was_open = @recovery is some(earlier) and earlier.awaits_closing_quote
+  is_open = @row.leaves_field_open(@buffer[@start + @set_aside..], was_open, @syntax.quoting)
   if @row.fault is some(fault) {
-    @recovery = Recovery { reason: reason_for(fault), awaits_closing_quote: not is_closed }
+    @recovery = Recovery { reason: reason_for(fault), awaits_closing_quote: is_open }
   } else if edit @recovery is some(recovery) {
     // A field closes only once. Otherwise a column of sizes, such as 5", would never recover.
-    if is_closed { recovery.awaits_closing_quote = false }
+    recovery.awaits_closing_quote = is_open
   }
 
   @set_aside += size

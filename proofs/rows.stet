@@ -65,6 +65,29 @@ proof fn skips_text(file: [u8], from: Int, to: Int, syntax: Syntax) {
   if from < to { skips_text(file, from + 1, to, syntax) }
 }
 
+// What grammar.is_open_after says, but of the scanned fields, from number `from` on.
+pub spec fn Row.is_open_after(
+  self,
+  from: Int,
+  input: [u8],
+  was_open: Bool,
+  quoting: Quoting,
+) -> Bool {
+  decreases @fields.size - from
+
+  if not 0 <= from < @fields.size { return was_open }
+  field = @fields[from]
+  is_open = if field.is_quoted or not field.start < field.end <= input.size {
+    was_open
+  } else if input[field.end - 1] == quoting.quote {
+    field.end - 1 == field.start and not was_open
+  } else {
+    was_open or input[field.start] == quoting.quote
+  }
+
+  @is_open_after(from + 1, input, is_open, quoting)
+}
+
 // A scanned row has the shape that the grammar gives it.
 pub proof fn has_shape(row: Row, size: Int, input: [u8], rest: [u8], syntax: Syntax) {
   require row.is_row_of(rest, size, syntax), input.is_prefix_of(rest)
@@ -74,10 +97,35 @@ pub proof fn has_shape(row: Row, size: Int, input: [u8], rest: [u8], syntax: Syn
     width: row.fields.size,
     fault: row.fault,
     has_lone_quote: row.has_lone_quote(input, syntax.quoting),
+    opens_field: row.is_open_after(0, input, false, syntax.quoting),
+    keeps_field_open: row.is_open_after(0, input, true, syntax.quoting),
   }
 
   counts_fields(row.fields, 0, rest, row.is_first, syntax)
   finds_lone_quotes(row.fields, 0, rest, row.is_first, syntax)
+  follows_broken_fields(row, 0, false, input, rest, syntax)
+  follows_broken_fields(row, 0, true, input, rest, syntax)
+}
+
+proof fn follows_broken_fields(
+  row: Row,
+  from: Int,
+  was_open: Bool,
+  input: [u8],
+  rest: [u8],
+  syntax: Syntax,
+) {
+  require 0 <= from < row.fields.size, are_all_fields(row.fields, rest, row.is_first, syntax)
+  require input.is_prefix_of(rest)
+  require every field in row.fields { field.start <= field.end <= input.size }
+  claim grammar.is_open_after(rest, row.fields[from].written_start(), was_open, syntax)
+    == row.is_open_after(from, input, was_open, syntax.quoting)
+  decreases row.fields.size - from
+
+  if from + 1 < row.fields.size {
+    follows_broken_fields(row, from + 1, false, input, rest, syntax)
+    follows_broken_fields(row, from + 1, true, input, rest, syntax)
+  }
 }
 
 proof fn counts_fields(fields: [Field], from: Int, rest: [u8], is_first: Bool, syntax: Syntax) {

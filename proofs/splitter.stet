@@ -111,6 +111,8 @@ spec fn Splitter.row_shape(self, size: Int) -> grammar.Shape {
     width: @row.fields.size,
     fault: @row.fault,
     has_lone_quote: @row.has_lone_quote(@row_input(), @syntax.quoting),
+    opens_field: @row.is_open_after(0, @row_input(), false, @syntax.quoting),
+    keeps_field_open: @row.is_open_after(0, @row_input(), true, @syntax.quoting),
   }
 }
 
