@@ -2,10 +2,15 @@
 
 ## Open questions about the spec
 - **What does "the size limit" limit?** It's taken to be the bytes between a field's quotes, as written, and the caller sets it. Nothing limits an unquoted field or a row, so a row is held whole however long it is.
-- **What if a stray quote happens to be closed?** In `1,"bolt⏎2,pipe 5"⏎` the second quote closes the first just before a line break. That's a properly quoted field, which may never be split, so the two lines are one record. Quotes are read from left to right, so this holds even where the closing quote was meant to open a field that begins with a separator.
-- **What becomes of a real field that's over the limit?** It can't be told from a stray quote, so it's rejected in the same way. Any line inside it that looks like a plausible row is then delivered as a record.
+- **What if a stray quote happens to be closed?** In `1,"bolt⏎2,pipe 5"⏎` the second quote closes the first just before a line break. That's a properly quoted field, which may never be split, so the two lines are one record. Quotes are read from left to right, so this holds even where the closing quote was meant to open a field that begins with a separator. One inch mark can so turn 50,000 rows into one record, with nothing rejected, which is an exception to rule 4. A lower `max_field_size` limits the harm. The alternative is to reject such a record when it spans lines that look like rows, which would bend rule 2.
+- **What becomes of a real field that's over the limit?** It can't be told from a stray quote, so it's rejected in the same way. The first line inside it that looks like a plausible row ends the stretch, and the field's later lines are then delivered as records, plausible or not. The alternative is to ask for several plausible rows together, which would cost good rows near damage.
 - **Should a space be allowed around a quoted field?** It isn't. In `a, "b, c"` the quotes are ordinary bytes, so that's three fields, and `"a" ,b` is rejected.
-- **Which kinds of quoting are there?** Double or single quotes, escaped by doubling or by a backslash, or no quoting at all. "Properly quoted" means under the chosen dialect.
+- **Which kinds of quoting are there?** Double or single quotes, escaped by doubling or by a backslash, or no quoting at all. "Properly quoted" means under the chosen dialect. So single quotes, or a `\"` before a separator, that first appear after the sample split their field with nothing rejected.
+- **Should the sample wait for a very long row?** It doesn't, so that memory is bounded. If an early row has two 900 KB fields that each hold a comma table, a semicolon file is read as commas, and those fields are split. A larger `sample_size` avoids that. The alternative is to leave a row that's cut short out of the scores.
+- **Can a file have a title?** The first row is trusted as a header. `Sales, May` above a semicolon table with one decimal comma in each row makes it commas, and a title block that's longer than its table makes one column. Trusting it less would misread files that have a column such as `a;b;c`.
+- **Can a file have just one column?** Only if most rows lack the separator. `price⏎1,50⏎2,75` is read as a title and two columns. The alternative is to prefer one column when its values are all tidy.
+- **Should a ragged row after a stray be a record?** It's set aside with the stray, since it can't be told from more of the broken field.
+- **Should UTF-16 be refused?** It isn't. Excel's "Unicode text" comes out as records with zero bytes in them, and nothing is rejected.
 
 ## Rules that must always hold
 1. **No byte is lost or repeated.** Every byte that I push comes back, in order, in exactly one record or rejected stretch.

@@ -69,7 +69,7 @@ That prints:
 These hold for every file, cut into any chunks, under whichever dialect is chosen. [grammar.stet](grammar.stet) says what a row and a properly quoted field are, [segments.stet](segments.stet) says which items a whole file has, and the claims are on the calls in [tablesniff.stet](tablesniff.stet).
 - **No byte is lost or repeated.** Each item has the bytes that follow the last one's, and after `finish` items keep coming until none are left.
 - **A properly quoted field within the limit is never split,** reading from left to right. A record is exactly one row, with that row's values. A rejected stretch is a whole number of rows.
-- **A row with a stray quote is never a record,** and a file with no strays has nothing rejected.
+- **A row with a stray quote is never a record,** and a file with no strays has nothing rejected. But a quote that a later one happens to close, such as an inch mark, isn't a stray, and the lines between them are one record.
 - **Reading resumes after a stray.** Each stretch ends just where "How a file is read" says, and has the right reason. A row is never rejected if it has no stray, has `columns` fields, and has no unquoted field that ends with a quote.
 - **Chunk sizes change nothing that's delivered.** Two readers with the same options and file get the same dialect, which never changes once it's chosen. Their nth items have the same offset, line, bytes, reason and values.
 - **Line numbers are right.** They count each LF, CR LF or CR, including those inside quotes.
@@ -79,7 +79,7 @@ These hold for every file, cut into any chunks, under whichever dialect is chose
 
 ## What's only tested
 - **Which dialect is chosen.** The proof shows that it depends on the file and the options alone, but takes the scoring from the code. The scoring rules in [NOTES.md](NOTES.md) are tested on examples, and on generated files against a plain version in guesser.tests.
-- **That it's the right one.** It's a guess, tested on examples and on files from Python's csv module. A file with no header is the likeliest to fool it.
+- **That it's the right one.** It's a guess, tested on examples, on files from Python's csv module, and on generated tables with awkward values or loose apostrophes. A file with no header, a title or just one column is the likeliest to fool it. A wrong guess can split fields with nothing rejected.
 - **The table of each dialect's bytes,** in syntax.stet, which the claims share with the code. The plain versions have their own.
 - **That the dialect and stretches usually come sooner** than the proved limits, and at the same byte for any chunks.
 - **Total memory,** which adds a row's list of fields, its unescaped values, the sample's scores and spare room to the stored bytes. For 271 mixes of options, rows and chunks, a file fits in the least `memory_limit` that one a 25th of its length needs. A gigabyte of plain rows and a set of hostile files each stay within 16 MiB.
