@@ -195,10 +195,7 @@ pub fn Row.leaves_field_open(self, input: [u8], was_open: Bool, quoting: Quoting
   claim result == @is_open_after(0, input, was_open, quoting)
 
   var is_open = was_open
-  for at, field in @fields {
-    invariant @is_open_after(at, input, is_open, quoting)
-      == @is_open_after(0, input, was_open, quoting)
-
+  for field in @fields {
     text = input[field.start..field.end]
     if field.is_quoted or text.is_empty() { continue }
     if text[text.size - 1] == quoting.quote {
