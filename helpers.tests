@@ -4,11 +4,25 @@ import random
 import ./splitter { Item, Reason }
 
 // An item that outlives its reader.
-pub data Kept { offset: Int, line: Int, raw: List<u8>, rejection: Reason?, values: List<List<u8>> }
+pub data Kept {
+  offset: Int,
+  line: Int,
+  raw: List<u8>,
+  rejection: Reason?,
+  values: List<List<u8>>,
+  is_doubtful: Bool = false,
+}
 
 pub fn keep(item: Item) -> Kept {
   values = item.fields.map(field => copy item.text[field.start..field.end])
-  Kept { offset: item.offset, line: item.line, raw: item.raw, rejection: item.rejection, values }
+  Kept {
+    offset: item.offset,
+    line: item.line,
+    raw: item.raw,
+    rejection: item.rejection,
+    values,
+    is_doubtful: item.is_doubtful,
+  }
 }
 
 // Writes a record as `a|b`, and a rejected stretch as its reason and its bytes.

@@ -49,6 +49,29 @@ pub fn line_at(file: [u8], start: Int, rules: Rules) -> Line {
   }
 }
 
+// Says whether most of a record's lines look like rows.
+fn is_doubtful(file: [u8], start: Int, record: Line, rules: Rules) -> Bool {
+  // Separators are blotted out of each quoted field that's wholly on one line.
+  var text = List<u8>(), at = start
+  for cell in record.cells {
+    written = file[at..cell.end]
+    is_whole = cell.is_quoted and not written.has('\r') and not written.has('\n')
+    text.extend(if is_whole { "x".bytes } else { written })
+    if file.get(cell.end) == rules.separator { text.push(rules.separator) }
+    at = cell.end + 1
+  }
+
+  lines = text.replace("\r\n", "\n").replace("\r", "\n")
+  widths = lines.split('\n')
+    .filter(line => not line.is_empty())
+    .map(line => line.split(rules.separator).count())
+  rows = widths.count(width => {
+    width >= 2 and if start == 0 { width >= rules.columns } else { width == rules.columns }
+  })
+
+  widths.size >= 2 and rows > widths.size - rows
+}
+
 pub fn read_plainly(file: [u8], rules: Rules) -> List<Kept> {
   var items = List<Kept>(), start = 0, latest_width = rules.columns
   var is_recovering = false, is_open = false
@@ -81,7 +104,13 @@ pub fn read_plainly(file: [u8], rules: Rules) -> List<Kept> {
 
       if has_tail { is_open = false }
     } else {
-      items.push(Kept { ..item, values: cells.map(cell => cell.value) })
+      values = cells.map(cell => cell.value)
+      items.push(Kept {
+        ..item,
+        values,
+        is_doubtful: is_doubtful(file, start, Line { cells, end }, rules),
+      })
+
       (is_recovering, is_open) = (false, false)
       if cells.size > 1 { latest_width = cells.size }
     }

@@ -2,6 +2,7 @@
 
 part proofs/splitter
 
+import ./doubts { Likeness }
 import ./grammar { may_become }
 import ./proofs/lines
 import ./quotes
@@ -30,6 +31,9 @@ pub data Item {
   raw: [u8],
   // This is none for a record.
   rejection: Reason?,
+  // Whether it's a record whose lines mostly look like rows, as if a stray quote had swallowed
+  // them.
+  is_doubtful: Bool,
   // Where each of a record's values is in `text`. A rejected stretch has none.
   fields: [Field],
   text: [u8],
@@ -103,7 +107,13 @@ spec fn value_of(field: Field, raw: [u8], quoting: Quoting) -> [u8] {
 }
 
 // What the Splitter has found at the front of its buffer.
-type Found { size: Size, line_breaks: Size, rejection: Reason?, has_escapes: Bool = false }
+type Found {
+  size: Size,
+  line_breaks: Size,
+  rejection: Reason?,
+  is_doubtful: Bool = false,
+  has_escapes: Bool = false,
+}
 
 // The search for a plausible row, after one that had a stray quote.
 type Recovery {
@@ -264,6 +274,7 @@ pub fn Splitter.item(self) -> Item? {
     line: @line,
     raw,
     rejection: found.rejection,
+    is_doubtful: found.is_doubtful,
     fields: [],
     text: [],
   }
@@ -358,7 +369,11 @@ fn Splitter.accept(edit self, size: Size) {
     unescape_all(raw, @row.fields, @syntax.quoting, edit @unescaped_text, edit @unescaped_fields)
   }
 
-  @current = Found { size, line_breaks: count_line_breaks(raw), rejection: none, has_escapes }
+  line_breaks = count_line_breaks(raw)
+  likeness = Likeness { separator: @syntax.separator, columns: @columns, is_first: @offset == 0 }
+  has_lines = line_breaks > Int(raw[size - 1] is '\r' | '\n')
+  is_doubtful = has_lines and doubts.is_doubtful(raw, @row.fields, likeness)
+  @current = Found { size, line_breaks, rejection: none, is_doubtful, has_escapes }
 }
 
 fn count_line_breaks(raw: [u8]) -> Size {

@@ -112,6 +112,17 @@ test "a recovery follows a file whose rows have changed width" {
     == ["1|2|3", "", "never_closed: 4,\"5,6\n", "7|8|9"]
 }
 
+test "a record is doubted by the sample's width, and not by the latest record's" {
+  items = split("1,2,3\n4,\"5,6\n7,8,9\"\n1,2,3\n4,\"5\n7,8\"")
+  expect items.map(item => item.is_doubtful) == [false, false, false, true]
+}
+
+test "a rejected stretch is never doubtful" {
+  expect split("\"a\"b,\"c\nd,e\nf,g\"\n") is [stretch]
+    and stretch.rejection is not none
+    and not stretch.is_doubtful
+}
+
 test "each damaged row begins a stretch of its own" {
   expect describe(split("1,\"x\n2,\"y\n3,z\n"))
     == ["text_after_quote: 1,\"x\n", "never_closed: 2,\"y\n", "3|z"]

@@ -202,3 +202,59 @@ test "a table with a header is never read as ragged or damaged" (seed: u64) {
     }
   }
 }
+
+fn marks(items: [Kept]) -> List<Bool> { items.map(item => item.is_doubtful) }
+
+test "rows that a stray swallowed up to an inch mark are one doubtful record" {
+  middle = "2,nut,3\n".repeat(each(1, 50_000))
+  (_, items) = read_all("id,item,size\n1,\"bolt,2\n{middle}3,pipe,5\"\n4,x,5\n", Options {})
+  expect describe(items) == ["id|item|size", "1|bolt,2\n{middle}3,pipe,5", "4|x|5"]
+  expect marks(items) == [false, true, false] and items[1].line == 2
+}
+
+test "an address isn't doubtful if only half of its lines look like rows" {
+  (_, items) = read_all("id,address,zip\n1,\"Flat 2\nHigh St, Leeds\",LS1\n2,x,y\n", Options {})
+  expect marks(items) == [false, false, false]
+}
+
+test "an empty line, a short one and a quoted separator don't hide swallowed rows" {
+  file = "id;item;size\n1;\"a;b\";\"bolt\n2;nut;3\n\n3;x\n4;pipe;5\"\n5;x;5\n"
+  expect marks(read_all(file, Options {}).1) == [false, true, false]
+}
+
+test "lines that are wider than the table make only the first item doubtful" {
+  (dialect, items) = read_all("id,\"item,size\n1,nut,3\n2,pipe,5\"\n3,x,5\n", Options {})
+  expect dialect.columns == 2 and marks(items) == [true, false]
+  expect marks(read_all("id,note\n1,\"a,b\nc,d,e\"\n2,x\n", Options {}).1) == [false, false, false]
+}
+
+test "good rows are never merged without a mark, wherever the two quotes are" (seed: u64) {
+  var rng = random.new(seed)
+  (separator, width) = (writer.any_separator(edit rng), 2 + rng.below(4))
+  var rows = [writer.header(width)] + List.filled(2 + rng.below(10), List<Text>.filled(width, "x"))
+  first = 1 + rng.below(rows.size - 2)
+  last = first + 1 + rng.below(rows.size - first - 1)
+  (opening, closing) = (rng.below(width), rng.below(width))
+  rows[first][opening] = `"bolt`
+  rows[last][closing] = `5"`
+
+  // The sample is just the header, so that the merged record can't skew `columns`.
+  file = rows.map(row => row.join(separator)).join(["\n", "\r\n", "\r"][rng.below(3)])
+  (_, items) = read_all(file, Options { sample_size: 10 }, helpers.chunk_sizes(edit rng))
+  expect marks(items) == List.filled_by(rows.size - (last - first), at => at == first)
+}
+
+test "records of several lines are marked as the plain reader marks them" (seed: u64) {
+  var rng = random.new(seed)
+  for _ in 0..20 {
+    separator = writer.any_separator(edit rng)
+    (quote, escape) = [(`"`, `"`), (`"`, "\\"), ("'", "'"), ("'", "\\")][rng.below(4)]
+    rows = writer.table_with_lines(edit rng, separator)
+    file = writer.write(rows, Style { separator, quote, escape, quotes_everything: true })
+    expect_plain_reading(
+      file.bytes[..file.size - rng.below(2)],
+      Options {},
+      helpers.chunk_sizes(edit rng),
+    )
+  }
+}

@@ -64,3 +64,14 @@ pub fn awkward_table(edit rng: random.Rng) -> Table {
 
   [header(width)] + rows
 }
+
+// Makes up a table whose values are dense with separators and line breaks.
+pub fn table_with_lines(edit rng: random.Rng, separator: Str) -> Table {
+  pieces = ["a", separator, separator, separator, "\n", "\r", "\r\n", `"`]
+  width = 1 + rng.below(3)
+  List.filled_by(1 + rng.below(5), _ => {
+    List.filled_by(width, _ => {
+      List.filled_by(rng.below(7), _ => pieces[rng.below(pieces.size)]).join("")
+    })
+  })
+}
