@@ -1,7 +1,9 @@
 // A small import job. It reads a table in any dialect, and writes its records to standard output
-// as ordinary CSV. The dialect and each rejected stretch are reported on standard error.
+// as ordinary CSV. The dialect, each rejected stretch and each doubtful record are reported on
+// standard error.
 //
-// It exits with 0 if every row was read, 1 if some were rejected, and 2 if it couldn't do its job.
+// It exits with 0 if every row was read, 1 if some were rejected or doubtful, and 2 if it couldn't
+// do its job.
 #include <cstdio>
 #include <string>
 #include <vector>
@@ -56,6 +58,7 @@ static void append_value(std::string_view value, bool is_quoted, std::string &ou
 struct Totals {
   long long records = 0;
   long long rejected = 0;
+  long long doubtful = 0;
 };
 
 static void drain(Reader &reader, Totals &totals) {
@@ -67,6 +70,13 @@ static void drain(Reader &reader, Totals &totals) {
                    (long long)item->line(), item->raw().size(), (long long)item->offset(),
                    name(*reason));
       continue;
+    }
+
+    if (item->is_doubtful()) {
+      totals.doubtful++;
+      std::fprintf(stderr, "line %lld: doubtful record of %zu bytes at offset %lld: %s\n",
+                   (long long)item->line(), item->raw().size(), (long long)item->offset(),
+                   "a stray quote may have joined several rows");
     }
 
     totals.records++;
@@ -99,10 +109,12 @@ static int import(const char *path) {
   drain(reader, totals);
 
   const Dialect dialect = reader.dialect().value();
-  std::fprintf(stderr, "%s, %s, columns: %zu, records: %lld, rejected: %lld\n",
+  std::fprintf(stderr, "%s, %s, columns: %zu, records: %lld, rejected: %lld",
                name(dialect.separator), name(dialect.quoting), dialect.columns, totals.records,
                totals.rejected);
-  return totals.rejected > 0;
+  if (totals.doubtful > 0) std::fprintf(stderr, ", doubtful: %lld", totals.doubtful);
+  std::fputc('\n', stderr);
+  return totals.rejected > 0 || totals.doubtful > 0;
 }
 
 int main(int argc, char **argv) {

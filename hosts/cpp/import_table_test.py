@@ -8,6 +8,8 @@ import subprocess
 import sys
 import tempfile
 
+csv.field_size_limit(2**21)
+
 PROGRAM = sys.argv[1]
 QUOTINGS = [
     dict(quotechar='"'),
@@ -68,6 +70,24 @@ def test_the_report_names_each_dialect_and_reason():
     ]
 
 
+def test_a_doubtful_record_is_written_and_reported():
+    for count in [1, 50000]:
+        merged = "bolt,2\n" + "2,nut,3\n" * count + "3,pipe,5"
+        assert imported(f'id,item,size\n1,"{merged}"\n4,x,5\n') == (
+            1,
+            [["id", "item", "size"], ["1", merged], ["4", "x", "5"]],
+            f"line 2: doubtful record of {len(merged) + 5} bytes at offset 13: "
+            "a stray quote may have joined several rows\n"
+            "commas, double quotes, columns: 3, records: 3, rejected: 0, doubtful: 1\n",
+        )
+
+    assert imported('id,address,zip\n1,"Flat 2\nHigh St, Leeds",LS1\n2,x,y\n') == (
+        0,
+        [["id", "address", "zip"], ["1", "Flat 2\nHigh St, Leeds", "LS1"], ["2", "x", "y"]],
+        "commas, double quotes, columns: 3, records: 3, rejected: 0\n",
+    )
+
+
 def test_tables_come_back_as_they_were_written(rng):
     shapes = [(2, 40), (5, 20), (30, 10), (8, 5000)]
     for delimiter, quoting, (width, height), has_header in itertools.product(
@@ -94,5 +114,6 @@ def test_only_the_rows_with_stray_quotes_are_lost(rng):
 test_the_readme_example()
 test_a_file_that_cant_be_read()
 test_the_report_names_each_dialect_and_reason()
+test_a_doubtful_record_is_written_and_reported()
 test_tables_come_back_as_they_were_written(random.Random(1))
 test_only_the_rows_with_stray_quotes_are_lost(random.Random(2))

@@ -73,6 +73,15 @@ static void an_item_describes_itself() {
   EXPECT(stretch.offset() == 5 && stretch.line() == 2);
 }
 
+static void only_a_record_of_swallowed_rows_is_doubtful() {
+  Reader reader;
+  reader.push("a,b\n1,\"x\n2,5\"\n3,\"y\n");
+  reader.finish();
+  std::vector<bool> marks;
+  while (auto item = reader.next()) marks.push_back(item->is_doubtful());
+  EXPECT((marks == std::vector<bool>{false, true, false}));
+}
+
 static bool has_dialect(std::string_view file, Dialect expected, const Options &options = {}) {
   Reader reader(options);
   reader.push(file);
@@ -167,6 +176,7 @@ static void a_row_that_outgrows_the_memory_limit_throws() {
 int main() {
   every_chunk_size_gives_the_same_items();
   an_item_describes_itself();
+  only_a_record_of_swallowed_rows_is_doubtful();
   each_dialect_has_its_own_name();
   each_reason_has_its_own_name();
   the_field_limit_is_the_callers();

@@ -60,6 +60,9 @@ class Item {
     return Reason(item_.rejection.value);
   }
 
+  // Whether it's a record whose lines mostly look like rows, as if a stray quote had swallowed them.
+  bool is_doubtful() const { return item_.is_doubtful; }
+
   // A record has at least one field, and a rejected stretch has none.
   size_t size() const { return item_.fields.size; }
   bool is_quoted(size_t index) const { return field(index).is_quoted; }
