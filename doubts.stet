@@ -7,42 +7,52 @@ import ./syntax { Separator }
 // `columns`, so there more fields will do too.
 pub data Likeness { separator: Separator, columns: Size, is_first: Bool }
 
-// The lines so far that aren't empty, how many of those look like rows, and the fields so far on
-// the line that's being read, which are 0 while it's empty.
-type Tally { lines: Size = 0, rows: Size = 0, width: Size = 0 }
-
 // Says whether a record has several lines that aren't empty, of which over half look like rows.
+//
+// Counting a byte is far quicker than going line by line. So it gives up as soon as too few
+// separators are left for the rows that it still wants, which for most records is at once.
 pub fn is_doubtful(raw: [u8], fields: [Field], likeness: Likeness) -> Bool {
-  var tally = Tally {}, at: Size = 0
-  for field in fields {
-    // The separators in a field that's wholly on one line don't split that line.
-    if field.is_quoted and raw[field.start..field.end].find_in(line_breaks) is none {
-      tally.read(raw[at..field.start], likeness)
-      at = field.end
+  per_row = max(likeness.columns, 2) - 1
+  var separators_left = count_separators(raw, likeness.separator)
+  if separators_left < 2 * per_row { return false }
+
+  var rows_wanted = max(count_lines(raw) / 2 + 1, 2), start: Size = 0, next: Size = 0
+  while rows_wanted > 0 and i128(rows_wanted) * per_row <= separators_left {
+    // A CR LF counts as two line breaks, since the empty line between them makes no difference.
+    end = start + raw[start..].find_in_or_end(line_breaks)
+    separators = count_separators(raw[start..end], likeness.separator)
+    var width = 1 + separators
+    while next < fields.size and fields[next].end <= end {
+      field = fields[next]
+      if field.is_quoted and field.start >= start {
+        width -= count_separators(raw[field.start..field.end], likeness.separator)
+      }
+
+      next += 1
     }
+
+    fits = width == likeness.columns or (likeness.is_first and width > likeness.columns)
+    rows_wanted -= Int(fits and width >= 2)
+    separators_left -= separators
+    start = end + 1
   }
 
-  tally.read(raw[at..], likeness)
-  tally.end_line(likeness)
-  tally.lines >= 2 and 2 * tally.rows > tally.lines
+  rows_wanted == 0
 }
 
 const line_breaks = ascii_set("\r\n")
 
-// A CR LF counts as two line breaks, since the empty line between them makes no difference.
-fn Tally.read(edit self, text: [u8], likeness: Likeness) {
-  for byte in text {
-    if byte is '\r' | '\n' {
-      @end_line(likeness)
-    } else {
-      @width = max(@width, 1) + Int(byte == likeness.separator.byte)
-    }
-  }
+fn count_separators(text: [u8], separator: Separator) -> Size {
+  wanted = separator.byte
+  text.count(byte => byte == wanted)
 }
 
-fn Tally.end_line(edit self, likeness: Likeness) {
-  fits = @width == likeness.columns or (likeness.is_first and @width > likeness.columns)
-  @lines += Int(@width > 0)
-  @rows += Int(fits and @width >= 2)
-  @width = 0
+// Counts the lines that aren't empty. There are no branches in the loop, so that it's vectorized.
+fn count_lines(raw: [u8]) -> Size {
+  var count: Size = Int(raw.first() is some(byte) and byte is not '\r' | '\n')
+  for at in 1..raw.size {
+    count += Int(raw[at - 1] is '\r' | '\n') & Int(raw[at] is not '\r' | '\n')
+  }
+
+  count
 }
