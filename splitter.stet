@@ -4,6 +4,7 @@ part proofs/splitter
 
 import ./doubts { Likeness }
 import ./grammar { may_become }
+import ./marks
 import ./proofs/lines
 import ./quotes
 import ./rows { Field, Row }
@@ -41,10 +42,11 @@ pub data Item {
 
 // Says whether the item is what the grammar finds at the start of `rest`. A record is one undamaged
 // row. A stretch is whole rows, of which the first is damaged unless it continues another stretch.
-pub spec fn Item.is_faithful_to(self, rest: [u8], syntax: Syntax) -> Bool {
+pub spec fn Item.is_faithful_to(self, rest: [u8], columns: Int, syntax: Syntax) -> Bool {
   is_first = @offset == 0
   if @rejection is some(reason) {
     return @fields.size == 0
+      and not @is_doubtful
       and grammar.are_whole_rows(rest, @raw.size, is_first, syntax)
       and (reason is :continued or grammar.is_damaged(rest, is_first, syntax))
   }
@@ -54,6 +56,14 @@ pub spec fn Item.is_faithful_to(self, rest: [u8], syntax: Syntax) -> Bool {
     and any written: [Field] {
       rows.are_all_fields(written, rest, is_first, syntax)
         and are_values_of(@fields, @text, written, @raw, syntax.quoting)
+        and @is_doubtful
+          == marks.Record {
+            raw: @raw,
+            fields: written,
+            separator: syntax.separator.byte,
+            columns,
+            is_first,
+          }.is_doubtful()
     }
 }
 
@@ -70,6 +80,7 @@ pub spec fn Item.is_same_as(self, other: Item) -> Bool {
     and @line == other.line
     and @raw == other.raw
     and @rejection == other.rejection
+    and @is_doubtful == other.is_doubtful
     and @has_same_values(other)
 }
 
@@ -125,7 +136,7 @@ type Recovery {
 pub type Splitter {
   pub readonly syntax: Syntax,
   // A plausible row has as many fields as the sample's rows or the latest record had.
-  columns: Size,
+  pub readonly columns: Size,
   latest_columns: Size,
   // The bytes before `start` are spent. `offset` and `line` say where it is in the file.
   buffer: List<u8>,
@@ -149,6 +160,7 @@ pub type Splitter {
   claim if @is_in_bounds() { @is_front_right() }
   claim if @is_in_bounds() { @are_values_right() }
   claim if @is_in_bounds() { @are_line_breaks_right() }
+  claim if @is_in_bounds() { @is_mark_right() }
 
 // Begins with the bytes that have already arrived.
 pub fn Splitter.new(syntax: Syntax, columns: Size, take opening: List<u8>) -> Splitter {
@@ -261,7 +273,7 @@ pub fn Splitter.item(self) -> Item? {
 
   claim every rest: [u8] {
     if result is some(item) and may_become(@held(), @is_finished, rest) {
-      item.is_faithful_to(rest, @syntax)
+      item.is_faithful_to(rest, @columns, @syntax)
     }
   }
 
@@ -359,6 +371,7 @@ fn Splitter.accept(edit self, size: Size) {
   if @row.fields.size > 1 { @latest_columns = @row.fields.size }  // A blank line says nothing.
   if not @row.fields.any(field => field.is_quoted) {
     proof is_one_line(self, size)
+    proof lines.needs_line_breaks(@record(size), 0)
     @current = Found { size, line_breaks: 1, rejection: none }
     return
   }
@@ -372,6 +385,8 @@ fn Splitter.accept(edit self, size: Size) {
   line_breaks = count_line_breaks(raw)
   likeness = Likeness { separator: @syntax.separator, columns: @columns, is_first: @offset == 0 }
   has_lines = line_breaks > Int(raw[size - 1] is '\r' | '\n')
+  proof lines.needs_line_breaks(@record(size), 0)
+  proof has_fields_in_order(self, size)
   is_doubtful = has_lines and doubts.is_doubtful(raw, @row.fields, likeness)
   @current = Found { size, line_breaks, rejection: none, is_doubtful, has_escapes }
 }

@@ -37,6 +37,7 @@ pub type Reader {
 
   claim if @stage is :streaming(dialect, splitter) {
     splitter.syntax == syntax_of(dialect, @options)
+      and splitter.columns == dialect.columns
       and splitter.delivered_size() <= @pushed.size
       and splitter.undelivered() == @pushed[splitter.delivered_size()..]
   }
@@ -119,7 +120,13 @@ pub proof fn items_are_the_same(a: Reader, b: Reader, file: [u8]) {
   if a.item() is some(first) and b.item() is some(second) and a.dialect() is some(dialect) {
     chunk_sizes_are_ignored(a, b, file)
     prove first.offset == second.offset and first.raw == second.raw
-    splitter.has_one_meaning(first, second, file[first.offset..], syntax_of(dialect, a.options))
+    splitter.has_one_meaning(
+      first,
+      second,
+      file[first.offset..],
+      dialect.columns,
+      syntax_of(dialect, a.options),
+    )
   }
 }
 
@@ -203,12 +210,13 @@ export fn Reader.advance(edit self) -> Bool {
   }
 
   // **Whole fields.** However the file goes on, the item's rows and fields are the grammar's.
+  // **Marks.** It's doubtful just if it's a record that the rule in marks.stet calls so.
   claim every file: [u8] {
     if @item() is some(item)
         and @dialect() is some(dialect)
         and may_become(@pushed, @is_finished(), file) {
       item.offset <= file.size
-        and item.is_faithful_to(file[item.offset..], syntax_of(dialect, @options))
+        and item.is_faithful_to(file[item.offset..], dialect.columns, syntax_of(dialect, @options))
     }
   }
 

@@ -1,10 +1,46 @@
-// Why the Splitter needn't count the line breaks in a row that has no quoted field.
+// Why the Splitter needn't count the line breaks in a row that has no quoted field, or ask whether
+// a record of one line is doubtful.
 
 import ../grammar { line_breaks }
+import ../marks { Record }
 import ../rows { Field }
 import ../syntax { Syntax }
 
-// A row with no quoted field is one line, if any of the file follows it.
+// Says whether the first `size` bytes have no line break but a final one, which only the end of the
+// file can do without.
+pub spec fn is_one_line(rest: [u8], size: Int) -> Bool {
+  0 < size <= rest.size
+    and line_breaks(rest, size) <= Int(rest[size - 1] is '\r' | '\n')
+    and if size < rest.size { line_breaks(rest, size) == 1 }
+}
+
+// Each line ends with a line break, except perhaps the last.
+pub proof fn needs_line_breaks(record: Record, start: Int) {
+  spec raw = record.raw
+
+  require 0 <= start < raw.size
+
+  claim record.lines_from(start)
+    <= line_breaks(raw, raw.size)
+      - line_breaks(raw, start)
+      + Int(raw[raw.size - 1] is not '\r' | '\n')
+
+  decreases raw.size - start
+
+  end = marks.line_end(raw, start)
+  never_fewer(raw, start, end)
+  if end + 1 < raw.size { needs_line_breaks(record, end + 1) }
+  if end + 2 < raw.size and raw[end + 1] == '\n' { needs_line_breaks(record, end + 2) }
+}
+
+proof fn never_fewer(file: [u8], from: Int, to: Int) {
+  require 0 <= from <= to <= file.size
+  claim line_breaks(file, from) <= line_breaks(file, to)
+  decreases to - from
+
+  if from < to { never_fewer(file, from, to - 1) }
+}
+
 pub proof fn plain_row_is_one_line(
   fields: [Field],
   rest: [u8],
@@ -14,8 +50,8 @@ pub proof fn plain_row_is_one_line(
 ) {
   require rows.are_all_fields(fields, rest, is_first, syntax)
   require every field in fields { not field.is_quoted }
-  require size == grammar.row_size(rest, is_first, syntax), size < rest.size
-  claim line_breaks(rest, size) == 1
+  require size == grammar.row_size(rest, is_first, syntax), size > 0
+  claim is_one_line(rest, size)
 
   start = grammar.first_field_start(rest, is_first)
   prove line_breaks(rest, start) == 0

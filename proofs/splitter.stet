@@ -78,6 +78,31 @@ spec fn Splitter.are_values_right(self) -> Bool {
   }
 }
 
+// The row that has been scanned, if it's at the front of the buffer and `size` bytes long.
+spec fn Splitter.record(self, size: Int) -> marks.Record {
+  marks.Record {
+    raw: @held()[..min(max(size, 0), @held().size)],
+    fields: @row.fields,
+    separator: @syntax.separator.byte,
+    columns: @columns,
+    is_first: @offset == 0,
+  }
+}
+
+spec fn Splitter.is_mark_right(self) -> Bool {
+  found = @current else return true
+  found.is_doubtful == (found.rejection is none and @record(found.size).is_doubtful())
+}
+
+proof fn has_fields_in_order(splitter: Splitter, size: Int) {
+  require splitter.current is none, splitter.set_aside == 0, splitter.has_whole_row(size)
+  claim doubts.are_in_order(splitter.row.fields)
+
+  fields = splitter.row.fields
+  prove splitter.row.is_row_of(splitter.held(), size, splitter.syntax)
+  doubts.follow_in_order(fields, fields.size)
+}
+
 // Says whether the bytes that are held could be those of `file`, at their offset.
 pub spec fn Splitter.is_reading(self, file: [u8]) -> Bool {
   @offset <= file.size and may_become(@held(), @is_finished, file[@offset..])
@@ -159,9 +184,7 @@ proof fn is_one_line(splitter: Splitter, size: Int) {
   require splitter.current is none, splitter.set_aside == 0, splitter.has_whole_row(size)
   require every field in splitter.row.fields { not field.is_quoted }
   claim every rest: [u8] {
-    if may_become(splitter.held(), splitter.is_finished, rest) and size < rest.size {
-      grammar.line_breaks(rest, size) == 1
-    }
+    if may_become(splitter.held(), splitter.is_finished, rest) { lines.is_one_line(rest, size) }
   } by {
     lines.plain_row_is_one_line(
       splitter.row.fields,
@@ -173,11 +196,11 @@ proof fn is_one_line(splitter: Splitter, size: Int) {
   }
 }
 
-// The grammar leaves no choice about an item's values.
-pub proof fn has_one_meaning(a: Item, b: Item, rest: [u8], syntax: Syntax) {
-  require a.is_faithful_to(rest, syntax), b.is_faithful_to(rest, syntax)
+// The grammar leaves no choice about an item's values or its mark.
+pub proof fn has_one_meaning(a: Item, b: Item, rest: [u8], columns: Int, syntax: Syntax) {
+  require a.is_faithful_to(rest, columns, syntax), b.is_faithful_to(rest, columns, syntax)
   require a.offset == b.offset, a.raw == b.raw, a.rejection == b.rejection
-  claim a.has_same_values(b)
+  claim a.has_same_values(b) and a.is_doubtful == b.is_doubtful
 
   prove every first: [Field] {
     every second: [Field] {

@@ -1,0 +1,103 @@
+// Why counting bytes, and giving up early, finds just the records that the rule calls doubtful.
+
+part of doubts
+
+pub spec fn record_of(raw: [u8], fields: [Field], likeness: Likeness) -> Record {
+  Record {
+    raw,
+    fields,
+    separator: likeness.separator.byte,
+    columns: likeness.columns,
+    is_first: likeness.is_first,
+  }
+}
+
+pub spec fn are_in_order(fields: [Field]) -> Bool {
+  every later in 0..fields.size {
+    every earlier in 0..later { fields[earlier].end < fields[later].start }
+  }
+}
+
+pub proof fn follow_in_order(fields: [Field], count: Int) {
+  require 0 <= count <= fields.size
+  require every field in fields { field.start <= field.end }
+  require every i in 1..fields.size { fields[i - 1].end < fields[i].start }
+  claim are_in_order(fields[..count])
+  decreases count
+
+  if count > 0 { follow_in_order(fields, count - 1) }
+}
+
+proof fn ends_line(raw: [u8], start: Int, end: Int) {
+  require 0 <= start <= end <= raw.size
+  require every at in start..end { raw[at] is not '\r' | '\n' }
+  require end == raw.size or raw[end] is '\r' | '\n'
+  claim marks.line_end(raw, start) == end
+  decreases end - start
+
+  if start < end { ends_line(raw, start + 1, end) }
+}
+
+// Each line that looks like a row uses up separators.
+proof fn rows_need_separators(record: Record, start: Int, per_row: Int) {
+  require start >= 0, per_row == max(record.columns, 2) - 1, record.separator is not '\r' | '\n'
+  claim record.rows_from(start) * per_row <= record.separators(start, record.raw.size)
+  decreases record.raw.size - start
+
+  if start < record.raw.size {
+    end = marks.line_end(record.raw, start)
+    splits_separators(record, start, end)
+    rows_need_separators(record, end + 1, per_row)
+  }
+}
+
+proof fn splits_separators(record: Record, start: Int, end: Int) {
+  require 0 <= start <= end <= record.raw.size
+  require end == record.raw.size or record.raw[end] != record.separator
+  claim record.separators(start, end) + record.separators(end + 1, record.raw.size)
+    == record.separators(start, record.raw.size)
+}
+
+// Fields that end after a line aren't on it.
+proof fn ignores_later_fields(record: Record, start: Int, end: Int, from: Int, to: Int) {
+  require 0 <= from <= to <= record.fields.size
+  require every i in from..to { record.fields[i].end > end or record.fields[i].end < start }
+  require every field in record.fields { field.start <= field.end }
+  claim record.quoted_separators(start, end, to) == record.quoted_separators(start, end, from)
+  decreases to - from
+
+  if from < to { ignores_later_fields(record, start, end, from, to - 1) }
+}
+
+// How many lines that aren't empty begin from `at` on.
+spec fn line_starts(raw: [u8], at: Int) -> Int {
+  decreases raw.size - at
+
+  if not 0 <= at < raw.size { return 0 }
+  is_start = raw[at] is not '\r' | '\n' and (at == 0 or raw[at - 1] is '\r' | '\n')
+  Int(is_start) + line_starts(raw, at + 1)
+}
+
+proof fn counts_line_starts(record: Record, start: Int) {
+  require start == 0
+    or start > record.raw.size
+    or (start > 0 and record.raw[start - 1] is '\r' | '\n')
+  claim record.lines_from(start) == line_starts(record.raw, start)
+  decreases record.raw.size - start
+
+  if start < record.raw.size {
+    skips_line(record.raw, start)
+    counts_line_starts(record, marks.line_end(record.raw, start) + 1)
+  }
+}
+
+proof fn skips_line(raw: [u8], at: Int) {
+  require 0 <= at < raw.size
+
+  spec end = marks.line_end(raw, at)
+  claim line_starts(raw, at + 1) == line_starts(raw, end + 1)
+
+  decreases raw.size - at
+
+  if at + 1 < raw.size { skips_line(raw, at + 1) }
+}
