@@ -10,11 +10,9 @@
 3. **How I cut the file into chunks doesn't matter.** I get the same dialect, and the same records and rejected stretches, with the same marks, reasons and pieces.
 4. **A stray quote costs me only the damaged stretch.** The good rows that it swallowed still arrive, and a row with a broken quote is never passed off as a record. The exception is a stray that a later quote closes by chance, as in `1,"bolt⏎2,pipe 5"⏎`. That's a properly quoted field, so by rule 2 its lines are one record, which rule 6 may mark.
 5. **No file crashes or stalls my job,** and a long file takes no more memory than a short one with rows of the same size.
-6. **I'm told when a record looks like swallowed rows.** It's marked doubtful exactly when it has two or more lines that aren't empty, and over half of those look like rows. The mark changes none of its bytes or values, and a rejected stretch never has it.
+6. **I'm told when a record looks like swallowed rows.** It's marked doubtful exactly when it has two or more lines that aren't empty, and over half of those look like rows, as README.md defines it. The mark changes none of its bytes or values, and a rejected stretch never has it.
 
 ## Other rules that a user would notice
-- A line of a record looks like a row if it has `columns` fields, and at least two. In the file's first item, more will do too. It's split at every separator that isn't in a properly quoted field lying wholly on that line.
-- The import job writes a doubtful record, reports its line, size and offset on standard error, and exits with 1. If there are any, its summary ends with `, doubtful: N`.
 - Quotes are read from left to right, so a quote that was meant to open a field that begins with a separator can close an earlier stray. Only the fields of that reading count as properly quoted, and a record's lines aren't read afresh to judge whether it's doubtful.
 - The size limit is for each quoted field, and counts the bytes between its quotes as they're written. Nothing limits an unquoted field or a row.
 - A real field that's over the limit is treated as a stray. The first line inside it that looks like a plausible row ends the stretch, and the field's later lines are then delivered as records, plausible or not.

@@ -1,5 +1,5 @@
 # tablesniff
-A library for C++ that reads a table separated by commas, semicolons or tabs, without being told which. You push chunks of any size. It holds an opening sample, picks the dialect whose rows are most consistent, and then streams records. When a quote never closes, it sets the damaged stretch aside and resumes at the next plausible row.
+A library for C++ that reads a table separated by commas, semicolons or tabs, without being told which. You push chunks of any size. It holds an opening sample, picks the dialect whose rows are most consistent, and then streams records. When a quote never closes, it sets the damaged stretch aside and resumes at the next plausible row. When a later quote happens to close it, and the record looks like swallowed rows, it marks that record as doubtful.
 
 ## Build it and try it
     stet release tablesniff.stet --lib c -o dist/c
@@ -17,6 +17,8 @@ That small import job writes the records as ordinary CSV. The sample file's thir
     4,"Pipe, 5"" long","12,00"
     semicolons, double quotes, columns: 3, records: 4, rejected: 1
 
+It writes a doubtful record like any other, but reports its line, size and offset, ends the summary with `, doubtful: N`, and exits with 1.
+
 ## Call it
 Build your program in place of import_table.cpp. [tablesniff.hpp](hosts/cpp/tablesniff.hpp) has the whole interface.
 ```cpp
@@ -29,6 +31,8 @@ int main() {
     while (auto item = reader.next()) {  // An item is valid until the next push, finish or next.
       if (item->rejection()) {
         std::cout << "damaged, from line " << item->line() << ": " << item->raw();
+      } else if (item->is_doubtful()) {
+        std::cout << "line " << item->line() << " may have swallowed other rows\n";
       } else if (item->size() != reader.dialect()->columns) {
         std::cout << "line " << item->line() << " has " << item->size() << " fields\n";
       } else {
@@ -63,15 +67,18 @@ That prints:
 - **A row** ends at LF, CR LF or CR outside such a field. It's a record however many fields it has, so compare `size()` with the dialect's `columns`. A blank line has one empty field.
 - **A row with a stray is rejected,** and so are the rows after it, up to the next plausible one. That's a row with as many fields as `columns`, or as the latest record that had several. While the broken field's closing quote is still to come, it mustn't have an unquoted field that ends with a quote. The first such quote after the stray is taken to be the closing one.
 - **Each damaged row begins a new stretch.** One that outgrows `max_field_size` is delivered in pieces of whole rows, and the later ones are marked `continued`.
+- **A record is doubtful** if it has two or more lines that aren't empty, and over half of those look like rows. A line looks like a row if it has `columns` fields, and at least two. In the file's first item, where a stray may have skewed `columns`, more fields will do too. A line is split at every separator that isn't in a properly quoted field lying wholly on that line.
+- **The mark is only a warning.** An honest field can be marked, such as one that holds a table of the file's own width. A merge can be missed, as it is if half of its rows are ragged, or if the table has one column.
 - **Bytes aren't decoded.** UTF-8 and Latin-1 work, but convert UTF-16 first. A UTF-8 byte order mark is in the first item's `raw()`, and not in its first value.
 
 ## What's proved
-These hold for every file, cut into any chunks, under whichever dialect is chosen. [grammar.stet](grammar.stet) says what a row and a properly quoted field are, [segments.stet](segments.stet) says which items a whole file has, and the claims are on the calls in [tablesniff.stet](tablesniff.stet).
+These hold for every file, cut into any chunks, under whichever dialect is chosen. [grammar.stet](grammar.stet) says what a row and a properly quoted field are, [segments.stet](segments.stet) says which items a whole file has, [marks.stet](marks.stet) says which records are doubtful, and the claims are on the calls in [tablesniff.stet](tablesniff.stet).
 - **No byte is lost or repeated.** Each item has the bytes that follow the last one's, and after `finish` items keep coming until none are left.
 - **A properly quoted field within the limit is never split,** reading from left to right. A record is exactly one row, with that row's values. A rejected stretch is a whole number of rows.
 - **A row with a stray quote is never a record,** and a file with no strays has nothing rejected. But a quote that a later one happens to close, such as an inch mark, isn't a stray, and the lines between them are one record.
+- **A record is marked doubtful exactly when "How a file is read" says,** and a rejected stretch never is. Marked or not, a record has its row's bytes and values.
 - **Reading resumes after a stray.** Each stretch ends just where "How a file is read" says, and has the right reason. A row is never rejected if it has no stray, has `columns` fields, and has no unquoted field that ends with a quote.
-- **Chunk sizes change nothing that's delivered.** Two readers with the same options and file get the same dialect, which never changes once it's chosen. Their nth items have the same offset, line, bytes, reason and values.
+- **Chunk sizes change nothing that's delivered.** Two readers with the same options and file get the same dialect, which never changes once it's chosen. Their nth items have the same offset, line, bytes, reason, mark and values.
 - **Line numbers are right.** They count each LF, CR LF or CR, including those inside quotes.
 - **Items don't wait for `finish`.** The dialect is chosen by the time that over 2 × `sample_size` + `max_field_size` bytes are in. From then on, if the next item is a record, it's ready once its line break is in, or the byte after a lone CR. If it's a stretch, it's ready no later than `max_field_size` + 2 bytes past the row that follows it.
 - **The bytes that a reader stores don't grow with the file's length.** Once the dialect is chosen and `next` has returned nothing, at most 2 × (the longest row + `max_field_size`) + 1 bytes are waiting. After the following `push`, it stores at most twice what was waiting, and that chunk.
@@ -80,6 +87,7 @@ These hold for every file, cut into any chunks, under whichever dialect is chose
 ## What's only tested
 - **Which dialect is chosen.** The proof shows that it depends on the file and the options alone, but takes the scoring from the code. The scoring rules in [NOTES.md](NOTES.md) are tested on examples, and on generated files against a plain version in guesser.tests.
 - **That it's the right one.** It's a guess, tested on examples, on files from Python's csv module, and on generated tables with awkward values or loose apostrophes. A file with no header, a title or just one column is the likeliest to fool it. A wrong guess can split fields with nothing rejected.
+- **That the mark catches swallowed rows.** It's tested on generated tables whose rows all have the same width.
 - **The table of each dialect's bytes,** in syntax.stet, which the claims share with the code. The plain versions have their own.
 - **That the dialect and stretches usually come sooner** than the proved limits, and at the same byte for any chunks.
 - **Total memory,** which adds a row's list of fields, its unescaped values, the sample's scores and spare room to the stored bytes. For 271 mixes of options, rows and chunks, a file fits in the least `memory_limit` that one a 25th of its length needs. A gigabyte of plain rows and a set of hostile files each stay within 16 MiB.
