@@ -258,3 +258,11 @@ test "records of several lines are marked as the plain reader marks them" (seed:
     )
   }
 }
+
+test "two long fields in an early row don't pick the separator" {
+  big = "a,b,c\n".repeat(150_000)
+  (dialect, items) = read_all("id;x;y;z\n1;\"{big}\";\"{big}\";end\n2;p;q;r\n", Options {})
+  expect dialect == Dialect { separator: :semicolon, quoting: :double, columns: 4 }
+  expect describe(items) == ["id|x|y|z", "1|{big}|{big}|end", "2|p|q|r"]
+  expect marks(items) == [false, false, false]
+}
