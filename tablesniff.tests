@@ -266,3 +266,14 @@ test "two long fields in an early row don't pick the separator" {
   expect describe(items) == ["id|x|y|z", "1|{big}|{big}|end", "2|p|q|r"]
   expect marks(items) == [false, false, false]
 }
+
+test "a table with a header is read back, however long an early row is" (seed: u64) {
+  var rng = random.new(seed)
+  for _ in 0..20 {
+    options = Options { sample_size: 80 + rng.below(200), max_field_size: 300 + rng.below(600) }
+    style = Style { separator: writer.any_separator(edit rng), quote: `"`, escape: `"` }
+    rows = writer.table_with_long_row(edit rng, options.max_field_size)
+    (_, items) = read_all(writer.write(rows, style), options, helpers.chunk_sizes(edit rng))
+    expect values_of(items) == rows
+  }
+}

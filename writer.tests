@@ -75,3 +75,14 @@ pub fn table_with_lines(edit rng: random.Rng, separator: Str) -> Table {
     })
   })
 }
+
+// Makes up a table with a header and an early row of long values. Each of those holds a table of
+// its own, with any separator, and has at most `limit` bytes.
+pub fn table_with_long_row(edit rng: random.Rng, limit: Int) -> Table {
+  width = 2 + rng.below(5)
+  inner_row = List<Text>.filled(2 + rng.below(3), "a").join(any_separator(edit rng))
+  line = inner_row + ["\n", "\r\n", " "][rng.below(3)]
+  long_row = List.filled_by(width, _ => line.repeat(rng.below(limit / line.size + 1)))
+  short_rows = List.filled(rng.below(3), List<Text>.filled(width, "x"))
+  [header(width)] + short_rows + [long_row] + short_rows
+}
