@@ -1,7 +1,6 @@
 # Notes
 
 ## Open questions about the spec
-- **Should the sample wait for a very long row?** It doesn't, so that memory is bounded. If an early row has two 900 KB fields that each hold a comma table, a semicolon file is read as commas, and those fields are split. A larger `sample_size` avoids that. The alternative is to leave a row that's cut short out of the scores.
 - **Should UTF-16 be refused?** It isn't. Excel's "Unicode text" comes out as records with zero bytes in them, and nothing is rejected.
 
 ## Rules that must always hold
@@ -27,6 +26,6 @@
 - Single quotes are chosen only if they wrap fields in more undamaged rows than double quotes do and than they damage, score no worse, and make the rows more consistent, leave fewer damaged or are in at least half of them. Double quotes that are inside single-quoted fields don't count. Unless they're in several rows and at least half, they also mustn't swallow rows.
 - A kind of quoting *swallows rows* if the table loses more rows to it than the ragged rows that it removes and the rows that have its quoted fields, added together. One that gives several rows and a different `columns` is let off.
 - Quoting is turned off only if no field in the sample is properly quoted, and at least three rows, and over a quarter of them, have a field such as `"Hi" she said`.
-- A row of the sample that's still going after 2 × `sample_size` + `max_field_size` + 1 bytes of the file is scored as if the file ended there.
+- A row of the sample is *cut short* if the file has at least 2 × `sample_size` + `max_field_size` + 1 bytes, and those don't reach its line break or don't settle one of its quotes. It's left out of the scores, unless no row before it was scored, and then it's scored as if the file ended there.
 - A reader keeps the most memory that it has needed. That depends on where chunks and the pieces of a stretch happen to be cut, so a long file may meet its worst case late, but it's the same worst case that a short file can meet.
 - A chunk that's pushed after `finish` is refused, and changes nothing. A second `finish` does nothing.

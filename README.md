@@ -63,6 +63,7 @@ That prints:
 
 ## How a file is read
 - **Quoting** is double or single quotes, escaped by doubling or by a backslash, or none. Doubled double quotes are assumed unless the sample speaks against them.
+- **A very long early row** isn't waited for. One that's still going after 2 × `sample_size` + `max_field_size` + 1 bytes of the file has no say in the dialect, so a kind of quoting that only it uses is missed. But the first row that isn't blank is scored as far as it goes, and so can still pick the wrong separator, which splits its quoted fields. A larger `sample_size` avoids both.
 - **A properly quoted field** begins with a quote, and has its closing quote just before a separator, a line break or the end of the file. Any other quote that begins a field is a *stray*. Further into an unquoted field, a quote is an ordinary byte.
 - **A row** ends at LF, CR LF or CR outside such a field. It's a record however many fields it has, so compare `size()` with the dialect's `columns`. A blank line has one empty field.
 - **A row with a stray is rejected,** and so are the rows after it, up to the next plausible one. That's a row with as many fields as `columns`, or as the latest record that had several. While the broken field's closing quote is still to come, it mustn't have an unquoted field that ends with a quote. The first such quote after the stray is taken to be the closing one.
@@ -86,7 +87,7 @@ These hold for every file, cut into any chunks, under whichever dialect is chose
 
 ## What's only tested
 - **Which dialect is chosen.** The proof shows that it depends on the file and the options alone, but takes the scoring from the code. The scoring rules in [NOTES.md](NOTES.md) are tested on examples, and on generated files against a plain version in guesser.tests.
-- **That it's the right one.** It's a guess, tested on examples, on files from Python's csv module, and on generated tables with awkward values or loose apostrophes. A file with no header, a title or just one column is the likeliest to fool it. A wrong guess can split fields with nothing rejected.
+- **That it's the right one.** It's a guess, tested on examples, on files from Python's csv module, and on generated tables with awkward values, loose apostrophes or a very long early row. A file with no header, a title or just one column is the likeliest to fool it. A wrong guess can split fields with nothing rejected.
 - **That the mark catches swallowed rows.** It's tested on generated tables whose rows all have the same width.
 - **The table of each dialect's bytes,** in syntax.stet, which the claims share with the code. The plain versions have their own.
 - **That the dialect and stretches usually come sooner** than the proved limits, and at the same byte for any chunks.

@@ -1,7 +1,7 @@
 // Describes the dialect of a whole file, given as its lines.
 fn guess(lines: [Str]) -> Text {
   file = lines.join("\n")
-  sample = Sample { bytes: file.bytes, size: file.size, is_last: true }
+  sample = Sample { bytes: file.bytes, size: file.size, ending: :end_of_file }
   dialect = choose(sample, 1000) else panic("it's all there")
   "{dialect.separator.name} {dialect.quoting.name} {dialect.columns}"
 }
@@ -69,7 +69,7 @@ test "quotes are text only if many fields open with a quotation and none is quot
 test "a tie goes to the usual quoting" {
   // With commas and backslashes, this is a tidy first row of three fields too.
   bytes = "\"a\\\"\",,\"\"\nb\";\"c\"\n".bytes
-  expect choose(Sample { bytes, size: 1, is_last: true }, 1000)
+  expect choose(Sample { bytes, size: 1, ending: :end_of_file }, 1000)
     == Dialect { separator: :semicolon, quoting: :double, columns: 2 }
 }
 

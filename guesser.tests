@@ -8,7 +8,7 @@ import ./syntax { Quoting, Separator }
 // The sample's rows that aren't blank, as one separator and one kind of quoting read them.
 type Reading { separator: Separator, quoting: Quoting, rows: List<Line> }
 
-type Opening { bytes: List<u8>, sample_size: Int, limit: Int }
+type Opening { bytes: List<u8>, may_go_on: Bool, sample_size: Int, limit: Int }
 
 table separator_byte(separator: Separator) -> u8 {
   :comma     => ','
@@ -35,6 +35,9 @@ fn Opening.read_as(self, separator: Separator, quoting: Quoting) -> Reading {
   var rows = List<Line>(), start = 0
   while start < @sample_size and start < @bytes.size {
     row = model.line_at(@bytes, start, rules)
+    is_cut_short =
+      @may_go_on and row.cells.any(cell => cell.end == @bytes.size or cell.is_still_open)
+    if is_cut_short and not rows.is_empty() { break }
     start = row.end
     is_blank = row.cells is [cell] and cell.value.is_empty() and not cell.is_quoted
     if not is_blank { rows.push(row) }
@@ -155,7 +158,14 @@ fn beats(a: Reading, b: Reading) -> Bool {
 }
 
 pub fn guess_plainly(file: [u8], sample_size: Int, limit: Int) -> Dialect {
-  opening = Opening { bytes: file.first_items(2 * sample_size + limit + 1), sample_size, limit }
+  window = 2 * sample_size + limit + 1
+  opening = Opening {
+    bytes: file.first_items(window),
+    may_go_on: file.size >= window,
+    sample_size,
+    limit,
+  }
+
   var best = opening.read_with(:comma)
   for separator in [Separator.semicolon, Separator.tab] {
     rival = opening.read_with(separator)

@@ -6,7 +6,15 @@ import ./splitter { Reason }
 
 pub data Rules { separator: u8, quote: u8?, escape: u8?, limit: Int, columns: Int }
 
-pub data Cell { value: List<u8>, end: Int, is_quoted: Bool, stray: Reason? = none }
+pub data Cell {
+  value: List<u8>,
+  end: Int,
+  is_quoted: Bool,
+  stray: Reason? = none,
+  // Whether it's a stray that ran into the end of the file, within the limit or in mid-escape.
+  is_still_open: Bool = false,
+}
+
 pub data Line { cells: List<Cell>, end: Int }
 
 fn ends_field(file: [u8], at: Int, rules: Rules) -> Bool {
@@ -19,9 +27,10 @@ fn cell_at(file: [u8], start: Int, rules: Rules) -> Cell {
   plain = Cell { value: copy file[start..end], end, is_quoted: false }
   if start == file.size or file[start] != rules.quote { return plain }
 
-  var value = List<u8>(), at = start + 1
+  var value = List<u8>(), at = start + 1, is_mid_escape = false
   while at < file.size and at - start - 1 <= rules.limit {
     next = file.get(at + 1)
+    is_mid_escape = file[at] == rules.escape and next is none
     if file[at] == rules.escape and next is some(byte) and byte == rules.quote {
       value.push(byte)
       at += 2
@@ -34,7 +43,11 @@ fn cell_at(file: [u8], start: Int, rules: Rules) -> Cell {
     }
   }
 
-  Cell { ..plain, stray: if at - start - 1 > rules.limit { :too_long } else { :never_closed } }
+  if at - start - 1 > rules.limit {
+    return Cell { ..plain, stray: :too_long, is_still_open: is_mid_escape }
+  }
+
+  Cell { ..plain, stray: :never_closed, is_still_open: true }
 }
 
 pub fn line_at(file: [u8], start: Int, rules: Rules) -> Line {

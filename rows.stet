@@ -179,6 +179,9 @@ pub fn Row.scan(edit self, input: [u8], is_last: Bool, syntax: Syntax) -> Size? 
   }
 }
 
+// Says whether the scan has reached the row's line break, even if a CR is waiting for its LF.
+pub fn Row.has_every_field(self) -> Bool { @stage is :row_end }
+
 // Says whether an unquoted field ends with a quote, as the tail of a broken quoted field does.
 pub fn Row.has_closing_quote_alone(self, input: [u8], quoting: Quoting) -> Bool {
   proved require every field in @fields { field.start <= field.end <= input.size }

@@ -1,7 +1,7 @@
 // Holds a file's opening bytes until they settle its dialect.
 
 import ./dialects { Dialect }
-import ./scores { Sample }
+import ./scores { Ending, Sample }
 
 // The bounds are far beyond any machine's memory, and keep sums of sizes from overflowing.
 pub type SampleSize = Int where 1 <= it <= 1 << 48
@@ -35,9 +35,9 @@ spec fn settle(file: [u8], window: Int, options: Options) -> Dialect? {
   decreases file.size - window
 
   if file.size > 1 << 48 { return none }  // No list in a running program is this long.
-  if not 0 < window <= file.size { return choose(file, true, options) }
-  if window >= largest_window(options) { return choose(file[..window], true, options) }
-  choose(file[..window], false, options)
+  if not 0 < window <= file.size { return choose(file, :end_of_file, options) }
+  if window >= largest_window(options) { return choose(file[..window], :cut_off, options) }
+  choose(file[..window], :open, options)
     else settle(file, min(2 * window, largest_window(options)), options)
 }
 
@@ -68,9 +68,8 @@ pub fn Sampler.push(edit self, chunk: [u8]) -> Dialect? {
 
     decreases largest_window(@options) - @window
 
-    if choose(@bytes[..@window], @window == largest_window(@options), @options) is some(dialect) {
-      return dialect
-    }
+    ending: Ending = if @window == largest_window(@options) { :cut_off } else { :open }
+    if choose(@bytes[..@window], ending, @options) is some(dialect) { return dialect }
 
     @window = min(2 * @window, largest_window(@options))
   }
@@ -83,7 +82,7 @@ pub fn Sampler.finish(self) -> Dialect {
   proved require @is_waiting()
   claim result == dialect_of(@bytes, @options)
 
-  choose(@bytes, true, @options) else panic("every row ends where its file does")
+  choose(@bytes, :end_of_file, @options) else panic("every row ends where its file does")
 }
 
 // Gives up the bytes that it holds, and starts again.
@@ -92,14 +91,14 @@ pub fn Sampler.take_bytes(edit self) -> List<u8> {
   @bytes.take()
 }
 
-// This is enough to judge every quote that opens in the sample. A row that's still going is scored
-// as if the file ended here.
+// This is enough to judge every quote that opens in the sample. A row that's still going is cut
+// short here.
 fn largest_window(options: Options) -> Size { 2 * options.sample_size + options.max_field_size + 1 }
 
-fn choose(bytes: [u8], is_last: Bool, options: Options) -> Dialect? {
-  claim if is_last { result is not none }
+fn choose(bytes: [u8], ending: Ending, options: Options) -> Dialect? {
+  claim if ending is not :open { result is not none }
   claim never panics
   claim terminates
 
-  dialects.choose(Sample { bytes, size: options.sample_size, is_last }, options.max_field_size)
+  dialects.choose(Sample { bytes, size: options.sample_size, ending }, options.max_field_size)
 }

@@ -4,8 +4,16 @@ import ./rows { Row }
 import ./syntax { Syntax }
 
 // The opening of a file. The rows that begin in its first `size` bytes are scored, and the bytes
-// after those are there to finish them. `is_last` says that no more will be given.
-pub data Sample { bytes: [u8], size: Size, is_last: Bool }
+// after those are there to finish them.
+pub data Sample { bytes: [u8], size: Size, ending: Ending }
+
+// Why a sample's bytes stop where they do.
+pub type Ending =
+  // More can be given if they're needed.
+  | open
+  // The file may go on, but no more will be given.
+  | cut_off
+  | end_of_file
 
 // Blank lines aren't counted anywhere.
 pub data Score {
@@ -40,7 +48,7 @@ type Tally { rows: Size = 0, tidy_rows: Size = 0 }
 
 // Returns none if one of the sample's rows needs more bytes.
 pub fn score(sample: Sample, syntax: Syntax) -> Score? {
-  claim if sample.is_last { result is not none }
+  claim if sample.ending is not :open { result is not none }
   claim terminates
 
   var found = Score { syntax }, by_width = Map<Size, Tally>(), row = Row(), at: Size = 0
@@ -50,7 +58,15 @@ pub fn score(sample: Sample, syntax: Syntax) -> Score? {
     decreases sample.bytes.size - at
 
     input = sample.bytes[at..]
-    at += try row.scan(input, sample.is_last, syntax)
+    var size = row.scan(input, sample.ending is :end_of_file, syntax)
+    if size is none and sample.ending is :cut_off {
+      // A row that's cut short looks ragged or damaged under the very syntax that keeps it whole.
+      // So it's only scored if there's nothing else to go by.
+      if found.rows > 0 and not row.has_every_field() { break }
+      size = row.scan(input, true, syntax)
+    }
+
+    at += try size
     if not is_blank(row) {
       found.rows += 1
       found.damaged_rows += Int(row.fault is not none)

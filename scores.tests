@@ -1,7 +1,8 @@
 const commas = Syntax { separator: :comma, quoting: :double, max_field_size: 100 }
 
 fn whole(file: [u8]) -> Score {
-  score(Sample { bytes: file, size: file.size, is_last: true }, commas) else panic("it's all there")
+  score(Sample { bytes: file, size: file.size, ending: :end_of_file }, commas)
+    else panic("it's all there")
 }
 
 test "rows of one width earn all the points" {
@@ -24,9 +25,25 @@ test "a file has one column if its first row and most others do" {
 }
 
 test "a row that begins in the sample is read to its end, and later rows aren't read" {
-  expect score(Sample { bytes: "a,b\n1,\"2\n", size: 5, is_last: false }, commas) is none
-  found = score(Sample { bytes: "a,b\n1,\"2\n\"\nx\n\"", size: 5, is_last: false }, commas)
+  expect score(Sample { bytes: "a,b\n1,\"2\n", size: 5, ending: :open }, commas) is none
+  found = score(Sample { bytes: "a,b\n1,\"2\n\"\nx\n\"", size: 5, ending: :open }, commas)
   expect found?.rows == 2 and found?.points == 100.0
+}
+
+fn cut_off(bytes: [u8]) -> Score {
+  score(Sample { bytes, size: 5, ending: :cut_off }, commas) else panic("it can't wait for more")
+}
+
+test "a row that's cut short is left out" {
+  expect cut_off("a,b\n" + each("1", "1,2,3", "1,\"2\n3", "1,\"2\"")) == whole("a,b\n")
+}
+
+test "a row that's cut short is scored if no row before it was" {
+  expect cut_off(each("", "\n\r\n") + "1,2,3") == whole("1,2,3")
+}
+
+test "a row isn't cut short if its line break has begun, or if the file ends with it" {
+  expect cut_off("a,b\n1" + each("\n", "\r")).rows == 2 and whole("a,b\n1").rows == 2
 }
 
 expect is_plain_value(each("", "it's", "1,50", "1.200,50 kr", "Doe, Jo, Dr"))

@@ -88,6 +88,15 @@ def test_a_doubtful_record_is_written_and_reported():
     )
 
 
+def test_a_long_early_row_stays_whole():
+    big = "a,b,c\n" * 150000
+    assert imported(f'id;x;y;z\n1;"{big}";"{big}";end\n2;p;q;r\n') == (
+        0,
+        [["id", "x", "y", "z"], ["1", big, big, "end"], ["2", "p", "q", "r"]],
+        "semicolons, double quotes, columns: 4, records: 3, rejected: 0\n",
+    )
+
+
 def test_tables_come_back_as_they_were_written(rng):
     shapes = [(2, 40), (5, 20), (30, 10), (8, 5000)]
     for delimiter, quoting, (width, height), has_header in itertools.product(
@@ -115,5 +124,6 @@ test_the_readme_example()
 test_a_file_that_cant_be_read()
 test_the_report_names_each_dialect_and_reason()
 test_a_doubtful_record_is_written_and_reported()
+test_a_long_early_row_stays_whole()
 test_tables_come_back_as_they_were_written(random.Random(1))
 test_only_the_rows_with_stray_quotes_are_lost(random.Random(2))
