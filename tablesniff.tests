@@ -277,3 +277,17 @@ test "a table with a header is read back, however long an early row is" (seed: u
     expect values_of(items) == rows
   }
 }
+
+test "Excel's Unicode text is set aside whole" {
+  file = writer.utf16(each("id\tname\r\n1\tAnn\r\n", ""), each(false, true))
+  (dialect, items) = read_all(file, Options {}, List.filled(each(0, file.size), u8(1)))
+  expect dialect == Dialect { separator: :comma, quoting: :double, columns: 1 }
+  expect items is [stretch] and stretch.rejection?.name == "utf16"
+  expect items[0].offset == 0 and items[0].line == 1 and items[0].raw == file
+}
+
+test "half of a UTF-16 mark, or one that isn't at the start, is ordinary bytes" {
+  (low, high) = (List<u8>.filled(1, 0xFE), List<u8>.filled(1, 0xFF))
+  file = each(concat([high, "a,b\n1,2\n"]), concat(["a,b\n", high, low, "1,2\n"]))
+  expect read_all(file, Options {}).1.map(item => item.values.size) == [2, 2]
+}

@@ -86,3 +86,13 @@ pub fn table_with_long_row(edit rng: random.Rng, limit: Int) -> Table {
   short_rows = List.filled(rng.below(3), List<Text>.filled(width, "x"))
   [header(width)] + short_rows + [long_row] + short_rows
 }
+
+// Encodes text as UTF-16, after a byte order mark. Each character has to fit in one code unit.
+pub fn utf16(text: Str, is_big_endian: Bool) -> List<u8> {
+  var file = List<u8>()
+  for char in "\u{FEFF}{text}".chars {
+    if is_big_endian { file.put_be16(u16(Int(char))) } else { file.put_le16(u16(Int(char))) }
+  }
+
+  file
+}
