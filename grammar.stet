@@ -8,6 +8,12 @@ pub spec fn may_become(arrived: [u8], is_last: Bool, file: [u8]) -> Bool {
   arrived.is_prefix_of(file) and if is_last { file.size == arrived.size }
 }
 
+// A file that begins with either of UTF-16's byte order marks has no rows that can be read.
+pub spec fn is_utf16(file: [u8]) -> Bool {
+  file.size >= 2
+    and ((file[0] == 0xFF and file[1] == 0xFE) or (file[0] == 0xFE and file[1] == 0xFF))
+}
+
 // A field can end before a separator or a line break, or with the file.
 pub spec fn can_end_field(file: [u8], at: Int, syntax: Syntax) -> Bool {
   at == file.size

@@ -231,6 +231,9 @@ export fn Reader.advance(edit self) -> Bool {
     }
   }
 
+  // **UTF-16.** No part of such a file is ever a record.
+  claim if grammar.is_utf16(@pushed) and @item() is some(item) { item.rejection is not none }
+
   // **Recovery.** No plainly good row is ever rejected, whatever came before it.
   claim every file: [u8] {
     if @item() is some(item)

@@ -291,3 +291,18 @@ test "half of a UTF-16 mark, or one that isn't at the start, is ordinary bytes" 
   file = each(concat([high, "a,b\n1,2\n"]), concat(["a,b\n", high, low, "1,2\n"]))
   expect read_all(file, Options {}).1.map(item => item.values.size) == [2, 2]
 }
+
+test "whatever follows a UTF-16 mark is set aside, in pieces that don't grow with it" (seed: u64) {
+  var rng = random.new(seed)
+  file = writer.utf16("", each(false, true)) + helpers.noisy_file(edit rng)
+  options = Options { sample_size: 1 + rng.below(40), max_field_size: rng.below(60) }
+  (dialect, items) = read_all(file, options, helpers.chunk_sizes(edit rng))
+  expect items.flat_map(item => item.raw) == file
+  for at, item in items {
+    expect item.rejection?.name == if at == 0 { "utf16" } else { "continued" }
+    expect item.raw.size <= max(options.max_field_size, 2)
+  }
+
+  expect dialect == read_all("", options).0
+  expect read_all(file, options, List.filled(each(0, file.size), u8(1))) == (dialect, items)
+}
