@@ -1,7 +1,7 @@
 # Notes
 
 ## Open questions about the spec
-- **Should UTF-16 be refused?** It isn't. Excel's "Unicode text" comes out as records with zero bytes in them, and nothing is rejected.
+There are none.
 
 ## Rules that must always hold
 1. **No byte is lost or repeated.** Every byte that I push comes back, in order, in exactly one record or rejected stretch.
@@ -10,6 +10,7 @@
 4. **A stray quote costs me only the damaged stretch.** The good rows that it swallowed still arrive, and a row with a broken quote is never passed off as a record. The exception is a stray that a later quote closes by chance, as in `1,"bolt⏎2,pipe 5"⏎`. That's a properly quoted field, so by rule 2 its lines are one record, which rule 6 may mark.
 5. **No file crashes or stalls my job,** and a long file takes no more memory than a short one with rows of the same size.
 6. **I'm told when a record looks like swallowed rows.** It's marked doubtful exactly when it has two or more lines that aren't empty, and over half of those look like rows, as README.md defines it. The mark changes none of its bytes or values, and a rejected stretch never has it.
+7. **UTF-16 is never passed off as records.** A file that begins with its mark gives none, and every byte of it comes back, in bounded memory. Such a file has no fields or good rows for rules 2 and 4 to keep.
 
 ## Other rules that a user would notice
 - Quotes are read from left to right, so a quote that was meant to open a field that begins with a separator can close an earlier stray. Only the fields of that reading count as properly quoted, and a record's lines aren't read afresh to judge whether it's doubtful.
@@ -27,5 +28,6 @@
 - A kind of quoting *swallows rows* if the table loses more rows to it than the ragged rows that it removes and the rows that have its quoted fields, added together. One that gives several rows and a different `columns` is let off.
 - Quoting is turned off only if no field in the sample is properly quoted, and at least three rows, and over a quarter of them, have a field such as `"Hi" she said`.
 - A row of the sample is *cut short* if the file has at least 2 × `sample_size` + `max_field_size` + 1 bytes, and those don't reach its line break or don't settle one of its quotes. It's left out of the scores, unless no row before it was scored, and then it's scored as if the file ended there.
+- A UTF-16 file isn't decoded, so a later piece's line number counts the bytes that are CR or LF, and needn't be the text's own. An odd `max_field_size` can cut a character between two pieces.
 - A reader keeps the most memory that it has needed. That depends on where chunks and the pieces of a stretch happen to be cut, so a long file may meet its worst case late, but it's the same worst case that a short file can meet.
 - A chunk that's pushed after `finish` is refused, and changes nothing. A second `finish` does nothing.

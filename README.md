@@ -70,19 +70,21 @@ That prints:
 - **Each damaged row begins a new stretch.** One that outgrows `max_field_size` is delivered in pieces of whole rows, and the later ones are marked `continued`.
 - **A record is doubtful** if it has two or more lines that aren't empty, and over half of those look like rows. A line looks like a row if it has `columns` fields, and at least two. In the file's first item, where a stray may have skewed `columns`, more fields will do too. A line is split at every separator that isn't in a properly quoted field lying wholly on that line.
 - **The mark is only a warning.** An honest field can be marked, such as one that holds a table of the file's own width. A merge can be missed, as it is if half of its rows are ragged, or if the table has one column.
-- **Bytes aren't decoded.** UTF-8 and Latin-1 work, but convert UTF-16 first. A UTF-8 byte order mark is in the first item's `raw()`, and not in its first value.
+- **Bytes aren't decoded.** UTF-8 and Latin-1 work. A UTF-8 byte order mark is in the first item's `raw()`, and not in its first value.
+- **UTF-16 is set aside whole,** with the reason `utf16`, if the file's first two bytes are FF FE or FE FF. Convert it to UTF-8 first. It has no records, and its dialect is an empty file's. A long one comes in pieces of `max_field_size` bytes, or 2 if that's more, and the later ones are `continued`. UTF-16 without that mark isn't detected, and comes out as records full of zero bytes.
 
 ## What's proved
-These hold for every file, cut into any chunks, under whichever dialect is chosen. [grammar.stet](grammar.stet) says what a row and a properly quoted field are, [segments.stet](segments.stet) says which items a whole file has, [marks.stet](marks.stet) says which records are doubtful, and the claims are on the calls in [tablesniff.stet](tablesniff.stet).
+These hold for every file, cut into any chunks, under whichever dialect is chosen. The one exception is a file with a UTF-16 mark, which isn't read as rows, so the three marked † don't apply to it. [grammar.stet](grammar.stet) says what a row and a properly quoted field are, [segments.stet](segments.stet) says which items a whole file has, [marks.stet](marks.stet) says which records are doubtful, and the claims are on the calls in [tablesniff.stet](tablesniff.stet).
 - **No byte is lost or repeated.** Each item has the bytes that follow the last one's, and after `finish` items keep coming until none are left.
-- **A properly quoted field within the limit is never split,** reading from left to right. A record is exactly one row, with that row's values. A rejected stretch is a whole number of rows.
-- **A row with a stray quote is never a record,** and a file with no strays has nothing rejected. But a quote that a later one happens to close, such as an inch mark, isn't a stray, and the lines between them are one record.
+- **A properly quoted field within the limit is never split,** reading from left to right. A record is exactly one row, with that row's values. A rejected stretch is a whole number of rows. †
+- **A row with a stray quote is never a record,** and a file with no strays has nothing rejected. But a quote that a later one happens to close, such as an inch mark, isn't a stray, and the lines between them are one record. †
 - **A record is marked doubtful exactly when "How a file is read" says,** and a rejected stretch never is. Marked or not, a record has its row's bytes and values.
-- **Reading resumes after a stray.** Each stretch ends just where "How a file is read" says, and has the right reason. A row is never rejected if it has no stray, has `columns` fields, and has no unquoted field that ends with a quote.
+- **Reading resumes after a stray.** Each stretch ends just where "How a file is read" says, and has the right reason. A row is never rejected if it has no stray, has `columns` fields, and has no unquoted field that ends with a quote. †
+- **A file with a UTF-16 mark never gives a record.** It has the dialect, pieces and reasons that "How a file is read" says, and no other file has the reason `utf16`.
 - **Chunk sizes change nothing that's delivered.** Two readers with the same options and file get the same dialect, which never changes once it's chosen. Their nth items have the same offset, line, bytes, reason, mark and values.
 - **Line numbers are right.** They count each LF, CR LF or CR, including those inside quotes.
-- **Items don't wait for `finish`.** The dialect is chosen by the time that over 2 × `sample_size` + `max_field_size` bytes are in. From then on, if the next item is a record, it's ready once its line break is in, or the byte after a lone CR. If it's a stretch, it's ready no later than `max_field_size` + 2 bytes past the row that follows it.
-- **The bytes that a reader stores don't grow with the file's length.** Once the dialect is chosen and `next` has returned nothing, at most 2 × (the longest row + `max_field_size`) + 1 bytes are waiting. After the following `push`, it stores at most twice what was waiting, and that chunk.
+- **Items don't wait for `finish`.** The dialect is chosen by the time that over 2 × `sample_size` + `max_field_size` bytes are in. From then on, if the next item is a record, it's ready once its line break is in, or the byte after a lone CR. If it's a stretch, it's ready no later than `max_field_size` + 2 bytes past the row that follows it, and a piece of a UTF-16 file is ready with the byte after it.
+- **The bytes that a reader stores don't grow with the file's length.** Once the dialect is chosen and `next` has returned nothing, at most 2 × (the longest row + `max_field_size`) + 1 bytes are waiting, and of a UTF-16 file at most one piece. After the following `push`, it stores at most twice what was waiting, and that chunk.
 - **No call panics or loops forever,** given valid options, enough memory and a file of under 2^56 bytes. Options are checked when a reader is made.
 
 ## What's only tested
@@ -91,7 +93,7 @@ These hold for every file, cut into any chunks, under whichever dialect is chose
 - **That the mark catches swallowed rows.** It's tested on generated tables whose rows all have the same width.
 - **The table of each dialect's bytes,** in syntax.stet, which the claims share with the code. The plain versions have their own.
 - **That the dialect and stretches usually come sooner** than the proved limits, and at the same byte for any chunks.
-- **Total memory,** which adds a row's list of fields, its unescaped values, the sample's scores and spare room to the stored bytes. For 271 mixes of options, rows and chunks, a file fits in the least `memory_limit` that one a 25th of its length needs. A gigabyte of plain rows and a set of hostile files each stay within 16 MiB.
+- **Total memory,** which adds a row's list of fields, its unescaped values, the sample's scores and spare room to the stored bytes. For 271 mixes of options, rows and chunks, a file fits in the least `memory_limit` that one a 25th of its length needs. A gigabyte of plain rows, 100 MB of UTF-16 and a set of hostile files each stay within 16 MiB.
 - **Time.** The plain rows stream at about 500 MB/s on one core. The tests only fail if the work grows far faster than the file.
 - **The C++ wrapper and the import job,** including each enum's names and each option.
 

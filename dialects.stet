@@ -1,13 +1,20 @@
 // Chooses the dialect that suits a sample best.
 
+import ./grammar
 import ./scores { Sample, Score }
-import ./syntax { Quoting, Separator, Syntax }
+import ./syntax { Quoting, Separator, Syntax, has_utf16_mark }
 
 // `columns` is how many fields the sample's rows typically have. A record may have more or fewer.
 pub data Dialect { separator: Separator, quoting: Quoting, columns: Size }
 
+// The dialect of a file that has no rows to score.
+pub const empty_dialect = Dialect { separator: :comma, quoting: :double, columns: 1 }
+
 // Returns none if a row of the sample needs more bytes under any of the candidates.
 pub fn choose(sample: Sample, max_field_size: Size) -> Dialect? {
+  claim if grammar.is_utf16(sample.bytes) { result == empty_dialect }
+
+  if has_utf16_mark(sample.bytes) { return empty_dialect }
   var best = try best_quoting(sample, :comma, max_field_size)
   for separator in [Separator.semicolon, Separator.tab] {
     rival = try best_quoting(sample, separator, max_field_size)

@@ -158,6 +158,8 @@ fn beats(a: Reading, b: Reading) -> Bool {
 }
 
 pub fn guess_plainly(file: [u8], sample_size: Int, limit: Int) -> Dialect {
+  if model.is_utf16(file) { return guess_plainly([], sample_size, limit) }
+
   window = 2 * sample_size + limit + 1
   opening = Opening {
     bytes: file.first_items(window),

@@ -85,12 +85,34 @@ fn is_doubtful(file: [u8], start: Int, record: Line, rules: Rules) -> Bool {
   widths.size >= 2 and rows > widths.size - rows
 }
 
+pub fn is_utf16(file: [u8]) -> Bool { file.be16(0) == 0xFEFF or file.le16(0) == 0xFEFF }
+
+// The number of the line that the byte at `at` is on. The LF of a CR LF is on the same one as its
+// CR.
+fn line_number(file: [u8], at: Int) -> Int {
+  text = file[..at + 1].replace("\r\n", "\n")
+  text[..text.size - 1].count(byte => byte == '\r' or byte == '\n') + 1
+}
+
+fn pieces_of(file: [u8], rules: Rules) -> List<Kept> {
+  var items = List<Kept>(), offset = 0
+  for raw in file.chunks(max(rules.limit, 2)) {
+    rejection: Reason = if items.is_empty() { :utf16 } else { :continued }
+    items.push(Kept { offset, line: line_number(file, offset), raw, rejection, values: [] })
+    offset += raw.size
+  }
+
+  items
+}
+
 pub fn read_plainly(file: [u8], rules: Rules) -> List<Kept> {
+  if is_utf16(file) { return pieces_of(file, rules) }
+
   var items = List<Kept>(), start = 0, latest_width = rules.columns
   var is_recovering = false, is_open = false
   while start < file.size {
     Line { cells, end } = line_at(file, start, rules)
-    line = file[..start].replace("\r\n", "\n").count(byte => byte == '\r' or byte == '\n') + 1
+    line = line_number(file, start)
     item = Kept { offset: start, line, raw: copy file[start..end], rejection: none, values: [] }
     has_tail = cells.any(cell => {
       not cell.is_quoted and cell.value.last() is some(last) and last == rules.quote

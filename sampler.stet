@@ -1,6 +1,7 @@
 // Holds a file's opening bytes until they settle its dialect.
 
-import ./dialects { Dialect }
+import ./dialects { Dialect, empty_dialect }
+import ./grammar
 import ./scores { Ending, Sample }
 
 // The bounds are far beyond any machine's memory, and keep sums of sizes from overflowing.
@@ -17,7 +18,7 @@ pub data Options {
 // The dialect is chosen from a window on the file's opening. If that cuts one of the sample's rows
 // short, the window doubles. Its sizes come from the options alone, and never from the chunks'.
 pub type Sampler { pub readonly options: Options, pub readonly bytes: List<u8>, window: Size }
-  claim 0 < @window <= largest_window(@options)
+  claim 2 <= @window <= largest_window(@options)
 
   // The smaller windows have been tried, and settled nothing.
   claim every file: [u8] {
@@ -50,7 +51,8 @@ pub fn Sampler.new(options: Options) -> Sampler {
 // Returns the dialect, once enough bytes have arrived.
 pub fn Sampler.push(edit self, chunk: [u8]) -> Dialect? {
   claim @bytes == old @bytes + chunk and @options == old @options
-  claim if result is none { @is_waiting() }
+  claim if result is none { @is_waiting() } else { @bytes.size >= 2 }
+  claim if result is not none and grammar.is_utf16(@bytes) { result == empty_dialect }
   claim every file: [u8] {
     if result is not none and @bytes.is_prefix_of(file) { result == dialect_of(file, @options) }
   }
@@ -81,6 +83,7 @@ pub fn Sampler.push(edit self, chunk: [u8]) -> Dialect? {
 pub fn Sampler.finish(self) -> Dialect {
   proved require @is_waiting()
   claim result == dialect_of(@bytes, @options)
+  claim if grammar.is_utf16(@bytes) { result == empty_dialect }
 
   choose(@bytes, :end_of_file, @options) else panic("every row ends where its file does")
 }
@@ -97,6 +100,7 @@ fn largest_window(options: Options) -> Size { 2 * options.sample_size + options.
 
 fn choose(bytes: [u8], ending: Ending, options: Options) -> Dialect? {
   claim if ending is not :open { result is not none }
+  claim if grammar.is_utf16(bytes) { result == empty_dialect }
   claim never panics
   claim terminates
 

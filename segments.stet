@@ -36,8 +36,20 @@ pub spec fn nth(file: [u8], n: Int, columns: Int, syntax: Syntax) -> Segment {
 }
 
 pub spec fn next(file: [u8], last: Segment, syntax: Syntax) -> Segment {
+  if grammar.is_utf16(file) { return next_piece(file, last, syntax) }
   first = first_row(file, last, syntax)
   if first.rejection is none { first } else { extended(file, first, syntax) }
+}
+
+// A UTF-16 file is set aside in pieces as long as the size limit, or as its mark if that's longer.
+spec fn next_piece(file: [u8], last: Segment, syntax: Syntax) -> Segment {
+  end = min(last.end + max(syntax.max_field_size, 2), file.size)
+  Segment {
+    ..last,
+    start: last.end,
+    end,
+    rejection: if last.end == 0 { :utf16 } else { :continued },
+  }
 }
 
 // A damaged row begins a stretch, and so does debris that the last stretch had no room for. Any
@@ -81,8 +93,9 @@ pub spec fn with_row(segment: Segment, row: Shape) -> Segment {
 
 // How much of the file may have to arrive before an item can be delivered. A record waits for its
 // line break, and for one more byte unless that ends with LF. A stretch waits for the row after it,
-// and for long enough to judge any quote up to there.
+// and for long enough to judge any quote up to there. A piece of a UTF-16 file waits for one byte.
 pub spec fn due_size(file: [u8], item: Segment, syntax: Syntax) -> Int {
+  if grammar.is_utf16(file) { return item.end + 1 }
   if item.rejection is not none {
     return item.end + row_at(file, item.end, syntax).size + syntax.max_field_size + 2
   }

@@ -9,7 +9,7 @@ import ./proofs/lines
 import ./quotes
 import ./rows { Field, Row }
 import ./segments { Segment }
-import ./syntax { Fault, Quoting, Syntax }
+import ./syntax { Fault, Quoting, Syntax, has_utf16_mark }
 
 // Why a stretch was set aside.
 pub type Reason =
@@ -19,8 +19,10 @@ pub type Reason =
   | too_long
   // A closing quote wasn't followed by a separator or a line break.
   | text_after_quote
-  // The stretch before this one outgrew the size limit before a plausible row came.
+  // The stretch before this one had no room for more.
   | continued
+  // The file begins with a UTF-16 byte order mark, so all of it is set aside.
+  | utf16
 
 // A record or a rejected stretch. It borrows from the reader, until the reader's next change.
 pub data Item {
@@ -45,8 +47,7 @@ pub data Item {
 pub spec fn Item.is_faithful_to(self, rest: [u8], columns: Int, syntax: Syntax) -> Bool {
   is_first = @offset == 0
   if @rejection is some(reason) {
-    return @fields.size == 0
-      and not @is_doubtful
+    return @is_stretch()
       and grammar.are_whole_rows(rest, @raw.size, is_first, syntax)
       and (reason is :continued or grammar.is_damaged(rest, is_first, syntax))
   }
@@ -65,6 +66,10 @@ pub spec fn Item.is_faithful_to(self, rest: [u8], columns: Int, syntax: Syntax) 
             is_first,
           }.is_doubtful()
     }
+}
+
+pub spec fn Item.is_stretch(self) -> Bool {
+  @rejection is not none and @fields.size == 0 and not @is_doubtful
 }
 
 // Says whether the item begins and ends where the segment does, and has its reason or none.
@@ -135,6 +140,8 @@ type Recovery {
 
 pub type Splitter {
   pub readonly syntax: Syntax,
+  // A UTF-16 file is only cut into pieces. No row of it is scanned, and it has no recovery.
+  pub readonly is_utf16: Bool,
   // A plausible row has as many fields as the sample's rows or the latest record had.
   pub readonly columns: Size,
   latest_columns: Size,
@@ -156,17 +163,20 @@ pub type Splitter {
 }
   claim @is_in_bounds()
   claim if @recovery?.reason == :continued { @was_last_rejected }
-  claim if @is_in_bounds() { @is_row_right() }
-  claim if @is_in_bounds() { @is_front_right() }
+  claim if @is_utf16 and @delivered_size() > 0 { @was_last_rejected }
+  claim if @is_in_bounds() and not @is_utf16 { @is_row_right() }
+  claim if @is_in_bounds() and not @is_utf16 { @is_front_right() }
   claim if @is_in_bounds() { @are_values_right() }
   claim if @is_in_bounds() { @are_line_breaks_right() }
   claim if @is_in_bounds() { @is_mark_right() }
 
-// Begins with the bytes that have already arrived.
+// Begins with the bytes that have already arrived. A UTF-16 mark is only looked for in those.
 pub fn Splitter.new(syntax: Syntax, columns: Size, take opening: List<u8>) -> Splitter {
   claim result.undelivered() == opening and result.delivered_size() == 0
+  claim result.is_utf16 == grammar.is_utf16(opening)
 
-  Splitter { syntax, columns, latest_columns: columns, buffer: opening }
+  is_utf16 = has_utf16_mark(opening)
+  Splitter { syntax, is_utf16, columns, latest_columns: columns, buffer: opening }
 }
 
 pub fn Splitter.push(edit self, chunk: [u8]) {
@@ -196,6 +206,7 @@ pub fn Splitter.advance(edit self) -> Bool {
     == if @current is some(found) { found.rejection is not none } else { old @was_last_rejected }
   claim @stored_size() == old @stored_size()
   claim if @is_finished and not result { @undelivered().size == 0 }
+  claim if @is_utf16 and not result { @undelivered().size <= max(@syntax.max_field_size, 2) }
   claim terminates
 
   // **Any chunks.** However the file goes on, the item is the one that's due, or that's still due.
@@ -216,10 +227,11 @@ pub fn Splitter.advance(edit self) -> Bool {
       @delivered_size() + @undelivered().size < segments.due_size(file, @upcoming(file), @syntax)
     }
   } by {
-    may_wait(self, file)
+    if not @is_utf16 { may_wait(self, file) }
   }
 
   @drop_current()
+  if @is_utf16 { return @cut_piece() }
   loop {
     invariant @is_in_bounds() and @is_row_right() and @is_front_right()
     invariant @current is none
@@ -271,8 +283,9 @@ pub fn Splitter.item(self) -> Item? {
       and item.is_segment(@front())
   }
 
+  claim if result is some(item) and @is_utf16 { item.is_stretch() }
   claim every rest: [u8] {
-    if result is some(item) and may_become(@held(), @is_finished, rest) {
+    if result is some(item) and not @is_utf16 and may_become(@held(), @is_finished, rest) {
       item.is_faithful_to(rest, @columns, @syntax)
     }
   }
@@ -313,6 +326,23 @@ fn Splitter.drop_current(edit self) {
 
 pub fn file_is_too_large() -> never { panic("the file has more than 2^56 bytes") }
 
+// Makes the next piece of a UTF-16 file the current item, or returns false if it isn't all here.
+// Such a file may have no line breaks, so pieces go by size, and the first holds the whole mark.
+fn Splitter.cut_piece(edit self) -> Bool {
+  proved require @is_utf16 and @current is none
+
+  rest = @buffer[@start..]
+  size = min(rest.size, max(@syntax.max_field_size, 2))
+
+  // The byte after the piece says whether it ends in the middle of a CR LF.
+  if size == 0 or (size == rest.size and not @is_finished) { return false }
+  ends_mid_break = rest[size - 1..].starts_with("\r\n")
+  line_breaks = count_line_breaks(rest[..size]) - Int(ends_mid_break)
+  @was_last_rejected = proof_only(true)
+  @current = Found { size, line_breaks, rejection: if @offset == 0 { :utf16 } else { :continued } }
+  true
+}
+
 // Says whether a row with no stray quote of its own looks like more of an earlier broken field.
 fn Splitter.is_debris(self, raw: [u8]) -> Bool {
   proved require every field in @row.fields { field.start <= field.end <= raw.size }
@@ -324,7 +354,7 @@ fn Splitter.is_debris(self, raw: [u8]) -> Bool {
 }
 
 fn Splitter.set_row_aside(edit self, size: Size) {
-  proved require @current is none and @has_whole_row(size)
+  proved require not @is_utf16 and @current is none and @has_whole_row(size)
   proved require @row.fault is not none or @set_aside > 0 or @recovery is not none
   proved require @row.fault is none or @set_aside == 0
 
@@ -360,7 +390,8 @@ fn Splitter.reject(edit self) {
 
 // Makes the row the current item.
 fn Splitter.accept(edit self, size: Size) {
-  proved require @current is none
+  proved require not @is_utf16
+    and @current is none
     and @set_aside == 0
     and @row.fault is none
     and @has_whole_row(size)

@@ -24,3 +24,6 @@ pub data Syntax { separator: Separator, quoting: Quoting, max_field_size: Size }
 pub fn Syntax.is_delimiter(self, byte: u8) -> Bool {
   byte == @separator.byte or byte == '\n' or byte == '\r'
 }
+
+// None of these syntaxes can read a file that begins with a UTF-16 byte order mark.
+pub fn has_utf16_mark(opening: [u8]) -> Bool { opening is [0xFF, 0xFE, ..] | [0xFE, 0xFF, ..] }

@@ -38,6 +38,8 @@ pub type Reader {
   claim if @stage is :streaming(dialect, splitter) {
     splitter.syntax == syntax_of(dialect, @options)
       and splitter.columns == dialect.columns
+      and splitter.is_utf16 == grammar.is_utf16(@pushed)
+      and (@pushed.size >= 2 or splitter.is_finished)
       and splitter.delivered_size() <= @pushed.size
       and splitter.undelivered() == @pushed[splitter.delivered_size()..]
   }
@@ -47,6 +49,11 @@ pub type Reader {
     if @dialect() is not none and may_become(@pushed, @is_finished(), file) {
       @dialect() == dialect_of(file, @options)
     }
+  }
+
+  // **UTF-16.** Such a file has the dialect of an empty one.
+  claim if grammar.is_utf16(@pushed) and @dialect() is some(dialect) {
+    dialect == Dialect { separator: :comma, quoting: :double, columns: 1 }
   }
 
   // The Splitter is as far through the whole file's items as the count says.
@@ -120,13 +127,15 @@ pub proof fn items_are_the_same(a: Reader, b: Reader, file: [u8]) {
   if a.item() is some(first) and b.item() is some(second) and a.dialect() is some(dialect) {
     chunk_sizes_are_ignored(a, b, file)
     prove first.offset == second.offset and first.raw == second.raw
-    splitter.has_one_meaning(
-      first,
-      second,
-      file[first.offset..],
-      dialect.columns,
-      syntax_of(dialect, a.options),
-    )
+    if not grammar.is_utf16(file) {
+      splitter.has_one_meaning(
+        first,
+        second,
+        file[first.offset..],
+        dialect.columns,
+        syntax_of(dialect, a.options),
+      )
+    }
   }
 }
 
@@ -214,7 +223,8 @@ export fn Reader.advance(edit self) -> Bool {
   claim every file: [u8] {
     if @item() is some(item)
         and @dialect() is some(dialect)
-        and may_become(@pushed, @is_finished(), file) {
+        and may_become(@pushed, @is_finished(), file)
+        and not grammar.is_utf16(file) {
       item.offset <= file.size
         and item.is_faithful_to(file[item.offset..], dialect.columns, syntax_of(dialect, @options))
     }
@@ -231,15 +241,19 @@ export fn Reader.advance(edit self) -> Bool {
     }
   }
 
-  // **UTF-16.** No part of such a file is ever a record.
-  claim if grammar.is_utf16(@pushed) and @item() is some(item) { item.rejection is not none }
+  // **UTF-16.** No part of such a file is ever a record, and at most one piece is left waiting.
+  claim if grammar.is_utf16(@pushed) and @item() is some(item) { item.is_stretch() }
+  claim if grammar.is_utf16(@pushed) and not result and @dialect() is not none {
+    @backlog() <= max(@options.max_field_size, 2)
+  }
 
   // **Recovery.** No plainly good row is ever rejected, whatever came before it.
   claim every file: [u8] {
     if @item() is some(item)
         and item.rejection is not none
         and @dialect() is some(dialect)
-        and may_become(@pushed, @is_finished(), file) {
+        and may_become(@pushed, @is_finished(), file)
+        and not grammar.is_utf16(file) {
       not segments.has_good_row(
         file,
         item.offset,
@@ -279,7 +293,7 @@ export fn Reader.advance(edit self) -> Bool {
       @backlog() <= 2 * (longest + @options.max_field_size) + 1
     }
   } by {
-    if @dialect() is some(dialect) {
+    if @dialect() is some(dialect) and not grammar.is_utf16(file) {
       segments.is_due_soon(
         file,
         @delivered.items + 1,

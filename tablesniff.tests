@@ -2,6 +2,7 @@ import random
 import ./guesser
 import ./helpers { Kept, chunks_of, describe, keep }
 import ./model
+import ./splitter { Reason }
 import ./writer { Style, Table }
 
 fn drain(edit reader: Reader, edit items: List<Kept>) {
@@ -282,7 +283,7 @@ test "Excel's Unicode text is set aside whole" {
   file = writer.utf16(each("id\tname\r\n1\tAnn\r\n", ""), each(false, true))
   (dialect, items) = read_all(file, Options {}, List.filled(each(0, file.size), u8(1)))
   expect dialect == Dialect { separator: :comma, quoting: :double, columns: 1 }
-  expect items is [stretch] and stretch.rejection?.name == "utf16"
+  expect items is [stretch] and stretch.rejection == :utf16
   expect items[0].offset == 0 and items[0].line == 1 and items[0].raw == file
 }
 
@@ -299,10 +300,23 @@ test "whatever follows a UTF-16 mark is set aside, in pieces that don't grow wit
   (dialect, items) = read_all(file, options, helpers.chunk_sizes(edit rng))
   expect items.flat_map(item => item.raw) == file
   for at, item in items {
-    expect item.rejection?.name == if at == 0 { "utf16" } else { "continued" }
+    expect item.rejection == if at == 0 { Reason.utf16 } else { Reason.continued }
     expect item.raw.size <= max(options.max_field_size, 2)
   }
 
   expect dialect == read_all("", options).0
   expect read_all(file, options, List.filled(each(0, file.size), u8(1))) == (dialect, items)
+}
+
+test "any two bytes that a UTF-16 mark could have are read as the plain versions read them" (
+  seed: u64,
+) {
+  var rng = random.new(seed)
+  opening: List<u8> = [each(0xFE, 0xFF), each(0xFE, 0xFF)]
+  options = Options { sample_size: 1 + rng.below(8), max_field_size: rng.below(8) }
+  expect_plain_reading(
+    opening + helpers.noisy_file(edit rng),
+    options,
+    helpers.chunk_sizes(edit rng),
+  )
 }

@@ -3,6 +3,8 @@
 part of segments
 
 pub proof fn spares_good_rows(file: [u8], n: Int, columns: Int, syntax: Syntax) {
+  require not grammar.is_utf16(file)
+
   spec item = nth(file, n, columns, syntax)
   claim if item.rejection is not none {
     not has_good_row(file, item.start, item.end, columns, syntax)
@@ -31,7 +33,7 @@ proof fn takes_no_good_row(file: [u8], stretch: Segment, syntax: Syntax) {
 
 // However long the file is, an item is due within two rows and two size limits of its start.
 pub proof fn is_due_soon(file: [u8], n: Int, columns: Int, syntax: Syntax) {
-  require n >= 0
+  require n >= 0, not grammar.is_utf16(file)
 
   spec item = nth(file, n, columns, syntax)
   spec longest = longest_row(file, 0, syntax)

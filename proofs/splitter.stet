@@ -30,7 +30,17 @@ spec fn Splitter.stretch_reason(self) -> Reason? {
 spec fn Splitter.is_in_bounds(self) -> Bool {
   @start + @current_size() + @set_aside <= @buffer.size
     and (if @current is some(found) { found.size > 0 and @set_aside == 0 })
-    and (if @current is some(found) { (found.rejection is none) == (@recovery is none) })
+    and if @is_utf16 { @has_only_pieces() } else { @is_row_in_step() }
+}
+
+spec fn Splitter.has_only_pieces(self) -> Bool {
+  @set_aside == 0
+    and @recovery is none
+    and if @current is some(found) { found.rejection is not none }
+}
+
+spec fn Splitter.is_row_in_step(self) -> Bool {
+  (if @current is some(found) { (found.rejection is none) == (@recovery is none) })
     and (if @set_aside > 0 { @recovery is not none })
     and (if @set_aside == 0 and @recovery is some(recovery) { recovery.reason is :continued })
     and @row.fits(@buffer.size - @start - @stretch_size())
@@ -105,7 +115,9 @@ proof fn has_fields_in_order(splitter: Splitter, size: Int) {
 
 // Says whether the bytes that are held could be those of `file`, at their offset.
 pub spec fn Splitter.is_reading(self, file: [u8]) -> Bool {
-  @offset <= file.size and may_become(@held(), @is_finished, file[@offset..])
+  @is_utf16 == grammar.is_utf16(file)
+    and @offset <= file.size
+    and may_become(@held(), @is_finished, file[@offset..])
 }
 
 // The current item, or else as much of a stretch as has been set aside.
@@ -142,7 +154,7 @@ spec fn Splitter.row_shape(self, size: Int) -> grammar.Shape {
 }
 
 proof fn knows_row(splitter: Splitter, size: Int) {
-  require splitter.current is none, splitter.has_whole_row(size)
+  require splitter.current is none, splitter.has_whole_row(size), not splitter.is_utf16
 
   spec at = splitter.front().end
   claim every file: [u8] {
@@ -215,7 +227,7 @@ pub proof fn has_one_meaning(a: Item, b: Item, rest: [u8], columns: Int, syntax:
 }
 
 proof fn may_wait(splitter: Splitter, file: [u8]) {
-  require splitter.current is none, splitter.is_reading(file)
+  require splitter.current is none, splitter.is_reading(file), not splitter.is_utf16
 
   spec at = splitter.front().end
 

@@ -38,6 +38,7 @@ static const char *name(Reason reason) {
     case Reason::too_long: return "a quote is open for longer than max_field_size";
     case Reason::text_after_quote: return "a quote isn't closed at the end of a field";
     case Reason::continued: return "the damage continues";
+    case Reason::utf16: return "the file is UTF-16, so convert it to UTF-8";
   }
   throw std::logic_error("unknown reason");
 }

@@ -25,9 +25,9 @@ def run(path):
     return done.returncode, done.stdout.decode(), done.stderr.decode()
 
 
-def imported(text):
+def imported(text, encoding="utf-8"):
     with tempfile.NamedTemporaryFile() as file:
-        file.write(text.encode())
+        file.write(text.encode(encoding))
         file.flush()
         code, out, log = run(file.name)
     return code, list(csv.reader(io.StringIO(out, newline=""))), log
@@ -97,6 +97,16 @@ def test_a_long_early_row_stays_whole():
     )
 
 
+def test_utf16_is_set_aside_with_advice():
+    for encoding in ["utf-16-le", "utf-16-be"]:
+        assert imported("\ufeffid\tname\r\n1\tAnn\r\n", encoding) == (
+            1,
+            [],
+            "line 1: set aside 34 bytes at offset 0: the file is UTF-16, so convert it to UTF-8\n"
+            "commas, double quotes, columns: 1, records: 0, rejected: 1\n",
+        )
+
+
 def test_tables_come_back_as_they_were_written(rng):
     shapes = [(2, 40), (5, 20), (30, 10), (8, 5000)]
     for delimiter, quoting, (width, height), has_header in itertools.product(
@@ -125,5 +135,6 @@ test_a_file_that_cant_be_read()
 test_the_report_names_each_dialect_and_reason()
 test_a_doubtful_record_is_written_and_reported()
 test_a_long_early_row_stays_whole()
+test_utf16_is_set_aside_with_advice()
 test_tables_come_back_as_they_were_written(random.Random(1))
 test_only_the_rows_with_stray_quotes_are_lost(random.Random(2))

@@ -114,6 +114,7 @@ static void each_reason_has_its_own_name() {
   EXPECT((reasons("a,b\n1,\"x\"y") == Reasons{accepted, Reason::text_after_quote}));
   EXPECT((reasons("a,b\n1,\"long\nrest\n2,y", {4, 3}) ==
           Reasons{accepted, Reason::too_long, Reason::continued, accepted}));
+  EXPECT((reasons("\xff\xfe") == Reasons{Reason::utf16}));
 }
 
 static void expect_field_limit(const Options &options, size_t limit) {
@@ -173,6 +174,40 @@ static void a_row_that_outgrows_the_memory_limit_throws() {
   EXPECT(throws<std::logic_error>([&] { reader.dialect(); }));
 }
 
+static void a_long_utf16_file_comes_back_in_bounded_memory() {
+  auto widen = [](std::string_view text) {
+    std::string out;
+    for (char c : text) out += {c, '\0'};
+    return out;
+  };
+
+  // The second file has no line break to end a piece at.
+  for (const std::string &row : {widen("1\tAnn\r\n"), widen("1\tAnn\t")}) {
+    std::string file = "\xff\xfe" + widen("id\tname\r\n");
+    while (file.size() < 100'000'000) file += row;
+
+    Options options;
+    options.memory_limit = 16 << 20;
+    Reader reader(options);
+    size_t delivered = 0;
+    auto check_pieces = [&] {
+      while (auto item = reader.next()) {
+        EXPECT(item->rejection() == (delivered == 0 ? Reason::utf16 : Reason::continued));
+        EXPECT(item->raw() == std::string_view(file).substr(delivered, item->raw().size()));
+        delivered += item->raw().size();
+      }
+    };
+
+    for (size_t at = 0; at < file.size(); at += 1 << 16) {
+      reader.push(std::string_view(file).substr(at, 1 << 16));
+      check_pieces();
+    }
+    reader.finish();
+    check_pieces();
+    EXPECT(delivered == file.size());
+  }
+}
+
 int main() {
   every_chunk_size_gives_the_same_items();
   an_item_describes_itself();
@@ -183,4 +218,5 @@ int main() {
   the_sample_size_is_the_callers();
   misuse_throws();
   a_row_that_outgrows_the_memory_limit_throws();
+  a_long_utf16_file_comes_back_in_bounded_memory();
 }

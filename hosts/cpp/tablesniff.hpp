@@ -32,6 +32,7 @@ enum class Reason {
   too_long = tablesniff_Reason_too_long,
   text_after_quote = tablesniff_Reason_text_after_quote,
   continued = tablesniff_Reason_continued,
+  utf16 = tablesniff_Reason_utf16,
 };
 
 struct Dialect {
