@@ -42,7 +42,7 @@ pub fn is_doubtful(raw: [u8], fields: [Field], likeness: Likeness) -> Bool {
     separators = count_separators(raw[start..end], likeness.separator)
     proof ends_line(raw, start, end)
     proof splits_separators(record, start, end)
-    proof ignores_later_fields(record, start, end, 0, next)
+    proof ignores_other_fields(record, start, end, 0, next)
     var width = 1 + separators
     while next < fields.size and fields[next].end <= end {
       invariant next <= fields.size and every i in 0..next { fields[i].end <= end }
@@ -58,7 +58,7 @@ pub fn is_doubtful(raw: [u8], fields: [Field], likeness: Likeness) -> Bool {
       next += 1
     }
 
-    proof ignores_later_fields(record, start, end, next, fields.size)
+    proof ignores_other_fields(record, start, end, next, fields.size)
     fits = width == likeness.columns or (likeness.is_first and width > likeness.columns)
     rows_wanted -= Int(fits and width >= 2)
     separators_left -= separators

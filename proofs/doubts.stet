@@ -2,7 +2,7 @@
 
 part of doubts
 
-pub spec fn record_of(raw: [u8], fields: [Field], likeness: Likeness) -> Record {
+spec fn record_of(raw: [u8], fields: [Field], likeness: Likeness) -> Record {
   Record {
     raw,
     fields,
@@ -16,16 +16,6 @@ pub spec fn are_in_order(fields: [Field]) -> Bool {
   every later in 0..fields.size {
     every earlier in 0..later { fields[earlier].end < fields[later].start }
   }
-}
-
-pub proof fn follow_in_order(fields: [Field], count: Int) {
-  require 0 <= count <= fields.size
-  require every field in fields { field.start <= field.end }
-  require every i in 1..fields.size { fields[i - 1].end < fields[i].start }
-  claim are_in_order(fields[..count])
-  decreases count
-
-  if count > 0 { follow_in_order(fields, count - 1) }
 }
 
 proof fn ends_line(raw: [u8], start: Int, end: Int) {
@@ -46,7 +36,6 @@ proof fn rows_need_separators(record: Record, start: Int, per_row: Int) {
 
   if start < record.raw.size {
     end = marks.line_end(record.raw, start)
-    splits_separators(record, start, end)
     rows_need_separators(record, end + 1, per_row)
   }
 }
@@ -58,15 +47,15 @@ proof fn splits_separators(record: Record, start: Int, end: Int) {
     == record.separators(start, record.raw.size)
 }
 
-// Fields that end after a line aren't on it.
-proof fn ignores_later_fields(record: Record, start: Int, end: Int, from: Int, to: Int) {
+// Fields that end before a line or after it aren't on it.
+proof fn ignores_other_fields(record: Record, start: Int, end: Int, from: Int, to: Int) {
   require 0 <= from <= to <= record.fields.size
   require every i in from..to { record.fields[i].end > end or record.fields[i].end < start }
   require every field in record.fields { field.start <= field.end }
   claim record.quoted_separators(start, end, to) == record.quoted_separators(start, end, from)
   decreases to - from
 
-  if from < to { ignores_later_fields(record, start, end, from, to - 1) }
+  if from < to { ignores_other_fields(record, start, end, from, to - 1) }
 }
 
 // How many lines that aren't empty begin from `at` on.

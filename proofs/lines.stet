@@ -28,19 +28,11 @@ pub proof fn needs_line_breaks(record: Record, start: Int) {
   decreases raw.size - start
 
   end = marks.line_end(raw, start)
-  never_fewer(raw, start, end)
   if end + 1 < raw.size { needs_line_breaks(record, end + 1) }
   if end + 2 < raw.size and raw[end + 1] == '\n' { needs_line_breaks(record, end + 2) }
 }
 
-proof fn never_fewer(file: [u8], from: Int, to: Int) {
-  require 0 <= from <= to <= file.size
-  claim line_breaks(file, from) <= line_breaks(file, to)
-  decreases to - from
-
-  if from < to { never_fewer(file, from, to - 1) }
-}
-
+// A row with no quoted field is one line.
 pub proof fn plain_row_is_one_line(
   fields: [Field],
   rest: [u8],

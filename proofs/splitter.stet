@@ -107,10 +107,6 @@ spec fn Splitter.is_mark_right(self) -> Bool {
 proof fn has_fields_in_order(splitter: Splitter, size: Int) {
   require splitter.current is none, splitter.set_aside == 0, splitter.has_whole_row(size)
   claim doubts.are_in_order(splitter.row.fields)
-
-  fields = splitter.row.fields
-  prove splitter.row.is_row_of(splitter.held(), size, splitter.syntax)
-  doubts.follow_in_order(fields, fields.size)
 }
 
 // Says whether the bytes that are held could be those of `file`, at their offset.
