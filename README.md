@@ -94,7 +94,7 @@ These hold for every file, cut into any chunks, under whichever dialect is chose
 - **The table of each dialect's bytes,** in syntax.stet, which the claims share with the code. The plain versions have their own.
 - **That the dialect and stretches usually come sooner** than the proved limits, and at the same byte for any chunks.
 - **Total memory,** which adds a row's list of fields, its unescaped values, the sample's scores and spare room to the stored bytes. For 271 mixes of options, rows and chunks, a file fits in the least `memory_limit` that one a 25th of its length needs. A gigabyte of plain rows, 100 MB of UTF-16 and a set of hostile files each stay within 16 MiB.
-- **Time.** The plain rows stream at about 500 MB/s on one core. The tests only fail if the work grows far faster than the file.
+- **Time.** The plain rows stream at about 500 MB/s on one core. Only a record of several lines takes any time to judge for the mark. The tests only fail if the work grows far faster than the file.
 - **The C++ wrapper and the import job,** including each enum's names and each option.
 
 `sh test/hosts.sh` runs the C++ side's tests. It needs cc, c++ and python3.

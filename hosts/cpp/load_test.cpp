@@ -72,6 +72,8 @@ int main() {
   const std::string quoted = "\"1042\";\"Doe, Jo\";\"12 High Street\r\nLeeds\";\"1,50\";\"shipped\"\r\n"
                              "\"7\";\"Roe\";\"a 5\"\" nail\";\"0,20\";\"open\"\r\n";
   const std::string longest = "1,\"" + repeat("a,b\n", limit / 4) + "\",3\n";
+  const std::string swallowed = "1,\"" + repeat("2,3\n4,", limit / 6) + "5\",6\n";
+  const std::string many_fields = repeat("\"a,b\",\"c\nd,e\",", 20000) + "f\n";
   const std::string too_long = "1,\"" + repeat("abc\n", limit) + "end\",3\n4,5,6\n";
 
   const Load loads[] = {
@@ -80,6 +82,8 @@ int main() {
       {"quoted rows, a byte at a time", "", quoted, 4, 1, 0, 2},
       {"fields at the limit", "", longest, 64, chunk, 0, 1},
       {"the same, a byte at a time", "", longest, 4, 1, 0, 1},
+      {"swallowed rows at the limit", sample, swallowed, 64, chunk, 30000, 1},
+      {"rows of many fields and lines", sample, many_fields, 64, chunk, 30000, 1},
       {"fields far over the limit", sample, too_long, 64, chunk, 30000, 1},
       {"one stray quote", sample + "1,\"2,3\n", "1,2,3\n", 64, chunk, 30000, 1},
       {"a stray quote in every row", sample, "1,\"2,3\n", 64, chunk, 30000, 0},
