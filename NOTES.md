@@ -1,16 +1,18 @@
 # Notes
 
 ## Open questions about the spec
-There are none.
+- **Does "the sample waits no longer than today" mean today's limit, or today's wait for each file?** It's taken as the limit. With names, a kind of quoting that today's scoring skips may have to be searched for a header. If one of its quotes is still open, as `"C:\dir\"` is with backslashes, that file waits longer than it would without names, though never past the limit. Not waiting could miss a header, or call a name missing that isn't.
 
 ## Rules that must always hold
 1. **No byte is lost or repeated.** Every byte that I push comes back, in order, in exactly one record or rejected stretch.
 2. **A quoted field stays whole.** A separator or line break inside a properly quoted field within the size limit never splits it.
-3. **How I cut the file into chunks doesn't matter.** I get the same dialect, and the same records and rejected stretches, with the same marks, reasons and pieces.
-4. **A stray quote costs me only the damaged stretch.** The good rows that it swallowed still arrive, and a row with a broken quote is never passed off as a record. The exception is a stray that a later quote closes by chance, as in `1,"bolt⏎2,pipe 5"⏎`. That's a properly quoted field, so by rule 2 its lines are one record, which rule 6 may mark.
+3. **How I cut the file into chunks doesn't matter.** I get the same dialect, and the same records and rejected stretches, with the same marks, reasons and pieces. With names, I also get the same header and the same missing names.
+4. **A stray quote costs me only the damaged stretch.** The good rows that it swallowed still arrive, and a row with a broken quote is never passed off as a record. The exception is a stray that a later quote closes by chance, as in `1,"bolt⏎2,pipe 5"⏎`. That's a properly quoted field, so by rule 2 its lines are one record, which rule 6 may mark. With names, a row may also be set aside because it's above the header, has another width, is blank, or is in a file with no header.
 5. **No file crashes or stalls my job,** and a long file takes no more memory than a short one with rows of the same size.
 6. **I'm told when a record looks like swallowed rows.** It's marked doubtful exactly when it has two or more lines that aren't empty, and over half of those look like rows, as README.md defines it. The mark changes none of its bytes or values, and a rejected stretch never has it.
 7. **UTF-16 is never passed off as records.** A file that begins with its mark gives none, and every byte of it comes back, in bounded memory. Such a file has no fields or good rows for rules 2 and 4 to keep.
+8. **A value is never under the wrong name.** With names, every record has the header's width, and its value for a name is its field under that name in the header.
+9. **The table begins at its header, and keeps its rows.** No record comes before the header. Below it, a row of its width is set aside only for a stray quote, its own or an earlier row's.
 
 ## Other rules that a user would notice
 - Quotes are read from left to right, so a quote that was meant to open a field that begins with a separator can close an earlier stray. Only the fields of that reading count as properly quoted, and a record's lines aren't read afresh to judge whether it's doubtful.
@@ -19,7 +21,7 @@ There are none.
 - A ragged row just after a stray is set aside with it, since it can't be told from more of the broken field.
 - No space is allowed around a quoted field. In `a, "b, c"` the quotes are ordinary bytes, so that's three fields, and `"a" ,b` is rejected.
 - There are only the kinds of quoting that README.md lists, and "properly quoted" means under the chosen dialect. So single quotes, or a `\"` before a separator, that first appear after the sample split their field with nothing rejected.
-- The first row is trusted as a header, so a title can mislead. `Sales, May` above a semicolon table with one decimal comma in each row makes it commas, and a title block that's longer than its table makes one column.
+- Without names, the first row is trusted as a header, so a title can mislead. `Sales, May` above a semicolon table with one decimal comma in each row makes it commas, and a title block that's longer than its table makes one column.
 - A dialect earns up to 60 points for the share of the sample's rows that have one width, 25 if the first row has it, and 15 for the share that also have no stray quote and no unquoted value that begins or ends with a double quote or holds another separator. A value's only comma doesn't count as one if it's between digits, and nor do its commas if each has a space after it. Blank lines aren't scored.
 - Several columns beat one. A separator gives one column only if the first row and most of the rows lack it. Otherwise `columns` is the width above one that earns the most, and of two that tie, the one that comes first in the file. So `price⏎1,50⏎2,75` is read as a title and two columns.
 - Ties go to doubled double quotes, then more rows with quoted fields, then tabs if they give several columns, then more columns, and then commas before semicolons. An empty file is commas and double quotes, with one column and no items.
@@ -28,6 +30,12 @@ There are none.
 - A kind of quoting *swallows rows* if the table loses more rows to it than the ragged rows that it removes and the rows that have its quoted fields, added together. One that gives several rows and a different `columns` is let off.
 - Quoting is turned off only if no field in the sample is properly quoted, and at least three rows, and over a quarter of them, have a field such as `"Hi" she said`.
 - A row of the sample is *cut short* if the file has at least 2 × `sample_size` + `max_field_size` + 1 bytes, and those don't reach its line break or don't settle one of its quotes. It's left out of the scores, unless no row before it was scored, and then it's scored as if the file ended there.
+- With names, a dialect's points are those that its header's width earns, and that width is its `columns` in every rule above. Where a rule compares two kinds of quoting and only one of them can be chosen, that one wins.
+- Only the space character is ignored around a name, and not a tab. A name is blank if it has nothing else.
+- A name isn't missing if a damaged row has it, or a row that's cut short has it in a field that ends before the cut. A UTF-16 file has no rows, so all of its names are missing.
+- A blank line has no bytes but its line break. So in a table of several columns, a line of spaces or `""` is `wrong_width`. During a recovery, a blank line or a row of another width goes with the stray's stretch.
+- The header can be doubtful, like any record. It's only the file's first item if there's no preamble.
+- The import job counts each piece of a file with no header as rejected. Given one name, it writes an empty value that wasn't quoted as a blank line.
 - A UTF-16 file isn't decoded, so a later piece's line number counts the bytes that are CR or LF, and needn't be the text's own. An odd `max_field_size` can cut a character between two pieces.
 - A reader keeps the most memory that it has needed. That depends on where chunks and the pieces of a stretch happen to be cut, so a long file may meet its worst case late, but it's the same worst case that a short file can meet.
 - A chunk that's pushed after `finish` is refused, and changes nothing. A second `finish` does nothing.
