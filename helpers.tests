@@ -33,6 +33,8 @@ pub fn describe(items: [Kept]) -> List<Text> {
   })
 }
 
+pub fn bytes_of(texts: [Str]) -> List<List<u8>> { texts.map(text => copy text.bytes) }
+
 // Cuts a file into chunks of 0 to 7 bytes, and a last one that has the rest.
 pub fn chunks_of(file: [u8], sizes: [u8]) -> List<List<u8>> {
   var chunks = List<List<u8>>(), at = 0

@@ -97,7 +97,7 @@ pub spec fn Item.has_same_values(self, other: Item) -> Bool {
 }
 
 // Says whether `fields` and `text` hold the values of the fields that are `written` in `raw`.
-spec fn are_values_of(
+pub spec fn are_values_of(
   fields: [Field],
   text: [u8],
   written: [Field],
@@ -449,7 +449,8 @@ fn any_escapes(raw: [u8], fields: [Field], quoting: Quoting) -> Bool {
   fields.any(field => field.is_quoted and raw[field.start..field.end].has(escape))
 }
 
-fn unescape_all(
+// Replaces `text` and `values` with the values of the fields that are written in `raw`.
+pub fn unescape_all(
   raw: [u8],
   fields: [Field],
   quoting: Quoting,

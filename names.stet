@@ -1,0 +1,19 @@
+// The names of the columns that a caller needs, and which values match them.
+
+// Names are bytes, as a file's values are, so they can be in any encoding that the file can.
+pub type Names = List<List<u8>> where are_usable(it), "a name is blank, or matches another"
+
+const space = ascii_set(" ")
+
+// Says whether two texts are equal, ignoring ASCII case and spaces at either end.
+pub fn matches(a: [u8], b: [u8]) -> Bool {
+  a.trim_chars(space).equals_no_case_ascii(b.trim_chars(space))
+}
+
+fn are_usable(names: [List<u8>]) -> Bool {
+  for at, name in names {
+    if matches(name, "") or names[..at].any(earlier => matches(earlier, name)) { return false }
+  }
+
+  true
+}
