@@ -38,3 +38,24 @@ test "a row is waited for, and isn't the header if it's cut short" {
   expect header_of(opening, ending: :cut_off) is none
   expect header_of("id,price" + each("\n", "\r"), ending: :cut_off) is not none
 }
+
+fn missing_from(bytes: [u8], size: Size = 100, ending: Ending = :end_of_file) -> List<Text> {
+  missing(Sample { bytes, size, ending }, 100, bytes_of([" Price", "id", "a,b"]))
+    .map(name => name.utf8_lossy())
+}
+
+test "the missing names come as they were given, and in their order" {
+  expect missing_from("") == [" Price", "id", "a,b"]
+  expect missing_from("x;ID \n") == [" Price", "a,b"]
+}
+
+test "a name isn't missing if any row has it under any syntax" {
+  expect missing_from("x\t'price'\n\"y;id\na,b\n") == []
+  expect missing_from("\"x\nid,price\ny\"\n") == ["a,b"]
+}
+
+test "a name is missing if it's past the sample, or may go on past the cut" {
+  expect missing_from("x,id\nprice\n", size: 5) == [" Price", "a,b"]
+  expect missing_from("id,price", ending: :cut_off) == [" Price", "a,b"]
+  expect missing_from("id,price", ending: :open) fails Unsettled {}
+}

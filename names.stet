@@ -10,6 +10,9 @@ pub fn matches(a: [u8], b: [u8]) -> Bool {
   a.trim_chars(space).equals_no_case_ascii(b.trim_chars(space))
 }
 
+// Texts that match have the same key, and others don't.
+pub fn key_of(text: [u8]) -> List<u8> { text.trim_chars(space).lower_ascii() }
+
 fn are_usable(names: [List<u8>]) -> Bool {
   for at, name in names {
     if matches(name, "") or names[..at].any(earlier => matches(earlier, name)) { return false }

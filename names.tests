@@ -10,3 +10,8 @@ test "names are refused if one is blank, or two match" {
   expect Names.of(bytes_of(["id", each("i d", "ids", "\t")])) is not none
   expect Names.of([]) is not none
 }
+
+test "texts have the same key just if they match" {
+  (a, b) = (each("", " ", "a", " A", "a b", "a\t", "É"), each("", "a ", "A B", "a  b", "é"))
+  expect (key_of(a) == key_of(b)) == matches(a, b)
+}
