@@ -1,27 +1,90 @@
 // Chooses the dialect that suits a sample best.
 
 import ./grammar
+import ./headers { Unsettled }
+import ./names { Names }
 import ./scores { Sample, Score }
+import ./splitter { Heading }
 import ./syntax { Quoting, Separator, Syntax, has_utf16_mark }
 
-// `columns` is how many fields the sample's rows typically have. A record may have more or fewer.
+// `columns` is the header's width, if names found one. Otherwise it's how many fields the sample's
+// rows typically have, and a record may have more or fewer.
 pub data Dialect { separator: Separator, quoting: Quoting, columns: Size }
 
 // The dialect of a file that has no rows to score.
 pub const empty_dialect = Dialect { separator: :comma, quoting: :double, columns: 1 }
 
-// Returns none if a row of the sample needs more bytes under any of the candidates.
-pub fn choose(sample: Sample, max_field_size: Size) -> Dialect? {
-  claim if grammar.is_utf16(sample.bytes) { result == empty_dialect }
+// All that a sample settles about its file.
+pub data Layout {
+  dialect: Dialect,
+  heading: Heading,
+  // Which of the header's fields has each name, if there's a header.
+  positions: List<Size> = [],
+  // The names that no row of the sample has.
+  missing: List<List<u8>> = [],
+}
 
-  if has_utf16_mark(sample.bytes) { return empty_dialect }
-  var best = try best_quoting(sample, :comma, max_field_size)
-  for separator in [Separator.semicolon, Separator.tab] {
-    rival = try best_quoting(sample, separator, max_field_size)
-    if rank(rival) > rank(best) { best = rival }
+// What each candidate is tried on.
+type Contest { sample: Sample, max_field_size: Size, names: read Names }
+
+// Returns none if a row of the sample needs more bytes under any of the candidates.
+pub fn choose(sample: Sample, max_field_size: Size, names: Names = []) -> Layout? {
+  claim if sample.ending is not :open { result is not none }
+  claim if grammar.is_utf16(sample.bytes) { result?.dialect == empty_dialect }
+
+  lay_out(Contest { sample, max_field_size, names }) catch _ { return none }
+}
+
+fn lay_out(contest: Contest) -> Layout fails Unsettled {
+  Contest { sample, max_field_size, names } = contest
+  heading: Heading = if names.is_empty() { :unnamed } else { :absent }
+  if has_utf16_mark(sample.bytes) {
+    return Layout { dialect: empty_dialect, heading, missing: names }
   }
 
-  Dialect { separator: best.syntax.separator, quoting: best.syntax.quoting, columns: best.columns }
+  if not names.is_empty() and best_of_all(contest) is some(best) {
+    header = headers.find(sample, best.syntax, names) else panic("it was scored from its header")
+    return Layout {
+      dialect: dialect_from(best.syntax, header.width),
+      heading: :at(header.offset),
+      positions: header.positions,
+    }
+  }
+
+  no_names: Names = []
+  best = best_of_all(Contest { ..contest, names: no_names }) else panic("every candidate counts")
+  missing = if names.is_empty() { [] } else { headers.missing(sample, max_field_size, names) }
+  Layout { dialect: dialect_from(best.syntax, best.columns), heading, missing }
+}
+
+fn dialect_from(syntax: Syntax, columns: Size) -> Dialect {
+  Dialect { separator: syntax.separator, quoting: syntax.quoting, columns }
+}
+
+// Returns none if the candidate doesn't count. With names, that takes a header.
+fn Contest.score(self, separator: Separator, quoting: Quoting) -> Score? fails Unsettled {
+  syntax = Syntax { separator, quoting, max_field_size: @max_field_size }
+  if @names.is_empty() { return scores.score(@sample, syntax) else fail Unsettled {} }
+
+  // Otherwise any quoting that ignores a header's stray, or the quotes around it, would find it.
+  header = try headers.find(@sample, syntax, @names)
+  if quoting is not :double and not header.has_quoted_field {
+    _ = try headers.find(@sample, Syntax { ..syntax, quoting: :double }, @names)
+  }
+
+  scores.score(@sample, syntax, header.offset) else fail Unsettled {}
+}
+
+// Like the two functions that it's built on, this returns none if none of its candidates counts.
+fn best_of_all(contest: Contest) -> Score? fails Unsettled {
+  var best = best_quoting(contest, :comma)
+  for separator in [Separator.semicolon, Separator.tab] {
+    rival = best_quoting(contest, separator) else continue
+    if best is some(leader) and rank(rival) <= rank(leader) { continue }
+    best = rival
+  }
+
+  best
 }
 
 // A table beats a single column, and then the points decide. The rest breaks ties, which are mostly
@@ -35,24 +98,25 @@ fn rank(score: Score) -> (Bool, F64, Bool, Size, Bool, Size) {
 
 // Double quotes are kept unless the sample speaks against them. A sample often has no quotes at
 // all, and any other choice would split the first quoted field that came after it.
-fn best_quoting(sample: Sample, separator: Separator, max_field_size: Size) -> Score? {
-  base = Syntax { separator, quoting: :double, max_field_size }
-  double = try best_escape(sample, base, :double_backslash)
-  single = try best_escape(sample, Syntax { ..base, quoting: :single }, :single_backslash)
-  if prefers_single_quotes(single, double) { return single }
-  if are_quotes_text(double) {
-    return scores.score(sample, Syntax { ..base, quoting: :unquoted })
-  }
-
+fn best_quoting(contest: Contest, separator: Separator) -> Score? fails Unsettled {
+  single = best_escape(contest, separator, :single, :single_backslash)
+  double = best_escape(contest, separator, :double, :double_backslash) else return single
+  if single is some(rival) and prefers_single_quotes(rival, double) { return single }
+  if are_quotes_text(double) { return contest.score(separator, :unquoted) else double }
   double
 }
 
 // Backslashes are escapes only if that mends some rows. Without them, `\"` may damage its row, or
 // close its field early and leave the row too wide.
-fn best_escape(sample: Sample, doubling: Syntax, quoting: Quoting) -> Score? {
-  doubled = try scores.score(sample, doubling)
+fn best_escape(
+  contest: Contest,
+  separator: Separator,
+  doubling: Quoting,
+  escaping: Quoting,
+) -> Score? fails Unsettled {
+  doubled = contest.score(separator, doubling) else return contest.score(separator, escaping)
   if doubled.damaged_rows == 0 and doubled.ragged_rows() == 0 { return doubled }
-  escaped = try scores.score(sample, Syntax { ..doubling, quoting })
+  escaped = contest.score(separator, escaping) else return doubled
   if escaped.damaged_rows > doubled.damaged_rows or escaped.points < doubled.points {
     return doubled
   }

@@ -1,9 +1,16 @@
+import ./helpers { bytes_of }
+
 // Describes the dialect of a whole file, given as its lines.
-fn guess(lines: [Str]) -> Text {
+fn guess(lines: [Str], names: [Str] = []) -> Text {
   file = lines.join("\n")
   sample = Sample { bytes: file.bytes, size: file.size, ending: :end_of_file }
-  dialect = choose(sample, 1000) else panic("it's all there")
-  "{dialect.separator.name} {dialect.quoting.name} {dialect.columns}"
+  Layout { dialect, heading, .. } =
+    choose(sample, 1000, bytes_of(names)) else panic("it's all there")
+  "{dialect.separator.name} {dialect.quoting.name} {dialect.columns}" + match heading {
+    :unnamed => ""
+    :at(offset) => " at {offset}"
+    :absent => " with no header"
+  }
 }
 
 test "each separator is found" {
@@ -69,7 +76,7 @@ test "quotes are text only if many fields open with a quotation and none is quot
 test "a tie goes to the usual quoting" {
   // With commas and backslashes, this is a tidy first row of three fields too.
   bytes = "\"a\\\"\",,\"\"\nb\";\"c\"\n".bytes
-  expect choose(Sample { bytes, size: 1, ending: :end_of_file }, 1000)
+  expect choose(Sample { bytes, size: 1, ending: :end_of_file }, 1000)?.dialect
     == Dialect { separator: :semicolon, quoting: :double, columns: 2 }
 }
 
@@ -157,4 +164,34 @@ test "a path that ends with a backslash doesn't swallow the rows up to an inch m
 test "double quotes inside single-quoted fields don't count against them" {
   expect guess(["id,args", `1,'f(1,"a",2)'`, `2,'["b","c",3]'`]) == "comma single 2"
   expect guess(["a,b", `'x,"y`, `z',1`, "2,3", "4,5"]) == "comma single 2"
+}
+
+test "only a dialect that finds a header can be chosen" {
+  lines = ["Sales, May", "id;price", "1;1,50", "2;0,20"]
+  expect guess(lines) == "comma double 2"
+  expect guess(lines, ["price", "id"]) == "semicolon double 2 at 11"
+  expect guess(lines, ["price", "size"]) == "comma double 2 with no header"
+}
+
+test "only the header's width earns points, and nothing above the header is scored" {
+  expect guess(["price", "0,50", "1,50"], ["price"]) == "semicolon double 1 at 0"
+  expect guess(["a,b", "1,2,3", "4,5,6", "7,8,9"], ["a"]) == "comma double 2 at 0"
+  expect guess(["'x,y',1", "'x,y',2", "a,b", "1,2"], ["a"]) == "comma double 2 at 16"
+}
+
+test "where double quotes find no header, another quoting needs a quoted field in its own" {
+  expect guess([`id,"item,price`, "1,x,2"], ["id", "price"]) == "comma double 3 with no header"
+  expect guess([`'id',"item,price`, "1,x,2"], ["id", "price"]) == "comma single 3 at 0"
+  expect guess([`id,"5\" nail"`, "1,2"], ["id"]) == "comma double_backslash 2 at 0"
+  expect guess([`id;'it\'s'`, "1;2"], ["it's"]) == "semicolon single_backslash 2 at 0"
+}
+
+test "where double quotes find a header, the rows below it choose the quoting" {
+  expect guess(["a,b", "1,'x,y'"], ["b"]) == "comma single 2 at 0"
+  expect guess(["a,b", `1,"say \"hi\""`], ["b"]) == "comma double_backslash 2 at 0"
+  expect guess(["a\tb"] + List.filled(3, "\"Hi\" she said\t1"), ["b"]) == "tab unquoted 2 at 0"
+}
+
+test "a quoting that loses the header isn't chosen, however well it suits the rows" {
+  expect guess([`"a",b`, "1,'x,y'", "2,'x,y'"], ["a"]) == "comma double 2 at 0"
 }

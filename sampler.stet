@@ -104,5 +104,6 @@ fn choose(bytes: [u8], ending: Ending, options: Options) -> Dialect? {
   claim never panics
   claim terminates
 
-  dialects.choose(Sample { bytes, size: options.sample_size, ending }, options.max_field_size)
+  sample = Sample { bytes, size: options.sample_size, ending }
+  dialects.choose(sample, options.max_field_size)?.dialect
 }

@@ -46,12 +46,15 @@ const tidiness_points = 15.0
 
 type Tally { rows: Size = 0, tidy_rows: Size = 0 }
 
-// Returns none if one of the sample's rows needs more bytes.
-pub fn score(sample: Sample, syntax: Syntax) -> Score? {
+// Returns none if one of the sample's rows needs more bytes. If a header's offset is given, nothing
+// above it is scored, and only its width earns points.
+pub fn score(sample: Sample, syntax: Syntax, header_at: Size? = none) -> Score? {
   claim if sample.ending is not :open { result is not none }
   claim terminates
 
-  var found = Score { syntax }, by_width = Map<Size, Tally>(), row = Row(), at: Size = 0
+  var found = Score { syntax }, by_width = Map<Size, Tally>(), row = Row()
+  var at: Size = header_at else 0
+  if at > 0 { row.restart() }
   while at < min(sample.size, sample.bytes.size) {
     invariant row.fits(0)
     invariant every _, tally in by_width { tally.rows <= at and tally.tidy_rows <= at }
@@ -83,12 +86,12 @@ pub fn score(sample: Sample, syntax: Syntax) -> Score? {
     row.restart()
   }
 
-  award_points(edit found, by_width)
+  award_points(edit found, by_width, has_header: header_at is not none)
   found
 }
 
 // Picks the width that earns the most. `by_width` begins with the first row's.
-fn award_points(edit found: Score, by_width: Map<Size, Tally>) {
+fn award_points(edit found: Score, by_width: Map<Size, Tally>, has_header: Bool) {
   first_width = by_width.keys().first() else return
 
   // A separator that never appears makes rows that are perfectly consistent. So one column is only
@@ -97,7 +100,8 @@ fn award_points(edit found: Score, by_width: Map<Size, Tally>) {
   is_one_column = first_width == 1 and unsplit_rows * 2 > found.rows
 
   for width, tally in by_width {
-    if (width == 1) != is_one_column { continue }
+    can_earn = if has_header { width == first_width } else { (width == 1) == is_one_column }
+    if not can_earn { continue }
     bonus = if width == first_width { first_row_points } else { 0.0 }
 
     // The total is a whole number, and it's divided just once, so equal scores round alike and tie.

@@ -24,6 +24,14 @@ pub type Reason =
   // The file begins with a UTF-16 byte order mark, so all of it is set aside.
   | utf16
 
+// Where a file's table begins.
+pub type Heading =
+  // No names were given, so no header was looked for.
+  | unnamed
+  // The header is the row at this offset.
+  | at(Size)
+  | absent
+
 // A record or a rejected stretch. It borrows from the reader, until the reader's next change.
 pub data Item {
   // How many bytes of the file come before it.
