@@ -39,8 +39,7 @@ fn Opening.read_as(self, separator: Separator, quoting: Quoting) -> Reading {
       @may_go_on and row.cells.any(cell => cell.end == @bytes.size or cell.is_still_open)
     if is_cut_short and not rows.is_empty() { break }
     start = row.end
-    is_blank = row.cells is [cell] and cell.value.is_empty() and not cell.is_quoted
-    if not is_blank { rows.push(row) }
+    if not model.is_blank(row) { rows.push(row) }
   }
 
   Reading { separator, quoting, rows }

@@ -11,6 +11,7 @@ pub data Kept {
   rejection: Reason?,
   values: List<List<u8>>,
   is_doubtful: Bool = false,
+  is_header: Bool = false,
 }
 
 pub fn keep(item: Item) -> Kept {
@@ -22,6 +23,7 @@ pub fn keep(item: Item) -> Kept {
     rejection: item.rejection,
     values,
     is_doubtful: item.is_doubtful,
+    is_header: item.is_header,
   }
 }
 

@@ -2,9 +2,16 @@
 // library's code, so that a slip in one shows as a difference from the other.
 
 import ./helpers { Kept }
-import ./splitter { Reason }
+import ./splitter { Heading, Reason }
 
-pub data Rules { separator: u8, quote: u8?, escape: u8?, limit: Int, columns: Int }
+pub data Rules {
+  separator: u8,
+  quote: u8?,
+  escape: u8?,
+  limit: Int,
+  columns: Int,
+  heading: Heading = :unnamed,
+}
 
 pub data Cell {
   value: List<u8>,
@@ -105,11 +112,41 @@ fn pieces_of(file: [u8], rules: Rules) -> List<Kept> {
   items
 }
 
+// A file with no header is set aside in pieces of whole rows.
+fn rows_set_aside(file: [u8], rules: Rules) -> List<Kept> {
+  var items = List<Kept>(), end = 0
+  while end < file.size {
+    offset = end
+    while end < file.size and end - offset <= rules.limit { end = line_at(file, end, rules).end }
+    rejection: Reason = if items.is_empty() { :no_header } else { :continued }
+    line = line_number(file, offset)
+    items.push(Kept { offset, line, raw: copy file[offset..end], rejection, values: [] })
+  }
+
+  items
+}
+
+pub fn is_blank(row: Line) -> Bool {
+  row.cells is [cell] and cell.value.is_empty() and not cell.is_quoted
+}
+
 pub fn read_plainly(file: [u8], rules: Rules) -> List<Kept> {
   if is_utf16(file) { return pieces_of(file, rules) }
+  if rules.heading is :absent { return rows_set_aside(file, rules) }
 
   var items = List<Kept>(), start = 0, latest_width = rules.columns
   var is_recovering = false, is_open = false
+  if rules.heading is :at(offset) and offset > 0 {
+    start = offset
+    items.push(Kept {
+      offset: 0,
+      line: 1,
+      raw: copy file[..start],
+      rejection: :preamble,
+      values: [],
+    })
+  }
+
   while start < file.size {
     Line { cells, end } = line_at(file, start, rules)
     line = line_number(file, start)
@@ -118,7 +155,8 @@ pub fn read_plainly(file: [u8], rules: Rules) -> List<Kept> {
       not cell.is_quoted and cell.value.last() is some(last) and last == rules.quote
     })
 
-    is_plausible = [rules.columns, latest_width].has(cells.size) and not (is_open and has_tail)
+    fits = cells.size == rules.columns or (rules.heading is :unnamed and cells.size == latest_width)
+    is_plausible = fits and not (is_open and has_tail)
     if cells.filter_map(cell => cell.stray).first() is some(reason) {
       items.push(Kept { ..item, rejection: reason })
       is_recovering = true
@@ -138,12 +176,16 @@ pub fn read_plainly(file: [u8], rules: Rules) -> List<Kept> {
       }
 
       if has_tail { is_open = false }
+    } else if rules.heading is :at(_) and not fits {
+      reason: Reason = if is_blank(Line { cells, end }) { :blank } else { :wrong_width }
+      items.push(Kept { ..item, rejection: reason })
     } else {
       values = cells.map(cell => cell.value)
       items.push(Kept {
         ..item,
         values,
         is_doubtful: is_doubtful(file, start, Line { cells, end }, rules),
+        is_header: rules.heading is :at(_) and items.all(earlier => earlier.rejection is not none),
       })
 
       (is_recovering, is_open) = (false, false)

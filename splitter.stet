@@ -23,6 +23,14 @@ pub type Reason =
   | continued
   // The file begins with a UTF-16 byte order mark, so all of it is set aside.
   | utf16
+  // It's all that comes above the header.
+  | preamble
+  // It's a row below the header that has more or fewer fields.
+  | wrong_width
+  // It's a blank line below a header of several fields.
+  | blank
+  // No row of the sample is a header, so all of the file is set aside.
+  | no_header
 
 // Where a file's table begins.
 pub type Heading =
@@ -45,6 +53,8 @@ pub data Item {
   // Whether it's a record whose lines mostly look like rows, as if a stray quote had swallowed
   // them.
   is_doubtful: Bool,
+  // Whether it's the record in which the names were found.
+  is_header: Bool,
   // Where each of a record's values is in `text`. A rejected stretch has none.
   fields: [Field],
   text: [u8],
@@ -139,7 +149,8 @@ type Found {
   has_escapes: Bool = false,
 }
 
-// The search for a plausible row, after one that had a stray quote.
+// The search for a plausible row, after one that had a stray quote. In a file with no header, it
+// begins at once and never ends.
 type Recovery {
   reason: Reason,
   // Whether the quote that was meant to close the broken field may be still to come.
@@ -150,7 +161,9 @@ pub type Splitter {
   pub readonly syntax: Syntax,
   // A UTF-16 file is only cut into pieces. No row of it is scanned, and it has no recovery.
   pub readonly is_utf16: Bool,
-  // A plausible row has as many fields as the sample's rows or the latest record had.
+  pub readonly heading: Heading,
+  // A plausible row has as many fields as the sample's rows or the latest record had. Below a
+  // header, those are the same.
   pub readonly columns: Size,
   latest_columns: Size,
   // The bytes before `start` are spent. `offset` and `line` say where it is in the file.
@@ -179,12 +192,17 @@ pub type Splitter {
   claim if @is_in_bounds() { @is_mark_right() }
 
 // Begins with the bytes that have already arrived. A UTF-16 mark is only looked for in those.
-pub fn Splitter.new(syntax: Syntax, columns: Size, take opening: List<u8>) -> Splitter {
+pub fn Splitter.new(
+  syntax: Syntax,
+  columns: Size,
+  take opening: List<u8>,
+  heading: Heading = :unnamed,
+) -> Splitter {
   claim result.undelivered() == opening and result.delivered_size() == 0
   claim result.is_utf16 == grammar.is_utf16(opening)
 
   is_utf16 = has_utf16_mark(opening)
-  Splitter { syntax, is_utf16, columns, latest_columns: columns, buffer: opening }
+  Splitter { syntax, is_utf16, heading, columns, latest_columns: columns, buffer: opening }
 }
 
 pub fn Splitter.push(edit self, chunk: [u8]) {
@@ -240,6 +258,11 @@ pub fn Splitter.advance(edit self) -> Bool {
 
   @drop_current()
   if @is_utf16 { return @cut_piece() }
+  if @heading is :at(header_at) and @offset < header_at {
+    @reject_alone(header_at, :preamble)
+    return true
+  }
+
   loop {
     invariant @is_in_bounds() and @is_row_right() and @is_front_right()
     invariant @current is none
@@ -262,7 +285,7 @@ pub fn Splitter.advance(edit self) -> Bool {
 
     if not has_more { return false }
     size = @row.scan(@buffer[row_start..], @is_finished, @syntax) else return false
-    is_debris = @row.fault is none and @is_debris(@buffer[row_start..])
+    is_debris = @heading is :absent or (@row.fault is none and @is_debris(@buffer[row_start..]))
     proof knows_row(self, size)
 
     if @set_aside > 0 and not is_debris {
@@ -271,7 +294,12 @@ pub fn Splitter.advance(edit self) -> Bool {
     }
 
     if @row.fault is none and not is_debris {
-      @accept(size)
+      if @heading is :unnamed or @row.fields.size == @columns {
+        @accept(size)
+      } else {
+        @reject_alone(size, if @buffer[row_start] is '\r' | '\n' { :blank } else { :wrong_width })
+      }
+
       return true
     }
 
@@ -308,6 +336,7 @@ pub fn Splitter.item(self) -> Item? {
     raw,
     rejection: found.rejection,
     is_doubtful: found.is_doubtful,
+    is_header: found.rejection is none and @heading == :at(@offset),
     fields: [],
     text: [],
   }
@@ -363,12 +392,15 @@ fn Splitter.is_debris(self, raw: [u8]) -> Bool {
 
 fn Splitter.set_row_aside(edit self, size: Size) {
   proved require not @is_utf16 and @current is none and @has_whole_row(size)
-  proved require @row.fault is not none or @set_aside > 0 or @recovery is not none
-  proved require @row.fault is none or @set_aside == 0
+  proved require @heading is :absent or @row.fault is not none or @recovery is not none
+  proved require @heading is :absent or @row.fault is none or @set_aside == 0
 
   was_open = @recovery is some(earlier) and earlier.awaits_closing_quote
   is_open = @row.leaves_field_open(@buffer[@start + @set_aside..], was_open, @syntax.quoting)
-  if @row.fault is some(fault) {
+  if @heading is :absent {
+    reason = @recovery?.reason else Reason.no_header
+    @recovery = Recovery { reason, awaits_closing_quote: is_open }
+  } else if @row.fault is some(fault) {
     @recovery = Recovery { reason: reason_for(fault), awaits_closing_quote: is_open }
   } else if edit @recovery is some(recovery) {
     // A field closes only once. Otherwise a column of sizes, such as 5", would never recover.
@@ -394,6 +426,17 @@ fn Splitter.reject(edit self) {
   size = replace(edit @set_aside, 0)
   line_breaks = count_line_breaks(@buffer[@start..@start + size])
   @current = Found { size, line_breaks, rejection: replace(edit recovery.reason, :continued) }
+}
+
+// Makes the first `size` bytes the current item, as a stretch that no recovery follows.
+fn Splitter.reject_alone(edit self, size: Size, reason: Reason) {
+  proved require not @is_utf16 and @current is none and @set_aside == 0
+
+  @recovery = none
+  @was_last_rejected = proof_only(true)
+  @row.restart()
+  line_breaks = count_line_breaks(@buffer[@start..@start + size])
+  @current = Found { size, line_breaks, rejection: reason }
 }
 
 // Makes the row the current item.

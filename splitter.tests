@@ -187,3 +187,42 @@ test "a field whose writer didn't escape its quotes is set aside whole, and alon
   expect items.filter(item => item.rejection is not none).flat_map(item => item.raw) == broken.bytes
   expect describe(items.filter(item => item.rejection is none)) == ["2|y", `3|4"`]
 }
+
+// Splits a file whose header, if it has one, has two fields.
+fn split_under(heading: Heading, file: [u8]) -> List<Kept> {
+  var splitter = Splitter(commas, 2, copy file, heading), items = List<Kept>()
+  splitter.finish()
+  drain(edit splitter, edit items)
+  items
+}
+
+test "all that's above the header is one stretch, whatever its size and its strays" {
+  title = "\"a\"b\n1,2\n" + "x\n".repeat(each(0, 40))
+  items = split_under(:at(title.size), title + "a,b\"\na,b\"\n")
+  expect describe(items) == ["preamble: {title}", `a|b"`, `a|b"`]
+  expect items.map(item => item.is_header) == [false, true, false]
+}
+
+test "a row of another width is a stretch of its own, and starts no recovery" {
+  expect describe(split_under(:at(0), "a,b\n1,2,3\n1,2,3\n\r\n\"\"\n \n1,2\"\n")) == [
+    "a|b",
+    "wrong_width: 1,2,3\n",
+    "wrong_width: 1,2,3\n",
+    "blank: \r\n",
+    "wrong_width: \"\"\n",
+    "wrong_width:  \n",
+    `1|2"`,
+  ]
+}
+
+test "below a header, a recovery only ends at a row of its width" {
+  expect describe(split_under(:at(0), "a,b\n1,2,3\n4,\"5\n\n6,7,8\n1,2\n"))
+    == ["a|b", "wrong_width: 1,2,3\n", "never_closed: 4,\"5\n\n6,7,8\n", "1|2"]
+}
+
+test "a file with no header is set aside in pieces of whole rows, which strays don't end" {
+  piece = "1,\"a\"b\n" + "2,\"x\ny\"\n".repeat(4)
+  expect describe(split_under(:absent, piece + piece + "1,2"))
+    == ["no_header: {piece}", "continued: {piece}", "continued: 1,2"]
+  expect split_under(:absent, "").is_empty()
+}
