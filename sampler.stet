@@ -1,7 +1,8 @@
-// Holds a file's opening bytes until they settle its dialect.
+// Holds a file's opening bytes until they settle its dialect and its header.
 
-import ./dialects { Dialect, empty_dialect }
+import ./dialects { Layout, empty_dialect }
 import ./grammar
+import ./names { Names }
 import ./scores { Ending, Sample }
 
 // The bounds are far beyond any machine's memory, and keep sums of sizes from overflowing.
@@ -13,6 +14,8 @@ pub data Options {
   sample_size: SampleSize = 64 << 10,
   // The most bytes that may be between a field's quotes. A quote that's open for longer is a stray.
   max_field_size: FieldSize = 1 << 20,
+  // The columns that the caller needs. If there are any, the table begins at the row that has them.
+  names: Names = [],
 }
 
 // The dialect is chosen from a window on the file's opening. If that cuts one of the sample's rows
@@ -22,17 +25,15 @@ pub type Sampler { pub readonly options: Options, pub readonly bytes: List<u8>, 
 
   // The smaller windows have been tried, and settled nothing.
   claim every file: [u8] {
-    if @bytes.is_prefix_of(file) {
-      settle(file, @window, @options) == dialect_of(file, @options)
-    }
+    if @bytes.is_prefix_of(file) { settle(file, @window, @options) == layout_of(file, @options) }
   }
 
-// The dialect of a whole file. It isn't given any chunks, so it can't depend on them.
-pub spec fn dialect_of(file: [u8], options: Options) -> Dialect? {
+// The layout of a whole file. It isn't given any chunks, so it can't depend on them.
+pub spec fn layout_of(file: [u8], options: Options) -> Layout? {
   settle(file, 2 * options.sample_size, options)
 }
 
-spec fn settle(file: [u8], window: Int, options: Options) -> Dialect? {
+spec fn settle(file: [u8], window: Int, options: Options) -> Layout? {
   decreases file.size - window
 
   if file.size > 1 << 48 { return none }  // No list in a running program is this long.
@@ -48,13 +49,13 @@ pub fn Sampler.new(options: Options) -> Sampler {
   Sampler { options, bytes: [], window: 2 * options.sample_size }
 }
 
-// Returns the dialect, once enough bytes have arrived.
-pub fn Sampler.push(edit self, chunk: [u8]) -> Dialect? {
+// Returns the layout, once enough bytes have arrived.
+pub fn Sampler.push(edit self, chunk: [u8]) -> Layout? {
   claim @bytes == old @bytes + chunk and @options == old @options
   claim if result is none { @is_waiting() } else { @bytes.size >= 2 }
-  claim if result is not none and grammar.is_utf16(@bytes) { result == empty_dialect }
+  claim if result is not none and grammar.is_utf16(@bytes) { result?.dialect == empty_dialect }
   claim every file: [u8] {
-    if result is not none and @bytes.is_prefix_of(file) { result == dialect_of(file, @options) }
+    if result is not none and @bytes.is_prefix_of(file) { result == layout_of(file, @options) }
   }
 
   claim terminates
@@ -63,15 +64,13 @@ pub fn Sampler.push(edit self, chunk: [u8]) -> Dialect? {
   while @window <= @bytes.size {
     // A window that settles nothing leaves the answer to the next one.
     invariant every file: [u8] {
-      if @bytes.is_prefix_of(file) {
-        settle(file, @window, @options) == dialect_of(file, @options)
-      }
+      if @bytes.is_prefix_of(file) { settle(file, @window, @options) == layout_of(file, @options) }
     }
 
     decreases largest_window(@options) - @window
 
     ending: Ending = if @window == largest_window(@options) { :cut_off } else { :open }
-    if choose(@bytes[..@window], ending, @options) is some(dialect) { return dialect }
+    if choose(@bytes[..@window], ending, @options) is some(layout) { return layout }
 
     @window = min(2 * @window, largest_window(@options))
   }
@@ -79,11 +78,11 @@ pub fn Sampler.push(edit self, chunk: [u8]) -> Dialect? {
   none
 }
 
-// Returns the dialect of a file that has ended inside the window.
-pub fn Sampler.finish(self) -> Dialect {
+// Returns the layout of a file that has ended inside the window.
+pub fn Sampler.finish(self) -> Layout {
   proved require @is_waiting()
-  claim result == dialect_of(@bytes, @options)
-  claim if grammar.is_utf16(@bytes) { result == empty_dialect }
+  claim result == layout_of(@bytes, @options)
+  claim if grammar.is_utf16(@bytes) { result.dialect == empty_dialect }
 
   choose(@bytes, :end_of_file, @options) else panic("every row ends where its file does")
 }
@@ -98,12 +97,12 @@ pub fn Sampler.take_bytes(edit self) -> List<u8> {
 // short here.
 fn largest_window(options: Options) -> Size { 2 * options.sample_size + options.max_field_size + 1 }
 
-fn choose(bytes: [u8], ending: Ending, options: Options) -> Dialect? {
+fn choose(bytes: [u8], ending: Ending, options: Options) -> Layout? {
   claim if ending is not :open { result is not none }
-  claim if grammar.is_utf16(bytes) { result == empty_dialect }
+  claim if grammar.is_utf16(bytes) { result?.dialect == empty_dialect }
   claim never panics
   claim terminates
 
   sample = Sample { bytes, size: options.sample_size, ending }
-  dialects.choose(sample, options.max_field_size)?.dialect
+  dialects.choose(sample, options.max_field_size, options.names)
 }

@@ -2,9 +2,10 @@
 
 must only panic explicitly
 
-import ./dialects
+import ./dialects { Layout }
 import ./grammar { may_become }
-import ./sampler { Sampler, dialect_of }
+import ./names
+import ./sampler { Sampler, layout_of }
 import ./segments { Segment }
 import ./splitter { Splitter }
 import ./syntax { Syntax }
@@ -16,7 +17,7 @@ pub type Item = splitter.Item
 // A chunk was pushed after `finish`.
 pub type Misuse = already_finished
 
-type Stage = sampling(Sampler) | streaming(Dialect, Splitter)
+type Stage = sampling(Sampler) | streaming(Layout, Splitter)
 
 spec data Count { items: Int }
 
@@ -24,7 +25,7 @@ spec data Count { items: Int }
 // call `advance` and `item` for as long as `advance` returns true.
 pub type Reader {
   stage: Stage,
-  options: ProofOnly<Options>,
+  options: Options,
   pushed: ProofOnly<List<u8>> = proof_only([]),
   delivered: ProofOnly<Count> = proof_only(Count { items: 0 }),
 }
@@ -35,19 +36,20 @@ pub type Reader {
       and @delivered.items == 0
   }
 
-  claim if @stage is :streaming(dialect, splitter) {
-    splitter.syntax == syntax_of(dialect, @options)
-      and splitter.columns == dialect.columns
+  claim if @stage is :streaming(layout, splitter) {
+    splitter.syntax == syntax_of(layout.dialect, @options)
+      and splitter.columns == layout.dialect.columns
+      and splitter.heading == layout.heading
       and splitter.is_utf16 == grammar.is_utf16(@pushed)
       and (@pushed.size >= 2 or splitter.is_finished)
       and splitter.delivered_size() <= @pushed.size
       and splitter.undelivered() == @pushed[splitter.delivered_size()..]
   }
 
-  // **Any chunks.** The dialect is the whole file's, however it's cut and however it goes on.
+  // **Any chunks.** The layout is the whole file's, however it's cut and however it goes on.
   claim every file: [u8] {
-    if @dialect() is not none and may_become(@pushed, @is_finished(), file) {
-      @dialect() == dialect_of(file, @options)
+    if @layout() is not none and may_become(@pushed, @is_finished(), file) {
+      @layout() == layout_of(file, @options)
     }
   }
 
@@ -59,7 +61,8 @@ pub type Reader {
   // The Splitter is as far through the whole file's items as the count says.
   claim @delivered.items >= 0
   claim every file: [u8] {
-    if @stage is :streaming(dialect, splitter) and may_become(@pushed, splitter.is_finished, file) {
+    if @stage is :streaming(Layout { dialect, .. }, splitter)
+        and may_become(@pushed, splitter.is_finished, file) {
       splitter.is_reading(file)
         and splitter.is_line_right(file)
         and splitter.upcoming(file) == nth_item(file, @delivered.items + 1, dialect, @options)
@@ -70,8 +73,12 @@ pub type Reader {
   }
 
   claim every method {
-    @options == old @options and if old @dialect() is not none { @dialect() == old @dialect() }
+    @options == old @options and if old @layout() is not none { @layout() == old @layout() }
   }
+
+spec fn Reader.layout(self) -> Layout? {
+  if @stage is :streaming(layout, _) { layout } else { none }
+}
 
 spec fn Reader.is_finished(self) -> Bool {
   @stage is :streaming(_, splitter) and splitter.is_finished
@@ -145,7 +152,7 @@ export fn Reader.new(options: Options) -> Reader {
   claim result.options == options and result.pushed.size == 0 and not result.is_finished()
   claim result.dialect() is none and result.delivered.items == 0
 
-  Reader { stage: :sampling(Sampler(options)), options: proof_only(options) }
+  Reader { stage: :sampling(Sampler(options)), options }
 }
 
 // Copies in the file's next bytes, of which there may be any number.
@@ -165,8 +172,8 @@ export fn Reader.push(edit self, chunk: [u8]) fails Misuse {
   @pushed = proof_only(@pushed + chunk)
   match edit @stage {
     :sampling(sampler) => {
-      dialect = sampler.push(chunk) else return
-      @stage = start_streaming(edit sampler, dialect)
+      layout = sampler.push(chunk) else return
+      @stage = start_streaming(edit sampler, layout)
     }
     :streaming(_, splitter) => splitter.push(chunk)
   }
@@ -185,19 +192,46 @@ export fn Reader.finish(edit self) {
   if edit @stage is :streaming(_, splitter) { splitter.finish() }
 }
 
-fn start_streaming(edit sampler: Sampler, dialect: Dialect) -> Stage {
+fn start_streaming(edit sampler: Sampler, take layout: Layout) -> Stage {
+  dialect = layout.dialect
   rules = Syntax {
     separator: dialect.separator,
     quoting: dialect.quoting,
     max_field_size: sampler.options.max_field_size,
   }
 
-  :streaming(dialect, Splitter(rules, dialect.columns, sampler.take_bytes()))
+  splitter = Splitter(rules, dialect.columns, sampler.take_bytes(), layout.heading)
+  :streaming(layout, splitter)
 }
 
 // Returns none until the sample is complete or the file has ended. After that it never changes.
 export fn Reader.dialect(self) -> Dialect? {
-  if @stage is :streaming(dialect, _) { dialect } else { none }
+  if @stage is :streaming(layout, _) { layout.dialect } else { none }
+}
+
+// Says whether the names found a header. It's false until the dialect is known.
+export fn Reader.has_header(self) -> Bool {
+  claim never panics
+
+  @stage is :streaming(layout, _) and layout.heading is :at(_)
+}
+
+// Returns the names that no row of the sample has, in the options' order. There are none until the
+// dialect is known.
+export fn Reader.missing(self) -> [List<u8>] {
+  claim never panics
+
+  if @stage is :streaming(layout, _) { layout.missing } else { [] }
+}
+
+// Returns which of each record's fields is under `name`. That's none unless there's a header, and
+// `name` matches one of the options' names.
+export fn Reader.column(self, name: [u8]) -> Size? {
+  claim never panics
+
+  :streaming(layout, _) = @stage else return none
+  number = try @options.names.find_where(known => names.matches(known, name))
+  if layout.heading is :at(_) { layout.positions[number] } else { none }
 }
 
 // Moves to the next record or rejected stretch. Returns false if that takes more input, or, after

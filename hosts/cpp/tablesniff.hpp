@@ -97,7 +97,7 @@ class Reader {
   // Throws std::invalid_argument if an option is out of range.
   explicit Reader(const Options &options = {}) : state_(std::make_unique<State>()) {
     state_->heap.limit = options.memory_limit;
-    const tablesniff_Options sizes{options.sample_size, options.max_field_size};
+    const tablesniff_Options sizes{options.sample_size, options.max_field_size, {}};
     const auto status = tablesniff_try_Reader_new(heap(), &sizes, handle());
     if (status == tablesniff_PANICKED) throw std::invalid_argument(tablesniff_stopped());
     check(status);

@@ -1,0 +1,158 @@
+// Reads tables by their columns' names, through the calls that C++ makes.
+
+import ./helpers { Kept, bytes_of, chunks_of, describe, keep }
+import ./tablesniff { Dialect, Options, Reader }
+import ./writer
+
+// All that a reader says about a file. `rows` has each record's value for each name.
+data Outcome {
+  dialect: Dialect,
+  has_header: Bool,
+  missing: List<Text>,
+  items: List<Kept>,
+  rows: List<List<Text>>,
+}
+
+fn drain(edit reader: Reader, edit items: List<Kept>) {
+  while reader.advance() {
+    items.push(keep(reader.item() else panic("there's an item")))
+  }
+}
+
+fn read_in_chunks(file: [u8], options: Options, chunk_sizes: [u8]) -> Outcome {
+  var reader = Reader(options), items = List<Kept>()
+  for chunk in chunks_of(file, chunk_sizes) {
+    reader.push(chunk)
+    drain(edit reader, edit items)
+  }
+
+  reader.finish()
+  drain(edit reader, edit items)
+  columns = options.names.filter_map(name => reader.column(name))
+  Outcome {
+    dialect: reader.dialect() else panic("a finished reader has a dialect"),
+    has_header: reader.has_header(),
+    missing: reader.missing().map(name => name.utf8_lossy()),
+    items,
+    rows: items
+      .filter(item => item.rejection is none)
+      .map(item => columns.map(at => item.values[at].utf8_lossy())),
+  }
+}
+
+// Reads a file whole, and checks that it's the same a byte at a time.
+fn read_by(names: [Str], file: [u8], sample_size: Int = 64 << 10) -> Outcome {
+  options = Options { sample_size, names: bytes_of(names) }
+  whole = read_in_chunks(file, options, [])
+  expect read_in_chunks(file, options, List.filled(file.size, u8(1))) == whole
+  whole
+}
+
+const price_list = "ID;Price ;Item\n1;1,50;Bolt\n2;0,20;\"Nut; zinc\"\n"
+
+test "a title is set aside, and doesn't pick the separator" {
+  title = each("Sales, May\n\n", "sep=;\n")
+  found = read_by(["item", "price"], title + price_list)
+  expect found.dialect == Dialect { separator: :semicolon, quoting: :double, columns: 3 }
+  expect describe(found.items)
+    == ["preamble: {title}", "ID|Price |Item", "1|1,50|Bolt", "2|0,20|Nut; zinc"]
+  expect found.items.map(item => item.is_header) == [false, true, false, false]
+  expect found.items[1].line == 1 + title.count("\n")
+  expect found.rows == [["Item", "Price "], ["Bolt", "1,50"], ["Nut; zinc", "0,20"]]
+  expect found.has_header and found.missing.is_empty()
+}
+
+test "a byte order mark isn't a preamble" {
+  found = read_by(["item", "price", "id"], "\u{FEFF}" + price_list)
+  expect describe(found.items) == ["ID|Price |Item", "1|1,50|Bolt", "2|0,20|Nut; zinc"]
+  expect found.items[0].is_header and found.rows[2] == ["Nut; zinc", "0,20", "2"]
+}
+
+test "rows of another width are set aside, but only with names" {
+  file = "id,name,city\n1,Doe, Jo,Leeds\n2,Bo\n\n3,Cy,York\n\n"
+  expect describe(read_by(["id", "name"], file).items) == [
+    "id|name|city",
+    "wrong_width: 1,Doe, Jo,Leeds\n",
+    "wrong_width: 2,Bo\n",
+    "blank: \n",
+    "3|Cy|York",
+    "blank: \n",
+  ]
+
+  unnamed = read_by([], file)
+  expect unnamed.rows.size == 6 and not unnamed.has_header and unnamed.missing.is_empty()
+  expect not unnamed.items.any(item => item.is_header)
+}
+
+test "a stray in the preamble costs nothing, and one below the header starts a recovery" {
+  found = read_by(["size", "id"], "\"Stock list\nid,item,size\n1,\"bolt,2\n2,x\n3,nut,4\n4,y\n")
+  expect describe(found.items) == [
+    "preamble: \"Stock list\n",
+    "id|item|size",
+    "never_closed: 1,\"bolt,2\n2,x\n",
+    "3|nut|4",
+    "wrong_width: 4,y\n",
+  ]
+  expect found.rows == [["size", "id"], ["4", "3"]]
+}
+
+test "merged rows are doubtful if they have the header's width, and set aside if not" {
+  found = read_by(
+    ["id", "size"],
+    "id,item,size\n1,\"bolt,2\n2,pipe 5\",3\n4,\"nut,1\n5,pipe,5\"\n6,x,7\n",
+  )
+  expect found.items.map(item => (item.line, item.is_doubtful))
+    == [(1, false), (2, true), (4, false), (6, false)]
+  expect found.items[2].rejection == :wrong_width
+  expect found.rows == [["id", "size"], ["1", "3"], ["6", "7"]]
+}
+
+test "a table of one column keeps its commas and its blank lines" {
+  found = read_by(["price"], "price\n0,50\n\n1,50\n")
+  expect found.dialect.columns == 1 and found.rows == [["price"], ["0,50"], [""], ["1,50"]]
+}
+
+test "a header in single quotes is found" {
+  found = read_by(["item"], "Stock\n'id','item'\n'1','a,b'\n")
+  expect found.dialect == Dialect { separator: :comma, quoting: :single, columns: 2 }
+  expect found.rows == [["item"], ["a,b"]]
+}
+
+test "a file that lacks a name is set aside whole" {
+  found = read_by(["id", "price"], "id;item\n1;x\n")
+  expect found.dialect == Dialect { separator: :semicolon, quoting: :double, columns: 2 }
+  expect describe(found.items) == ["no_header: id;item\n1;x\n"]
+  expect not found.has_header and found.missing == ["price"]
+}
+
+test "a file can have every name, and no header" {
+  file = each("id,price,Price\n1,2,3\n", "id,\"item,price\n1,x,2\n", "\"x\nid,price\ny\"\n")
+  found = read_by(["id", "price"], file)
+  expect describe(found.items) == ["no_header: {file}"]
+  expect not found.has_header and found.missing.is_empty()
+}
+
+test "an empty file and a UTF-16 one have no header, and lack every name" {
+  empty = read_by(["id", "price"], "")
+  expect empty.items.is_empty() and not empty.has_header and empty.missing == ["id", "price"]
+
+  file = writer.utf16("id,price\n", false)
+  found = read_by(["id", "price"], file)
+  expect found.items is [stretch] and stretch.rejection == :utf16 and stretch.raw == file
+  expect Outcome { ..found, items: [] } == empty
+}
+
+test "a header beyond the sample isn't found" {
+  may = read_by(["id", "price"], "Prices for May\nid,price\n1,2\n", sample_size: 16)
+  expect may.items[1].is_header and may.items[1].offset == 15
+  june = read_by(["id", "price"], "Prices for June\nid,price\n1,2\n", sample_size: 16)
+  expect not june.has_header and june.missing == ["id", "price"]
+}
+
+test "a column is known with the dialect, by any text that matches one of the names" {
+  var reader = Reader(Options { names: bytes_of(["b", "a"]) })
+  reader.push("a,c,b\n")
+  expect reader.column("b") is none and not reader.has_header() and reader.missing().is_empty()
+  reader.finish()
+  expect reader.column(" B") == 2 and reader.column("a") == 0 and reader.column("c") is none
+}
