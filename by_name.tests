@@ -1,6 +1,9 @@
 // Reads tables by their columns' names, through the calls that C++ makes.
 
+import random
+import ./guesser
 import ./helpers { Kept, bytes_of, chunks_of, describe, keep }
+import ./model
 import ./tablesniff { Dialect, Options, Reader }
 import ./writer
 
@@ -155,4 +158,63 @@ test "a column is known with the dialect, by any text that matches one of the na
   expect reader.column("b") is none and not reader.has_header() and reader.missing().is_empty()
   reader.finish()
   expect reader.column(" B") == 2 and reader.column("a") == 0 and reader.column("c") is none
+}
+
+// Makes up a row that has the names `id` and `no`, or very nearly does.
+fn near_header(edit rng: random.Rng) -> Text {
+  ids = ["id", "id", " ID ", `"id"`, "'id'", `"id`]
+  others = ["no", "no", "no", "no", `"No"`, "'no'", "x", `"x`, `"a\"b"`, `'a\'b'`, "\"\n\"", "Id"]
+  var values = List.filled_by(rng.below(3), _ => others[rng.below(others.size)])
+  values.insert(rng.below(values.size + 1), ids[rng.below(ids.size)])
+  values.join(writer.any_separator(edit rng)) + ["\n", "\r\n", "\r"][rng.below(3)]
+}
+
+fn any_rows(edit rng: random.Rng) -> List<u8> {
+  if rng.below(3) == 0 { helpers.noisy_file(edit rng) } else { helpers.close_table(edit rng) }
+}
+
+test "any file, with any options and chunks, is read by name as the plain versions read it" (
+  seed: u64,
+) {
+  var rng = random.new(seed)
+  for _ in 0..10 {
+    var file = any_rows(edit rng)
+    file.truncate(rng.below(1 << rng.below(6)))
+    for _ in 0..1 + rng.below(2) {
+      file.extend(["\n", "\n", ""][rng.below(3)] + near_header(edit rng))
+      file.extend(any_rows(edit rng))
+    }
+
+    names = bytes_of(["Id", "no "][..1 + rng.below(2)])
+    (sample_size, limit) = (1 + rng.below(1 << rng.below(10)), rng.below(20))
+    options = Options { sample_size, max_field_size: limit, names }
+    found = read_in_chunks(file, options, helpers.chunk_sizes(edit rng))
+    plain = guesser.guess_plainly(file, sample_size, limit, names)
+    expect found.dialect == plain.dialect and found.has_header == (plain.heading is :at(_))
+    expect found.missing == plain.missing.map(name => name.utf8_lossy())
+
+    items = model.read_plainly(file, guesser.rules_of(plain.dialect, limit, plain.heading))
+    expect found.items == items
+    expect found.rows == items
+      .filter(item => item.rejection is none)
+      .map(item => plain.positions.map(at => item.values[at].utf8_lossy()))
+  }
+}
+
+test "a table's values come back under their names, whatever title it has" (seed: u64) {
+  var rng = random.new(seed)
+  for _ in 0..10 {
+    rows = writer.table_with_apostrophes(edit rng).filter(row => row[0] != "short")
+    width = rows[0].size
+    var order = List.filled_by(width, at => at)
+    rng.shuffle(edit order)
+    order.truncate(1 + rng.below(width))
+
+    header = List.filled_by(width, at => "name {at}")
+    style = writer.Style { separator: writer.any_separator(edit rng), quote: `"`, escape: `"` }
+    title = ["", "Sales, May\n", "\"Stock\n\n", "a;b\tc,d\n".repeat(100)][rng.below(4)]
+    options = Options { names: order.map(at => copy header[at].bytes) }
+    found = read_in_chunks(title + writer.write([header] + rows, style), options, [])
+    expect found.rows == ([header] + rows).map(row => order.map(at => row[at]))
+  }
 }

@@ -1,14 +1,22 @@
 // A slow, plain choice of a whole file's dialect, written from NOTES.md's words. Like model.tests,
 // it calls none of the library's code. Its shares are exact fractions.
 
-import ./dialects { Dialect }
+import ./dialects { Dialect, Layout }
 import ./model { Cell, Line }
+import ./splitter { Heading }
 import ./syntax { Quoting, Separator }
 
-// The sample's rows that aren't blank, as one separator and one kind of quoting read them.
-type Reading { separator: Separator, quoting: Quoting, rows: List<Line> }
+// The sample's rows that aren't blank, as one separator and one kind of quoting read them. With
+// names, they begin at the header, and the reading can't be chosen without one.
+type Reading { separator: Separator, quoting: Quoting, rows: List<Line>, heading: Heading }
 
-type Opening { bytes: List<u8>, may_go_on: Bool, sample_size: Int, limit: Int }
+type Opening {
+  bytes: List<u8>,
+  may_go_on: Bool,
+  sample_size: Int,
+  limit: Int,
+  names: List<List<u8>>,
+}
 
 table separator_byte(separator: Separator) -> u8 {
   :comma     => ','
@@ -24,26 +32,67 @@ table quote_and_escape(quoting: Quoting) -> (u8?, u8?) {
   :unquoted         => (none, none)
 }
 
-pub fn rules_of(dialect: Dialect, limit: Int) -> model.Rules {
+pub fn rules_of(dialect: Dialect, limit: Int, heading: Heading = :unnamed) -> model.Rules {
   (quote, escape) = quote_and_escape(dialect.quoting)
   separator = separator_byte(dialect.separator)
-  model.Rules { separator, quote, escape, limit, columns: dialect.columns }
+  model.Rules { separator, quote, escape, limit, columns: dialect.columns, heading }
+}
+
+fn folded(text: [u8]) -> List<u8> {
+  var bytes = text.map(byte => if byte is 'A'..='Z' { byte + 32 } else { byte })
+  while bytes.last() == ' ' { _ = bytes.pop() }
+  while bytes.first() == ' ' { _ = bytes.remove(0) }
+  bytes
+}
+
+fn is_named(cell: Cell, name: [u8]) -> Bool { folded(cell.value) == folded(name) }
+
+fn Opening.is_cut(self, cell: Cell) -> Bool {
+  @may_go_on and (cell.end == @bytes.size or cell.is_still_open)
+}
+
+fn Opening.is_header(self, row: Line) -> Bool {
+  not is_damaged(row)
+    and not row.cells.any(cell => @is_cut(cell))
+    and @names.all(name => row.cells.count(cell => is_named(cell, name)) == 1)
+}
+
+fn Opening.has_name(self, name: [u8], separator: Separator, quoting: Quoting) -> Bool {
+  rules = rules_of(Dialect { separator, quoting, columns: 0 }, @limit)
+  var start = 0
+  while start < @sample_size and start < @bytes.size {
+    row = model.line_at(@bytes, start, rules)
+    for cell in row.cells {
+      if @is_cut(cell) { return false }
+      if is_named(cell, name) { return true }
+    }
+
+    start = row.end
+  }
+
+  false
 }
 
 fn Opening.read_as(self, separator: Separator, quoting: Quoting) -> Reading {
   rules = rules_of(Dialect { separator, quoting, columns: 0 }, @limit)
   var rows = List<Line>(), start = 0
+  var heading: Heading = if @names.is_empty() { :unnamed } else { :absent }
   while start < @sample_size and start < @bytes.size {
     row = model.line_at(@bytes, start, rules)
-    is_cut_short =
-      @may_go_on and row.cells.any(cell => cell.end == @bytes.size or cell.is_still_open)
-    if is_cut_short and not rows.is_empty() { break }
+    is_cut_short = row.cells.any(cell => @is_cut(cell))
+    if is_cut_short and (heading is not :unnamed or not rows.is_empty()) { break }
+    if heading is :absent and @is_header(row) { heading = :at(start) }
     start = row.end
-    if not model.is_blank(row) { rows.push(row) }
+    if heading is not :absent and not model.is_blank(row) { rows.push(row) }
   }
 
-  Reading { separator, quoting, rows }
+  needs_quoted_field =
+    heading is :at(_) and quoting is not :double and @read_as(separator, :double).is_out()
+  if needs_quoted_field and not has_quoted_field(rows[0]) { heading = :absent }
+  Reading { separator, quoting, rows, heading }
 }
+
+fn Reading.is_out(self) -> Bool { @heading is :absent }
 
 fn is_damaged(row: Line) -> Bool { row.cells.any(cell => cell.stray is not none) }
 fn has_quoted_field(row: Line) -> Bool { row.cells.any(cell => cell.is_quoted) }
@@ -85,6 +134,7 @@ fn Reading.earned(self, width: Int) -> Int {
 
 fn Reading.columns(self) -> Int {
   widths = @rows.map(row => row.cells.size)
+  if @heading is :at(_) { return widths[0] }
   if widths.first() == 1 and @count_of_width(1) * 2 > @rows.size { return 1 }
 
   var best = 1
@@ -106,6 +156,8 @@ fn lead_in_consistency(a: Reading, b: Reading) -> Int {
 }
 
 fn with_best_escape(doubled: Reading, escaped: Reading) -> Reading {
+  if escaped.is_out() { return doubled }
+  if doubled.is_out() { return escaped }
   has_flaw = doubled.damaged() > 0 or doubled.count_of_width(doubled.columns()) < doubled.rows.size
   repaired = doubled.damaged() - escaped.damaged()
   lead = lead_in_points(escaped, doubled)
@@ -123,6 +175,7 @@ fn swallows(rival: Reading, usual: Reading) -> Bool {
 fn Opening.read_with(self, separator: Separator) -> Reading {
   double = with_best_escape(@read_as(separator, :double), @read_as(separator, :double_backslash))
   single = with_best_escape(@read_as(separator, :single), @read_as(separator, :single_backslash))
+  if double.is_out() { return single }
   loose = single.rows.count(row => {
     row.cells.any(cell => not cell.is_quoted and cell.value.starts_with(`"`))
   })
@@ -135,16 +188,18 @@ fn Opening.read_with(self, separator: Separator) -> Reading {
       or single.quoted() * 2 >= single.rows.size)
     and ((single.quoted() >= 2 and single.quoted() * 2 >= single.rows.size)
       or not swallows(single, double))
-  if are_single { return single }
+  if are_single and not single.is_out() { return single }
 
   quotations = double.rows.count(row => row.cells.any(is_quotation))
   are_text =
     not double.rows.any(has_quoted_field) and quotations >= 3 and quotations > double.rows.size / 4
-  if are_text { @read_as(separator, :unquoted) } else { double }
+  unquoted = @read_as(separator, :unquoted)
+  if are_text and not unquoted.is_out() { unquoted } else { double }
 }
 
 fn beats(a: Reading, b: Reading) -> Bool {
   leads = [
+    Int(b.is_out()) - Int(a.is_out()),
     Int(a.columns() > 1) - Int(b.columns() > 1),
     lead_in_points(a, b),
     Int(a.quoting == :double) - Int(b.quoting == :double),
@@ -156,8 +211,8 @@ fn beats(a: Reading, b: Reading) -> Bool {
   leads.first_where(lead => lead != 0) is some(lead) and lead > 0
 }
 
-pub fn guess_plainly(file: [u8], sample_size: Int, limit: Int) -> Dialect {
-  if model.is_utf16(file) { return guess_plainly([], sample_size, limit) }
+pub fn guess_plainly(file: [u8], sample_size: Int, limit: Int, names: [List<u8>] = []) -> Layout {
+  if model.is_utf16(file) { return guess_plainly([], sample_size, limit, names) }
 
   window = 2 * sample_size + limit + 1
   opening = Opening {
@@ -165,6 +220,7 @@ pub fn guess_plainly(file: [u8], sample_size: Int, limit: Int) -> Dialect {
     may_go_on: file.size >= window,
     sample_size,
     limit,
+    names,
   }
 
   var best = opening.read_with(:comma)
@@ -173,5 +229,21 @@ pub fn guess_plainly(file: [u8], sample_size: Int, limit: Int) -> Dialect {
     if beats(rival, best) { best = rival }
   }
 
-  Dialect { separator: best.separator, quoting: best.quoting, columns: best.columns() }
+  if best.is_out() {
+    missing = names.filter(name => {
+      not Separator.all.any(separator => {
+        Quoting.all.any(quoting => opening.has_name(name, separator, quoting))
+      })
+    })
+
+    return Layout { ..guess_plainly(file, sample_size, limit), heading: :absent, missing }
+  }
+
+  Layout {
+    dialect: Dialect { separator: best.separator, quoting: best.quoting, columns: best.columns() },
+    heading: best.heading,
+    positions: names.filter_map(
+      name => best.rows[0].cells.find_where(cell => is_named(cell, name))
+    ),
+  }
 }

@@ -146,7 +146,7 @@ test "any values that are written in double quotes are read back" (seed: u64) {
 
 fn expect_plain_reading(file: [u8], options: Options, chunk_sizes: [u8]) {
   (dialect, items) = read_all(file, options, chunk_sizes)
-  expect dialect == guesser.guess_plainly(file, options.sample_size, options.max_field_size)
+  expect dialect == guesser.guess_plainly(file, options.sample_size, options.max_field_size).dialect
   expect items == model.read_plainly(file, guesser.rules_of(dialect, options.max_field_size))
 }
 
