@@ -39,6 +39,10 @@ static const char *name(Reason reason) {
     case Reason::text_after_quote: return "a quote isn't closed at the end of a field";
     case Reason::continued: return "the damage continues";
     case Reason::utf16: return "the file is UTF-16, so convert it to UTF-8";
+    case Reason::preamble: return "it's above the header";
+    case Reason::wrong_width: return "the row isn't as wide as the header";
+    case Reason::blank: return "the line is blank";
+    case Reason::no_header: return "the file has no header";
   }
   throw std::logic_error("unknown reason");
 }

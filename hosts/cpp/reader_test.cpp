@@ -115,6 +115,9 @@ static void each_reason_has_its_own_name() {
   EXPECT((reasons("a,b\n1,\"long\nrest\n2,y", {4, 3}) ==
           Reasons{accepted, Reason::too_long, Reason::continued, accepted}));
   EXPECT((reasons("\xff\xfe") == Reasons{Reason::utf16}));
+  EXPECT((reasons("x\na,b\n1\n\n", {100, 100, 0, {"a"}}) ==
+          Reasons{Reason::preamble, accepted, Reason::wrong_width, Reason::blank}));
+  EXPECT((reasons("a,b\n", {100, 100, 0, {"c"}}) == Reasons{Reason::no_header}));
 }
 
 static void expect_field_limit(const Options &options, size_t limit) {
@@ -208,6 +211,81 @@ static void a_long_utf16_file_comes_back_in_bounded_memory() {
   }
 }
 
+static Options with_names(const Lines &names) {
+  Options options;
+  options.names = names;
+  return options;
+}
+
+static void a_record_has_a_value_for_each_name() {
+  // The reader outlives its options, and an item outlives a move of its reader.
+  Reader first(with_names({"item", "pr\xe9is"}));
+  first.push("Sales, May\nID;Pr\xe9is ;Item\n2;0,20;\"Nut; \"\"zinc\"\"\"\n");
+  EXPECT(!first.has_header() && first.missing().empty());
+  first.finish();
+  EXPECT(first.has_header() && first.missing().empty());
+
+  Item preamble = *first.next();
+  EXPECT(!preamble.is_header() && throws<std::out_of_range>([&] { preamble.value("item"); }));
+  EXPECT(first.next()->is_header());
+
+  Item record = *first.next();
+  Reader second = std::move(first);
+  EXPECT(!record.is_header() && record.size() == 3 && record[0] == "2");
+  EXPECT(record.value("item") == "Nut; \"zinc\"" && record.value("pr\xe9is") == "0,20");
+  EXPECT(record.column("ITEM") == 2 && throws<std::out_of_range>([&] { record.value("ID"); }));
+}
+
+static void the_missing_names_are_as_they_were_given() {
+  Reader reader(with_names({" Size", "id", "price"}));
+  reader.push("id;item\n1;x\n");
+  reader.finish();
+  EXPECT((!reader.has_header() && reader.missing() == Lines{" Size", "price"}));
+}
+
+static void unusable_names_are_refused() {
+  for (const Lines &names : {Lines{"id", " ID"}, Lines{"  "}, Lines{"id", ""}}) {
+    EXPECT(throws<std::invalid_argument>([&] { Reader reader(with_names(names)); }));
+  }
+}
+
+// Reads 100 MB of rows that have two lines each, and gives each item to `check`.
+template <class Check>
+static void read_long_file(const Lines &names, Check check) {
+  std::string file = "id;item\n";
+  while (file.size() < 100'000'000) file += "1;\"a\nb\"\n";
+
+  Options options = with_names(names);
+  options.memory_limit = 16 << 20;
+  Reader reader(options);
+  size_t delivered = 0;
+  auto check_items = [&] {
+    while (auto item = reader.next()) {
+      EXPECT(item->raw() == std::string_view(file).substr(delivered, item->raw().size()));
+      delivered += item->raw().size();
+      check(*item);
+    }
+  };
+
+  for (size_t at = 0; at < file.size(); at += 1 << 16) {
+    reader.push(std::string_view(file).substr(at, 1 << 16));
+    check_items();
+  }
+  reader.finish();
+  check_items();
+  EXPECT(delivered == file.size());
+}
+
+static void a_long_file_is_read_by_name_in_bounded_memory() {
+  read_long_file({"id", "price"}, [](const Item &item) {
+    EXPECT(item.rejection() == (item.offset() == 0 ? Reason::no_header : Reason::continued));
+    EXPECT(item.raw().substr(item.raw().size() - 2) == "\"\n");
+  });
+  read_long_file({"id", "item"}, [](const Item &item) {
+    EXPECT(!item.rejection() && item.value("item") == (item.is_header() ? "item" : "a\nb"));
+  });
+}
+
 int main() {
   every_chunk_size_gives_the_same_items();
   an_item_describes_itself();
@@ -219,4 +297,8 @@ int main() {
   misuse_throws();
   a_row_that_outgrows_the_memory_limit_throws();
   a_long_utf16_file_comes_back_in_bounded_memory();
+  a_record_has_a_value_for_each_name();
+  the_missing_names_are_as_they_were_given();
+  unusable_names_are_refused();
+  a_long_file_is_read_by_name_in_bounded_memory();
 }

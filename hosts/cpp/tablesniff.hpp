@@ -5,7 +5,9 @@
 #include <new>
 #include <optional>
 #include <stdexcept>
+#include <string>
 #include <string_view>
+#include <vector>
 
 #include "tablesniff.h"
 
@@ -33,18 +35,26 @@ enum class Reason {
   text_after_quote = tablesniff_Reason_text_after_quote,
   continued = tablesniff_Reason_continued,
   utf16 = tablesniff_Reason_utf16,
+  preamble = tablesniff_Reason_preamble,
+  wrong_width = tablesniff_Reason_wrong_width,
+  blank = tablesniff_Reason_blank,
+  no_header = tablesniff_Reason_no_header,
 };
 
 struct Dialect {
   Separator separator;
   Quoting quoting;
-  size_t columns;  // What the sample's rows typically have. A record may have more or fewer.
+  // The header's width, if names found one. Otherwise it's what the sample's rows typically have,
+  // and a record may have more or fewer.
+  size_t columns;
 };
 
 struct Options {
   int64_t sample_size = tablesniff_default_options().sample_size;
   int64_t max_field_size = tablesniff_default_options().max_field_size;
   size_t memory_limit = 0;  // The most bytes that the reader may hold, or 0 for no limit.
+  // The columns that you need. If there are any, the table begins at the row that has them.
+  std::vector<std::string> names = {};
 };
 
 // A record or a rejected stretch. It and its string_views borrow from the Reader, and are valid
@@ -64,6 +74,9 @@ class Item {
   // Whether it's a record whose lines mostly look like rows, as if a stray quote had swallowed them.
   bool is_doubtful() const { return item_.is_doubtful; }
 
+  // Whether it's the record in which the names were found.
+  bool is_header() const { return item_.is_header; }
+
   // A record has at least one field, and a rejected stretch has none.
   size_t size() const { return item_.fields.size; }
   bool is_quoted(size_t index) const { return field(index).is_quoted; }
@@ -74,9 +87,21 @@ class Item {
     return view(item_.text).substr(size_t(span.start), size_t(span.end - span.start));
   }
 
+  // Returns which field is under one of the options' names. It's the same for every record. Throws
+  // std::out_of_range for any other name, or if the file has no header.
+  size_t column(std::string_view name) const {
+    const tablesniff_IntOrNone found = tablesniff_Reader_column(reader_, bytes_of(name));
+    if (!found.is_some) throw std::out_of_range("tablesniff: there's no such column");
+    return size_t(found.value);
+  }
+
+  // Returns a record's value for one of the options' names.
+  std::string_view value(std::string_view name) const { return (*this)[column(name)]; }
+
  private:
   friend class Reader;
-  explicit Item(const tablesniff_Item &item) : item_(item) {}
+  explicit Item(const tablesniff_Reader *reader)
+      : reader_(reader), item_(tablesniff_Reader_item(reader).value) {}
 
   const tablesniff_Field &field(size_t index) const {
     if (index >= size()) throw std::out_of_range("tablesniff: there's no such field");
@@ -87,6 +112,11 @@ class Item {
     return {reinterpret_cast<const char *>(bytes.data), bytes.size};
   }
 
+  static tablesniff_Bytes bytes_of(std::string_view text) {
+    return {reinterpret_cast<const uint8_t *>(text.data()), text.size()};
+  }
+
+  const tablesniff_Reader *reader_;
   tablesniff_Item item_;
 };
 
@@ -94,20 +124,27 @@ class Item {
 // and the Reader is then lost: later calls throw std::logic_error.
 class Reader {
  public:
-  // Throws std::invalid_argument if an option is out of range.
+  // Throws std::invalid_argument if an option is out of range, a name is blank or two names match.
   explicit Reader(const Options &options = {}) : state_(std::make_unique<State>()) {
     state_->heap.limit = options.memory_limit;
-    const tablesniff_Options sizes{options.sample_size, options.max_field_size, {}};
-    const auto status = tablesniff_try_Reader_new(heap(), &sizes, handle());
+
+    // A list whose capacity is 0 is only read, and the library keeps a copy of its own.
+    std::vector<tablesniff_U8List> names;
+    for (const std::string &name : options.names) {
+      names.push_back({const_cast<uint8_t *>(Item::bytes_of(name).data), name.size(), 0});
+    }
+
+    const tablesniff_Options lent{options.sample_size, options.max_field_size,
+                                  {names.data(), names.size(), 0}};
+    const auto status = tablesniff_try_Reader_new(heap(), &lent, handle());
     if (status == tablesniff_PANICKED) throw std::invalid_argument(tablesniff_stopped());
     check(status);
   }
 
   // Copies in the file's next bytes. Throws std::logic_error after finish.
   void push(std::string_view chunk) {
-    const tablesniff_Bytes bytes{reinterpret_cast<const uint8_t *>(chunk.data()), chunk.size()};
     tablesniff_NothingOrMisuse result;
-    check(tablesniff_try_Reader_push(heap(), handle(), bytes, &result));
+    check(tablesniff_try_Reader_push(heap(), handle(), Item::bytes_of(chunk), &result));
     if (result.kind == tablesniff_NothingOrMisuse_failed) {
       throw std::logic_error("tablesniff: a chunk was pushed after finish");
     }
@@ -121,7 +158,7 @@ class Reader {
     bool has_item;
     check(tablesniff_try_Reader_advance(heap(), handle(), &has_item));
     if (!has_item) return std::nullopt;
-    return Item(tablesniff_Reader_item(handle()).value);
+    return Item(handle());
   }
 
   // Returns nothing until the sample is complete or the file has ended.
@@ -131,6 +168,25 @@ class Reader {
     if (!found.is_some) return std::nullopt;
     const tablesniff_Dialect &chosen = found.value;
     return Dialect{Separator(chosen.separator), Quoting(chosen.quoting), size_t(chosen.columns)};
+  }
+
+  // Says whether the names found a header. It's false until the dialect is known.
+  bool has_header() const {
+    bool found;
+    check(tablesniff_try_Reader_has_header(heap(), handle(), &found));
+    return found;
+  }
+
+  // Returns the names that no row of the sample has, in the options' order. There are none until
+  // the dialect is known.
+  std::vector<std::string> missing() const {
+    tablesniff_U8ListSlice found;
+    check(tablesniff_try_Reader_missing(heap(), handle(), &found));
+    std::vector<std::string> names;
+    for (size_t i = 0; i < found.size; i++) {
+      names.emplace_back(Item::view({found.data[i].data, found.data[i].size}));
+    }
+    return names;
   }
 
  private:
