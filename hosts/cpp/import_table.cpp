@@ -1,9 +1,9 @@
 // A small import job. It reads a table in any dialect, and writes its records to standard output
 // as ordinary CSV. The dialect, each rejected stretch and each doubtful record are reported on
-// standard error.
+// standard error. Given names, it writes only those columns, under those names.
 //
-// It exits with 0 if every row was read, 1 if some were rejected or doubtful, and 2 if it couldn't
-// do its job.
+// It exits with 0 if every row was read, 1 if some were rejected or doubtful or the names found no
+// header, and 2 if it couldn't do its job.
 #include <cstdio>
 #include <string>
 #include <vector>
@@ -47,7 +47,9 @@ static const char *name(Reason reason) {
   throw std::logic_error("unknown reason");
 }
 
-static void append_value(std::string_view value, bool is_quoted, std::string &out) {
+// A call for each value would cost the job about 4% of its time.
+[[gnu::always_inline]]
+static inline void append_value(std::string_view value, bool is_quoted, std::string &out) {
   bool needs_quotes = is_quoted;
   for (char c : value) needs_quotes |= c == ',' || c == '"';
   if (!needs_quotes) {
@@ -64,13 +66,36 @@ struct Totals {
   long long records = 0;
   long long rejected = 0;
   long long doubtful = 0;
+  bool is_utf16 = false;
 };
 
-static void drain(Reader &reader, Totals &totals) {
+// The columns that were asked for, and where the header has them.
+struct Selection {
+  std::vector<std::string> names;
+  std::vector<size_t> columns;
+};
+
+static void append_selected(const Item &record, Selection &selection, std::string &out) {
+  for (size_t i = 0; i < selection.names.size(); i++) {
+    if (i > 0) out += ',';
+    if (record.is_header()) {
+      const std::string &name = selection.names[i];
+      selection.columns.push_back(record.column(name));
+      append_value(name, name.find_first_of("\r\n") != name.npos, out);
+    } else {
+      const size_t column = selection.columns.at(i);
+      append_value(record[column], record.is_quoted(column), out);
+    }
+  }
+}
+
+static void drain(Reader &reader, Selection &selection, Totals &totals) {
   std::string out;
   while (auto item = reader.next()) {
     if (auto reason = item->rejection()) {
-      totals.rejected++;
+      if (reason == Reason::blank) continue;
+      totals.rejected += reason != Reason::preamble;
+      totals.is_utf16 |= reason == Reason::utf16;
       std::fprintf(stderr, "line %lld: set aside %zu bytes at offset %lld: %s\n",
                    (long long)item->line(), item->raw().size(), (long long)item->offset(),
                    name(*reason));
@@ -85,9 +110,13 @@ static void drain(Reader &reader, Totals &totals) {
     }
 
     totals.records++;
-    for (size_t i = 0; i < item->size(); i++) {
-      if (i > 0) out += ',';
-      append_value((*item)[i], item->is_quoted(i), out);
+    if (selection.names.empty()) {
+      for (size_t i = 0; i < item->size(); i++) {
+        if (i > 0) out += ',';
+        append_value((*item)[i], item->is_quoted(i), out);
+      }
+    } else {
+      append_selected(*item, selection, out);
     }
     out += '\n';
   }
@@ -97,21 +126,31 @@ static void drain(Reader &reader, Totals &totals) {
   }
 }
 
-static int import(const char *path) {
+static void report_no_header(const std::vector<std::string> &missing) {
+  std::string line = "no header was found";
+  for (size_t i = 0; i < missing.size(); i++) line += (i == 0 ? ", missing: " : ", ") + missing[i];
+  std::fprintf(stderr, "%s\n", line.c_str());
+}
+
+static int import(const char *path, const Options &options) {
   std::unique_ptr<FILE, int (*)(FILE *)> file(std::fopen(path, "rb"), std::fclose);
   if (!file) throw std::runtime_error("can't open the file");
 
-  Reader reader;
+  Reader reader(options);
+  Selection selection{options.names, {}};
   Totals totals;
   std::vector<char> chunk(1 << 16);
   while (size_t size = std::fread(chunk.data(), 1, chunk.size(), file.get())) {
     reader.push({chunk.data(), size});
-    drain(reader, totals);
+    drain(reader, selection, totals);
   }
   if (std::ferror(file.get())) throw std::runtime_error("can't read the file");
 
   reader.finish();
-  drain(reader, totals);
+  drain(reader, selection, totals);
+
+  const bool lacks_header = !options.names.empty() && !reader.has_header();
+  if (lacks_header && !totals.is_utf16) report_no_header(reader.missing());
 
   const Dialect dialect = reader.dialect().value();
   std::fprintf(stderr, "%s, %s, columns: %zu, records: %lld, rejected: %lld",
@@ -119,17 +158,22 @@ static int import(const char *path) {
                totals.rejected);
   if (totals.doubtful > 0) std::fprintf(stderr, ", doubtful: %lld", totals.doubtful);
   std::fputc('\n', stderr);
-  return totals.rejected > 0 || totals.doubtful > 0;
+  return totals.rejected > 0 || totals.doubtful > 0 || lacks_header;
 }
 
 int main(int argc, char **argv) {
-  if (argc != 2) {
-    std::fputs("usage: import_table FILE\n", stderr);
+  if (argc < 2) {
+    std::fputs("usage: import_table FILE [NAME...]\n", stderr);
     return 2;
   }
 
   try {
-    return import(argv[1]);
+    Options options;
+    options.names.assign(argv + 2, argv + argc);
+    return import(argv[1], options);
+  } catch (const std::invalid_argument &) {  // The names are the only option that's set.
+    std::fputs("import_table: a name is blank, or matches another\n", stderr);
+    return 2;
   } catch (const std::exception &error) {
     std::fprintf(stderr, "%s: %s\n", argv[1], error.what());
     return 2;

@@ -20,16 +20,20 @@ QUOTINGS = [
 VALUES = ["", "Ann", "12", "1,50", "Doe, Jo", "a;b", "x\ty", "two\r\nlines", "it's", '5" nail', "Zoë"]
 
 
-def run(path):
-    done = subprocess.run([PROGRAM, path], capture_output=True)
+def run(path, *names):
+    done = subprocess.run([PROGRAM, path, *names], capture_output=True)
     return done.returncode, done.stdout.decode(), done.stderr.decode()
 
 
-def imported(text, encoding="utf-8"):
+def run_on(text, *names, encoding="utf-8"):
     with tempfile.NamedTemporaryFile() as file:
         file.write(text.encode(encoding))
         file.flush()
-        code, out, log = run(file.name)
+        return run(file.name, *names)
+
+
+def imported(text, encoding="utf-8"):
+    code, out, log = run_on(text, encoding=encoding)
     return code, list(csv.reader(io.StringIO(out, newline=""))), log
 
 
@@ -130,6 +134,79 @@ def test_only_the_rows_with_stray_quotes_are_lost(rng):
         assert log.count("set aside") == len(damaged)
 
 
+def test_only_the_named_columns_are_written():
+    table = 'ID;Price ;Item\n1;1,50;Bolt\n2;0,20;"Nut; zinc"\n'
+    for title, report in [
+        ("Sales, May\n\n", "line 1: set aside 12 bytes at offset 0: it's above the header\n"),
+        ("sep=;\n", "line 1: set aside 6 bytes at offset 0: it's above the header\n"),
+        ("\ufeff", ""),
+    ]:
+        assert run_on(title + table, "item", "price") == (
+            0,
+            'item,price\nBolt,"1,50"\n"Nut; zinc","0,20"\n',
+            report + "semicolons, double quotes, columns: 3, records: 3, rejected: 0\n",
+        )
+
+
+def test_the_names_are_written_as_they_were_given():
+    code, out, _ = run_on('a,b;"c\nd";5";e\n1;2;3;4\n\n', " E", '5"', "C\nD", "a,b")
+    assert (code, out) == (0, ' E,"5""","C\nD","a,b"\n4,3,2,1\n')
+
+
+def test_rows_of_another_width_are_reported_and_blank_ones_arent():
+    assert run_on("id,name,city\n1,Doe, Jo,Leeds\n2,Bo\n\n3,Cy,York\n\n", "id", "name") == (
+        1,
+        "id,name\n3,Cy\n",
+        "line 2: set aside 16 bytes at offset 13: the row isn't as wide as the header\n"
+        "line 3: set aside 5 bytes at offset 29: the row isn't as wide as the header\n"
+        "commas, double quotes, columns: 3, records: 2, rejected: 2\n",
+    )
+
+
+def test_strays_and_doubtful_records_are_reported_with_names_too():
+    code, out, log = run_on('"Stock list\nid,item,size\n1,"bolt,2\n2,x\n3,nut,4\n4,y\n', "size", "id")
+    assert (code, out) == (1, "size,id\n4,3\n") and log.endswith("records: 2, rejected: 2\n")
+    code, out, log = run_on('id,item,size\n1,"bolt,2\n2,pipe 5",3\n', "size")
+    assert (code, out) == (1, "size\n3\n") and log.endswith("rejected: 0, doubtful: 1\n")
+
+
+def test_a_file_with_no_header_gives_nothing():
+    assert run_on("id;item\n1;x\n", "id", "price") == (
+        1,
+        "",
+        "line 1: set aside 12 bytes at offset 0: the file has no header\n"
+        "no header was found, missing: price\n"
+        "semicolons, double quotes, columns: 2, records: 0, rejected: 1\n",
+    )
+    assert run_on("", "id", "price") == (
+        1,
+        "",
+        "no header was found, missing: id, price\n"
+        "commas, double quotes, columns: 1, records: 0, rejected: 0\n",
+    )
+    assert "\nno header was found\n" in run_on("id,price,Price\n1,2,3\n", "id", "price")[2]
+
+    text = "\ufeffid,price\n"
+    assert run_on(text, "id", "price", encoding="utf-16-le") == run_on(text, encoding="utf-16-le")
+
+
+def test_unusable_names_are_refused():
+    for names in [["id", " ID"], ["  "], [""]]:
+        code, out, log = run_on("id\n1\n", *names)
+        assert (code, out) == (2, "") and "a name is blank, or matches another" in log, log
+
+
+def test_named_columns_come_back_from_under_a_title(rng):
+    for delimiter, quoting, width in itertools.product(",;\t", QUOTINGS, [2, 5, 30]):
+        rows = [[f"column {i}" for i in range(width)]]
+        rows += [rng.choices(VALUES, k=width) for _ in range(40)]
+        picked = rng.sample(range(width), rng.randint(2, width))
+        text = "Sales, May\n\n" + written(rows, delimiter=delimiter, **quoting)
+        code, out, log = run_on(text, *[rows[0][i] for i in picked])
+        found = list(csv.reader(io.StringIO(out, newline="")))
+        assert (code, found) == (0, [[row[i] for i in picked] for row in rows]), log
+
+
 test_the_readme_example()
 test_a_file_that_cant_be_read()
 test_the_report_names_each_dialect_and_reason()
@@ -138,3 +215,10 @@ test_a_long_early_row_stays_whole()
 test_utf16_is_set_aside_with_advice()
 test_tables_come_back_as_they_were_written(random.Random(1))
 test_only_the_rows_with_stray_quotes_are_lost(random.Random(2))
+test_only_the_named_columns_are_written()
+test_the_names_are_written_as_they_were_given()
+test_rows_of_another_width_are_reported_and_blank_ones_arent()
+test_strays_and_doubtful_records_are_reported_with_names_too()
+test_a_file_with_no_header_gives_nothing()
+test_unusable_names_are_refused()
+test_named_columns_come_back_from_under_a_title(random.Random(3))
