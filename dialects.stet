@@ -24,6 +24,39 @@ pub data Layout {
   missing: List<List<u8>> = [],
 }
 
+pub spec fn Layout.syntax(self, max_field_size: Size) -> Syntax {
+  Syntax { separator: @dialect.separator, quoting: @dialect.quoting, max_field_size }
+}
+
+// Says whether the header, if there is one, is in the bytes that have arrived, and has the names
+// however the file goes on.
+pub spec fn Layout.suits(
+  self,
+  arrived: [u8],
+  is_last: Bool,
+  max_field_size: Size,
+  names: [List<u8>],
+) -> Bool {
+  (@heading is :unnamed) == (names.size == 0)
+    and if @heading is :at(offset) {
+      offset < arrived.size
+        and @positions.size == names.size
+        and not grammar.is_utf16(arrived)
+        and every file: [u8] {
+          if grammar.may_become(arrived, is_last, file) {
+            headers.is_header(
+              file,
+              offset,
+              @dialect.columns,
+              @positions,
+              names,
+              @syntax(max_field_size),
+            )
+          }
+        }
+    }
+}
+
 // What each candidate is tried on.
 type Contest { sample: Sample, max_field_size: Size, names: read Names }
 
@@ -31,6 +64,9 @@ type Contest { sample: Sample, max_field_size: Size, names: read Names }
 pub fn choose(sample: Sample, max_field_size: Size, names: Names = []) -> Layout? {
   claim if sample.ending is not :open { result is not none }
   claim if grammar.is_utf16(sample.bytes) { result?.dialect == empty_dialect }
+  claim if result is some(layout) {
+    layout.suits(sample.bytes, sample.ending is :end_of_file, max_field_size, names)
+  }
 
   lay_out(Contest { sample, max_field_size, names }) catch _ { return none }
 }
@@ -61,8 +97,17 @@ fn dialect_from(syntax: Syntax, columns: Size) -> Dialect {
   Dialect { separator: syntax.separator, quoting: syntax.quoting, columns }
 }
 
+// Without names there's always a winner, and with them a winner has a header.
+spec fn Contest.may_give(self, winner: Score?) -> Bool {
+  score = winner else return @names.size > 0
+  score.syntax.max_field_size == @max_field_size
+    and (@names.size == 0 or headers.find(@sample, score.syntax, @names) returns some(_))
+}
+
 // Returns none if the candidate doesn't count. With names, that takes a header.
 fn Contest.score(self, separator: Separator, quoting: Quoting) -> Score? fails Unsettled {
+  claim if succeeds { @may_give(result) } else { @sample.ending is :open }
+
   syntax = Syntax { separator, quoting, max_field_size: @max_field_size }
   if @names.is_empty() { return scores.score(@sample, syntax) else fail Unsettled {} }
 
@@ -77,8 +122,12 @@ fn Contest.score(self, separator: Separator, quoting: Quoting) -> Score? fails U
 
 // Like the two functions that it's built on, this returns none if none of its candidates counts.
 fn best_of_all(contest: Contest) -> Score? fails Unsettled {
+  claim if succeeds { contest.may_give(result) } else { contest.sample.ending is :open }
+
   var best = best_quoting(contest, :comma)
   for separator in [Separator.semicolon, Separator.tab] {
+    invariant contest.may_give(best)
+
     rival = best_quoting(contest, separator) else continue
     if best is some(leader) and rank(rival) <= rank(leader) { continue }
     best = rival

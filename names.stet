@@ -5,8 +5,13 @@ pub type Names = List<List<u8>> where are_usable(it)
 
 const space = ascii_set(" ")
 
+// What's left of a text to compare, once its case and the spaces at its ends are gone.
+pub spec fn folded(text: [u8]) -> [u8] { text.trim_chars(space).lower_ascii() }
+
 // Says whether two texts are equal, ignoring ASCII case and spaces at either end.
 pub fn matches(a: [u8], b: [u8]) -> Bool {
+  claim result == (folded(a) == folded(b))
+
   a.trim_chars(space).equals_no_case_ascii(b.trim_chars(space))
 }
 

@@ -52,6 +52,10 @@ pub fn Sampler.new(options: Options) -> Sampler {
 // Returns the layout, once enough bytes have arrived.
 pub fn Sampler.push(edit self, chunk: [u8]) -> Layout? {
   claim @bytes == old @bytes + chunk and @options == old @options
+  claim if result is some(layout) {
+    layout.suits(@bytes, false, @options.max_field_size, @options.names)
+  }
+
   claim if result is none { @is_waiting() } else { @bytes.size >= 2 }
   claim if result is not none and grammar.is_utf16(@bytes) { result?.dialect == empty_dialect }
   claim every file: [u8] {
@@ -82,6 +86,7 @@ pub fn Sampler.push(edit self, chunk: [u8]) -> Layout? {
 pub fn Sampler.finish(self) -> Layout {
   proved require @is_waiting()
   claim result == layout_of(@bytes, @options)
+  claim result.suits(@bytes, true, @options.max_field_size, @options.names)
   claim if grammar.is_utf16(@bytes) { result.dialect == empty_dialect }
 
   choose(@bytes, :end_of_file, @options) else panic("every row ends where its file does")
@@ -100,6 +105,10 @@ fn largest_window(options: Options) -> Size { 2 * options.sample_size + options.
 fn choose(bytes: [u8], ending: Ending, options: Options) -> Layout? {
   claim if ending is not :open { result is not none }
   claim if grammar.is_utf16(bytes) { result?.dialect == empty_dialect }
+  claim if result is some(layout) {
+    layout.suits(bytes, ending is :end_of_file, options.max_field_size, options.names)
+  }
+
   claim never panics
   claim terminates
 

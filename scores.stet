@@ -50,6 +50,7 @@ type Tally { rows: Size = 0, tidy_rows: Size = 0 }
 // above it is scored, and only its width earns points.
 pub fn score(sample: Sample, syntax: Syntax, header_at: Size? = none) -> Score? {
   claim if sample.ending is not :open { result is not none }
+  claim if result is some(scored) { scored.syntax == syntax }
   claim terminates
 
   var found = Score { syntax }, by_width = Map<Size, Tally>(), row = Row()

@@ -4,7 +4,7 @@
 part proofs/segments
 
 import ./grammar { Shape }
-import ./splitter { Reason }
+import ./splitter { Heading, Reason }
 import ./syntax { Fault, Syntax }
 
 // Where an item is in the file, and what it leaves for judging the rows after it.
@@ -12,6 +12,7 @@ pub spec data Segment {
   start: Int,
   end: Int,
   rejection: Reason?,
+  heading: Heading,
   // The widths of the sample's rows, and of the latest record that had several fields.
   columns: Int,
   latest_columns: Int,
@@ -20,15 +21,20 @@ pub spec data Segment {
 }
 
 // Returns a file's item number `n`, counting from 1. Number 0 is an empty one before the first.
-pub spec fn nth(file: [u8], n: Int, columns: Int, syntax: Syntax) -> Segment {
+pub spec fn nth(file: [u8], n: Int, columns: Int, heading: Heading, syntax: Syntax) -> Segment {
+  claim result.heading == heading and if heading is :at(_) { result.latest_columns == columns }
   claim result.columns == columns and 0 <= result.start <= result.end <= file.size
   decreases n
 
-  if n > 0 { return next(file, nth(file, n - 1, columns, syntax), syntax) }
+  if n > 0 {
+    return next(file, nth(file, n - 1, columns, heading, syntax), syntax)
+  }
+
   Segment {
     start: 0,
     end: 0,
     rejection: none,
+    heading,
     columns,
     latest_columns: columns,
     awaits_closing_quote: false,
@@ -37,8 +43,17 @@ pub spec fn nth(file: [u8], n: Int, columns: Int, syntax: Syntax) -> Segment {
 
 pub spec fn next(file: [u8], last: Segment, syntax: Syntax) -> Segment {
   if grammar.is_utf16(file) { return next_piece(file, last, syntax) }
+  if last.heading is :at(header_at) and last.end < min(header_at, file.size) {
+    return Segment { ..last, start: last.end, end: min(header_at, file.size), rejection: :preamble }
+  }
+
   first = first_row(file, last, syntax)
-  if first.rejection is none { first } else { extended(file, first, syntax) }
+  if is_open_ended(first.rejection) { extended(file, first, syntax) } else { first }
+}
+
+// Says whether an item is a stretch that the rows after it may belong with.
+pub spec fn is_open_ended(rejection: Reason?) -> Bool {
+  rejection is some(reason) and reason is not :preamble | :wrong_width | :blank
 }
 
 // A UTF-16 file is set aside in pieces as long as the size limit, or as its mark if that's longer.
@@ -52,13 +67,23 @@ spec fn next_piece(file: [u8], last: Segment, syntax: Syntax) -> Segment {
   }
 }
 
-// A damaged row begins a stretch, and so does debris that the last stretch had no room for. Any
-// other row is a record.
+// With no header, any row begins a stretch. Otherwise a damaged row does, and so does debris that
+// the last stretch had no room for. Any other row is a record, unless its width isn't the header's.
 spec fn first_row(file: [u8], last: Segment, syntax: Syntax) -> Segment {
   row = row_at(file, last.end, syntax)
   alone = Segment { ..with_row(last, row), start: last.end }
+  if last.heading is :absent {
+    return Segment { ..alone, rejection: if last.end == 0 { :no_header } else { :continued } }
+  }
+
   if row.fault is some(fault) { return Segment { ..alone, rejection: reason_of(fault) } }
   if is_debris(row, last) { return Segment { ..alone, rejection: :continued } }
+  if last.heading is :at(_) and row.width != last.columns {
+    is_blank = 0 <= last.end < file.size and file[last.end] is '\r' | '\n'
+    reason: Reason = if is_blank { :blank } else { :wrong_width }
+    return Segment { ..alone, rejection: reason, awaits_closing_quote: false }
+  }
+
   latest_columns = if row.width > 1 { row.width } else { last.latest_columns }
   Segment { ..alone, rejection: none, latest_columns, awaits_closing_quote: false }
 }
@@ -67,6 +92,7 @@ spec fn first_row(file: [u8], last: Segment, syntax: Syntax) -> Segment {
 pub spec fn extended(file: [u8], stretch: Segment, syntax: Syntax) -> Segment {
   claim result.start == stretch.start and result.end >= stretch.end
   claim result.rejection == stretch.rejection and result.columns == stretch.columns
+  claim result.heading == stretch.heading and result.latest_columns == stretch.latest_columns
   claim if stretch.end <= file.size { result.end <= file.size }
   decreases file.size - stretch.end
 
@@ -79,11 +105,13 @@ pub spec fn extended(file: [u8], stretch: Segment, syntax: Syntax) -> Segment {
   }
 }
 
-// Debris is an undamaged row that comes after a stretch, and isn't plausible.
+// Debris is an undamaged row that comes after a stray's stretch, and isn't plausible. In a file
+// with no header, every row is.
 pub spec fn is_debris(row: Shape, last: Segment) -> Bool {
   is_plausible = (row.width == last.columns or row.width == last.latest_columns)
     and not (last.awaits_closing_quote and row.has_lone_quote)
-  last.rejection is not none and row.fault is none and not is_plausible
+  last.heading is :absent
+    or (is_open_ended(last.rejection) and row.fault is none and not is_plausible)
 }
 
 pub spec fn with_row(segment: Segment, row: Shape) -> Segment {
@@ -92,11 +120,12 @@ pub spec fn with_row(segment: Segment, row: Shape) -> Segment {
 }
 
 // How much of the file may have to arrive before an item can be delivered. A record waits for its
-// line break, and for one more byte unless that ends with LF. A stretch waits for the row after it,
-// and for long enough to judge any quote up to there. A piece of a UTF-16 file waits for one byte.
+// line break, and for one more byte unless that ends with LF. So does a row of the wrong width, or
+// a preamble. Another stretch waits for the row after it, and for long enough to judge any quote up
+// to there. A piece of a UTF-16 file waits for one byte.
 pub spec fn due_size(file: [u8], item: Segment, syntax: Syntax) -> Int {
   if grammar.is_utf16(file) { return item.end + 1 }
-  if item.rejection is not none {
+  if is_open_ended(item.rejection) {
     return item.end + row_at(file, item.end, syntax).size + syntax.max_field_size + 2
   }
 
@@ -136,4 +165,20 @@ spec fn reason_of(fault: Fault) -> Reason {
     :too_long => :too_long
     :text_after_quote => :text_after_quote
   }
+}
+
+// Says whether item number `n` is a stretch that begins with a damaged row, or continues one.
+pub spec fn is_from_stray(
+  file: [u8],
+  n: Int,
+  columns: Int,
+  heading: Heading,
+  syntax: Syntax,
+) -> Bool {
+  decreases n
+
+  item = nth(file, n, columns, heading, syntax)
+  if n <= 0 or item.rejection is none { return false }
+  row_at(file, item.start, syntax).fault is not none
+    or (item.rejection == :continued and is_from_stray(file, n - 1, columns, heading, syntax))
 }

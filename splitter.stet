@@ -61,13 +61,13 @@ pub data Item {
 }
 
 // Says whether the item is what the grammar finds at the start of `rest`. A record is one undamaged
-// row. A stretch is whole rows, of which the first is damaged unless it continues another stretch.
+// row. A stretch is whole rows, of which the first is damaged if its reason is a stray quote.
 pub spec fn Item.is_faithful_to(self, rest: [u8], columns: Int, syntax: Syntax) -> Bool {
   is_first = @offset == 0
   if @rejection is some(reason) {
     return @is_stretch()
       and grammar.are_whole_rows(rest, @raw.size, is_first, syntax)
-      and (reason is :continued or grammar.is_damaged(rest, is_first, syntax))
+      and (not is_a_stray(reason) or grammar.is_damaged(rest, is_first, syntax))
   }
 
   @raw.size == grammar.row_size(rest, is_first, syntax)
@@ -84,6 +84,14 @@ pub spec fn Item.is_faithful_to(self, rest: [u8], columns: Int, syntax: Syntax) 
             is_first,
           }.is_doubtful()
     }
+}
+
+spec fn is_a_stray(reason: Reason?) -> Bool {
+  reason is not none and reason != :continued and not needs_names(reason)
+}
+
+pub spec fn needs_names(reason: Reason?) -> Bool {
+  reason is some(:preamble | :wrong_width | :blank | :no_header)
 }
 
 pub spec fn Item.is_stretch(self) -> Bool {
@@ -104,6 +112,7 @@ pub spec fn Item.is_same_as(self, other: Item) -> Bool {
     and @raw == other.raw
     and @rejection == other.rejection
     and @is_doubtful == other.is_doubtful
+    and @is_header == other.is_header
     and @has_same_values(other)
 }
 
@@ -134,7 +143,11 @@ spec fn text_of(field: Field, text: [u8]) -> [u8] {
   if field.start <= field.end <= text.size { text[field.start..field.end] } else { [] }
 }
 
-spec fn value_of(field: Field, raw: [u8], quoting: Quoting) -> [u8] {
+pub spec fn texts_of(fields: [Field], text: [u8]) -> [[u8]] {
+  fields.map(field => text_of(field, text))
+}
+
+pub spec fn value_of(field: Field, raw: [u8], quoting: Quoting) -> [u8] {
   if not field.start <= field.end <= raw.size { return [] }
   text = raw[field.start..field.end]
   if field.is_quoted { grammar.unescaped(text, quoting) } else { text }
@@ -185,6 +198,7 @@ pub type Splitter {
   claim @is_in_bounds()
   claim if @recovery?.reason == :continued { @was_last_rejected }
   claim if @is_utf16 and @delivered_size() > 0 { @was_last_rejected }
+  claim if @is_in_bounds() and not @is_utf16 { @is_heading_kept() }
   claim if @is_in_bounds() and not @is_utf16 { @is_row_right() }
   claim if @is_in_bounds() and not @is_utf16 { @is_front_right() }
   claim if @is_in_bounds() { @are_values_right() }
@@ -197,12 +211,25 @@ pub fn Splitter.new(
   columns: Size,
   take opening: List<u8>,
   heading: Heading = :unnamed,
+  is_finished: Bool = false,
 ) -> Splitter {
+  proved require if heading is :at(header_at) {
+    has_rows_above(header_at, opening, is_finished, syntax)
+  }
+
   claim result.undelivered() == opening and result.delivered_size() == 0
   claim result.is_utf16 == grammar.is_utf16(opening)
 
   is_utf16 = has_utf16_mark(opening)
-  Splitter { syntax, is_utf16, heading, columns, latest_columns: columns, buffer: opening }
+  Splitter {
+    syntax,
+    is_utf16,
+    heading,
+    columns,
+    latest_columns: columns,
+    buffer: opening,
+    is_finished,
+  }
 }
 
 pub fn Splitter.push(edit self, chunk: [u8]) {
@@ -231,6 +258,7 @@ pub fn Splitter.advance(edit self) -> Bool {
   claim @was_last_rejected
     == if @current is some(found) { found.rejection is not none } else { old @was_last_rejected }
   claim @stored_size() == old @stored_size()
+  claim if @heading is :at(header_at) and not @is_utf16 { @delivered_size() >= header_at }
   claim if @is_finished and not result { @undelivered().size == 0 }
   claim if @is_utf16 and not result { @undelivered().size <= max(@syntax.max_field_size, 2) }
   claim terminates
@@ -265,7 +293,8 @@ pub fn Splitter.advance(edit self) -> Bool {
 
   loop {
     invariant @is_in_bounds() and @is_row_right() and @is_front_right()
-    invariant @current is none
+    invariant @current is none and @is_heading_kept()
+    invariant if @heading is :at(header_at) { @offset >= header_at }
     invariant every file: [u8] {
       if (old self).is_reading(file) {
         @is_reading(file) and @upcoming(file) == (old self).upcoming(file)
@@ -317,9 +346,14 @@ pub fn Splitter.item(self) -> Item? {
       and item.line == @line
       and item.rejection == @current?.rejection
       and item.is_segment(@front())
+      and item.is_header == (item.rejection is none and @heading == :at(item.offset))
   }
 
   claim if result is some(item) and @is_utf16 { item.is_stretch() }
+  claim if result is some(item) and item.rejection is none and @heading is not :unnamed {
+    @heading is :at(header_at) and item.offset >= header_at and item.fields.size == @columns
+  }
+
   claim every rest: [u8] {
     if result is some(item) and not @is_utf16 and may_become(@held(), @is_finished, rest) {
       item.is_faithful_to(rest, @columns, @syntax)
@@ -394,6 +428,7 @@ fn Splitter.set_row_aside(edit self, size: Size) {
   proved require not @is_utf16 and @current is none and @has_whole_row(size)
   proved require @heading is :absent or @row.fault is not none or @recovery is not none
   proved require @heading is :absent or @row.fault is none or @set_aside == 0
+  proved require if @heading is :at(header_at) { @offset >= header_at }
 
   was_open = @recovery is some(earlier) and earlier.awaits_closing_quote
   is_open = @row.leaves_field_open(@buffer[@start + @set_aside..], was_open, @syntax.quoting)
@@ -431,6 +466,13 @@ fn Splitter.reject(edit self) {
 // Makes the first `size` bytes the current item, as a stretch that no recovery follows.
 fn Splitter.reject_alone(edit self, size: Size, reason: Reason) {
   proved require not @is_utf16 and @current is none and @set_aside == 0
+  proved require reason is :preamble | :wrong_width | :blank
+  proved require @heading is :at(header_at) and @offset + size >= header_at
+  proved require 0 < size <= @held().size and every rest: [u8] {
+    if may_become(@held(), @is_finished, rest) {
+      grammar.are_whole_rows(rest, size, @offset == 0, @syntax)
+    }
+  }
 
   @recovery = none
   @was_last_rejected = proof_only(true)
@@ -446,6 +488,8 @@ fn Splitter.accept(edit self, size: Size) {
     and @set_aside == 0
     and @row.fault is none
     and @has_whole_row(size)
+  proved require @heading is :unnamed
+    or (@heading is :at(header_at) and @offset >= header_at and @row.fields.size == @columns)
 
   proof counts_lines_alone(self, size)
   @recovery = none

@@ -4,7 +4,8 @@ must only panic explicitly
 
 import ./dialects { Layout }
 import ./grammar { may_become }
-import ./names
+import ./headers
+import ./names { folded }
 import ./sampler { Sampler, layout_of }
 import ./segments { Segment }
 import ./splitter { Splitter }
@@ -40,6 +41,7 @@ pub type Reader {
     splitter.syntax == syntax_of(layout.dialect, @options)
       and splitter.columns == layout.dialect.columns
       and splitter.heading == layout.heading
+      and layout.suits(@pushed, splitter.is_finished, @options.max_field_size, @options.names)
       and splitter.is_utf16 == grammar.is_utf16(@pushed)
       and (@pushed.size >= 2 or splitter.is_finished)
       and splitter.delivered_size() <= @pushed.size
@@ -54,20 +56,19 @@ pub type Reader {
   }
 
   // **UTF-16.** Such a file has the dialect of an empty one.
-  claim if grammar.is_utf16(@pushed) and @dialect() is some(dialect) {
-    dialect == Dialect { separator: :comma, quoting: :double, columns: 1 }
+  claim if grammar.is_utf16(@pushed) and @layout() is some(layout) {
+    layout.dialect == Dialect { separator: :comma, quoting: :double, columns: 1 }
   }
 
   // The Splitter is as far through the whole file's items as the count says.
   claim @delivered.items >= 0
   claim every file: [u8] {
-    if @stage is :streaming(Layout { dialect, .. }, splitter)
-        and may_become(@pushed, splitter.is_finished, file) {
+    if @stage is :streaming(layout, splitter) and may_become(@pushed, splitter.is_finished, file) {
       splitter.is_reading(file)
         and splitter.is_line_right(file)
-        and splitter.upcoming(file) == nth_item(file, @delivered.items + 1, dialect, @options)
+        and splitter.upcoming(file) == nth_item(file, @delivered.items + 1, layout, @options)
         and if splitter.item() is not none {
-          splitter.front() == nth_item(file, @delivered.items, dialect, @options)
+          splitter.front() == nth_item(file, @delivered.items, layout, @options)
         }
     }
   }
@@ -113,16 +114,18 @@ spec fn syntax_of(dialect: Dialect, options: Options) -> Syntax {
 }
 
 // Where a whole file's item number `n` is, and why it's rejected if it is.
-spec fn nth_item(file: [u8], n: Int, dialect: Dialect, options: Options) -> Segment {
-  segments.nth(file, n, dialect.columns, syntax_of(dialect, options))
+spec fn nth_item(file: [u8], n: Int, layout: Layout, options: Options) -> Segment {
+  segments.nth(file, n, layout.dialect.columns, layout.heading, syntax_of(layout.dialect, options))
 }
 
-// **Any chunks.** Two readers that are given the same file never disagree about its dialect.
+// **Any chunks.** Two readers that are given the same file never disagree about its dialect, its
+// header or the names that it lacks.
 pub proof fn chunk_sizes_are_ignored(a: Reader, b: Reader, file: [u8]) {
   require a.options == b.options
   require may_become(a.pushed, a.is_finished(), file), may_become(b.pushed, b.is_finished(), file)
   require a.dialect() is not none, b.dialect() is not none
-  claim a.dialect() == b.dialect()
+  claim a.dialect() == b.dialect() and a.layout() == b.layout()
+  claim a.has_header() == b.has_header() and a.missing() == b.missing()
 }
 
 // **Any chunks.** Nor do they disagree about any part of its nth item.
@@ -143,6 +146,33 @@ pub proof fn items_are_the_same(a: Reader, b: Reader, file: [u8]) {
         syntax_of(dialect, a.options),
       )
     }
+  }
+}
+
+// **Names.** The header is a record, and `column` gives its one field that matches each name.
+pub proof fn columns_have_their_names(reader: Reader, file: [u8], name: [u8]) {
+  require may_become(reader.pushed, reader.is_finished(), file)
+  claim if reader.item() is some(item) and reader.layout()?.heading == :at(item.offset) {
+    item.is_header
+      and if reader.column(name) is some(column) {
+        values = splitter.texts_of(item.fields, item.text)
+        column < values.size
+          and every at, value in values { (folded(value) == folded(name)) == (at == column) }
+      }
+  }
+
+  if reader.item() is some(item)
+      and reader.layout() is some(layout)
+      and layout.heading == :at(item.offset) {
+    rules = syntax_of(layout.dialect, reader.options)
+    columns = layout.dialect.columns
+    prove headers.is_header(
+      file, item.offset, columns, layout.positions, reader.options.names, rules,
+    )
+    prove not grammar.is_utf16(file)
+    segments.keeps_the_header(file, reader.delivered.items, columns, item.offset, rules)
+    prove item.rejection is none
+    headers.has_names(item, file, columns, layout.positions, reader.options.names, rules)
   }
 }
 
@@ -173,7 +203,7 @@ export fn Reader.push(edit self, chunk: [u8]) fails Misuse {
   match edit @stage {
     :sampling(sampler) => {
       layout = sampler.push(chunk) else return
-      @stage = start_streaming(edit sampler, layout)
+      @stage = start_streaming(edit sampler, layout, is_finished: false)
     }
     :streaming(_, splitter) => splitter.push(chunk)
   }
@@ -188,11 +218,18 @@ export fn Reader.finish(edit self) {
   claim never panics
   claim terminates
 
-  if edit @stage is :sampling(sampler) { @stage = start_streaming(edit sampler, sampler.finish()) }
+  if edit @stage is :sampling(sampler) {
+    @stage = start_streaming(edit sampler, sampler.finish(), is_finished: true)
+  }
+
   if edit @stage is :streaming(_, splitter) { splitter.finish() }
 }
 
-fn start_streaming(edit sampler: Sampler, take layout: Layout) -> Stage {
+fn start_streaming(edit sampler: Sampler, take layout: Layout, is_finished: Bool) -> Stage {
+  proved require layout.suits(
+    sampler.bytes, is_finished, sampler.options.max_field_size, sampler.options.names,
+  )
+
   dialect = layout.dialect
   rules = Syntax {
     separator: dialect.separator,
@@ -200,12 +237,14 @@ fn start_streaming(edit sampler: Sampler, take layout: Layout) -> Stage {
     max_field_size: sampler.options.max_field_size,
   }
 
-  splitter = Splitter(rules, dialect.columns, sampler.take_bytes(), layout.heading)
+  splitter = Splitter(rules, dialect.columns, sampler.take_bytes(), layout.heading, is_finished)
   :streaming(layout, splitter)
 }
 
 // Returns none until the sample is complete or the file has ended. After that it never changes.
 export fn Reader.dialect(self) -> Dialect? {
+  claim result == @layout()?.dialect
+
   if @stage is :streaming(layout, _) { layout.dialect } else { none }
 }
 
@@ -227,6 +266,14 @@ export fn Reader.missing(self) -> [List<u8>] {
 // Returns which of each record's fields is under `name`. That's none unless there's a header, and
 // `name` matches one of the options' names.
 export fn Reader.column(self, name: [u8]) -> Size? {
+  claim (result is not none)
+    == (@has_header() and any known in @options.names { folded(known) == folded(name) })
+  claim if result is some(at) {
+    @layout() is some(layout) and any number, known in @options.names {
+      folded(known) == folded(name) and at == layout.positions[number]
+    }
+  }
+
   claim never panics
 
   :streaming(layout, _) = @stage else return none
@@ -256,11 +303,15 @@ export fn Reader.advance(edit self) -> Bool {
   // **Marks.** It's doubtful just if it's a record that the rule in marks.stet calls so.
   claim every file: [u8] {
     if @item() is some(item)
-        and @dialect() is some(dialect)
+        and @layout() is some(layout)
         and may_become(@pushed, @is_finished(), file)
         and not grammar.is_utf16(file) {
       item.offset <= file.size
-        and item.is_faithful_to(file[item.offset..], dialect.columns, syntax_of(dialect, @options))
+        and item.is_faithful_to(
+          file[item.offset..],
+          layout.dialect.columns,
+          syntax_of(layout.dialect, @options),
+        )
     }
   }
 
@@ -268,9 +319,9 @@ export fn Reader.advance(edit self) -> Bool {
   claim @delivered.items == old @delivered.items + Int(result)
   claim every file: [u8] {
     if @item() is some(item)
-        and @dialect() is some(dialect)
+        and @layout() is some(layout)
         and may_become(@pushed, @is_finished(), file) {
-      item.is_segment(nth_item(file, @delivered.items, dialect, @options))
+      item.is_segment(nth_item(file, @delivered.items, layout, @options))
         and item.line == 1 + grammar.line_breaks(file, item.offset)
     }
   }
@@ -281,28 +332,89 @@ export fn Reader.advance(edit self) -> Bool {
     @backlog() <= max(@options.max_field_size, 2)
   }
 
-  // **Recovery.** No plainly good row is ever rejected, whatever came before it.
+  // **Recovery.** No plainly good row is ever rejected, whatever came before it, unless it's above
+  // the header or there's none.
   claim every file: [u8] {
     if @item() is some(item)
-        and item.rejection is not none
-        and @dialect() is some(dialect)
+        and item.rejection is some(reason)
+        and reason is not :preamble
+        and @layout() is some(layout)
+        and layout.heading is not :absent
         and may_become(@pushed, @is_finished(), file)
         and not grammar.is_utf16(file) {
       not segments.has_good_row(
         file,
         item.offset,
         @delivered_size(),
-        dialect.columns,
-        syntax_of(dialect, @options),
+        layout.dialect.columns,
+        syntax_of(layout.dialect, @options),
       )
     }
   } by {
-    if @dialect() is some(dialect) {
+    if @layout() is some(layout) {
       segments.spares_good_rows(
         file,
         @delivered.items,
-        dialect.columns,
-        syntax_of(dialect, @options),
+        layout.dialect.columns,
+        layout.heading,
+        syntax_of(layout.dialect, @options),
+      )
+    }
+  }
+
+  // **Names.** A record is the header or is below it, and has its width.
+  claim if @options.names.size > 0 and @item() is some(item) and item.rejection is none {
+    @layout() is some(layout)
+      and layout.heading is :at(header_at)
+      and item.offset >= header_at
+      and item.is_header == (item.offset == header_at)
+      and item.fields.size == layout.dialect.columns
+  }
+
+  // **Names.** What's above the header is one stretch, so no item runs on into the header.
+  claim every file: [u8] {
+    if @item() is some(item)
+        and @layout()?.heading is some(:at(header_at))
+        and may_become(@pushed, @is_finished(), file) {
+      (item.rejection == :preamble) == (item.offset < header_at)
+        and if item.offset < header_at { item.offset == 0 and item.raw.size == header_at }
+    }
+  } by {
+    if @layout() is some(layout) and layout.heading is :at(header_at) {
+      segments.has_one_preamble(
+        file,
+        @delivered.items,
+        layout.dialect.columns,
+        header_at,
+        syntax_of(layout.dialect, @options),
+      )
+    }
+  }
+
+  // **Names.** Below the header, a stretch is one row of another width, or is a stray's.
+  claim every file: [u8] {
+    if @item() is some(item)
+        and item.rejection is not none
+        and @layout() is some(layout)
+        and layout.heading is :at(header_at)
+        and item.offset >= header_at
+        and may_become(@pushed, @is_finished(), file)
+        and not grammar.is_utf16(file) {
+      rules = syntax_of(layout.dialect, @options)
+      row = segments.row_at(file, item.offset, rules)
+      (row.size == item.raw.size and row.width != layout.dialect.columns)
+        or segments.is_from_stray(
+          file, @delivered.items, layout.dialect.columns, layout.heading, rules,
+        )
+    }
+  } by {
+    if @layout() is some(layout) {
+      segments.blames_a_stray(
+        file,
+        @delivered.items,
+        layout.dialect.columns,
+        layout.heading,
+        syntax_of(layout.dialect, @options),
       )
     }
   }
@@ -313,31 +425,33 @@ export fn Reader.advance(edit self) -> Bool {
   }
 
   claim every file: [u8] {
-    if not result and @dialect() is some(dialect) and may_become(@pushed, @is_finished(), file) {
-      next = nth_item(file, @delivered.items + 1, dialect, @options)
-      @pushed.size < segments.due_size(file, next, syntax_of(dialect, @options))
+    if not result and @layout() is some(layout) and may_become(@pushed, @is_finished(), file) {
+      next = nth_item(file, @delivered.items + 1, layout, @options)
+      @pushed.size < segments.due_size(file, next, syntax_of(layout.dialect, @options))
     }
   }
 
   // **Memory.** What's left waiting depends on the file's longest row, and not on its length.
   claim @stored_size() == old @stored_size()
   claim every file: [u8] {
-    if not result and @dialect() is some(dialect) and may_become(@pushed, @is_finished(), file) {
-      longest = segments.longest_row(file, 0, syntax_of(dialect, @options))
+    if not result and @layout() is some(layout) and may_become(@pushed, @is_finished(), file) {
+      longest = segments.longest_row(file, 0, syntax_of(layout.dialect, @options))
       @backlog() <= 2 * (longest + @options.max_field_size) + 1
     }
   } by {
-    if @dialect() is some(dialect) and not grammar.is_utf16(file) {
+    if @layout() is some(layout) and not grammar.is_utf16(file) {
       segments.is_due_soon(
         file,
         @delivered.items + 1,
-        dialect.columns,
-        syntax_of(dialect, @options),
+        layout.dialect.columns,
+        layout.heading,
+        syntax_of(layout.dialect, @options),
       )
     }
   }
 
-  // Only a stretch is ever continued, so an undamaged file has no stretches.
+  // Only a stretch is ever continued, so without names an undamaged file has no stretches.
+  claim if @options.names.size == 0 { not splitter.needs_names(@item()?.rejection) }
   claim if @item()?.rejection == :continued { old @was_last_rejected() }
   claim @was_last_rejected()
     == if @item() is some(item) { item.rejection is not none } else { old @was_last_rejected() }

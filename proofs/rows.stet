@@ -128,7 +128,7 @@ proof fn follows_broken_fields(
   }
 }
 
-proof fn counts_fields(fields: [Field], from: Int, rest: [u8], is_first: Bool, syntax: Syntax) {
+pub proof fn counts_fields(fields: [Field], from: Int, rest: [u8], is_first: Bool, syntax: Syntax) {
   require 0 <= from < fields.size, are_all_fields(fields, rest, is_first, syntax)
   claim grammar.field_count(rest, fields[from].written_start(), syntax) == fields.size - from
   decreases fields.size - from

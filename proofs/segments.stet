@@ -2,21 +2,22 @@
 
 part of segments
 
-pub proof fn spares_good_rows(file: [u8], n: Int, columns: Int, syntax: Syntax) {
-  require not grammar.is_utf16(file)
+pub proof fn spares_good_rows(file: [u8], n: Int, columns: Int, heading: Heading, syntax: Syntax) {
+  require not grammar.is_utf16(file), heading is not :absent
 
-  spec item = nth(file, n, columns, syntax)
-  claim if item.rejection is not none {
+  spec item = nth(file, n, columns, heading, syntax)
+  claim if item.rejection is some(reason) and reason is not :preamble {
     not has_good_row(file, item.start, item.end, columns, syntax)
   }
 
   if n > 0 {
-    last = nth(file, n - 1, columns, syntax)
+    last = nth(file, n - 1, columns, heading, syntax)
     takes_no_good_row(file, first_row(file, last, syntax), syntax)
   }
 }
 
 proof fn takes_no_good_row(file: [u8], stretch: Segment, syntax: Syntax) {
+  require stretch.heading is not :absent
   claim not has_good_row(
     file,
     stretch.end,
@@ -32,19 +33,23 @@ proof fn takes_no_good_row(file: [u8], stretch: Segment, syntax: Syntax) {
 }
 
 // However long the file is, an item is due within two rows and two size limits of its start.
-pub proof fn is_due_soon(file: [u8], n: Int, columns: Int, syntax: Syntax) {
+pub proof fn is_due_soon(file: [u8], n: Int, columns: Int, heading: Heading, syntax: Syntax) {
   require n >= 0, not grammar.is_utf16(file)
+  require if heading is :at(header_at) { grammar.are_whole_rows(file, header_at, true, syntax) }
 
-  spec item = nth(file, n, columns, syntax)
+  spec item = nth(file, n, columns, heading, syntax)
   spec longest = longest_row(file, 0, syntax)
   claim longest_row(file, item.end, syntax) <= longest
-  claim due_size(file, item, syntax) - item.start <= 2 * (longest + syntax.max_field_size + 1)
+  claim if item.rejection != :preamble {
+    due_size(file, item, syntax) - item.start <= 2 * (longest + syntax.max_field_size + 1)
+  }
 
   decreases n
 
+  if heading is :at(header_at) { skips_whole_rows(file, header_at, syntax) }
   if n > 0 {
-    is_due_soon(file, n - 1, columns, syntax)
-    first = first_row(file, nth(file, n - 1, columns, syntax), syntax)
+    is_due_soon(file, n - 1, columns, heading, syntax)
+    first = first_row(file, nth(file, n - 1, columns, heading, syntax), syntax)
     stays_short(file, first, longest, syntax)
   }
 }
@@ -62,4 +67,61 @@ proof fn stays_short(file: [u8], stretch: Segment, longest: Int, syntax: Syntax)
   if 0 <= stretch.end < file.size and stretch.end - stretch.start <= syntax.max_field_size {
     stays_short(file, with_row(stretch, row_at(file, stretch.end, syntax)), longest, syntax)
   }
+}
+
+proof fn skips_whole_rows(file: [u8], size: Int, syntax: Syntax) {
+  require grammar.are_whole_rows(file, size, true, syntax)
+  claim 0 <= size <= file.size and longest_row(file, size, syntax) <= longest_row(file, 0, syntax)
+  decreases size
+
+  prove every before in 0..size {
+    if grammar.are_whole_rows(file, before, true, syntax) {
+      longest_row(file, before, syntax) <= longest_row(file, 0, syntax)
+        and row_at(file, before, syntax).size
+          == grammar.row_size(file[before..], before == 0, syntax)
+    }
+  } by {
+    skips_whole_rows(file, before, syntax)
+  }
+}
+
+// Below a header, a stretch that isn't one row of another width is there because of a stray.
+pub proof fn blames_a_stray(file: [u8], n: Int, columns: Int, heading: Heading, syntax: Syntax) {
+  require not grammar.is_utf16(file), heading is not :absent
+  claim if is_open_ended(nth(file, n, columns, heading, syntax).rejection) {
+    is_from_stray(file, n, columns, heading, syntax)
+  }
+
+  decreases n
+
+  if n > 0 { blames_a_stray(file, n - 1, columns, heading, syntax) }
+}
+
+pub proof fn has_one_preamble(file: [u8], n: Int, columns: Int, header_at: Size, syntax: Syntax) {
+  require not grammar.is_utf16(file), header_at < file.size
+
+  spec item = nth(file, n, columns, :at(header_at), syntax)
+  claim if n > 0 {
+    item.end >= header_at
+      and (item.rejection == :preamble) == (item.start < header_at)
+      and if item.start < header_at { item.start == 0 and item.end == header_at }
+  }
+
+  // No recovery is under way when the header comes.
+  claim if item.end == header_at { not is_open_ended(item.rejection) }
+
+  decreases n
+
+  if n > 0 { has_one_preamble(file, n - 1, columns, header_at, syntax) }
+}
+
+pub proof fn keeps_the_header(file: [u8], n: Int, columns: Int, header_at: Size, syntax: Syntax) {
+  spec row = row_at(file, header_at, syntax)
+
+  require not grammar.is_utf16(file), header_at < file.size, row.fault is none, row.width == columns
+
+  spec item = nth(file, n, columns, :at(header_at), syntax)
+  claim if item.start == header_at { item.rejection is none }
+
+  if n > 0 { has_one_preamble(file, n - 1, columns, header_at, syntax) }
 }

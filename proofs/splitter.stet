@@ -40,11 +40,40 @@ spec fn Splitter.has_only_pieces(self) -> Bool {
 }
 
 spec fn Splitter.is_row_in_step(self) -> Bool {
-  (if @current is some(found) { (found.rejection is none) == (@recovery is none) })
+  (if @current is some(found) {
+    segments.is_open_ended(found.rejection) == (@recovery is not none)
+  })
+    and (if @recovery is not none {
+      @recovery?.reason is not some(:preamble | :wrong_width | :blank)
+    })
     and (if @set_aside > 0 { @recovery is not none })
     and (if @set_aside == 0 and @recovery is some(recovery) { recovery.reason is :continued })
     and @row.fits(@buffer.size - @start - @stretch_size())
     and @row.is_first == (@offset + @stretch_size() == 0)
+}
+
+// Says whether the bytes before `header_at` have arrived, and are whole rows.
+pub spec fn has_rows_above(header_at: Int, arrived: [u8], is_last: Bool, syntax: Syntax) -> Bool {
+  header_at <= arrived.size and every file: [u8] {
+    if may_become(arrived, is_last, file) { grammar.are_whole_rows(file, header_at, true, syntax) }
+  }
+}
+
+// With names, a record is below the preamble and as wide as the header. With no header, there's
+// none.
+spec fn Splitter.is_heading_kept(self) -> Bool {
+  has_record = @current is some(found) and found.rejection is none
+  match @heading {
+    :unnamed => not needs_names(@current?.rejection) and not needs_names(@recovery?.reason)
+    :absent => not has_record and (@recovery is none) == (@offset + @stretch_size() == 0)
+    :at(header_at) => (if has_record { @offset >= header_at and @row.fields.size == @columns })
+      and if @delivered_size() < header_at {
+        @offset == 0
+          and @current is none
+          and @recovery is none
+          and has_rows_above(header_at, @held(), @is_finished, @syntax)
+      }
+  }
 }
 
 spec fn Splitter.row_input(self) -> [u8] { @buffer[min(@start + @stretch_size(), @buffer.size)..] }
@@ -72,7 +101,7 @@ spec fn Splitter.is_front_right(self) -> Bool {
   every rest: [u8] {
     if may_become(@held(), @is_finished, rest) and @stretch_size() > 0 {
       grammar.are_whole_rows(rest, @stretch_size(), @offset == 0, @syntax)
-        and (@stretch_reason() == :continued or grammar.is_damaged(rest, @offset == 0, @syntax))
+        and (not is_a_stray(@stretch_reason()) or grammar.is_damaged(rest, @offset == 0, @syntax))
     }
   }
 }
@@ -122,6 +151,7 @@ pub spec fn Splitter.front(self) -> Segment {
     start: @offset,
     end: @offset + @current_size() + @set_aside,
     rejection: @stretch_reason(),
+    heading: @heading,
     columns: @columns,
     latest_columns: @latest_columns,
     awaits_closing_quote: @recovery is some(recovery) and recovery.awaits_closing_quote,
@@ -224,6 +254,7 @@ pub proof fn has_one_meaning(a: Item, b: Item, rest: [u8], columns: Int, syntax:
 
 proof fn may_wait(splitter: Splitter, file: [u8]) {
   require splitter.current is none, splitter.is_reading(file), not splitter.is_utf16
+  require if splitter.heading is :at(header_at) { splitter.offset >= header_at }
 
   spec at = splitter.front().end
 
