@@ -4,6 +4,7 @@
 #include <cstdio>
 #include <cstdlib>
 #include <string>
+#include <vector>
 
 #include "tablesniff.hpp"
 
@@ -15,6 +16,7 @@ struct Load {
   std::string head, body;
   size_t megabytes, chunk_size;
   size_t head_records, body_records;
+  std::vector<std::string> names = {};
 };
 
 static std::string repeat(const std::string &text, size_t count) {
@@ -28,6 +30,7 @@ static bool run(const Load &load) {
   const std::string block = repeat(load.body, per_block);
   Options options;
   options.memory_limit = 16 << 20;
+  options.names = load.names;
   Reader reader(options);
 
   size_t pushed = 0, delivered = 0, records = 0;
@@ -75,6 +78,13 @@ int main() {
   const std::string swallowed = "1,\"" + repeat("2,3\n4,", limit / 6) + "5\",6\n";
   const std::string many_fields = repeat("\"a,b\",\"c\nd,e\",", 20000) + "f\n";
   const std::string too_long = "1,\"" + repeat("abc\n", limit) + "end\",3\n4,5,6\n";
+  const std::string titled = repeat("\"x,y\n", 13000) + "a,b,c\n";
+  std::vector<std::string> many_names;
+  std::string wide_header;
+  for (int i = 0; i < 2000; i++) {
+    many_names.push_back("column " + std::to_string(i));
+    wide_header += many_names.back() + ",";
+  }
 
   const Load loads[] = {
       {"plain rows", "", plain, 1024, chunk, 0, 2},
@@ -91,6 +101,13 @@ int main() {
       {"a stray quote, then no plausible row", sample + "1,\"2,3\n", "x\n", 64, chunk, 30000, 0},
       {"apostrophes that chain every row", "", "5',x,'tis\n", 64, chunk, 0, 1},
       {"blank lines", "", "\r\n", 16, chunk, 0, 1},
+      {"named, under a sample of strays", titled, "1,2,3\n", 64, chunk, 1, 1, {"c"}},
+      {"named, with rows of other widths", "a,b,c\n", "1,2\n\n1,2,3\n", 16, chunk, 1, 1, {"c"}},
+      {"named, with fields at the limit", "a,b,c\n", longest, 64, chunk, 1, 1, {"c"}},
+      {"2,000 names", wide_header + "\n", repeat("1,", 2000) + "\n", 64, chunk, 1, 1, many_names},
+      {"no header, and many fields", "", many_fields, 64, chunk, 0, 0, many_names},
+      {"no header, and a stray in every row", "", "1,\"2,3\n", 64, chunk, 0, 0, {"c"}},
+      {"no header, a byte at a time", "", longest, 4, 1, 0, 0, {"c"}},
   };
 
   bool is_right = true;

@@ -14,6 +14,7 @@ enum class Rows { plain, escaped, wide, strays, debris };
 struct Trial {
   size_t sample_size, max_field_size, longest_value, longest_chunk;
   Rows rows;
+  std::vector<std::string> names = {};
 
   size_t sum() const { return sample_size + max_field_size + longest_value + longest_chunk; }
 };
@@ -53,7 +54,7 @@ static File make_file(const Trial &trial, std::mt19937 &rng) {
 }
 
 static bool fits(const Trial &trial, const File &file, int laps, size_t limit) try {
-  Reader reader({int64_t(trial.sample_size), int64_t(trial.max_field_size), limit});
+  Reader reader({int64_t(trial.sample_size), int64_t(trial.max_field_size), limit, trial.names});
   reader.push(file.head);
   while (laps--) {
     for (const std::string &chunk : file.chunks) {
@@ -114,5 +115,12 @@ int main() {
 
   // These sizes are over the defaults.
   is_right &= run({100000, 2 << 20, 200000, 200000, Rows::debris}, rng);
+
+  // The first name finds a header, and the second doesn't.
+  for (const char *name : {"a", "c"}) {
+    for (Rows rows : {Rows::plain, Rows::escaped, Rows::wide, Rows::strays, Rows::debris}) {
+      is_right &= run({2000, 60, 300, 500, rows, {name}}, rng);
+    }
+  }
   return !is_right;
 }
