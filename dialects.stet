@@ -126,8 +126,6 @@ fn best_of_all(contest: Contest) -> Score? fails Unsettled {
 
   var best = best_quoting(contest, :comma)
   for separator in [Separator.semicolon, Separator.tab] {
-    invariant contest.may_give(best)
-
     rival = best_quoting(contest, separator) else continue
     if best is some(leader) and rank(rival) <= rank(leader) { continue }
     best = rival

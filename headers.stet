@@ -88,7 +88,6 @@ pub fn find(sample: Sample, syntax: Syntax, wanted: Names) -> Header? fails Unse
             is_header(file, at, values.size, positions, wanted, syntax)
           }
         } by {
-          prove may_become(input, sample.ending is :end_of_file, file[at..])
           is_found(row, input, text, values, file, at, positions, wanted, syntax)
         }
 
@@ -146,7 +145,6 @@ fn cross_off(edit unseen: Set<List<u8>>, sample: Sample, syntax: Syntax) fails U
 
   var row = Row(), text = List<u8>(), values = List<Field>(), at: Size = 0
   while at < min(sample.size, sample.bytes.size) {
-    invariant row.fits(0)
     decreases sample.bytes.size - at
 
     input = sample.bytes[at..]

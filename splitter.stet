@@ -288,6 +288,7 @@ pub fn Splitter.advance(edit self) -> Bool {
   if @is_utf16 { return @cut_piece() }
   if @heading is :at(header_at) and @offset < header_at {
     @reject_alone(header_at, :preamble)
+    prove @has_moved_on_from(old self)  // Saying so at each exit keeps the proof's search short.
     return true
   }
 
@@ -309,6 +310,7 @@ pub fn Splitter.advance(edit self) -> Bool {
     // A long stretch is delivered in pieces, so that it needn't all be held.
     if @set_aside > @syntax.max_field_size or (@set_aside > 0 and @is_finished and not has_more) {
       @reject()
+      prove @has_moved_on_from(old self)
       return true
     }
 
@@ -319,14 +321,17 @@ pub fn Splitter.advance(edit self) -> Bool {
 
     if @set_aside > 0 and not is_debris {
       @reject()  // The row stays scanned, for the next call.
+      prove @has_moved_on_from(old self)
       return true
     }
 
     if @row.fault is none and not is_debris {
       if @heading is :unnamed or @row.fields.size == @columns {
         @accept(size)
+        prove @has_moved_on_from(old self)
       } else {
         @reject_alone(size, if @buffer[row_start] is '\r' | '\n' { :blank } else { :wrong_width })
+        prove @has_moved_on_from(old self)
       }
 
       return true

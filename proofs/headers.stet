@@ -21,7 +21,6 @@ proof fn is_found(
   claim is_header(file, offset, values.size, positions, wanted, syntax)
 
   rest = file[offset..]
-  prove rows.are_all_fields(row.fields, rest, offset == 0, syntax)
   rows.counts_fields(row.fields, 0, rest, offset == 0, syntax)
   has_same_values(values, text, row.fields, input, rest, syntax.quoting)
 }
@@ -37,8 +36,6 @@ proof fn has_same_values(
   require splitter.are_values_of(values, text, written, raw, quoting), raw.is_prefix_of(rest)
   claim splitter.texts_of(values, text)
     == written.map(field => splitter.value_of(field, rest, quoting))
-
-  prove every field in written { raw[field.start..field.end] == rest[field.start..field.end] }
 }
 
 // A record at the header's offset has the names where they were found.
@@ -72,7 +69,5 @@ pub proof fn has_names(
       splitter.texts_of(item.fields, item.text)
         == written.map(field => splitter.value_of(field, rest, syntax.quoting))
     }
-  } by {
-    has_same_values(item.fields, item.text, written, item.raw, rest, syntax.quoting)
   }
 }

@@ -123,5 +123,6 @@ pub proof fn keeps_the_header(file: [u8], n: Int, columns: Int, header_at: Size,
   spec item = nth(file, n, columns, :at(header_at), syntax)
   claim if item.start == header_at { item.rejection is none }
 
+  // The item before it is the preamble, if any, so the header can't be taken for debris.
   if n > 0 { has_one_preamble(file, n - 1, columns, header_at, syntax) }
 }

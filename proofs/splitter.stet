@@ -167,6 +167,13 @@ pub spec fn Splitter.upcoming(self, file: [u8]) -> Segment {
   }
 }
 
+// Says whether the current item is the one that was due.
+spec fn Splitter.has_moved_on_from(self, before: Splitter) -> Bool {
+  every file: [u8] {
+    if before.is_reading(file) { before.upcoming(file) == @front() }
+  }
+}
+
 // The shape of the row that has been scanned, which is `size` bytes long.
 spec fn Splitter.row_shape(self, size: Int) -> grammar.Shape {
   grammar.Shape {
