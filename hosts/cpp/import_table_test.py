@@ -52,6 +52,11 @@ def test_the_readme_example():
     )
 
 
+def test_the_readme_example_with_names():
+    code, out, _ = run(pathlib.Path(__file__).with_name("prices.txt"), "item", "price")
+    assert (code, out) == (0, 'item,price\nBolt,"1,50"\n"Nut; zinc","0,20"\n')
+
+
 def test_a_file_that_cant_be_read():
     assert run("no-such-file") == (2, "", "no-such-file: can't open the file\n")
     assert run(".") == (2, "", ".: can't read the file\n")
@@ -208,6 +213,7 @@ def test_named_columns_come_back_from_under_a_title(rng):
 
 
 test_the_readme_example()
+test_the_readme_example_with_names()
 test_a_file_that_cant_be_read()
 test_the_report_names_each_dialect_and_reason()
 test_a_doubtful_record_is_written_and_reported()
