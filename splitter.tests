@@ -190,6 +190,8 @@ test "a field whose writer didn't escape its quotes is set aside whole, and alon
 
 // Splits a file whose header, if it has one, has two fields.
 fn split_under(heading: Heading, file: [u8]) -> List<Kept> {
+  require if heading is :at(header_at) { header_at <= file.size }
+
   var splitter = Splitter(commas, 2, copy file, heading), items = List<Kept>()
   splitter.finish()
   drain(edit splitter, edit items)
