@@ -37,7 +37,7 @@ pub spec fn are_all_fields(fields: [Field], rest: [u8], is_first: Bool, syntax: 
 }
 
 // What the scan is in the middle of.
-type Stage = file_start | field_start | quoted | unquoted | row_end
+type Stage = file_start | row_start | comment | field_start | quoted | unquoted | row_end
 
 // A row that's being scanned, or has been. Its positions count from the row's first byte.
 pub type Row {
@@ -76,7 +76,7 @@ pub fn Row.new() -> Row { Row {} }
 pub fn Row.restart(edit self) {
   @fields.clear()
   @fault = none
-  @stage = :field_start
+  @stage = :row_start
   @field_start = 0
   @at = 0
   @is_first = proof_only(false)
@@ -88,7 +88,7 @@ const byte_order_mark: [u8; 3] = [0xEF, 0xBB, 0xBF]
 // the row's first byte, and may only grow between calls. `is_last` says that it won't.
 //
 // A stray quote is noted and then read as an ordinary byte. So a damaged row ends at its own line
-// break, and its other quoted fields stay whole.
+// break, and its other quoted fields stay whole. A comment is a row of one line, with no fields.
 pub fn Row.scan(edit self, input: [u8], is_last: Bool, syntax: Syntax) -> Size? {
   proved require @fits(input.size)
   claim @fits(input.size) and @is_first == old @is_first
@@ -126,7 +126,7 @@ pub fn Row.scan(edit self, input: [u8], is_last: Bool, syntax: Syntax) -> Size? 
       }
     }
 
-    decreases (Int(@stage is not :row_end), input.size - @field_start, 4 - Int(@stage))
+    decreases (Int(@stage is not :row_end), input.size - @field_start, 6 - Int(@stage))
 
     match @stage {
       :file_start => {
@@ -136,7 +136,17 @@ pub fn Row.scan(edit self, input: [u8], is_last: Bool, syntax: Syntax) -> Size? 
           return none
         }
 
-        @stage = :field_start
+        @stage = :row_start
+      }
+      :row_start => {
+        if @field_start == input.size and not is_last { return none }
+        is_comment = syntax.has_comments and input.get(@field_start) == '#'
+        @stage = if is_comment { :comment } else { :field_start }
+        @at = @field_start
+      }
+      :comment => {
+        @at += input[@at..].find_in_or_end(line_break)
+        return end_of_line_break(input, @at, is_last)
       }
       :field_start => {
         if @field_start == input.size and not is_last { return none }
@@ -179,8 +189,11 @@ pub fn Row.scan(edit self, input: [u8], is_last: Bool, syntax: Syntax) -> Size? 
   }
 }
 
-// Says whether the scan has reached the row's line break, even if a CR is waiting for its LF.
+// Says whether the scan has passed the row's last field, even if a CR is waiting for its LF. A
+// comment has no last field.
 pub fn Row.has_every_field(self) -> Bool { @stage is :row_end }
+
+pub fn Row.is_comment(self) -> Bool { @stage is :comment }
 
 // Says whether an unquoted field ends with a quote, as the tail of a broken quoted field does.
 pub fn Row.has_closing_quote_alone(self, input: [u8], quoting: Quoting) -> Bool {
@@ -221,6 +234,7 @@ inline fn Row.pass_delimiter(edit self, input: [u8], at: Size, separator: Separa
   }
 }
 
+const line_break = ascii_set("\r\n")
 const comma_or_break = ascii_set(",\r\n")
 const semicolon_or_break = ascii_set(";\r\n")
 const tab_or_break = ascii_set("\t\r\n")

@@ -44,10 +44,24 @@ test "the quoted fields on both sides of a stray quote stay whole" {
   expect first_row("\"a\nb\",\"x,\"c\nd\"\ne") == ("<a\nb>|\"x|<c\nd>", 15, :text_after_quote)
 }
 
+const with_comments = Syntax { ..commas, has_comments: true }
+
+test "a comment is one line with no fields, whatever quotes and separators it has" {
+  comment = each("", "\u{FEFF}") + each("#", "# a,\"b", "#,\"b\"c") + each("\n", "\r\n", "\r")
+  expect first_row(comment + "c\",d\n", with_comments) == ("", comment.size, none)
+  expect first_row("#a,b", with_comments) == ("", 4, none)
+}
+
+test "a # is an ordinary byte unless it begins a row, and comments are on" {
+  expect first_row("#a,b\n") == ("#a|b", 5, none)
+  expect first_row(" #a,#b\n", with_comments) == (" #a|#b", 7, none)
+  expect first_row("\"#a\n#b\",c\n", with_comments) == ("<#a\n#b>|c", 10, none)
+}
+
 test "a row that arrives a byte at a time is the same row" (picks: List<u8>, quoting: Quoting) {
-  alphabet = "a,\"\"'\\\r\n\u{FEFF}".bytes
+  alphabet = "#a,\"\"'\\\r\n\u{FEFF}".bytes
   file = concat([each("", "\u{FEFF}"), picks.map(pick => alphabet[Int(pick) % alphabet.size])])
-  rules = Syntax { separator: :comma, quoting, max_field_size: 4 }
+  rules = Syntax { separator: :comma, quoting, max_field_size: 4, has_comments: each(false, true) }
 
   var whole = Row(), trickled = Row()
   size = whole.scan(file, true, rules)
@@ -58,4 +72,5 @@ test "a row that arrives a byte at a time is the same row" (picks: List<u8>, quo
 
   expect trickled.scan(file, true, rules) == size
   expect trickled.fields == whole.fields and trickled.fault == whole.fault
+  expect trickled.is_comment() == whole.is_comment()
 }

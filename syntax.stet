@@ -19,7 +19,13 @@ pub table Quoting  | quote: u8? | escape: u8? {
 pub type Fault = never_closed | too_long | text_after_quote
 
 // All that it takes to find where fields and rows end.
-pub data Syntax { separator: Separator, quoting: Quoting, max_field_size: Size }
+pub data Syntax {
+  separator: Separator,
+  quoting: Quoting,
+  max_field_size: Size,
+  // Whether a row that begins with `#` is a comment.
+  has_comments: Bool = false,
+}
 
 pub fn Syntax.is_delimiter(self, byte: u8) -> Bool {
   byte == @separator.byte or byte == '\n' or byte == '\r'
