@@ -84,6 +84,26 @@ pub fn noisy_file(edit rng: random.Rng) -> List<u8> {
   file
 }
 
+// Puts comments, or a `#` that makes one of what's there, before some of a file's lines. Those may
+// be inside its quoted fields.
+pub fn with_notes(file: [u8], edit rng: random.Rng) -> List<u8> {
+  notes = [
+    "#", "#\n", "# a,b\n", "#;;\r\n", "#\t\r", "#,\"a\n", "#;'a\n", "# 5\"\n", " #", "#,id,no\n",
+  ]
+
+  var noted = List<u8>()
+  if rng.below(8) == 0 { noted.extend("\u{FEFF}") }
+  for at in 0..=file.size {
+    while (at == 0 or file[at - 1] is '\r' | '\n') and rng.below(4) == 0 {
+      noted.extend(notes[rng.below(notes.size)])
+    }
+
+    if at < file.size { noted.push(file[at]) }
+  }
+
+  noted
+}
+
 pub fn chunk_sizes(edit rng: random.Rng) -> List<u8> {
   List.filled_by(rng.below(100), _ => u8(rng.below(8)))
 }

@@ -11,6 +11,7 @@ pub data Rules {
   limit: Int,
   columns: Int,
   heading: Heading = :unnamed,
+  has_comments: Bool = false,
 }
 
 pub data Cell {
@@ -22,7 +23,7 @@ pub data Cell {
   is_still_open: Bool = false,
 }
 
-pub data Line { cells: List<Cell>, end: Int }
+pub data Line { cells: List<Cell>, end: Int, is_comment: Bool = false }
 
 fn ends_field(file: [u8], at: Int, rules: Rules) -> Bool {
   at == file.size or [rules.separator, '\r', '\n'].has(file[at])
@@ -59,6 +60,12 @@ fn cell_at(file: [u8], start: Int, rules: Rules) -> Cell {
 
 pub fn line_at(file: [u8], start: Int, rules: Rules) -> Line {
   var cells = List<Cell>(), at = if start == 0 and file.starts_with("\u{FEFF}") { 3 } else { start }
+  if rules.has_comments and file[at..].starts_with("#") {
+    while at < file.size and file[at] is not '\r' | '\n' { at += 1 }
+    end = if file[at..].starts_with("\r\n") { at + 2 } else { min(at + 1, file.size) }
+    return Line { cells, end, is_comment: true }
+  }
+
   loop {
     cell = cell_at(file, at, rules)
     at = min(cell.end + 1, file.size)
@@ -148,7 +155,7 @@ pub fn read_plainly(file: [u8], rules: Rules) -> List<Kept> {
   }
 
   while start < file.size {
-    Line { cells, end } = line_at(file, start, rules)
+    Line { cells, end, is_comment } = line_at(file, start, rules)
     line = line_number(file, start)
     item = Kept { offset: start, line, raw: copy file[start..end], rejection: none, values: [] }
     has_tail = cells.any(cell => {
@@ -156,7 +163,7 @@ pub fn read_plainly(file: [u8], rules: Rules) -> List<Kept> {
     })
 
     fits = cells.size == rules.columns or (rules.heading is :unnamed and cells.size == latest_width)
-    is_plausible = fits and not (is_open and has_tail)
+    is_plausible = fits and not is_comment and not (is_open and has_tail)
     if cells.filter_map(cell => cell.stray).first() is some(reason) {
       items.push(Kept { ..item, rejection: reason })
       is_recovering = true
@@ -176,6 +183,8 @@ pub fn read_plainly(file: [u8], rules: Rules) -> List<Kept> {
       }
 
       if has_tail { is_open = false }
+    } else if is_comment {
+      items.push(Kept { ..item, rejection: :comment })
     } else if rules.heading is :at(_) and not fits {
       reason: Reason = if is_blank(Line { cells, end }) { :blank } else { :wrong_width }
       items.push(Kept { ..item, rejection: reason })

@@ -31,6 +31,8 @@ pub type Reason =
   | blank
   // No row of the sample is a header, so all of the file is set aside.
   | no_header
+  // It's one line that begins with `#`, and comments are on.
+  | comment
 
 // Where a file's table begins.
 pub type Heading =
@@ -325,6 +327,12 @@ pub fn Splitter.advance(edit self) -> Bool {
       return true
     }
 
+    if @row.is_comment() and not is_debris {
+      @reject_alone(size, :comment)
+      prove @has_moved_on_from(old self)
+      return true
+    }
+
     if @row.fault is none and not is_debris {
       if @heading is :unnamed or @row.fields.size == @columns {
         @accept(size)
@@ -419,13 +427,14 @@ fn Splitter.cut_piece(edit self) -> Bool {
   true
 }
 
-// Says whether a row with no stray quote of its own looks like more of an earlier broken field.
+// Says whether a row with no stray quote of its own looks like more of an earlier broken field. A
+// comment never ends a recovery.
 fn Splitter.is_debris(self, raw: [u8]) -> Bool {
   proved require every field in @row.fields { field.start <= field.end <= raw.size }
 
   recovery = @recovery else return false
   width = @row.fields.size
-  if width != @columns and width != @latest_columns { return true }
+  if @row.is_comment() or (width != @columns and width != @latest_columns) { return true }
   recovery.awaits_closing_quote and @row.has_closing_quote_alone(raw, @syntax.quoting)
 }
 
@@ -471,8 +480,9 @@ fn Splitter.reject(edit self) {
 // Makes the first `size` bytes the current item, as a stretch that no recovery follows.
 fn Splitter.reject_alone(edit self, size: Size, reason: Reason) {
   proved require not @is_utf16 and @current is none and @set_aside == 0
-  proved require reason is :preamble | :wrong_width | :blank
-  proved require @heading is :at(header_at) and @offset + size >= header_at
+  proved require reason is :preamble | :wrong_width | :blank | :comment
+  proved require (@heading is :unnamed and reason is :comment)
+    or (@heading is :at(header_at) and @offset + size >= header_at)
   proved require 0 < size <= @held().size and every rest: [u8] {
     if may_become(@held(), @is_finished, rest) {
       grammar.are_whole_rows(rest, size, @offset == 0, @syntax)

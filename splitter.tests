@@ -189,10 +189,10 @@ test "a field whose writer didn't escape its quotes is set aside whole, and alon
 }
 
 // Splits a file whose header, if it has one, has two fields.
-fn split_under(heading: Heading, file: [u8]) -> List<Kept> {
+fn split_under(heading: Heading, file: [u8], rules: Syntax = commas) -> List<Kept> {
   require if heading is :at(header_at) { header_at <= file.size }
 
-  var splitter = Splitter(commas, 2, copy file, heading), items = List<Kept>()
+  var splitter = Splitter(rules, 2, copy file, heading), items = List<Kept>()
   splitter.finish()
   drain(edit splitter, edit items)
   items
@@ -227,4 +227,63 @@ test "a file with no header is set aside in pieces of whole rows, which strays d
   expect describe(split_under(:absent, piece + piece + "1,2"))
     == ["no_header: {piece}", "continued: {piece}", "continued: 1,2"]
   expect split_under(:absent, "").is_empty()
+}
+
+const with_comments = Syntax { ..commas, has_comments: true }
+
+test "each comment is a stretch of its own, however long, and starts no recovery" {
+  long = "#" + "x".repeat(40) + "\n"
+  expect describe(split("#a,b\n#,\"c\n1\n{long}2,d\"\n#", with_comments))
+    == ["comment: #a,b\n", "comment: #,\"c\n", "1", "comment: {long}", `2|d"`, "comment: #"]
+}
+
+test "a comment doesn't change which rows are plausible" {
+  expect describe(split("1,2,3\n#,,,\n\"x\n1,2,3,4\n4,5,6\n", with_comments))
+    == ["1|2|3", "comment: #,,,\n", "never_closed: \"x\n1,2,3,4\n", "4|5|6"]
+}
+
+test "a comment goes with a stray's stretch, and its quotes neither close a field nor open one" {
+  broken = "1,\"a \"b\" c\n#d,e\"\nf,g\"\n#,\"h\n"
+  expect describe(split(broken + "2,5\"\n#\n", with_comments))
+    == ["text_after_quote: {broken}", `2|5"`, "comment: #\n"]
+}
+
+test "a comment continues a stray's stretch that had no room for it" {
+  broken = "\"" + "a".repeat(40) + "\n"
+  expect describe(split(broken + "#a,b\n#\n1,2\n", with_comments))
+    == ["too_long: {broken}", "continued: #a,b\n#\n", "1|2"]
+}
+
+test "a line of a properly quoted field is never a comment" {
+  expect describe(split("1,\"a\n#b\n#c\"\n#d\n", with_comments)) == ["1|a\n#b\n#c", "comment: #d\n"]
+}
+
+test "a comment is only a stretch of its own below the header, if one was looked for" {
+  file = "#x\na,b\n#1,2\n"
+  expect describe(split_under(:at(3), file, with_comments))
+    == ["preamble: #x\n", "a|b", "comment: #1,2\n"]
+  expect describe(split_under(:absent, file, with_comments)) == ["no_header: {file}"]
+}
+
+test "any file with # lines is split as the plain reader splits it" (seed: u64) {
+  var rng = random.new(seed)
+  for quoting in Quoting.all {
+    file = helpers.with_notes(helpers.noisy_file(edit rng), edit rng)
+    (max_field_size, has_comments) = (rng.below(40), rng.below(4) > 0)
+    rules = model.Rules {
+      separator: ',',
+      quote: quoting.quote,
+      escape: quoting.escape,
+      limit: max_field_size,
+      columns: 2,
+      has_comments,
+    }
+
+    items = split(
+      file,
+      Syntax { separator: :comma, quoting, max_field_size, has_comments },
+      helpers.chunk_sizes(edit rng),
+    )
+    expect items == model.read_plainly(file, rules)
+  }
 }
