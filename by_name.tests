@@ -2,53 +2,14 @@
 
 import random
 import ./guesser
-import ./helpers { Kept, bytes_of, chunks_of, describe, keep }
+import ./helpers { bytes_of, describe }
 import ./model
+import ./outcomes { Outcome, read_both_ways, read_in_chunks }
 import ./tablesniff { Dialect, Options, Reader }
 import ./writer
 
-// All that a reader says about a file. `rows` has each record's value for each name.
-data Outcome {
-  dialect: Dialect,
-  has_header: Bool,
-  missing: List<Text>,
-  items: List<Kept>,
-  rows: List<List<Text>>,
-}
-
-fn drain(edit reader: Reader, edit items: List<Kept>) {
-  while reader.advance() {
-    items.push(keep(reader.item() else panic("there's an item")))
-  }
-}
-
-fn read_in_chunks(file: [u8], options: Options, chunk_sizes: [u8]) -> Outcome {
-  var reader = Reader(options), items = List<Kept>()
-  for chunk in chunks_of(file, chunk_sizes) {
-    reader.push(chunk)
-    drain(edit reader, edit items)
-  }
-
-  reader.finish()
-  drain(edit reader, edit items)
-  columns = options.names.filter_map(name => reader.column(name))
-  Outcome {
-    dialect: reader.dialect() else panic("a finished reader has a dialect"),
-    has_header: reader.has_header(),
-    missing: reader.missing().map(name => name.utf8_lossy()),
-    items,
-    rows: items
-      .filter(item => item.rejection is none)
-      .map(item => columns.map(at => item.values[at].utf8_lossy())),
-  }
-}
-
-// Reads a file whole, and checks that it's the same a byte at a time.
 fn read_by(names: [Str], file: [u8], sample_size: Int = 64 << 10) -> Outcome {
-  options = Options { sample_size, names: bytes_of(names) }
-  whole = read_in_chunks(file, options, [])
-  expect read_in_chunks(file, options, List.filled(file.size, u8(1))) == whole
-  whole
+  read_both_ways(file, Options { sample_size, names: bytes_of(names) })
 }
 
 const price_list = "ID;Price ;Item\n1;1,50;Bolt\n2;0,20;\"Nut; zinc\"\n"

@@ -24,8 +24,8 @@ pub data Layout {
   missing: List<List<u8>> = [],
 }
 
-pub spec fn Layout.syntax(self, max_field_size: Size) -> Syntax {
-  Syntax { separator: @dialect.separator, quoting: @dialect.quoting, max_field_size }
+pub spec fn Layout.syntax(self, max_field_size: Size, has_comments: Bool) -> Syntax {
+  Syntax { separator: @dialect.separator, quoting: @dialect.quoting, max_field_size, has_comments }
 }
 
 // Says whether the header, if there is one, is in the bytes that have arrived, and has the names
@@ -36,6 +36,7 @@ pub spec fn Layout.suits(
   is_last: Bool,
   max_field_size: Size,
   names: [List<u8>],
+  has_comments: Bool,
 ) -> Bool {
   (@heading is :unnamed) == (names.size == 0)
     and if @heading is :at(offset) {
@@ -50,7 +51,7 @@ pub spec fn Layout.suits(
               @dialect.columns,
               @positions,
               names,
-              @syntax(max_field_size),
+              @syntax(max_field_size, has_comments),
             )
           }
         }
@@ -58,21 +59,26 @@ pub spec fn Layout.suits(
 }
 
 // What each candidate is tried on.
-type Contest { sample: Sample, max_field_size: Size, names: read Names }
+type Contest { sample: Sample, max_field_size: Size, names: read Names, has_comments: Bool }
 
 // Returns none if a row of the sample needs more bytes under any of the candidates.
-pub fn choose(sample: Sample, max_field_size: Size, names: Names = []) -> Layout? {
+pub fn choose(
+  sample: Sample,
+  max_field_size: Size,
+  names: Names = [],
+  has_comments: Bool = false,
+) -> Layout? {
   claim if sample.ending is not :open { result is not none }
   claim if grammar.is_utf16(sample.bytes) { result?.dialect == empty_dialect }
   claim if result is some(layout) {
-    layout.suits(sample.bytes, sample.ending is :end_of_file, max_field_size, names)
+    layout.suits(sample.bytes, sample.ending is :end_of_file, max_field_size, names, has_comments)
   }
 
-  lay_out(Contest { sample, max_field_size, names }) catch _ { return none }
+  lay_out(Contest { sample, max_field_size, names, has_comments }) catch _ { return none }
 }
 
 fn lay_out(contest: Contest) -> Layout fails Unsettled {
-  Contest { sample, max_field_size, names } = contest
+  Contest { sample, max_field_size, names, has_comments } = contest
   heading: Heading = if names.is_empty() { :unnamed } else { :absent }
   if has_utf16_mark(sample.bytes) {
     return Layout { dialect: empty_dialect, heading, missing: names }
@@ -89,7 +95,12 @@ fn lay_out(contest: Contest) -> Layout fails Unsettled {
 
   no_names: Names = []
   best = best_of_all(Contest { ..contest, names: no_names }) else panic("every candidate counts")
-  missing = if names.is_empty() { [] } else { headers.missing(sample, max_field_size, names) }
+  missing = if names.is_empty() {
+    []
+  } else {
+    headers.missing(sample, max_field_size, names, has_comments)
+  }
+
   Layout { dialect: dialect_from(best.syntax, best.columns), heading, missing }
 }
 
@@ -101,6 +112,7 @@ fn dialect_from(syntax: Syntax, columns: Size) -> Dialect {
 spec fn Contest.may_give(self, winner: Score?) -> Bool {
   score = winner else return @names.size > 0
   score.syntax.max_field_size == @max_field_size
+    and score.syntax.has_comments == @has_comments
     and (@names.size == 0 or headers.find(@sample, score.syntax, @names) returns some(_))
 }
 
@@ -108,7 +120,13 @@ spec fn Contest.may_give(self, winner: Score?) -> Bool {
 fn Contest.score(self, separator: Separator, quoting: Quoting) -> Score? fails Unsettled {
   claim if succeeds { @may_give(result) } else { @sample.ending is :open }
 
-  syntax = Syntax { separator, quoting, max_field_size: @max_field_size }
+  syntax = Syntax {
+    separator,
+    quoting,
+    max_field_size: @max_field_size,
+    has_comments: @has_comments,
+  }
+
   if @names.is_empty() { return scores.score(@sample, syntax) else fail Unsettled {} }
 
   // Otherwise any quoting that ignores a header's stray, or the quotes around it, would find it.

@@ -123,14 +123,18 @@ fn positions_of(wanted: Names, text: [u8], values: [Field]) -> List<Size>? {
 }
 
 // Returns the names that no row of the sample has under any syntax, in their own order.
-pub fn missing(sample: Sample, max_field_size: Size, wanted: Names) -> List<List<u8>>
-    fails Unsettled {
+pub fn missing(
+  sample: Sample,
+  max_field_size: Size,
+  wanted: Names,
+  has_comments: Bool = false,
+) -> List<List<u8>> fails Unsettled {
   claim if sample.ending is not :open { succeeds }
 
   var unseen = Set.of(wanted.map(name => key_of(name)))
   for separator in Separator.all {
     for quoting in Quoting.all {
-      cross_off(edit unseen, sample, Syntax { separator, quoting, max_field_size })
+      cross_off(edit unseen, sample, Syntax { separator, quoting, max_field_size, has_comments })
     }
   }
 

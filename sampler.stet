@@ -16,6 +16,8 @@ pub data Options {
   max_field_size: FieldSize = 1 << 20,
   // The columns that the caller needs. If there are any, the table begins at the row that has them.
   names: Names = [],
+  // Whether a line that begins with `#` is a comment, unless it's inside a properly quoted field.
+  comments: Bool = false,
 }
 
 // The dialect is chosen from a window on the file's opening. If that cuts one of the sample's rows
@@ -53,7 +55,7 @@ pub fn Sampler.new(options: Options) -> Sampler {
 pub fn Sampler.push(edit self, chunk: [u8]) -> Layout? {
   claim @bytes == old @bytes + chunk and @options == old @options
   claim if result is some(layout) {
-    layout.suits(@bytes, false, @options.max_field_size, @options.names)
+    layout.suits(@bytes, false, @options.max_field_size, @options.names, @options.comments)
   }
 
   claim if result is none { @is_waiting() } else { @bytes.size >= 2 }
@@ -86,7 +88,7 @@ pub fn Sampler.push(edit self, chunk: [u8]) -> Layout? {
 pub fn Sampler.finish(self) -> Layout {
   proved require @is_waiting()
   claim result == layout_of(@bytes, @options)
-  claim result.suits(@bytes, true, @options.max_field_size, @options.names)
+  claim result.suits(@bytes, true, @options.max_field_size, @options.names, @options.comments)
   claim if grammar.is_utf16(@bytes) { result.dialect == empty_dialect }
 
   choose(@bytes, :end_of_file, @options) else panic("every row ends where its file does")
@@ -106,12 +108,18 @@ fn choose(bytes: [u8], ending: Ending, options: Options) -> Layout? {
   claim if ending is not :open { result is not none }
   claim if grammar.is_utf16(bytes) { result?.dialect == empty_dialect }
   claim if result is some(layout) {
-    layout.suits(bytes, ending is :end_of_file, options.max_field_size, options.names)
+    layout.suits(
+      bytes,
+      ending is :end_of_file,
+      options.max_field_size,
+      options.names,
+      options.comments,
+    )
   }
 
   claim never panics
   claim terminates
 
   sample = Sample { bytes, size: options.sample_size, ending }
-  dialects.choose(sample, options.max_field_size, options.names)
+  dialects.choose(sample, options.max_field_size, options.names, options.comments)
 }

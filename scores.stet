@@ -15,7 +15,7 @@ pub type Ending =
   | cut_off
   | end_of_file
 
-// Blank lines aren't counted anywhere.
+// Blank lines and comments aren't counted anywhere.
 pub data Score {
   syntax: Syntax,
   // From 0 to 100.
@@ -71,7 +71,7 @@ pub fn score(sample: Sample, syntax: Syntax, header_at: Size? = none) -> Score? 
     }
 
     at += try size
-    if not is_blank(row) {
+    if not is_blank(row) and not row.is_comment() {
       found.rows += 1
       found.damaged_rows += Int(row.fault is not none)
       is_quoted = row.fields.any(field => field.is_quoted)

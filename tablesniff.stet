@@ -41,7 +41,9 @@ pub type Reader {
     splitter.syntax == syntax_of(layout.dialect, @options)
       and splitter.columns == layout.dialect.columns
       and splitter.heading == layout.heading
-      and layout.suits(@pushed, splitter.is_finished, @options.max_field_size, @options.names)
+      and layout.suits(
+        @pushed, splitter.is_finished, @options.max_field_size, @options.names, @options.comments,
+      )
       and splitter.is_utf16 == grammar.is_utf16(@pushed)
       and (@pushed.size >= 2 or splitter.is_finished)
       and splitter.delivered_size() <= @pushed.size
@@ -110,6 +112,7 @@ spec fn syntax_of(dialect: Dialect, options: Options) -> Syntax {
     separator: dialect.separator,
     quoting: dialect.quoting,
     max_field_size: options.max_field_size,
+    has_comments: options.comments,
   }
 }
 
@@ -228,6 +231,7 @@ export fn Reader.finish(edit self) {
 fn start_streaming(edit sampler: Sampler, take layout: Layout, is_finished: Bool) -> Stage {
   proved require layout.suits(
     sampler.bytes, is_finished, sampler.options.max_field_size, sampler.options.names,
+    sampler.options.comments,
   )
 
   dialect = layout.dialect
@@ -235,6 +239,7 @@ fn start_streaming(edit sampler: Sampler, take layout: Layout, is_finished: Bool
     separator: dialect.separator,
     quoting: dialect.quoting,
     max_field_size: sampler.options.max_field_size,
+    has_comments: sampler.options.comments,
   }
 
   splitter = Splitter(rules, dialect.columns, sampler.take_bytes(), layout.heading, is_finished)

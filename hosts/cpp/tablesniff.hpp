@@ -135,7 +135,7 @@ class Reader {
     }
 
     const tablesniff_Options lent{options.sample_size, options.max_field_size,
-                                  {names.data(), names.size(), 0}};
+                                  {names.data(), names.size(), 0}, false};
     const auto status = tablesniff_try_Reader_new(heap(), &lent, handle());
     if (status == tablesniff_PANICKED) throw std::invalid_argument(tablesniff_stopped());
     check(status);

@@ -1,0 +1,106 @@
+// Reads files that have comment lines, through the calls that C++ makes.
+
+import ./helpers { bytes_of, describe }
+import ./outcomes { Outcome, read_both_ways }
+import ./tablesniff { Dialect, Options }
+import ./writer
+
+fn read_noted(file: [u8], names: [Str] = [], sample_size: Int = 64 << 10) -> Outcome {
+  read_both_ways(file, Options { sample_size, names: bytes_of(names), comments: true })
+}
+
+const two_by_semicolons = Dialect { separator: :semicolon, quoting: :double, columns: 2 }
+
+test "comments don't pick the separator, but are rows with the option off" {
+  file = "# by x, v1\n# a, b\n# c, d\nt;v\n1;2\n# end"
+  found = read_noted(file)
+  expect found.dialect == two_by_semicolons
+  expect describe(found.items) == [
+    "comment: # by x, v1\n",
+    "comment: # a, b\n",
+    "comment: # c, d\n",
+    "t|v",
+    "1|2",
+    "comment: # end",
+  ]
+  expect found.items[5].line == 6 and found.items[5].offset == 33
+
+  off = read_both_ways(file, Options {})
+  expect off.dialect.separator == :comma
+  expect describe(off.items) == ["# by x| v1", "# a| b", "# c| d", "t;v", "1;2", "# end"]
+}
+
+test "a quote in a comment swallows nothing, and starts no recovery" {
+  last = each("2,5", `2,5"`)
+  expect describe(read_noted("id,size\n# old,\"pipe\n1\n{last}\n").items)
+    == ["id|size", "comment: # old,\"pipe\n", "1", last.replace(",", "|")]
+}
+
+test "only a line's first byte makes it a comment, even if it's as wide as the table" {
+  expect describe(read_noted("id,color\n1,#fff\n #2,red\n\"#3\",blue\n#4,green\n").items)
+    == ["id|color", "1|#fff", " #2|red", "#3|blue", "comment: #4,green\n"]
+}
+
+test "a comment is never the header" {
+  found = read_noted("#,id,name\nStock\nid;name\n#1;a\n2;b\n", ["id", "name"])
+  expect found.dialect == two_by_semicolons
+  expect describe(found.items)
+    == ["preamble: #,id,name\nStock\n", "id|name", "comment: #1;a\n", "2|b"]
+  expect found.items[1].is_header and found.items[1].line == 3
+}
+
+test "a name that's only in comments is missing" {
+  file = "#,id,name\n1,2,a\n"
+  found = read_noted(file, ["id", "name"])
+  expect describe(found.items) == ["no_header: {file}"]
+  expect not found.has_header and found.missing == ["id", "name"]
+}
+
+test "a quote in a comment doesn't hide the header" {
+  found = read_noted("#,\"x\nid,size\n1,5\"\n", ["size"])
+  expect describe(found.items) == ["preamble: #,\"x\n", "id|size", `1|5"`]
+}
+
+test "a comment is no record or wrong width in a table of one column" {
+  expect describe(read_noted("id\n#1\n#2,3\n\n4\n", each(["id"][..], [])).items)
+    == ["id", "comment: #1\n", "comment: #2,3\n", "", "4"]
+}
+
+test "a comment doesn't end a recovery" {
+  expect describe(read_noted("id,item,size\n1,\"bolt,2\n#2,x,3\n3,nut,4\n# end\n").items)
+    == ["id|item|size", "never_closed: 1,\"bolt,2\n#2,x,3\n", "3|nut|4", "comment: # end\n"]
+}
+
+test "a byte order mark goes with a comment, but only at the file's start" {
+  found = read_noted("\u{FEFF}# x\r\n#\ra;b\r\n")
+  expect found.dialect == two_by_semicolons
+  expect describe(found.items) == ["comment: \u{FEFF}# x\r\n", "comment: #\r", "a|b"]
+  expect found.items[2].line == 3
+  expect describe(read_noted("#\n\u{FEFF}#\n").items) == ["comment: #\n", "\u{FEFF}#"]
+}
+
+test "a file of nothing but comments has an empty file's dialect" {
+  found = read_noted("#a;b;c\n")
+  expect found.dialect == Dialect { separator: :comma, quoting: :double, columns: 1 }
+  expect describe(found.items) == ["comment: #a;b;c\n"]
+}
+
+test "UTF-16 is set aside whole, comments and all" {
+  file = writer.utf16("# x\n", each(false, true))
+  expect read_noted(file).items is [stretch] and stretch.rejection == :utf16 and stretch.raw == file
+}
+
+test "comments use up the sample's bytes" {
+  expect read_noted("# x\na;b\n", sample_size: 5).dialect == two_by_semicolons
+  expect read_noted("# x\na;b\n", sample_size: 4).dialect == read_noted("").dialect
+}
+
+test "a comment that's cut short isn't scored, even if no row before it was" {
+  options = Options { sample_size: 4, max_field_size: 4, comments: true }
+  expect read_both_ways("#" + "a;".repeat(20), options).dialect == read_noted("").dialect
+}
+
+test "a # line in a properly quoted field is kept, even if a stray opened the field" {
+  expect describe(read_noted("id,item\n1,\"bolt\n# 5\"\n2,nut\n").items)
+    == ["id|item", "1|bolt\n# 5", "2|nut"]
+}
