@@ -1,10 +1,8 @@
 // Reads tables by their columns' names, through the calls that C++ makes.
 
 import random
-import ./guesser
 import ./helpers { bytes_of, describe }
-import ./model
-import ./outcomes { Outcome, read_both_ways, read_in_chunks }
+import ./outcomes { Outcome, expect_plain_outcome, read_both_ways, read_in_chunks }
 import ./tablesniff { Dialect, Options, Reader }
 import ./writer
 
@@ -149,16 +147,11 @@ test "any file, with any options and chunks, is read by name as the plain versio
     names = bytes_of(["Id", "no "][..1 + rng.below(2)])
     (sample_size, limit) = (1 + rng.below(1 << rng.below(10)), rng.below(20))
     options = Options { sample_size, max_field_size: limit, names }
-    found = read_in_chunks(file, options, helpers.chunk_sizes(edit rng))
-    plain = guesser.guess_plainly(file, sample_size, limit, names)
-    expect found.dialect == plain.dialect and found.has_header == (plain.heading is :at(_))
-    expect found.missing == plain.missing.map(name => name.utf8_lossy())
+    expect_plain_outcome(file, options, helpers.chunk_sizes(edit rng))
 
-    items = model.read_plainly(file, guesser.rules_of(plain.dialect, limit, plain.heading))
-    expect found.items == items
-    expect found.rows == items
-      .filter(item => item.rejection is none)
-      .map(item => plain.positions.map(at => item.values[at].utf8_lossy()))
+    noted = helpers.with_notes(file, edit rng)
+    options_with_comments = Options { ..options, comments: true }
+    expect_plain_outcome(noted, options_with_comments, helpers.chunk_sizes(edit rng))
   }
 }
 

@@ -1,7 +1,8 @@
 // Reads files that have comment lines, through the calls that C++ makes.
 
+import random
 import ./helpers { bytes_of, describe }
-import ./outcomes { Outcome, read_both_ways }
+import ./outcomes { Outcome, expect_plain_outcome, read_both_ways, read_in_chunks }
 import ./tablesniff { Dialect, Options }
 import ./writer
 
@@ -103,4 +104,48 @@ test "a comment that's cut short isn't scored, even if no row before it was" {
 test "a # line in a properly quoted field is kept, even if a stray opened the field" {
   expect describe(read_noted("id,item\n1,\"bolt\n# 5\"\n2,nut\n").items)
     == ["id|item", "1|bolt\n# 5", "2|nut"]
+}
+
+test "any file with # lines is read as the plain versions read it, with the option on or off" (
+  seed: u64,
+) {
+  var rng = random.new(seed)
+  for rows in [helpers.noisy_file(edit rng), helpers.close_table(edit rng)] {
+    for _ in 0..10 {
+      file = helpers.with_notes(rows, edit rng)
+      options = Options {
+        sample_size: 1 + rng.below(1 << rng.below(10)),
+        max_field_size: rng.below(20),
+        comments: rng.below(4) > 0,
+      }
+
+      expect_plain_outcome(file, options, helpers.chunk_sizes(edit rng))
+    }
+  }
+}
+
+test "whatever comments a table has between its rows, it has the same dialect and values" (
+  seed: u64,
+) {
+  var rng = random.new(seed)
+  for _ in 0..10 {
+    style = writer.Style { separator: writer.any_separator(edit rng), quote: `"`, escape: `"` }
+    rows = writer.table_with_lines(edit rng, style.separator)
+    var file = List<u8>(), notes = List<List<u8>>()
+    for row in rows {
+      for _ in 0..rng.below(3) {
+        text = helpers.noisy_file(edit rng).filter(byte => byte is not '\r' | '\n')
+        notes.push(concat(["#", text, "\n"]))
+        file.extend(notes[notes.size - 1])
+      }
+
+      file.extend(writer.write([row], style))
+    }
+
+    found = read_in_chunks(file, Options { comments: true }, helpers.chunk_sizes(edit rng))
+    bare = read_in_chunks(writer.write(rows, style), Options {}, [])
+    expect found.dialect == bare.dialect
+    expect found.items.filter(item => item.rejection == :comment).map(item => item.raw) == notes
+    expect describe(found.items.filter(item => item.rejection != :comment)) == describe(bare.items)
+  }
 }

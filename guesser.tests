@@ -6,8 +6,8 @@ import ./model { Cell, Line }
 import ./splitter { Heading }
 import ./syntax { Quoting, Separator }
 
-// The sample's rows that aren't blank, as one separator and one kind of quoting read them. With
-// names, they begin at the header, and the reading can't be chosen without one.
+// The sample's rows that aren't blank or comments, as one separator and one kind of quoting read
+// them. With names, they begin at the header, and the reading can't be chosen without one.
 type Reading { separator: Separator, quoting: Quoting, rows: List<Line>, heading: Heading }
 
 type Opening {
@@ -16,6 +16,7 @@ type Opening {
   sample_size: Int,
   limit: Int,
   names: List<List<u8>>,
+  has_comments: Bool,
 }
 
 table separator_byte(separator: Separator) -> u8 {
@@ -38,6 +39,11 @@ pub fn rules_of(dialect: Dialect, limit: Int, heading: Heading = :unnamed) -> mo
   model.Rules { separator, quote, escape, limit, columns: dialect.columns, heading }
 }
 
+fn Opening.rules(self, separator: Separator, quoting: Quoting) -> model.Rules {
+  rules = rules_of(Dialect { separator, quoting, columns: 0 }, @limit)
+  model.Rules { ..rules, has_comments: @has_comments }
+}
+
 fn folded(text: [u8]) -> List<u8> {
   var bytes = text.map(byte => if byte is 'A'..='Z' { byte + 32 } else { byte })
   while bytes.last() == ' ' { _ = bytes.pop() }
@@ -58,7 +64,7 @@ fn Opening.is_header(self, row: Line) -> Bool {
 }
 
 fn Opening.has_name(self, name: [u8], separator: Separator, quoting: Quoting) -> Bool {
-  rules = rules_of(Dialect { separator, quoting, columns: 0 }, @limit)
+  rules = @rules(separator, quoting)
   var start = 0
   while start < @sample_size and start < @bytes.size {
     row = model.line_at(@bytes, start, rules)
@@ -74,11 +80,16 @@ fn Opening.has_name(self, name: [u8], separator: Separator, quoting: Quoting) ->
 }
 
 fn Opening.read_as(self, separator: Separator, quoting: Quoting) -> Reading {
-  rules = rules_of(Dialect { separator, quoting, columns: 0 }, @limit)
+  rules = @rules(separator, quoting)
   var rows = List<Line>(), start = 0
   var heading: Heading = if @names.is_empty() { :unnamed } else { :absent }
   while start < @sample_size and start < @bytes.size {
     row = model.line_at(@bytes, start, rules)
+    if row.is_comment {
+      start = row.end
+      continue
+    }
+
     is_cut_short = row.cells.any(cell => @is_cut(cell))
     if is_cut_short and (heading is not :unnamed or not rows.is_empty()) { break }
     if heading is :absent and @is_header(row) { heading = :at(start) }
@@ -211,7 +222,13 @@ fn beats(a: Reading, b: Reading) -> Bool {
   leads.first_where(lead => lead != 0) is some(lead) and lead > 0
 }
 
-pub fn guess_plainly(file: [u8], sample_size: Int, limit: Int, names: [List<u8>] = []) -> Layout {
+pub fn guess_plainly(
+  file: [u8],
+  sample_size: Int,
+  limit: Int,
+  names: [List<u8>] = [],
+  has_comments: Bool = false,
+) -> Layout {
   if model.is_utf16(file) { return guess_plainly([], sample_size, limit, names) }
 
   window = 2 * sample_size + limit + 1
@@ -221,6 +238,7 @@ pub fn guess_plainly(file: [u8], sample_size: Int, limit: Int, names: [List<u8>]
     sample_size,
     limit,
     names,
+    has_comments,
   }
 
   var best = opening.read_with(:comma)
@@ -236,7 +254,8 @@ pub fn guess_plainly(file: [u8], sample_size: Int, limit: Int, names: [List<u8>]
       })
     })
 
-    return Layout { ..guess_plainly(file, sample_size, limit), heading: :absent, missing }
+    unnamed = guess_plainly(file, sample_size, limit, [], has_comments)
+    return Layout { ..unnamed, heading: :absent, missing }
   }
 
   Layout {
