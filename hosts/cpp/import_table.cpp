@@ -1,6 +1,7 @@
 // A small import job. It reads a table in any dialect, and writes its records to standard output
 // as ordinary CSV. The dialect, each rejected stretch and each doubtful record are reported on
-// standard error. Given names, it writes only those columns, under those names.
+// standard error. Given names, it writes only those columns, under those names. Given
+// --comments before the file, it skips the lines that begin with #.
 //
 // It exits with 0 if every row was read, 1 if some were rejected or doubtful or the names found no
 // header, and 2 if it couldn't do its job.
@@ -43,6 +44,7 @@ static const char *name(Reason reason) {
     case Reason::wrong_width: return "the row isn't as wide as the header";
     case Reason::blank: return "the line is blank";
     case Reason::no_header: return "the file has no header";
+    case Reason::comment: return "the line is a comment";
   }
   throw std::logic_error("unknown reason");
 }
@@ -93,7 +95,7 @@ static void drain(Reader &reader, Selection &selection, Totals &totals) {
   std::string out;
   while (auto item = reader.next()) {
     if (auto reason = item->rejection()) {
-      if (reason == Reason::blank) continue;
+      if (reason == Reason::blank || reason == Reason::comment) continue;
       totals.rejected += reason != Reason::preamble;
       totals.is_utf16 |= reason == Reason::utf16;
       std::fprintf(stderr, "line %lld: set aside %zu bytes at offset %lld: %s\n",
@@ -162,20 +164,23 @@ static int import(const char *path, const Options &options) {
 }
 
 int main(int argc, char **argv) {
-  if (argc < 2) {
-    std::fputs("usage: import_table FILE [NAME...]\n", stderr);
+  const bool has_comments = argc > 1 && std::string_view(argv[1]) == "--comments";
+  const int file_at = has_comments ? 2 : 1;
+  if (argc <= file_at) {
+    std::fputs("usage: import_table [--comments] FILE [NAME...]\n", stderr);
     return 2;
   }
 
   try {
     Options options;
-    options.names.assign(argv + 2, argv + argc);
-    return import(argv[1], options);
-  } catch (const std::invalid_argument &) {  // The names are the only option that's set.
+    options.comments = has_comments;
+    options.names.assign(argv + file_at + 1, argv + argc);
+    return import(argv[file_at], options);
+  } catch (const std::invalid_argument &) {  // Of these options, only the names can be refused.
     std::fputs("import_table: a name is blank, or matches another\n", stderr);
     return 2;
   } catch (const std::exception &error) {
-    std::fprintf(stderr, "%s: %s\n", argv[1], error.what());
+    std::fprintf(stderr, "%s: %s\n", argv[file_at], error.what());
     return 2;
   }
 }

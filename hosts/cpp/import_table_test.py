@@ -20,16 +20,16 @@ QUOTINGS = [
 VALUES = ["", "Ann", "12", "1,50", "Doe, Jo", "a;b", "x\ty", "two\r\nlines", "it's", '5" nail', "Zoë"]
 
 
-def run(path, *names):
-    done = subprocess.run([PROGRAM, path, *names], capture_output=True)
+def run(*arguments):
+    done = subprocess.run([PROGRAM, *arguments], capture_output=True)
     return done.returncode, done.stdout.decode(), done.stderr.decode()
 
 
-def run_on(text, *names, encoding="utf-8"):
+def run_on(text, *names, encoding="utf-8", flags=()):
     with tempfile.NamedTemporaryFile() as file:
         file.write(text.encode(encoding))
         file.flush()
-        return run(file.name, *names)
+        return run(*flags, file.name, *names)
 
 
 def imported(text, encoding="utf-8"):
@@ -212,6 +212,46 @@ def test_named_columns_come_back_from_under_a_title(rng):
         assert (code, found) == (0, [[row[i] for i in picked] for row in rows]), log
 
 
+def run_with_comments(text, *names):
+    return run_on(text, *names, flags=["--comments"])
+
+
+def test_comments_are_skipped_in_silence():
+    text = "# by x, v1\n# a, b\n# c, d\nt;v\n1;2\n# end"
+    assert run_with_comments(text) == (
+        0,
+        "t,v\n1,2\n",
+        "semicolons, double quotes, columns: 2, records: 2, rejected: 0\n",
+    )
+    assert run_on(text) == (0, text + "\n", "commas, double quotes, columns: 2, records: 6, rejected: 0\n")
+
+
+def test_comments_are_skipped_with_names_too():
+    assert run_with_comments("#,id,name\nStock\nid;name\n#1;a\n2;b\n", "id", "name") == (
+        0,
+        "id,name\n2,b\n",
+        "line 1: set aside 16 bytes at offset 0: it's above the header\n"
+        "semicolons, double quotes, columns: 2, records: 2, rejected: 0\n",
+    )
+    code, out, log = run_with_comments("#,id,name\n1,2,a\n", "id", "name")
+    assert (code, out) == (1, "") and "\nno header was found, missing: id, name\n" in log
+
+
+def test_a_strays_stretch_is_reported_with_its_comments():
+    assert run_with_comments('id,item,size\n1,"bolt,2\n#2,x,3\n3,nut,4\n# end\n') == (
+        1,
+        "id,item,size\n3,nut,4\n",
+        "line 2: set aside 17 bytes at offset 13: a quote never closes\n"
+        "commas, double quotes, columns: 3, records: 2, rejected: 1\n",
+    )
+
+
+def test_the_comments_flag_comes_before_the_file():
+    assert run_on("#,--comments\n#1,2\n", "--comments")[:2] == (0, "--comments\n2\n")
+    assert run("--comments", "no-such-file") == (2, "", "no-such-file: can't open the file\n")
+    assert run("--comments") == run() == (2, "", "usage: import_table [--comments] FILE [NAME...]\n")
+
+
 test_the_readme_example()
 test_the_readme_example_with_names()
 test_a_file_that_cant_be_read()
@@ -228,3 +268,7 @@ test_strays_and_doubtful_records_are_reported_with_names_too()
 test_a_file_with_no_header_gives_nothing()
 test_unusable_names_are_refused()
 test_named_columns_come_back_from_under_a_title(random.Random(3))
+test_comments_are_skipped_in_silence()
+test_comments_are_skipped_with_names_too()
+test_a_strays_stretch_is_reported_with_its_comments()
+test_the_comments_flag_comes_before_the_file()

@@ -120,6 +120,13 @@ static void each_reason_has_its_own_name() {
   EXPECT((reasons("a,b\n", {100, 100, 0, {"c"}}) == Reasons{Reason::no_header}));
 }
 
+static void comments_are_off_unless_theyre_asked_for() {
+  Options options;
+  EXPECT((reasons("#a\nb\n", options) == Reasons{accepted, accepted}));
+  options.comments = true;
+  EXPECT((reasons("#a\nb\n", options) == Reasons{Reason::comment, accepted}));
+}
+
 static void expect_field_limit(const Options &options, size_t limit) {
   const std::string open = "a,b\n1,\"" + std::string(limit, 'x');
   EXPECT((reasons(open + "\"\n", options) == Reasons{accepted, accepted}));
@@ -286,12 +293,45 @@ static void a_long_file_is_read_by_name_in_bounded_memory() {
   });
 }
 
+static void a_long_run_of_comments_comes_back_in_bounded_memory() {
+  const std::string note = "# note, x\n";
+  std::string file = "a;b\n";
+  size_t notes = 0;
+  for (; file.size() < 100'000'000; notes++) file += note;
+  file += "1;2\n";
+
+  Options options;
+  options.comments = true;
+  options.memory_limit = 16 << 20;
+  Reader reader(options);
+  size_t lines = 0;
+  auto check_items = [&] {
+    while (auto item = reader.next()) {
+      EXPECT(size_t(item->line()) == ++lines);
+      if (lines == 1 || lines == notes + 2) {
+        EXPECT(!item->rejection() && item->size() == 2 && (*item)[1] == (lines == 1 ? "b" : "2"));
+      } else {
+        EXPECT(item->rejection() == Reason::comment && item->raw() == note);
+      }
+    }
+  };
+
+  for (size_t at = 0; at < file.size(); at += 1 << 16) {
+    reader.push(std::string_view(file).substr(at, 1 << 16));
+    check_items();
+  }
+  reader.finish();
+  check_items();
+  EXPECT(lines == notes + 2 && reader.dialect()->separator == Separator::semicolon);
+}
+
 int main() {
   every_chunk_size_gives_the_same_items();
   an_item_describes_itself();
   only_a_record_of_swallowed_rows_is_doubtful();
   each_dialect_has_its_own_name();
   each_reason_has_its_own_name();
+  comments_are_off_unless_theyre_asked_for();
   the_field_limit_is_the_callers();
   the_sample_size_is_the_callers();
   misuse_throws();
@@ -301,4 +341,5 @@ int main() {
   the_missing_names_are_as_they_were_given();
   unusable_names_are_refused();
   a_long_file_is_read_by_name_in_bounded_memory();
+  a_long_run_of_comments_comes_back_in_bounded_memory();
 }

@@ -39,6 +39,7 @@ enum class Reason {
   wrong_width = tablesniff_Reason_wrong_width,
   blank = tablesniff_Reason_blank,
   no_header = tablesniff_Reason_no_header,
+  comment = tablesniff_Reason_comment,
 };
 
 struct Dialect {
@@ -55,6 +56,8 @@ struct Options {
   size_t memory_limit = 0;  // The most bytes that the reader may hold, or 0 for no limit.
   // The columns that you need. If there are any, the table begins at the row that has them.
   std::vector<std::string> names = {};
+  // Whether a line that begins with # is a comment, unless it's inside a properly quoted field.
+  bool comments = tablesniff_default_options().comments;
 };
 
 // A record or a rejected stretch. It and its string_views borrow from the Reader, and are valid
@@ -135,7 +138,7 @@ class Reader {
     }
 
     const tablesniff_Options lent{options.sample_size, options.max_field_size,
-                                  {names.data(), names.size(), 0}, false};
+                                  {names.data(), names.size(), 0}, options.comments};
     const auto status = tablesniff_try_Reader_new(heap(), &lent, handle());
     if (status == tablesniff_PANICKED) throw std::invalid_argument(tablesniff_stopped());
     check(status);
