@@ -37,7 +37,7 @@ pub spec fn are_all_fields(fields: [Field], rest: [u8], is_first: Bool, syntax: 
 }
 
 // What the scan is in the middle of.
-type Stage = file_start | row_start | comment | field_start | quoted | unquoted | row_end
+type Stage = file_start | field_start | quoted | unquoted | row_end | comment
 
 // A row that's being scanned, or has been. Its positions count from the row's first byte.
 pub type Row {
@@ -76,7 +76,7 @@ pub fn Row.new() -> Row { Row {} }
 pub fn Row.restart(edit self) {
   @fields.clear()
   @fault = none
-  @stage = :row_start
+  @stage = :field_start
   @field_start = 0
   @at = 0
   @is_first = proof_only(false)
@@ -126,7 +126,7 @@ pub fn Row.scan(edit self, input: [u8], is_last: Bool, syntax: Syntax) -> Size? 
       }
     }
 
-    decreases (Int(@stage is not :row_end), input.size - @field_start, 6 - Int(@stage))
+    decreases (Int(@stage is not :row_end), input.size - @field_start, 5 - Int(@stage))
 
     match @stage {
       :file_start => {
@@ -136,20 +136,16 @@ pub fn Row.scan(edit self, input: [u8], is_last: Bool, syntax: Syntax) -> Size? 
           return none
         }
 
-        @stage = :row_start
-      }
-      :row_start => {
-        if @field_start == input.size and not is_last { return none }
-        is_comment = syntax.has_comments and input.get(@field_start) == '#'
-        @stage = if is_comment { :comment } else { :field_start }
-        @at = @field_start
-      }
-      :comment => {
-        @at += input[@at..].find_in_or_end(line_break)
-        return end_of_line_break(input, @at, is_last)
+        @stage = :field_start
       }
       :field_start => {
         if @field_start == input.size and not is_last { return none }
+        if syntax.has_comments and @fields.is_empty() and input.get(@field_start) == '#' {
+          @stage = :comment
+          @at = @field_start
+          continue
+        }
+
         is_quote = @field_start < input.size and input[@field_start] == syntax.quoting.quote
         @stage = if is_quote { :quoted } else { :unquoted }
         @at = @field_start + Int(is_quote)
@@ -185,6 +181,10 @@ pub fn Row.scan(edit self, input: [u8], is_last: Bool, syntax: Syntax) -> Size? 
         @pass_delimiter(input, @at, syntax.separator)
       }
       :row_end => return end_of_line_break(input, @at, is_last)
+      :comment => {
+        @at += input[@at..].find_in_or_end(line_break)
+        return end_of_line_break(input, @at, is_last)
+      }
     }
   }
 }

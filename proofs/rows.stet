@@ -176,10 +176,10 @@ proof fn first_fields_are_unique(
 spec fn Row.is_stuck(self, input: [u8], syntax: Syntax) -> Bool {
   match @stage {
     :file_start => input.size < 3 and input.is_prefix_of(byte_order_mark)
-    :row_start | :field_start => @field_start == input.size
+    :field_start => @field_start == input.size
     :quoted => input.size <= @at + 1 and @at - @field_start - 1 <= syntax.max_field_size
     :unquoted => @at == input.size
-    :comment | :row_end => @at == input.size or (@at + 1 == input.size and input[@at] != '\n')
+    :row_end | :comment => @at == input.size or (@at + 1 == input.size and input[@at] != '\n')
   }
 }
 
