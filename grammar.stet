@@ -175,6 +175,22 @@ pub spec fn first_field_start(rest: [u8], is_first: Bool) -> Int {
   if is_first and has_mark { 3 } else { 0 }
 }
 
+// Says whether the row is a comment. That has no fields, so the functions above don't apply to it.
+pub spec fn is_comment(rest: [u8], is_first: Bool, syntax: Syntax) -> Bool {
+  start = first_field_start(rest, is_first)
+  syntax.has_comments and start < rest.size and rest[start] == '#'
+}
+
+// Where the first line break from `at` on is, whether or not it's inside quotes.
+pub spec fn line_end(raw: [u8], at: Int) -> Int {
+  claim min(at, raw.size) <= result <= raw.size
+  claim if 0 <= result < raw.size { raw[result] is '\r' | '\n' }
+  decreases raw.size - at
+
+  if not 0 <= at < raw.size { return raw.size }
+  if raw[at] is '\r' | '\n' { at } else { line_end(raw, at + 1) }
+}
+
 pub spec fn after_line_break(file: [u8], at: Int) -> Int {
   if not 0 <= at < file.size { return at }
   if file[at] == '\r' and at + 1 < file.size and file[at + 1] == '\n' { at + 2 } else { at + 1 }
@@ -192,11 +208,14 @@ pub spec fn line_breaks(file: [u8], size: Int) -> Int {
 }
 
 pub spec fn is_damaged(rest: [u8], is_first: Bool, syntax: Syntax) -> Bool {
-  has_stray_quote(rest, first_field_start(rest, is_first), syntax)
+  not is_comment(rest, is_first, syntax)
+    and has_stray_quote(rest, first_field_start(rest, is_first), syntax)
 }
 
 pub spec fn row_size(rest: [u8], is_first: Bool, syntax: Syntax) -> Int {
-  after_line_break(rest, last_field_end(rest, first_field_start(rest, is_first), syntax))
+  start = first_field_start(rest, is_first)
+  if is_comment(rest, is_first, syntax) { return after_line_break(rest, line_end(rest, start)) }
+  after_line_break(rest, last_field_end(rest, start, syntax))
 }
 
 // This many bytes always settle a row. An LF ends it at once, and a CR waits for the next byte. A
@@ -210,6 +229,7 @@ pub spec fn settling_size(rest: [u8], is_first: Bool, syntax: Syntax) -> Int {
 // All that a recovery asks about a row.
 pub spec data Shape {
   size: Int,
+  is_comment: Bool,
   width: Int,
   fault: Fault?,
   has_lone_quote: Bool,
@@ -223,9 +243,22 @@ pub spec fn shape_of(rest: [u8], is_first: Bool, syntax: Syntax) -> Shape {
 
   claim min(1, rest.size) <= result.size <= rest.size
 
+  if is_comment(rest, is_first, syntax) {
+    return Shape {
+      size: row_size(rest, is_first, syntax),
+      is_comment: true,
+      width: 0,
+      fault: none,
+      has_lone_quote: false,
+      opens_field: false,
+      keeps_field_open: true,
+    }
+  }
+
   start = first_field_start(rest, is_first)
   Shape {
     size: row_size(rest, is_first, syntax),
+    is_comment: false,
     width: field_count(rest, start, syntax),
     fault: first_fault(rest, start, syntax),
     has_lone_quote: has_lone_quote(rest, start, syntax),

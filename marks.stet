@@ -1,6 +1,7 @@
 // Which records are doubtful. Like grammar.stet, it's what the claims compare the code with, so it
 // calls none of that code, and none of it is compiled.
 
+import ./grammar { line_end }
 import ./rows { Field }
 
 // A record's bytes, its fields as they're written in them, and what the rule needs from its file.
@@ -31,15 +32,6 @@ pub spec fn Record.rows_from(self, start: Int) -> Int {
   width = 1 + @separators(start, end) - @quoted_separators(start, end, @fields.size)
   is_row = width >= 2 and (width == @columns or (@is_first and width > @columns))
   Int(is_row) + @rows_from(end + 1)
-}
-
-pub spec fn line_end(raw: [u8], at: Int) -> Int {
-  claim min(at, raw.size) <= result <= raw.size
-  claim if 0 <= result < raw.size { raw[result] is '\r' | '\n' }
-  decreases raw.size - at
-
-  if not 0 <= at < raw.size { return raw.size }
-  if raw[at] is '\r' | '\n' { at } else { line_end(raw, at + 1) }
 }
 
 pub spec fn Record.separators(self, start: Int, end: Int) -> Int {

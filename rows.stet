@@ -31,7 +31,8 @@ spec fn are_first_fields(fields: [Field], rest: [u8], is_first: Bool, syntax: Sy
 }
 
 pub spec fn are_all_fields(fields: [Field], rest: [u8], is_first: Bool, syntax: Syntax) -> Bool {
-  are_first_fields(fields, rest, is_first, syntax)
+  not grammar.is_comment(rest, is_first, syntax)
+    and are_first_fields(fields, rest, is_first, syntax)
     and fields.size > 0
     and not grammar.is_separator(rest, fields[fields.size - 1].written_end(), syntax)
 }
@@ -52,8 +53,12 @@ pub type Row {
 
 // Says whether this is the whole of the row that `rest` begins with, and it's `size` bytes long.
 pub spec fn Row.is_row_of(self, rest: [u8], size: Int, syntax: Syntax) -> Bool {
-  size == grammar.row_size(rest, @is_first, syntax)
-    and are_all_fields(@fields, rest, @is_first, syntax)
+  if size != grammar.row_size(rest, @is_first, syntax) { return false }
+  if @is_comment() {
+    return grammar.is_comment(rest, @is_first, syntax) and @fields.size == 0 and @fault is none
+  }
+
+  are_all_fields(@fields, rest, @is_first, syntax)
     and (@fault is not none) == grammar.is_damaged(rest, @is_first, syntax)
     and @fault == grammar.first_fault(rest, grammar.first_field_start(rest, @is_first), syntax)
 }
@@ -182,7 +187,16 @@ pub fn Row.scan(edit self, input: [u8], is_last: Bool, syntax: Syntax) -> Size? 
       }
       :row_end => return end_of_line_break(input, @at, is_last)
       :comment => {
+        spec from = @at
         @at += input[@at..].find_in_or_end(line_break)
+        prove every rest: [u8] {
+          if may_become(input, is_last, rest) {
+            grammar.line_end(rest, @at) == grammar.line_end(rest, from)
+          }
+        } by {
+          skips_comment(rest, from, @at)
+        }
+
         return end_of_line_break(input, @at, is_last)
       }
     }

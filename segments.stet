@@ -53,7 +53,7 @@ pub spec fn next(file: [u8], last: Segment, syntax: Syntax) -> Segment {
 
 // Says whether an item is a stretch that the rows after it may belong with.
 pub spec fn is_open_ended(rejection: Reason?) -> Bool {
-  rejection is some(reason) and reason is not :preamble | :wrong_width | :blank
+  rejection is some(reason) and reason is not :preamble | :wrong_width | :blank | :comment
 }
 
 // A UTF-16 file is set aside in pieces as long as the size limit, or as its mark if that's longer.
@@ -68,7 +68,8 @@ spec fn next_piece(file: [u8], last: Segment, syntax: Syntax) -> Segment {
 }
 
 // With no header, any row begins a stretch. Otherwise a damaged row does, and so does debris that
-// the last stretch had no room for. Any other row is a record, unless its width isn't the header's.
+// the last stretch had no room for. Any other row is a record, unless it's a comment or its width
+// isn't the header's.
 spec fn first_row(file: [u8], last: Segment, syntax: Syntax) -> Segment {
   row = row_at(file, last.end, syntax)
   alone = Segment { ..with_row(last, row), start: last.end }
@@ -78,6 +79,10 @@ spec fn first_row(file: [u8], last: Segment, syntax: Syntax) -> Segment {
 
   if row.fault is some(fault) { return Segment { ..alone, rejection: reason_of(fault) } }
   if is_debris(row, last) { return Segment { ..alone, rejection: :continued } }
+  if row.is_comment {
+    return Segment { ..alone, rejection: :comment, awaits_closing_quote: false }
+  }
+
   if last.heading is :at(_) and row.width != last.columns {
     is_blank = 0 <= last.end < file.size and file[last.end] is '\r' | '\n'
     reason: Reason = if is_blank { :blank } else { :wrong_width }
@@ -105,10 +110,11 @@ pub spec fn extended(file: [u8], stretch: Segment, syntax: Syntax) -> Segment {
   }
 }
 
-// Debris is an undamaged row that comes after a stray's stretch, and isn't plausible. In a file
-// with no header, every row is.
+// Debris is an undamaged row that comes after a stray's stretch, and isn't plausible, as a comment
+// never is. In a file with no header, every row is.
 pub spec fn is_debris(row: Shape, last: Segment) -> Bool {
-  is_plausible = (row.width == last.columns or row.width == last.latest_columns)
+  is_plausible = not row.is_comment
+    and (row.width == last.columns or row.width == last.latest_columns)
     and not (last.awaits_closing_quote and row.has_lone_quote)
   last.heading is :absent
     or (is_open_ended(last.rejection) and row.fault is none and not is_plausible)
@@ -120,9 +126,9 @@ pub spec fn with_row(segment: Segment, row: Shape) -> Segment {
 }
 
 // How much of the file may have to arrive before an item can be delivered. A record waits for its
-// line break, and for one more byte unless that ends with LF. So does a row of the wrong width, or
-// a preamble. Another stretch waits for the row after it, and for long enough to judge any quote up
-// to there. A piece of a UTF-16 file waits for one byte.
+// line break, and for one more byte unless that ends with LF. So does a row of the wrong width, a
+// comment or a preamble. Another stretch waits for the row after it, and for long enough to judge
+// any quote up to there. A piece of a UTF-16 file waits for one byte.
 pub spec fn due_size(file: [u8], item: Segment, syntax: Syntax) -> Int {
   if grammar.is_utf16(file) { return item.end + 1 }
   if is_open_ended(item.rejection) {
@@ -140,7 +146,8 @@ pub spec fn has_good_row(file: [u8], start: Int, end: Int, columns: Int, syntax:
 
   if not 0 <= start < min(end, file.size) { return false }
   row = row_at(file, start, syntax)
-  is_good = row.fault is none and row.width == columns and not row.has_lone_quote
+  is_good =
+    not row.is_comment and row.fault is none and row.width == columns and not row.has_lone_quote
   is_good or has_good_row(file, start + row.size, end, columns, syntax)
 }
 

@@ -89,7 +89,7 @@ pub spec fn Item.is_faithful_to(self, rest: [u8], columns: Int, syntax: Syntax) 
 }
 
 spec fn is_a_stray(reason: Reason?) -> Bool {
-  reason is not none and reason != :continued and not needs_names(reason)
+  reason is not none and reason is not some(:continued | :comment) and not needs_names(reason)
 }
 
 pub spec fn needs_names(reason: Reason?) -> Bool {
@@ -502,6 +502,7 @@ fn Splitter.accept(edit self, size: Size) {
     and @current is none
     and @set_aside == 0
     and @row.fault is none
+    and not @row.is_comment()
     and @has_whole_row(size)
   proved require @heading is :unnamed
     or (@heading is :at(header_at) and @offset >= header_at and @row.fields.size == @columns)

@@ -396,7 +396,7 @@ export fn Reader.advance(edit self) -> Bool {
     }
   }
 
-  // **Names.** Below the header, a stretch is one row of another width, or is a stray's.
+  // **Names.** Below the header, a stretch is one comment or row of another width, or is a stray's.
   claim every file: [u8] {
     if @item() is some(item)
         and item.rejection is not none
@@ -407,10 +407,60 @@ export fn Reader.advance(edit self) -> Bool {
         and not grammar.is_utf16(file) {
       rules = syntax_of(layout.dialect, @options)
       row = segments.row_at(file, item.offset, rules)
-      (row.size == item.raw.size and row.width != layout.dialect.columns)
+      (row.size == item.raw.size and (row.is_comment or row.width != layout.dialect.columns))
         or segments.is_from_stray(
           file, @delivered.items, layout.dialect.columns, layout.heading, rules,
         )
+    }
+  } by {
+    if @layout() is some(layout) {
+      segments.blames_a_stray(
+        file,
+        @delivered.items,
+        layout.dialect.columns,
+        layout.heading,
+        syntax_of(layout.dialect, @options),
+      )
+    }
+  }
+
+  // **Comments.** A record never begins with `#` if they're on, and there are none if they're off.
+  // Each is a stretch of its own, unless it's in a stray's, a preamble or a file with no header.
+  // It ends at its first line break, so no quote in it reaches the rows below.
+  claim every file: [u8] {
+    if @item() is some(item)
+        and may_become(@pushed, @is_finished(), file)
+        and not grammar.is_utf16(file) {
+      rest = file[min(item.offset, file.size)..]
+      has_hash = rest.starts_with("#") or (item.offset == 0 and rest.starts_with("\u{FEFF}#"))
+      (if item.rejection is not some(:preamble | :no_header | :continued) {
+        (item.rejection == :comment) == (@options.comments and has_hash)
+      })
+        and if item.rejection == :comment {
+          item.raw.size == grammar.after_line_break(rest, grammar.line_end(rest, 0))
+        }
+    }
+  } by {
+    if @layout() is some(layout) {
+      segments.sets_comments_aside(
+        file,
+        @delivered.items,
+        layout.dialect.columns,
+        layout.heading,
+        syntax_of(layout.dialect, @options),
+      )
+    }
+  }
+
+  // **Comments.** One never starts a recovery, since only a stray's stretch is continued.
+  claim every file: [u8] {
+    if @item()?.rejection == :continued
+        and @layout() is some(layout)
+        and layout.heading is not :absent
+        and may_become(@pushed, @is_finished(), file)
+        and not grammar.is_utf16(file) {
+      rules = syntax_of(layout.dialect, @options)
+      segments.is_from_stray(file, @delivered.items, layout.dialect.columns, layout.heading, rules)
     }
   } by {
     if @layout() is some(layout) {
@@ -455,7 +505,8 @@ export fn Reader.advance(edit self) -> Bool {
     }
   }
 
-  // Only a stretch is ever continued, so without names an undamaged file has no stretches.
+  // Only a stretch is ever continued, so without names or comments an undamaged file has no
+  // stretches.
   claim if @options.names.size == 0 { not splitter.needs_names(@item()?.rejection) }
   claim if @item()?.rejection == :continued { old @was_last_rejected() }
   claim @was_last_rejected()

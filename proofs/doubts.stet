@@ -2,6 +2,8 @@
 
 part of doubts
 
+import ../grammar
+
 spec fn record_of(raw: [u8], fields: [Field], likeness: Likeness) -> Record {
   Record {
     raw,
@@ -22,7 +24,7 @@ proof fn ends_line(raw: [u8], start: Int, end: Int) {
   require 0 <= start <= end <= raw.size
   require every at in start..end { raw[at] is not '\r' | '\n' }
   require end == raw.size or raw[end] is '\r' | '\n'
-  claim marks.line_end(raw, start) == end
+  claim grammar.line_end(raw, start) == end
   decreases end - start
 
   if start < end { ends_line(raw, start + 1, end) }
@@ -35,7 +37,7 @@ proof fn rows_need_separators(record: Record, start: Int, per_row: Int) {
   decreases record.raw.size - start
 
   if start < record.raw.size {
-    end = marks.line_end(record.raw, start)
+    end = grammar.line_end(record.raw, start)
     rows_need_separators(record, end + 1, per_row)
   }
 }
@@ -76,14 +78,14 @@ proof fn counts_line_starts(record: Record, start: Int) {
 
   if start < record.raw.size {
     skips_line(record.raw, start)
-    counts_line_starts(record, marks.line_end(record.raw, start) + 1)
+    counts_line_starts(record, grammar.line_end(record.raw, start) + 1)
   }
 }
 
 proof fn skips_line(raw: [u8], at: Int) {
   require 0 <= at < raw.size
 
-  spec end = marks.line_end(raw, at)
+  spec end = grammar.line_end(raw, at)
   claim line_starts(raw, at + 1) == line_starts(raw, end + 1)
 
   decreases raw.size - at

@@ -27,7 +27,7 @@ pub proof fn needs_line_breaks(record: Record, start: Int) {
 
   decreases raw.size - start
 
-  end = marks.line_end(raw, start)
+  end = grammar.line_end(raw, start)
   if end + 1 < raw.size { needs_line_breaks(record, end + 1) }
   if end + 2 < raw.size and raw[end + 1] == '\n' { needs_line_breaks(record, end + 2) }
 }

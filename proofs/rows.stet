@@ -9,7 +9,7 @@ pub spec fn Row.fits(self, size: Int) -> Bool {
     and (if @stage is :quoted { @field_start < @at })
     and (if @stage is :unquoted { @field_start <= @at })
     and (if @stage is :file_start { @field_start == 0 })
-    and (if @stage is :row_end { @field_start <= @at })
+    and (if @stage is :row_end | :comment { @field_start <= @at })
     and every field in @fields {
       field.start <= field.end <= if @stage is :row_end { @at } else { @field_start }
     }
@@ -20,6 +20,17 @@ pub spec fn Row.agrees_with(self, rest: [u8], syntax: Syntax) -> Bool {
   if @stage is :file_start { return @is_first and @fields.size == 0 and @fault is none }
 
   first_start = grammar.first_field_start(rest, @is_first)
+  if grammar.is_comment(rest, @is_first, syntax) {
+    return @stage is :field_start | :comment
+      and @fields.size == 0
+      and @fault is none
+      and @field_start == first_start
+      and if @stage is :comment {
+        grammar.line_end(rest, @at) == grammar.line_end(rest, first_start)
+      }
+  }
+
+  if @stage is :comment { return false }
   last_end = grammar.last_field_end(rest, first_start, syntax)
   later_fault = if @stage is :row_end {
     none
@@ -65,6 +76,15 @@ proof fn skips_text(file: [u8], from: Int, to: Int, syntax: Syntax) {
   if from < to { skips_text(file, from + 1, to, syntax) }
 }
 
+proof fn skips_comment(file: [u8], from: Int, to: Int) {
+  require 0 <= from <= to <= file.size
+  require every i in from..to { file[i] is not '\r' | '\n' }
+  claim grammar.line_end(file, from) == grammar.line_end(file, to)
+  decreases to - from
+
+  if from < to { skips_comment(file, from + 1, to) }
+}
+
 // What grammar.is_open_after says, but of the scanned fields, from number `from` on.
 pub spec fn Row.is_open_after(
   self,
@@ -94,6 +114,7 @@ pub proof fn has_shape(row: Row, size: Int, input: [u8], rest: [u8], syntax: Syn
   require every field in row.fields { field.start <= field.end <= input.size }
   claim grammar.shape_of(rest, row.is_first, syntax) == grammar.Shape {
     size,
+    is_comment: row.is_comment(),
     width: row.fields.size,
     fault: row.fault,
     has_lone_quote: row.has_lone_quote(input, syntax.quoting),
@@ -101,10 +122,12 @@ pub proof fn has_shape(row: Row, size: Int, input: [u8], rest: [u8], syntax: Syn
     keeps_field_open: row.is_open_after(0, input, true, syntax.quoting),
   }
 
-  counts_fields(row.fields, 0, rest, row.is_first, syntax)
-  finds_lone_quotes(row.fields, 0, rest, row.is_first, syntax)
-  follows_broken_fields(row, 0, false, input, rest, syntax)
-  follows_broken_fields(row, 0, true, input, rest, syntax)
+  if not row.is_comment() {
+    counts_fields(row.fields, 0, rest, row.is_first, syntax)
+    finds_lone_quotes(row.fields, 0, rest, row.is_first, syntax)
+    follows_broken_fields(row, 0, false, input, rest, syntax)
+    follows_broken_fields(row, 0, true, input, rest, syntax)
+  }
 }
 
 proof fn follows_broken_fields(
@@ -190,6 +213,16 @@ proof fn may_wait(row: Row, input: [u8], rest: [u8], syntax: Syntax) {
 
   start = grammar.first_field_start(rest, row.is_first)
   has_no_final_line_feed(rest, start, syntax)
+  is_one_line(rest, start)
+}
+
+// A comment's text has no line break.
+proof fn is_one_line(file: [u8], start: Int) {
+  require 0 <= start <= file.size
+  claim every i in start..grammar.line_end(file, start) { file[i] is not '\r' | '\n' }
+  decreases file.size - start
+
+  if start < file.size { is_one_line(file, start + 1) }
 }
 
 // An LF at the end of a row is its line break, and never part of its last field.

@@ -85,7 +85,8 @@ proof fn skips_whole_rows(file: [u8], size: Int, syntax: Syntax) {
   }
 }
 
-// Below a header, a stretch that isn't one row of another width is there because of a stray.
+// Below a header, or with no names, a stretch that isn't a comment or one row of another width is
+// there because of a stray.
 pub proof fn blames_a_stray(file: [u8], n: Int, columns: Int, heading: Heading, syntax: Syntax) {
   require not grammar.is_utf16(file), heading is not :absent
   claim if is_open_ended(nth(file, n, columns, heading, syntax).rejection) {
@@ -119,10 +120,37 @@ pub proof fn keeps_the_header(file: [u8], n: Int, columns: Int, header_at: Size,
   spec row = row_at(file, header_at, syntax)
 
   require not grammar.is_utf16(file), header_at < file.size, row.fault is none, row.width == columns
+  require not row.is_comment
 
   spec item = nth(file, n, columns, :at(header_at), syntax)
   claim if item.start == header_at { item.rejection is none }
 
   // The item before it is the preamble, if any, so the header can't be taken for debris.
   if n > 0 { has_one_preamble(file, n - 1, columns, header_at, syntax) }
+}
+
+// An item that begins with a comment is that line alone, unless it's part of something larger.
+pub proof fn sets_comments_aside(
+  file: [u8],
+  n: Int,
+  columns: Int,
+  heading: Heading,
+  syntax: Syntax,
+) {
+  require n > 0, not grammar.is_utf16(file)
+
+  spec item = nth(file, n, columns, heading, syntax)
+  spec rest = file[item.start..]
+  claim if item.rejection is not some(:preamble | :no_header | :continued) {
+    (item.rejection == :comment) == grammar.is_comment(rest, item.start == 0, syntax)
+  }
+
+  claim if item.rejection == :comment {
+    item.end - item.start == grammar.after_line_break(rest, grammar.line_end(rest, 0))
+  }
+
+  prove row_at(file, item.start, syntax).is_comment
+      == grammar.is_comment(rest, item.start == 0, syntax) by {
+    unfold grammar.shape_of(rest, item.start == 0, syntax) 1
+  }
 }

@@ -44,7 +44,7 @@ spec fn Splitter.is_row_in_step(self) -> Bool {
     segments.is_open_ended(found.rejection) == (@recovery is not none)
   })
     and (if @recovery is not none {
-      @recovery?.reason is not some(:preamble | :wrong_width | :blank)
+      @recovery?.reason is not some(:preamble | :wrong_width | :blank | :comment)
     })
     and (if @set_aside > 0 { @recovery is not none })
     and (if @set_aside == 0 and @recovery is some(recovery) { recovery.reason is :continued })
@@ -95,7 +95,7 @@ spec fn Splitter.has_whole_row(self, size: Int) -> Bool {
 // The front of the buffer is a record, a stretch, or nothing yet.
 spec fn Splitter.is_front_right(self) -> Bool {
   if @current is some(found) and found.rejection is none {
-    return @row.fault is none and @has_whole_row(found.size)
+    return @row.fault is none and not @row.is_comment() and @has_whole_row(found.size)
   }
 
   every rest: [u8] {
@@ -178,6 +178,7 @@ spec fn Splitter.has_moved_on_from(self, before: Splitter) -> Bool {
 spec fn Splitter.row_shape(self, size: Int) -> grammar.Shape {
   grammar.Shape {
     size,
+    is_comment: @row.is_comment(),
     width: @row.fields.size,
     fault: @row.fault,
     has_lone_quote: @row.has_lone_quote(@row_input(), @syntax.quoting),
@@ -227,7 +228,7 @@ proof fn counts_lines_alone(splitter: Splitter, size: Int) {
 
 proof fn is_one_line(splitter: Splitter, size: Int) {
   require splitter.current is none, splitter.set_aside == 0, splitter.has_whole_row(size)
-  require every field in splitter.row.fields { not field.is_quoted }
+  require not splitter.row.is_comment(), every field in splitter.row.fields { not field.is_quoted }
   claim every rest: [u8] {
     if may_become(splitter.held(), splitter.is_finished, rest) { lines.is_one_line(rest, size) }
   } by {
