@@ -17,6 +17,7 @@ struct Load {
   size_t megabytes, chunk_size;
   size_t head_records, body_records;
   std::vector<std::string> names = {};
+  bool comments = false;
 };
 
 static std::string repeat(const std::string &text, size_t count) {
@@ -31,6 +32,7 @@ static bool run(const Load &load) {
   Options options;
   options.memory_limit = 16 << 20;
   options.names = load.names;
+  options.comments = load.comments;
   Reader reader(options);
 
   size_t pushed = 0, delivered = 0, records = 0;
@@ -79,6 +81,7 @@ int main() {
   const std::string many_fields = repeat("\"a,b\",\"c\nd,e\",", 20000) + "f\n";
   const std::string too_long = "1,\"" + repeat("abc\n", limit) + "end\",3\n4,5,6\n";
   const std::string titled = repeat("\"x,y\n", 13000) + "a,b,c\n";
+  const std::string long_comment = "#" + repeat("a,\"b", limit / 2) + "\n";
   std::vector<std::string> many_names;
   std::string wide_header;
   for (int i = 0; i < 2000; i++) {
@@ -108,6 +111,12 @@ int main() {
       {"no header, and many fields", "", many_fields, 64, chunk, 0, 0, many_names},
       {"no header, and a stray in every row", "", "1,\"2,3\n", 64, chunk, 0, 0, {"c"}},
       {"no header, a byte at a time", "", longest, 4, 1, 0, 0, {"c"}},
+      {"a quote in every comment", "", "#,\"x\n1,5\"\n", 64, chunk, 0, 1, {}, true},
+      {"comments far over the limit", "", long_comment + "1,2\n", 64, chunk, 0, 1, {}, true},
+      {"the same, a byte at a time", "", long_comment + "1,2\n", 4, 1, 0, 1, {}, true},
+      {"a stray quote, then only comments", sample + "1,\"2,3\n", "#1,2,3\n", 64, chunk, 30000, 0, {}, true},
+      {"named, with comments", "#\na,b,c\n", "#1,2,3\n1,2,3\n", 16, chunk, 1, 1, {"c"}, true},
+      {"no header, and only comments", "", "#,c\n", 16, chunk, 0, 0, {"c"}, true},
   };
 
   bool is_right = true;
