@@ -61,6 +61,7 @@ That prints:
 | `max_field_size` | 1 MiB | The most bytes between a field's quotes. A quote that's open for longer is a stray. |
 | `memory_limit` | none | The most that a reader may hold. A row is held whole, so set this if you don't trust the files. |
 | `names` | none | The columns that you need. With any, the file is read as the next section says. |
+| `comments` | off | Whether a line that begins with `#` is a comment, as "Skip comments" says. **With it on, a header such as `#,id,name` is a comment.** |
 
 ## Read by names
 Give the import job the names after the file. [prices.txt](hosts/cpp/prices.txt) has a title and a blank line above `ID;Price ;Item`, and `dist/import_table hosts/cpp/prices.txt item price` prints this and exits with 0.
@@ -95,11 +96,20 @@ while (auto item = reader.next()) {
 - **A record still has all of its fields** by position. `value(name)` searches the names each time, so with many of them, keep the positions that `column(name)` gives.
 - **A file with no header** has no records, and the dialect that it would have without names. It's set aside whole as `no_header`, and a long one comes in pieces of whole rows, of which the later ones are `continued`. UTF-16 keeps its own reason. `missing()` lists the names that no row of the sample has under any dialect, so it can be empty, as when a name is there twice.
 
+## Skip comments
+Set `options.comments = true`, or put `--comments` before the file, as in `dist/import_table --comments FILE [NAME...]`. The import job says nothing of `comment` stretches, and they don't count as rejected or make it exit with 1.
+- **A comment is a line whose first byte is `#`.** The file's UTF-8 byte order mark may come first, and goes with it. A `#` further into a line, even after a space, is an ordinary byte. So is one that begins a line inside a properly quoted field, which stays whole.
+- **Beware of a table whose first column has a `#`.** A header such as `#,id,name` is a comment, and so is a row such as `#4,green`. Written as `"#4",green`, it's a record.
+- **It runs through its line break,** or to the end of the file, and its quotes and separators mean nothing. Elsewhere on this page, it counts as a row with no fields.
+- **Each is a stretch of its own,** with the reason `comment`, and starts no recovery. But during a recovery it goes with the stray's stretch, and doesn't end it. A preamble, a file with no header and UTF-16 are set aside comments and all.
+- **Comments aren't scored, but they use up the sample's bytes,** so raise `sample_size` if the opening ones may fill it. A file of nothing but comments has an empty file's dialect.
+- **A comment is never the header,** and a name that's only in comments is missing.
+
 ## How a file is read
 - **Quoting** is double or single quotes, escaped by doubling or by a backslash, or none. Doubled double quotes are assumed unless the sample speaks against them.
 - **A very long early row** isn't waited for. One that's still going after 2 × `sample_size` + `max_field_size` + 1 bytes of the file has no say in the dialect, so a kind of quoting that only it uses is missed. But the first row that isn't blank is scored as far as it goes, and so can still pick the wrong separator, which splits its quoted fields. A larger `sample_size` avoids both.
 - **A properly quoted field** begins with a quote, and has its closing quote just before a separator, a line break or the end of the file. Any other quote that begins a field is a *stray*. Further into an unquoted field, a quote is an ordinary byte.
-- **A row** ends at LF, CR LF or CR outside such a field. Without names it's a record however many fields it has, so compare `size()` with the dialect's `columns`. A blank line has one empty field.
+- **A row** ends at LF, CR LF or CR outside such a field. Without names, one that isn't a comment is a record however many fields it has, so compare `size()` with the dialect's `columns`. A blank line has one empty field.
 - **A row with a stray is rejected,** and so are the rows after it, up to the next plausible one. That's a row with as many fields as `columns`, or as the latest record that had several. While the broken field's closing quote is still to come, it mustn't have an unquoted field that ends with a quote. The first such quote after the stray is taken to be the closing one.
 - **Each damaged row begins a new stretch.** One that outgrows `max_field_size` is delivered in pieces of whole rows, and the later ones are marked `continued`.
 - **A record is doubtful** if it has two or more lines that aren't empty, and over half of those look like rows. A line looks like a row if it has `columns` fields, and at least two. In the file's first item, where a stray may have skewed `columns`, more fields will do too. A line is split at every separator that isn't in a properly quoted field lying wholly on that line.
@@ -108,29 +118,30 @@ while (auto item = reader.next()) {
 - **UTF-16 is set aside whole,** with the reason `utf16`, if the file's first two bytes are FF FE or FE FF. Convert it to UTF-8 first. It has no records, and its dialect is an empty file's. A long one comes in pieces of `max_field_size` bytes, or 2 if that's more, and the later ones are `continued`. UTF-16 without that mark isn't detected, and comes out as records full of zero bytes.
 
 ## What's proved
-These hold for every file, cut into any chunks, under whichever dialect is chosen, with or without names. The one exception is a file with a UTF-16 mark, which isn't read as rows, so the three marked † don't apply to it. [grammar.stet](grammar.stet) says what a row and a properly quoted field are, [segments.stet](segments.stet) says which items a whole file has, [marks.stet](marks.stet) says which records are doubtful, and the claims are on the calls in [tablesniff.stet](tablesniff.stet).
+These hold for every file, cut into any chunks, under whichever dialect is chosen, with or without names or comments. The one exception is a file with a UTF-16 mark, which isn't read as rows, so the four marked † don't apply to it. [grammar.stet](grammar.stet) says what a row and a properly quoted field are, [segments.stet](segments.stet) says which items a whole file has, [marks.stet](marks.stet) says which records are doubtful, and the claims are on the calls in [tablesniff.stet](tablesniff.stet).
 - **No byte is lost or repeated.** Each item has the bytes that follow the last one's, and after `finish` items keep coming until none are left.
 - **A properly quoted field within the limit is never split,** reading from left to right. A record is exactly one row, with that row's values. A rejected stretch is a whole number of rows. †
-- **A row with a stray quote is never a record,** and without names a file with no strays has nothing rejected. But a quote that a later one happens to close, such as an inch mark, isn't a stray, and the lines between them are one record. †
+- **A row with a stray quote is never a record,** and without names a file with no strays has nothing rejected but its comments. But a quote that a later one happens to close, such as an inch mark, isn't a stray, and the lines between them are one record. †
 - **A record is marked doubtful exactly when "How a file is read" says,** and a rejected stretch never is. Marked or not, a record has its row's bytes and values.
 - **Reading resumes after a stray.** Each stretch ends just where "How a file is read" says, and has the right reason. A row is never rejected if it has no stray, has `columns` fields, and has no unquoted field that ends with a quote, unless it's in a preamble or a file with no header. †
+- **A comment is never a record, and a quote in it swallows no rows.** With `comments` on, no record begins with `#`, and a comment ends at its first line break. It's a stretch of its own, unless it's in a stray's stretch, a preamble or a file with no header, and it starts no recovery. With the option off, nothing has the reason `comment`. A line inside a properly quoted field isn't a comment, even if that field is a stray that closed by chance. †
 - **With names, a value is never under the wrong one.** Every record has the header's width. The header is an undamaged row that's delivered as a record, and `column` gives its one field that matches the name.
-- **No record comes before the header, or from a file with none.** What's above it is one `preamble`. Below it, a stretch is one row of another width, begins with a damaged row, or continues a stretch that did.
+- **No record comes before the header, or from a file with none.** What's above it is one `preamble`. Below it, a stretch is one comment or row of another width, begins with a damaged row, or continues a stretch that did.
 - **A file with a UTF-16 mark never gives a record.** It has the dialect, pieces and reasons that "How a file is read" says, and no other file has the reason `utf16`.
 - **Chunk sizes change nothing that's delivered.** Two readers with the same options and file get the same dialect, header and missing names, which never change once they're chosen. Their nth items have the same offset, line, bytes, reason, mark and values.
 - **Line numbers are right.** They count each LF, CR LF or CR, including those inside quotes.
-- **Items don't wait for `finish`.** The dialect is chosen by the time that over 2 × `sample_size` + `max_field_size` bytes are in. From then on, if the next item is a record, it's ready once its line break is in, or the byte after a lone CR, and so is a `preamble`, `wrong_width` or `blank` stretch. If it's another stretch, it's ready no later than `max_field_size` + 2 bytes past the row that follows it, and a piece of a UTF-16 file is ready with the byte after it.
+- **Items don't wait for `finish`.** The dialect is chosen by the time that over 2 × `sample_size` + `max_field_size` bytes are in. From then on, if the next item is a record, it's ready once its line break is in, or the byte after a lone CR, and so is a `preamble`, `wrong_width`, `blank` or `comment` stretch. If it's another stretch, it's ready no later than `max_field_size` + 2 bytes past the row that follows it, and a piece of a UTF-16 file is ready with the byte after it.
 - **The bytes that a reader stores don't grow with the file's length.** Once the dialect is chosen and `next` has returned nothing, at most 2 × (the longest row + `max_field_size`) + 1 bytes are waiting, and of a UTF-16 file at most one piece. After the following `push`, it stores at most twice what was waiting, and that chunk.
 - **No call panics or loops forever,** given valid options, enough memory and a file of under 2^56 bytes. Options are checked when a reader is made.
 
 ## What's only tested
-- **Which dialect is chosen.** The proof shows that it depends on the file and the options alone, but takes the scoring from the code. The scoring rules in [NOTES.md](NOTES.md) are tested on examples, and on generated files against a plain version in guesser.tests.
+- **Which dialect is chosen.** The proof shows that it depends on the file and the options alone, but takes the scoring from the code. The scoring rules in [NOTES.md](NOTES.md), such as that comments aren't scored, are tested on examples, and on generated files against a plain version in guesser.tests.
 - **That a header is found if there is one, and is the first such row,** and which names are missing. They're tested on examples, and against guesser.tests. So is the refusal of names, on examples alone.
 - **That it's the right dialect.** It's a guess, tested on examples, on files from Python's csv module, and on generated tables with awkward values, loose apostrophes or a very long early row. A file with no header, a title or just one column is the likeliest to fool it. A wrong guess can split fields with nothing rejected.
 - **That the mark catches swallowed rows.** It's tested on generated tables whose rows all have the same width.
 - **The table of each dialect's bytes,** in syntax.stet, which the claims share with the code. The plain versions have their own.
 - **That the dialect and stretches usually come sooner** than the proved limits, and at the same byte for any chunks.
-- **Total memory,** which adds a row's list of fields, its unescaped values, the sample's scores and spare room to the stored bytes. For 281 mixes of options, rows and chunks, a file fits in the least `memory_limit` that one a 25th of its length needs. A gigabyte of plain rows, 100 MB of UTF-16, 100 MB with no header and a set of hostile files each stay within 16 MiB.
+- **Total memory,** which adds a row's list of fields, its unescaped values, the sample's scores and spare room to the stored bytes. For 281 mixes of options, rows and chunks, a file fits in the least `memory_limit` that one a 25th of its length needs. A gigabyte of plain rows, 100 MB of UTF-16, 100 MB with no header, 100 MB of comments and a set of hostile files each stay within 16 MiB.
 - **Time.** The plain rows stream at about 500 MB/s on one core. Only a record of several lines takes any time to judge for the mark. The tests only fail if the work grows far faster than the file.
 - **The C++ wrapper and the import job,** including each enum's names and each option.
 
