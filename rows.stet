@@ -177,8 +177,6 @@ pub fn Row.scan(edit self, input: [u8], is_last: Bool, syntax: Syntax) -> Size? 
           if may_become(input, is_last, rest) {
             grammar.next_delimiter(rest, @at, syntax) == grammar.next_delimiter(rest, from, syntax)
           }
-        } by {
-          skips_text(rest, from, @at, syntax)
         }
 
         if @at == input.size and not is_last { return none }
@@ -187,16 +185,7 @@ pub fn Row.scan(edit self, input: [u8], is_last: Bool, syntax: Syntax) -> Size? 
       }
       :row_end => return end_of_line_break(input, @at, is_last)
       :comment => {
-        spec from = @at
         @at += input[@at..].find_in_or_end(line_break)
-        prove every rest: [u8] {
-          if may_become(input, is_last, rest) {
-            grammar.line_end(rest, @at) == grammar.line_end(rest, from)
-          }
-        } by {
-          skips_comment(rest, from, @at)
-        }
-
         return end_of_line_break(input, @at, is_last)
       }
     }

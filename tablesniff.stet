@@ -172,7 +172,6 @@ pub proof fn columns_have_their_names(reader: Reader, file: [u8], name: [u8]) {
     prove headers.is_header(
       file, item.offset, columns, layout.positions, reader.options.names, rules,
     )
-    prove not grammar.is_utf16(file)
     segments.keeps_the_header(file, reader.delivered.items, columns, item.offset, rules)
     prove item.rejection is none
     headers.has_names(item, file, columns, layout.positions, reader.options.names, rules)

@@ -45,8 +45,6 @@ pub proof fn plain_row_is_one_line(
   require size == grammar.row_size(rest, is_first, syntax), size > 0
   claim is_one_line(rest, size)
 
-  start = grammar.first_field_start(rest, is_first)
-  prove line_breaks(rest, start) == 0
   plain_fields_have_none(fields, 0, rest, is_first, syntax)
 }
 

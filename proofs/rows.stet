@@ -67,24 +67,6 @@ pub spec fn Row.agrees_with(self, rest: [u8], syntax: Syntax) -> Bool {
     }
 }
 
-proof fn skips_text(file: [u8], from: Int, to: Int, syntax: Syntax) {
-  require 0 <= from <= to <= file.size
-  require every i in from..to { not grammar.can_end_field(file, i, syntax) }
-  claim grammar.next_delimiter(file, from, syntax) == grammar.next_delimiter(file, to, syntax)
-  decreases to - from
-
-  if from < to { skips_text(file, from + 1, to, syntax) }
-}
-
-proof fn skips_comment(file: [u8], from: Int, to: Int) {
-  require 0 <= from <= to <= file.size
-  require every i in from..to { file[i] is not '\r' | '\n' }
-  claim grammar.line_end(file, from) == grammar.line_end(file, to)
-  decreases to - from
-
-  if from < to { skips_comment(file, from + 1, to) }
-}
-
 // What grammar.is_open_after says, but of the scanned fields, from number `from` on.
 pub spec fn Row.is_open_after(
   self,

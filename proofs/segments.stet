@@ -148,9 +148,4 @@ pub proof fn sets_comments_aside(
   claim if item.rejection == :comment {
     item.end - item.start == grammar.after_line_break(rest, grammar.line_end(rest, 0))
   }
-
-  prove row_at(file, item.start, syntax).is_comment
-      == grammar.is_comment(rest, item.start == 0, syntax) by {
-    unfold grammar.shape_of(rest, item.start == 0, syntax) 1
-  }
 }
