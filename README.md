@@ -100,7 +100,7 @@ while (auto item = reader.next()) {
 Set `options.comments = true`, or put `--comments` before the file, as in `dist/import_table --comments FILE [NAME...]`. The import job says nothing of `comment` stretches, and they don't count as rejected or make it exit with 1.
 - **A comment is a line whose first byte is `#`.** The file's UTF-8 byte order mark may come first, and goes with it. A `#` further into a line, even after a space, is an ordinary byte. So is one that begins a line inside a properly quoted field, which stays whole.
 - **Beware of a table whose first column has a `#`.** A header such as `#,id,name` is a comment, and so is a row such as `#4,green`. Written as `"#4",green`, it's a record.
-- **It runs through its line break,** or to the end of the file, and its quotes and separators mean nothing. Elsewhere on this page, it counts as a row with no fields.
+- **A comment runs through its line break,** or to the end of the file, and its quotes and separators mean nothing. Elsewhere on this page, it counts as a row with no fields.
 - **Each is a stretch of its own,** with the reason `comment`, and starts no recovery. But during a recovery it goes with the stray's stretch, and doesn't end it. A preamble, a file with no header and UTF-16 are set aside comments and all.
 - **Comments aren't scored, but they use up the sample's bytes,** so raise `sample_size` if the opening ones may fill it. A file of nothing but comments has an empty file's dialect.
 - **A comment is never the header,** and a name that's only in comments is missing.
@@ -124,7 +124,7 @@ These hold for every file, cut into any chunks, under whichever dialect is chose
 - **A row with a stray quote is never a record,** and without names a file with no strays has nothing rejected but its comments. But a quote that a later one happens to close, such as an inch mark, isn't a stray, and the lines between them are one record. †
 - **A record is marked doubtful exactly when "How a file is read" says,** and a rejected stretch never is. Marked or not, a record has its row's bytes and values.
 - **Reading resumes after a stray.** Each stretch ends just where "How a file is read" says, and has the right reason. A row is never rejected if it has no stray, has `columns` fields, and has no unquoted field that ends with a quote, unless it's in a preamble or a file with no header. †
-- **A comment is never a record, and a quote in it swallows no rows.** With `comments` on, no record begins with `#`, and a comment ends at its first line break. It's a stretch of its own, unless it's in a stray's stretch, a preamble or a file with no header, and it starts no recovery. With the option off, nothing has the reason `comment`. A line inside a properly quoted field isn't a comment, even if that field is a stray that closed by chance. †
+- **A comment is never a record, and a quote in it swallows no rows.** With `comments` on, no record's `raw()` begins with `#`, and a comment ends at its first line break. It's a stretch of its own, unless it's in a stray's stretch, a preamble or a file with no header, and it starts no recovery. With the option off, nothing has the reason `comment`. A line inside a properly quoted field isn't a comment, even if that field is a stray that closed by chance. †
 - **With names, a value is never under the wrong one.** Every record has the header's width. The header is an undamaged row that's delivered as a record, and `column` gives its one field that matches the name.
 - **No record comes before the header, or from a file with none.** What's above it is one `preamble`. Below it, a stretch is one comment or row of another width, begins with a damaged row, or continues a stretch that did.
 - **A file with a UTF-16 mark never gives a record.** It has the dialect, pieces and reasons that "How a file is read" says, and no other file has the reason `utf16`.
