@@ -1,6 +1,7 @@
 # Notes
 
 ## Open questions about the spec
+- **May the scoring change, so that a quoting which reads a table without a flaw beats one that leaves it ragged or damaged?** Today it can lose, as backslashes do on points for `misread_table` in tablesniff.tests, whose quoted fields are then merged and split. It's left so, since the ticket for comments wants everything as before with the option off.
 - **Is a line that begins with `#` a comment when it's inside a properly quoted field?** It's taken as part of the field, since rule 2 outranks the ticket. So if a stray is closed by chance, even by a quote on such a line, as in `1,"bolt⏎# 5"⏎`, those lines are in its record. That can't be told from an honest field, such as an address whose second line is `#4`.
 - **Should the first record below opening comments be judged for the doubtful mark as a file's first item is?** It isn't, since the comment is the first item, and the ticket leaves rule 6 alone. So a stray in that record which skews `columns` can go unmarked, as it can below a blank line.
 

@@ -137,7 +137,7 @@ These hold for every file, cut into any chunks, under whichever dialect is chose
 ## What's only tested
 - **Which dialect is chosen.** The proof shows that it depends on the file and the options alone, but takes the scoring from the code. The scoring rules in [NOTES.md](NOTES.md), such as that comments aren't scored, are tested on examples, and on generated files against a plain version in guesser.tests.
 - **That a header is found if there is one, and is the first such row,** and which names are missing. They're tested on examples, and against guesser.tests. So is the refusal of names, on examples alone.
-- **That it's the right dialect.** It's a guess, tested on examples, on files from Python's csv module, and on generated tables with awkward values, loose apostrophes or a very long early row. A file with no header, a title or just one column is the likeliest to fool it. A wrong guess can split fields with nothing rejected.
+- **That it's the right dialect.** It's a guess, tested on examples, on files from Python's csv module, and on generated tables with awkward values, loose apostrophes or a very long early row. A file with no header, a title or just one column is the likeliest to fool it. About 1 in 160,000 of the awkward tables gets the wrong quoting, and comes out ragged or damaged. A wrong guess can split fields with nothing rejected.
 - **That the mark catches swallowed rows.** It's tested on generated tables whose rows all have the same width.
 - **The table of each dialect's bytes,** in syntax.stet, which the claims share with the code. The plain versions have their own.
 - **That the dialect and stretches usually come sooner** than the proved limits, and at the same byte for any chunks.
