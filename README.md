@@ -118,21 +118,30 @@ Set `options.comments = true`, or put `--comments` before the file, as in `dist/
 - **UTF-16 is set aside whole,** with the reason `utf16`, if the file's first two bytes are FF FE or FE FF. Convert it to UTF-8 first. It has no records, and its dialect is an empty file's. A long one comes in pieces of `max_field_size` bytes, or 2 if that's more, and the later ones are `continued`. UTF-16 without that mark isn't detected, and comes out as records full of zero bytes.
 
 ## What's proved
-These hold for every file, cut into any chunks, under whichever dialect is chosen, with or without names or comments. The one exception is a file with a UTF-16 mark, which isn't read as rows, so the four marked † don't apply to it. [grammar.stet](grammar.stet) says what a row and a properly quoted field are, [segments.stet](segments.stet) says which items a whole file has, [marks.stet](marks.stet) says which records are doubtful, and the claims are on the calls in [tablesniff.stet](tablesniff.stet).
+These hold for every file, cut into any chunks, with or without names or comments. The four marked † don't apply to a file with a UTF-16 mark, which isn't read as rows. The rules share two gaps:
+- **The choice of dialect and header isn't proved right.** "Row", "properly quoted" and "stray" all mean under the dialect that was chosen. A wrong guess can split a quoted field, or deliver a broken row as a record, with nothing rejected. A stray in the sample can itself cause a wrong guess. [REVIEWS.md](REVIEWS.md) has examples.
+- **A quote that a later one happens to close isn't a stray.** An inch mark can do that, even on a `#` line. All the lines between them are then one record, which may not be marked doubtful.
+
+The rules are:
 - **No byte is lost or repeated.** Each item has the bytes that follow the last one's, and after `finish` items keep coming until none are left.
 - **A properly quoted field within the limit is never split,** reading from left to right. A record is exactly one row, with that row's values. A rejected stretch is a whole number of rows. †
-- **A row with a stray quote is never a record,** and without names a file with no strays has nothing rejected but its comments. But a quote that a later one happens to close, such as an inch mark, isn't a stray, and the lines between them are one record. †
+- **A row with a stray quote is never a record.** But a broken field's later lines can be, from the first that looks like a row. That includes a field that's over the limit, or cut off by the end of the file. Without names, a file with no strays has nothing rejected but its comments. †
 - **A record is marked doubtful exactly when "How a file is read" says,** and a rejected stretch never is. Marked or not, a record has its row's bytes and values.
 - **Reading resumes after a stray.** Each stretch ends just where "How a file is read" says, and has the right reason. A row is never rejected if it has no stray, has `columns` fields, and has no unquoted field that ends with a quote, unless it's in a preamble or a file with no header. †
-- **A comment is never a record, and a quote in it swallows no rows.** With `comments` on, no record's `raw()` begins with `#`, and a comment ends at its first line break. It's a stretch of its own, unless it's in a stray's stretch, a preamble or a file with no header, and it starts no recovery. With the option off, nothing has the reason `comment`. A line inside a properly quoted field isn't a comment, even if that field is a stray that closed by chance. †
-- **With names, a value is never under the wrong one.** Every record has the header's width. The header is an undamaged row that's delivered as a record, and `column` gives its one field that matches the name.
+- **A comment is never a record, and a quote in it swallows no rows.** With `comments` on, no record's `raw()` begins with `#`, and a comment ends at its first line break. It's a stretch of its own, unless it's in a stray's stretch, a preamble or a file with no header, and it starts no recovery. With the option off, nothing has the reason `comment`. A line inside a properly quoted field isn't a comment. †
+- **With names, each value comes from under its name in the chosen header.** That header is an undamaged row with just one match for each name, and every record has its width. It may not be the table's real header: a title or a footer that has the names can be taken for it.
 - **No record comes before the header, or from a file with none.** What's above it is one `preamble`. Below it, a stretch is one comment or row of another width, begins with a damaged row, or continues a stretch that did.
 - **A file with a UTF-16 mark never gives a record.** It has the dialect, pieces and reasons that "How a file is read" says, and no other file has the reason `utf16`.
-- **Chunk sizes change nothing that's delivered.** Two readers with the same options and file get the same dialect, header and missing names, which never change once they're chosen. Their nth items have the same offset, line, bytes, reason, mark and values.
+- **Chunk sizes change nothing that's delivered.** Two readers with the same options and file get the same dialect, header and missing names, which never change once they're chosen. Their nth items have the same offset, line, bytes, reason, mark and values. But a chunk is copied whole, so a large one can exceed `memory_limit`.
 - **Line numbers are right.** They count each LF, CR LF or CR, including those inside quotes.
-- **Items don't wait for `finish`.** The dialect is chosen by the time that over 2 × `sample_size` + `max_field_size` bytes are in. From then on, if the next item is a record, it's ready once its line break is in, or the byte after a lone CR, and so is a `preamble`, `wrong_width`, `blank` or `comment` stretch. If it's another stretch, it's ready no later than `max_field_size` + 2 bytes past the row that follows it, and a piece of a UTF-16 file is ready with the byte after it.
+- **Items don't wait for `finish`.** The dialect is chosen by the time that over 2 × `sample_size` + `max_field_size` bytes are in. From then on, the next item is ready:
+  - with its line break, or the byte after a lone CR, if it's a record or a `preamble`, `wrong_width`, `blank` or `comment` stretch
+  - with the byte after it, if it's a piece of a UTF-16 file
+  - at most `max_field_size` + 2 bytes past the row that follows it, if it's any other stretch.
 - **The bytes that a reader stores don't grow with the file's length.** Once the dialect is chosen and `next` has returned nothing, at most 2 × (the longest row + `max_field_size`) + 1 bytes are waiting, and of a UTF-16 file at most one piece. After the following `push`, it stores at most twice what was waiting, and that chunk.
 - **No call panics or loops forever,** given valid options, enough memory and a file of under 2^56 bytes. Options are checked when a reader is made.
+
+The claims are on the calls in [tablesniff.stet](tablesniff.stet). [grammar.stet](grammar.stet) says what a row and a properly quoted field are, [segments.stet](segments.stet) says which items a whole file has, and [marks.stet](marks.stet) says which records are doubtful.
 
 ## What's only tested
 - **Which dialect is chosen.** The proof shows that it depends on the file and the options alone, but takes the scoring from the code. The scoring rules in [NOTES.md](NOTES.md), such as that comments aren't scored, are tested on examples, and on generated files against a plain version in guesser.tests.
