@@ -42,3 +42,40 @@ These follow README.md or NOTES.md, but could hurt. **Each of these exits with 0
 - **A broken field's later lines become records.** The cut file `id,note⏎1,"Dear Bo⏎thanks, Ann⏎PS, hi` gives its last two lines as records. An honest field of 1.1 MB, `hello, you⏎` repeated, gives 99,999 of them.
 - **A stray can cost good rows.** One in the first row of a second, wider table sets all of that table aside. With comments, `id,addr,size⏎1,"The "Oaks⏎#4",2⏎2,x,5"⏎3,y,6"⏎` sets row 2 aside.
 - **`misread_table`,** of the first open question in NOTES.md, is misread as that says.
+
+## 2027-01-07, at 9419211
+⏎ is LF and ⇥ is a tab. A case with an exit code went through the import job. The findings above weren't tried again, and the code hasn't changed since.
+
+**Tried:**
+- 450,000 tables from known rows, with values such as JSON, HTML, paths and lists. They had each separator and each kind of quote and escape, and some had no header, short rows, row names, footers, strays or a cut end. About 3% weren't read as they were written, though many of those can fairly be read two ways. I read an example of most kinds, and what's new in them is below.
+- 100,000 random files. With comments off, each was read just as 3fc9be6 reads it, from before that option. A byte order mark, another line break, a final line break, an opening comment or another order of names changed no dialect or value.
+- C++ hosts: a shared library, two source files, a global reader, a fiber, the smallest thread stack, floating-point traps, one reader passed among 2,000 threads, 100,000 live readers, and a million that were made and dropped. Also a field of 4.4 GB, and over 2^32 lines. Nothing crashed, leaked or was wrong.
+- By hand: names that recur under another separator, a folder, a full disk, and the job fed its own output.
+
+### Bugs, worst first
+Both follow the scoring rules in NOTES.md, and bug 1 also follows the ticket for names. So mending them bears on the first open question there.
+
+**1. With names, a later row beats the real header on line 1, if it has the names under another separator.** The job gives wrong values, or drops the table, and exits with 0. Unlike "Any row with the names is the header" above, the real header comes first and has every name.
+- Input: the name `email`, and `id,email,contact⏎1,a@x.org,post;email⏎2,post;sms⏎`, and then `3,c@x.org,post;phone⏎` once, or 100,000 times.
+- Right: commas, with the emails `a@x.org` and `c@x.org`, the short line 3 set aside, and exit 1. Rule 8 says that a value is never under the wrong name, and rule 9 that the table begins at its header and keeps its rows. The file is read as commas without names, or with line 3 mended to `2,,post;sms`.
+- Seen: `semicolons`, `rejected: 0`, and exit 0. The real header is reported as a preamble, and the emails are `sms`, `phone`, `phone` and so on to the end of the file.
+- A footer is enough. With `name` and `price`, take `id;name;price⏎`, then `1;bolt;5⏎` twice or 7,000 times, and then `Sorted by id, name, price⏎`. Every row is preamble, and the job writes only `name,price⏎` and exits with 0. With 8,000 rows the footer is past the sample, so every row arrives and the footer is set aside, which is right.
+- So is a joined export. With `id` and `name`, take `id,name⏎`, then `1,a⏎` 5,000 times, and then `id;name⏎4;d⏎`. Only `4,d` is imported, with exit 0.
+
+**2. A flawless table with no header is split inside its quoted fields, if it escapes with backslashes.** It also takes an unquoted value with several commas, and the same number of commas in each row, so few files will meet it.
+- Input: `Leeds⇥3,995,746⇥"a 5\" pipe, long"⏎`, 1,000 times.
+- Right: tabs and backslashes, with the values `Leeds`, `3,995,746` and `a 5" pipe, long`. That quoting is supported, no row is ragged or damaged under it, and SPEC.md says that a properly quoted field is never split. With `""` in place of `\"`, that's what comes out.
+- Seen: `commas, double quotes, columns: 4`, nothing rejected, and exit 0. The values are `Leeds⇥3`, `995`, `746⇥"a 5\" pipe` and ` long"`.
+
+### For the owner to decide
+These follow README.md or NOTES.md, but could hurt. **Each of these exits with 0:**
+- **A stray in the header drops the first page.** With `id` and `name`, `id,"name⏎1,a⏎2,b⏎id,name⏎3,c⏎` imports only `3,c`. As in bug 1, a preamble full of good rows doesn't change the exit code.
+- **A column in apostrophes turns double quotes off, with no stray.** Take `acct,name⏎`, then `'001',Ann⏎` 7,000 times, and then `'002',"Lee, Bo"⏎`. That's ordinary CSV, but its last field is split and each account loses its apostrophes.
+- **One `\"` changes other rows' values.** In `"id","item"⏎"1","a\"b"⏎"2","\\srv\x"⏎`, the path becomes `\srv\x`. The other way round, a file that escapes with backslashes keeps both of each `\\` if its sample has no `\"`.
+- **A lost opening quote isn't damage.** Without names, `id,name,qty⏎1,Smith, J",5⏎` gives a record of four fields, though rule 4 says that a row with a broken quote is never a record.
+- **With no header, a list can outvote the separator.** `red;255,0,0⏎blue;0,0,255⏎` is commas, with three columns.
+
+**These use up memory or disk:**
+- **A large field costs far more in the sample than after it.** With the name `id`, take `id;v⏎`, a row whose quoted field is `0,` 500,000 times, and 20,000 short rows. The field is within the limit, but under a `memory_limit` of 16 MiB the reader throws `std::bad_alloc`. It needs 27 MiB, or 14 without names. With that row last, 2 MiB is enough.
+- **One apostrophe can make a reader hold the whole file,** if `max_field_size` is raised. With it at 1 GiB, `id,era⏎1,'90s⏎` and 20 MB of plain rows throw under a limit of 16 MiB. Without the apostrophe, 1 MiB is enough.
+- **`import_table FILE >> FILE` keeps reading its own output.** A file of 30,000 rows grew until my cap of 51 MB stopped it.
