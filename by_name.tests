@@ -3,11 +3,17 @@
 import random
 import ./helpers { bytes_of, describe }
 import ./outcomes { Outcome, expect_plain_outcome, read_both_ways, read_in_chunks }
+import ./splitter { Reason }
 import ./tablesniff { Dialect, Options, Reader }
 import ./writer
 
 fn read_by(names: [Str], file: [u8], sample_size: Int = 64 << 10) -> Outcome {
   read_both_ways(file, Options { sample_size, names: bytes_of(names) })
+}
+
+// The line and the reason of each stretch.
+fn rejections(found: Outcome) -> List<(Int, Reason)> {
+  found.items.filter_map(item => (item.line, try item.rejection))
 }
 
 const price_list = "ID;Price ;Item\n1;1,50;Bolt\n2;0,20;\"Nut; zinc\"\n"
@@ -117,6 +123,39 @@ test "a column is known with the dialect, by any text that matches one of the na
   expect reader.column("b") is none and not reader.has_header() and reader.missing().is_empty()
   reader.finish()
   expect reader.column(" B") == 2 and reader.column("a") == 0 and reader.column("c") is none
+}
+
+test "a list that has a name in it doesn't beat the header above it" {
+  count = each(1, 7000)
+  file = "id,email,contact\n1,a@x.org,post;email\n2,post;sms\n"
+  found = read_by(["email"], file + "3,c@x.org,post;phone\n".repeat(count))
+  expect found.dialect == Dialect { separator: :comma, quoting: :double, columns: 3 }
+  expect found.items[0].is_header and rejections(found) == [(3, :wrong_width)]
+  expect found.rows == [["email"], ["a@x.org"]] + List<List<Text>>.filled(count, ["c@x.org"])
+}
+
+test "a footer that has the names doesn't make the table a preamble" {
+  count = each(1, 2, 7000)
+  file = "id;name;price\n" + "1;bolt;5\n".repeat(count) + "Sorted by id, name, price\n"
+  found = read_by(["name", "price"], file)
+  expect found.dialect.separator == :semicolon and rejections(found) == [(count + 2, :wrong_width)]
+  expect found.rows == [["name", "price"]] + List<List<Text>>.filled(count, ["bolt", "5"])
+}
+
+test "an export with another separator that's joined on doesn't make the table a preamble" {
+  found = read_by(["id", "name"], "id,name\n" + "1,a\n".repeat(5000) + "id;name\n4;d\n")
+  expect found.dialect.separator == :comma and found.rows.size == 5001
+  expect rejections(found) == [(5002, :wrong_width), (5003, :wrong_width)]
+}
+
+test "a title that has the names wins if another line has its width" {
+  title = "Sorted by id, name, price\n"
+  found = read_by(["name", "price"], title + "id;name;price\n1;bolt;5\n")
+  expect describe(found.items) == ["preamble: {title}", "id|name|price", "1|bolt|5"]
+
+  dated = read_by(["date"], "Date, May\nBranch, Leeds\ndate;sum\n1;2\n")
+  expect dated.dialect.separator == :comma
+  expect rejections(dated) == [(3, :wrong_width), (4, :wrong_width)]
 }
 
 // Makes up a row that has the names `id` and `no`, or very nearly does.

@@ -175,6 +175,14 @@ def test_strays_and_doubtful_records_are_reported_with_names_too():
     assert (code, out) == (1, "size\n3\n") and log.endswith("rejected: 0, doubtful: 1\n")
 
 
+def test_a_list_that_has_the_name_isnt_the_header():
+    for count in [1, 7000]:
+        text = "id,email,contact\n1,a@x.org,post;email\n2,post;sms\n" + "3,c@x.org,post;phone\n" * count
+        code, out, log = run_on(text, "email")
+        assert (code, out) == (1, "email\na@x.org\n" + "c@x.org\n" * count), log
+        assert log.endswith(f"records: {count + 2}, rejected: 1\n")
+
+
 def test_a_file_with_no_header_gives_nothing():
     assert run_on("id;item\n1;x\n", "id", "price") == (
         1,
@@ -265,6 +273,7 @@ test_only_the_named_columns_are_written()
 test_the_names_are_written_as_they_were_given()
 test_rows_of_another_width_are_reported_and_blank_ones_arent()
 test_strays_and_doubtful_records_are_reported_with_names_too()
+test_a_list_that_has_the_name_isnt_the_header()
 test_a_file_with_no_header_gives_nothing()
 test_unusable_names_are_refused()
 test_named_columns_come_back_from_under_a_title(random.Random(3))
