@@ -211,3 +211,27 @@ test "a table's values come back under their names, whatever title it has" (seed
     expect found.rows == ([header] + rows).map(row => order.map(at => row[at]))
   }
 }
+
+test "a header that has a row stays the header, whatever comes below" (seed: u64) {
+  var rng = random.new(seed)
+  for _ in 0..20 {
+    (separator, width) = (writer.any_separator(edit rng), 2 + rng.below(3))
+    title = ["", "Sales, May\n", "\n", "a;b\tc,d\n"][rng.below(4)]
+    header = ["id", "no", "x", "y"][..width].join(separator) + "\n"
+    gap = ["", "\n", "short\n", "#\n"][rng.below(4)].repeat(rng.below(3))
+
+    // Under another separator, this row may be a header itself.
+    last = ["1", ["a", "id", "no"].join(writer.other_separator(separator, edit rng))][rng.below(2)]
+    row = "1{separator}".repeat(width - 1) + last + "\n"
+
+    var file = concat([title, header, gap, row])
+    for _ in 0..rng.below(3) {
+      file.extend(concat([any_rows(edit rng), "\n", near_header(edit rng)]))
+    }
+
+    file.extend(any_rows(edit rng))
+    names = bytes_of(["id", "no"][..1 + rng.below(2)])
+    found = read_in_chunks(file, Options { names, comments: rng.below(2) == 0 }, [])
+    expect found.items.first_where(item => item.is_header)?.offset == title.size
+  }
+}

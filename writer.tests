@@ -27,6 +27,10 @@ fn write_value(value: Str, style: Style) -> Text {
 
 pub fn any_separator(edit rng: random.Rng) -> Text { [",", ";", "\t"][rng.below(3)] }
 
+pub fn other_separator(separator: Str, edit rng: random.Rng) -> Text {
+  [",", ";", "\t"].filter(other => other != separator)[rng.below(2)]
+}
+
 pub fn header(width: Int) -> List<Text> { List.filled_by(width, at => "column {at}") }
 
 // Makes up a table that has an apostrophe every ten rows or more, and a few short rows.
