@@ -14,7 +14,7 @@
 6. **I'm told when a record looks like swallowed rows.** It's marked doubtful exactly when it has two or more lines that aren't empty, and over half of those look like rows, as README.md defines it. The mark changes none of its bytes or values, and a rejected stretch never has it.
 7. **UTF-16 is never passed off as records.** A file that begins with its mark gives none, and every byte of it comes back, in bounded memory. Such a file has no fields or good rows for rules 2 and 4 to keep.
 8. **A value is never under the wrong name.** With names, every record has the header's width, and its value for a name is its field under that name in the header.
-9. **The table begins at its header, and keeps its rows.** No record comes before the header. Below it, a row of its width is set aside only for a stray quote, its own or an earlier row's. A comment has no width, whatever separators it holds.
+9. **The table begins at its header, and keeps its rows.** No record comes before the header. Below it, a row of its width is set aside only for a stray quote, its own or an earlier row's. A comment has no width, whatever separators it holds. A header that already has a row is never made a preamble by a later one under another separator.
 10. **A comment is never a record, and swallows no rows.** With `comments` on, a line that begins with `#`, outside a properly quoted field, ends at its own line break whatever quotes it has. It's a `comment` stretch of its own, unless it's in a stray's stretch, a preamble, a file with no header or UTF-16.
 
 ## Other rules that a user would notice
@@ -34,6 +34,8 @@
 - Quoting is turned off only if no field in the sample is properly quoted, and at least three rows, and over a quarter of them, have a field such as `"Hi" she said`.
 - A row of the sample is *cut short* if the file has at least 2 × `sample_size` + `max_field_size` + 1 bytes, and those don't reach its line break or don't settle one of its quotes. It's left out of the scores, unless no row before it was scored, and then it's scored as if the file ended there.
 - With names, a dialect's points are those that its header's width earns, and that width is its `columns` in every rule above. Where a rule compares two kinds of quoting and only one of them can be chosen, that one wins.
+- Where a rule compares separators, each has the quoting that was chosen for it.
+- A damaged row of a header's width counts as that header's row, against a later header. A row that's cut short doesn't, since its width isn't known.
 - With names, a file may wait longer for its dialect than it would without them, though never past the same limit. That happens if a quote is still open under a kind of quoting that's only searched for a header.
 - Only the space character is ignored around a name, and not a tab. A name is blank if it has nothing else.
 - A name isn't missing if a damaged row has it, or a row that's cut short has it in a field that ends before the cut. A UTF-16 file has no rows, so all of its names are missing.

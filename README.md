@@ -91,6 +91,7 @@ while (auto item = reader.next()) {
 - **A value matches a name** if they're equal, ignoring ASCII case and spaces at either end. A blank name, or two that match each other, makes the `Reader` throw `std::invalid_argument`.
 - **The header** is the first row that begins in the sample, has no stray quote, isn't cut short as a very long early row is, and has exactly one match for each name. It may have other columns too. **A header beyond the sample isn't found,** so raise `sample_size` if a title may be that long.
 - **Only a dialect that finds a header can be chosen.** Where doubled double quotes find none, another quoting of that separator needs a quoted field in its header. The rows are scored from the header on, and `columns` is its width.
+- **A header that already has a row isn't beaten by a later one** under another separator. That's a row of its width, not blank, which begins below it and no later than the other header. **So a title that has your names, and another line of its width, can win.** With the name `date`, the lines `Date, May` and `Branch, Leeds` make a semicolon table below them `wrong_width`.
 - **All that's above the header** is one `preamble` stretch, even if it has strays. The header is a record that says `is_header()`, and a repeat of it is an ordinary one.
 - **Below the header,** strays and doubtful records are as the next section says, but only the header's width is plausible. Any other row of another width is a stretch of its own, `wrong_width` or `blank`, and starts no recovery. In a table of one column, a blank line is a record.
 - **A record still has all of its fields** by position. `value(name)` searches the names each time, so with many of them, keep the positions that `column(name)` gives.

@@ -142,14 +142,23 @@ fn Contest.score(self, separator: Separator, quoting: Quoting) -> Score? fails U
 fn best_of_all(contest: Contest) -> Score? fails Unsettled {
   claim if succeeds { contest.may_give(result) } else { contest.sample.ending is :open }
 
-  var best = best_quoting(contest, :comma)
-  for separator in [Separator.semicolon, Separator.tab] {
-    rival = best_quoting(contest, separator) else continue
-    if best is some(leader) and rank(rival) <= rank(leader) { continue }
-    best = rival
+  var finalists = List<Score>()
+  for separator in Separator.all {
+    if best_quoting(contest, separator) is some(best) { finalists.push(best) }
   }
 
-  best
+  winner_of(finalists)
+}
+
+// Chooses among the separators, each with its own quoting. A full tie goes to the earlier one.
+fn winner_of(finalists: [Score]) -> Score? {
+  in_time = finalists.filter(score => not finalists.any(other => drops_rows_of(score, other)))
+  in_time.max_by(rank)
+}
+
+// A late header has few rows to get wrong, so points can't keep it from making a table a preamble.
+fn drops_rows_of(score: Score, other: Score) -> Bool {
+  score.header_at is some(header_at) and other.table_row_at is some(row_at) and row_at <= header_at
 }
 
 // A table beats a single column, and then the points decide. The rest breaks ties, which are mostly

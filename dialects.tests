@@ -179,6 +179,20 @@ test "only the header's width earns points, and nothing above the header is scor
   expect guess(["'x,y',1", "'x,y',2", "a,b", "1,2"], ["a"]) == "comma double 2 at 16"
 }
 
+test "a header is passed over if an earlier one has a row by then" {
+  below = ["a;b", "1;2", "3;4"]
+  expect guess(["a,b", each("1,2", `1,"2`)] + below, ["a"]) == "comma double 2 at 0"
+  expect guess(["a,b", "1,2;a"] + below[1..], ["a"]) == "comma double 2 at 0"
+  expect guess(["a,b", "1,2,3"] + below, ["a"]) == "semicolon double 2 at 10"
+  expect guess(["a,b", "a;b", "1,5;2", "3;4"], ["a"]) == "semicolon double 2 at 4"
+}
+
+test "a blank line isn't a header's row, even in a table of one column" {
+  below = ["\"a,b\",x;y\tz", "1,2"]
+  expect guess(["a,b", ""] + below, ["a,b"]) == "comma double 2 at 5"
+  expect guess(["a,b", " "] + below, ["a,b"]) == "semicolon double 1 at 0"
+}
+
 test "where double quotes find no header, another quoting needs a quoted field in its own" {
   expect guess([`id,"item,price`, "1,x,2"], ["id", "price"]) == "comma double 3 with no header"
   expect guess([`'id',"item,price`, "1,x,2"], ["id", "price"]) == "comma single 3 at 0"

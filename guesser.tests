@@ -208,6 +208,13 @@ fn Opening.read_with(self, separator: Separator) -> Reading {
   if are_text and not unquoted.is_out() { unquoted } else { double }
 }
 
+// Says whether `earlier` has a header, and a row of its width that begins by the header of `later`.
+fn has_row_by(earlier: Reading, later: Reading) -> Bool {
+  :at(first) = earlier.heading else return false
+  :at(second) = later.heading else return false
+  earlier.rows.any(row => first < row.start <= second and row.cells.size == earlier.columns())
+}
+
 fn beats(a: Reading, b: Reading) -> Bool {
   leads = [
     Int(b.is_out()) - Int(a.is_out()),
@@ -241,9 +248,10 @@ pub fn guess_plainly(
     has_comments,
   }
 
-  var best = opening.read_with(:comma)
-  for separator in [Separator.semicolon, Separator.tab] {
-    rival = opening.read_with(separator)
+  readings = [Separator.comma, :semicolon, :tab].map(separator => opening.read_with(separator))
+  left = readings.filter(reading => not readings.any(other => has_row_by(other, reading)))
+  var best = left[0]
+  for rival in left[1..] {
     if beats(rival, best) { best = rival }
   }
 

@@ -23,7 +23,7 @@ pub data Cell {
   is_still_open: Bool = false,
 }
 
-pub data Line { cells: List<Cell>, end: Int, is_comment: Bool = false }
+pub data Line { cells: List<Cell>, start: Int, end: Int, is_comment: Bool = false }
 
 fn ends_field(file: [u8], at: Int, rules: Rules) -> Bool {
   at == file.size or [rules.separator, '\r', '\n'].has(file[at])
@@ -63,7 +63,7 @@ pub fn line_at(file: [u8], start: Int, rules: Rules) -> Line {
   if rules.has_comments and file[at..].starts_with("#") {
     while at < file.size and file[at] is not '\r' | '\n' { at += 1 }
     end = if file[at..].starts_with("\r\n") { at + 2 } else { min(at + 1, file.size) }
-    return Line { cells, end, is_comment: true }
+    return Line { cells, start, end, is_comment: true }
   }
 
   loop {
@@ -71,15 +71,16 @@ pub fn line_at(file: [u8], start: Int, rules: Rules) -> Line {
     at = min(cell.end + 1, file.size)
     cells.push(cell)
     if file.get(cell.end) != rules.separator {
-      return Line { cells, end: if file[cell.end..].starts_with("\r\n") { at + 1 } else { at } }
+      end = if file[cell.end..].starts_with("\r\n") { at + 1 } else { at }
+      return Line { cells, start, end }
     }
   }
 }
 
 // Says whether most of a record's lines look like rows.
-fn is_doubtful(file: [u8], start: Int, record: Line, rules: Rules) -> Bool {
+fn is_doubtful(file: [u8], record: Line, rules: Rules) -> Bool {
   // Separators are blotted out of each quoted field that's wholly on one line.
-  var text = List<u8>(), at = start
+  var text = List<u8>(), at = record.start
   for cell in record.cells {
     written = file[at..cell.end]
     is_whole = cell.is_quoted and not written.has('\r') and not written.has('\n')
@@ -93,7 +94,7 @@ fn is_doubtful(file: [u8], start: Int, record: Line, rules: Rules) -> Bool {
     .filter(line => not line.is_empty())
     .map(line => line.split(rules.separator).count())
   rows = widths.count(width => {
-    width >= 2 and if start == 0 { width >= rules.columns } else { width == rules.columns }
+    width >= 2 and if record.start == 0 { width >= rules.columns } else { width == rules.columns }
   })
 
   widths.size >= 2 and rows > widths.size - rows
@@ -155,7 +156,8 @@ pub fn read_plainly(file: [u8], rules: Rules) -> List<Kept> {
   }
 
   while start < file.size {
-    Line { cells, end, is_comment } = line_at(file, start, rules)
+    row = line_at(file, start, rules)
+    Line { cells, end, is_comment, .. } = row
     line = line_number(file, start)
     item = Kept { offset: start, line, raw: copy file[start..end], rejection: none, values: [] }
     has_tail = cells.any(cell => {
@@ -186,14 +188,14 @@ pub fn read_plainly(file: [u8], rules: Rules) -> List<Kept> {
     } else if is_comment {
       items.push(Kept { ..item, rejection: :comment })
     } else if rules.heading is :at(_) and not fits {
-      reason: Reason = if is_blank(Line { cells, end }) { :blank } else { :wrong_width }
+      reason: Reason = if is_blank(row) { :blank } else { :wrong_width }
       items.push(Kept { ..item, rejection: reason })
     } else {
       values = cells.map(cell => cell.value)
       items.push(Kept {
         ..item,
         values,
-        is_doubtful: is_doubtful(file, start, Line { cells, end }, rules),
+        is_doubtful: is_doubtful(file, row, rules),
         is_header: rules.heading is :at(_) and items.all(earlier => earlier.rejection is not none),
       })
 

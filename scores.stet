@@ -33,6 +33,9 @@ pub data Score {
   loose_quote_rows: Size = 0,
   // The rows with a field such as `"Hi" she said`.
   quotation_rows: Size = 0,
+  // With names, where the header begins, and where the first row of its width below it does.
+  header_at: Size? = none,
+  table_row_at: Size? = none,
 }
 
 pub fn Score.consistency(self) -> F64 { F64(@fitting_rows) / F64(@rows) }
@@ -53,8 +56,8 @@ pub fn score(sample: Sample, syntax: Syntax, header_at: Size? = none) -> Score? 
   claim if result is some(scored) { scored.syntax == syntax }
   claim terminates
 
-  var found = Score { syntax }, by_width = Map<Size, Tally>(), row = Row()
-  var at: Size = header_at else 0
+  var found = Score { syntax, header_at }, by_width = Map<Size, Tally>(), row = Row()
+  var at: Size = header_at else 0, header_width: Size? = none
   if at > 0 { row.restart() }
   while at < min(sample.size, sample.bytes.size) {
     invariant row.fits(0)
@@ -70,8 +73,14 @@ pub fn score(sample: Sample, syntax: Syntax, header_at: Size? = none) -> Score? 
       size = row.scan(input, true, syntax)
     }
 
+    start = at
     at += try size
     if not is_blank(row) and not row.is_comment() {
+      if header_width == row.fields.size and found.table_row_at is none {
+        found.table_row_at = start
+      }
+
+      if header_at == start { header_width = row.fields.size }
       found.rows += 1
       found.damaged_rows += Int(row.fault is not none)
       is_quoted = row.fields.any(field => field.is_quoted)
