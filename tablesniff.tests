@@ -2,6 +2,7 @@ import random
 import ./guesser
 import ./helpers { Kept, chunks_of, describe, keep }
 import ./model
+import ./outcomes { read_both_ways }
 import ./splitter { Reason }
 import ./writer { Style, Table }
 
@@ -184,6 +185,23 @@ test "loose apostrophes cost an ordinary table none of its rows" (seed: u64) {
     expect dialect.quoting == :double
     expect values_of(items) == rows
   }
+}
+
+const heroes = "id,title,qty\n1,'Heroes',2\n2,\"Low,3\n"
+
+test "a value in apostrophes doesn't let a stray quote through" {
+  found = read_both_ways(heroes + "3,Lodger,4\n4,Tonight,5\n", Options {})
+  expect found.dialect == Dialect { separator: :comma, quoting: :double, columns: 3 }
+  expect describe(found.items)
+    == ["id|title|qty", "1|'Heroes'|2", "never_closed: 2,\"Low,3\n", "3|Lodger|4", "4|Tonight|5"]
+}
+
+test "a value in apostrophes doesn't get a quoted field split, long after a stray" {
+  file = heroes + "3,Lodger,4\n".repeat(7000) + "4,\"Hours, live\",5\n"
+  expect describe(read_both_ways(file, Options {}).items)
+    == ["id|title|qty", "1|'Heroes'|2", "text_after_quote: 2,\"Low,3\n"]
+      + List<Text>.filled(7000, "3|Lodger|4")
+      + ["4|Hours, live|5"]
 }
 
 // This table was written with backslashes, and they read it without a flaw. But they lose on

@@ -139,6 +139,11 @@ def test_only_the_rows_with_stray_quotes_are_lost(rng):
         assert log.count("set aside") == len(damaged)
 
 
+def test_a_value_in_apostrophes_doesnt_hide_a_stray():
+    above, below = "id,title,qty\n1,'Heroes',2\n", "3,Lodger,4\n4,Tonight,5\n"
+    assert run_on(above + '2,"Low,3\n' + below)[:2] == (1, above + below)
+
+
 def test_only_the_named_columns_are_written():
     table = 'ID;Price ;Item\n1;1,50;Bolt\n2;0,20;"Nut; zinc"\n'
     for title, report in [
@@ -269,6 +274,7 @@ test_a_long_early_row_stays_whole()
 test_utf16_is_set_aside_with_advice()
 test_tables_come_back_as_they_were_written(random.Random(1))
 test_only_the_rows_with_stray_quotes_are_lost(random.Random(2))
+test_a_value_in_apostrophes_doesnt_hide_a_stray()
 test_only_the_named_columns_are_written()
 test_the_names_are_written_as_they_were_given()
 test_rows_of_another_width_are_reported_and_blank_ones_arent()
