@@ -204,6 +204,37 @@ test "a value in apostrophes doesn't get a quoted field split, long after a stra
       + ["4|Hours, live|5"]
 }
 
+test "a table with some values in apostrophes loses its strays' rows, and no more" (seed: u64) {
+  var rng = random.new(seed)
+  for _ in 0..20 {
+    style = Style { separator: writer.any_separator(edit rng), quote: `"`, escape: `"` }
+    width = 2 + rng.below(3)
+    wrapped: List<Text> = ["'Heroes'", "'N/A'", "''", "'it''s'", "'a b'"]
+    others: List<Text> = ["x", "x", "x", "a{style.separator} b", "a\nb", `"Low`]
+
+    var rows: List<List<Text>> = [writer.header(width)]
+    var file = writer.write(rows, style)
+    var broken = List<Text>()
+    for at in 0..2 + rng.below(12) {
+      values = if at % 2 == 1 and rng.below(3) > 0 { wrapped } else { others }
+      var row = List<Text>.filled(width, "x")
+      row[rng.below(width)] = values[rng.below(values.size)]
+      if row.has(`"Low`) {
+        broken.push(row.join(style.separator) + "\n")
+        file.add(broken[broken.size - 1])
+      } else {
+        rows.push(row)
+        file.add(writer.write([row], style))
+      }
+    }
+
+    (_, items) = read_all(file, Options {})
+    expect values_of(items.filter(item => item.rejection is none)) == rows
+    expect items.filter(item => item.rejection is not none).map(item => item.raw.utf8_lossy())
+      == broken
+  }
+}
+
 // This table was written with backslashes, and they read it without a flaw. But they lose on
 // points, since doubled quotes merge its untidy rows. See the open question in NOTES.md.
 const misread_table =
