@@ -29,7 +29,7 @@
 - Several columns beat one. A separator gives one column only if the first row and most of the rows lack it. Otherwise `columns` is the width above one that earns the most, and of two that tie, the one that comes first in the file. So `price⏎1,50⏎2,75` is read as a title and two columns.
 - Ties go to doubled double quotes, then more rows with quoted fields, then tabs if they give several columns, then more columns, and then commas before semicolons. An empty file is commas and double quotes, with one column and no items. A file whose sample has nothing but comments has that dialect too, whatever rows come later.
 - Backslashes are escapes if that leaves fewer damaged rows in the sample and scores no worse. They also are if some row is damaged or ragged without them, and they earn more points, damage no more rows and don't swallow rows. They then escape a quote or a backslash inside a quoted field, and are kept everywhere else.
-- Single quotes are chosen only if they wrap fields in more undamaged rows than double quotes do and than they damage, score no worse, and make the rows more consistent, leave fewer damaged or are in at least half of them. Double quotes that are inside single-quoted fields don't count. Unless they're in several rows and at least half, they also mustn't swallow rows.
+- Single quotes are chosen only if they wrap fields in more undamaged rows than double quotes do and than they damage, score no worse, and make the rows more consistent, leave fewer damaged or are in at least half of them. If they're in under half, one of those undamaged rows' quoted fields also has to hold the separator or a line break. Double quotes that are inside single-quoted fields don't count. Unless single quotes are in several rows and at least half, they also mustn't swallow rows.
 - A kind of quoting *swallows rows* if the table loses more rows to it than the ragged rows that it removes and the rows that have its quoted fields, added together. One that gives several rows and a different `columns` is let off.
 - Quoting is turned off only if no field in the sample is properly quoted, and at least three rows, and over a quarter of them, have a field such as `"Hi" she said`.
 - A row of the sample is *cut short* if the file has at least 2 × `sample_size` + `max_field_size` + 1 bytes, and those don't reach its line break or don't settle one of its quotes. It's left out of the scores, unless no row before it was scored, and then it's scored as if the file ended there.

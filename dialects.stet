@@ -200,7 +200,8 @@ fn best_escape(
   if mends_rows { escaped } else { doubled }
 }
 
-// Apostrophes pair up by chance, so single quotes have to mend some rows or be in most of them.
+// Apostrophes pair up by chance, so single quotes have to be in most rows, or mend some and keep a
+// field whole. Merely ignoring a stray double quote would look like mending.
 fn prefers_single_quotes(single: Score, double: Score) -> Bool {
   mends_rows =
     single.consistency() > double.consistency() or single.damaged_rows < double.damaged_rows
@@ -211,7 +212,7 @@ fn prefers_single_quotes(single: Score, double: Score) -> Bool {
   double_quoted_rows = min(double.quoted_rows, single.loose_quote_rows)
   single.quoted_rows > max(double_quoted_rows, single.damaged_rows)
     and single.points >= double.points
-    and (mends_rows or is_in_most_rows)
+    and (is_in_most_rows or (mends_rows and single.needs_quotes))
     and (is_habit or not swallows_rows(single, double))
 }
 

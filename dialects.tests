@@ -59,6 +59,14 @@ test "single quotes are chosen if they mend rows or are in most" {
   expect guess(["'a,b'", "'c,d'"]) == "comma single 1"
 }
 
+test "single quotes in under half of the rows have to hold the separator or a line break" {
+  rest = [`2,"z`, "3,z", "4,z"]
+  expect guess(["a,b", "1,'x" + each(",", "\n", "\r") + "y'"] + rest) == "comma single 2"
+  expect guess(["a,b", "1,'x" + each("", ";", "\t") + "y'"] + rest) == "comma double 2"
+  expect guess(["a,b", "1,'x'", "1,'x'", "1,'x'"] + rest[..2]) == "comma single 2"
+  expect guess(["a,b", "1,'x'", "1,'x'", "1,'x'"] + rest) == "comma double 2"
+}
+
 test "apostrophes aren't mistaken for quotes" {
   expect guess(["a,b", "1,'tis", "2,it's", "3,dogs'", "4,x", "5,y"]) == "comma double 2"
   expect guess(["a,b", "1,'x'", "2,y", "3,z"]) == "comma double 2"

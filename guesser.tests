@@ -136,6 +136,13 @@ fn Reading.quoted(self) -> Int {
   @rows.count(row => has_quoted_field(row) and not is_damaged(row))
 }
 
+// How many undamaged rows have the byte inside a quoted field.
+fn Reading.quoting_byte(self, byte: u8) -> Int {
+  @rows.count(row => {
+    not is_damaged(row) and row.cells.any(cell => cell.is_quoted and cell.value.has(byte))
+  })
+}
+
 // The points that a width earns, times the number of rows.
 fn Reading.earned(self, width: Int) -> Int {
   tidy = @rows.count(row => row.cells.size == width and row.cells.all(is_tidy))
@@ -191,12 +198,14 @@ fn Opening.read_with(self, separator: Separator) -> Reading {
     row.cells.any(cell => not cell.is_quoted and cell.value.starts_with(`"`))
   })
 
+  is_needed = [separator_byte(separator), '\r', '\n'].any(byte => single.quoting_byte(byte) > 0)
   are_single = (single.quoted() > double.quoted() or single.quoted() > loose)
     and single.quoted() > single.damaged()
     and lead_in_points(single, double) >= 0
     and (lead_in_consistency(single, double) > 0
       or single.damaged() < double.damaged()
       or single.quoted() * 2 >= single.rows.size)
+    and (single.quoted() * 2 >= single.rows.size or is_needed)
     and ((single.quoted() >= 2 and single.quoted() * 2 >= single.rows.size)
       or not swallows(single, double))
   if are_single and not single.is_out() { return single }

@@ -27,7 +27,9 @@ pub data Score {
   damaged_rows: Size = 0,
   // The undamaged rows that have a properly quoted field.
   quoted_rows: Size = 0,
-  // Whether any row has one, damaged or not.
+  // Whether one of those fields holds the separator or a line break.
+  needs_quotes: Bool = false,
+  // Whether any row has a properly quoted field, damaged or not.
   has_quoted_field: Bool = false,
   // The rows with an unquoted field that begins with a double quote.
   loose_quote_rows: Size = 0,
@@ -84,7 +86,12 @@ pub fn score(sample: Sample, syntax: Syntax, header_at: Size? = none) -> Score? 
       found.rows += 1
       found.damaged_rows += Int(row.fault is not none)
       is_quoted = row.fields.any(field => field.is_quoted)
-      found.quoted_rows += Int(is_quoted and row.fault is none)
+      if is_quoted and row.fault is none {
+        found.quoted_rows += 1
+        found.needs_quotes = found.needs_quotes
+          or [syntax.separator.byte, '\r', '\n'].any(byte => has_in_quotes(row, input, byte))
+      }
+
       if is_quoted { found.has_quoted_field = true }
       found.loose_quote_rows += Int(has_loose_quote(row, input))
       found.quotation_rows += Int(has_quotation(row, input))
@@ -127,6 +134,13 @@ fn award_points(edit found: Score, by_width: Map<Size, Tally>, has_header: Bool)
 
 fn is_blank(row: Row) -> Bool {
   row.fields is [field] and field.start == field.end and not field.is_quoted
+}
+
+fn has_in_quotes(row: Row, input: [u8], byte: u8) -> Bool {
+  proved require every field in row.fields { field.start <= field.end <= input.size }
+  claim never panics
+
+  row.fields.any(field => field.is_quoted and input[field.start..field.end].has(byte))
 }
 
 fn has_loose_quote(row: Row, input: [u8]) -> Bool {
