@@ -235,6 +235,32 @@ test "a table with some values in apostrophes loses its strays' rows, and no mor
   }
 }
 
+test "a quoted table isn't split inside its quotes because its rows end with a separator" {
+  count = each(3, 1000)
+  file = "\"item\";\"price, EUR\"\n" + "\"bolt\";\"1,50\";\n".repeat(count)
+  found = read_both_ways(file, Options {})
+  expect found.dialect == Dialect { separator: :semicolon, quoting: :double, columns: 3 }
+  expect describe(found.items) == ["item|price, EUR"] + List<Text>.filled(count, "bolt|1,50|")
+}
+
+test "a quoted table isn't split inside its quotes because of its title" {
+  file = "Sales, May\n\"item\";\"price\"\n" + "\"bolt\";\"1,50\"\n".repeat(3)
+  found = read_both_ways(file, Options {})
+  expect found.dialect == Dialect { separator: :semicolon, quoting: :double, columns: 2 }
+  expect describe(found.items) == ["Sales, May", "item|price"] + List<Text>.filled(3, "bolt|1,50")
+}
+
+test "a table with backslashes and no header isn't split inside its quotes" {
+  found = read_both_ways("Leeds\t3,995,746\t\"a 5\\\" pipe, long\"\n".repeat(1000), Options {})
+  expect found.dialect == Dialect { separator: :tab, quoting: :double_backslash, columns: 3 }
+  expect describe(found.items) == List<Text>.filled(1000, `Leeds|3,995,746|a 5" pipe, long`)
+}
+
+test "a separator that's in no quoted field can beat one that finds quoted fields" {
+  found = read_both_ways("id\tcall, full\n" + "1\tf(1,\"a\",2)\n".repeat(3), Options {})
+  expect found.dialect == Dialect { separator: :tab, quoting: :double, columns: 2 }
+}
+
 // This table was written with backslashes, and they read it without a flaw. But they lose on
 // points, since doubled quotes merge its untidy rows. See the open question in NOTES.md.
 const misread_table =
