@@ -261,6 +261,18 @@ test "a separator that's in no quoted field can beat one that finds quoted field
   expect found.dialect == Dialect { separator: :tab, quoting: :double, columns: 2 }
 }
 
+test "a separator that most rows have in double quotes splits none of them" (seed: u64) {
+  var rng = random.new(seed)
+  for _ in 0..20 {
+    separator = writer.any_separator(edit rng)
+    escape = [`"`, "\\"][rng.below(2)]
+    style = Style { separator, quote: `"`, escape, quotes_everything: rng.below(2) == 0 }
+    rows = writer.table_with_lists(edit rng, writer.other_separator(separator, edit rng))
+    (_, items) = read_all(writer.write(rows, style), Options {})
+    expect values_of(items) == rows
+  }
+}
+
 // This table was written with backslashes, and they read it without a flaw. But they lose on
 // points, since doubled quotes merge its untidy rows. See the open question in NOTES.md.
 const misread_table =

@@ -80,6 +80,21 @@ pub fn table_with_lines(edit rng: random.Rng, separator: Str) -> Table {
   })
 }
 
+// Makes up a table in which most rows have `mark` in a value that has to be quoted. It's the same
+// number of times in each of those, and the rows above them may have any width.
+pub fn table_with_lists(edit rng: random.Rng, mark: Str) -> Table {
+  values = ["x", "", "1{mark}50", "3{mark}995{mark}746"]
+  var row = List.filled_by(1 + rng.below(3), _ => values[rng.below(values.size)])
+  row.insert(rng.below(row.size + 1), ["a 5\" pipe{mark} long", "a{mark}b\"c"][rng.below(2)])
+
+  marks = row.sum(value => value.count(mark))
+  above = List.filled_by(rng.below(3), _ => {
+    ["Sales" + "{mark} May".repeat(marks)] + header(rng.below(row.size + 1))
+  })
+
+  above + List.filled(above.size + 1 + rng.below(5), row)
+}
+
 // Makes up a table with a header and an early row of long values. Each of those holds a table of
 // its own, with any separator, and has at most `limit` bytes.
 pub fn table_with_long_row(edit rng: random.Rng, limit: Int) -> Table {
