@@ -1,13 +1,14 @@
 # Notes
 
 ## Open questions about the spec
+- **Should a title in quotes let a separator split another's quoted fields?** A line such as `"Sales"` is a properly quoted field under every separator, so none is ruled out, and the points decide. `"Sales"⏎a,b⏎` above three rows of `x;"1,50"⏎` is commas, with nothing rejected. It's left so, since only a separator that finds no quoted field was to be ruled out.
 - **May the scoring change, so that a quoting which reads a table without a flaw beats one that leaves it ragged or damaged?** Today it can lose, as backslashes do on points for `misread_table` in tablesniff.tests, whose quoted fields are then merged and split. It's left so, since the ticket for comments wants everything as before with the option off.
 - **Is a line that begins with `#` a comment when it's inside a properly quoted field?** It's taken as part of the field, since rule 2 outranks the ticket. So if a stray is closed by chance, even by a quote on such a line, as in `1,"bolt⏎# 5"⏎`, those lines are in its record. That can't be told from an honest field, such as an address whose second line is `#4`.
 - **Should the first record below opening comments be judged for the doubtful mark as a file's first item is?** It isn't, since the comment is the first item, and the ticket leaves rule 6 alone. So a stray in that record which skews `columns` can go unmarked, as it can below a blank line.
 
 ## Rules that must always hold
 1. **No byte is lost or repeated.** Every byte that I push comes back, in order, in exactly one record or rejected stretch.
-2. **A quoted field stays whole.** A separator or line break inside a properly quoted field within the size limit never splits it.
+2. **A quoted field stays whole.** A separator or line break inside a properly quoted field within the size limit never splits it. Without names, a separator that finds no quoted field is never chosen if most of the sample's rows have it inside another's double-quoted fields.
 3. **How I cut the file into chunks doesn't matter.** I get the same dialect, and the same records and rejected stretches, with the same marks, reasons and pieces. With names, I also get the same header and the same missing names.
 4. **A stray quote costs me only the damaged stretch.** The good rows that it swallowed still arrive, and a row with a broken quote is never passed off as a record. The exception is a stray that a later quote closes by chance, as in `1,"bolt⏎2,pipe 5"⏎`. That's a properly quoted field, so by rule 2 its lines are one record, which rule 6 may mark. With names, a row may also be set aside because it's above the header, has another width, is blank, or is in a file with no header.
 5. **No file crashes or stalls my job,** and a long file takes no more memory than a short one with rows of the same size.
@@ -24,8 +25,9 @@
 - A ragged row just after a stray is set aside with it, since it can't be told from more of the broken field.
 - No space is allowed around a quoted field. In `a, "b, c"` the quotes are ordinary bytes, so that's three fields, and `"a" ,b` is rejected.
 - There are only the kinds of quoting that README.md lists, and "properly quoted" means under the chosen dialect. So single quotes, or a `\"` before a separator, that first appear after the sample split their field with nothing rejected.
-- Without names, the first row is trusted as a header, so a title can mislead. `Sales, May` above a semicolon table with one decimal comma in each row makes it commas, and a title block that's longer than its table makes one column.
+- Without names, the first row is trusted as a header, so a title can mislead. `Sales, May` above a semicolon table with one unquoted decimal comma in each row makes it commas, and a title block that's longer than its table makes one column.
 - A dialect earns up to 60 points for the share of the sample's rows that have one width, 25 if the first row has it, and 15 for the share that also have no stray quote and no unquoted value that begins or ends with a double quote or holds another separator. A value's only comma doesn't count as one if it's between digits, and nor do its commas if each has a space after it. Blank lines and comments aren't scored, so the first row is the first that's neither.
+- A separator that gives no undamaged row with a properly quoted field can't be chosen if it *would split* another's: under that other, over half of the sample's rows are undamaged and have it inside a double-quoted field, with either escape. With names, both have to have a header that can be chosen, and the rows are counted from the other's header on.
 - Several columns beat one. A separator gives one column only if the first row and most of the rows lack it. Otherwise `columns` is the width above one that earns the most, and of two that tie, the one that comes first in the file. So `price⏎1,50⏎2,75` is read as a title and two columns.
 - Ties go to doubled double quotes, then more rows with quoted fields, then tabs if they give several columns, then more columns, and then commas before semicolons. An empty file is commas and double quotes, with one column and no items. A file whose sample has nothing but comments has that dialect too, whatever rows come later.
 - Backslashes are escapes if that leaves fewer damaged rows in the sample and scores no worse. They also are if some row is damaged or ragged without them, and they earn more points, damage no more rows and don't swallow rows. They then escape a quote or a backslash inside a quoted field, and are kept everywhere else.

@@ -153,12 +153,20 @@ fn best_of_all(contest: Contest) -> Score? fails Unsettled {
 // Chooses among the separators, each with its own quoting. A full tie goes to the earlier one.
 fn winner_of(finalists: [Score]) -> Score? {
   in_time = finalists.filter(score => not finalists.any(other => drops_rows_of(score, other)))
-  in_time.max_by(rank)
+  harmless = in_time.filter(score => not in_time.any(other => splits_fields_of(score, other)))
+  harmless.max_by(rank)
 }
 
 // A late header has few rows to get wrong, so points can't keep it from making a table a preamble.
 fn drops_rows_of(score: Score, other: Score) -> Bool {
   score.header_at is some(header_at) and other.table_row_at is some(row_at) and row_at <= header_at
+}
+
+// A separator that's inside most rows' quotes can cut them very evenly, and so earn more points.
+fn splits_fields_of(score: Score, other: Score) -> Bool {
+  score.quoted_rows == 0
+    and other.syntax.quoting is :double | :double_backslash
+    and other.rows_quoting(score.syntax.separator) * 2 > other.rows
 }
 
 // A table beats a single column, and then the points decide. The rest breaks ties, which are mostly
@@ -206,13 +214,14 @@ fn prefers_single_quotes(single: Score, double: Score) -> Bool {
   mends_rows =
     single.consistency() > double.consistency() or single.damaged_rows < double.damaged_rows
   is_in_most_rows = single.quoted_rows * 2 >= single.rows
+  is_needed = single.rows_quoting(single.syntax.separator) > 0 or single.has_quoted_line_break
   is_habit = is_in_most_rows and single.quoted_rows > 1
 
   // Double quotes that are inside a single-quoted field are only part of its value.
   double_quoted_rows = min(double.quoted_rows, single.loose_quote_rows)
   single.quoted_rows > max(double_quoted_rows, single.damaged_rows)
     and single.points >= double.points
-    and (is_in_most_rows or (mends_rows and single.needs_quotes))
+    and (is_in_most_rows or (mends_rows and is_needed))
     and (is_habit or not swallows_rows(single, double))
 }
 

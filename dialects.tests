@@ -38,6 +38,19 @@ test "separators and rows inside quotes aren't counted" {
   expect guess([`"a,b"`, `"c,d"`, `"e,f"`]) == "comma double 1"
 }
 
+test "a separator is out if over half of another's rows are undamaged and have it in quotes" {
+  inside = List<Str>.filled(2, `x;"1,50"`)
+  expect guess(["a,b"] + inside) == "semicolon double 2"
+  expect guess(["a,b", "c,d"] + inside) == "comma double 2"
+  expect guess(["a,b", `x;"1,50";"y"z`] + inside) == "comma double 2"
+}
+
+test "a separator isn't out if it finds a quoted field too, or is only in single quotes" {
+  expect guess([`a,"b"`] + List.filled(2, `x;"1,50"`)) == "comma double 2"
+  expect guess([`"Sales"`, "a,b"] + List.filled(3, `x;"1,50"`)) == "comma double 2"
+  expect guess(["a,b"] + List.filled(2, "x;'1,50'")) == "comma double 2"
+}
+
 test "a title above the table doesn't hide it" {
   expect guess(["Sales", "", "a;b", "1;2", "3;4"]) == "semicolon double 2"
   expect guess(["Sales, May", "a;b", "1;2", "3;4"]) == "semicolon double 2"
@@ -193,6 +206,14 @@ test "a header is passed over if an earlier one has a row by then" {
   expect guess(["a,b", "1,2;a"] + below[1..], ["a"]) == "comma double 2 at 0"
   expect guess(["a,b", "1,2,3"] + below, ["a"]) == "semicolon double 2 at 10"
   expect guess(["a,b", "a;b", "1,5;2", "3;4"], ["a"]) == "semicolon double 2 at 4"
+}
+
+test "with names, only a separator whose header can be chosen has fields to split" {
+  inside = List<Str>.filled(4, `x;"1,50"`)
+  expect guess(["a,b", "a;b"] + inside, ["a"]) == "semicolon double 2 at 4"
+  expect guess(["a,b;a"] + inside, ["a"]) == "semicolon double 2 at 0"
+  expect guess(["a,b", "1,2", "a;b"] + inside, ["a"]) == "comma double 2 at 0"
+  expect guess(["a,b"] + inside, ["a"]) == "comma double 2 at 0"
 }
 
 test "a blank line isn't a header's row, even in a table of one column" {

@@ -224,6 +224,14 @@ fn has_row_by(earlier: Reading, later: Reading) -> Bool {
   earlier.rows.any(row => first < row.start <= second and row.cells.size == earlier.columns())
 }
 
+fn would_split(reading: Reading, other: Reading) -> Bool {
+  inside = other.quoting_byte(separator_byte(reading.separator))
+  other.separator != reading.separator
+    and reading.quoted() == 0
+    and quote_and_escape(other.quoting).0 == '"'
+    and inside > other.rows.size - inside
+}
+
 fn beats(a: Reading, b: Reading) -> Bool {
   leads = [
     Int(b.is_out()) - Int(a.is_out()),
@@ -258,7 +266,8 @@ pub fn guess_plainly(
   }
 
   readings = [Separator.comma, :semicolon, :tab].map(separator => opening.read_with(separator))
-  left = readings.filter(reading => not readings.any(other => has_row_by(other, reading)))
+  early = readings.filter(reading => not readings.any(other => has_row_by(other, reading)))
+  left = early.filter(reading => not early.any(other => would_split(reading, other)))
   var best = left[0]
   for rival in left[1..] {
     if beats(rival, best) { best = rival }

@@ -1,7 +1,7 @@
 // Measures how consistent a sample's rows are under one syntax.
 
 import ./rows { Row }
-import ./syntax { Syntax }
+import ./syntax { Separator, Syntax }
 
 // The opening of a file. The rows that begin in its first `size` bytes are scored, and the bytes
 // after those are there to finish them.
@@ -27,8 +27,9 @@ pub data Score {
   damaged_rows: Size = 0,
   // The undamaged rows that have a properly quoted field.
   quoted_rows: Size = 0,
-  // Whether one of those fields holds the separator or a line break.
-  needs_quotes: Bool = false,
+  // How many of those have each separator inside such a field, and whether any has a line break.
+  rows_by_quoted_separator: [Size; 3] = [0; 3],
+  has_quoted_line_break: Bool = false,
   // Whether any row has a properly quoted field, damaged or not.
   has_quoted_field: Bool = false,
   // The rows with an unquoted field that begins with a double quote.
@@ -42,6 +43,10 @@ pub data Score {
 
 pub fn Score.consistency(self) -> F64 { F64(@fitting_rows) / F64(@rows) }
 pub fn Score.ragged_rows(self) -> Int { @rows - @fitting_rows }
+
+pub fn Score.rows_quoting(self, separator: Separator) -> Size {
+  @rows_by_quoted_separator[Int(separator)]
+}
 
 // The first row is usually a header, whose names are free of the data's decimal commas and lists.
 // It's worth more than tidiness, so that a column of values such as a;b can't outvote it.
@@ -86,12 +91,7 @@ pub fn score(sample: Sample, syntax: Syntax, header_at: Size? = none) -> Score? 
       found.rows += 1
       found.damaged_rows += Int(row.fault is not none)
       is_quoted = row.fields.any(field => field.is_quoted)
-      if is_quoted and row.fault is none {
-        found.quoted_rows += 1
-        found.needs_quotes = found.needs_quotes
-          or [syntax.separator.byte, '\r', '\n'].any(byte => has_in_quotes(row, input, byte))
-      }
-
+      if is_quoted and row.fault is none { found.add_quoted_row(row, input) }
       if is_quoted { found.has_quoted_field = true }
       found.loose_quote_rows += Int(has_loose_quote(row, input))
       found.quotation_rows += Int(has_quotation(row, input))
@@ -105,6 +105,17 @@ pub fn score(sample: Sample, syntax: Syntax, header_at: Size? = none) -> Score? 
 
   award_points(edit found, by_width, has_header: header_at is not none)
   found
+}
+
+fn Score.add_quoted_row(edit self, row: Row, input: [u8]) {
+  @quoted_rows += 1
+  for separator in Separator.all {
+    @rows_by_quoted_separator[Int(separator)] += Int(has_in_quotes(row, input, separator.byte))
+  }
+
+  if has_in_quotes(row, input, '\n') or has_in_quotes(row, input, '\r') {
+    @has_quoted_line_break = true
+  }
 }
 
 // Picks the width that earns the most. `by_width` begins with the first row's.

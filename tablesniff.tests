@@ -266,10 +266,16 @@ test "a separator that most rows have in double quotes splits none of them" (see
   for _ in 0..20 {
     separator = writer.any_separator(edit rng)
     escape = [`"`, "\\"][rng.below(2)]
-    style = Style { separator, quote: `"`, escape, quotes_everything: rng.below(2) == 0 }
+    quotes_table = rng.below(2) == 0
     rows = writer.table_with_lists(edit rng, writer.other_separator(separator, edit rng))
-    (_, items) = read_all(writer.write(rows, style), Options {})
-    expect values_of(items) == rows
+
+    // A title in quotes would be a quoted field under every separator, which lets them all off.
+    lines = rows.map(row => {
+      quotes_everything = quotes_table and row.size > 1
+      writer.write([row], Style { separator, quote: `"`, escape, quotes_everything })
+    })
+
+    expect values_of(read_all(lines.join(""), Options {}).1) == rows
   }
 }
 
