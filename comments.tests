@@ -106,6 +106,26 @@ test "a # line in a properly quoted field is kept, even if a stray opened the fi
     == ["id|item", "1|bolt\n# 5", "2|nut"]
 }
 
+fn doubtful_lines(found: Outcome) -> List<Int> {
+  found.items.filter(item => item.is_doubtful).map(item => item.line)
+}
+
+test "a comment, a blank line or a preamble doesn't hide the rows that the first one swallowed" {
+  merged = "id,\"item,size\n1,bolt,2\n2,pipe,5\"\n"
+  noted = read_noted("# x\n" + merged)
+  expect noted.items.map(item => item.rejection) == [:comment, none]
+  expect doubtful_lines(noted) == [2]
+  expect doubtful_lines(read_noted(each("\n", "\u{FEFF}\r\n") + merged)) == [2]
+
+  named = read_noted("Stock\n" + merged, ["id"])
+  expect doubtful_lines(named) == [2] and named.items[1].is_header
+}
+
+test "wider lines don't make a record doubtful below the first row, even if that's damaged" {
+  first = each("id,note\n", "\"id\"x,note\n")
+  expect doubtful_lines(read_noted("# x\n{first}1,\"a,b\nc,d,e\"\n2,x\n")) == []
+}
+
 test "any file with # lines is read as the plain versions read it, with the option on or off" (
   seed: u64,
 ) {

@@ -259,6 +259,11 @@ def test_a_strays_stretch_is_reported_with_its_comments():
     )
 
 
+def test_an_opening_comment_doesnt_hide_a_doubtful_record():
+    code, _, log = run_with_comments('# x\nid,"item,size\n1,bolt,2\n2,pipe,5"\n')
+    assert code == 1 and log.endswith("records: 1, rejected: 0, doubtful: 1\n"), log
+
+
 def test_the_comments_flag_comes_before_the_file():
     assert run_on("#,--comments\n#1,2\n", "--comments")[:2] == (0, "--comments\n2\n")
     assert run("--comments", "no-such-file") == (2, "", "no-such-file: can't open the file\n")
@@ -286,4 +291,5 @@ test_named_columns_come_back_from_under_a_title(random.Random(3))
 test_comments_are_skipped_in_silence()
 test_comments_are_skipped_with_names_too()
 test_a_strays_stretch_is_reported_with_its_comments()
+test_an_opening_comment_doesnt_hide_a_doubtful_record()
 test_the_comments_flag_comes_before_the_file()
