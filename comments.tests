@@ -169,3 +169,26 @@ test "whatever comments a table has between its rows, it has the same dialect an
     expect describe(found.items.filter(item => item.rejection != :comment)) == describe(bare.items)
   }
 }
+
+test "opening comments and blank lines never change which records are doubtful" (seed: u64) {
+  var rng = random.new(seed)
+  for _ in 0..20 {
+    style = writer.Style { separator: writer.any_separator(edit rng), quote: `"`, escape: `"` }
+    var rows = writer.table_with_lines(edit rng, style.separator)
+    names = bytes_of(["id"][..rng.below(2)])
+    if not names.is_empty() { rows[0].insert(0, "id") }
+
+    file = ["", "", "\"a\"b\n"][rng.below(3)] + writer.write(rows, style)
+    lines = ["\n", "\r\n", "#\n", "# a,b\r", "#,\"a\n"]
+    opening = List.filled_by(1 + rng.below(3), _ => lines[rng.below(lines.size)]).join("")
+    (mark, options) = (["", "\u{FEFF}"][rng.below(2)], Options { names, comments: true })
+    bare = read_in_chunks(mark + file, options, [])
+    found = read_in_chunks(mark + opening + file, options, helpers.chunk_sizes(edit rng))
+    expect found.dialect == bare.dialect
+    expect doubtful_values(found) == doubtful_values(bare)
+  }
+}
+
+fn doubtful_values(found: Outcome) -> List<Text> {
+  describe(found.items.filter(item => item.is_doubtful))
+}
