@@ -3,8 +3,6 @@
 ## Open questions about the spec
 - **Should a title in quotes let a separator split another's quoted fields?** A line such as `"Sales"` is a properly quoted field under every separator, so none is ruled out, and the points decide. `"Sales"⏎a,b⏎` above three rows of `x;"1,50"⏎` is commas, with nothing rejected. It's left so, since only a separator that finds no quoted field was to be ruled out.
 - **May the scoring change, so that a quoting which reads a table without a flaw beats one that leaves it ragged or damaged?** Today it can lose, as backslashes do on points for `misread_table` in tablesniff.tests, whose quoted fields are then merged and split. It's left so, since the ticket for comments wants everything as before with the option off.
-- **Is a line that begins with `#` a comment when it's inside a properly quoted field?** It's taken as part of the field, since rule 2 outranks the ticket. So if a stray is closed by chance, even by a quote on such a line, as in `1,"bolt⏎# 5"⏎`, those lines are in its record. That can't be told from an honest field, such as an address whose second line is `#4`.
-- **Should the first record below opening comments be judged for the doubtful mark as a file's first item is?** It isn't, since the comment is the first item, and the ticket leaves rule 6 alone. So a stray in that record which skews `columns` can go unmarked, as it can below a blank line.
 
 ## Rules that must always hold
 1. **No byte is lost or repeated.** Every byte that I push comes back, in order, in exactly one record or rejected stretch.
@@ -12,7 +10,7 @@
 3. **How I cut the file into chunks doesn't matter.** I get the same dialect, and the same records and rejected stretches, with the same marks, reasons and pieces. With names, I also get the same header and the same missing names.
 4. **A stray quote costs me only the damaged stretch.** The good rows that it swallowed still arrive, and a row with a broken quote is never passed off as a record. The exception is a stray that a later quote closes by chance, as in `1,"bolt⏎2,pipe 5"⏎`. That's a properly quoted field, so by rule 2 its lines are one record, which rule 6 may mark. With names, a row may also be set aside because it's above the header, has another width, is blank, or is in a file with no header.
 5. **No file crashes or stalls my job,** and a long file takes no more memory than a short one with rows of the same size.
-6. **I'm told when a record looks like swallowed rows.** It's marked doubtful exactly when it has two or more lines that aren't empty, and over half of those look like rows, as README.md defines it. The mark changes none of its bytes or values, and a rejected stretch never has it.
+6. **I'm told when a record looks like swallowed rows.** It's marked doubtful exactly when it has two or more lines that aren't empty, and over half of those look like rows, as README.md defines it. The mark changes none of its bytes or values, and a rejected stretch never has it. Opening comments and blank lines that leave the dialect alone never change whether a record is doubtful.
 7. **UTF-16 is never passed off as records.** A file that begins with its mark gives none, and every byte of it comes back, in bounded memory. Such a file has no fields or good rows for rules 2 and 4 to keep.
 8. **A value is never under the wrong name.** With names, every record has the header's width, and its value for a name is its field under that name in the header.
 9. **The table begins at its header, and keeps its rows.** No record comes before the header. Below it, a row of its width is set aside only for a stray quote, its own or an earlier row's. A comment has no width, whatever separators it holds. A header that already has a row is never made a preamble by a later one under another separator.
@@ -42,10 +40,11 @@
 - Only the space character is ignored around a name, and not a tab. A name is blank if it has nothing else.
 - A name isn't missing if a damaged row has it, or a row that's cut short has it in a field that ends before the cut. A UTF-16 file has no rows, so all of its names are missing.
 - A blank line has no bytes but its line break. So in a table of several columns, a line of spaces or `""` is `wrong_width`. During a recovery, a blank line or a row of another width goes with the stray's stretch.
-- The header can be doubtful, like any record. It's only the file's first item if there's no preamble.
+- The header can be doubtful, like any record. Without names, a damaged first row uses up the mark's allowance for wider lines, and a line with only the file's byte order mark is blank.
 - The import job counts each piece of a file with no header as rejected. Given one name, it writes an empty value that wasn't quoted as a blank line.
 - A comment is held whole and waited for, like a row, and is one stretch however far it's over `max_field_size`.
 - A comment in a stray's stretch counts toward that stretch's size, and can begin a `continued` piece. A quote in it isn't taken for the broken field's closing one.
+- A `#` line inside a properly quoted field is part of that field, even if a stray opened it and a quote on that line closes it, as in `1,"bolt⏎# 5"⏎`.
 - A `#` line isn't known to be a comment until an open quote above it has been judged. So a quote on that line can make a stray's reason `text_after_quote`. Inside a record, it counts toward the doubtful mark like any other line.
 - Comments above the header are a `preamble` even if nothing else is, so the import job reports them. The pieces of a file with no header are cut with each comment taken as one row.
 - The import job only takes `--comments` as its first argument. After the file, it's a name.

@@ -114,7 +114,7 @@ Set `options.comments = true`, or put `--comments` before the file, as in `dist/
 - **A row** ends at LF, CR LF or CR outside such a field. Without names, one that isn't a comment is a record however many fields it has, so compare `size()` with the dialect's `columns`. A blank line has one empty field.
 - **A row with a stray is rejected,** and so are the rows after it, up to the next plausible one. That's a row with as many fields as `columns`, or as the latest record that had several. While the broken field's closing quote is still to come, it mustn't have an unquoted field that ends with a quote. The first such quote after the stray is taken to be the closing one.
 - **Each damaged row begins a new stretch.** One that outgrows `max_field_size` is delivered in pieces of whole rows, and the later ones are marked `continued`.
-- **A record is doubtful** if it has two or more lines that aren't empty, and over half of those look like rows. A line looks like a row if it has `columns` fields, and at least two. In the file's first item, where a stray may have skewed `columns`, more fields will do too. A line is split at every separator that isn't in a properly quoted field lying wholly on that line.
+- **A record is doubtful** if it has two or more lines that aren't empty, and over half of those look like rows. A line looks like a row if it has `columns` fields, and at least two. More fields will do too in the first row that's neither blank nor a comment, or with names in the header, since a stray there may have skewed `columns`. A line is split at every separator that isn't in a properly quoted field lying wholly on that line.
 - **The mark is only a warning.** An honest field can be marked, such as one that holds a table of the file's own width. A merge can be missed, as it is if half of its rows are ragged, or if the table has one column.
 - **Bytes aren't decoded.** UTF-8 and Latin-1 work. A UTF-8 byte order mark is in the first item's `raw()`, and not in its first value.
 - **UTF-16 is set aside whole,** with the reason `utf16`, if the file's first two bytes are FF FE or FE FF. Convert it to UTF-8 first. It has no records, and its dialect is an empty file's. A long one comes in pieces of `max_field_size` bytes, or 2 if that's more, and the later ones are `continued`. UTF-16 without that mark isn't detected, and comes out as records full of zero bytes.

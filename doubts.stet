@@ -6,7 +6,7 @@ import ./marks { Record }
 import ./rows { Field }
 import ./syntax { Separator }
 
-// What a line needs in order to look like a row. A stray in a file's first item may have skewed
+// What a line needs in order to look like a row. A stray in a table's first row may have skewed
 // `columns`, so there more fields will do too.
 pub data Likeness { separator: Separator, columns: Size, is_first: Bool }
 

@@ -24,7 +24,7 @@ test "a line that has only a space or a quote isn't empty" {
   expect not doubts("1,\"a,b\n \n2,c,d\n\"\n")
 }
 
-test "a line with too many fields looks like a row only in the first item" {
+test "a line with too many fields looks like a row only in the first row" {
   expect not doubts("1,\"a,b\n2,c,d,e\"\n") and doubts("1,\"a,b\n2,c,d,e\"\n", is_first: true)
   expect not doubts("1,\"a,b\n2,c\"\n", is_first: true)
 }

@@ -218,6 +218,19 @@ pub spec fn row_size(rest: [u8], is_first: Bool, syntax: Syntax) -> Int {
   after_line_break(rest, last_field_end(rest, start, syntax))
 }
 
+// Where the first row from `at` on that's neither blank nor a comment begins, or the file's size.
+pub spec fn skip_empty_rows(file: [u8], at: Int, syntax: Syntax) -> Int {
+  claim result >= at
+  decreases file.size - at
+
+  if not 0 <= at < file.size { return at }
+  rest = file[at..]
+  start = first_field_start(rest, at == 0)
+  is_blank = start == rest.size or rest[start] is '\r' | '\n'
+  if not is_blank and not is_comment(rest, at == 0, syntax) { return at }
+  skip_empty_rows(file, at + row_size(rest, at == 0, syntax), syntax)
+}
+
 // This many bytes always settle a row. An LF ends it at once, and a CR waits for the next byte. A
 // stray quote may not show itself until the size limit has passed.
 pub spec fn settling_size(rest: [u8], is_first: Bool, syntax: Syntax) -> Int {

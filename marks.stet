@@ -3,9 +3,17 @@
 
 import ./grammar { line_end }
 import ./rows { Field }
+import ./splitter { Heading }
+import ./syntax { Syntax }
 
 // A record's bytes, its fields as they're written in them, and what the rule needs from its file.
 pub spec data Record { raw: [u8], fields: [Field], separator: u8, columns: Int, is_first: Bool }
+
+// Where the row begins that `is_first` is true of. It's the header, or without names the first row
+// that's neither blank nor a comment.
+pub spec fn first_row_start(file: [u8], heading: Heading, syntax: Syntax) -> Int {
+  if heading is :at(header_at) { header_at } else { grammar.skip_empty_rows(file, 0, syntax) }
+}
 
 // It has two or more lines that aren't empty, and over half of those look like rows.
 pub spec fn Record.is_doubtful(self) -> Bool {

@@ -198,6 +198,10 @@ pub fn Row.has_every_field(self) -> Bool { @stage is :row_end }
 
 pub fn Row.is_comment(self) -> Bool { @stage is :comment }
 
+pub fn Row.is_blank(self) -> Bool {
+  @fields is [field] and field.start == field.end and not field.is_quoted
+}
+
 // Says whether an unquoted field ends with a quote, as the tail of a broken quoted field does.
 pub fn Row.has_closing_quote_alone(self, input: [u8], quoting: Quoting) -> Bool {
   proved require every field in @fields { field.start <= field.end <= input.size }

@@ -82,7 +82,7 @@ pub fn score(sample: Sample, syntax: Syntax, header_at: Size? = none) -> Score? 
 
     start = at
     at += try size
-    if not is_blank(row) and not row.is_comment() {
+    if not row.is_blank() and not row.is_comment() {
       if header_width == row.fields.size and found.table_row_at is none {
         found.table_row_at = start
       }
@@ -141,10 +141,6 @@ fn award_points(edit found: Score, by_width: Map<Size, Tally>, has_header: Bool)
       found = Score { ..found, points, columns: width, fitting_rows: tally.rows }
     }
   }
-}
-
-fn is_blank(row: Row) -> Bool {
-  row.fields is [field] and field.start == field.end and not field.is_quoted
 }
 
 fn has_in_quotes(row: Row, input: [u8], byte: u8) -> Bool {

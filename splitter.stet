@@ -64,7 +64,13 @@ pub data Item {
 
 // Says whether the item is what the grammar finds at the start of `rest`. A record is one undamaged
 // row. A stretch is whole rows, of which the first is damaged if its reason is a stray quote.
-pub spec fn Item.is_faithful_to(self, rest: [u8], columns: Int, syntax: Syntax) -> Bool {
+pub spec fn Item.is_faithful_to(
+  self,
+  rest: [u8],
+  columns: Int,
+  first_row_start: Int,
+  syntax: Syntax,
+) -> Bool {
   is_first = @offset == 0
   if @rejection is some(reason) {
     return @is_stretch()
@@ -83,7 +89,7 @@ pub spec fn Item.is_faithful_to(self, rest: [u8], columns: Int, syntax: Syntax) 
             fields: written,
             separator: syntax.separator.byte,
             columns,
-            is_first,
+            is_first: @offset == first_row_start,
           }.is_doubtful()
     }
 }
@@ -186,6 +192,8 @@ pub type Splitter {
   start: Size = 0,
   offset: Size = 0,
   line: Size = 1,
+  // The size of the blank lines and comments that the file opens with, as far as it has been read.
+  opening_size: Int = 0,
   pub readonly is_finished: Bool = false,
   recovery: Recovery? = none,
   // How many bytes from `start` on have been set aside and not yet delivered. The row follows them.
@@ -277,6 +285,10 @@ pub fn Splitter.advance(edit self) -> Bool {
     if (old self).is_reading(file) and (old self).is_line_right(file) { @is_line_right(file) }
   }
 
+  claim every file: [u8] {
+    if (old self).is_reading(file) and (old self).is_opening_right(file) { @is_opening_right(file) }
+  }
+
   // **No delay.** It only waits for bytes that the next item may need.
   claim every file: [u8] {
     if not result and @is_reading(file) {
@@ -304,6 +316,12 @@ pub fn Splitter.advance(edit self) -> Bool {
       }
     }
 
+    invariant every file: [u8] {
+      if (old self).is_reading(file) and (old self).is_opening_right(file) {
+        @is_opening_right(file)
+      }
+    }
+
     decreases @buffer.size - @start - @set_aside
 
     row_start = @start + @set_aside
@@ -328,6 +346,7 @@ pub fn Splitter.advance(edit self) -> Bool {
     }
 
     if @row.is_comment() and not is_debris {
+      @extend_opening(size)
       @reject_alone(size, :comment)
       prove @has_moved_on_from(old self)
       return true
@@ -369,7 +388,7 @@ pub fn Splitter.item(self) -> Item? {
 
   claim every rest: [u8] {
     if result is some(item) and not @is_utf16 and may_become(@held(), @is_finished, rest) {
-      item.is_faithful_to(rest, @columns, @syntax)
+      item.is_faithful_to(rest, @columns, @first_row_start(), @syntax)
     }
   }
 
@@ -511,6 +530,7 @@ fn Splitter.accept(edit self, size: Size) {
   @recovery = none
   @was_last_rejected = proof_only(false)
   if @row.fields.size > 1 { @latest_columns = @row.fields.size }  // A blank line says nothing.
+  if @row.is_blank() { @extend_opening(size) }
   if not @row.fields.any(field => field.is_quoted) {
     proof is_one_line(self, size)
     proof lines.needs_line_breaks(@record(size), 0)
@@ -525,12 +545,23 @@ fn Splitter.accept(edit self, size: Size) {
   }
 
   line_breaks = count_line_breaks(raw)
-  likeness = Likeness { separator: @syntax.separator, columns: @columns, is_first: @offset == 0 }
+  is_first = @offset == @first_row_start()
+  likeness = Likeness { separator: @syntax.separator, columns: @columns, is_first }
   has_lines = line_breaks > Int(raw[size - 1] is '\r' | '\n')
   proof lines.needs_line_breaks(@record(size), 0)
   proof has_fields_in_order(self, size)
   is_doubtful = has_lines and doubts.is_doubtful(raw, @row.fields, likeness)
   @current = Found { size, line_breaks, rejection: none, is_doubtful, has_escapes }
+}
+
+// Counts the row, which is blank or a comment, if only such rows came before it.
+fn Splitter.extend_opening(edit self, size: Size) {
+  if @offset == @opening_size { @opening_size = @offset + size }
+}
+
+// Where the table's first row begins, if it has been reached.
+pub fn Splitter.first_row_start(self) -> Int {
+  if @heading is :at(header_at) { header_at } else { @opening_size }
 }
 
 fn count_line_breaks(raw: [u8]) -> Size {

@@ -5,6 +5,7 @@ must only panic explicitly
 import ./dialects { Layout }
 import ./grammar { may_become }
 import ./headers
+import ./marks
 import ./names { folded }
 import ./sampler { Sampler, layout_of }
 import ./segments { Segment }
@@ -68,6 +69,7 @@ pub type Reader {
     if @stage is :streaming(layout, splitter) and may_become(@pushed, splitter.is_finished, file) {
       splitter.is_reading(file)
         and splitter.is_line_right(file)
+        and splitter.is_opening_right(file)
         and splitter.upcoming(file) == nth_item(file, @delivered.items + 1, layout, @options)
         and if splitter.item() is not none {
           splitter.front() == nth_item(file, @delivered.items, layout, @options)
@@ -137,16 +139,18 @@ pub proof fn items_are_the_same(a: Reader, b: Reader, file: [u8]) {
   require may_become(a.pushed, a.is_finished(), file), may_become(b.pushed, b.is_finished(), file)
   claim if a.item() is some(first) and b.item() is some(second) { first.is_same_as(second) }
 
-  if a.item() is some(first) and b.item() is some(second) and a.dialect() is some(dialect) {
+  if a.item() is some(first) and b.item() is some(second) and a.layout() is some(layout) {
     chunk_sizes_are_ignored(a, b, file)
     prove first.offset == second.offset and first.raw == second.raw
     if not grammar.is_utf16(file) {
+      rules = syntax_of(layout.dialect, a.options)
       splitter.has_one_meaning(
         first,
         second,
         file[first.offset..],
-        dialect.columns,
-        syntax_of(dialect, a.options),
+        layout.dialect.columns,
+        marks.first_row_start(file, layout.heading, rules),
+        rules,
       )
     }
   }
@@ -310,11 +314,13 @@ export fn Reader.advance(edit self) -> Bool {
         and @layout() is some(layout)
         and may_become(@pushed, @is_finished(), file)
         and not grammar.is_utf16(file) {
+      rules = syntax_of(layout.dialect, @options)
       item.offset <= file.size
         and item.is_faithful_to(
           file[item.offset..],
           layout.dialect.columns,
-          syntax_of(layout.dialect, @options),
+          marks.first_row_start(file, layout.heading, rules),
+          rules,
         )
     }
   }

@@ -338,7 +338,7 @@ test "an empty line, a short one and a quoted separator don't hide swallowed row
   expect marks(read_all(file, Options {}).1) == [false, true, false]
 }
 
-test "lines that are wider than the table make only the first item doubtful" {
+test "lines that are wider than the table make only the first row doubtful" {
   (dialect, items) = read_all("id,\"item,size\n1,nut,3\n2,pipe,5\"\n3,x,5\n", Options {})
   expect dialect.columns == 2 and marks(items) == [true, false]
   expect marks(read_all("id,note\n1,\"a,b\nc,d,e\"\n2,x\n", Options {}).1) == [false, false, false]

@@ -48,7 +48,7 @@ pub proof fn has_names(
   syntax: Syntax,
 ) {
   require is_header(file, item.offset, width, positions, wanted, syntax), item.rejection is none
-  require item.is_faithful_to(file[item.offset..], width, syntax),
+  require item.is_faithful_to(file[item.offset..], width, item.offset, syntax),
     item.raw.is_prefix_of(file[item.offset..])
   claim are_named(splitter.texts_of(item.fields, item.text), positions, wanted)
 

@@ -124,7 +124,7 @@ spec fn Splitter.record(self, size: Int) -> marks.Record {
     fields: @row.fields,
     separator: @syntax.separator.byte,
     columns: @columns,
-    is_first: @offset == 0,
+    is_first: @offset == @first_row_start(),
   }
 }
 
@@ -214,6 +214,18 @@ pub spec fn Splitter.is_line_right(self, file: [u8]) -> Bool {
   if @offset < file.size { @line == 1 + grammar.line_breaks(file, @offset) }
 }
 
+// Without names, the opening is just the file's blank lines and comments, and it's only still
+// growing if nothing else has been read.
+pub spec fn Splitter.is_opening_right(self, file: [u8]) -> Bool {
+  if @heading is not :unnamed or @is_utf16 { return true }
+  end = grammar.skip_empty_rows(file, 0, @syntax)
+  if @opening_size < @front().end { return @opening_size == end }
+  @opening_size == @front().end
+    and @recovery is none
+    and (if @current is some(found) and found.rejection is none { @row.is_blank() })
+    and grammar.skip_empty_rows(file, @opening_size, @syntax) == end
+}
+
 // A row never ends between a CR and its LF, so its lines can be counted without the bytes after it.
 proof fn counts_lines_alone(splitter: Splitter, size: Int) {
   require splitter.current is none, splitter.set_aside == 0, splitter.has_whole_row(size)
@@ -243,8 +255,16 @@ proof fn is_one_line(splitter: Splitter, size: Int) {
 }
 
 // The grammar leaves no choice about an item's values or its mark.
-pub proof fn has_one_meaning(a: Item, b: Item, rest: [u8], columns: Int, syntax: Syntax) {
-  require a.is_faithful_to(rest, columns, syntax), b.is_faithful_to(rest, columns, syntax)
+pub proof fn has_one_meaning(
+  a: Item,
+  b: Item,
+  rest: [u8],
+  columns: Int,
+  first_row_start: Int,
+  syntax: Syntax,
+) {
+  require a.is_faithful_to(rest, columns, first_row_start, syntax)
+  require b.is_faithful_to(rest, columns, first_row_start, syntax)
   require a.offset == b.offset, a.raw == b.raw, a.rejection == b.rejection
   claim a.has_same_values(b) and a.is_doubtful == b.is_doubtful
 
