@@ -163,6 +163,14 @@ def test_the_names_are_written_as_they_were_given():
     assert (code, out) == (0, ' E,"5""","C\nD","a,b"\n4,3,2,1\n')
 
 
+def test_an_empty_value_of_one_name_isnt_a_blank_line():
+    text = "id,email\n1,a@x\n2,\n3,c@x\n"
+    assert run_on(text, "email")[:2] == (0, 'email\na@x\n""\nc@x\n')
+    assert run_on(text, "email", "id")[:2] == (0, "email,id\na@x,1\n,2\nc@x,3\n")
+    assert run_on("a\n\nb\n", "a")[:2] == (0, 'a\n""\nb\n')
+    assert run_on("a\n\nb\n")[:2] == (0, "a\n\nb\n")
+
+
 def test_rows_of_another_width_are_reported_and_blank_ones_arent():
     assert run_on("id,name,city\n1,Doe, Jo,Leeds\n2,Bo\n\n3,Cy,York\n\n", "id", "name") == (
         1,
@@ -282,6 +290,7 @@ test_only_the_rows_with_stray_quotes_are_lost(random.Random(2))
 test_a_value_in_apostrophes_doesnt_hide_a_stray()
 test_only_the_named_columns_are_written()
 test_the_names_are_written_as_they_were_given()
+test_an_empty_value_of_one_name_isnt_a_blank_line()
 test_rows_of_another_width_are_reported_and_blank_ones_arent()
 test_strays_and_doubtful_records_are_reported_with_names_too()
 test_a_list_that_has_the_name_isnt_the_header()
