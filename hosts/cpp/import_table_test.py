@@ -233,6 +233,19 @@ def test_named_columns_come_back_from_under_a_title(rng):
         assert (code, found) == (0, [[row[i] for i in picked] for row in rows]), log
 
 
+def test_the_next_program_gets_every_row_whatever_names_are_given(rng):
+    for delimiter, quoting, width in itertools.product(",;\t", QUOTINGS, [2, 3]):
+        rows = [[f"column {i}" for i in range(width)]]
+        rows += [rng.choices(VALUES + ["", " "] * 5, k=width) for _ in range(40)]
+        text = written(rows, delimiter=delimiter, **quoting)
+        for count in range(1, width + 1):
+            names = rng.sample(rows[0], count)
+            code, out, log = run_on(text, *names)
+            found = list(csv.DictReader(io.StringIO(out, newline="")))  # This skips blank lines.
+            expected = [{name: row[rows[0].index(name)] for name in names} for row in rows[1:]]
+            assert (code, found) == (0, expected), (names, len(found), log)
+
+
 def run_with_comments(text, *names):
     return run_on(text, *names, flags=["--comments"])
 
@@ -297,6 +310,7 @@ test_a_list_that_has_the_name_isnt_the_header()
 test_a_file_with_no_header_gives_nothing()
 test_unusable_names_are_refused()
 test_named_columns_come_back_from_under_a_title(random.Random(3))
+test_the_next_program_gets_every_row_whatever_names_are_given(random.Random(4))
 test_comments_are_skipped_in_silence()
 test_comments_are_skipped_with_names_too()
 test_a_strays_stretch_is_reported_with_its_comments()
