@@ -41,7 +41,7 @@
 - A name isn't missing if a damaged row has it, or a row that's cut short has it in a field that ends before the cut. A UTF-16 file has no rows, so all of its names are missing.
 - A blank line has no bytes but its line break. So in a table of several columns, a line of spaces or `""` is `wrong_width`. During a recovery, a blank line or a row of another width goes with the stray's stretch.
 - The header can be doubtful, like any record. Without names, a damaged first row uses up the mark's allowance for wider lines, and a line with only the file's byte order mark is blank.
-- The import job counts each piece of a file with no header as rejected. Given one name, it writes an empty value that wasn't quoted as a blank line.
+- The import job counts each piece of a file with no header as rejected.
 - A comment is held whole and waited for, like a row, and is one stretch however far it's over `max_field_size`.
 - A comment in a stray's stretch counts toward that stretch's size, and can begin a `continued` piece. A quote in it isn't taken for the broken field's closing one.
 - A `#` line inside a properly quoted field is part of that field, even if a stray opened it and a quote on that line closes it, as in `1,"bolt⏎# 5"⏎`.

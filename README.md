@@ -72,7 +72,7 @@ Give the import job the names after the file. [prices.txt](hosts/cpp/prices.txt)
     "Nut; zinc","0,20"
     semicolons, double quotes, columns: 3, records: 3, rejected: 0
 
-It says nothing of blank lines, and neither they nor a preamble count as rejected. With no header it writes no records, lists any missing names and exits with 1. It exits with 2 if the names are refused. From C++:
+It says nothing of blank lines, and neither they nor a preamble count as rejected. Given one name, it writes an empty value as `""`, so that no row is a blank line. With no header it writes no records, lists any missing names and exits with 1. It exits with 2 if the names are refused. From C++:
 ```cpp
 tablesniff::Options options;
 options.names = {"item", "price"};

@@ -86,7 +86,10 @@ static void append_selected(const Item &record, Selection &selection, std::strin
       append_value(name, name.find_first_of("\r\n") != name.npos, out);
     } else {
       const size_t column = selection.columns.at(i);
-      append_value(record[column], record.is_quoted(column), out);
+      const std::string_view value = record[column];
+      // An empty value that's alone would be a blank line, which the next program may drop.
+      const bool is_blank_line = value.empty() && selection.names.size() == 1;
+      append_value(value, record.is_quoted(column) || is_blank_line, out);
     }
   }
 }
