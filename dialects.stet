@@ -1,5 +1,6 @@
 // Chooses the dialect that suits a sample best.
 
+import arrays
 import ./grammar
 import ./headers { Unsettled }
 import ./names { Names }
@@ -142,19 +143,35 @@ fn Contest.score(self, separator: Separator, quoting: Quoting) -> Score? fails U
 fn best_of_all(contest: Contest) -> Score? fails Unsettled {
   claim if succeeds { contest.may_give(result) } else { contest.sample.ending is :open }
 
-  var finalists = List<Score>()
-  for separator in Separator.all {
-    if best_quoting(contest, separator) is some(best) { finalists.push(best) }
-  }
-
-  winner_of(finalists)
+  winner_of([
+    best_quoting(contest, :comma),
+    best_quoting(contest, :semicolon),
+    best_quoting(contest, :tab),
+  ])
 }
 
-// Chooses among the separators, each with its own quoting. A full tie goes to the earlier one.
-fn winner_of(finalists: [Score]) -> Score? {
-  in_time = finalists.filter(score => not finalists.any(other => drops_rows_of(score, other)))
-  harmless = in_time.filter(score => not in_time.any(other => splits_fields_of(score, other)))
-  harmless.max_by(rank)
+// Each separator's score with its own quoting, or none if it can't be chosen.
+type Finalists = [Score?; 3]
+
+fn winner_of(finalists: Finalists) -> Score? {
+  in_time = rule_out(finalists, drops_rows_of)
+  var best: Score? = none
+  for finalist in rule_out(in_time, splits_fields_of) {
+    rival = finalist else continue
+    if best is some(leader) and rank(rival) <= rank(leader) { continue }
+    best = rival
+  }
+
+  best
+}
+
+// Leaves the finalists that harm none of the others.
+fn rule_out(finalists: Finalists, harms: fn(Score, Score) -> Bool) -> Finalists {
+  arrays.map(finalists, finalist => {
+    score = try finalist
+    is_harmful = finalists.any(rival => rival is some(other) and harms(score, other))
+    if is_harmful { none } else { finalist }
+  })
 }
 
 // A late header has few rows to get wrong, so points can't keep it from making a table a preamble.
