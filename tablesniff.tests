@@ -279,32 +279,18 @@ test "a separator that most rows have in double quotes splits none of them" (see
   }
 }
 
-// This table was written with backslashes, and they read it without a flaw. But they lose on
-// points, since doubled quotes merge its untidy rows. See the open question in NOTES.md.
-const misread_table =
-  "column 0,column 1,column 2\nx,x,x\n'\t',\"\n\",\",\\\"\"\n'\t',x,'\t'\n\"\n\",'\t',x\n"
-
-fn expect_known_misreading() {
-  (dialect, items) = read_all(misread_table, Options {})
-  expect dialect == Dialect { separator: :comma, quoting: :double, columns: 3 }
-  expect describe(items) == [
-    "column 0|column 1|column 2",
-    "x|x|x",
-    "'\t'|\n|,\\\"\n'\t',x,'\t'\n",
-    "never_closed: \",'\t',x\n",
-  ]
-}
-
-test "backslashes that score worse aren't escapes, even if they'd leave no row damaged" {
-  expect_known_misreading()
+test "backslashes that leave no flaw are escapes, though doubling would score better" {
+  file = "column 0,column 1,column 2\nx,x,x\n'\t',\"\n\",\",\\\"\"\n'\t',x,'\t'\n\"\n\",'\t',x\n"
+  found = read_both_ways(file, Options {})
+  expect found.dialect == Dialect { separator: :comma, quoting: :double_backslash, columns: 3 }
+  expect describe(found.items)
+    == ["column 0|column 1|column 2", "x|x|x", "'\t'|\n|,\"", "'\t'|x|'\t'", "\n|'\t'|x"]
 }
 
 // A file may be just as good a table in another dialect, so this asks only for a flawless reading.
 // A blank line is no flaw.
 fn expect_whole_table(rows: Table, style: Style) {
-  file = writer.write(rows, style)
-  if file == misread_table { return expect_known_misreading() }
-  (_, items) = read_all(file, Options {})
+  (_, items) = read_all(writer.write(rows, style), Options {})
   expect items.filter(item => item.values.size != rows[0].size and item.raw != "\n".bytes) == []
 }
 
