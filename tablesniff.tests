@@ -287,6 +287,31 @@ test "backslashes that leave no flaw are escapes, though doubling would score be
     == ["column 0|column 1|column 2", "x|x|x", "'\t'|\n|,\"", "'\t'|x|'\t'", "\n|'\t'|x"]
 }
 
+test "a table with backslashes is read back if doubling would damage it" (seed: u64) {
+  var rng = random.new(seed)
+  for _ in 0..20 {
+    (separator, width) = (writer.any_separator(edit rng), 2 + rng.below(2))
+    untidy = "a{writer.other_separator(separator, edit rng)}b"
+    values: List<Text> = [untidy, untidy, "\n", "{separator}\"", "x"]
+    rows = [writer.header(width)] + List.filled_by(2 + rng.below(4), _ => {
+      List.filled_by(width, _ => values[rng.below(values.size)])
+    })
+
+    file = writer.write(rows, Style { separator, quote: `"`, escape: "\\" })
+    doubling = model.Rules {
+      separator: separator[0],
+      quote: '"',
+      escape: '"',
+      limit: file.size,
+      columns: width,
+    }
+
+    if model.read_plainly(file, doubling).any(item => item.rejection is not none) {
+      expect values_of(read_all(file, Options {}).1) == rows
+    }
+  }
+}
+
 // A file may be just as good a table in another dialect, so this asks only for a flawless reading.
 // A blank line is no flaw.
 fn expect_whole_table(rows: Table, style: Style) {
