@@ -2,7 +2,6 @@
 
 ## Open questions about the spec
 - **Should a title in quotes let a separator split another's quoted fields?** A line such as `"Sales"` is a properly quoted field under every separator, so none is ruled out, and the points decide. `"Sales"⏎a,b⏎` above three rows of `x;"1,50"⏎` is commas, with nothing rejected. It's left so, since only a separator that finds no quoted field was to be ruled out.
-- **May the scoring change, so that a quoting which reads a table without a flaw beats one that leaves it ragged or damaged?** Today it can lose, as backslashes do on points for `misread_table` in tablesniff.tests, whose quoted fields are then merged and split. It's left so, since the ticket for comments wants everything as before with the option off.
 
 ## Rules that must always hold
 1. **No byte is lost or repeated.** Every byte that I push comes back, in order, in exactly one record or rejected stretch.
@@ -28,7 +27,7 @@
 - A separator that gives no undamaged row with a properly quoted field can't be chosen if it *would split* another's: under that other, over half of the sample's rows are undamaged and have it inside a double-quoted field, with either escape. With names, both have to have a header that can be chosen, and the rows are counted from the other's header on.
 - Several columns beat one. A separator gives one column only if the first row and most of the rows lack it. Otherwise `columns` is the width above one that earns the most, and of two that tie, the one that comes first in the file. So `price⏎1,50⏎2,75` is read as a title and two columns.
 - Ties go to doubled double quotes, then more rows with quoted fields, then tabs if they give several columns, then more columns, and then commas before semicolons. An empty file is commas and double quotes, with one column and no items. A file whose sample has nothing but comments has that dialect too, whatever rows come later.
-- Backslashes are escapes if that leaves fewer damaged rows in the sample and scores no worse. They also are if some row is damaged or ragged without them, and they earn more points, damage no more rows and don't swallow rows. They then escape a quote or a backslash inside a quoted field, and are kept everywhere else.
+- Backslashes are escapes if that leaves fewer damaged rows in the sample and scores no worse. They also are if some row is damaged or ragged without them, and they earn more points, damage no more rows and don't swallow rows. Whatever the points, they are if they leave no row damaged or ragged, and doubling leaves one damaged. They then escape a quote or a backslash inside a quoted field, and are kept everywhere else.
 - Single quotes are chosen only if they wrap fields in more undamaged rows than double quotes do and than they damage, score no worse, and make the rows more consistent, leave fewer damaged or are in at least half of them. If they're in under half, one of those undamaged rows' quoted fields also has to hold the separator or a line break. Double quotes that are inside single-quoted fields don't count. Unless single quotes are in several rows and at least half, they also mustn't swallow rows.
 - A kind of quoting *swallows rows* if the table loses more rows to it than the ragged rows that it removes and the rows that have its quoted fields, added together. One that gives several rows and a different `columns` is let off.
 - Quoting is turned off only if no field in the sample is properly quoted, and at least three rows, and over a quarter of them, have a field such as `"Hi" she said`.

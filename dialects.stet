@@ -214,8 +214,11 @@ fn best_escape(
   escaping: Quoting,
 ) -> Score? fails Unsettled {
   doubled = contest.score(separator, doubling) else return contest.score(separator, escaping)
-  if doubled.damaged_rows == 0 and doubled.ragged_rows() == 0 { return doubled }
+  if doubled.is_flawless() { return doubled }
   escaped = contest.score(separator, escaping) else return doubled
+
+  // Doubling can win on points by merging untidy rows.
+  if escaped.is_flawless() and doubled.damaged_rows > 0 { return escaped }
   if escaped.damaged_rows > doubled.damaged_rows or escaped.points < doubled.points {
     return doubled
   }

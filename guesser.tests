@@ -179,7 +179,9 @@ fn with_best_escape(doubled: Reading, escaped: Reading) -> Reading {
   has_flaw = doubled.damaged() > 0 or doubled.count_of_width(doubled.columns()) < doubled.rows.size
   repaired = doubled.damaged() - escaped.damaged()
   lead = lead_in_points(escaped, doubled)
-  mends = (repaired > 0 and lead >= 0)
+  width = escaped.columns()
+  is_perfect = escaped.rows.all(row => not is_damaged(row) and row.cells.size == width)
+  mends = (repaired > 0 and (lead >= 0 or is_perfect))
     or (has_flaw and repaired == 0 and lead > 0 and not swallows(escaped, doubled))
   if mends { escaped } else { doubled }
 }

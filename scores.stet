@@ -43,6 +43,7 @@ pub data Score {
 
 pub fn Score.consistency(self) -> F64 { F64(@fitting_rows) / F64(@rows) }
 pub fn Score.ragged_rows(self) -> Int { @rows - @fitting_rows }
+pub fn Score.is_flawless(self) -> Bool { @damaged_rows == 0 and @ragged_rows() == 0 }
 
 pub fn Score.rows_quoting(self, separator: Separator) -> Size {
   @rows_by_quoted_separator[Int(separator)]
