@@ -65,7 +65,7 @@ pub fn score(sample: Sample, syntax: Syntax, header_at: Size? = none) -> Score? 
   claim terminates
 
   var found = Score { syntax, header_at }, by_width = Map<Size, Tally>(), row = Row()
-  var at: Size = header_at else 0, header_width: Size? = none
+  var at: Size = header_at else 0, header_width: Size = 0
   if at > 0 { row.restart() }
   while at < min(sample.size, sample.bytes.size) {
     invariant row.fits(0)
@@ -84,11 +84,14 @@ pub fn score(sample: Sample, syntax: Syntax, header_at: Size? = none) -> Score? 
     start = at
     at += try size
     if not row.is_blank() and not row.is_comment() {
-      if header_width == row.fields.size and found.table_row_at is none {
-        found.table_row_at = start
+      if header_at is not none and found.table_row_at is none {
+        if found.rows == 0 {
+          header_width = row.fields.size
+        } else if row.fields.size == header_width {
+          found.table_row_at = start
+        }
       }
 
-      if header_at == start { header_width = row.fields.size }
       found.rows += 1
       found.damaged_rows += Int(row.fault is not none)
       is_quoted = row.fields.any(field => field.is_quoted)
@@ -109,13 +112,17 @@ pub fn score(sample: Sample, syntax: Syntax, header_at: Size? = none) -> Score? 
 }
 
 fn Score.add_quoted_row(edit self, row: Row, input: [u8]) {
-  @quoted_rows += 1
-  for separator in Separator.all {
-    @rows_by_quoted_separator[Int(separator)] += Int(has_in_quotes(row, input, separator.byte))
+  // Most fields are short, so one pass is far quicker than a search for each byte that matters.
+  var is_in_quotes = [false; 256]
+  for field in row.fields {
+    if not field.is_quoted { continue }
+    for byte in input[field.start..field.end] { is_in_quotes[byte] = true }
   }
 
-  if has_in_quotes(row, input, '\n') or has_in_quotes(row, input, '\r') {
-    @has_quoted_line_break = true
+  @quoted_rows += 1
+  if is_in_quotes['\r'] or is_in_quotes['\n'] { @has_quoted_line_break = true }
+  for separator in Separator.all {
+    @rows_by_quoted_separator[Int(separator)] += Int(is_in_quotes[separator.byte])
   }
 }
 
@@ -142,13 +149,6 @@ fn award_points(edit found: Score, by_width: Map<Size, Tally>, has_header: Bool)
       found = Score { ..found, points, columns: width, fitting_rows: tally.rows }
     }
   }
-}
-
-fn has_in_quotes(row: Row, input: [u8], byte: u8) -> Bool {
-  proved require every field in row.fields { field.start <= field.end <= input.size }
-  claim never panics
-
-  row.fields.any(field => field.is_quoted and input[field.start..field.end].has(byte))
 }
 
 fn has_loose_quote(row: Row, input: [u8]) -> Bool {
