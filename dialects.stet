@@ -154,6 +154,19 @@ fn best_of_all(contest: Contest) -> Score? fails Unsettled {
 type Finalists = [Score?; 3]
 
 fn winner_of(finalists: Finalists) -> Score? {
+  // The rules never leave a file with no separator, or with no header where one was found.
+  claim (result is none) == finalists.all(finalist => finalist is none)
+  claim result is none or any finalist in finalists { identical(finalist, result) }
+
+  // Whatever its points, the winner drops no finalist's rows, and without names it splits no
+  // fields.
+  claim every finalist in finalists {
+    if result is some(winner) and finalist is some(other) {
+      not drops_rows_of(winner, other)
+        and if other.header_at is none { not splits_fields_of(winner, other) }
+    }
+  }
+
   in_time = rule_out(finalists, drops_rows_of)
   var best: Score? = none
   for finalist in rule_out(in_time, splits_fields_of) {
@@ -176,12 +189,16 @@ fn rule_out(finalists: Finalists, harms: fn(Score, Score) -> Bool) -> Finalists 
 
 // A late header has few rows to get wrong, so points can't keep it from making a table a preamble.
 fn drops_rows_of(score: Score, other: Score) -> Bool {
-  score.header_at is some(header_at) and other.table_row_at is some(row_at) and row_at <= header_at
+  header_at = score.header_at else return false
+  other.header_at is some(earlier)
+    and other.table_row_at is some(row_at)
+    and earlier < row_at <= header_at
 }
 
 // A separator that's inside most rows' quotes can cut them very evenly, and so earn more points.
 fn splits_fields_of(score: Score, other: Score) -> Bool {
   score.quoted_rows == 0
+    and other.quoted_rows > 0
     and other.syntax.quoting is :double | :double_backslash
     and other.rows_quoting(score.syntax.separator) * 2 > other.rows
 }

@@ -69,6 +69,8 @@ pub fn score(sample: Sample, syntax: Syntax, header_at: Size? = none) -> Score? 
   if at > 0 { row.restart() }
   while at < min(sample.size, sample.bytes.size) {
     invariant row.fits(0)
+    invariant found.quoted_rows <= at
+      and every count in found.rows_by_quoted_separator { count <= found.quoted_rows }
     invariant every _, tally in by_width { tally.rows <= at and tally.tidy_rows <= at }
     decreases sample.bytes.size - at
 
@@ -112,6 +114,12 @@ pub fn score(sample: Sample, syntax: Syntax, header_at: Size? = none) -> Score? 
 }
 
 fn Score.add_quoted_row(edit self, row: Row, input: [u8]) {
+  proved require every field in row.fields { field.start <= field.end <= input.size }
+  proved require @quoted_rows < 1 << 48
+    and every count in @rows_by_quoted_separator { count <= @quoted_rows }
+  claim every count in @rows_by_quoted_separator { count <= @quoted_rows }
+  claim never panics
+
   // Most fields are short, so one pass is far quicker than a search for each byte that matters.
   var is_in_quotes = [false; 256]
   for field in row.fields {

@@ -338,6 +338,7 @@ pub fn Splitter.advance(edit self) -> Bool {
     size = @row.scan(@buffer[row_start..], @is_finished, @syntax) else return false
     is_debris = @heading is :absent or (@row.fault is none and @is_debris(@buffer[row_start..]))
     proof knows_row(self, size)
+    proof knows_empty_row(self, size)
 
     if @set_aside > 0 and not is_debris {
       @reject()  // The row stays scanned, for the next call.
@@ -382,6 +383,7 @@ pub fn Splitter.item(self) -> Item? {
   }
 
   claim if result is some(item) and @is_utf16 { item.is_stretch() }
+  claim if @heading is :unnamed { not needs_names(result?.rejection) }
   claim if result is some(item) and item.rejection is none and @heading is not :unnamed {
     @heading is :at(header_at) and item.offset >= header_at and item.fields.size == @columns
   }
@@ -556,6 +558,8 @@ fn Splitter.accept(edit self, size: Size) {
 
 // Counts the row, which is blank or a comment, if only such rows came before it.
 fn Splitter.extend_opening(edit self, size: Size) {
+  proved require @current is none
+
   if @offset == @opening_size { @opening_size = @offset + size }
 }
 

@@ -36,7 +36,7 @@ spec fn Splitter.is_in_bounds(self) -> Bool {
 spec fn Splitter.has_only_pieces(self) -> Bool {
   @set_aside == 0
     and @recovery is none
-    and if @current is some(found) { found.rejection is not none }
+    and if @current is some(found) { found.rejection is some(:utf16 | :continued) }
 }
 
 spec fn Splitter.is_row_in_step(self) -> Bool {
@@ -222,8 +222,22 @@ pub spec fn Splitter.is_opening_right(self, file: [u8]) -> Bool {
   if @opening_size < @front().end { return @opening_size == end }
   @opening_size == @front().end
     and @recovery is none
-    and (if @current is some(found) and found.rejection is none { @row.is_blank() })
     and grammar.skip_empty_rows(file, @opening_size, @syntax) == end
+}
+
+// The row that has been scanned is skipped just if it's blank or a comment, as a damaged one isn't.
+proof fn knows_empty_row(splitter: Splitter, size: Int) {
+  require splitter.current is none, splitter.has_whole_row(size), not splitter.is_utf16
+
+  spec at = splitter.front().end
+  spec is_empty = splitter.row.is_blank() or splitter.row.is_comment()
+  claim every file: [u8] {
+    if splitter.is_reading(file) {
+      (if is_empty { splitter.row.fault is none })
+        and grammar.skip_empty_rows(file, at, splitter.syntax)
+          == if is_empty { grammar.skip_empty_rows(file, at + size, splitter.syntax) } else { at }
+    }
+  }
 }
 
 // A row never ends between a CR and its LF, so its lines can be counted without the bytes after it.
