@@ -94,6 +94,7 @@ while (auto item = reader.next()) {
 - **A header that already has a row isn't beaten by a later one** under another separator. That's a row of its width, not blank, which begins below it and no later than the other header. **So a title that has your names, and another line of its width, can win.** With the name `date`, the lines `Date, May` and `Branch, Leeds` make a semicolon table below them `wrong_width`.
 - **All that's above the header** is one `preamble` stretch, even if it has strays. The header is a record that says `is_header()`, and a repeat of it is an ordinary one.
 - **Below the header,** strays and doubtful records are as the next section says, but only the header's width is plausible. Any other row of another width is a stretch of its own, `wrong_width` or `blank`, and starts no recovery. In a table of one column, a blank line is a record.
+- **The time to find a header grows with the square of the number of names,** so tens of thousands take minutes.
 - **A record still has all of its fields** by position. `value(name)` searches the names each time, so with many of them, keep the positions that `column(name)` gives.
 - **A file with no header** has no records, and the dialect that it would have without names. It's set aside whole as `no_header`, and a long one comes in pieces of whole rows, of which the later ones are `continued`. UTF-16 keeps its own reason. `missing()` lists the names that no row of the sample has under any dialect, so it can be empty, as when a name is there twice.
 
@@ -108,7 +109,7 @@ Set `options.comments = true`, or put `--comments` before the file, as in `dist/
 
 ## How a file is read
 - **Quoting** is double or single quotes, escaped by doubling or by a backslash, or none. Doubled double quotes are assumed unless the sample speaks against them.
-- **A separator that's inside most rows' double-quoted fields** isn't chosen, unless it finds a quoted field of its own, or names leave no other choice.
+- **A separator that's inside most rows' double-quoted fields** isn't chosen, unless it finds a quoted field of its own. With names, that's judged among the separators whose header can be chosen.
 - **A very long early row** isn't waited for. One that's still going after 2 × `sample_size` + `max_field_size` + 1 bytes of the file has no say in the dialect, so a kind of quoting that only it uses is missed. But the first row that isn't blank is scored as far as it goes, and so can still pick the wrong separator, which splits its quoted fields. A larger `sample_size` avoids both.
 - **A properly quoted field** begins with a quote, and has its closing quote just before a separator, a line break or the end of the file. Any other quote that begins a field is a *stray*. Further into an unquoted field, a quote is an ordinary byte.
 - **A row** ends at LF, CR LF or CR outside such a field. Without names, one that isn't a comment is a record however many fields it has, so compare `size()` with the dialect's `columns`. A blank line has one empty field.
@@ -146,10 +147,10 @@ The rules are:
 The claims are on the calls in [tablesniff.stet](tablesniff.stet). [grammar.stet](grammar.stet) says what a row and a properly quoted field are, [segments.stet](segments.stet) says which items a whole file has, and [marks.stet](marks.stet) says which records are doubtful.
 
 ## What's only tested
-- **Which dialect is chosen.** The proof shows that it depends on the file and the options alone, but takes the scoring from the code. The scoring rules in [NOTES.md](NOTES.md), such as that comments aren't scored, are tested on examples, and on generated files against a plain version in guesser.tests.
+- **Which dialect is chosen.** The proof shows that it depends on the file and the options alone, but takes the scoring from the code. The scoring rules in [NOTES.md](NOTES.md), such as that comments aren't scored, are tested on examples, and on generated files against a plain version in guesser.tests. The last step is proved: given each separator's counts, there's always a winner, its header doesn't come after another's first row, and without names it wouldn't split another's quoted fields. Making those counts is only tested.
 - **That a header is found if there is one, and is the first such row,** and which names are missing. They're tested on examples, and against guesser.tests. So is the refusal of names, on examples alone.
-- **That it's the right dialect.** It's a guess, tested on examples, on files from Python's csv module, and on generated tables with awkward values, loose apostrophes or a very long early row. A file with no header, a title or just one column is the likeliest to fool it. About 1 in 160,000 of the awkward tables gets the wrong quoting, and comes out ragged or damaged. A wrong guess can split fields with nothing rejected.
-- **That the mark catches swallowed rows.** It's tested on generated tables whose rows all have the same width.
+- **That it's the right dialect.** It's a guess, tested on examples, on files from Python's csv module, and on generated tables with awkward values, loose apostrophes, strays, lists in quotes or a very long early row. A file with no header, a title or just one column is the likeliest to fool it. About 1 in 200,000 of the awkward tables gets the wrong dialect, and comes out ragged or damaged. A wrong guess can split fields with nothing rejected.
+- **That the mark catches swallowed rows.** It's tested on generated tables whose rows all have the same width. That opening comments and blank lines change no mark is tested on generated tables too.
 - **The table of each dialect's bytes,** in syntax.stet, which the claims share with the code. The plain versions have their own.
 - **That the dialect and stretches usually come sooner** than the proved limits, and at the same byte for any chunks.
 - **Total memory,** which adds a row's list of fields, its unescaped values, the sample's scores and spare room to the stored bytes. For 281 mixes of options, rows and chunks, a file fits in the least `memory_limit` that one a 25th of its length needs. A gigabyte of plain rows, 100 MB of UTF-16, 100 MB with no header, 100 MB of comments and a set of hostile files each stay within 16 MiB.

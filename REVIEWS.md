@@ -1,4 +1,5 @@
 # Reviews
+Each review describes the commit that it names. Since then, bugs 1 and 2 of each have been mended, and so have `misread_table` and the merge that an opening comment hid. The table inside a field is still split. A quoted table below `Sales, May` is now read rightly if most of its rows have a comma in quotes. The other findings stand.
 
 ## 2027-01-06, at 7cf0b5a
 ⏎ is LF. Each case went through the import job, with no names or comments unless it says so.

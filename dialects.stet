@@ -139,7 +139,7 @@ fn Contest.score(self, separator: Separator, quoting: Quoting) -> Score? fails U
   scores.score(@sample, syntax, header.offset) else fail Unsettled {}
 }
 
-// Like the two functions that it's built on, this returns none if none of its candidates counts.
+// Like `best_quoting` and `best_escape`, this returns none if none of its candidates counts.
 fn best_of_all(contest: Contest) -> Score? fails Unsettled {
   claim if succeeds { contest.may_give(result) } else { contest.sample.ending is :open }
 
