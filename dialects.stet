@@ -1,6 +1,5 @@
 // Chooses the dialect that suits a sample best.
 
-import arrays
 import ./grammar
 import ./headers { Unsettled }
 import ./names { Names }
@@ -180,11 +179,13 @@ fn winner_of(finalists: Finalists) -> Score? {
 
 // Leaves the finalists that harm none of the others.
 fn rule_out(finalists: Finalists, harms: fn(Score, Score) -> Bool) -> Finalists {
-  arrays.map(finalists, finalist => {
-    score = try finalist
-    is_harmful = finalists.any(rival => rival is some(other) and harms(score, other))
-    if is_harmful { none } else { finalist }
-  })
+  var left = finalists
+  for at, finalist in finalists {
+    score = finalist else continue
+    if finalists.any(rival => rival is some(other) and harms(score, other)) { left[at] = none }
+  }
+
+  left
 }
 
 // A late header has few rows to get wrong, so points can't keep it from making a table a preamble.
