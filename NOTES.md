@@ -1,9 +1,5 @@
 # Notes
 
-## Open questions about the spec
-- **Should a title in quotes let a separator split another's quoted fields?** A line such as `"Sales"` is a properly quoted field under every separator, so none is ruled out, and the points decide. `"Sales"⏎a,b⏎` above three rows of `x;"1,50"⏎` is commas, with nothing rejected. It's left so, since only a separator that finds no quoted field was to be ruled out.
-- **Should single quotes that leave no flaw beat double quotes that leave damage, as backslashes beat doubling?** They don't always, so `column 0,column 1⏎x,x⏎'\',⏎"',x⏎` is double quotes, with its last line set aside. Taking it for single quotes would let a stray through, as in `1,'Heroes'⏎2,"Low⏎`. Files like it are why "a table with a header is never read as ragged or damaged" passes on the gate's seeds, but can fail in a long `stet test --for`.
-
 ## Rules that must always hold
 1. **No byte is lost or repeated.** Every byte that I push comes back, in order, in exactly one record or rejected stretch.
 2. **A quoted field stays whole.** A separator or line break inside a properly quoted field within the size limit never splits it. Without names, a separator that finds no quoted field is never chosen if most of the sample's rows have it inside another's double-quoted fields.

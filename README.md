@@ -110,6 +110,8 @@ Set `options.comments = true`, or put `--comments` before the file, as in `dist/
 ## How a file is read
 - **Quoting** is double or single quotes, escaped by doubling or by a backslash, or none. Doubled double quotes are assumed unless the sample speaks against them.
 - **A separator that's inside most rows' double-quoted fields** isn't chosen, unless it finds a quoted field of its own. With names, that's judged among the separators whose header can be chosen.
+- **A title in quotes can still let a separator split another's quoted fields,** since it's a quoted field under every separator. `"Sales"⏎a,b⏎` above three rows of `x;"1,50"⏎` is commas, with nothing rejected. ⏎ is LF.
+- **Single quotes that leave no flaw don't always beat double quotes that leave damage.** `column 0,column 1⏎x,x⏎'\',⏎"',x⏎` is double quotes, with its last line set aside.
 - **A very long early row** isn't waited for. One that's still going after 2 × `sample_size` + `max_field_size` + 1 bytes of the file has no say in the dialect, so a kind of quoting that only it uses is missed. But the first row that isn't blank is scored as far as it goes, and so can still pick the wrong separator, which splits its quoted fields. A larger `sample_size` avoids both.
 - **A properly quoted field** begins with a quote, and has its closing quote just before a separator, a line break or the end of the file. Any other quote that begins a field is a *stray*. Further into an unquoted field, a quote is an ordinary byte.
 - **A row** ends at LF, CR LF or CR outside such a field. Without names, one that isn't a comment is a record however many fields it has, so compare `size()` with the dialect's `columns`. A blank line has one empty field.

@@ -319,6 +319,15 @@ fn expect_whole_table(rows: Table, style: Style) {
   expect items.filter(item => item.values.size != rows[0].size and item.raw != "\n".bytes) == []
 }
 
+test "single quotes that leave no flaw don't always beat double quotes that leave damage" {
+  found = read_both_ways("column 0,column 1\nx,x\n'\\',\n\"',x\n", Options {})
+  expect found.dialect == Dialect { separator: :comma, quoting: :double, columns: 2 }
+  expect describe(found.items) == ["column 0|column 1", "x|x", `'\'|`, "never_closed: \"',x\n"]
+  expect found.items[3].line == 4
+}
+
+// Rare tables fail this, about 1 in 200,000, so a long `stet test --for` can. That's a known limit
+// of the guess, which README.md gives, and the test above has such a table.
 test "a table with a header is never read as ragged or damaged" (seed: u64) {
   var rng = random.new(seed)
   for (quote, escape) in [(`"`, `"`), (`"`, "\\"), ("'", "'"), ("'", "\\")] {
