@@ -158,6 +158,18 @@ test "a title that has the names wins if another line has its width" {
   expect rejections(dated) == [(3, :wrong_width), (4, :wrong_width)]
 }
 
+test "a stray in the header makes a preamble of all that's above a repeat of it" {
+  found = read_by(["id", "name"], "id,\"name\n1,a\n2,b\nid,name\n3,c\n")
+  expect describe(found.items) == ["preamble: id,\"name\n1,a\n2,b\n", "id|name", "3|c"]
+  expect found.items[1].is_header and found.items[1].line == 4
+}
+
+test "a long file with no header is set aside in pieces" {
+  found = read_by(["price"], "id;item\n" + "1;x\n".repeat(300_000))
+  expect rejections(found) == [(1, :no_header), (262_145, :continued)]
+  expect found.items.map(item => item.raw.size) == [1_048_580, 151_428]
+}
+
 // Makes up a row that has the names `id` and `no`, or very nearly does.
 fn near_header(edit rng: random.Rng) -> Text {
   ids = ["id", "id", " ID ", `"id"`, "'id'", `"id`]

@@ -50,6 +50,11 @@ test "a comment is never the header" {
   expect found.items[1].is_header and found.items[1].line == 3
 }
 
+test "comments above the header are a preamble, even if nothing else is" {
+  expect describe(read_noted("# x\nid,name\n1,a\n", ["id"]).items)
+    == ["preamble: # x\n", "id|name", "1|a"]
+}
+
 test "a name that's only in comments is missing" {
   file = "#,id,name\n1,2,a\n"
   found = read_noted(file, ["id", "name"])
@@ -106,6 +111,12 @@ test "a # line in a properly quoted field is kept, even if a stray opened the fi
     == ["id|item", "1|bolt\n# 5", "2|nut"]
 }
 
+test "a quote on a # line can decide the reason of a stray above it" {
+  found = read_noted("id,item\n1,\"bolt\n# \"x\"\n2,nut\n")
+  expect describe(found.items) == ["id|item", "text_after_quote: 1,\"bolt\n# \"x\"\n", "2|nut"]
+  expect found.items.map(item => item.line) == [1, 2, 4]
+}
+
 fn doubtful_lines(found: Outcome) -> List<Int> {
   found.items.filter(item => item.is_doubtful).map(item => item.line)
 }
@@ -119,6 +130,14 @@ test "a comment, a blank line or a preamble doesn't hide the rows that the first
 
   named = read_noted("Stock\n" + merged, ["id"])
   expect doubtful_lines(named) == [2] and named.items[1].is_header
+}
+
+test "# lines inside a record count against its mark" {
+  (above, below) = ("id,item\n1,\"bolt\n", "2,pipe 5\"\n3,x\n")
+  noted = read_noted(above + "# page 1\n# page 2\n" + below)
+  expect describe(noted.items) == ["id|item", "1|bolt\n# page 1\n# page 2\n2,pipe 5", "3|x"]
+  expect doubtful_lines(noted) == []
+  expect doubtful_lines(read_noted(above + below)) == [2]
 }
 
 test "wider lines don't make a record doubtful below the first row, even if that's damaged" {

@@ -70,6 +70,12 @@ test "a quoted field after a sample with no quotes stays whole" {
   expect describe(items) == ["a|b", "1|2", "3|x,\ny"]
 }
 
+test "quoting that first appears after the sample is missed, and its fields are split" {
+  found = read_both_ways("a,b\n1,2\n3,'x,y'\n4,\"p\\\",q\"\n", Options { sample_size: 4 })
+  expect found.dialect == Dialect { separator: :comma, quoting: :double, columns: 2 }
+  expect describe(found.items) == ["a|b", "1|2", "3|'x|y'", `4|p\|q"`]
+}
+
 test "the sample grows to take in a quoted field that's as long as the limit" {
   value = "a,b,c\n".repeat(50)
   options = Options { sample_size: each(3, 20), max_field_size: value.size }

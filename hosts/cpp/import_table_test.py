@@ -62,6 +62,13 @@ def test_a_file_that_cant_be_read():
     assert run(".") == (2, "", ".: can't read the file\n")
 
 
+def test_records_that_cant_be_written():
+    path = pathlib.Path(__file__).with_name("prices.txt")
+    with open("/dev/full", "wb") as full_disk:
+        done = subprocess.run([PROGRAM, path], stdout=full_disk, stderr=subprocess.PIPE)
+    assert (done.returncode, done.stderr.decode()) == (2, f"{path}: can't write the records\n")
+
+
 def test_the_report_names_each_dialect_and_reason():
     for text, report in [
         ('a,b\n1,"x\\"y"\n', "commas, double quotes with backslashes, columns: 2"),
@@ -216,6 +223,26 @@ def test_a_file_with_no_header_gives_nothing():
     assert run_on(text, "id", "price", encoding="utf-16-le") == run_on(text, encoding="utf-16-le")
 
 
+def test_a_long_file_with_no_header_is_rejected_piece_by_piece():
+    assert run_on("id;item\n" + "1;x\n" * 300000, "price") == (
+        1,
+        "",
+        "line 1: set aside 1048580 bytes at offset 0: the file has no header\n"
+        "line 262145: set aside 151428 bytes at offset 1048580: the damage continues\n"
+        "no header was found, missing: price\n"
+        "semicolons, double quotes, columns: 2, records: 0, rejected: 2\n",
+    )
+
+
+def test_rows_above_a_repeat_of_a_damaged_header_dont_count_as_rejected():
+    assert run_on('id,"name\n1,a\n2,b\nid,name\n3,c\n', "id", "name") == (
+        0,
+        "id,name\n3,c\n",
+        "line 1: set aside 17 bytes at offset 0: it's above the header\n"
+        "commas, double quotes, columns: 2, records: 2, rejected: 0\n",
+    )
+
+
 def test_unusable_names_are_refused():
     for names in [["id", " ID"], ["  "], [""]]:
         code, out, log = run_on("id\n1\n", *names)
@@ -271,6 +298,15 @@ def test_comments_are_skipped_with_names_too():
     assert (code, out) == (1, "") and "\nno header was found, missing: id, name\n" in log
 
 
+def test_comments_above_the_header_are_reported():
+    assert run_with_comments("# x\nid,name\n1,a\n", "id") == (
+        0,
+        "id\n1\n",
+        "line 1: set aside 4 bytes at offset 0: it's above the header\n"
+        "commas, double quotes, columns: 2, records: 2, rejected: 0\n",
+    )
+
+
 def test_a_strays_stretch_is_reported_with_its_comments():
     assert run_with_comments('id,item,size\n1,"bolt,2\n#2,x,3\n3,nut,4\n# end\n') == (
         1,
@@ -316,3 +352,7 @@ test_comments_are_skipped_with_names_too()
 test_a_strays_stretch_is_reported_with_its_comments()
 test_an_opening_comment_doesnt_hide_a_doubtful_record()
 test_the_comments_flag_comes_before_the_file()
+test_records_that_cant_be_written()
+test_a_long_file_with_no_header_is_rejected_piece_by_piece()
+test_rows_above_a_repeat_of_a_damaged_header_dont_count_as_rejected()
+test_comments_above_the_header_are_reported()
