@@ -2,8 +2,8 @@
 
 import random
 import ./helpers { bytes_of, describe }
+import ./items { Reason }
 import ./outcomes { Outcome, expect_plain_outcome, read_both_ways, read_in_chunks }
-import ./splitter { Reason }
 import ./tablesniff { Dialect, Options, Reader }
 import ./writer
 

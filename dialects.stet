@@ -2,9 +2,9 @@
 
 import ./grammar
 import ./headers { Unsettled }
+import ./items { Heading }
 import ./names { Names }
 import ./scores { Sample, Score }
-import ./splitter { Heading }
 import ./syntax { Quoting, Separator, Syntax, has_utf16_mark }
 
 // `columns` is the header's width, if names found one. Otherwise it's how many fields the sample's

@@ -2,8 +2,8 @@
 
 part proofs/doubts
 
+import ./items { Field }
 import ./marks { Record }
-import ./rows { Field }
 import ./syntax { Separator }
 
 // What a line needs in order to look like a row. A stray in a table's first row may have skewed

@@ -1,6 +1,9 @@
 // What a file means, said plainly and of the whole file at once. The claims elsewhere compare the
 // streaming code with this, so it calls none of that code. None of it is compiled.
 
+part proofs/grammar
+
+import ./items { Field }
 import ./syntax { Fault, Quoting, Syntax }
 
 // Says whether the whole file could turn out to be `file`, given what has arrived.
@@ -179,6 +182,30 @@ pub spec fn first_field_start(rest: [u8], is_first: Bool) -> Int {
 pub spec fn is_comment(rest: [u8], is_first: Bool, syntax: Syntax) -> Bool {
   start = first_field_start(rest, is_first)
   syntax.has_comments and start < rest.size and rest[start] == '#'
+}
+
+// Says whether these are the fields that a row begins with, each just as the grammar has it.
+pub spec fn are_first_fields(fields: [Field], rest: [u8], is_first: Bool, syntax: Syntax) -> Bool {
+  are_whole = every field in fields {
+    field.is_quoted == is_properly_quoted(rest, field.written_start(), syntax)
+      and field.written_end() == field_end(rest, field.written_start(), syntax)
+  }
+
+  are_adjacent = every i in 1..fields.size {
+    is_separator(rest, fields[i - 1].written_end(), syntax)
+      and fields[i].written_start() == fields[i - 1].written_end() + 1
+  }
+
+  are_whole
+    and are_adjacent
+    and (fields.size == 0 or fields[0].written_start() == first_field_start(rest, is_first))
+}
+
+pub spec fn are_all_fields(fields: [Field], rest: [u8], is_first: Bool, syntax: Syntax) -> Bool {
+  not is_comment(rest, is_first, syntax)
+    and are_first_fields(fields, rest, is_first, syntax)
+    and fields.size > 0
+    and not is_separator(rest, fields[fields.size - 1].written_end(), syntax)
 }
 
 // Where the first line break from `at` on is, whether or not it's inside quotes.

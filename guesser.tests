@@ -2,8 +2,8 @@
 // it calls none of the library's code. Its shares are exact fractions.
 
 import ./dialects { Dialect, Layout }
+import ./items { Heading }
 import ./model { Cell, Line }
-import ./splitter { Heading }
 import ./syntax { Quoting, Separator }
 
 // The sample's rows that aren't blank or comments, as one separator and one kind of quoting read

@@ -2,9 +2,12 @@
 
 part proofs/headers
 
+import ./escapes
+import ./faithful
 import ./grammar { may_become }
+import ./items { Field, Item }
 import ./names { Names, folded, key_of, matches }
-import ./rows { Field, Row }
+import ./rows { Row }
 import ./scores { Sample }
 import ./splitter
 import ./syntax { Quoting, Separator, Syntax }
@@ -33,9 +36,9 @@ pub spec fn is_header(
     and not grammar.is_damaged(rest, offset == 0, syntax)
     and grammar.field_count(rest, grammar.first_field_start(rest, offset == 0), syntax) == width
     and any written: [Field] {
-      rows.are_all_fields(written, rest, offset == 0, syntax)
+      grammar.are_all_fields(written, rest, offset == 0, syntax)
         and are_named(
-          written.map(field => splitter.value_of(field, rest, syntax.quoting)),
+          written.map(field => faithful.value_of(field, rest, syntax.quoting)),
           positions,
           wanted,
         )
@@ -81,7 +84,7 @@ pub fn find(sample: Sample, syntax: Syntax, wanted: Names) -> Header? fails Unse
     size = row.scan(input, sample.ending is :end_of_file, syntax)
     if size is none and sample.ending is :open { fail Unsettled {} }
     if row.has_every_field() and row.fault is none {
-      splitter.unescape_all(input, row.fields, syntax.quoting, edit text, edit values)
+      escapes.unescape_all(input, row.fields, syntax.quoting, edit text, edit values)
       if positions_of(wanted, text, values) is some(positions) {
         prove every file: [u8] {
           if may_become(sample.bytes, sample.ending is :end_of_file, file) {
@@ -107,12 +110,12 @@ pub fn find(sample: Sample, syntax: Syntax, wanted: Names) -> Header? fails Unse
 fn positions_of(wanted: Names, text: [u8], values: [Field]) -> List<Size>? {
   proved require every value in values { value.start <= value.end <= text.size }
   claim if result is some(positions) {
-    are_named(splitter.texts_of(values, text), positions, wanted)
+    are_named(faithful.texts_of(values, text), positions, wanted)
   }
 
   var positions = List<Size>()
   for number, name in wanted {
-    invariant are_named(splitter.texts_of(values, text), positions, wanted[..number])
+    invariant are_named(faithful.texts_of(values, text), positions, wanted[..number])
 
     at = try values.find_where(value => matches(text[value.start..value.end], name))
     if values[at + 1..].any(value => matches(text[value.start..value.end], name)) { return none }
@@ -154,7 +157,7 @@ fn cross_off(edit unseen: Set<List<u8>>, sample: Sample, syntax: Syntax) fails U
     input = sample.bytes[at..]
     size = row.scan(input, sample.ending is :end_of_file, syntax)
     if size is none and sample.ending is :open { fail Unsettled {} }
-    splitter.unescape_all(input, row.fields, syntax.quoting, edit text, edit values)
+    escapes.unescape_all(input, row.fields, syntax.quoting, edit text, edit values)
     for value in values { _ = unseen.swap_remove(key_of(text[value.start..value.end])) }
     at += size else return
     row.restart()

@@ -1,7 +1,7 @@
 // What several modules' tests share.
 
 import random
-import ./splitter { Item, Reason }
+import ./items { Item, Reason }
 
 // An item that outlives its reader.
 pub data Kept {

@@ -2,8 +2,7 @@
 // calls none of that code, and none of it is compiled.
 
 import ./grammar { line_end }
-import ./rows { Field }
-import ./splitter { Heading }
+import ./items { Field, Heading }
 import ./syntax { Syntax }
 
 // A record's bytes, its fields as they're written in them, and what the rule needs from its file.

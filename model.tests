@@ -2,7 +2,7 @@
 // library's code, so that a slip in one shows as a difference from the other.
 
 import ./helpers { Kept }
-import ./splitter { Heading, Reason }
+import ./items { Heading, Reason }
 
 pub data Rules {
   separator: u8,

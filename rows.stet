@@ -2,40 +2,10 @@
 
 part proofs/rows
 
-import ./grammar { may_become }
+import ./grammar { are_all_fields, are_first_fields, may_become }
+import ./items { Field }
 import ./quotes
 import ./syntax { Fault, Quoting, Separator, Syntax }
-
-// Where a field's text is, leaving out its quotes.
-pub data Field { start: Size, end: Size, is_quoted: Bool }
-
-// Where the field is as it's written, with its quotes.
-pub spec fn Field.written_start(self) -> Int { @start - Int(@is_quoted) }
-pub spec fn Field.written_end(self) -> Int { @end + Int(@is_quoted) }
-
-// Says whether these are the fields that a row begins with, each just as the grammar has it.
-spec fn are_first_fields(fields: [Field], rest: [u8], is_first: Bool, syntax: Syntax) -> Bool {
-  are_whole = every field in fields {
-    field.is_quoted == grammar.is_properly_quoted(rest, field.written_start(), syntax)
-      and field.written_end() == grammar.field_end(rest, field.written_start(), syntax)
-  }
-
-  are_adjacent = every i in 1..fields.size {
-    grammar.is_separator(rest, fields[i - 1].written_end(), syntax)
-      and fields[i].written_start() == fields[i - 1].written_end() + 1
-  }
-
-  are_whole
-    and are_adjacent
-    and (fields.size == 0 or fields[0].written_start() == grammar.first_field_start(rest, is_first))
-}
-
-pub spec fn are_all_fields(fields: [Field], rest: [u8], is_first: Bool, syntax: Syntax) -> Bool {
-  not grammar.is_comment(rest, is_first, syntax)
-    and are_first_fields(fields, rest, is_first, syntax)
-    and fields.size > 0
-    and not grammar.is_separator(rest, fields[fields.size - 1].written_end(), syntax)
-}
 
 // What the scan is in the middle of.
 type Stage = file_start | field_start | quoted | unquoted | row_end | comment

@@ -4,7 +4,7 @@
 part proofs/segments
 
 import ./grammar { Shape }
-import ./splitter { Heading, Reason }
+import ./items { Heading, Reason }
 import ./syntax { Fault, Syntax }
 
 // Where an item is in the file, and what it leaves for judging the rows after it.

@@ -3,163 +3,15 @@
 part proofs/splitter
 
 import ./doubts { Likeness }
+import ./escapes { any_escapes, unescape_all }
+import ./faithful { are_values_of, is_a_stray, needs_names }
 import ./grammar { may_become }
+import ./items { Field, Heading, Item, Reason }
 import ./marks
 import ./proofs/lines
-import ./quotes
-import ./rows { Field, Row }
+import ./rows { Row }
 import ./segments { Segment }
 import ./syntax { Fault, Quoting, Syntax, has_utf16_mark }
-
-// Why a stretch was set aside.
-pub type Reason =
-  // A quote was still open at the end of the file.
-  | never_closed
-  // A quote wasn't closed within the size limit.
-  | too_long
-  // A closing quote wasn't followed by a separator or a line break.
-  | text_after_quote
-  // The stretch before this one had no room for more.
-  | continued
-  // The file begins with a UTF-16 byte order mark, so all of it is set aside.
-  | utf16
-  // It's all that comes above the header.
-  | preamble
-  // It's a row below the header that has more or fewer fields.
-  | wrong_width
-  // It's a blank line below a header of several fields.
-  | blank
-  // No row of the sample is a header, so all of the file is set aside.
-  | no_header
-  // It's one line that begins with `#`, and comments are on.
-  | comment
-
-// Where a file's table begins.
-pub type Heading =
-  // No names were given, so no header was looked for.
-  | unnamed
-  // The header is the row at this offset.
-  | at(Size)
-  | absent
-
-// A record or a rejected stretch. It borrows from the reader, until the reader's next change.
-pub data Item {
-  // How many bytes of the file come before it.
-  offset: Size,
-  // The line that it begins on, counting from 1.
-  line: Size,
-  // Its bytes as they are in the file, with the final line break.
-  raw: [u8],
-  // This is none for a record.
-  rejection: Reason?,
-  // Whether it's a record whose lines mostly look like rows, as if a stray quote had swallowed
-  // them.
-  is_doubtful: Bool,
-  // Whether it's the record in which the names were found.
-  is_header: Bool,
-  // Where each of a record's values is in `text`. A rejected stretch has none.
-  fields: [Field],
-  text: [u8],
-}
-
-// Says whether the item is what the grammar finds at the start of `rest`. A record is one undamaged
-// row. A stretch is whole rows, of which the first is damaged if its reason is a stray quote.
-pub spec fn Item.is_faithful_to(
-  self,
-  rest: [u8],
-  columns: Int,
-  first_row_start: Int,
-  syntax: Syntax,
-) -> Bool {
-  is_first = @offset == 0
-  if @rejection is some(reason) {
-    return @is_stretch()
-      and grammar.are_whole_rows(rest, @raw.size, is_first, syntax)
-      and (not is_a_stray(reason) or grammar.is_damaged(rest, is_first, syntax))
-  }
-
-  @raw.size == grammar.row_size(rest, is_first, syntax)
-    and not grammar.is_damaged(rest, is_first, syntax)
-    and any written: [Field] {
-      rows.are_all_fields(written, rest, is_first, syntax)
-        and are_values_of(@fields, @text, written, @raw, syntax.quoting)
-        and @is_doubtful
-          == marks.Record {
-            raw: @raw,
-            fields: written,
-            separator: syntax.separator.byte,
-            columns,
-            is_first: @offset == first_row_start,
-          }.is_doubtful()
-    }
-}
-
-spec fn is_a_stray(reason: Reason?) -> Bool {
-  reason is not none and reason is not some(:continued | :comment) and not needs_names(reason)
-}
-
-pub spec fn needs_names(reason: Reason?) -> Bool {
-  reason is some(:preamble | :wrong_width | :blank | :no_header)
-}
-
-pub spec fn Item.is_stretch(self) -> Bool {
-  @rejection is not none and @fields.size == 0 and not @is_doubtful
-}
-
-// Says whether the item begins and ends where the segment does, and has its reason or none.
-pub spec fn Item.is_segment(self, segment: Segment) -> Bool {
-  @offset == segment.start
-    and @offset + @raw.size == segment.end
-    and @rejection == segment.rejection
-}
-
-// Says whether a caller would see no difference between two items.
-pub spec fn Item.is_same_as(self, other: Item) -> Bool {
-  @offset == other.offset
-    and @line == other.line
-    and @raw == other.raw
-    and @rejection == other.rejection
-    and @is_doubtful == other.is_doubtful
-    and @is_header == other.is_header
-    and @has_same_values(other)
-}
-
-pub spec fn Item.has_same_values(self, other: Item) -> Bool {
-  @fields.size == other.fields.size and every i, field in @fields {
-    field.is_quoted == other.fields[i].is_quoted
-      and text_of(field, @text) == text_of(other.fields[i], other.text)
-  }
-}
-
-// Says whether `fields` and `text` hold the values of the fields that are `written` in `raw`.
-pub spec fn are_values_of(
-  fields: [Field],
-  text: [u8],
-  written: [Field],
-  raw: [u8],
-  quoting: Quoting,
-) -> Bool {
-  fields.size == written.size and every i, field in fields {
-    field.is_quoted == written[i].is_quoted
-      and field.start <= field.end <= text.size
-      and written[i].start <= written[i].end <= raw.size
-      and text[field.start..field.end] == value_of(written[i], raw, quoting)
-  }
-}
-
-spec fn text_of(field: Field, text: [u8]) -> [u8] {
-  if field.start <= field.end <= text.size { text[field.start..field.end] } else { [] }
-}
-
-pub spec fn texts_of(fields: [Field], text: [u8]) -> [[u8]] {
-  fields.map(field => text_of(field, text))
-}
-
-pub spec fn value_of(field: Field, raw: [u8], quoting: Quoting) -> [u8] {
-  if not field.start <= field.end <= raw.size { return [] }
-  text = raw[field.start..field.end]
-  if field.is_quoted { grammar.unescaped(text, quoting) } else { text }
-}
 
 // What the Splitter has found at the front of its buffer.
 type Found {
@@ -378,11 +230,11 @@ pub fn Splitter.item(self) -> Item? {
       and item.offset == @offset
       and item.line == @line
       and item.rejection == @current?.rejection
-      and item.is_segment(@front())
+      and faithful.is_segment(item, @front())
       and item.is_header == (item.rejection is none and @heading == :at(item.offset))
   }
 
-  claim if result is some(item) and @is_utf16 { item.is_stretch() }
+  claim if result is some(item) and @is_utf16 { faithful.is_stretch(item) }
   claim if @heading is :unnamed { not needs_names(result?.rejection) }
   claim if result is some(item) and item.rejection is none and @heading is not :unnamed {
     @heading is :at(header_at) and item.offset >= header_at and item.fields.size == @columns
@@ -390,7 +242,7 @@ pub fn Splitter.item(self) -> Item? {
 
   claim every rest: [u8] {
     if result is some(item) and not @is_utf16 and may_become(@held(), @is_finished, rest) {
-      item.is_faithful_to(rest, @columns, @first_row_start(), @syntax)
+      faithful.is_faithful(item, rest, @columns, @first_row_start(), @syntax)
     }
   }
 
@@ -577,46 +429,4 @@ fn count_line_breaks(raw: [u8]) -> Size {
   }
 
   count
-}
-
-fn any_escapes(raw: [u8], fields: [Field], quoting: Quoting) -> Bool {
-  proved require every field in fields { field.start <= field.end <= raw.size }
-  claim if not result { are_values_of(fields, raw, fields, raw, quoting) }
-
-  prove every field in fields {
-    if (every byte in raw[field.start..field.end] { byte != quoting.escape }) {
-      value_of(field, raw, quoting) == raw[field.start..field.end]
-    }
-  } by {
-    quotes.keeps_text(raw[field.start..field.end], field.end - field.start, quoting)
-  }
-
-  escape = quoting.escape else return false
-  fields.any(field => field.is_quoted and raw[field.start..field.end].has(escape))
-}
-
-// Replaces `text` and `values` with the values of the fields that are written in `raw`.
-pub fn unescape_all(
-  raw: [u8],
-  fields: [Field],
-  quoting: Quoting,
-  edit text: List<u8>,
-  edit values: List<Field>,
-) {
-  proved require every field in fields { field.start <= field.end <= raw.size }
-  claim are_values_of(values, text, fields, raw, quoting)
-
-  text.clear()
-  values.clear()
-  for field in fields {
-    start = text.size
-    written = raw[field.start..field.end]
-    if field.is_quoted {
-      quotes.unescape(written, quoting, edit text)
-    } else {
-      text.extend(written)
-    }
-
-    values.push(Field { start, end: text.size, is_quoted: field.is_quoted })
-  }
 }

@@ -3,8 +3,10 @@
 must only panic explicitly
 
 import ./dialects { Layout }
+import ./faithful
 import ./grammar { may_become }
 import ./headers
+import ./items
 import ./marks
 import ./names { folded }
 import ./sampler { Sampler, layout_of }
@@ -14,7 +16,7 @@ import ./syntax { Syntax }
 
 pub type Options = sampler.Options
 pub type Dialect = dialects.Dialect
-pub type Item = splitter.Item
+pub type Item = items.Item
 
 // A chunk was pushed after `finish`.
 pub type Misuse = already_finished
@@ -137,14 +139,16 @@ pub proof fn chunk_sizes_are_ignored(a: Reader, b: Reader, file: [u8]) {
 pub proof fn items_are_the_same(a: Reader, b: Reader, file: [u8]) {
   require a.options == b.options, a.delivered == b.delivered
   require may_become(a.pushed, a.is_finished(), file), may_become(b.pushed, b.is_finished(), file)
-  claim if a.item() is some(first) and b.item() is some(second) { first.is_same_as(second) }
+  claim if a.item() is some(first) and b.item() is some(second) {
+    faithful.are_the_same(first, second)
+  }
 
   if a.item() is some(first) and b.item() is some(second) and a.layout() is some(layout) {
     chunk_sizes_are_ignored(a, b, file)
     prove first.offset == second.offset and first.raw == second.raw
     if not grammar.is_utf16(file) {
       rules = syntax_of(layout.dialect, a.options)
-      splitter.has_one_meaning(
+      faithful.has_one_meaning(
         first,
         second,
         file[first.offset..],
@@ -162,7 +166,7 @@ pub proof fn columns_have_their_names(reader: Reader, file: [u8], name: [u8]) {
   claim if reader.item() is some(item) and reader.layout()?.heading == :at(item.offset) {
     item.is_header
       and if reader.column(name) is some(column) {
-        values = splitter.texts_of(item.fields, item.text)
+        values = faithful.texts_of(item.fields, item.text)
         column < values.size
           and every at, value in values { (folded(value) == folded(name)) == (at == column) }
       }
@@ -316,7 +320,8 @@ export fn Reader.advance(edit self) -> Bool {
         and not grammar.is_utf16(file) {
       rules = syntax_of(layout.dialect, @options)
       item.offset <= file.size
-        and item.is_faithful_to(
+        and faithful.is_faithful(
+          item,
           file[item.offset..],
           layout.dialect.columns,
           marks.first_row_start(file, layout.heading, rules),
@@ -331,13 +336,13 @@ export fn Reader.advance(edit self) -> Bool {
     if @item() is some(item)
         and @layout() is some(layout)
         and may_become(@pushed, @is_finished(), file) {
-      item.is_segment(nth_item(file, @delivered.items, layout, @options))
+      faithful.is_segment(item, nth_item(file, @delivered.items, layout, @options))
         and item.line == 1 + grammar.line_breaks(file, item.offset)
     }
   }
 
   // **UTF-16.** No part of such a file is ever a record, and at most one piece is left waiting.
-  claim if grammar.is_utf16(@pushed) and @item() is some(item) { item.is_stretch() }
+  claim if grammar.is_utf16(@pushed) and @item() is some(item) { faithful.is_stretch(item) }
   claim if grammar.is_utf16(@pushed) and not result and @dialect() is not none {
     @backlog() <= max(@options.max_field_size, 2)
   }
@@ -512,7 +517,7 @@ export fn Reader.advance(edit self) -> Bool {
 
   // Only a stretch is ever continued, so without names or comments an undamaged file has no
   // stretches.
-  claim if @options.names.size == 0 { not splitter.needs_names(@item()?.rejection) }
+  claim if @options.names.size == 0 { not faithful.needs_names(@item()?.rejection) }
   claim if @item()?.rejection == :continued { old @was_last_rejected() }
   claim @was_last_rejected()
     == if @item() is some(item) { item.rejection is not none } else { old @was_last_rejected() }

@@ -1,9 +1,9 @@
 import random
 import ./guesser
 import ./helpers { Kept, chunks_of, describe, keep }
+import ./items { Reason }
 import ./model
 import ./outcomes { read_both_ways }
-import ./splitter { Reason }
 import ./writer { Style, Table }
 
 fn drain(edit reader: Reader, edit items: List<Kept>) {

@@ -2,8 +2,8 @@
 // a record of one line is doubtful.
 
 import ../grammar { line_breaks }
+import ../items { Field }
 import ../marks { Record }
-import ../rows { Field }
 import ../syntax { Syntax }
 
 // Says whether the first `size` bytes have no line break but a final one, which only the end of the
@@ -40,7 +40,7 @@ pub proof fn plain_row_is_one_line(
   is_first: Bool,
   syntax: Syntax,
 ) {
-  require rows.are_all_fields(fields, rest, is_first, syntax)
+  require grammar.are_all_fields(fields, rest, is_first, syntax)
   require every field in fields { not field.is_quoted }
   require size == grammar.row_size(rest, is_first, syntax), size > 0
   claim is_one_line(rest, size)
@@ -55,7 +55,7 @@ proof fn plain_fields_have_none(
   is_first: Bool,
   syntax: Syntax,
 ) {
-  require 0 <= from < fields.size, rows.are_all_fields(fields, rest, is_first, syntax)
+  require 0 <= from < fields.size, grammar.are_all_fields(fields, rest, is_first, syntax)
   require every field in fields { not field.is_quoted }
   require fields[from].start <= rest.size
 

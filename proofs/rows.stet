@@ -105,7 +105,7 @@ pub proof fn has_shape(row: Row, size: Int, input: [u8], rest: [u8], syntax: Syn
   }
 
   if not row.is_comment() {
-    counts_fields(row.fields, 0, rest, row.is_first, syntax)
+    grammar.counts_fields(row.fields, 0, rest, row.is_first, syntax)
     finds_lone_quotes(row.fields, 0, rest, row.is_first, syntax)
     follows_broken_fields(row, 0, false, input, rest, syntax)
     follows_broken_fields(row, 0, true, input, rest, syntax)
@@ -133,14 +133,6 @@ proof fn follows_broken_fields(
   }
 }
 
-pub proof fn counts_fields(fields: [Field], from: Int, rest: [u8], is_first: Bool, syntax: Syntax) {
-  require 0 <= from < fields.size, are_all_fields(fields, rest, is_first, syntax)
-  claim grammar.field_count(rest, fields[from].written_start(), syntax) == fields.size - from
-  decreases fields.size - from
-
-  if from + 1 < fields.size { counts_fields(fields, from + 1, rest, is_first, syntax) }
-}
-
 proof fn finds_lone_quotes(fields: [Field], from: Int, rest: [u8], is_first: Bool, syntax: Syntax) {
   require 0 <= from < fields.size, are_all_fields(fields, rest, is_first, syntax)
   claim grammar.has_lone_quote(rest, fields[from].written_start(), syntax)
@@ -148,33 +140,6 @@ proof fn finds_lone_quotes(fields: [Field], from: Int, rest: [u8], is_first: Boo
   decreases fields.size - from
 
   if from + 1 < fields.size { finds_lone_quotes(fields, from + 1, rest, is_first, syntax) }
-}
-
-pub proof fn fields_are_unique(a: [Field], b: [Field], rest: [u8], is_first: Bool, syntax: Syntax) {
-  require are_all_fields(a, rest, is_first, syntax), are_all_fields(b, rest, is_first, syntax)
-  claim a == b
-
-  counts_fields(a, 0, rest, is_first, syntax)
-  counts_fields(b, 0, rest, is_first, syntax)
-  first_fields_are_unique(a, b, a.size, rest, is_first, syntax)
-}
-
-proof fn first_fields_are_unique(
-  a: [Field],
-  b: [Field],
-  count: Int,
-  rest: [u8],
-  is_first: Bool,
-  syntax: Syntax,
-) {
-  require are_first_fields(a, rest, is_first, syntax), are_first_fields(b, rest, is_first, syntax)
-  require 0 <= count <= min(a.size, b.size)
-  claim every i in 0..count { a[i] == b[i] }
-  decreases count
-
-  if count > 0 {
-    first_fields_are_unique(a, b, count - 1, rest, is_first, syntax)
-  }
 }
 
 // Says whether the scan can't go on without more bytes.

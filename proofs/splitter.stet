@@ -268,32 +268,6 @@ proof fn is_one_line(splitter: Splitter, size: Int) {
   }
 }
 
-// The grammar leaves no choice about an item's values or its mark.
-pub proof fn has_one_meaning(
-  a: Item,
-  b: Item,
-  rest: [u8],
-  columns: Int,
-  first_row_start: Int,
-  syntax: Syntax,
-) {
-  require a.is_faithful_to(rest, columns, first_row_start, syntax)
-  require b.is_faithful_to(rest, columns, first_row_start, syntax)
-  require a.offset == b.offset, a.raw == b.raw, a.rejection == b.rejection
-  claim a.has_same_values(b) and a.is_doubtful == b.is_doubtful
-
-  prove every first: [Field] {
-    every second: [Field] {
-      if rows.are_all_fields(first, rest, a.offset == 0, syntax)
-          and rows.are_all_fields(second, rest, a.offset == 0, syntax) {
-        first == second
-      }
-    }
-  } by {
-    rows.fields_are_unique(first, second, rest, a.offset == 0, syntax)
-  }
-}
-
 proof fn may_wait(splitter: Splitter, file: [u8]) {
   require splitter.current is none, splitter.is_reading(file), not splitter.is_utf16
   require if splitter.heading is :at(header_at) { splitter.offset >= header_at }
