@@ -42,7 +42,7 @@ pub spec fn is_faithful(
 }
 
 pub spec fn is_a_stray(reason: Reason?) -> Bool {
-  reason is not none and reason is not some(:continued | :comment) and not needs_names(reason)
+  reason is some(:never_closed | :too_long | :text_after_quote)
 }
 
 pub spec fn needs_names(reason: Reason?) -> Bool {

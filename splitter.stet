@@ -353,7 +353,7 @@ fn Splitter.reject(edit self) {
 // Makes the first `size` bytes the current item, as a stretch that no recovery follows.
 fn Splitter.reject_alone(edit self, size: Size, reason: Reason) {
   proved require not @is_utf16 and @current is none and @set_aside == 0
-  proved require reason is :preamble | :wrong_width | :blank | :comment
+  proved require not segments.is_open_ended(reason)
   proved require (@heading is :unnamed and reason is :comment)
     or (@heading is :at(header_at) and @offset + size >= header_at)
   proved require 0 < size <= @held().size and every rest: [u8] {

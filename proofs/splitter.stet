@@ -43,9 +43,7 @@ spec fn Splitter.is_row_in_step(self) -> Bool {
   (if @current is some(found) {
     segments.is_open_ended(found.rejection) == (@recovery is not none)
   })
-    and (if @recovery is not none {
-      @recovery?.reason is not some(:preamble | :wrong_width | :blank | :comment)
-    })
+    and (if @recovery is some(recovery) { segments.is_open_ended(recovery.reason) })
     and (if @set_aside > 0 { @recovery is not none })
     and (if @set_aside == 0 and @recovery is some(recovery) { recovery.reason is :continued })
     and @row.fits(@buffer.size - @start - @stretch_size())
