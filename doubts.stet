@@ -8,7 +8,7 @@ import ./syntax { Separator }
 
 // What a line needs in order to look like a row. A stray in a table's first row may have skewed
 // `columns`, so there more fields will do too.
-pub data Likeness { separator: Separator, columns: Size, is_first: Bool }
+pub data Likeness { separator: Separator, columns: Size, allows_wider_lines: Bool }
 
 // Says whether a record has several lines that aren't empty, of which over half look like rows.
 //
@@ -59,7 +59,7 @@ pub fn is_doubtful(raw: [u8], fields: [Field], likeness: Likeness) -> Bool {
     }
 
     proof ignores_other_fields(record, start, end, next, fields.size)
-    fits = width == likeness.columns or (likeness.is_first and width > likeness.columns)
+    fits = width == likeness.columns or (likeness.allows_wider_lines and width > likeness.columns)
     rows_wanted -= Int(fits and width >= 2)
     separators_left -= separators
     start = end + 1

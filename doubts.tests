@@ -2,11 +2,11 @@ import ./rows { Row }
 import ./syntax { Syntax }
 
 // Judges a record that has commas and double quotes.
-fn doubts(raw: [u8], columns: Size = 3, is_first: Bool = false) -> Bool {
+fn doubts(raw: [u8], columns: Size = 3, allows_wider_lines: Bool = false) -> Bool {
   var row = Row()
   expect row.scan(raw, true, Syntax { separator: :comma, quoting: :double, max_field_size: 100 })
     == raw.size
-  is_doubtful(raw, row.fields, Likeness { separator: :comma, columns, is_first })
+  is_doubtful(raw, row.fields, Likeness { separator: :comma, columns, allows_wider_lines })
 }
 
 test "over half of the lines have to look like rows" {
@@ -25,8 +25,9 @@ test "a line that has only a space or a quote isn't empty" {
 }
 
 test "a line with too many fields looks like a row only in the first row" {
-  expect not doubts("1,\"a,b\n2,c,d,e\"\n") and doubts("1,\"a,b\n2,c,d,e\"\n", is_first: true)
-  expect not doubts("1,\"a,b\n2,c\"\n", is_first: true)
+  expect not doubts("1,\"a,b\n2,c,d,e\"\n")
+    and doubts("1,\"a,b\n2,c,d,e\"\n", allows_wider_lines: true)
+  expect not doubts("1,\"a,b\n2,c\"\n", allows_wider_lines: true)
 }
 
 test "a line with one field never looks like a row" {

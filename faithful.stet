@@ -15,20 +15,20 @@ pub spec fn is_faithful(
   item: Item,
   rest: [u8],
   columns: Int,
-  first_row_start: Int,
+  table_start: Int,
   syntax: Syntax,
 ) -> Bool {
-  is_first = item.offset == 0
+  begins_file = item.offset == 0
   if item.rejection is some(reason) {
     return is_stretch(item)
-      and grammar.are_whole_rows(rest, item.raw.size, is_first, syntax)
-      and (not is_a_stray(reason) or grammar.is_damaged(rest, is_first, syntax))
+      and grammar.are_whole_rows(rest, item.raw.size, begins_file, syntax)
+      and (not is_a_stray(reason) or grammar.is_damaged(rest, begins_file, syntax))
   }
 
-  item.raw.size == grammar.row_size(rest, is_first, syntax)
-    and not grammar.is_damaged(rest, is_first, syntax)
+  item.raw.size == grammar.row_size(rest, begins_file, syntax)
+    and not grammar.is_damaged(rest, begins_file, syntax)
     and any written: [Field] {
-      grammar.are_all_fields(written, rest, is_first, syntax)
+      grammar.are_all_fields(written, rest, begins_file, syntax)
         and are_values_of(item.fields, item.text, written, item.raw, syntax.quoting)
         and item.is_doubtful
           == marks.Record {
@@ -36,7 +36,7 @@ pub spec fn is_faithful(
             fields: written,
             separator: syntax.separator.byte,
             columns,
-            is_first: item.offset == first_row_start,
+            allows_wider_lines: item.offset == table_start,
           }.is_doubtful()
     }
 }

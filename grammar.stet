@@ -171,21 +171,26 @@ pub spec fn is_open_after(file: [u8], start: Int, was_open: Bool, syntax: Syntax
   }
 }
 
-// From here on, `rest` is the file from some row's first byte, and `is_first` says that it's all
+// From here on, `rest` is the file from some row's first byte, and `begins_file` says that it's all
 // of the file. Only then can it begin with a byte order mark.
-pub spec fn first_field_start(rest: [u8], is_first: Bool) -> Int {
+pub spec fn first_field_start(rest: [u8], begins_file: Bool) -> Int {
   has_mark = rest.size >= 3 and rest[0] == 0xEF and rest[1] == 0xBB and rest[2] == 0xBF
-  if is_first and has_mark { 3 } else { 0 }
+  if begins_file and has_mark { 3 } else { 0 }
 }
 
 // Says whether the row is a comment. That has no fields, so the functions above don't apply to it.
-pub spec fn is_comment(rest: [u8], is_first: Bool, syntax: Syntax) -> Bool {
-  start = first_field_start(rest, is_first)
+pub spec fn is_comment(rest: [u8], begins_file: Bool, syntax: Syntax) -> Bool {
+  start = first_field_start(rest, begins_file)
   syntax.has_comments and start < rest.size and rest[start] == '#'
 }
 
 // Says whether these are the fields that a row begins with, each just as the grammar has it.
-pub spec fn are_first_fields(fields: [Field], rest: [u8], is_first: Bool, syntax: Syntax) -> Bool {
+pub spec fn are_first_fields(
+  fields: [Field],
+  rest: [u8],
+  begins_file: Bool,
+  syntax: Syntax,
+) -> Bool {
   are_whole = every field in fields {
     field.is_quoted == is_properly_quoted(rest, field.written_start(), syntax)
       and field.written_end() == field_end(rest, field.written_start(), syntax)
@@ -198,12 +203,12 @@ pub spec fn are_first_fields(fields: [Field], rest: [u8], is_first: Bool, syntax
 
   are_whole
     and are_adjacent
-    and (fields.size == 0 or fields[0].written_start() == first_field_start(rest, is_first))
+    and (fields.size == 0 or fields[0].written_start() == first_field_start(rest, begins_file))
 }
 
-pub spec fn are_all_fields(fields: [Field], rest: [u8], is_first: Bool, syntax: Syntax) -> Bool {
-  not is_comment(rest, is_first, syntax)
-    and are_first_fields(fields, rest, is_first, syntax)
+pub spec fn are_all_fields(fields: [Field], rest: [u8], begins_file: Bool, syntax: Syntax) -> Bool {
+  not is_comment(rest, begins_file, syntax)
+    and are_first_fields(fields, rest, begins_file, syntax)
     and fields.size > 0
     and not is_separator(rest, fields[fields.size - 1].written_end(), syntax)
 }
@@ -234,14 +239,14 @@ pub spec fn line_breaks(file: [u8], size: Int) -> Int {
   line_breaks(file, size - 1) + Int(ends_line)
 }
 
-pub spec fn is_damaged(rest: [u8], is_first: Bool, syntax: Syntax) -> Bool {
-  not is_comment(rest, is_first, syntax)
-    and has_stray_quote(rest, first_field_start(rest, is_first), syntax)
+pub spec fn is_damaged(rest: [u8], begins_file: Bool, syntax: Syntax) -> Bool {
+  not is_comment(rest, begins_file, syntax)
+    and has_stray_quote(rest, first_field_start(rest, begins_file), syntax)
 }
 
-pub spec fn row_size(rest: [u8], is_first: Bool, syntax: Syntax) -> Int {
-  start = first_field_start(rest, is_first)
-  if is_comment(rest, is_first, syntax) { return after_line_break(rest, line_end(rest, start)) }
+pub spec fn row_size(rest: [u8], begins_file: Bool, syntax: Syntax) -> Int {
+  start = first_field_start(rest, begins_file)
+  if is_comment(rest, begins_file, syntax) { return after_line_break(rest, line_end(rest, start)) }
   after_line_break(rest, last_field_end(rest, start, syntax))
 }
 
@@ -260,9 +265,9 @@ pub spec fn skip_empty_rows(file: [u8], at: Int, syntax: Syntax) -> Int {
 
 // This many bytes always settle a row. An LF ends it at once, and a CR waits for the next byte. A
 // stray quote may not show itself until the size limit has passed.
-pub spec fn settling_size(rest: [u8], is_first: Bool, syntax: Syntax) -> Int {
-  size = row_size(rest, is_first, syntax)
-  if is_damaged(rest, is_first, syntax) { return size + syntax.max_field_size + 2 }
+pub spec fn settling_size(rest: [u8], begins_file: Bool, syntax: Syntax) -> Int {
+  size = row_size(rest, begins_file, syntax)
+  if is_damaged(rest, begins_file, syntax) { return size + syntax.max_field_size + 2 }
   if 0 < size <= rest.size and rest[size - 1] == '\n' { size } else { size + 1 }
 }
 
@@ -278,14 +283,14 @@ pub spec data Shape {
   keeps_field_open: Bool,
 }
 
-pub spec fn shape_of(rest: [u8], is_first: Bool, syntax: Syntax) -> Shape {
+pub spec fn shape_of(rest: [u8], begins_file: Bool, syntax: Syntax) -> Shape {
   opaque
 
   claim min(1, rest.size) <= result.size <= rest.size
 
-  if is_comment(rest, is_first, syntax) {
+  if is_comment(rest, begins_file, syntax) {
     return Shape {
-      size: row_size(rest, is_first, syntax),
+      size: row_size(rest, begins_file, syntax),
       is_comment: true,
       width: 0,
       fault: none,
@@ -295,9 +300,9 @@ pub spec fn shape_of(rest: [u8], is_first: Bool, syntax: Syntax) -> Shape {
     }
   }
 
-  start = first_field_start(rest, is_first)
+  start = first_field_start(rest, begins_file)
   Shape {
-    size: row_size(rest, is_first, syntax),
+    size: row_size(rest, begins_file, syntax),
     is_comment: false,
     width: field_count(rest, start, syntax),
     fault: first_fault(rest, start, syntax),
@@ -308,12 +313,12 @@ pub spec fn shape_of(rest: [u8], is_first: Bool, syntax: Syntax) -> Shape {
 }
 
 // Says whether the first `size` bytes of `rest` are a whole number of rows.
-pub spec fn are_whole_rows(rest: [u8], size: Int, is_first: Bool, syntax: Syntax) -> Bool {
+pub spec fn are_whole_rows(rest: [u8], size: Int, begins_file: Bool, syntax: Syntax) -> Bool {
   decreases size
 
   size == 0
     or (size <= rest.size and any before in 0..size {
-      are_whole_rows(rest, before, is_first, syntax)
-        and size == before + row_size(rest[before..], is_first and before == 0, syntax)
+      are_whole_rows(rest, before, begins_file, syntax)
+        and size == before + row_size(rest[before..], begins_file and before == 0, syntax)
     })
 }

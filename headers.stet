@@ -75,7 +75,7 @@ pub fn find(sample: Sample, syntax: Syntax, wanted: Names) -> Header? fails Unse
 
   var row = Row(), text = List<u8>(), values = List<Field>(), at: Size = 0
   while at < min(sample.size, sample.bytes.size) {
-    invariant row.fits(0) and row.is_first == (at == 0) and at <= sample.bytes.size
+    invariant row.fits(0) and row.begins_file == (at == 0) and at <= sample.bytes.size
     invariant every rest: [u8] { row.agrees_with(rest, syntax) }
     invariant splitter.has_rows_above(at, sample.bytes, sample.ending is :end_of_file, syntax)
     decreases sample.bytes.size - at

@@ -6,11 +6,17 @@ import ./items { Field, Heading }
 import ./syntax { Syntax }
 
 // A record's bytes, its fields as they're written in them, and what the rule needs from its file.
-pub spec data Record { raw: [u8], fields: [Field], separator: u8, columns: Int, is_first: Bool }
+pub spec data Record {
+  raw: [u8],
+  fields: [Field],
+  separator: u8,
+  columns: Int,
+  allows_wider_lines: Bool,
+}
 
-// Where the row begins that `is_first` is true of. It's the header, or without names the first row
-// that's neither blank nor a comment.
-pub spec fn first_row_start(file: [u8], heading: Heading, syntax: Syntax) -> Int {
+// Where the one row begins that `allows_wider_lines` is true of. It's the header, or without names
+// the first row that's neither blank nor a comment.
+pub spec fn table_start(file: [u8], heading: Heading, syntax: Syntax) -> Int {
   if heading is :at(header_at) { header_at } else { grammar.skip_empty_rows(file, 0, syntax) }
 }
 
@@ -37,7 +43,7 @@ pub spec fn Record.rows_from(self, start: Int) -> Int {
   if not 0 <= start < @raw.size { return 0 }
   end = line_end(@raw, start)
   width = 1 + @separators(start, end) - @quoted_separators(start, end, @fields.size)
-  is_row = width >= 2 and (width == @columns or (@is_first and width > @columns))
+  is_row = width >= 2 and (width == @columns or (@allows_wider_lines and width > @columns))
   Int(is_row) + @rows_from(end + 1)
 }
 

@@ -78,7 +78,7 @@ pub fn line_at(file: [u8], start: Int, rules: Rules) -> Line {
 }
 
 // Says whether a row is the header or, without names, the first that's neither blank nor a comment.
-fn is_first_row(file: [u8], row: Line, rules: Rules) -> Bool {
+fn begins_table(file: [u8], row: Line, rules: Rules) -> Bool {
   if rules.heading is :at(offset) { return row.start == offset }
   var above = line_at(file, 0, rules)
   while above.start < row.start and (above.is_comment or is_blank(above)) {
@@ -104,9 +104,9 @@ fn is_doubtful(file: [u8], record: Line, rules: Rules) -> Bool {
   widths = lines.split('\n')
     .filter(line => not line.is_empty())
     .map(line => line.split(rules.separator).count())
-  is_first = is_first_row(file, record, rules)
+  allows_wider_lines = begins_table(file, record, rules)
   rows = widths.count(width => {
-    width >= 2 and if is_first { width >= rules.columns } else { width == rules.columns }
+    width >= 2 and if allows_wider_lines { width >= rules.columns } else { width == rules.columns }
   })
 
   widths.size >= 2 and rows > widths.size - rows

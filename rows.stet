@@ -18,19 +18,19 @@ pub type Row {
   stage: Stage = :file_start,
   field_start: Size = 0,
   at: Size = 0,
-  pub readonly is_first: ProofOnly<Bool> = proof_only(true),
+  pub readonly begins_file: ProofOnly<Bool> = proof_only(true),
 }
 
 // Says whether this is the whole of the row that `rest` begins with, and it's `size` bytes long.
 pub spec fn Row.is_row_of(self, rest: [u8], size: Int, syntax: Syntax) -> Bool {
-  if size != grammar.row_size(rest, @is_first, syntax) { return false }
+  if size != grammar.row_size(rest, @begins_file, syntax) { return false }
   if @is_comment() {
-    return grammar.is_comment(rest, @is_first, syntax) and @fields.size == 0 and @fault is none
+    return grammar.is_comment(rest, @begins_file, syntax) and @fields.size == 0 and @fault is none
   }
 
-  are_all_fields(@fields, rest, @is_first, syntax)
-    and (@fault is not none) == grammar.is_damaged(rest, @is_first, syntax)
-    and @fault == grammar.first_fault(rest, grammar.first_field_start(rest, @is_first), syntax)
+  are_all_fields(@fields, rest, @begins_file, syntax)
+    and (@fault is not none) == grammar.is_damaged(rest, @begins_file, syntax)
+    and @fault == grammar.first_fault(rest, grammar.first_field_start(rest, @begins_file), syntax)
 }
 
 // Says whether an unquoted field ends with a quote, given the bytes that the row was found in.
@@ -54,7 +54,7 @@ pub fn Row.restart(edit self) {
   @stage = :field_start
   @field_start = 0
   @at = 0
-  @is_first = proof_only(false)
+  @begins_file = proof_only(false)
 }
 
 const byte_order_mark: [u8; 3] = [0xEF, 0xBB, 0xBF]
@@ -66,7 +66,7 @@ const byte_order_mark: [u8; 3] = [0xEF, 0xBB, 0xBF]
 // break, and its other quoted fields stay whole. A comment is a row of one line, with no fields.
 pub fn Row.scan(edit self, input: [u8], is_last: Bool, syntax: Syntax) -> Size? {
   proved require @fits(input.size)
-  claim @fits(input.size) and @is_first == old @is_first
+  claim @fits(input.size) and @begins_file == old @begins_file
   claim if is_last { result is not none }
   claim if result is some(size) { min(1, input.size) <= size <= input.size }
   claim if result is some(size) {
@@ -87,14 +87,14 @@ pub fn Row.scan(edit self, input: [u8], is_last: Bool, syntax: Syntax) -> Size? 
     if result is none
         and may_become(input, is_last, rest)
         and (old self).agrees_with(rest, syntax) {
-      input.size < grammar.settling_size(rest, @is_first, syntax)
+      input.size < grammar.settling_size(rest, @begins_file, syntax)
     }
   } by {
     may_wait(self, input, rest, syntax)
   }
 
   loop {
-    invariant @fits(input.size) and @is_first == old @is_first
+    invariant @fits(input.size) and @begins_file == old @begins_file
     invariant every rest: [u8] {
       if may_become(input, is_last, rest) and (old self).agrees_with(rest, syntax) {
         @agrees_with(rest, syntax)

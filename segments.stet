@@ -47,7 +47,7 @@ pub spec fn next(file: [u8], last: Segment, syntax: Syntax) -> Segment {
     return Segment { ..last, start: last.end, end: min(header_at, file.size), rejection: :preamble }
   }
 
-  first = first_row(file, last, syntax)
+  first = start_of_next(file, last, syntax)
   if is_open_ended(first.rejection) { extended(file, first, syntax) } else { first }
 }
 
@@ -67,10 +67,12 @@ spec fn next_piece(file: [u8], last: Segment, syntax: Syntax) -> Segment {
   }
 }
 
+// The item after `last`, as far as the row that it begins with.
+//
 // With no header, any row begins a stretch. Otherwise a damaged row does, and so does debris that
 // the last stretch had no room for. Any other row is a record, unless it's a comment or its width
 // isn't the header's.
-spec fn first_row(file: [u8], last: Segment, syntax: Syntax) -> Segment {
+spec fn start_of_next(file: [u8], last: Segment, syntax: Syntax) -> Segment {
   row = row_at(file, last.end, syntax)
   alone = Segment { ..with_row(last, row), start: last.end }
   if last.heading is :absent {

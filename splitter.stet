@@ -44,8 +44,8 @@ pub type Splitter {
   start: Size = 0,
   offset: Size = 0,
   line: Size = 1,
-  // The size of the blank lines and comments that the file opens with, as far as it has been read.
-  opening_size: Int = 0,
+  // Where the blank lines and comments at the top of the file end, as far as it has been read.
+  empty_rows_end: Int = 0,
   pub readonly is_finished: Bool = false,
   recovery: Recovery? = none,
   // How many bytes from `start` on have been set aside and not yet delivered. The row follows them.
@@ -71,25 +71,25 @@ pub type Splitter {
 pub fn Splitter.new(
   syntax: Syntax,
   columns: Size,
-  take opening: List<u8>,
+  take arrived: List<u8>,
   heading: Heading = :unnamed,
   is_finished: Bool = false,
 ) -> Splitter {
   proved require if heading is :at(header_at) {
-    has_rows_above(header_at, opening, is_finished, syntax)
+    has_rows_above(header_at, arrived, is_finished, syntax)
   }
 
-  claim result.undelivered() == opening and result.delivered_size() == 0
-  claim result.is_utf16 == grammar.is_utf16(opening)
+  claim result.undelivered() == arrived and result.delivered_size() == 0
+  claim result.is_utf16 == grammar.is_utf16(arrived)
 
-  is_utf16 = has_utf16_mark(opening)
+  is_utf16 = has_utf16_mark(arrived)
   Splitter {
     syntax,
     is_utf16,
     heading,
     columns,
     latest_columns: columns,
-    buffer: opening,
+    buffer: arrived,
     is_finished,
   }
 }
@@ -138,7 +138,9 @@ pub fn Splitter.advance(edit self) -> Bool {
   }
 
   claim every file: [u8] {
-    if (old self).is_reading(file) and (old self).is_opening_right(file) { @is_opening_right(file) }
+    if (old self).is_reading(file) and (old self).are_empty_rows_right(file) {
+      @are_empty_rows_right(file)
+    }
   }
 
   // **No delay.** It only waits for bytes that the next item may need.
@@ -169,8 +171,8 @@ pub fn Splitter.advance(edit self) -> Bool {
     }
 
     invariant every file: [u8] {
-      if (old self).is_reading(file) and (old self).is_opening_right(file) {
-        @is_opening_right(file)
+      if (old self).is_reading(file) and (old self).are_empty_rows_right(file) {
+        @are_empty_rows_right(file)
       }
     }
 
@@ -199,7 +201,7 @@ pub fn Splitter.advance(edit self) -> Bool {
     }
 
     if @row.is_comment() and not is_debris {
-      @extend_opening(size)
+      @pass_empty_row(size)
       @reject_alone(size, :comment)
       prove @has_moved_on_from(old self)
       return true
@@ -242,7 +244,7 @@ pub fn Splitter.item(self) -> Item? {
 
   claim every rest: [u8] {
     if result is some(item) and not @is_utf16 and may_become(@held(), @is_finished, rest) {
-      faithful.is_faithful(item, rest, @columns, @first_row_start(), @syntax)
+      faithful.is_faithful(item, rest, @columns, @table_start(), @syntax)
     }
   }
 
@@ -384,7 +386,7 @@ fn Splitter.accept(edit self, size: Size) {
   @recovery = none
   @was_last_rejected = proof_only(false)
   if @row.fields.size > 1 { @latest_columns = @row.fields.size }  // A blank line says nothing.
-  if @row.is_blank() { @extend_opening(size) }
+  if @row.is_blank() { @pass_empty_row(size) }
   if not @row.fields.any(field => field.is_quoted) {
     proof is_one_line(self, size)
     proof lines.needs_line_breaks(@record(size), 0)
@@ -399,8 +401,8 @@ fn Splitter.accept(edit self, size: Size) {
   }
 
   line_breaks = count_line_breaks(raw)
-  is_first = @offset == @first_row_start()
-  likeness = Likeness { separator: @syntax.separator, columns: @columns, is_first }
+  allows_wider_lines = @offset == @table_start()
+  likeness = Likeness { separator: @syntax.separator, columns: @columns, allows_wider_lines }
   has_lines = line_breaks > Int(raw[size - 1] is '\r' | '\n')
   proof lines.needs_line_breaks(@record(size), 0)
   proof has_fields_in_order(self, size)
@@ -408,16 +410,16 @@ fn Splitter.accept(edit self, size: Size) {
   @current = Found { size, line_breaks, rejection: none, is_doubtful, has_escapes }
 }
 
-// Counts the row, which is blank or a comment, if only such rows came before it.
-fn Splitter.extend_opening(edit self, size: Size) {
+// Moves `empty_rows_end` past the row, which is blank or a comment, if only such rows came before.
+fn Splitter.pass_empty_row(edit self, size: Size) {
   proved require @current is none
 
-  if @offset == @opening_size { @opening_size = @offset + size }
+  if @offset == @empty_rows_end { @empty_rows_end = @offset + size }
 }
 
-// Where the table's first row begins, if it has been reached.
-pub fn Splitter.first_row_start(self) -> Int {
-  if @heading is :at(header_at) { header_at } else { @opening_size }
+// Where the table begins, if it has been reached.
+pub fn Splitter.table_start(self) -> Int {
+  if @heading is :at(header_at) { header_at } else { @empty_rows_end }
 }
 
 fn count_line_breaks(raw: [u8]) -> Size {

@@ -71,7 +71,7 @@ pub type Reader {
     if @stage is :streaming(layout, splitter) and may_become(@pushed, splitter.is_finished, file) {
       splitter.is_reading(file)
         and splitter.is_line_right(file)
-        and splitter.is_opening_right(file)
+        and splitter.are_empty_rows_right(file)
         and splitter.upcoming(file) == nth_item(file, @delivered.items + 1, layout, @options)
         and if splitter.item() is not none {
           splitter.front() == nth_item(file, @delivered.items, layout, @options)
@@ -153,7 +153,7 @@ pub proof fn items_are_the_same(a: Reader, b: Reader, file: [u8]) {
         second,
         file[first.offset..],
         layout.dialect.columns,
-        marks.first_row_start(file, layout.heading, rules),
+        marks.table_start(file, layout.heading, rules),
         rules,
       )
     }
@@ -324,7 +324,7 @@ export fn Reader.advance(edit self) -> Bool {
           item,
           file[item.offset..],
           layout.dialect.columns,
-          marks.first_row_start(file, layout.heading, rules),
+          marks.table_start(file, layout.heading, rules),
           rules,
         )
     }

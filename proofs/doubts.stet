@@ -10,7 +10,7 @@ spec fn record_of(raw: [u8], fields: [Field], likeness: Likeness) -> Record {
     fields,
     separator: likeness.separator.byte,
     columns: likeness.columns,
-    is_first: likeness.is_first,
+    allows_wider_lines: likeness.allows_wider_lines,
   }
 }
 

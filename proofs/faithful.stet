@@ -8,11 +8,11 @@ pub proof fn has_one_meaning(
   b: Item,
   rest: [u8],
   columns: Int,
-  first_row_start: Int,
+  table_start: Int,
   syntax: Syntax,
 ) {
-  require is_faithful(a, rest, columns, first_row_start, syntax)
-  require is_faithful(b, rest, columns, first_row_start, syntax)
+  require is_faithful(a, rest, columns, table_start, syntax)
+  require is_faithful(b, rest, columns, table_start, syntax)
   require a.offset == b.offset, a.raw == b.raw, a.rejection == b.rejection
   claim have_same_values(a, b) and a.is_doubtful == b.is_doubtful
 

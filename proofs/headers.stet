@@ -14,7 +14,7 @@ proof fn is_found(
   syntax: Syntax,
 ) {
   require 0 <= offset < file.size, input.is_prefix_of(file[offset..])
-  require grammar.are_whole_rows(file, offset, true, syntax), row.is_first == (offset == 0)
+  require grammar.are_whole_rows(file, offset, true, syntax), row.begins_file == (offset == 0)
   require row.agrees_with(file[offset..], syntax), row.has_every_field(), row.fault is none
   require faithful.are_values_of(values, text, row.fields, input, syntax.quoting)
   require are_named(faithful.texts_of(values, text), positions, wanted)

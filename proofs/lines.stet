@@ -37,25 +37,25 @@ pub proof fn plain_row_is_one_line(
   fields: [Field],
   rest: [u8],
   size: Int,
-  is_first: Bool,
+  begins_file: Bool,
   syntax: Syntax,
 ) {
-  require grammar.are_all_fields(fields, rest, is_first, syntax)
+  require grammar.are_all_fields(fields, rest, begins_file, syntax)
   require every field in fields { not field.is_quoted }
-  require size == grammar.row_size(rest, is_first, syntax), size > 0
+  require size == grammar.row_size(rest, begins_file, syntax), size > 0
   claim is_one_line(rest, size)
 
-  plain_fields_have_none(fields, 0, rest, is_first, syntax)
+  plain_fields_have_none(fields, 0, rest, begins_file, syntax)
 }
 
 proof fn plain_fields_have_none(
   fields: [Field],
   from: Int,
   rest: [u8],
-  is_first: Bool,
+  begins_file: Bool,
   syntax: Syntax,
 ) {
-  require 0 <= from < fields.size, grammar.are_all_fields(fields, rest, is_first, syntax)
+  require 0 <= from < fields.size, grammar.are_all_fields(fields, rest, begins_file, syntax)
   require every field in fields { not field.is_quoted }
   require fields[from].start <= rest.size
 
@@ -67,7 +67,7 @@ proof fn plain_fields_have_none(
 
   plain_text_has_none(rest, fields[from].start, syntax)
   if from + 1 < fields.size {
-    plain_fields_have_none(fields, from + 1, rest, is_first, syntax)
+    plain_fields_have_none(fields, from + 1, rest, begins_file, syntax)
   }
 }
 

@@ -17,10 +17,10 @@ pub spec fn Row.fits(self, size: Int) -> Bool {
 
 // Says whether the scan so far is what the grammar finds at the start of `rest`.
 pub spec fn Row.agrees_with(self, rest: [u8], syntax: Syntax) -> Bool {
-  if @stage is :file_start { return @is_first and @fields.size == 0 and @fault is none }
+  if @stage is :file_start { return @begins_file and @fields.size == 0 and @fault is none }
 
-  first_start = grammar.first_field_start(rest, @is_first)
-  if grammar.is_comment(rest, @is_first, syntax) {
+  first_start = grammar.first_field_start(rest, @begins_file)
+  if grammar.is_comment(rest, @begins_file, syntax) {
     return @stage is :field_start | :comment
       and @fields.size == 0
       and @fault is none
@@ -38,7 +38,7 @@ pub spec fn Row.agrees_with(self, rest: [u8], syntax: Syntax) -> Bool {
     grammar.first_fault(rest, @field_start, syntax)
   }
 
-  if not are_first_fields(@fields, rest, @is_first, syntax) { return false }
+  if not are_first_fields(@fields, rest, @begins_file, syntax) { return false }
   if grammar.first_fault(rest, first_start, syntax) != (@fault else later_fault) { return false }
 
   if @stage is :row_end {
@@ -94,7 +94,7 @@ pub spec fn Row.is_open_after(
 pub proof fn has_shape(row: Row, size: Int, input: [u8], rest: [u8], syntax: Syntax) {
   require row.is_row_of(rest, size, syntax), input.is_prefix_of(rest)
   require every field in row.fields { field.start <= field.end <= input.size }
-  claim grammar.shape_of(rest, row.is_first, syntax) == grammar.Shape {
+  claim grammar.shape_of(rest, row.begins_file, syntax) == grammar.Shape {
     size,
     is_comment: row.is_comment(),
     width: row.fields.size,
@@ -105,8 +105,8 @@ pub proof fn has_shape(row: Row, size: Int, input: [u8], rest: [u8], syntax: Syn
   }
 
   if not row.is_comment() {
-    grammar.counts_fields(row.fields, 0, rest, row.is_first, syntax)
-    finds_lone_quotes(row.fields, 0, rest, row.is_first, syntax)
+    grammar.counts_fields(row.fields, 0, rest, row.begins_file, syntax)
+    finds_lone_quotes(row.fields, 0, rest, row.begins_file, syntax)
     follows_broken_fields(row, 0, false, input, rest, syntax)
     follows_broken_fields(row, 0, true, input, rest, syntax)
   }
@@ -120,7 +120,7 @@ proof fn follows_broken_fields(
   rest: [u8],
   syntax: Syntax,
 ) {
-  require 0 <= from < row.fields.size, are_all_fields(row.fields, rest, row.is_first, syntax)
+  require 0 <= from < row.fields.size, are_all_fields(row.fields, rest, row.begins_file, syntax)
   require input.is_prefix_of(rest)
   require every field in row.fields { field.start <= field.end <= input.size }
   claim grammar.is_open_after(rest, row.fields[from].written_start(), was_open, syntax)
@@ -133,13 +133,21 @@ proof fn follows_broken_fields(
   }
 }
 
-proof fn finds_lone_quotes(fields: [Field], from: Int, rest: [u8], is_first: Bool, syntax: Syntax) {
-  require 0 <= from < fields.size, are_all_fields(fields, rest, is_first, syntax)
+proof fn finds_lone_quotes(
+  fields: [Field],
+  from: Int,
+  rest: [u8],
+  begins_file: Bool,
+  syntax: Syntax,
+) {
+  require 0 <= from < fields.size, are_all_fields(fields, rest, begins_file, syntax)
   claim grammar.has_lone_quote(rest, fields[from].written_start(), syntax)
     == any i in from..fields.size { is_lone(fields[i], rest, syntax.quoting) }
   decreases fields.size - from
 
-  if from + 1 < fields.size { finds_lone_quotes(fields, from + 1, rest, is_first, syntax) }
+  if from + 1 < fields.size {
+    finds_lone_quotes(fields, from + 1, rest, begins_file, syntax)
+  }
 }
 
 // Says whether the scan can't go on without more bytes.
@@ -156,9 +164,9 @@ spec fn Row.is_stuck(self, input: [u8], syntax: Syntax) -> Bool {
 proof fn may_wait(row: Row, input: [u8], rest: [u8], syntax: Syntax) {
   require row.fits(input.size), row.is_stuck(input, syntax)
   require input.is_prefix_of(rest), row.agrees_with(rest, syntax)
-  claim input.size < grammar.settling_size(rest, row.is_first, syntax)
+  claim input.size < grammar.settling_size(rest, row.begins_file, syntax)
 
-  start = grammar.first_field_start(rest, row.is_first)
+  start = grammar.first_field_start(rest, row.begins_file)
   has_no_final_line_feed(rest, start, syntax)
   is_one_line(rest, start)
 }

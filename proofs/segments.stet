@@ -12,7 +12,7 @@ pub proof fn spares_good_rows(file: [u8], n: Int, columns: Int, heading: Heading
 
   if n > 0 {
     last = nth(file, n - 1, columns, heading, syntax)
-    takes_no_good_row(file, first_row(file, last, syntax), syntax)
+    takes_no_good_row(file, start_of_next(file, last, syntax), syntax)
   }
 }
 
@@ -49,7 +49,7 @@ pub proof fn is_due_soon(file: [u8], n: Int, columns: Int, heading: Heading, syn
   if heading is :at(header_at) { skips_whole_rows(file, header_at, syntax) }
   if n > 0 {
     is_due_soon(file, n - 1, columns, heading, syntax)
-    first = first_row(file, nth(file, n - 1, columns, heading, syntax), syntax)
+    first = start_of_next(file, nth(file, n - 1, columns, heading, syntax), syntax)
     stays_short(file, first, longest, syntax)
   }
 }

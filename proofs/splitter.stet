@@ -47,7 +47,7 @@ spec fn Splitter.is_row_in_step(self) -> Bool {
     and (if @set_aside > 0 { @recovery is not none })
     and (if @set_aside == 0 and @recovery is some(recovery) { recovery.reason is :continued })
     and @row.fits(@buffer.size - @start - @stretch_size())
-    and @row.is_first == (@offset + @stretch_size() == 0)
+    and @row.begins_file == (@offset + @stretch_size() == 0)
 }
 
 // Says whether the bytes before `header_at` have arrived, and are whole rows.
@@ -122,7 +122,7 @@ spec fn Splitter.record(self, size: Int) -> marks.Record {
     fields: @row.fields,
     separator: @syntax.separator.byte,
     columns: @columns,
-    is_first: @offset == @first_row_start(),
+    allows_wider_lines: @offset == @table_start(),
   }
 }
 
@@ -212,15 +212,15 @@ pub spec fn Splitter.is_line_right(self, file: [u8]) -> Bool {
   if @offset < file.size { @line == 1 + grammar.line_breaks(file, @offset) }
 }
 
-// Without names, the opening is just the file's blank lines and comments, and it's only still
-// growing if nothing else has been read.
-pub spec fn Splitter.is_opening_right(self, file: [u8]) -> Bool {
+// Without names, only blank lines and comments come before `empty_rows_end`, and it's only still
+// moving if nothing else has been read.
+pub spec fn Splitter.are_empty_rows_right(self, file: [u8]) -> Bool {
   if @heading is not :unnamed or @is_utf16 { return true }
   end = grammar.skip_empty_rows(file, 0, @syntax)
-  if @opening_size < @front().end { return @opening_size == end }
-  @opening_size == @front().end
+  if @empty_rows_end < @front().end { return @empty_rows_end == end }
+  @empty_rows_end == @front().end
     and @recovery is none
-    and grammar.skip_empty_rows(file, @opening_size, @syntax) == end
+    and grammar.skip_empty_rows(file, @empty_rows_end, @syntax) == end
 }
 
 // The row that has been scanned is skipped just if it's blank or a comment, as a damaged one isn't.
