@@ -3,8 +3,8 @@
 import ./grammar
 import ./headers { Unsettled }
 import ./items { Heading }
-import ./names { Names }
-import ./scores { Sample, Score }
+import ./options { Options }
+import ./scores { Ending, Sample, Score }
 import ./syntax { Quoting, Separator, Syntax, has_utf16_mark }
 
 // `columns` is the header's width, if names found one. Otherwise it's how many fields the sample's
@@ -24,20 +24,19 @@ pub data Layout {
   missing: List<List<u8>> = [],
 }
 
-pub spec fn Layout.syntax(self, max_field_size: Size, has_comments: Bool) -> Syntax {
-  Syntax { separator: @dialect.separator, quoting: @dialect.quoting, max_field_size, has_comments }
+pub spec fn Layout.syntax(self, options: Options) -> Syntax {
+  Syntax {
+    separator: @dialect.separator,
+    quoting: @dialect.quoting,
+    max_field_size: options.max_field_size,
+    has_comments: options.comments,
+  }
 }
 
 // Says whether the header, if there is one, is in the bytes that have arrived, and has the names
 // however the file goes on.
-pub spec fn Layout.suits(
-  self,
-  arrived: [u8],
-  is_last: Bool,
-  max_field_size: Size,
-  names: [List<u8>],
-  has_comments: Bool,
-) -> Bool {
+pub spec fn Layout.suits(self, arrived: [u8], is_last: Bool, options: Options) -> Bool {
+  names = options.names
   (@heading is :unnamed) == (names.size == 0)
     and if @heading is :at(offset) {
       offset < arrived.size
@@ -45,46 +44,35 @@ pub spec fn Layout.suits(
         and not grammar.is_utf16(arrived)
         and every file: [u8] {
           if grammar.may_become(arrived, is_last, file) {
-            headers.is_header(
-              file,
-              offset,
-              @dialect.columns,
-              @positions,
-              names,
-              @syntax(max_field_size, has_comments),
-            )
+            headers.is_header(file, offset, @dialect.columns, @positions, names, @syntax(options))
           }
         }
     }
 }
 
 // What each candidate is tried on.
-type Contest { sample: Sample, max_field_size: Size, names: read Names, has_comments: Bool }
+type Contest { sample: Sample, options: read Options }
 
-// Returns none if a row of the sample needs more bytes under any of the candidates.
-pub fn choose(
-  sample: Sample,
-  max_field_size: Size,
-  names: Names = [],
-  has_comments: Bool = false,
-) -> Layout? {
-  claim if sample.ending is not :open { result is not none }
-  claim if grammar.is_utf16(sample.bytes) { result?.dialect == empty_dialect }
-  claim if result is some(layout) {
-    layout.suits(sample.bytes, sample.ending is :end_of_file, max_field_size, names, has_comments)
-  }
+// Returns the layout of a file that begins with `bytes`, or none if a row of its sample needs more
+// bytes under any of the candidates.
+pub fn choose(bytes: [u8], ending: Ending, options: Options) -> Layout? {
+  claim if ending is not :open { result is not none }
+  claim if grammar.is_utf16(bytes) { result?.dialect == empty_dialect }
+  claim if result is some(layout) { layout.suits(bytes, ending is :end_of_file, options) }
+  claim never panics
+  claim terminates
 
-  lay_out(Contest { sample, max_field_size, names, has_comments }) catch _ { return none }
+  lay_out(Sample { bytes, size: options.sample_size, ending }, options) catch _ { return none }
 }
 
-fn lay_out(contest: Contest) -> Layout fails Unsettled {
-  Contest { sample, max_field_size, names, has_comments } = contest
+fn lay_out(sample: Sample, options: Options) -> Layout fails Unsettled {
+  names = options.names
   heading: Heading = if names.is_empty() { :unnamed } else { :absent }
   if has_utf16_mark(sample.bytes) {
     return Layout { dialect: empty_dialect, heading, missing: names }
   }
 
-  if not names.is_empty() and best_of_all(contest) is some(best) {
+  if not names.is_empty() and best_of_all(Contest { sample, options }) is some(best) {
     header = headers.find(sample, best.syntax, names) else panic("it was scored from its header")
     return Layout {
       dialect: dialect_from(best.syntax, header.width),
@@ -93,14 +81,9 @@ fn lay_out(contest: Contest) -> Layout fails Unsettled {
     }
   }
 
-  no_names: Names = []
-  best = best_of_all(Contest { ..contest, names: no_names }) else panic("every candidate counts")
-  missing = if names.is_empty() {
-    []
-  } else {
-    headers.missing(sample, max_field_size, names, has_comments)
-  }
-
+  unnamed = Options { ..options, names: [] }
+  best = best_of_all(Contest { sample, options: unnamed }) else panic("every candidate counts")
+  missing = if names.is_empty() { [] } else { headers.missing(sample, options) }
   Layout { dialect: dialect_from(best.syntax, best.columns), heading, missing }
 }
 
@@ -110,29 +93,24 @@ fn dialect_from(syntax: Syntax, columns: Size) -> Dialect {
 
 // Without names there's always a winner, and with them a winner has a header.
 spec fn Contest.may_give(self, winner: Score?) -> Bool {
-  score = winner else return @names.size > 0
-  score.syntax.max_field_size == @max_field_size
-    and score.syntax.has_comments == @has_comments
-    and (@names.size == 0 or headers.find(@sample, score.syntax, @names) returns some(_))
+  names = @options.names
+  score = winner else return names.size > 0
+  score.syntax.max_field_size == @options.max_field_size
+    and score.syntax.has_comments == @options.comments
+    and (names.size == 0 or headers.find(@sample, score.syntax, names) returns some(_))
 }
 
 // Returns none if the candidate doesn't count. With names, that takes a header.
 fn Contest.score(self, separator: Separator, quoting: Quoting) -> Score? fails Unsettled {
   claim if succeeds { @may_give(result) } else { @sample.ending is :open }
 
-  syntax = Syntax {
-    separator,
-    quoting,
-    max_field_size: @max_field_size,
-    has_comments: @has_comments,
-  }
-
-  if @names.is_empty() { return scores.score(@sample, syntax) else fail Unsettled {} }
+  syntax = @options.syntax(separator, quoting)
+  if @options.names.is_empty() { return scores.score(@sample, syntax) else fail Unsettled {} }
 
   // Otherwise any quoting that ignores a header's stray, or the quotes around it, would find it.
-  header = try headers.find(@sample, syntax, @names)
+  header = try headers.find(@sample, syntax, @options.names)
   if quoting is not :double and not header.has_quoted_field {
-    _ = try headers.find(@sample, Syntax { ..syntax, quoting: :double }, @names)
+    _ = try headers.find(@sample, @options.syntax(separator, :double), @options.names)
   }
 
   scores.score(@sample, syntax, header.offset) else fail Unsettled {}

@@ -3,9 +3,8 @@ import ./helpers { bytes_of }
 // Describes the dialect of a whole file, given as its lines.
 fn guess(lines: [Str], names: [Str] = []) -> Text {
   file = lines.join("\n")
-  sample = Sample { bytes: file.bytes, size: file.size, ending: :end_of_file }
-  Layout { dialect, heading, .. } =
-    choose(sample, 1000, bytes_of(names)) else panic("it's all there")
+  options = Options { sample_size: max(file.size, 1), max_field_size: 1000, names: bytes_of(names) }
+  Layout { dialect, heading, .. } = choose(file, :end_of_file, options) else panic("it's all there")
   "{dialect.separator.name} {dialect.quoting.name} {dialect.columns}" + match heading {
     :unnamed => ""
     :at(offset) => " at {offset}"
@@ -97,7 +96,7 @@ test "quotes are text only if many fields open with a quotation and none is quot
 test "a tie goes to the usual quoting" {
   // With commas and backslashes, this is a tidy first row of three fields too.
   bytes = "\"a\\\"\",,\"\"\nb\";\"c\"\n".bytes
-  expect choose(Sample { bytes, size: 1, ending: :end_of_file }, 1000)?.dialect
+  expect choose(bytes, :end_of_file, Options { sample_size: 1, max_field_size: 1000 })?.dialect
     == Dialect { separator: :semicolon, quoting: :double, columns: 2 }
 }
 

@@ -3,9 +3,9 @@ import ./syntax { Syntax }
 
 // Judges a record that has commas and double quotes.
 fn doubts(raw: [u8], columns: Size = 3, allows_wider_lines: Bool = false) -> Bool {
+  commas = Syntax { separator: :comma, quoting: :double, max_field_size: 100, has_comments: false }
   var row = Row()
-  expect row.scan(raw, true, Syntax { separator: :comma, quoting: :double, max_field_size: 100 })
-    == raw.size
+  expect row.scan(raw, true, commas) == raw.size
   is_doubtful(raw, row.fields, Likeness { separator: :comma, columns, allows_wider_lines })
 }
 

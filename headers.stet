@@ -7,6 +7,7 @@ import ./faithful
 import ./grammar { may_become }
 import ./items { Field, Item }
 import ./names { Names, folded, key_of, matches }
+import ./options { Options }
 import ./rows { Row }
 import ./scores { Sample }
 import ./splitter
@@ -126,22 +127,17 @@ fn positions_of(wanted: Names, text: [u8], values: [Field]) -> List<Size>? {
 }
 
 // Returns the names that no row of the sample has under any syntax, in their own order.
-pub fn missing(
-  sample: Sample,
-  max_field_size: Size,
-  wanted: Names,
-  has_comments: Bool = false,
-) -> List<List<u8>> fails Unsettled {
+pub fn missing(sample: Sample, options: Options) -> List<List<u8>> fails Unsettled {
   claim if sample.ending is not :open { succeeds }
 
-  var unseen = Set.of(wanted.map(name => key_of(name)))
+  var unseen = Set.of(options.names.map(name => key_of(name)))
   for separator in Separator.all {
     for quoting in Quoting.all {
-      cross_off(edit unseen, sample, Syntax { separator, quoting, max_field_size, has_comments })
+      cross_off(edit unseen, sample, options.syntax(separator, quoting))
     }
   }
 
-  wanted.filter(name => unseen.has(key_of(name)))
+  options.names.filter(name => unseen.has(key_of(name)))
 }
 
 // Removes the key of each value in the sample's rows, including those that are damaged. A row

@@ -1,7 +1,12 @@
 import ./helpers { bytes_of }
 import ./scores { Ending }
 
-const commas = Syntax { separator: :comma, quoting: :double, max_field_size: 100 }
+const commas = Syntax {
+  separator: :comma,
+  quoting: :double,
+  max_field_size: 100,
+  has_comments: false,
+}
 
 fn header_of(bytes: [u8], size: Size = 100, ending: Ending = :end_of_file) -> Header? {
   find(Sample { bytes, size, ending }, commas, bytes_of(["id", "price"]))
@@ -40,8 +45,8 @@ test "a row is waited for, and isn't the header if it's cut short" {
 }
 
 fn missing_from(bytes: [u8], size: Size = 100, ending: Ending = :end_of_file) -> List<Text> {
-  missing(Sample { bytes, size, ending }, 100, bytes_of([" Price", "id", "a,b"]))
-    .map(name => name.utf8_lossy())
+  options = Options { max_field_size: 100, names: bytes_of([" Price", "id", "a,b"]) }
+  missing(Sample { bytes, size, ending }, options).map(name => name.utf8_lossy())
 }
 
 test "the missing names come as they were given, and in their order" {

@@ -1,5 +1,5 @@
 fn commas(quoting: Quoting = :double, max_field_size: Size = 8) -> Syntax {
-  Syntax { separator: :comma, quoting, max_field_size }
+  Syntax { separator: :comma, quoting, max_field_size, has_comments: false }
 }
 
 fn verdict(file: [u8], quoting: Quoting = :double) -> Verdict {

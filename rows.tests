@@ -1,4 +1,9 @@
-const commas = Syntax { separator: :comma, quoting: :double, max_field_size: 16 }
+const commas = Syntax {
+  separator: :comma,
+  quoting: :double,
+  max_field_size: 16,
+  has_comments: false,
+}
 
 // Describes a file's first row, as in `a|<b>` for a plain field and a quoted one.
 fn first_row(file: [u8], syntax: Syntax = commas) -> (Text, Size, Fault?) {

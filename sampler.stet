@@ -1,24 +1,9 @@
 // Holds a file's opening bytes until they settle its dialect and its header.
 
-import ./dialects { Layout, empty_dialect }
+import ./dialects { Layout, choose, empty_dialect }
 import ./grammar
-import ./names { Names }
-import ./scores { Ending, Sample }
-
-// The bounds are far beyond any machine's memory, and keep sums of sizes from overflowing.
-pub type SampleSize = Int where 1 <= it <= 1 << 48
-pub type FieldSize = Int where 0 <= it <= 1 << 48
-
-pub data Options {
-  // The rows that begin in this many bytes at the start of the file decide its dialect.
-  sample_size: SampleSize = 64 << 10,
-  // The most bytes that may be between a field's quotes. A quote that's open for longer is a stray.
-  max_field_size: FieldSize = 1 << 20,
-  // The columns that the caller needs. If there are any, the table begins at the row that has them.
-  names: Names = [],
-  // Whether a line that begins with `#` is a comment, unless it's inside a properly quoted field.
-  comments: Bool = false,
-}
+import ./options { Options }
+import ./scores { Ending }
 
 // The dialect is chosen from a window on the file's opening. If that cuts one of the sample's rows
 // short, the window doubles. Its sizes come from the options alone, and never from the chunks'.
@@ -54,10 +39,7 @@ pub fn Sampler.new(options: Options) -> Sampler {
 // Returns the layout, once enough bytes have arrived.
 pub fn Sampler.push(edit self, chunk: [u8]) -> Layout? {
   claim @bytes == old @bytes + chunk and @options == old @options
-  claim if result is some(layout) {
-    layout.suits(@bytes, false, @options.max_field_size, @options.names, @options.comments)
-  }
-
+  claim if result is some(layout) { layout.suits(@bytes, false, @options) }
   claim if result is none { @is_waiting() } else { @bytes.size >= 2 }
   claim if result is not none and grammar.is_utf16(@bytes) { result?.dialect == empty_dialect }
   claim every file: [u8] {
@@ -88,7 +70,7 @@ pub fn Sampler.push(edit self, chunk: [u8]) -> Layout? {
 pub fn Sampler.finish(self) -> Layout {
   proved require @is_waiting()
   claim result == layout_of(@bytes, @options)
-  claim result.suits(@bytes, true, @options.max_field_size, @options.names, @options.comments)
+  claim result.suits(@bytes, true, @options)
   claim if grammar.is_utf16(@bytes) { result.dialect == empty_dialect }
 
   choose(@bytes, :end_of_file, @options) else panic("every row ends where its file does")
@@ -103,23 +85,3 @@ pub fn Sampler.take_bytes(edit self) -> List<u8> {
 // This is enough to judge every quote that opens in the sample. A row that's still going is cut
 // short here.
 fn largest_window(options: Options) -> Size { 2 * options.sample_size + options.max_field_size + 1 }
-
-fn choose(bytes: [u8], ending: Ending, options: Options) -> Layout? {
-  claim if ending is not :open { result is not none }
-  claim if grammar.is_utf16(bytes) { result?.dialect == empty_dialect }
-  claim if result is some(layout) {
-    layout.suits(
-      bytes,
-      ending is :end_of_file,
-      options.max_field_size,
-      options.names,
-      options.comments,
-    )
-  }
-
-  claim never panics
-  claim terminates
-
-  sample = Sample { bytes, size: options.sample_size, ending }
-  dialects.choose(sample, options.max_field_size, options.names, options.comments)
-}

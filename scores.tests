@@ -1,4 +1,9 @@
-const commas = Syntax { separator: :comma, quoting: :double, max_field_size: 100 }
+const commas = Syntax {
+  separator: :comma,
+  quoting: :double,
+  max_field_size: 100,
+  has_comments: false,
+}
 
 fn whole(file: [u8]) -> Score {
   score(Sample { bytes: file, size: file.size, ending: :end_of_file }, commas)

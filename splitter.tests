@@ -2,7 +2,12 @@ import random
 import ./helpers { Kept, chunks_of, describe, keep }
 import ./model
 
-const commas = Syntax { separator: :comma, quoting: :double, max_field_size: 32 }
+const commas = Syntax {
+  separator: :comma,
+  quoting: :double,
+  max_field_size: 32,
+  has_comments: false,
+}
 
 fn drain(edit splitter: Splitter, edit items: List<Kept>) {
   while splitter.advance() {
@@ -162,7 +167,7 @@ test "any file in any chunks is split as the plain reader splits it" (seed: u64)
 
     items = split(
       file,
-      Syntax { separator, quoting, max_field_size: limit },
+      Syntax { separator, quoting, max_field_size: limit, has_comments: false },
       helpers.chunk_sizes(edit rng),
     )
     expect items == model.read_plainly(file, rules)

@@ -24,7 +24,7 @@ pub data Syntax {
   quoting: Quoting,
   max_field_size: Size,
   // Whether a row that begins with `#` is a comment.
-  has_comments: Bool = false,
+  has_comments: Bool,
 }
 
 pub fn Syntax.is_delimiter(self, byte: u8) -> Bool {

@@ -9,12 +9,12 @@ import ./headers
 import ./items
 import ./marks
 import ./names { folded }
+import ./options
 import ./sampler { Sampler, layout_of }
 import ./segments { Segment }
 import ./splitter { Splitter }
-import ./syntax { Syntax }
 
-pub type Options = sampler.Options
+pub type Options = options.Options
 pub type Dialect = dialects.Dialect
 pub type Item = items.Item
 
@@ -41,12 +41,10 @@ pub type Reader {
   }
 
   claim if @stage is :streaming(layout, splitter) {
-    splitter.syntax == syntax_of(layout.dialect, @options)
+    splitter.syntax == layout.syntax(@options)
       and splitter.columns == layout.dialect.columns
       and splitter.heading == layout.heading
-      and layout.suits(
-        @pushed, splitter.is_finished, @options.max_field_size, @options.names, @options.comments,
-      )
+      and layout.suits(@pushed, splitter.is_finished, @options)
       and splitter.is_utf16 == grammar.is_utf16(@pushed)
       and (@pushed.size >= 2 or splitter.is_finished)
       and splitter.delivered_size() <= @pushed.size
@@ -111,18 +109,9 @@ spec fn Reader.was_last_rejected(self) -> Bool {
   @stage is :streaming(_, splitter) and splitter.was_last_rejected
 }
 
-spec fn syntax_of(dialect: Dialect, options: Options) -> Syntax {
-  Syntax {
-    separator: dialect.separator,
-    quoting: dialect.quoting,
-    max_field_size: options.max_field_size,
-    has_comments: options.comments,
-  }
-}
-
 // Where a whole file's item number `n` is, and why it's rejected if it is.
 spec fn nth_item(file: [u8], n: Int, layout: Layout, options: Options) -> Segment {
-  segments.nth(file, n, layout.dialect.columns, layout.heading, syntax_of(layout.dialect, options))
+  segments.nth(file, n, layout.dialect.columns, layout.heading, layout.syntax(options))
 }
 
 // **Any chunks.** Two readers that are given the same file never disagree about its dialect, its
@@ -147,7 +136,7 @@ pub proof fn items_are_the_same(a: Reader, b: Reader, file: [u8]) {
     chunk_sizes_are_ignored(a, b, file)
     prove first.offset == second.offset and first.raw == second.raw
     if not grammar.is_utf16(file) {
-      rules = syntax_of(layout.dialect, a.options)
+      rules = layout.syntax(a.options)
       faithful.has_one_meaning(
         first,
         second,
@@ -175,7 +164,7 @@ pub proof fn columns_have_their_names(reader: Reader, file: [u8], name: [u8]) {
   if reader.item() is some(item)
       and reader.layout() is some(layout)
       and layout.heading == :at(item.offset) {
-    rules = syntax_of(layout.dialect, reader.options)
+    rules = layout.syntax(reader.options)
     columns = layout.dialect.columns
     prove headers.is_header(
       file, item.offset, columns, layout.positions, reader.options.names, rules,
@@ -236,20 +225,11 @@ export fn Reader.finish(edit self) {
 }
 
 fn start_streaming(edit sampler: Sampler, take layout: Layout, is_finished: Bool) -> Stage {
-  proved require layout.suits(
-    sampler.bytes, is_finished, sampler.options.max_field_size, sampler.options.names,
-    sampler.options.comments,
-  )
+  proved require layout.suits(sampler.bytes, is_finished, sampler.options)
 
   dialect = layout.dialect
-  rules = Syntax {
-    separator: dialect.separator,
-    quoting: dialect.quoting,
-    max_field_size: sampler.options.max_field_size,
-    has_comments: sampler.options.comments,
-  }
-
-  splitter = Splitter(rules, dialect.columns, sampler.take_bytes(), layout.heading, is_finished)
+  syntax = sampler.options.syntax(dialect.separator, dialect.quoting)
+  splitter = Splitter(syntax, dialect.columns, sampler.take_bytes(), layout.heading, is_finished)
   :streaming(layout, splitter)
 }
 
@@ -318,7 +298,7 @@ export fn Reader.advance(edit self) -> Bool {
         and @layout() is some(layout)
         and may_become(@pushed, @is_finished(), file)
         and not grammar.is_utf16(file) {
-      rules = syntax_of(layout.dialect, @options)
+      rules = layout.syntax(@options)
       item.offset <= file.size
         and faithful.is_faithful(
           item,
@@ -362,7 +342,7 @@ export fn Reader.advance(edit self) -> Bool {
         item.offset,
         @delivered_size(),
         layout.dialect.columns,
-        syntax_of(layout.dialect, @options),
+        layout.syntax(@options),
       )
     }
   } by {
@@ -372,7 +352,7 @@ export fn Reader.advance(edit self) -> Bool {
         @delivered.items,
         layout.dialect.columns,
         layout.heading,
-        syntax_of(layout.dialect, @options),
+        layout.syntax(@options),
       )
     }
   }
@@ -401,7 +381,7 @@ export fn Reader.advance(edit self) -> Bool {
         @delivered.items,
         layout.dialect.columns,
         header_at,
-        syntax_of(layout.dialect, @options),
+        layout.syntax(@options),
       )
     }
   }
@@ -415,7 +395,7 @@ export fn Reader.advance(edit self) -> Bool {
         and item.offset >= header_at
         and may_become(@pushed, @is_finished(), file)
         and not grammar.is_utf16(file) {
-      rules = syntax_of(layout.dialect, @options)
+      rules = layout.syntax(@options)
       row = segments.row_at(file, item.offset, rules)
       (row.size == item.raw.size and (row.is_comment or row.width != layout.dialect.columns))
         or segments.is_from_stray(
@@ -429,7 +409,7 @@ export fn Reader.advance(edit self) -> Bool {
         @delivered.items,
         layout.dialect.columns,
         layout.heading,
-        syntax_of(layout.dialect, @options),
+        layout.syntax(@options),
       )
     }
   }
@@ -457,7 +437,7 @@ export fn Reader.advance(edit self) -> Bool {
         @delivered.items,
         layout.dialect.columns,
         layout.heading,
-        syntax_of(layout.dialect, @options),
+        layout.syntax(@options),
       )
     }
   }
@@ -469,7 +449,7 @@ export fn Reader.advance(edit self) -> Bool {
         and layout.heading is not :absent
         and may_become(@pushed, @is_finished(), file)
         and not grammar.is_utf16(file) {
-      rules = syntax_of(layout.dialect, @options)
+      rules = layout.syntax(@options)
       segments.is_from_stray(file, @delivered.items, layout.dialect.columns, layout.heading, rules)
     }
   } by {
@@ -479,7 +459,7 @@ export fn Reader.advance(edit self) -> Bool {
         @delivered.items,
         layout.dialect.columns,
         layout.heading,
-        syntax_of(layout.dialect, @options),
+        layout.syntax(@options),
       )
     }
   }
@@ -492,7 +472,7 @@ export fn Reader.advance(edit self) -> Bool {
   claim every file: [u8] {
     if not result and @layout() is some(layout) and may_become(@pushed, @is_finished(), file) {
       next = nth_item(file, @delivered.items + 1, layout, @options)
-      @pushed.size < segments.due_size(file, next, syntax_of(layout.dialect, @options))
+      @pushed.size < segments.due_size(file, next, layout.syntax(@options))
     }
   }
 
@@ -500,7 +480,7 @@ export fn Reader.advance(edit self) -> Bool {
   claim @stored_size() == old @stored_size()
   claim every file: [u8] {
     if not result and @layout() is some(layout) and may_become(@pushed, @is_finished(), file) {
-      longest = segments.longest_row(file, 0, syntax_of(layout.dialect, @options))
+      longest = segments.longest_row(file, 0, layout.syntax(@options))
       @backlog() <= 2 * (longest + @options.max_field_size) + 1
     }
   } by {
@@ -510,7 +490,7 @@ export fn Reader.advance(edit self) -> Bool {
         @delivered.items + 1,
         layout.dialect.columns,
         layout.heading,
-        syntax_of(layout.dialect, @options),
+        layout.syntax(@options),
       )
     }
   }
