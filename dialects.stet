@@ -5,6 +5,7 @@ import ./headers { Unsettled }
 import ./items { Heading }
 import ./options { Options }
 import ./scores { Ending, Sample, Score }
+import ./segments { Reading }
 import ./syntax { Quoting, Separator, Syntax, has_utf16_mark }
 
 // `columns` is the header's width, if names found one. Otherwise it's how many fields the sample's
@@ -31,6 +32,10 @@ pub spec fn Layout.syntax(self, options: Options) -> Syntax {
     max_field_size: options.max_field_size,
     has_comments: options.comments,
   }
+}
+
+pub spec fn Layout.reading(self, options: Options) -> Reading {
+  Reading { columns: @dialect.columns, heading: @heading, syntax: @syntax(options) }
 }
 
 // Says whether the header, if there is one, is in the bytes that have arrived, and has the names

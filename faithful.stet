@@ -6,7 +6,7 @@ part proofs/faithful
 import ./grammar
 import ./items { Field, Item, Reason }
 import ./marks
-import ./segments { Segment }
+import ./segments { Reading, Segment }
 import ./syntax { Quoting, Syntax }
 
 // Says whether the item is what the grammar finds at the start of `rest`. A record is one undamaged
@@ -39,6 +39,13 @@ pub spec fn is_faithful(
             allows_wider_lines: item.offset == table_start,
           }.is_doubtful()
     }
+}
+
+// The same, of an item at its offset in a whole file.
+pub spec fn is_faithful_in(item: Item, file: [u8], reading: Reading) -> Bool {
+  Reading { columns, heading, syntax } = reading
+  table_start = marks.table_start(file, heading, syntax)
+  item.offset <= file.size and is_faithful(item, file[item.offset..], columns, table_start, syntax)
 }
 
 pub spec fn is_a_stray(reason: Reason?) -> Bool {

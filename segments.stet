@@ -7,6 +7,9 @@ import ./grammar { Shape }
 import ./items { Heading, Reason }
 import ./syntax { Fault, Syntax }
 
+// How a file is read, once its sample has settled that.
+pub spec data Reading { columns: Int, heading: Heading, syntax: Syntax }
+
 // Where an item is in the file, and what it leaves for judging the rows after it.
 pub spec data Segment {
   start: Int,
@@ -21,22 +24,19 @@ pub spec data Segment {
 }
 
 // Returns a file's item number `n`, counting from 1. Number 0 is an empty one before the first.
-pub spec fn nth(file: [u8], n: Int, columns: Int, heading: Heading, syntax: Syntax) -> Segment {
-  claim result.heading == heading and if heading is :at(_) { result.latest_columns == columns }
-  claim result.columns == columns and 0 <= result.start <= result.end <= file.size
+pub spec fn Reading.nth(self, file: [u8], n: Int) -> Segment {
+  claim result.heading == @heading and if @heading is :at(_) { result.latest_columns == @columns }
+  claim result.columns == @columns and 0 <= result.start <= result.end <= file.size
   decreases n
 
-  if n > 0 {
-    return next(file, nth(file, n - 1, columns, heading, syntax), syntax)
-  }
-
+  if n > 0 { return next(file, @nth(file, n - 1), @syntax) }
   Segment {
     start: 0,
     end: 0,
     rejection: none,
-    heading,
-    columns,
-    latest_columns: columns,
+    heading: @heading,
+    columns: @columns,
+    latest_columns: @columns,
     awaits_closing_quote: false,
   }
 }
@@ -143,14 +143,14 @@ pub spec fn due_size(file: [u8], item: Segment, syntax: Syntax) -> Int {
 
 // Says whether a row from `start` up to `end` is plainly good. It has no stray quote, it's as wide
 // as the table, and nothing in it could be the end of a broken field.
-pub spec fn has_good_row(file: [u8], start: Int, end: Int, columns: Int, syntax: Syntax) -> Bool {
+pub spec fn Reading.has_good_row(self, file: [u8], start: Int, end: Int) -> Bool {
   decreases file.size - start
 
   if not 0 <= start < min(end, file.size) { return false }
-  row = row_at(file, start, syntax)
+  row = row_at(file, start, @syntax)
   is_good =
-    not row.is_comment and row.fault is none and row.width == columns and not row.has_lone_quote
-  is_good or has_good_row(file, start + row.size, end, columns, syntax)
+    not row.is_comment and row.fault is none and row.width == @columns and not row.has_lone_quote
+  is_good or @has_good_row(file, start + row.size, end)
 }
 
 // The size of the longest row from `start` on, with its line break.
@@ -177,17 +177,11 @@ spec fn reason_of(fault: Fault) -> Reason {
 }
 
 // Says whether item number `n` is a stretch that begins with a damaged row, or continues one.
-pub spec fn is_from_stray(
-  file: [u8],
-  n: Int,
-  columns: Int,
-  heading: Heading,
-  syntax: Syntax,
-) -> Bool {
+pub spec fn Reading.is_from_stray(self, file: [u8], n: Int) -> Bool {
   decreases n
 
-  item = nth(file, n, columns, heading, syntax)
+  item = @nth(file, n)
   if n <= 0 or item.rejection is none { return false }
-  row_at(file, item.start, syntax).fault is not none
-    or (item.rejection == :continued and is_from_stray(file, n - 1, columns, heading, syntax))
+  row_at(file, item.start, @syntax).fault is not none
+    or (item.rejection == :continued and @is_from_stray(file, n - 1))
 }

@@ -11,7 +11,7 @@ import ./marks
 import ./names { folded }
 import ./options
 import ./sampler { Sampler, layout_of }
-import ./segments { Segment }
+import ./segments { Reading }
 import ./splitter { Splitter }
 
 pub type Options = options.Options
@@ -67,12 +67,13 @@ pub type Reader {
   claim @delivered.items >= 0
   claim every file: [u8] {
     if @stage is :streaming(layout, splitter) and may_become(@pushed, splitter.is_finished, file) {
+      reading = layout.reading(@options)
       splitter.is_reading(file)
         and splitter.is_line_right(file)
         and splitter.are_empty_rows_right(file)
-        and splitter.upcoming(file) == nth_item(file, @delivered.items + 1, layout, @options)
+        and splitter.upcoming(file) == reading.nth(file, @delivered.items + 1)
         and if splitter.item() is not none {
-          splitter.front() == nth_item(file, @delivered.items, layout, @options)
+          splitter.front() == reading.nth(file, @delivered.items)
         }
     }
   }
@@ -83,6 +84,18 @@ pub type Reader {
 
 spec fn Reader.layout(self) -> Layout? {
   if @stage is :streaming(layout, _) { layout } else { none }
+}
+
+// How the whole file is read, if it turns out to be `file`. That's none until the dialect is known,
+// and if the bytes that have been pushed rule that file out.
+spec fn Reader.reading(self, file: [u8]) -> Reading? {
+  layout = try @layout()
+  if may_become(@pushed, @is_finished(), file) { layout.reading(@options) } else { none }
+}
+
+// The same, but none for a UTF-16 file too, since that isn't read as rows.
+spec fn Reader.row_reading(self, file: [u8]) -> Reading? {
+  if grammar.is_utf16(file) { none } else { @reading(file) }
 }
 
 spec fn Reader.is_finished(self) -> Bool {
@@ -109,11 +122,6 @@ spec fn Reader.was_last_rejected(self) -> Bool {
   @stage is :streaming(_, splitter) and splitter.was_last_rejected
 }
 
-// Where a whole file's item number `n` is, and why it's rejected if it is.
-spec fn nth_item(file: [u8], n: Int, layout: Layout, options: Options) -> Segment {
-  segments.nth(file, n, layout.dialect.columns, layout.heading, layout.syntax(options))
-}
-
 // **Any chunks.** Two readers that are given the same file never disagree about its dialect, its
 // header or the names that it lacks.
 pub proof fn chunk_sizes_are_ignored(a: Reader, b: Reader, file: [u8]) {
@@ -132,19 +140,13 @@ pub proof fn items_are_the_same(a: Reader, b: Reader, file: [u8]) {
     faithful.are_the_same(first, second)
   }
 
-  if a.item() is some(first) and b.item() is some(second) and a.layout() is some(layout) {
+  if a.item() is some(first) and b.item() is some(second) and a.reading(file) is some(reading) {
     chunk_sizes_are_ignored(a, b, file)
     prove first.offset == second.offset and first.raw == second.raw
     if not grammar.is_utf16(file) {
-      rules = layout.syntax(a.options)
-      faithful.has_one_meaning(
-        first,
-        second,
-        file[first.offset..],
-        layout.dialect.columns,
-        marks.table_start(file, layout.heading, rules),
-        rules,
-      )
+      Reading { columns, heading, syntax } = reading
+      table_start = marks.table_start(file, heading, syntax)
+      faithful.has_one_meaning(first, second, file[first.offset..], columns, table_start, syntax)
     }
   }
 }
@@ -163,15 +165,14 @@ pub proof fn columns_have_their_names(reader: Reader, file: [u8], name: [u8]) {
 
   if reader.item() is some(item)
       and reader.layout() is some(layout)
-      and layout.heading == :at(item.offset) {
-    rules = layout.syntax(reader.options)
-    columns = layout.dialect.columns
-    prove headers.is_header(
-      file, item.offset, columns, layout.positions, reader.options.names, rules,
-    )
-    segments.keeps_the_header(file, reader.delivered.items, columns, item.offset, rules)
+      and layout.heading == :at(item.offset)
+      and reader.reading(file) is some(reading) {
+    Reading { columns, syntax, .. } = reading
+    wanted = reader.options.names
+    prove headers.is_header(file, item.offset, columns, layout.positions, wanted, syntax)
+    segments.keeps_the_header(file, reading, reader.delivered.items, item.offset)
     prove item.rejection is none
-    headers.has_names(item, file, columns, layout.positions, reader.options.names, rules)
+    headers.has_names(item, file, columns, layout.positions, wanted, syntax)
   }
 }
 
@@ -294,29 +295,16 @@ export fn Reader.advance(edit self) -> Bool {
   // **Whole fields.** However the file goes on, the item's rows and fields are the grammar's.
   // **Marks.** It's doubtful just if it's a record that the rule in marks.stet calls so.
   claim every file: [u8] {
-    if @item() is some(item)
-        and @layout() is some(layout)
-        and may_become(@pushed, @is_finished(), file)
-        and not grammar.is_utf16(file) {
-      rules = layout.syntax(@options)
-      item.offset <= file.size
-        and faithful.is_faithful(
-          item,
-          file[item.offset..],
-          layout.dialect.columns,
-          marks.table_start(file, layout.heading, rules),
-          rules,
-        )
+    if @item() is some(item) and @row_reading(file) is some(reading) {
+      faithful.is_faithful_in(item, file, reading)
     }
   }
 
   // **Any chunks.** However the file goes on, the item is the next of those that all of it has.
   claim @delivered.items == old @delivered.items + Int(result)
   claim every file: [u8] {
-    if @item() is some(item)
-        and @layout() is some(layout)
-        and may_become(@pushed, @is_finished(), file) {
-      faithful.is_segment(item, nth_item(file, @delivered.items, layout, @options))
+    if @item() is some(item) and @reading(file) is some(reading) {
+      faithful.is_segment(item, reading.nth(file, @delivered.items))
         and item.line == 1 + grammar.line_breaks(file, item.offset)
     }
   }
@@ -333,27 +321,13 @@ export fn Reader.advance(edit self) -> Bool {
     if @item() is some(item)
         and item.rejection is some(reason)
         and reason is not :preamble
-        and @layout() is some(layout)
-        and layout.heading is not :absent
-        and may_become(@pushed, @is_finished(), file)
-        and not grammar.is_utf16(file) {
-      not segments.has_good_row(
-        file,
-        item.offset,
-        @delivered_size(),
-        layout.dialect.columns,
-        layout.syntax(@options),
-      )
+        and @row_reading(file) is some(reading)
+        and reading.heading is not :absent {
+      not reading.has_good_row(file, item.offset, @delivered_size())
     }
   } by {
-    if @layout() is some(layout) {
-      segments.spares_good_rows(
-        file,
-        @delivered.items,
-        layout.dialect.columns,
-        layout.heading,
-        layout.syntax(@options),
-      )
+    if @reading(file) is some(reading) {
+      segments.spares_good_rows(file, reading, @delivered.items)
     }
   }
 
@@ -369,20 +343,14 @@ export fn Reader.advance(edit self) -> Bool {
   // **Names.** What's above the header is one stretch, so no item runs on into the header.
   claim every file: [u8] {
     if @item() is some(item)
-        and @layout()?.heading is some(:at(header_at))
-        and may_become(@pushed, @is_finished(), file) {
+        and @reading(file) is some(reading)
+        and reading.heading is :at(header_at) {
       (item.rejection == :preamble) == (item.offset < header_at)
         and if item.offset < header_at { item.offset == 0 and item.raw.size == header_at }
     }
   } by {
-    if @layout() is some(layout) and layout.heading is :at(header_at) {
-      segments.has_one_preamble(
-        file,
-        @delivered.items,
-        layout.dialect.columns,
-        header_at,
-        layout.syntax(@options),
-      )
+    if @reading(file) is some(reading) and reading.heading is :at(header_at) {
+      segments.has_one_preamble(file, reading, @delivered.items, header_at)
     }
   }
 
@@ -390,37 +358,22 @@ export fn Reader.advance(edit self) -> Bool {
   claim every file: [u8] {
     if @item() is some(item)
         and item.rejection is not none
-        and @layout() is some(layout)
-        and layout.heading is :at(header_at)
-        and item.offset >= header_at
-        and may_become(@pushed, @is_finished(), file)
-        and not grammar.is_utf16(file) {
-      rules = layout.syntax(@options)
-      row = segments.row_at(file, item.offset, rules)
-      (row.size == item.raw.size and (row.is_comment or row.width != layout.dialect.columns))
-        or segments.is_from_stray(
-          file, @delivered.items, layout.dialect.columns, layout.heading, rules,
-        )
+        and @row_reading(file) is some(reading)
+        and reading.heading is :at(header_at)
+        and item.offset >= header_at {
+      row = segments.row_at(file, item.offset, reading.syntax)
+      (row.size == item.raw.size and (row.is_comment or row.width != reading.columns))
+        or reading.is_from_stray(file, @delivered.items)
     }
   } by {
-    if @layout() is some(layout) {
-      segments.blames_a_stray(
-        file,
-        @delivered.items,
-        layout.dialect.columns,
-        layout.heading,
-        layout.syntax(@options),
-      )
-    }
+    if @reading(file) is some(reading) { segments.blames_a_stray(file, reading, @delivered.items) }
   }
 
   // **Comments.** A record never begins with `#` if they're on, and there are none if they're off.
   // Each is a stretch of its own, unless it's in a stray's, a preamble or a file with no header.
   // It ends at its first line break, so no quote in it reaches the rows below.
   claim every file: [u8] {
-    if @item() is some(item)
-        and may_become(@pushed, @is_finished(), file)
-        and not grammar.is_utf16(file) {
+    if @item() is some(item) and @row_reading(file) is not none {
       rest = file[min(item.offset, file.size)..]
       has_hash = rest.starts_with("#") or (item.offset == 0 and rest.starts_with("\u{FEFF}#"))
       (if item.rejection is not some(:preamble | :no_header | :continued) {
@@ -431,37 +384,20 @@ export fn Reader.advance(edit self) -> Bool {
         }
     }
   } by {
-    if @layout() is some(layout) {
-      segments.sets_comments_aside(
-        file,
-        @delivered.items,
-        layout.dialect.columns,
-        layout.heading,
-        layout.syntax(@options),
-      )
+    if @reading(file) is some(reading) {
+      segments.sets_comments_aside(file, reading, @delivered.items)
     }
   }
 
   // **Comments.** One never starts a recovery, since only a stray's stretch is continued.
   claim every file: [u8] {
     if @item()?.rejection == :continued
-        and @layout() is some(layout)
-        and layout.heading is not :absent
-        and may_become(@pushed, @is_finished(), file)
-        and not grammar.is_utf16(file) {
-      rules = layout.syntax(@options)
-      segments.is_from_stray(file, @delivered.items, layout.dialect.columns, layout.heading, rules)
+        and @row_reading(file) is some(reading)
+        and reading.heading is not :absent {
+      reading.is_from_stray(file, @delivered.items)
     }
   } by {
-    if @layout() is some(layout) {
-      segments.blames_a_stray(
-        file,
-        @delivered.items,
-        layout.dialect.columns,
-        layout.heading,
-        layout.syntax(@options),
-      )
-    }
+    if @reading(file) is some(reading) { segments.blames_a_stray(file, reading, @delivered.items) }
   }
 
   // **No delay.** It only waits for bytes that the sample or the next item may need.
@@ -470,28 +406,22 @@ export fn Reader.advance(edit self) -> Bool {
   }
 
   claim every file: [u8] {
-    if not result and @layout() is some(layout) and may_become(@pushed, @is_finished(), file) {
-      next = nth_item(file, @delivered.items + 1, layout, @options)
-      @pushed.size < segments.due_size(file, next, layout.syntax(@options))
+    if not result and @reading(file) is some(reading) {
+      @pushed.size
+        < segments.due_size(file, reading.nth(file, @delivered.items + 1), reading.syntax)
     }
   }
 
   // **Memory.** What's left waiting depends on the file's longest row, and not on its length.
   claim @stored_size() == old @stored_size()
   claim every file: [u8] {
-    if not result and @layout() is some(layout) and may_become(@pushed, @is_finished(), file) {
-      longest = segments.longest_row(file, 0, layout.syntax(@options))
+    if not result and @reading(file) is some(reading) {
+      longest = segments.longest_row(file, 0, reading.syntax)
       @backlog() <= 2 * (longest + @options.max_field_size) + 1
     }
   } by {
-    if @layout() is some(layout) and not grammar.is_utf16(file) {
-      segments.is_due_soon(
-        file,
-        @delivered.items + 1,
-        layout.dialect.columns,
-        layout.heading,
-        layout.syntax(@options),
-      )
+    if @row_reading(file) is some(reading) {
+      segments.is_due_soon(file, reading, @delivered.items + 1)
     }
   }
 

@@ -2,42 +2,39 @@
 
 part of segments
 
-pub proof fn spares_good_rows(file: [u8], n: Int, columns: Int, heading: Heading, syntax: Syntax) {
-  require not grammar.is_utf16(file), heading is not :absent
+pub proof fn spares_good_rows(file: [u8], reading: Reading, n: Int) {
+  require not grammar.is_utf16(file), reading.heading is not :absent
 
-  spec item = nth(file, n, columns, heading, syntax)
+  spec item = reading.nth(file, n)
   claim if item.rejection is some(reason) and reason is not :preamble {
-    not has_good_row(file, item.start, item.end, columns, syntax)
+    not reading.has_good_row(file, item.start, item.end)
   }
 
   if n > 0 {
-    last = nth(file, n - 1, columns, heading, syntax)
-    takes_no_good_row(file, start_of_next(file, last, syntax), syntax)
+    takes_no_good_row(file, reading, start_of_next(file, reading.nth(file, n - 1), reading.syntax))
   }
 }
 
-proof fn takes_no_good_row(file: [u8], stretch: Segment, syntax: Syntax) {
-  require stretch.heading is not :absent
-  claim not has_good_row(
-    file,
-    stretch.end,
-    extended(file, stretch, syntax).end,
-    stretch.columns,
-    syntax,
-  )
+proof fn takes_no_good_row(file: [u8], reading: Reading, stretch: Segment) {
+  require stretch.heading is not :absent, stretch.columns == reading.columns
+  claim not reading.has_good_row(file, stretch.end, extended(file, stretch, reading.syntax).end)
   decreases file.size - stretch.end
 
   if 0 <= stretch.end < file.size {
-    takes_no_good_row(file, with_row(stretch, row_at(file, stretch.end, syntax)), syntax)
+    takes_no_good_row(file, reading, with_row(stretch, row_at(file, stretch.end, reading.syntax)))
   }
 }
 
 // However long the file is, an item is due within two rows and two size limits of its start.
-pub proof fn is_due_soon(file: [u8], n: Int, columns: Int, heading: Heading, syntax: Syntax) {
-  require n >= 0, not grammar.is_utf16(file)
-  require if heading is :at(header_at) { grammar.are_whole_rows(file, header_at, true, syntax) }
+pub proof fn is_due_soon(file: [u8], reading: Reading, n: Int) {
+  spec syntax = reading.syntax
 
-  spec item = nth(file, n, columns, heading, syntax)
+  require n >= 0, not grammar.is_utf16(file)
+  require if reading.heading is :at(header_at) {
+    grammar.are_whole_rows(file, header_at, true, syntax)
+  }
+
+  spec item = reading.nth(file, n)
   spec longest = longest_row(file, 0, syntax)
   claim longest_row(file, item.end, syntax) <= longest
   claim if item.rejection != :preamble {
@@ -46,11 +43,10 @@ pub proof fn is_due_soon(file: [u8], n: Int, columns: Int, heading: Heading, syn
 
   decreases n
 
-  if heading is :at(header_at) { skips_whole_rows(file, header_at, syntax) }
+  if reading.heading is :at(header_at) { skips_whole_rows(file, header_at, syntax) }
   if n > 0 {
-    is_due_soon(file, n - 1, columns, heading, syntax)
-    first = start_of_next(file, nth(file, n - 1, columns, heading, syntax), syntax)
-    stays_short(file, first, longest, syntax)
+    is_due_soon(file, reading, n - 1)
+    stays_short(file, start_of_next(file, reading.nth(file, n - 1), syntax), longest, syntax)
   }
 }
 
@@ -87,21 +83,19 @@ proof fn skips_whole_rows(file: [u8], size: Int, syntax: Syntax) {
 
 // Below a header, or with no names, a stretch that isn't a comment or one row of another width is
 // there because of a stray.
-pub proof fn blames_a_stray(file: [u8], n: Int, columns: Int, heading: Heading, syntax: Syntax) {
-  require not grammar.is_utf16(file), heading is not :absent
-  claim if is_open_ended(nth(file, n, columns, heading, syntax).rejection) {
-    is_from_stray(file, n, columns, heading, syntax)
-  }
-
+pub proof fn blames_a_stray(file: [u8], reading: Reading, n: Int) {
+  require not grammar.is_utf16(file), reading.heading is not :absent
+  claim if is_open_ended(reading.nth(file, n).rejection) { reading.is_from_stray(file, n) }
   decreases n
 
-  if n > 0 { blames_a_stray(file, n - 1, columns, heading, syntax) }
+  if n > 0 { blames_a_stray(file, reading, n - 1) }
 }
 
-pub proof fn has_one_preamble(file: [u8], n: Int, columns: Int, header_at: Size, syntax: Syntax) {
-  require not grammar.is_utf16(file), header_at < file.size
+pub proof fn has_one_preamble(file: [u8], reading: Reading, n: Int, header_at: Size) {
+  require not grammar.is_utf16(file)
+  require reading.heading == :at(header_at), header_at < file.size
 
-  spec item = nth(file, n, columns, :at(header_at), syntax)
+  spec item = reading.nth(file, n)
   claim if n > 0 {
     item.end >= header_at
       and (item.rejection == :preamble) == (item.start < header_at)
@@ -113,36 +107,31 @@ pub proof fn has_one_preamble(file: [u8], n: Int, columns: Int, header_at: Size,
 
   decreases n
 
-  if n > 0 { has_one_preamble(file, n - 1, columns, header_at, syntax) }
+  if n > 0 { has_one_preamble(file, reading, n - 1, header_at) }
 }
 
-pub proof fn keeps_the_header(file: [u8], n: Int, columns: Int, header_at: Size, syntax: Syntax) {
-  spec row = row_at(file, header_at, syntax)
+pub proof fn keeps_the_header(file: [u8], reading: Reading, n: Int, header_at: Size) {
+  spec row = row_at(file, header_at, reading.syntax)
 
-  require not grammar.is_utf16(file), header_at < file.size, row.fault is none, row.width == columns
-  require not row.is_comment
+  require not grammar.is_utf16(file)
+  require reading.heading == :at(header_at), header_at < file.size
+  require row.fault is none, row.width == reading.columns, not row.is_comment
 
-  spec item = nth(file, n, columns, :at(header_at), syntax)
+  spec item = reading.nth(file, n)
   claim if item.start == header_at { item.rejection is none }
 
   // The item before it is the preamble, if any, so the header can't be taken for debris.
-  if n > 0 { has_one_preamble(file, n - 1, columns, header_at, syntax) }
+  if n > 0 { has_one_preamble(file, reading, n - 1, header_at) }
 }
 
 // An item that begins with a comment is that line alone, unless it's part of something larger.
-pub proof fn sets_comments_aside(
-  file: [u8],
-  n: Int,
-  columns: Int,
-  heading: Heading,
-  syntax: Syntax,
-) {
+pub proof fn sets_comments_aside(file: [u8], reading: Reading, n: Int) {
   require n > 0, not grammar.is_utf16(file)
 
-  spec item = nth(file, n, columns, heading, syntax)
+  spec item = reading.nth(file, n)
   spec rest = file[item.start..]
   claim if item.rejection is not some(:preamble | :no_header | :continued) {
-    (item.rejection == :comment) == grammar.is_comment(rest, item.start == 0, syntax)
+    (item.rejection == :comment) == grammar.is_comment(rest, item.start == 0, reading.syntax)
   }
 
   claim if item.rejection == :comment {
