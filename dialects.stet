@@ -1,10 +1,11 @@
 // Chooses the dialect that suits a sample best.
 
 import ./grammar
-import ./headers { Unsettled }
+import ./headers
 import ./items { Heading }
 import ./options { Options }
-import ./scores { Ending, Sample, Score }
+import ./samples { Ending, Sample, Unsettled }
+import ./scores { Score }
 import ./segments { Reading }
 import ./syntax { Quoting, Separator, Syntax, has_utf16_mark }
 
@@ -110,7 +111,7 @@ fn Contest.score(self, separator: Separator, quoting: Quoting) -> Score? fails U
   claim if succeeds { @may_give(result) } else { @sample.ending is :open }
 
   syntax = @options.syntax(separator, quoting)
-  if @options.names.is_empty() { return scores.score(@sample, syntax) else fail Unsettled {} }
+  if @options.names.is_empty() { return scores.score(@sample, syntax) }
 
   // Otherwise any quoting that ignores a header's stray, or the quotes around it, would find it.
   header = try headers.find(@sample, syntax, @options.names)
@@ -118,7 +119,7 @@ fn Contest.score(self, separator: Separator, quoting: Quoting) -> Score? fails U
     _ = try headers.find(@sample, @options.syntax(separator, :double), @options.names)
   }
 
-  scores.score(@sample, syntax, header.offset) else fail Unsettled {}
+  scores.score(@sample, syntax, header.offset)
 }
 
 // Like `best_quoting` and `best_escape`, this returns none if none of its candidates counts.

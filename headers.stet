@@ -9,7 +9,7 @@ import ./items { Field, Item }
 import ./names { Names, folded, key_of, matches }
 import ./options { Options }
 import ./rows { Row }
-import ./scores { Sample }
+import ./samples { Sample, Unsettled }
 import ./splitter
 import ./syntax { Quoting, Separator, Syntax }
 
@@ -54,9 +54,6 @@ pub spec fn are_named(values: [[u8]], positions: [Size], wanted: [List<u8>]) -> 
   }
 }
 
-// One of the sample's rows needs more bytes.
-pub data Unsettled {}
-
 // Returns the first row of the sample that's whole, is undamaged and has each name just once.
 pub fn find(sample: Sample, syntax: Syntax, wanted: Names) -> Header? fails Unsettled {
   claim if sample.ending is not :open { succeeds }
@@ -75,15 +72,14 @@ pub fn find(sample: Sample, syntax: Syntax, wanted: Names) -> Header? fails Unse
   }
 
   var row = Row(), text = List<u8>(), values = List<Field>(), at: Size = 0
-  while at < min(sample.size, sample.bytes.size) {
+  while sample.has_row_at(at) {
     invariant row.fits(0) and row.begins_file == (at == 0) and at <= sample.bytes.size
     invariant every rest: [u8] { row.agrees_with(rest, syntax) }
     invariant splitter.has_rows_above(at, sample.bytes, sample.ending is :end_of_file, syntax)
     decreases sample.bytes.size - at
 
     input = sample.bytes[at..]
-    size = row.scan(input, sample.ending is :end_of_file, syntax)
-    if size is none and sample.ending is :open { fail Unsettled {} }
+    size = sample.scan(edit row, at, syntax)
     if row.has_every_field() and row.fault is none {
       escapes.unescape_all(input, row.fields, syntax.quoting, edit text, edit values)
       if positions_of(wanted, text, values) is some(positions) {
@@ -147,12 +143,11 @@ fn cross_off(edit unseen: Set<List<u8>>, sample: Sample, syntax: Syntax) fails U
   claim terminates
 
   var row = Row(), text = List<u8>(), values = List<Field>(), at: Size = 0
-  while at < min(sample.size, sample.bytes.size) {
+  while sample.has_row_at(at) {
     decreases sample.bytes.size - at
 
     input = sample.bytes[at..]
-    size = row.scan(input, sample.ending is :end_of_file, syntax)
-    if size is none and sample.ending is :open { fail Unsettled {} }
+    size = sample.scan(edit row, at, syntax)
     escapes.unescape_all(input, row.fields, syntax.quoting, edit text, edit values)
     for value in values { _ = unseen.swap_remove(key_of(text[value.start..value.end])) }
     at += size else return

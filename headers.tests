@@ -1,5 +1,5 @@
 import ./helpers { bytes_of }
-import ./scores { Ending }
+import ./samples { Ending }
 
 const commas = Syntax {
   separator: :comma,

@@ -3,7 +3,7 @@
 import ./dialects { Layout, choose, empty_dialect }
 import ./grammar
 import ./options { Options }
-import ./scores { Ending }
+import ./samples { Ending }
 
 // The dialect is chosen from a window on the file's opening. If that cuts one of the sample's rows
 // short, the window doubles. Its sizes come from the options alone, and never from the chunks'.

@@ -1,19 +1,8 @@
 // Measures how consistent a sample's rows are under one syntax.
 
 import ./rows { Row }
+import ./samples { Sample, Unsettled }
 import ./syntax { Separator, Syntax }
-
-// The opening of a file. The rows that begin in its first `size` bytes are scored, and the bytes
-// after those are there to finish them.
-pub data Sample { bytes: [u8], size: Size, ending: Ending }
-
-// Why a sample's bytes stop where they do.
-pub type Ending =
-  // More can be given if they're needed.
-  | open
-  // The file may go on, but no more will be given.
-  | cut_off
-  | end_of_file
 
 // Blank lines and comments aren't counted anywhere.
 pub data Score {
@@ -57,17 +46,16 @@ const tidiness_points = 15.0
 
 type Tally { rows: Size = 0, tidy_rows: Size = 0 }
 
-// Returns none if one of the sample's rows needs more bytes. If a header's offset is given, nothing
-// above it is scored, and only its width earns points.
-pub fn score(sample: Sample, syntax: Syntax, header_at: Size? = none) -> Score? {
-  claim if sample.ending is not :open { result is not none }
-  claim if result is some(scored) { scored.syntax == syntax }
+// If a header's offset is given, nothing above it is scored, and only its width earns points.
+pub fn score(sample: Sample, syntax: Syntax, header_at: Size? = none) -> Score fails Unsettled {
+  claim if sample.ending is not :open { succeeds }
+  claim if succeeds { result.syntax == syntax }
   claim terminates
 
   var found = Score { syntax, header_at }, by_width = Map<Size, Tally>(), row = Row()
   var at: Size = header_at else 0, header_width: Size = 0
   if at > 0 { row.restart() }
-  while at < min(sample.size, sample.bytes.size) {
+  while sample.has_row_at(at) {
     invariant row.fits(0)
     invariant found.quoted_rows <= at
       and every count in found.rows_by_quoted_separator { count <= found.quoted_rows }
@@ -75,16 +63,9 @@ pub fn score(sample: Sample, syntax: Syntax, header_at: Size? = none) -> Score? 
     decreases sample.bytes.size - at
 
     input = sample.bytes[at..]
-    var size = row.scan(input, sample.ending is :end_of_file, syntax)
-    if size is none and sample.ending is :cut_off {
-      // A row that's cut short looks ragged or damaged under the very syntax that keeps it whole.
-      // So it's only scored if there's nothing else to go by.
-      if found.rows > 0 and not row.has_every_field() { break }
-      size = row.scan(input, true, syntax)
-    }
-
+    size = scan_to_score(edit row, sample, at, syntax, has_other_rows: found.rows > 0) else break
     start = at
-    at += try size
+    at += size
     if not row.is_blank() and not row.is_comment() {
       if header_at is not none and found.table_row_at is none {
         if found.rows == 0 {
@@ -111,6 +92,23 @@ pub fn score(sample: Sample, syntax: Syntax, header_at: Size? = none) -> Score? 
 
   award_points(edit found, by_width, has_header: header_at is not none)
   found
+}
+
+// Returns the size of the row at `at`, or none if it's left out. A row that's cut short looks
+// ragged or damaged under the very syntax that keeps it whole. So it's only scored if there's
+// nothing else to go by, and then as if the file ended there.
+inline fn scan_to_score(
+  edit row: Row,
+  sample: Sample,
+  at: Size,
+  syntax: Syntax,
+  has_other_rows: Bool,
+) -> Size? fails Unsettled {
+  proved require at <= sample.bytes.size and row.fits(0)
+
+  if sample.scan(edit row, at, syntax) is some(size) { return size }
+  if has_other_rows and not row.has_every_field() { return none }
+  row.scan(sample.bytes[at..], true, syntax)
 }
 
 fn Score.add_quoted_row(edit self, row: Row, input: [u8]) {

@@ -7,7 +7,6 @@ const commas = Syntax {
 
 fn whole(file: [u8]) -> Score {
   score(Sample { bytes: file, size: file.size, ending: :end_of_file }, commas)
-    else panic("it's all there")
 }
 
 test "rows of one width earn all the points" {
@@ -30,14 +29,12 @@ test "a file has one column if its first row and most others do" {
 }
 
 test "a row that begins in the sample is read to its end, and later rows aren't read" {
-  expect score(Sample { bytes: "a,b\n1,\"2\n", size: 5, ending: :open }, commas) is none
+  expect score(Sample { bytes: "a,b\n1,\"2\n", size: 5, ending: :open }, commas) fails Unsettled {}
   found = score(Sample { bytes: "a,b\n1,\"2\n\"\nx\n\"", size: 5, ending: :open }, commas)
-  expect found?.rows == 2 and found?.points == 100.0
+  expect found.rows == 2 and found.points == 100.0
 }
 
-fn cut_off(bytes: [u8]) -> Score {
-  score(Sample { bytes, size: 5, ending: :cut_off }, commas) else panic("it can't wait for more")
-}
+fn cut_off(bytes: [u8]) -> Score { score(Sample { bytes, size: 5, ending: :cut_off }, commas) }
 
 test "a row that's cut short is left out" {
   expect cut_off("a,b\n" + each("1", "1,2,3", "1,\"2\n3", "1,\"2\"")) == whole("a,b\n")
