@@ -44,6 +44,7 @@ const consistency_points = 60.0
 const first_row_points = 25.0
 const tidiness_points = 15.0
 
+// How many rows have one width, and how many of those are tidy.
 type Tally { rows: Size = 0, tidy_rows: Size = 0 }
 
 // If a header's offset is given, nothing above it is scored, and only its width earns points.
@@ -53,7 +54,7 @@ pub fn score(sample: Sample, syntax: Syntax, header_at: Size? = none) -> Score f
   claim terminates
 
   var found = Score { syntax, header_at }, by_width = Map<Size, Tally>(), row = Row()
-  var at: Size = header_at else 0, header_width: Size = 0
+  var at: Size = header_at else 0
   if at > 0 { row.restart() }
   while sample.has_row_at(at) {
     invariant row.fits(0)
@@ -62,31 +63,15 @@ pub fn score(sample: Sample, syntax: Syntax, header_at: Size? = none) -> Score f
     invariant every _, tally in by_width { tally.rows <= at and tally.tidy_rows <= at }
     decreases sample.bytes.size - at
 
-    input = sample.bytes[at..]
     size = scan_to_score(edit row, sample, at, syntax, has_other_rows: found.rows > 0) else break
-    start = at
-    at += size
     if not row.is_blank() and not row.is_comment() {
-      if header_at is not none and found.table_row_at is none {
-        if found.rows == 0 {
-          header_width = row.fields.size
-        } else if row.fields.size == header_width {
-          found.table_row_at = start
-        }
-      }
-
-      found.rows += 1
-      found.damaged_rows += Int(row.fault is not none)
-      is_quoted = row.fields.any(field => field.is_quoted)
-      if is_quoted and row.fault is none { found.add_quoted_row(row, input) }
-      if is_quoted { found.has_quoted_field = true }
-      found.loose_quote_rows += Int(has_loose_quote(row, input))
-      found.quotation_rows += Int(has_quotation(row, input))
-      edit tally = by_width.get_or_insert(row.fields.size, Tally {})
-      tally.rows += 1
-      tally.tidy_rows += Int(is_tidy(row, input))
+      input = sample.bytes[at..]
+      found.track_header(at, row.fields.size)
+      found.add_row(row, input)
+      by_width.get_or_insert(row.fields.size, Tally {}).add_row(row, input)
     }
 
+    at += size
     row.restart()
   }
 
@@ -111,25 +96,55 @@ inline fn scan_to_score(
   row.scan(sample.bytes[at..], true, syntax)
 }
 
-fn Score.add_quoted_row(edit self, row: Row, input: [u8]) {
+// With names, the first row that's scored is the header. This keeps its width, and then where the
+// next row of that width begins.
+inline fn Score.track_header(edit self, at: Size, width: Size) {
+  if @header_at is none or @table_row_at is not none { return }
+  if @rows == 0 { @columns = width } else if width == @columns { @table_row_at = at }
+}
+
+inline fn Score.add_row(edit self, row: Row, input: [u8]) {
   proved require every field in row.fields { field.start <= field.end <= input.size }
   proved require @quoted_rows < 1 << 48
     and every count in @rows_by_quoted_separator { count <= @quoted_rows }
   claim every count in @rows_by_quoted_separator { count <= @quoted_rows }
+
+  @rows += 1
+  @damaged_rows += Int(row.fault is not none)
+  @loose_quote_rows += Int(has_loose_quote(row, input))
+  @quotation_rows += Int(has_quotation(row, input))
+  if not row.fields.any(field => field.is_quoted) { return }
+  @has_quoted_field = true
+  if row.fault is not none { return }
+
+  is_in_quotes = bytes_in_quotes(row, input)
+  @quoted_rows += 1
+  if is_in_quotes['\r'] or is_in_quotes['\n'] { @has_quoted_line_break = true }
+  for separator in Separator.all {
+    @rows_by_quoted_separator[Int(separator)] += Int(is_in_quotes[separator.byte])
+  }
+}
+
+inline fn Tally.add_row(edit self, row: Row, input: [u8]) {
+  proved require every field in row.fields { field.start <= field.end <= input.size }
+
+  @rows += 1
+  @tidy_rows += Int(is_tidy(row, input))
+}
+
+// Says of each byte whether one of the row's quoted fields has it. Most fields are short, so one
+// pass is far quicker than a search for each byte that matters.
+fn bytes_in_quotes(row: Row, input: [u8]) -> [Bool; 256] {
+  proved require every field in row.fields { field.start <= field.end <= input.size }
   claim never panics
 
-  // Most fields are short, so one pass is far quicker than a search for each byte that matters.
   var is_in_quotes = [false; 256]
   for field in row.fields {
     if not field.is_quoted { continue }
     for byte in input[field.start..field.end] { is_in_quotes[byte] = true }
   }
 
-  @quoted_rows += 1
-  if is_in_quotes['\r'] or is_in_quotes['\n'] { @has_quoted_line_break = true }
-  for separator in Separator.all {
-    @rows_by_quoted_separator[Int(separator)] += Int(is_in_quotes[separator.byte])
-  }
+  is_in_quotes
 }
 
 // Picks the width that earns the most. `by_width` begins with the first row's.
