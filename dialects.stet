@@ -230,21 +230,22 @@ fn best_escape(
   if mends_rows { escaped } else { doubled }
 }
 
-// Apostrophes pair up by chance, so single quotes have to be in most rows, or mend some and keep a
-// field whole. Merely ignoring a stray double quote would look like mending.
+// Apostrophes pair up by chance, so single quotes have to be in half of the rows, or mend some and
+// keep a field whole. Merely ignoring a stray double quote would look like mending.
 fn prefers_single_quotes(single: Score, double: Score) -> Bool {
   mends_rows =
     single.consistency() > double.consistency() or single.damaged_rows < double.damaged_rows
-  is_in_most_rows = single.quoted_rows * 2 >= single.rows
-  is_needed = single.rows_quoting(single.syntax.separator) > 0 or single.has_quoted_line_break
-  is_habit = is_in_most_rows and single.quoted_rows > 1
+  keeps_a_field_whole =
+    single.rows_quoting(single.syntax.separator) > 0 or single.has_quoted_line_break
+  is_in_half_of_rows = single.quoted_rows * 2 >= single.rows
+  is_in_several_rows = single.quoted_rows > 1
 
   // Double quotes that are inside a single-quoted field are only part of its value.
   double_quoted_rows = min(double.quoted_rows, single.loose_quote_rows)
   single.quoted_rows > max(double_quoted_rows, single.damaged_rows)
     and single.points >= double.points
-    and (is_in_most_rows or (mends_rows and is_needed))
-    and (is_habit or not swallows_rows(single, double))
+    and (is_in_half_of_rows or (mends_rows and keeps_a_field_whole))
+    and ((is_in_half_of_rows and is_in_several_rows) or not swallows_rows(single, double))
 }
 
 // Quotes that pair up by chance hide any ragged rows between them, which looks like mending. But

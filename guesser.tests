@@ -200,14 +200,15 @@ fn Opening.read_with(self, separator: Separator) -> Reading {
     row.cells.any(cell => not cell.is_quoted and cell.value.starts_with(`"`))
   })
 
-  is_needed = [separator_byte(separator), '\r', '\n'].any(byte => single.quoting_byte(byte) > 0)
+  keeps_a_field_whole =
+    [separator_byte(separator), '\r', '\n'].any(byte => single.quoting_byte(byte) > 0)
   are_single = (single.quoted() > double.quoted() or single.quoted() > loose)
     and single.quoted() > single.damaged()
     and lead_in_points(single, double) >= 0
     and (lead_in_consistency(single, double) > 0
       or single.damaged() < double.damaged()
       or single.quoted() * 2 >= single.rows.size)
-    and (single.quoted() * 2 >= single.rows.size or is_needed)
+    and (single.quoted() * 2 >= single.rows.size or keeps_a_field_whole)
     and ((single.quoted() >= 2 and single.quoted() * 2 >= single.rows.size)
       or not swallows(single, double))
   if are_single and not single.is_out() { return single }
