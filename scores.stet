@@ -38,6 +38,15 @@ pub fn Score.rows_quoting(self, separator: Separator) -> Size {
   @rows_by_quoted_separator[Int(separator)]
 }
 
+// No row is counted twice, so none of the counts can overflow.
+spec fn Score.are_counts_in_bounds(self) -> Bool {
+  @damaged_rows <= @rows
+    and @loose_quote_rows <= @rows
+    and @quotation_rows <= @rows
+    and @quoted_rows <= @rows
+    and every count in @rows_by_quoted_separator { count <= @quoted_rows }
+}
+
 // The first row is usually a header, whose names are free of the data's decimal commas and lists.
 // It's worth more than tidiness, so that a column of values such as a;b can't outvote it.
 const consistency_points = 60.0
@@ -58,8 +67,7 @@ pub fn score(sample: Sample, syntax: Syntax, header_at: Size? = none) -> Score f
   if at > 0 { row.restart() }
   while sample.has_row_at(at) {
     invariant row.fits(0)
-    invariant found.quoted_rows <= at
-      and every count in found.rows_by_quoted_separator { count <= found.quoted_rows }
+    invariant found.rows <= at and found.are_counts_in_bounds()
     invariant every _, tally in by_width { tally.rows <= at and tally.tidy_rows <= at }
     decreases sample.bytes.size - at
 
@@ -105,9 +113,9 @@ inline fn Score.track_header(edit self, at: Size, width: Size) {
 
 inline fn Score.add_row(edit self, row: Row, input: [u8]) {
   proved require every field in row.fields { field.start <= field.end <= input.size }
-  proved require @quoted_rows < 1 << 48
-    and every count in @rows_by_quoted_separator { count <= @quoted_rows }
-  claim every count in @rows_by_quoted_separator { count <= @quoted_rows }
+  proved require @rows < 1 << 48 and @are_counts_in_bounds()
+  claim @rows == old @rows + 1 and @are_counts_in_bounds()
+  claim never panics
 
   @rows += 1
   @damaged_rows += Int(row.fault is not none)
@@ -127,6 +135,7 @@ inline fn Score.add_row(edit self, row: Row, input: [u8]) {
 
 inline fn Tally.add_row(edit self, row: Row, input: [u8]) {
   proved require every field in row.fields { field.start <= field.end <= input.size }
+  proved require @rows < 1 << 48 and @tidy_rows < 1 << 48
 
   @rows += 1
   @tidy_rows += Int(is_tidy(row, input))
