@@ -219,7 +219,7 @@ test "a table's values come back under their names, whatever title it has" (seed
     style = writer.Style { separator: writer.any_separator(edit rng), quote: `"`, escape: `"` }
     title = ["", "Sales, May\n", "\"Stock\n\n", "a;b\tc,d\n".repeat(100)][rng.below(4)]
     options = Options { names: order.map(at => copy header[at].bytes) }
-    found = read_in_chunks(title + writer.write([header] + rows, style), options, [])
+    found = read_in_chunks(title + writer.write([header] + rows, style), options)
     expect found.rows == ([header] + rows).map(row => order.map(at => row[at]))
   }
 }
@@ -243,7 +243,7 @@ test "a header that has a row stays the header, whatever comes below" (seed: u64
 
     file.extend(any_rows(edit rng))
     names = bytes_of(["id", "no"][..1 + rng.below(2)])
-    found = read_in_chunks(file, Options { names, comments: rng.below(2) == 0 }, [])
+    found = read_in_chunks(file, Options { names, comments: rng.below(2) == 0 })
     expect found.items.first_where(item => item.is_header)?.offset == title.size
   }
 }

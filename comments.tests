@@ -182,7 +182,7 @@ test "whatever comments a table has between its rows, it has the same dialect an
     }
 
     found = read_in_chunks(file, Options { comments: true }, helpers.chunk_sizes(edit rng))
-    bare = read_in_chunks(writer.write(rows, style), Options {}, [])
+    bare = read_in_chunks(writer.write(rows, style), Options {})
     expect found.dialect == bare.dialect
     expect found.items.filter(item => item.rejection == :comment).map(item => item.raw) == notes
     expect describe(found.items.filter(item => item.rejection != :comment)) == describe(bare.items)
@@ -201,7 +201,7 @@ test "opening comments and blank lines never change which records are doubtful" 
     lines = ["\n", "\r\n", "#\n", "# a,b\r", "#,\"a\n"]
     opening = List.filled_by(1 + rng.below(3), _ => lines[rng.below(lines.size)]).join("")
     (mark, options) = (["", "\u{FEFF}"][rng.below(2)], Options { names, comments: true })
-    bare = read_in_chunks(mark + file, options, [])
+    bare = read_in_chunks(mark + file, options)
     found = read_in_chunks(mark + opening + file, options, helpers.chunk_sizes(edit rng))
     expect found.dialect == bare.dialect
     expect doubtful_values(found) == doubtful_values(bare)

@@ -1,4 +1,4 @@
-// Reads a whole file through the calls that C++ makes, for the tests of names and of comments.
+// Reads a whole file through the calls that C++ makes.
 
 import ./guesser
 import ./helpers { Kept, chunks_of, keep }
@@ -14,13 +14,17 @@ pub data Outcome {
   rows: List<List<Text>>,
 }
 
-fn drain(edit reader: Reader, edit items: List<Kept>) {
+pub fn drain(edit reader: Reader, edit items: List<Kept>) {
   while reader.advance() {
     items.push(keep(reader.item() else panic("there's an item")))
   }
 }
 
-pub fn read_in_chunks(file: [u8], options: Options, chunk_sizes: [u8]) -> Outcome {
+pub fn read_in_chunks(
+  file: [u8],
+  options: Options = Options {},
+  chunk_sizes: [u8] = [],
+) -> Outcome {
   var reader = Reader(options), items = List<Kept>()
   for chunk in chunks_of(file, chunk_sizes) {
     reader.push(chunk)
@@ -43,7 +47,7 @@ pub fn read_in_chunks(file: [u8], options: Options, chunk_sizes: [u8]) -> Outcom
 
 // Reads a file whole, and checks that it's the same a byte at a time.
 pub fn read_both_ways(file: [u8], options: Options) -> Outcome {
-  whole = read_in_chunks(file, options, [])
+  whole = read_in_chunks(file, options)
   expect read_in_chunks(file, options, List.filled(file.size, u8(1))) == whole
   whole
 }

@@ -1,36 +1,17 @@
 import random
-import ./guesser
 import ./helpers { Kept, chunks_of, describe, keep }
 import ./items { Reason }
 import ./model
-import ./outcomes { read_both_ways }
+import ./outcomes { Outcome, drain, expect_plain_outcome, read_both_ways, read_in_chunks }
 import ./writer { Style, Table }
 
-fn drain(edit reader: Reader, edit items: List<Kept>) {
-  while reader.advance() {
-    items.push(keep(reader.item() else panic("there's an item")))
-  }
-}
-
-fn read_all(file: [u8], options: Options, chunk_sizes: [u8] = []) -> (Dialect, List<Kept>) {
-  var reader = Reader(options), items = List<Kept>()
-  for chunk in chunks_of(file, chunk_sizes) {
-    reader.push(chunk)
-    drain(edit reader, edit items)
-  }
-
-  reader.finish()
-  drain(edit reader, edit items)
-  (reader.dialect() else panic("a finished reader has a dialect"), items)
-}
-
 test "a small file is read under its own dialect" {
-  (dialect, items) = read_all("id;note\n1;\"a;\nb\"\n2;\"oops\n3;1,5\n", Options {})
+  Outcome { dialect, items, .. } = read_in_chunks("id;note\n1;\"a;\nb\"\n2;\"oops\n3;1,5\n")
   expect dialect == Dialect { separator: :semicolon, quoting: :double, columns: 2 }
   expect describe(items) == ["id|note", "1|a;\nb", "never_closed: 2;\"oops\n", "3|1,5"]
 }
 
-test "an empty file has no items" { expect read_all("", Options {}).1.is_empty() }
+test "an empty file has no items" { expect read_in_chunks("").items.is_empty() }
 
 test "nothing is delivered until the sample is in, and then records stream" {
   var reader = Reader(Options { sample_size: 4 }), items = List<Kept>()
@@ -62,11 +43,11 @@ test "the chunks don't change how soon the dialect and each item come" (seed: u6
 
 test "rows after the sample don't change the dialect" {
   file = "a;b\n" + "1,2,3\n".repeat(20)
-  expect read_all(file, Options { sample_size: 4 }).0.separator == :semicolon
+  expect read_in_chunks(file, Options { sample_size: 4 }).dialect.separator == :semicolon
 }
 
 test "a quoted field after a sample with no quotes stays whole" {
-  (_, items) = read_all("a,b\n1,2\n3,\"x,\ny\"\n", Options { sample_size: 4 })
+  items = read_in_chunks("a,b\n1,2\n3,\"x,\ny\"\n", Options { sample_size: 4 }).items
   expect describe(items) == ["a|b", "1|2", "3|x,\ny"]
 }
 
@@ -79,7 +60,7 @@ test "quoting that first appears after the sample is missed, and its fields are 
 test "the sample grows to take in a quoted field that's as long as the limit" {
   value = "a,b,c\n".repeat(50)
   options = Options { sample_size: each(3, 20), max_field_size: value.size }
-  expect describe(read_all("1;\"{value}\"\n2;x\n", options).1) == ["1|{value}", "2|x"]
+  expect describe(read_in_chunks("1;\"{value}\"\n2;x\n", options).items) == ["1|{value}", "2|x"]
 }
 
 test "a first row that outlasts the largest window is scored as far as it goes" {
@@ -111,10 +92,10 @@ test "chunk sizes change neither the dialect nor the items, and no byte is lost"
   var rng = random.new(seed)
   file = helpers.noisy_file(edit rng)
   options = Options { sample_size: 1 + rng.below(40), max_field_size: rng.below(60) }
-  whole = read_all(file, options)
-  expect read_all(file, options, helpers.chunk_sizes(edit rng)) == whole
-  expect read_all(file, options, List.filled(file.size, u8(1))) == whole
-  expect whole.1.flat_map(item => item.raw) == file
+  whole = read_in_chunks(file, options)
+  expect read_in_chunks(file, options, helpers.chunk_sizes(edit rng)) == whole
+  expect read_in_chunks(file, options, List.filled(file.size, u8(1))) == whole
+  expect whole.items.flat_map(item => item.raw) == file
 }
 
 test "a reader may be drained late or in part" (seed: u64) {
@@ -131,7 +112,7 @@ test "a reader may be drained late or in part" (seed: u64) {
 
   reader.finish()
   drain(edit reader, edit items)
-  expect items == read_all(file, options).1
+  expect items == read_in_chunks(file, options).items
 }
 
 test "any values that are written in double quotes are read back" (seed: u64) {
@@ -147,20 +128,14 @@ test "any values that are written in double quotes are read back" (seed: u64) {
     file.extend(["\n", "\r\n", "\r"][rng.below(3)])
   }
 
-  (_, items) = read_all(file, Options { sample_size: 1 + rng.below(2000) })
+  items = read_in_chunks(file, Options { sample_size: 1 + rng.below(2000) }).items
   expect items.map(item => item.values) == rows
-}
-
-fn expect_plain_reading(file: [u8], options: Options, chunk_sizes: [u8]) {
-  (dialect, items) = read_all(file, options, chunk_sizes)
-  expect dialect == guesser.guess_plainly(file, options.sample_size, options.max_field_size).dialect
-  expect items == model.read_plainly(file, guesser.rules_of(dialect, options.max_field_size))
 }
 
 test "a close contest between dialects ends as the plain scoring ends it" (seed: u64) {
   var rng = random.new(seed)
   for _ in 0..100 {
-    expect_plain_reading(helpers.close_table(edit rng), Options {}, [])
+    expect_plain_outcome(helpers.close_table(edit rng), Options {}, [])
   }
 }
 
@@ -173,7 +148,7 @@ test "any file, with any options and chunks, is read as the plain versions read 
         max_field_size: rng.below(20),
       }
 
-      expect_plain_reading(file, options, helpers.chunk_sizes(edit rng))
+      expect_plain_outcome(file, options, helpers.chunk_sizes(edit rng))
     }
   }
 }
@@ -187,7 +162,7 @@ test "loose apostrophes cost an ordinary table none of its rows" (seed: u64) {
   for _ in 0..20 {
     rows = writer.table_with_apostrophes(edit rng)
     style = Style { separator: writer.any_separator(edit rng), quote: `"`, escape: `"` }
-    (dialect, items) = read_all(writer.write(rows, style), Options {})
+    Outcome { dialect, items, .. } = read_in_chunks(writer.write(rows, style))
     expect dialect.quoting == :double
     expect values_of(items) == rows
   }
@@ -234,7 +209,7 @@ test "a table with some values in apostrophes loses its strays' rows, and no mor
       }
     }
 
-    (_, items) = read_all(file, Options {})
+    items = read_in_chunks(file).items
     expect values_of(items.filter(item => item.rejection is none)) == rows
     expect items.filter(item => item.rejection is not none).map(item => item.raw.utf8_lossy())
       == broken
@@ -281,7 +256,7 @@ test "a separator that most rows have in double quotes splits none of them" (see
       writer.write([row], Style { separator, quote: `"`, escape, quotes_everything })
     })
 
-    expect values_of(read_all(lines.join(""), Options {}).1) == rows
+    expect values_of(read_in_chunks(lines.join("")).items) == rows
   }
 }
 
@@ -313,7 +288,7 @@ test "a table with backslashes is read back if doubling would damage it" (seed: 
     }
 
     if model.read_plainly(file, doubling).any(item => item.rejection is not none) {
-      expect values_of(read_all(file, Options {}).1) == rows
+      expect values_of(read_in_chunks(file).items) == rows
     }
   }
 }
@@ -321,7 +296,7 @@ test "a table with backslashes is read back if doubling would damage it" (seed: 
 // A file may be just as good a table in another dialect, so this asks only for a flawless reading.
 // A blank line is no flaw.
 fn expect_whole_table(rows: Table, style: Style) {
-  (_, items) = read_all(writer.write(rows, style), Options {})
+  items = read_in_chunks(writer.write(rows, style)).items
   expect items.filter(item => item.values.size != rows[0].size and item.raw != "\n".bytes) == []
 }
 
@@ -349,25 +324,25 @@ fn marks(items: [Kept]) -> List<Bool> { items.map(item => item.is_doubtful) }
 
 test "rows that a stray swallowed up to an inch mark are one doubtful record" {
   middle = "2,nut,3\n".repeat(each(1, 50_000))
-  (_, items) = read_all("id,item,size\n1,\"bolt,2\n{middle}3,pipe,5\"\n4,x,5\n", Options {})
+  items = read_in_chunks("id,item,size\n1,\"bolt,2\n{middle}3,pipe,5\"\n4,x,5\n").items
   expect describe(items) == ["id|item|size", "1|bolt,2\n{middle}3,pipe,5", "4|x|5"]
   expect marks(items) == [false, true, false] and items[1].line == 2
 }
 
 test "an address isn't doubtful if only half of its lines look like rows" {
-  (_, items) = read_all("id,address,zip\n1,\"Flat 2\nHigh St, Leeds\",LS1\n2,x,y\n", Options {})
+  items = read_in_chunks("id,address,zip\n1,\"Flat 2\nHigh St, Leeds\",LS1\n2,x,y\n").items
   expect marks(items) == [false, false, false]
 }
 
 test "an empty line, a short one and a quoted separator don't hide swallowed rows" {
   file = "id;item;size\n1;\"a;b\";\"bolt\n2;nut;3\n\n3;x\n4;pipe;5\"\n5;x;5\n"
-  expect marks(read_all(file, Options {}).1) == [false, true, false]
+  expect marks(read_in_chunks(file).items) == [false, true, false]
 }
 
 test "lines that are wider than the table make only the first row doubtful" {
-  (dialect, items) = read_all("id,\"item,size\n1,nut,3\n2,pipe,5\"\n3,x,5\n", Options {})
+  Outcome { dialect, items, .. } = read_in_chunks("id,\"item,size\n1,nut,3\n2,pipe,5\"\n3,x,5\n")
   expect dialect.columns == 2 and marks(items) == [true, false]
-  expect marks(read_all("id,note\n1,\"a,b\nc,d,e\"\n2,x\n", Options {}).1) == [false, false, false]
+  expect marks(read_in_chunks("id,note\n1,\"a,b\nc,d,e\"\n2,x\n").items) == [false, false, false]
 }
 
 test "good rows are never merged without a mark, wherever the two quotes are" (seed: u64) {
@@ -382,7 +357,7 @@ test "good rows are never merged without a mark, wherever the two quotes are" (s
 
   // The sample is just the header, so that the merged record can't skew `columns`.
   file = rows.map(row => row.join(separator)).join(["\n", "\r\n", "\r"][rng.below(3)])
-  (_, items) = read_all(file, Options { sample_size: 10 }, helpers.chunk_sizes(edit rng))
+  items = read_in_chunks(file, Options { sample_size: 10 }, helpers.chunk_sizes(edit rng)).items
   expect marks(items) == List.filled_by(rows.size - (last - first), at => at == first)
 }
 
@@ -393,7 +368,7 @@ test "records of several lines are marked as the plain reader marks them" (seed:
     (quote, escape) = [(`"`, `"`), (`"`, "\\"), ("'", "'"), ("'", "\\")][rng.below(4)]
     rows = writer.table_with_lines(edit rng, separator)
     file = writer.write(rows, Style { separator, quote, escape, quotes_everything: true })
-    expect_plain_reading(
+    expect_plain_outcome(
       file.bytes[..file.size - rng.below(2)],
       Options {},
       helpers.chunk_sizes(edit rng),
@@ -403,7 +378,7 @@ test "records of several lines are marked as the plain reader marks them" (seed:
 
 test "two long fields in an early row don't pick the separator" {
   big = "a,b,c\n".repeat(150_000)
-  (dialect, items) = read_all("id;x;y;z\n1;\"{big}\";\"{big}\";end\n2;p;q;r\n", Options {})
+  Outcome { dialect, items, .. } = read_in_chunks("id;x;y;z\n1;\"{big}\";\"{big}\";end\n2;p;q;r\n")
   expect dialect == Dialect { separator: :semicolon, quoting: :double, columns: 4 }
   expect describe(items) == ["id|x|y|z", "1|{big}|{big}|end", "2|p|q|r"]
   expect marks(items) == [false, false, false]
@@ -415,14 +390,15 @@ test "a table with a header is read back, however long an early row is" (seed: u
     options = Options { sample_size: 80 + rng.below(200), max_field_size: 300 + rng.below(600) }
     style = Style { separator: writer.any_separator(edit rng), quote: `"`, escape: `"` }
     rows = writer.table_with_long_row(edit rng, options.max_field_size)
-    (_, items) = read_all(writer.write(rows, style), options, helpers.chunk_sizes(edit rng))
+    items = read_in_chunks(writer.write(rows, style), options, helpers.chunk_sizes(edit rng)).items
     expect values_of(items) == rows
   }
 }
 
 test "Excel's Unicode text is set aside whole" {
   file = writer.utf16(each("id\tname\r\n1\tAnn\r\n", ""), each(false, true))
-  (dialect, items) = read_all(file, Options {}, List.filled(each(0, file.size), u8(1)))
+  Outcome { dialect, items, .. } =
+    read_in_chunks(file, Options {}, List.filled(each(0, file.size), u8(1)))
   expect dialect == Dialect { separator: :comma, quoting: :double, columns: 1 }
   expect items is [stretch] and stretch.rejection == :utf16
   expect items[0].offset == 0 and items[0].line == 1 and items[0].raw == file
@@ -431,22 +407,22 @@ test "Excel's Unicode text is set aside whole" {
 test "half of a UTF-16 mark, or one that isn't at the start, is ordinary bytes" {
   (low, high) = (List<u8>.filled(1, 0xFE), List<u8>.filled(1, 0xFF))
   file = each(concat([high, "a,b\n1,2\n"]), concat(["a,b\n", high, low, "1,2\n"]))
-  expect read_all(file, Options {}).1.map(item => item.values.size) == [2, 2]
+  expect read_in_chunks(file).items.map(item => item.values.size) == [2, 2]
 }
 
 test "whatever follows a UTF-16 mark is set aside, in pieces that don't grow with it" (seed: u64) {
   var rng = random.new(seed)
   file = writer.utf16("", each(false, true)) + helpers.noisy_file(edit rng)
   options = Options { sample_size: 1 + rng.below(40), max_field_size: rng.below(60) }
-  (dialect, items) = read_all(file, options, helpers.chunk_sizes(edit rng))
-  expect items.flat_map(item => item.raw) == file
-  for at, item in items {
+  found = read_in_chunks(file, options, helpers.chunk_sizes(edit rng))
+  expect found.items.flat_map(item => item.raw) == file
+  for at, item in found.items {
     expect item.rejection == if at == 0 { Reason.utf16 } else { Reason.continued }
     expect item.raw.size <= max(options.max_field_size, 2)
   }
 
-  expect dialect == read_all("", options).0
-  expect read_all(file, options, List.filled(each(0, file.size), u8(1))) == (dialect, items)
+  expect found.dialect == read_in_chunks("", options).dialect
+  expect read_in_chunks(file, options, List.filled(each(0, file.size), u8(1))) == found
 }
 
 test "any two bytes that a UTF-16 mark could have are read as the plain versions read them" (
@@ -455,7 +431,7 @@ test "any two bytes that a UTF-16 mark could have are read as the plain versions
   var rng = random.new(seed)
   opening: List<u8> = [each(0xFE, 0xFF), each(0xFE, 0xFF)]
   options = Options { sample_size: 1 + rng.below(8), max_field_size: rng.below(8) }
-  expect_plain_reading(
+  expect_plain_outcome(
     opening + helpers.noisy_file(edit rng),
     options,
     helpers.chunk_sizes(edit rng),
