@@ -151,29 +151,6 @@ test "a field that's far over the limit is set aside in pieces" {
   expect items.map(item => item.line) == [1, 3, 5, 6, 7]
 }
 
-test "any file in any chunks is split as the plain reader splits it" (seed: u64) {
-  var rng = random.new(seed)
-  for quoting in Quoting.all {
-    file = helpers.noisy_file(edit rng)
-    separator = syntax.Separator.all[rng.below(3)]
-    limit = rng.below(40)
-    rules = model.Rules {
-      separator: separator.byte,
-      quote: quoting.quote,
-      escape: quoting.escape,
-      limit,
-      columns: 2,
-    }
-
-    items = split(
-      file,
-      Syntax { separator, quoting, max_field_size: limit, has_comments: false },
-      helpers.chunk_sizes(edit rng),
-    )
-    expect items == model.read_plainly(file, rules)
-  }
-}
-
 test "only a quote after a broken field's opening one can close it" {
   // The opening quote is alone on its line, or follows an inch mark or another broken field.
   first = each("1,\"\na \"b\" c\n", "5\",\"a \"b\" c\n", "\"5\" nail\",\"a \"b\" c\n")
@@ -270,25 +247,32 @@ test "a comment is only a stretch of its own below the header, if one was looked
   expect describe(split_under(:absent, file, with_comments)) == ["no_header: {file}"]
 }
 
-test "any file with # lines is split as the plain reader splits it" (seed: u64) {
-  var rng = random.new(seed)
-  for quoting in Quoting.all {
-    file = helpers.with_notes(helpers.noisy_file(edit rng), edit rng)
-    (max_field_size, has_comments) = (rng.below(40), rng.below(4) > 0)
-    rules = model.Rules {
-      separator: ',',
-      quote: quoting.quote,
-      escape: quoting.escape,
-      limit: max_field_size,
-      columns: 2,
-      has_comments,
-    }
+fn expect_plain_split(file: [u8], rules: Syntax, chunk_sizes: [u8]) {
+  plain = model.Rules {
+    separator: rules.separator.byte,
+    quote: rules.quoting.quote,
+    escape: rules.quoting.escape,
+    limit: rules.max_field_size,
+    columns: 2,
+    has_comments: rules.has_comments,
+  }
 
-    items = split(
-      file,
-      Syntax { separator: :comma, quoting, max_field_size, has_comments },
-      helpers.chunk_sizes(edit rng),
-    )
-    expect items == model.read_plainly(file, rules)
+  expect split(file, rules, chunk_sizes) == model.read_plainly(file, plain)
+}
+
+test "any file in any chunks, with or without # lines, is split as the plain reader splits it" (
+  seed: u64,
+) {
+  var rng = random.new(seed)
+  for separator in syntax.Separator.all {
+    for quoting in Quoting.all {
+      file = helpers.noisy_file(edit rng)
+      rules = Syntax { separator, quoting, max_field_size: rng.below(40), has_comments: false }
+      expect_plain_split(file, rules, helpers.chunk_sizes(edit rng))
+
+      noted = helpers.with_notes(file, edit rng)
+      has_comments = rng.below(4) > 0
+      expect_plain_split(noted, Syntax { ..rules, has_comments }, helpers.chunk_sizes(edit rng))
+    }
   }
 }
