@@ -123,7 +123,8 @@ def test_utf16_is_set_aside_with_advice():
         )
 
 
-def test_tables_come_back_as_they_were_written(rng):
+def test_tables_come_back_as_they_were_written():
+    rng = random.Random(1)
     shapes = [(2, 40), (5, 20), (30, 10), (8, 5000)]
     for delimiter, quoting, (width, height), has_header in itertools.product(
         ",;\t", QUOTINGS, shapes, [True, False]
@@ -134,7 +135,8 @@ def test_tables_come_back_as_they_were_written(rng):
         assert (code, found) == (0, rows), (delimiter, quoting, width, log)
 
 
-def test_only_the_rows_with_stray_quotes_are_lost(rng):
+def test_only_the_rows_with_stray_quotes_are_lost():
+    rng = random.Random(2)
     for delimiter, height in itertools.product(",;\t", [20, 300, 20000]):
         rows = [["id", "name", "note"]]
         rows += [[str(i), rng.choice(VALUES), rng.choice(VALUES)] for i in range(height)]
@@ -249,7 +251,8 @@ def test_unusable_names_are_refused():
         assert (code, out) == (2, "") and "a name is blank, or matches another" in log, log
 
 
-def test_named_columns_come_back_from_under_a_title(rng):
+def test_named_columns_come_back_from_under_a_title():
+    rng = random.Random(3)
     for delimiter, quoting, width in itertools.product(",;\t", QUOTINGS, [2, 5, 30]):
         rows = [[f"column {i}" for i in range(width)]]
         rows += [rng.choices(VALUES, k=width) for _ in range(40)]
@@ -260,7 +263,8 @@ def test_named_columns_come_back_from_under_a_title(rng):
         assert (code, found) == (0, [[row[i] for i in picked] for row in rows]), log
 
 
-def test_the_next_program_gets_every_row_whatever_names_are_given(rng):
+def test_the_next_program_gets_every_row_whatever_names_are_given():
+    rng = random.Random(4)
     for delimiter, quoting, width in itertools.product(",;\t", QUOTINGS, [2, 3]):
         rows = [[f"column {i}" for i in range(width)]]
         rows += [rng.choices(VALUES + ["", " "] * 5, k=width) for _ in range(40)]
@@ -327,32 +331,7 @@ def test_the_comments_flag_comes_before_the_file():
     assert run("--comments") == run() == (2, "", "usage: import_table [--comments] FILE [NAME...]\n")
 
 
-test_the_readme_example()
-test_the_readme_example_with_names()
-test_a_file_that_cant_be_read()
-test_the_report_names_each_dialect_and_reason()
-test_a_doubtful_record_is_written_and_reported()
-test_a_long_early_row_stays_whole()
-test_utf16_is_set_aside_with_advice()
-test_tables_come_back_as_they_were_written(random.Random(1))
-test_only_the_rows_with_stray_quotes_are_lost(random.Random(2))
-test_a_value_in_apostrophes_doesnt_hide_a_stray()
-test_only_the_named_columns_are_written()
-test_the_names_are_written_as_they_were_given()
-test_an_empty_value_of_one_name_isnt_a_blank_line()
-test_rows_of_another_width_are_reported_and_blank_ones_arent()
-test_strays_and_doubtful_records_are_reported_with_names_too()
-test_a_list_that_has_the_name_isnt_the_header()
-test_a_file_with_no_header_gives_nothing()
-test_unusable_names_are_refused()
-test_named_columns_come_back_from_under_a_title(random.Random(3))
-test_the_next_program_gets_every_row_whatever_names_are_given(random.Random(4))
-test_comments_are_skipped_in_silence()
-test_comments_are_skipped_with_names_too()
-test_a_strays_stretch_is_reported_with_its_comments()
-test_an_opening_comment_doesnt_hide_a_doubtful_record()
-test_the_comments_flag_comes_before_the_file()
-test_records_that_cant_be_written()
-test_a_long_file_with_no_header_is_rejected_piece_by_piece()
-test_rows_above_a_repeat_of_a_damaged_header_dont_count_as_rejected()
-test_comments_above_the_header_are_reported()
+tests = [test for name, test in globals().items() if name.startswith("test_")]
+for test in tests:
+    test()
+print(f"{len(tests)} tests of the import job passed")

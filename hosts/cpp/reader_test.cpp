@@ -184,6 +184,37 @@ static void a_row_that_outgrows_the_memory_limit_throws() {
   EXPECT(throws<std::logic_error>([&] { reader.dialect(); }));
 }
 
+// Returns `head`, and then `row` as many times as it takes to reach 100 MB.
+static std::string long_file(const std::string &head, const std::string &row) {
+  std::string file = head;
+  while (file.size() < 100'000'000) file += row;
+  return file;
+}
+
+// Reads a file within 16 MiB, checks that every byte comes back, and gives each item to `check`.
+template <class Check>
+static Dialect read_in_bounded_memory(std::string_view file, Options options, Check check) {
+  options.memory_limit = 16 << 20;
+  Reader reader(options);
+  size_t delivered = 0;
+  auto check_items = [&] {
+    while (auto item = reader.next()) {
+      EXPECT(item->raw() == file.substr(delivered, item->raw().size()));
+      delivered += item->raw().size();
+      check(*item);
+    }
+  };
+
+  for (size_t at = 0; at < file.size(); at += 1 << 16) {
+    reader.push(file.substr(at, 1 << 16));
+    check_items();
+  }
+  reader.finish();
+  check_items();
+  EXPECT(delivered == file.size());
+  return reader.dialect().value();
+}
+
 static void a_long_utf16_file_comes_back_in_bounded_memory() {
   auto widen = [](std::string_view text) {
     std::string out;
@@ -193,28 +224,12 @@ static void a_long_utf16_file_comes_back_in_bounded_memory() {
 
   // The second file has no line break to end a piece at.
   for (const std::string &row : {widen("1\tAnn\r\n"), widen("1\tAnn\t")}) {
-    std::string file = "\xff\xfe" + widen("id\tname\r\n");
-    while (file.size() < 100'000'000) file += row;
-
-    Options options;
-    options.memory_limit = 16 << 20;
-    Reader reader(options);
-    size_t delivered = 0;
-    auto check_pieces = [&] {
-      while (auto item = reader.next()) {
-        EXPECT(item->rejection() == (delivered == 0 ? Reason::utf16 : Reason::continued));
-        EXPECT(item->raw() == std::string_view(file).substr(delivered, item->raw().size()));
-        delivered += item->raw().size();
-      }
-    };
-
-    for (size_t at = 0; at < file.size(); at += 1 << 16) {
-      reader.push(std::string_view(file).substr(at, 1 << 16));
-      check_pieces();
-    }
-    reader.finish();
-    check_pieces();
-    EXPECT(delivered == file.size());
+    const std::string file = long_file("\xff\xfe" + widen("id\tname\r\n"), row);
+    bool is_first_piece = true;
+    read_in_bounded_memory(file, {}, [&](const Item &item) {
+      EXPECT(item.rejection() == (is_first_piece ? Reason::utf16 : Reason::continued));
+      is_first_piece = false;
+    });
   }
 }
 
@@ -256,73 +271,34 @@ static void unusable_names_are_refused() {
   }
 }
 
-// Reads 100 MB of rows that have two lines each, and gives each item to `check`.
-template <class Check>
-static void read_long_file(const Lines &names, Check check) {
-  std::string file = "id;item\n";
-  while (file.size() < 100'000'000) file += "1;\"a\nb\"\n";
-
-  Options options = with_names(names);
-  options.memory_limit = 16 << 20;
-  Reader reader(options);
-  size_t delivered = 0;
-  auto check_items = [&] {
-    while (auto item = reader.next()) {
-      EXPECT(item->raw() == std::string_view(file).substr(delivered, item->raw().size()));
-      delivered += item->raw().size();
-      check(*item);
-    }
-  };
-
-  for (size_t at = 0; at < file.size(); at += 1 << 16) {
-    reader.push(std::string_view(file).substr(at, 1 << 16));
-    check_items();
-  }
-  reader.finish();
-  check_items();
-  EXPECT(delivered == file.size());
-}
-
 static void a_long_file_is_read_by_name_in_bounded_memory() {
-  read_long_file({"id", "price"}, [](const Item &item) {
+  const std::string file = long_file("id;item\n", "1;\"a\nb\"\n");
+  read_in_bounded_memory(file, with_names({"id", "price"}), [](const Item &item) {
     EXPECT(item.rejection() == (item.offset() == 0 ? Reason::no_header : Reason::continued));
     EXPECT(item.raw().substr(item.raw().size() - 2) == "\"\n");
   });
-  read_long_file({"id", "item"}, [](const Item &item) {
+  read_in_bounded_memory(file, with_names({"id", "item"}), [](const Item &item) {
     EXPECT(!item.rejection() && item.value("item") == (item.is_header() ? "item" : "a\nb"));
   });
 }
 
 static void a_long_run_of_comments_comes_back_in_bounded_memory() {
-  const std::string note = "# note, x\n";
-  std::string file = "a;b\n";
-  size_t notes = 0;
-  for (; file.size() < 100'000'000; notes++) file += note;
-  file += "1;2\n";
+  const std::string first = "a;b\n", note = "# note, x\n", last = "1;2\n";
+  const std::string file = long_file(first, note) + last;
+  const size_t notes = (file.size() - first.size() - last.size()) / note.size();
 
   Options options;
   options.comments = true;
-  options.memory_limit = 16 << 20;
-  Reader reader(options);
   size_t lines = 0;
-  auto check_items = [&] {
-    while (auto item = reader.next()) {
-      EXPECT(size_t(item->line()) == ++lines);
-      if (lines == 1 || lines == notes + 2) {
-        EXPECT(!item->rejection() && item->size() == 2 && (*item)[1] == (lines == 1 ? "b" : "2"));
-      } else {
-        EXPECT(item->rejection() == Reason::comment && item->raw() == note);
-      }
+  const Dialect dialect = read_in_bounded_memory(file, options, [&](const Item &item) {
+    EXPECT(size_t(item.line()) == ++lines);
+    if (lines == 1 || lines == notes + 2) {
+      EXPECT(!item.rejection() && item.size() == 2 && item[1] == (lines == 1 ? "b" : "2"));
+    } else {
+      EXPECT(item.rejection() == Reason::comment && item.raw() == note);
     }
-  };
-
-  for (size_t at = 0; at < file.size(); at += 1 << 16) {
-    reader.push(std::string_view(file).substr(at, 1 << 16));
-    check_items();
-  }
-  reader.finish();
-  check_items();
-  EXPECT(lines == notes + 2 && reader.dialect()->separator == Separator::semicolon);
+  });
+  EXPECT(lines == notes + 2 && dialect.separator == Separator::semicolon);
 }
 
 int main() {
