@@ -64,71 +64,96 @@ static inline void append_value(std::string_view value, bool is_quoted, std::str
   out += '"';
 }
 
+// Writes records to standard output. Given names, it writes only those columns.
+class Writer {
+ public:
+  explicit Writer(const std::vector<std::string> &names) : names_(names) {}
+
+  // With names, this has to come before the first record below the header.
+  void find_columns(const Item &header) {
+    for (const std::string &name : names_) columns_.push_back(header.column(name));
+  }
+
+  // A call for each record would cost the job about 2% of its time, if the rows are short.
+  [[gnu::always_inline]]
+  void add(const Item &record) {
+    if (names_.empty()) {
+      add_every_value(record);
+    } else if (record.is_header()) {
+      add_names();
+    } else {
+      add_named_values(record);
+    }
+    out_ += '\n';
+  }
+
+  void flush() {
+    const size_t written = std::fwrite(out_.data(), 1, out_.size(), stdout);
+    if (written != out_.size() || std::fflush(stdout) != 0) {
+      throw std::runtime_error("can't write the records");
+    }
+    out_.clear();
+  }
+
+ private:
+  [[gnu::always_inline]]
+  void add_every_value(const Item &record) {
+    for (size_t i = 0; i < record.size(); i++) {
+      if (i > 0) out_ += ',';
+      append_value(record[i], record.is_quoted(i), out_);
+    }
+  }
+
+  void add_names() {
+    for (size_t i = 0; i < names_.size(); i++) {
+      if (i > 0) out_ += ',';
+      append_value(names_[i], names_[i].find_first_of("\r\n") != std::string::npos, out_);
+    }
+  }
+
+  void add_named_values(const Item &record) {
+    for (size_t i = 0; i < columns_.size(); i++) {
+      if (i > 0) out_ += ',';
+      const std::string_view value = record[columns_[i]];
+      // An empty value that's alone would be a blank line, which the next program may drop.
+      const bool is_blank_line = value.empty() && columns_.size() == 1;
+      append_value(value, record.is_quoted(columns_[i]) || is_blank_line, out_);
+    }
+  }
+
+  const std::vector<std::string> names_;
+  std::vector<size_t> columns_;  // Where the header has each of the names.
+  std::string out_;
+};
+
 struct Totals {
   long long records = 0;
   long long rejected = 0;
   long long doubtful = 0;
-  bool is_utf16 = false;
-};
 
-// The columns that were asked for, and where the header has them.
-struct Selection {
-  std::vector<std::string> names;
-  std::vector<size_t> columns;
-};
+  void count_stretch(Reason reason) { rejected += reason != Reason::preamble; }
 
-static void append_selected(const Item &record, Selection &selection, std::string &out) {
-  for (size_t i = 0; i < selection.names.size(); i++) {
-    if (i > 0) out += ',';
-    if (record.is_header()) {
-      const std::string &name = selection.names[i];
-      selection.columns.push_back(record.column(name));
-      append_value(name, name.find_first_of("\r\n") != name.npos, out);
-    } else {
-      const size_t column = selection.columns.at(i);
-      const std::string_view value = record[column];
-      // An empty value that's alone would be a blank line, which the next program may drop.
-      const bool is_blank_line = value.empty() && selection.names.size() == 1;
-      append_value(value, record.is_quoted(column) || is_blank_line, out);
-    }
+  void count_record(const Item &record) {
+    records++;
+    if (record.is_doubtful()) doubtful++;
   }
+};
+
+// Blank lines and comments are neither reported nor counted.
+static bool is_ignored(Reason reason) {
+  return reason == Reason::blank || reason == Reason::comment;
 }
 
-static void drain(Reader &reader, Selection &selection, Totals &totals) {
-  std::string out;
-  while (auto item = reader.next()) {
-    if (auto reason = item->rejection()) {
-      if (reason == Reason::blank || reason == Reason::comment) continue;
-      totals.rejected += reason != Reason::preamble;
-      totals.is_utf16 |= reason == Reason::utf16;
-      std::fprintf(stderr, "line %lld: set aside %zu bytes at offset %lld: %s\n",
-                   (long long)item->line(), item->raw().size(), (long long)item->offset(),
-                   name(*reason));
-      continue;
-    }
+static void report_stretch(const Item &stretch, Reason reason) {
+  std::fprintf(stderr, "line %lld: set aside %zu bytes at offset %lld: %s\n",
+               (long long)stretch.line(), stretch.raw().size(), (long long)stretch.offset(),
+               name(reason));
+}
 
-    if (item->is_doubtful()) {
-      totals.doubtful++;
-      std::fprintf(stderr, "line %lld: doubtful record of %zu bytes at offset %lld: %s\n",
-                   (long long)item->line(), item->raw().size(), (long long)item->offset(),
-                   "a stray quote may have joined several rows");
-    }
-
-    totals.records++;
-    if (selection.names.empty()) {
-      for (size_t i = 0; i < item->size(); i++) {
-        if (i > 0) out += ',';
-        append_value((*item)[i], item->is_quoted(i), out);
-      }
-    } else {
-      append_selected(*item, selection, out);
-    }
-    out += '\n';
-  }
-
-  if (std::fwrite(out.data(), 1, out.size(), stdout) != out.size() || std::fflush(stdout) != 0) {
-    throw std::runtime_error("can't write the records");
-  }
+static void report_doubtful(const Item &record) {
+  std::fprintf(stderr, "line %lld: doubtful record of %zu bytes at offset %lld: %s\n",
+               (long long)record.line(), record.raw().size(), (long long)record.offset(),
+               "a stray quote may have joined several rows");
 }
 
 static void report_no_header(const std::vector<std::string> &missing) {
@@ -137,32 +162,53 @@ static void report_no_header(const std::vector<std::string> &missing) {
   std::fprintf(stderr, "%s\n", line.c_str());
 }
 
-static int import(const char *path, const Options &options) {
-  std::unique_ptr<FILE, int (*)(FILE *)> file(std::fopen(path, "rb"), std::fclose);
-  if (!file) throw std::runtime_error("can't open the file");
-
-  Reader reader(options);
-  Selection selection{options.names, {}};
-  Totals totals;
-  std::vector<char> chunk(1 << 16);
-  while (size_t size = std::fread(chunk.data(), 1, chunk.size(), file.get())) {
-    reader.push({chunk.data(), size});
-    drain(reader, selection, totals);
-  }
-  if (std::ferror(file.get())) throw std::runtime_error("can't read the file");
-
-  reader.finish();
-  drain(reader, selection, totals);
-
-  const bool lacks_header = !options.names.empty() && !reader.has_header();
-  if (lacks_header && !totals.is_utf16) report_no_header(reader.missing());
-
-  const Dialect dialect = reader.dialect().value();
+static void report_summary(const Dialect &dialect, const Totals &totals) {
   std::fprintf(stderr, "%s, %s, columns: %zu, records: %lld, rejected: %lld",
                name(dialect.separator), name(dialect.quoting), dialect.columns, totals.records,
                totals.rejected);
   if (totals.doubtful > 0) std::fprintf(stderr, ", doubtful: %lld", totals.doubtful);
   std::fputc('\n', stderr);
+}
+
+static int import(const char *path, const Options &options) {
+  std::unique_ptr<FILE, int (*)(FILE *)> file(std::fopen(path, "rb"), std::fclose);
+  if (!file) throw std::runtime_error("can't open the file");
+
+  Reader reader(options);
+  Writer writer(options.names);
+  Totals totals;
+  bool is_utf16 = false;
+  auto drain = [&] {
+    while (auto item = reader.next()) {
+      const std::optional<Reason> reason = item->rejection();
+      if (!reason) {
+        if (item->is_doubtful()) report_doubtful(*item);
+        totals.count_record(*item);
+        if (item->is_header()) writer.find_columns(*item);
+        writer.add(*item);
+      } else if (!is_ignored(*reason)) {
+        report_stretch(*item, *reason);
+        totals.count_stretch(*reason);
+        if (reason == Reason::utf16) is_utf16 = true;
+      }
+    }
+    writer.flush();
+  };
+
+  std::vector<char> chunk(1 << 16);
+  while (size_t size = std::fread(chunk.data(), 1, chunk.size(), file.get())) {
+    reader.push({chunk.data(), size});
+    drain();
+  }
+  if (std::ferror(file.get())) throw std::runtime_error("can't read the file");
+
+  reader.finish();
+  drain();
+
+  // A UTF-16 file has been reported already, and its names may well be there.
+  const bool lacks_header = !options.names.empty() && !reader.has_header();
+  if (lacks_header && !is_utf16) report_no_header(reader.missing());
+  report_summary(reader.dialect().value(), totals);
   return totals.rejected > 0 || totals.doubtful > 0 || lacks_header;
 }
 
