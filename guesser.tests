@@ -1,5 +1,5 @@
-// A slow, plain choice of a whole file's dialect, written from NOTES.md's words. Like model.tests,
-// it calls none of the library's code. Its shares are exact fractions.
+// A slow, plain choice of a whole file's dialect, written from the words of NOTES.md and
+// README.md. Like model.tests, it calls none of the library's code. Its shares are exact fractions.
 
 import ./dialects { Dialect, Layout }
 import ./items { Heading }

@@ -19,6 +19,8 @@ dist/reader_test
 build import_table
 python3 hosts/cpp/import_table_test.py dist/import_table
 
+python3 hosts/cpp/readme_test.py
+
 build memory_test
 dist/memory_test
 
