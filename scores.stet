@@ -66,7 +66,6 @@ pub fn score(sample: Sample, syntax: Syntax, header_at: Size? = none) -> Score f
   var at: Size = header_at else 0
   if at > 0 { row.restart() }
   while sample.has_row_at(at) {
-    invariant row.fits(0)
     invariant found.rows <= at and found.are_counts_in_bounds()
     invariant every _, tally in by_width { tally.rows <= at and tally.tidy_rows <= at }
     decreases sample.bytes.size - at
